@@ -1,0 +1,69 @@
+// The ways that firmware drops the low bits of a number.
+import ./span { Span }
+
+pub table Rounding | word: Str {
+  floor            | "floor"         // v >> n, or two's complement truncation
+  ceiling          | "ceiling"       // -(-v >> n)
+  toward_zero      | "toward-zero"   // C's v / (1 << n), or magnitude truncation
+  nearest          | "nearest"       // (v + half) >> n, so ties go up
+  nearest_away     | "nearest-away"  // ties go away from zero
+  nearest_even     | "nearest-even"  // ties go to the even neighbor
+}
+
+// A number of low bits to drop.
+pub type Shift = Int where 0 <= it <= 31
+
+// This has room for any sum of a few 32-bit by 32-bit products.
+pub type Wide = i128 where -(1 << 100) <= it <= 1 << 100
+
+// Divides `value` by 2 to the power of `shift`, and rounds the quotient.
+pub inline fn Rounding.apply(self, value: Wide, shift: Shift) -> i128 {
+  claim rounds_to(self, value, 1 << shift, result) by { cases shift }
+
+  if shift == 0 { return value }
+  unit = 1 << shift
+  half = unit >> 1
+  bias = match self {
+    :floor => 0
+    :ceiling => unit - 1
+    :toward_zero => (unit - 1) * Int(value < 0)
+    :nearest => half
+    :nearest_away => half - Int(value < 0)
+    :nearest_even => half - 1 + Int((value >> shift) & 1)
+  }
+
+  (value + bias) >> shift
+}
+
+// Returns the range of what rounding leaves over, which is `value - (rounded << shift)`.
+pub fn Rounding.leftovers(self, shift: Shift) -> Span {
+  unit = 1 << shift
+  half = unit / 2
+  match self {
+    :floor => Span { low: 0, high: unit - 1 }
+    :ceiling => Span { low: 1 - unit, high: 0 }
+    :toward_zero => Span { low: 1 - unit, high: unit - 1 }
+    :nearest => Span { low: -half, high: unit - half - 1 }
+    :nearest_away | :nearest_even => Span { low: -half, high: half }
+  }
+}
+
+// Every bound on a hum starts from this fact.
+pub proof fn leftovers_are_bounded(rounding: Rounding, value: Wide, shift: Shift) {
+  spec span = rounding.leftovers(shift)
+  claim span.low <= value - rounding.apply(value, shift) * (1 << shift) <= span.high
+}
+
+// What each way of rounding `value / unit` means, with no shifts or biases.
+pub spec fn rounds_to(rounding: Rounding, value: Int, unit: Int, rounded: Int) -> Bool {
+  leftover = value - rounded * unit
+  is_nearest = -unit < 2 * leftover < unit
+  match rounding {
+    :floor => 0 <= leftover < unit
+    :ceiling => -unit < leftover <= 0
+    :toward_zero => if value >= 0 { 0 <= leftover < unit } else { -unit < leftover <= 0 }
+    :nearest => is_nearest or 2 * leftover == -unit
+    :nearest_away => is_nearest or 2 * leftover == if value >= 0 { -unit } else { unit }
+    :nearest_even => is_nearest or (-unit <= 2 * leftover <= unit and rounded % 2 == 0)
+  }
+}
