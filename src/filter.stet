@@ -1,0 +1,123 @@
+// A fixed-point filter whose input has gone to zero, so that only its feedback is left.
+import ./rounding { Rounding, Shift, Wide }
+import ./span { Span }
+
+pub const max_order = 4
+
+pub type Order = Int where 1 <= it <= max_order
+pub type WordBits = Int where 2 <= it <= 32
+pub type AccumulatorBits = Int where 2 <= it <= 96
+pub type Coefficient = Int where -(1 << 31) <= it <= 1 << 31
+
+pub type Overflow = wrap | saturate
+
+// One past output's share of the sum. Subtracting a rounded product isn't the same as negating its
+// coefficient, so the two signs are kept apart.
+pub data Tap {
+  coefficient: Coefficient = 0,
+  is_subtracted: Bool = false,
+  kept_bits: Shift = 0,  // The product is rounded to this many fraction bits before it's summed.
+  rounding: Rounding = :floor,
+}
+
+pub data Filter {
+  word_bits: WordBits,
+  fraction_bits: Shift,                // A coefficient of 1.0 is 1 << fraction_bits.
+  accumulator_bits: AccumulatorBits?,  // With none, it's wide enough for any sum.
+  order: Order,
+  taps: [Tap; max_order],  // The first is for the latest output. Those past `order` aren't used.
+  rounding: Rounding,      // This rounds the sum to a whole number.
+  carries_error: Bool,     // Whether what that leaves over is added to the next sum.
+  overflow: Overflow,
+} where taps.all(tap => tap.kept_bits <= fraction_bits)
+
+// All that a filter remembers. The latest output is first, and those past the order are 0.
+pub data State { outputs: [i32; max_order], carry: Int = 0 }
+
+pub data Step { state: State, overflowed: Bool }
+
+pub fn Tap.signed_coefficient(self) -> Int {
+  if @is_subtracted { -@coefficient } else { @coefficient }
+}
+
+// Returns how many fraction bits the sum has, which is as many as its finest product.
+pub inline fn Filter.sum_fraction_bits(self) -> Shift {
+  max(max(@taps[0].kept_bits, @taps[1].kept_bits), max(@taps[2].kept_bits, @taps[3].kept_bits))
+}
+
+pub fn Filter.outputs(self) -> Span { Span.of_word(@word_bits) }
+
+pub fn Filter.carries(self) -> Span {
+  if @carries_error { @rounding.leftovers(@sum_fraction_bits()) } else { Span { low: 0, high: 0 } }
+}
+
+// Runs the filter for one sample.
+pub inline fn Filter.step(self, state: State) -> Step {
+  shift = @sum_fraction_bits()
+  exact = @sum(state)
+  var held = exact
+  if @accumulator_bits is some(bits) { held = fit(exact, bits, :wrap) }
+  rounded = @rounding.apply(held, shift)
+
+  // Firmware rounds by adding a constant in the accumulator, which can wrap again.
+  var whole = rounded
+  if @accumulator_bits is some(bits) { whole = fit(rounded, bits - shift, :wrap) }
+  output = fit(whole, @word_bits, @overflow)
+  Step {
+    state: State {
+      outputs: @shift_in(i32(output), state.outputs),
+      carry: if @carries_error { Int(held - (rounded << shift)) } else { 0 },
+    },
+    overflowed: held != exact or output != rounded,
+  }
+}
+
+// Adds up the carry and the rounded products, with no overflow.
+pub inline fn Filter.sum(self, state: State) -> i128 {
+  var sum = i128(state.carry)
+  for k in 0..max_order {
+    if k < @order { sum += @term(@taps[k], state.outputs[k]) }
+  }
+
+  sum
+}
+
+inline fn Filter.term(self, tap: Tap, output: i32) -> Int {
+  var product = tap.coefficient * output
+  if tap.kept_bits < @fraction_bits {
+    rounded = tap.rounding.apply(product, @fraction_bits - tap.kept_bits)
+    product = Int(rounded) << (@sum_fraction_bits() - tap.kept_bits)
+  }
+
+  if tap.is_subtracted { -product } else { product }
+}
+
+inline fn Filter.shift_in(self, latest: i32, outputs: [i32; max_order]) -> [i32; max_order] {
+  var shifted = [latest, 0, 0, 0]
+  for k in 1..max_order {
+    if k < @order { shifted[k] = outputs[k - 1] }
+  }
+
+  shifted
+}
+
+// Makes a value fit in a two's complement word.
+inline fn fit(value: Wide, bits: Int, overflow: Overflow) -> i128 {
+  require 1 <= bits <= 96
+  claim fits_as(overflow, value, 1 << (bits - 1), result) by { cases bits }
+
+  half = i128(1) << (bits - 1)
+  if -half <= value < half { return value }
+  match overflow {
+    :wrap => ((value + half) & (2 * half - 1)) - half
+    :saturate => if value < 0 { -half } else { half - 1 }
+  }
+}
+
+// What each kind of overflow means, for a word that holds `-half` to `half - 1`.
+spec fn fits_as(overflow: Overflow, value: Int, half: Int, stored: Int) -> Bool {
+  match overflow {
+    :wrap => -half <= stored < half and (value - stored) % (2 * half) == 0
+    :saturate => stored == max(-half, min(value, half - 1))
+  }
+}

@@ -1,0 +1,96 @@
+// A slow and obvious filter for tests to compare with, and random filters to try it on. It takes
+// only types from the program, and none of its arithmetic.
+import random { Rng }
+import ./filter { Filter, State, Tap }
+import ./rounding { Rounding }
+
+fn power_of_two(exponent: Int) -> i128 { i128(1) << exponent }
+
+fn divide(value: i128, unit: i128, rounding: Rounding) -> i128 {
+  mode: Round = match rounding {
+    :floor => :floor
+    :ceiling => :ceiling
+    :toward_zero => :down
+    :nearest => if value < 0 { :half_down } else { :half_up }
+    :nearest_away => :half_up
+    :nearest_even => :half_even
+  }
+
+  value.div_round(unit, mode) else panic("a unit is positive")
+}
+
+fn wrap(value: i128, bits: Int) -> i128 {
+  unsigned = value.floor_mod(power_of_two(bits))
+  if unsigned >= power_of_two(bits - 1) { unsigned - power_of_two(bits) } else { unsigned }
+}
+
+fn finest_bits(filter: Filter) -> Int { filter.taps.map(tap => tap.kept_bits).max() else 0 }
+
+// Returns the next state, and whether anything overflowed on the way.
+pub fn step(filter: Filter, state: State) -> (State, Bool) {
+  finest = finest_bits(filter)
+  var sum = i128(state.carry)
+  for k, tap in filter.taps[..filter.order] {
+    product = i128(tap.coefficient) * state.outputs[k]
+    rounded = divide(product, power_of_two(filter.fraction_bits - tap.kept_bits), tap.rounding)
+    aligned = rounded * power_of_two(finest - tap.kept_bits)
+    sum = if tap.is_subtracted { sum - aligned } else { sum + aligned }
+  }
+
+  accumulator_bits: Int = filter.accumulator_bits else 96
+  held = wrap(sum, accumulator_bits)
+  rounded = divide(held, power_of_two(finest), filter.rounding)
+  whole = wrap(rounded, accumulator_bits - finest)
+  rail = power_of_two(filter.word_bits - 1)
+  output = match filter.overflow {
+    :wrap => wrap(whole, filter.word_bits)
+    :saturate => whole.clamp(-rail, rail - 1)
+  }
+
+  var next = State { outputs: [i32(output), 0, 0, 0] }
+  for k in 1..filter.order { next.outputs[k] = state.outputs[k - 1] }
+  if filter.carries_error { next.carry = Int(held - rounded * power_of_two(finest)) }
+  (next, held != sum or output != rounded)
+}
+
+// Returns a filter that adds exact products, rounds their sum to the nearest, and wraps.
+pub fn plain_filter(word_bits: Int, fraction_bits: Int, coefficients: [Int]) -> Filter {
+  var taps = [Tap {}; 4]
+  for k, coefficient in coefficients { taps[k] = Tap { coefficient, kept_bits: fraction_bits } }
+  Filter {
+    word_bits,
+    fraction_bits,
+    accumulator_bits: none,
+    order: coefficients.size,
+    taps,
+    rounding: :nearest,
+    carries_error: false,
+    overflow: :wrap,
+  }
+}
+
+fn any_rounding(edit rng: Rng) -> Rounding { Rounding.all[rng.below(Rounding.all.size)] }
+
+// Keeps a filter's poles and its word, and draws all of its other choices.
+pub fn with_any_arithmetic(edit rng: Rng, take filter: Filter) -> Filter {
+  rounds_products = rng.chance(0.5)
+  for k in 0..filter.order {
+    edit tap = filter.taps[k]
+    if rng.chance(0.5) {
+      tap = Tap { ..tap, coefficient: -tap.coefficient, is_subtracted: true }
+    }
+
+    if rounds_products and tap.kept_bits > 0 and rng.chance(0.8) {
+      tap = Tap { ..tap, kept_bits: rng.below(tap.kept_bits), rounding: any_rounding(edit rng) }
+    }
+  }
+
+  filter.rounding = any_rounding(edit rng)
+  filter.carries_error = finest_bits(filter) > 0 and rng.chance(0.4)
+  filter.overflow = if rng.chance(0.5) { :wrap } else { :saturate }
+  if rng.chance(0.3) {
+    filter.accumulator_bits = max(finest_bits(filter) + filter.word_bits - 1 + rng.below(4), 2)
+  }
+
+  filter
+}
