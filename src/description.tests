@@ -1,0 +1,89 @@
+import random
+import ./filter { State }
+import ./model
+
+const sample = """
+  # A low-pass filter.
+  word 16
+  fraction 14   # Q2.14
+  accumulator 32
+
+  y1 add 31130
+  y3 subtract -14787 drop 10 floor
+  rounding nearest
+  carry yes
+  overflow saturate
+  """
+
+test "every part of a description is read" {
+  expect parse(sample) == Filter {
+    word_bits: 16,
+    fraction_bits: 14,
+    accumulator_bits: 32,
+    order: 3,
+    taps: [
+      Tap { coefficient: 31130, kept_bits: 14 },
+      Tap {},
+      Tap { coefficient: -14787, is_subtracted: true, kept_bits: 4, rounding: :floor },
+      Tap {},
+    ],
+    rounding: :nearest,
+    carries_error: true,
+    overflow: :saturate,
+  }
+}
+
+test "a product is rounded like the sum unless its line says how" {
+  expect parse(sample.replace(" floor", "")).taps[2].rounding == :nearest
+}
+
+fn mistake_in(text: Str) -> Text {
+  _ = parse(text) catch mistake { return mistake.message }
+  "none"
+}
+
+fn mistake_with(from: Str, to: Str) -> Text { mistake_in(sample.replace(from, to)) }
+
+test "a number out of its range is refused" {
+  expect mistake_with("word 16", each("word 1", "word 33", "word", "word 8 8", "word x"))
+    == "line 2: expected 2 to 32 bits"
+  expect mistake_with("fraction 14", "fraction 32") == "line 3: expected 0 to 31 bits"
+  expect mistake_with("accumulator 32", "accumulator 97") == "line 4: expected 2 to 96 bits"
+  expect mistake_with("31130", each("1.9", "2147483649", "-99999999999999999999"))
+    == "line 6: a coefficient is the firmware's whole number, from -2^31 to 2^31"
+  expect mistake_with("drop 10", each("drop 15", "drop -1"))
+    == "line 7: a product can drop 0 to 14 bits"
+}
+
+test "a line that's unknown, repeated, missing or misspelled is refused" {
+  expect mistake_with("y3", "y5")
+    == "line 7: expected word, fraction, accumulator, rounding, carry, overflow, or y1 to y4"
+  expect mistake_with("y3", "y1") == "line 7: y1 was already given on line 6"
+  expect mistake_with("overflow saturate", "") == "there's no `overflow` line"
+  expect mistake_with("\ny", "\n# y").starts_with("there's no feedback")
+  expect mistake_with("add", "plus").starts_with("line 6: expected add or subtract")
+  expect mistake_with("floor", "down").starts_with("line 7: expected one of floor, ceiling")
+  expect mistake_with("yes", "on") == "line 9: expected yes or no"
+}
+
+test "lines that contradict each other are refused" {
+  expect mistake_with("accumulator 32", "accumulator 14")
+    == "line 4: the accumulator needs more than the sum's 14 fraction bits"
+  expect mistake_in(sample.replace("31130", "31130 drop 14").replace("drop 10", "drop 14"))
+    == "line 9: the sum has no fraction bits, so there's no error to carry"
+}
+
+test "what's written reads back the same" (seed: u64) {
+  var rng = random.new(seed)
+  coefficients = List.filled_by(1 + rng.below(4), _ => rng.below(2001) - 1000)
+  plain = model.plain_filter(2 + rng.below(31), rng.below(32), coefficients)
+  filter = model.with_any_arithmetic(edit rng, plain)
+  expect parse(lines(filter).join("\n")) == filter
+}
+
+test "a damaged description is refused, or else can be run" (position: u8, byte: u8) {
+  var bytes = copy sample.bytes
+  bytes[position % bytes.size] = byte
+  filter = parse(bytes.utf8_lossy()) catch _ { return }
+  expect not filter.step(State { outputs: [0; 4] }).overflowed
+}
