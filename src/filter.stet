@@ -34,6 +34,8 @@ pub data Filter {
 // All that a filter remembers. The latest output is first, and those past the order are 0.
 pub data State { outputs: [i32; max_order], carry: Int = 0 }
 
+State is Ordered
+
 pub data Step { state: State, overflowed: Bool }
 
 pub fn Tap.signed_coefficient(self) -> Int {

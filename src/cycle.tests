@@ -1,0 +1,50 @@
+import sim
+import tasks
+import ./model { plain_filter }
+
+// This is y = -0.875 y2, which rounding turns into y = -y2 for outputs up to 3.
+fn ringing() -> Filter { plain_filter(8, 3, [0, -7]) }
+
+fn ring(latest: i32, before: i32) -> Cycle {
+  Cycle.through(ringing(), State { outputs: [latest, before, 0, 0] }, 4)
+}
+
+test "a cycle is the same from each of its states" {
+  expect each(ring(3, 1), ring(-1, 3), ring(-3, -1), ring(1, -3)) == Cycle {
+    start: State { outputs: [3, 1, 0, 0] },
+    period: 4,
+    low: -3,
+    high: 3,
+    overflows: false,
+  }
+}
+
+fn is_accepted(latest: i32, period: Int) -> Bool {
+  member = State { outputs: [latest, 0, 0, 0] }
+  _ = tasks.isolated(() => Cycle.through(ringing(), member, period)) catch _ { return false }
+  true
+}
+
+test "a decaying state or a wrong period never becomes a cycle" {
+  sim.allow_panics(2)
+  expect is_accepted(3, 4)
+  expect not is_accepted(100, 4)
+  expect not is_accepted(3, each(1, 3, 8))
+}
+
+test "a tally counts every hum, and keeps the largest" {
+  var tally = Tally.new(2)
+  tally.add(ring(1, 0))
+  tally.add(Cycle.through(plain_filter(8, 3, [7]), State { outputs: [-3, 0, 0, 0] }, 1))
+  tally.add(ring(3, 0))
+  tally.add(ring(2, 2))
+  expect (tally.count, tally.stuck_count, tally.peak) == (4, 1, 3)
+  expect tally.largest.map(cycle => (cycle.low, cycle.high)) == [(-3, 3), (-3, -3)]
+}
+
+test "a carry that never reaches the output isn't a hum" {
+  var tally = Tally.new(1)
+  carrying = Filter { ..ringing(), carries_error: true }
+  tally.add(Cycle.through(carrying, State { outputs: [0; 4], carry: 3 }, 1))
+  expect tally == Tally.new(1)
+}
