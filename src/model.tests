@@ -94,3 +94,32 @@ pub fn with_any_arithmetic(edit rng: Rng, take filter: Filter) -> Filter {
 
   filter
 }
+
+// The carries are whatever rounding can leave over.
+pub fn all_states(filter: Filter) -> List<State> {
+  var carries = Set.of([0])
+  if filter.carries_error {
+    unit = 1 << finest_bits(filter)
+    for sum in -2 * unit..2 * unit {
+      carries.add(sum - Int(divide(sum, unit, filter.rounding)) * unit)
+    }
+  }
+
+  var states = carries.map(carry => State { outputs: [0; 4], carry })
+  rail = 1 << (filter.word_bits - 1)
+  for k in 0..filter.order {
+    states = states.flat_map(state => List.filled_by(2 * rail, offset => {
+      var changed = state
+      changed.outputs[k] = i32(offset - rail)
+      changed
+    }))
+  }
+
+  states
+}
+
+pub fn weigh(weights: [Int], state: State) -> Int {
+  var sum = 0
+  for k, weight in weights { sum += weight * state.outputs[k] }
+  sum
+}

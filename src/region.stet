@@ -1,0 +1,116 @@
+// A box of states, numbered from 0 so that each can have a bit in a bitmap.
+import ./filter { Filter, Order, State, max_order }
+import ./span { Span }
+
+// A low-pass filter's outputs change slowly, so its hums lie along a thin diagonal, and an upright
+// box around them would be nearly empty. A slanted box has other axes: the latest output, and then
+// the first, second and third differences. A high-pass filter needs sums in their place.
+pub table Slant | factor: Int {
+  upright       | 0
+  differences   | -1
+  sums          | 1
+}
+
+pub data Region {
+  order: Order,
+  slant: Slant,
+  axes: [Span; max_order],  // Those past the order hold only 0.
+  carries: Span,
+  word: Span,  // The corners of a slanted box can stick out of this, and those cells are unused.
+}
+
+// Returns every state that the filter can hold.
+pub fn Region.whole(filter: Filter) -> Region {
+  var axes = [Span { low: 0, high: 0 }; max_order]
+  for k in 0..filter.order { axes[k] = filter.outputs() }
+  Region {
+    order: filter.order,
+    slant: :upright,
+    axes,
+    carries: filter.carries(),
+    word: filter.outputs(),
+  }
+}
+
+// Returns the number of cells, or none if it doesn't fit in an Int.
+pub fn Region.size(self) -> Int? {
+  var size = @carries.size()
+  for axis in @axes { size = try size.checked_mul(axis.size()) }
+  size
+}
+
+// Returns the number of the state's cell, or none if it's outside the region.
+pub inline fn Region.index_of(self, state: State) -> Int? {
+  var point = [0; max_order]
+  for k in 0..max_order { point[k] = state.outputs[k] }
+  shear(edit point, @slant.factor)
+
+  var index = 0
+  for k in reverse 0..max_order {
+    if k >= @order { continue }
+    if not @axes[k].has(point[k]) { return none }
+    index = index * @axes[k].size() + (point[k] - @axes[k].low)
+  }
+
+  if not @carries.has(state.carry) { return none }
+  index * @carries.size() + (state.carry - @carries.low)
+}
+
+// Visits every state with its cell's number, in the order of those numbers.
+pub inline fn Region.each_state(self, visit: fn(Int, State)) {
+  var point = [0; max_order], first = 0
+  for k in 0..max_order { point[k] = @axes[k].low }
+  loop {
+    if @outputs_at(point) is some(outputs) {
+      for offset in 0..@carries.size() {
+        visit(first + offset, State { outputs, carry: @carries.low + offset })
+      }
+    }
+
+    first += @carries.size()
+    if not @advance(edit point) { return }
+  }
+}
+
+// Moves on like an odometer, and returns false when it rolls over.
+inline fn Region.advance(self, edit point: [Int; max_order]) -> Bool {
+  for k in 0..max_order {
+    if point[k] < @axes[k].high {
+      point[k] += 1
+      return true
+    }
+
+    point[k] = @axes[k].low
+  }
+
+  false
+}
+
+inline fn Region.outputs_at(self, take point: [Int; max_order]) -> [i32; max_order]? {
+  shear(edit point, -@slant.factor)
+  var outputs = [i32(0); max_order]
+  for k in 0..max_order {
+    if k >= @order { break }
+    if not @word.has(point[k]) { return none }
+    outputs[k] = i32(point[k])
+  }
+
+  outputs
+}
+
+// Turns outputs into a slanted box's coordinates. The opposite factor turns them back.
+inline fn shear(edit point: [Int; max_order], factor: Int) {
+  for level in 1..max_order {
+    for k in reverse level..max_order { point[k] += factor * point[k - 1] }
+  }
+}
+
+// Returns what each past output is multiplied by in one coordinate, with the latest first.
+pub fn Slant.weights(self, axis: Int) -> List<Int> {
+  List.filled_by(axis + 1, k => {
+    var point = [0; max_order]
+    point[k] = 1
+    shear(edit point, @factor)
+    point[axis]
+  })
+}
