@@ -123,3 +123,59 @@ pub fn weigh(weights: [Int], state: State) -> Int {
   for k, weight in weights { sum += weight * state.outputs[k] }
   sum
 }
+
+// A cycle's states, with the greatest first.
+pub data Loop { states: List<State>, overflows: Bool }
+
+pub fn Loop.peak(self) -> Int {
+  @states.map(state => Int(state.outputs[0]).abs()).max() else 0
+}
+
+// Every cycle of a filter, and the position in that list of the one that each state ends up in.
+pub data Fates { loops: List<Loop>, ends: Map<State, Int> }
+
+pub fn fates(filter: Filter) -> Fates {
+  var loops = List<Loop>(), ends = Map<State, Int>()
+  for start in all_states(filter) {
+    var trail = List<State>(), state = start
+    while not ends.has(state) and not trail.has(state) {
+      trail.push(state)
+      state = step(filter, state).0
+    }
+
+    if trail.find(state) is some(entry) {
+      ring = trail[entry..]
+      top = ring.find_max_by(member => member) else 0
+      overflows = ring.any(member => step(filter, member).1)
+      loops.push(Loop { states: ring[top..] + ring[..top], overflows })
+    }
+
+    end = ends.get(state) else (loops.size - 1)
+    for member in trail { ends[member] = end }
+  }
+
+  Fates { loops, ends }
+}
+
+// Returns a filter that has about 2 to the `state_bits` states or fewer. It's built from reflection
+// coefficients, so it's stable unless rounding them to a few bits spoils that.
+pub fn small_filter(seed: u64, state_bits: Int) -> Filter {
+  var rng = random.new(seed)
+  order = [1, 2, 2, 2, 3, 4][rng.below(6)]
+  fraction_bits = 2 + rng.below(4)
+  var exact = List<F64>()
+  for size in 0..order {
+    reflection = (2.0 * rng.float() - 1.0) * (if order > 2 { 0.7 } else { 0.95 })
+    exact = List.filled_by(size, k => exact[k] - reflection * exact[size - 1 - k]) + [reflection]
+  }
+
+  coefficients = exact.map(value => (value * F64(1 << fraction_bits)).to_int_clamped())
+  var word_bits = state_bits / order
+  loop {
+    var choices = copy rng
+    filter = with_any_arithmetic(edit choices, plain_filter(word_bits, fraction_bits, coefficients))
+    carry_bits = if filter.carries_error { finest_bits(filter) } else { 0 }
+    if word_bits == 2 or order * word_bits + carry_bits <= state_bits { return filter }
+    word_bits -= 1
+  }
+}

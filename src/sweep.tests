@@ -1,0 +1,38 @@
+import random
+import ./model { Loop }
+import ./region { Slant }
+import ./span { Span }
+
+fn expect_finds(filter: Filter, region: Region, loops: [Loop]) {
+  var found = List<(State, Int, Int, Bool)>()
+  each_cycle(filter, region, cycle => {
+    found.push((cycle.start, cycle.period, cycle.peak(), cycle.overflows))
+  })
+
+  expected = loops.map(one => (one.states[0], one.states.size, one.peak(), one.overflows))
+  expect found.sorted() == expected.sorted()
+}
+
+test "a first-order filter sticks at each value in its dead band" {
+  filter = model.plain_filter(8, 3, [7])
+  var stuck = List<Int>()
+  each_cycle(filter, Region.whole(filter), cycle => stuck.push(cycle.low))
+  expect stuck.sorted() == [-3, -2, -1, 0, 1, 2, 3, 4]
+}
+
+test "a sweep of all states finds each of the model's cycles once" (seed: u64) {
+  filter = model.small_filter(seed, 10)
+  expect_finds(filter, Region.whole(filter), model.fates(filter).loops)
+}
+
+test "a sweep of a box finds just the cycles that stay in it" (seed: u64, slant: Slant) {
+  filter = model.small_filter(seed, 10)
+  var rng = random.stream(seed, 1), region = Region { ..Region.whole(filter), slant }
+  for k in 0..filter.order {
+    region.axes[k] = Span { low: -rng.below(6), high: rng.below(6) }
+  }
+
+  inside = model.fates(filter).loops
+    .filter(one => { one.states.all(state => region.index_of(state) is not none) })
+  expect_finds(filter, region, inside)
+}
