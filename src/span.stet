@@ -11,3 +11,13 @@ pub fn Span.of_word(bits: Int) -> Span {
 
   Span { low: -(1 << (bits - 1)), high: (1 << (bits - 1)) - 1 }
 }
+
+pub fn Span.magnitude(self) -> Int { max(-@low, @high) }
+
+pub fn Span.plus(self, other: Span) -> Span {
+  Span { low: @low + other.low, high: @high + other.high }
+}
+
+pub fn Span.times(self, factor: Int) -> Span {
+  Span { low: min(@low * factor, @high * factor), high: max(@low * factor, @high * factor) }
+}
