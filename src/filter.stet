@@ -36,6 +36,10 @@ pub data State { outputs: [i32; max_order], carry: Int = 0 }
 
 State is Ordered
 
+pub inline fn State.is_within(self, radius: Int) -> Bool {
+  @outputs.all(output => -radius <= output <= radius)
+}
+
 pub data Step { state: State, overflowed: Bool }
 
 pub fn Tap.signed_coefficient(self) -> Int {

@@ -1,0 +1,92 @@
+import random
+import ./model { plain_filter }
+import ./region { Region }
+import ./sweep
+
+fn response_of(filter: Filter) -> Response { Response.of(filter) else panic("it's stable") }
+
+fn has_overflow_cycle(filter: Filter) -> Bool {
+  var is_found = false
+  sweep.each_cycle(filter, Region.whole(filter), cycle => {
+    is_found = is_found or cycle.overflows
+  })
+
+  is_found
+}
+
+test "the corners show whether any state overflows" (seed: u64) {
+  filter = model.small_filter(seed, 10)
+  states = model.all_states(filter)
+  expect is_possible(filter) == states.any(state => model.step(filter, state).1)
+
+  // With a word that's wide enough, only the accumulator is left to overflow.
+  roomy = Filter { ..filter, word_bits: 32 }
+  expect accumulator_can_wrap(filter) == states.any(state => model.step(roomy, state).1)
+}
+
+test "saturation dies out in a 16-bit low-pass filter, unless its accumulator wraps first" {
+  filter = Filter { ..plain_filter(16, 14, [32040, -15672]), overflow: :saturate }
+  gains = response_of(filter)
+  expect saturation_dies_out(Filter { ..filter, accumulator_bits: 32 }, gains)
+  expect not saturation_dies_out(Filter { ..filter, accumulator_bits: 31 }, gains)
+  expect not saturation_dies_out(Filter { ..filter, overflow: :wrap }, gains)
+}
+
+// The words are so short that rounding can reach the rails, which is where the argument is tight.
+test "no second-order filter with a saturating cycle is cleared" {
+  set_time_limit(120s)
+  var rng = random.new(1), cleared = 0, humming = 0
+  for second in -15..16 {
+    for first in second - 15..16 - second {
+      for trial in 0..24 {
+        plain = plain_filter(2 + trial % 3, 4, [first, second])
+        filter = Filter { ..model.with_any_arithmetic(edit rng, plain), overflow: :saturate }
+        if accumulator_can_wrap(filter) { continue }
+        is_cleared = saturation_dies_out(filter, response_of(filter))
+        hums = has_overflow_cycle(filter)
+        expect not (is_cleared and hums)
+        cleared += Int(is_cleared)
+        humming += Int(hums)
+      }
+    }
+  }
+
+  expect cleared > 1000 and humming > 100
+}
+
+test "nor is one of any order or arithmetic" (seed: u64) {
+  filter = Filter { ..model.small_filter(seed, 12), overflow: :saturate }
+  if response.is_stable(filter) and saturation_dies_out(filter, response_of(filter)) {
+    expect not has_overflow_cycle(filter)
+  }
+}
+
+test "no run from inside the safe radius overflows" (seed: u64) {
+  filter = model.small_filter(seed, 14)
+  if not response.is_stable(filter) { return }
+  radius = safe_radius(filter, response_of(filter)) else return
+  var seen = Set<State>()
+  Region.whole(filter).each_state((_, start) => {
+    if not start.is_within(radius) { return }
+    var state = start
+    while seen.add(state) {
+      step = filter.step(state)
+      expect not step.overflowed
+      state = step.state
+    }
+  })
+}
+
+test "the safe radius of a low-pass filter is within a tenth of where overflow begins" {
+  filter = plain_filter(16, 14, [31130, -14900])
+  radius = safe_radius(filter, response_of(filter)) else panic("there's room")
+  beyond = i32(radius + radius / 10)
+  var state = State { outputs: [beyond, -beyond, 0, 0] }, overflowed = false
+  for _ in 0..100 {
+    step = filter.step(state)
+    overflowed = overflowed or step.overflowed
+    state = step.state
+  }
+
+  expect overflowed
+}
