@@ -1,0 +1,76 @@
+// The partial search, for when there are too many states to sweep. It follows a sample of starts,
+// so it can find a hum, but can never show that there's none.
+import random { Rng }
+import ./cycle { Cycle }
+import ./filter { Filter, State, max_order }
+import ./span { Span }
+
+// One run may take `steps` samples, and no run begins once that many have been taken in all.
+pub data Effort { starts: Int, steps: Int }
+
+pub data Sample {
+  starts: Int,           // This many were followed, and some may be repeats.
+  unsettled_peak: Int?,  // The last run never repeated, and reached this in its second half.
+}
+
+type Ending = cycle(Cycle) | calm | unsettled(peak: Int)
+
+// Follows starts whose outputs are drawn from `outputs`, and may pass `found` a cycle many times.
+// A run is dropped when it comes within `calm_radius` of zero.
+pub fn each_cycle(
+  filter: Filter,
+  outputs: Span,
+  calm_radius: Int?,
+  effort: Effort,
+  found: fn(Cycle),
+) -> Sample {
+  var rng = random.new(0), starts = 0, spent = 0  // A fixed seed makes every report repeatable.
+  while starts < effort.starts and spent < effort.steps {
+    (ending, steps) = follow(filter, draw(edit rng, filter, outputs), calm_radius, effort.steps)
+    starts += 1
+    spent += steps
+    match ending {
+      :cycle(cycle) => found(cycle)
+      :calm => {}
+      :unsettled(peak) => return Sample { starts, unsettled_peak: peak }
+    }
+  }
+
+  Sample { starts, unsettled_peak: none }
+}
+
+// Overflow often holds the output near one value or flips its sign at each sample, and such a cycle
+// can attract few states. So half of the starts have one of those two shapes.
+fn draw(edit rng: Rng, filter: Filter, outputs: Span) -> State {
+  var state = State { outputs: [0; max_order], carry: pick(edit rng, filter.carries()) }
+  shape = rng.below(4)
+  for k in 0..filter.order {
+    state.outputs[k] = match shape {
+      0 if k > 0 => state.outputs[k - 1]
+      1 if k > 0 => -1 - state.outputs[k - 1]  // Unlike a negation, this always fits the word.
+      else => i32(pick(edit rng, outputs))
+    }
+  }
+
+  state
+}
+
+fn pick(edit rng: Rng, span: Span) -> Int { span.low + rng.below(span.size()) }
+
+// Returns how a run ends, and its number of steps. This is Brent's method, which compares each
+// state with a landmark that's moved at every power of two.
+fn follow(filter: Filter, start: State, calm_radius: Int?, max_steps: Int) -> (Ending, Int) {
+  var state = start, landmark = start, landmark_at = 0, late_peak = 0
+  for steps in 1..=max_steps {
+    state = filter.step(state).state
+    if calm_radius is some(radius) and state.is_within(radius) { return (:calm, steps) }
+    if state == landmark {
+      return (:cycle(Cycle.through(filter, state, steps - landmark_at)), steps)
+    }
+
+    if steps.is_power_of_two() { (landmark, landmark_at) = (state, steps) }
+    if steps > max_steps / 2 { late_peak = max(late_peak, Int(state.outputs[0]).abs()) }
+  }
+
+  (:unsettled(late_peak), max_steps)
+}
