@@ -61,14 +61,12 @@ spec fn Cycle.is_true_of(self, filter: Filter) -> Bool {
 // Returns the furthest that the output gets from zero.
 pub fn Cycle.peak(self) -> Int { max(-Int(@low), Int(@high)) }
 
-fn Cycle.is_larger_than(self, other: Cycle) -> Bool { @size_key() > other.size_key() }
-
 fn Cycle.size_key(self) -> (Int, Int, State) { (@peak(), Int(@high) - @low, @start) }
 
 // Counts the cycles that a search finds, and keeps only the largest, since there can be millions.
 pub type Tally {
   room: Int where it >= 1,
-  pub readonly largest: List<Cycle> = [],  // These are in order, with the largest first.
+  kept: List<Cycle> = [],  // This is pruned to `room` whenever it has twice that many.
   pub readonly count: Int = 0,
   pub readonly stuck_count: Int = 0,  // This many of them hold one output for ever.
   pub readonly peak: Int = 0,
@@ -84,6 +82,11 @@ pub fn Tally.add(edit self, cycle: Cycle) {
   @count += 1
   @stuck_count += Int(cycle.low == cycle.high)
   @peak = max(@peak, cycle.peak())
-  @largest.insert(@largest.partition_point(kept => kept.is_larger_than(cycle)), cycle)
-  @largest.truncate(@room)
+  @kept.push(cycle)
+  if @kept.size / 2 >= @room { @kept = @largest() }
+}
+
+// Returns as many cycles as there's room for, with the largest first.
+pub fn Tally.largest(self) -> List<Cycle> {
+  @kept.sorted_by(cycle => cycle.size_key()).last_items(@room).reversed()
 }

@@ -39,7 +39,7 @@ test "a tally counts every hum, and keeps the largest" {
   tally.add(ring(3, 0))
   tally.add(ring(2, 2))
   expect (tally.count, tally.stuck_count, tally.peak) == (4, 1, 3)
-  expect tally.largest.map(cycle => (cycle.low, cycle.high)) == [(-3, 3), (-3, -3)]
+  expect tally.largest().map(cycle => (cycle.low, cycle.high)) == [(-3, 3), (-3, -3)]
 }
 
 test "a carry that never reaches the output isn't a hum" {
