@@ -1,0 +1,64 @@
+import ./model { Loop, plain_filter }
+
+fn limits(sweep_states: Int) -> Limits {
+  Limits { sweep_states, effort: Effort { starts: 30, steps: 1 << 16 }, listed_cycles: 1 << 20 }
+}
+
+fn expect_accounts_for(finding: Finding, hums: [Loop]) {
+  found = finding.cycles.largest().map(cycle => cycle.start)
+  real = Set.of(hums.map(hum => hum.states[0]))
+  expect Set.of(found).size == finding.cycles.count and real.has_all(Set.of(found))
+  if finding.is_complete() {
+    expect found.size == real.size
+    expect finding.peak() == (hums.map(hum => hum.peak()).max() else 0)
+  }
+}
+
+// Checks a survey against the fate of every state, and returns it.
+fn checked_survey(filter: Filter, fates: model.Fates, sweep_states: Int) -> Survey {
+  survey = Survey.of(filter, limits(sweep_states))
+  hums = fates.loops.filter(one => one.peak() > 0)
+  expect_accounts_for(survey.rounding, hums.filter(hum => not hum.overflows))
+  expect_accounts_for(survey.overflow, hums.filter(hum => hum.overflows))
+  quiet = survey.quiet()
+  for start, end in fates.ends {
+    is_called_quiet = match quiet {
+      :everywhere => true
+      :within(radius) => start.outputs.all(output => Int(output).abs() <= radius)
+      :not_shown => false
+    }
+
+    if is_called_quiet { expect fates.loops[end].peak() == 0 }
+  }
+
+  survey
+}
+
+test "whatever the limit, no start that's called quiet leads to a hum" (seed: u64) {
+  filter = model.small_filter(seed, 10)
+  fates = model.fates(filter)
+  for sweep_states in [0, 200] { _ = checked_survey(filter, fates, sweep_states) }
+  expect checked_survey(filter, fates, 1 << 20).is_complete()
+}
+
+test "those random filters reach every verdict and every argument" {
+  set_time_limit(120s)
+  surveys = List.filled_by(200, seed => {
+    filter = model.small_filter(u64(seed), 10)
+    checked_survey(filter, model.fates(filter), 200)
+  })
+
+  expect surveys.any(survey => survey.quiet() == :everywhere)
+  expect surveys.any(survey => survey.quiet() is :within(_) and survey.hums())
+  expect surveys.any(survey => survey.overflow.coverage == :cannot_overflow)
+  expect surveys.any(survey => survey.overflow.coverage == :saturation_dies_out)
+  expect surveys.any(survey => not survey.rounding.is_complete())
+}
+
+test "truncation toward zero quiets a first-order filter from all 2^32 states" {
+  filter = Filter { ..plain_filter(32, 8, [250]), rounding: :toward_zero }
+  expect Survey.of(filter, limits(100)).quiet() == :everywhere
+
+  sampled = Survey.of(filter, limits(10))
+  expect not sampled.hums() and sampled.quiet() == :not_shown
+}
