@@ -1,0 +1,124 @@
+// Words a survey for the firmware's author.
+import unicode
+import ./cycle { Cycle, Tally }
+import ./description
+import ./filter { Filter, State }
+import ./span { Span }
+import ./survey { Coverage, Finding, Survey }
+
+// Lists at most `samples` outputs of each cycle.
+pub fn of_survey(filter: Filter, survey: Survey, samples: Int) -> Text {
+  [
+    section("Filter", description.lines(filter)),
+    section(
+      "Cycles sustained by rounding",
+      [region_line(survey)] + finding_lines(filter, survey.rounding, samples),
+    ),
+    section("Cycles that overflow", finding_lines(filter, survey.overflow, samples)),
+    section("Verdict", verdict_lines(survey)),
+  ].join("\n")
+}
+
+fn section(title: Str, lines: [Text]) -> Text {
+  "{title}\n" + lines.map(line => "  {line}\n").join("")
+}
+
+fn table_lines(rows: [List<Text>], alignments: [unicode.Align]) -> List<Text> {
+  unicode.format_table(rows, alignments).lines().map(line => copy line.trim_end())
+}
+
+fn range(span: Span) -> Text { "{span.low}..{span.high}" }
+
+fn region_line(survey: Survey) -> Text {
+  region =
+    survey.region else return "The filter dies away too slowly to bound, so they could be anywhere."
+  size = if region.size() is some(count) { counted(count, "state") } else { "2^63 states or more" }
+  "They can only have outputs in {range(region.axes[0])}, in a region of {size}."
+}
+
+fn counted(count: Int, noun: Str) -> Text {
+  "{count.with_commas()} {noun}{if count == 1 { "" } else { "s" }}"
+}
+
+fn finding_lines(filter: Filter, finding: Finding, samples: Int) -> List<Text> {
+  var lines: List<Text> = [coverage_line(finding)]
+  if finding.unsettled_peak() is some(peak) {
+    lines.push("One run didn't repeat in the time allowed, and was still peaking at {peak}.")
+  }
+
+  lines + cycle_lines(filter, finding.cycles, samples)
+}
+
+fn coverage_line(finding: Finding) -> Text {
+  tally = finding.cycles
+  var found: Text = if tally.count == 0 { "none" } else { tally.count.with_commas() }
+  if tally.stuck_count > 0 {
+    found += " ({tally.stuck_count.with_commas()} stuck at one value)"
+  }
+
+  match finding.coverage {
+    :swept => "A complete search found {found}."
+    :sampled(sample) => "A partial search from {counted(sample.starts, "start")} found {found}."
+    :cannot_overflow => "There are none, since no state overflows."
+    :saturation_dies_out => "There are none, since saturation provably dies out in this filter."
+  }
+}
+
+fn cycle_lines(filter: Filter, tally: Tally, samples: Int) -> List<Text> {
+  listed = tally.largest()
+  if listed.is_empty() { return [] }
+  var rows: List<List<Text>> = [["peak", "period", "start", "outputs"]]
+  for cycle in listed {
+    rows.push([
+      "{cycle.peak()}",
+      "{cycle.period}",
+      state_text(filter, cycle.start),
+      outputs_text(filter, cycle, samples),
+    ])
+  }
+
+  var lines = table_lines(rows, [:right, :right, :left, :left])
+  unlisted = tally.count - listed.size
+  if unlisted > 0 {
+    lines.push("and {unlisted.with_commas()} more, which --cycles can list")
+  }
+
+  lines.map(line => "  {line}")
+}
+
+fn state_text(filter: Filter, state: State) -> Text {
+  var fields = List.filled_by(filter.order, k => "y{k + 1}={state.outputs[k]}")
+  if filter.carries_error { fields.push("carry={state.carry}") }
+  fields.join(" ")
+}
+
+fn outputs_text(filter: Filter, cycle: Cycle, samples: Int) -> Text {
+  var outputs = List<Text>(), state = cycle.start
+  for _ in 0..min(samples, cycle.period) {
+    state = filter.step(state).state
+    outputs.push("{state.outputs[0]}")
+  }
+
+  if cycle.period > samples { outputs.push("...") }
+  outputs.join(" ")
+}
+
+fn verdict_lines(survey: Survey) -> List<Text> {
+  peak = max(survey.rounding.cycles.peak, survey.overflow.cycles.peak)
+  heard: Text = if survey.hums() {
+    "It hums. The largest cycle found peaks at {peak}."
+  } else if survey.peak() > 0 {
+    "Undecided. No cycle closed, but one run didn't settle, so it may well hum."
+  } else {
+    "Undecided. No cycle was found, but some starting states weren't covered."
+  }
+
+  var lines: List<Text> = match survey.quiet() {
+    :everywhere => ["It's quiet from every starting state."]
+    :within(radius) => [heard, "It's quiet from every start with outputs in {-radius}..{radius}."]
+    :not_shown => [heard]
+  }
+
+  if not survey.is_complete() { lines.push("A larger --search-bits may find more.") }
+  lines
+}
