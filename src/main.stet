@@ -7,6 +7,7 @@ import system
 import ./description
 import ./filter { Filter }
 import ./probe { Effort }
+import ./remedies
 import ./report
 import ./response
 import ./survey { Limits, Survey }
@@ -17,6 +18,7 @@ data Options {
   cycles: Positive = 5,          // list the N largest cycles of each kind
   samples: Positive = 10,        // list N outputs of each cycle
   search_bits: SearchBits = 26,  // search completely where there are at most 2^N states
+  no_remedies: Bool,             // don't try other arithmetic
 }
 
 type Positive = Int where it >= 1
@@ -52,6 +54,14 @@ fn read_filter(file: cli.FileOrDash?) -> Filter {
   filter
 }
 
+// Returns the filter's own survey, and the report on its remedies.
+fn investigate(filter: Filter, options: Options) -> (Survey, Text) {
+  if options.no_remedies { return (Survey.of(filter, options.limits()), "") }
+  ranked = remedies.compare(filter, options.limits())
+  own = ranked.first_where(remedy => remedy.filter == filter) else panic("it's always compared")
+  (own.survey, "\n" + report.of_remedies(ranked))
+}
+
 fn complain(message: Str) -> u8 {
   io.report(Exit.trouble.code, "hum: {system.unquoted_line(message)}")
 }
@@ -69,8 +79,8 @@ fn main() -> u8 {
     }
   }
 
-  survey = Survey.of(filter, options.limits())
-  io.write_stdout(report.of_survey(filter, survey, options.samples)) catch e {
+  (survey, advice) = investigate(filter, options)
+  io.write_stdout(report.of_survey(filter, survey, options.samples) + advice) catch e {
     return complain("the report is incomplete: {e}")
   }
 

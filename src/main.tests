@@ -32,7 +32,8 @@ test "a filter that sticks gets its cycles listed, and exits with 1" with scenar
 
     """
   with_tool(() => {
-    expect run_command("smoother --cycles 2") == CommandResult { exit_code: 1, stdout: expected }
+    expect run_command("smoother --cycles 2 --no-remedies")
+      == CommandResult { exit_code: 1, stdout: expected }
   })
 }
 
@@ -70,5 +71,32 @@ test "a bad description, an unstable filter and a missing file exit with 2" with
     expect run_command("x")
       == CommandResult { exit_code: 2, stderr: "hum: \"x\": no such file or folder\n" }
     expect run_command("smoother --search-bits 35").exit_code == 2
+  })
+}
+
+test "remedies are ranked, and the exit code is still the described filter's" with scenarios {
+  expected = """
+    Remedies, by the largest peak found
+      rank  rounding  overflow  quiet from   change
+         1        0         0   every state  carry the error
+         2        0         0   every state  truncate toward zero
+         3        0         0   every state  truncate down, carry the error
+         4        0         0   every state  truncate toward zero, carry the error
+         5        4         0   -            (as described)
+         6        7         0   -            truncate down
+
+    The first remedy in full
+      word 8
+      fraction 3
+      y1 add 7
+      rounding nearest
+      carry yes
+      overflow wrap
+
+    """
+  with_tool(() => {
+    run = run_command("smoother")
+    expect run.exit_code == 1
+    expect run.stdout == run_command("smoother --no-remedies").stdout + "\n" + expected
   })
 }

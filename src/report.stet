@@ -1,8 +1,9 @@
-// Words a survey for the firmware's author.
+// Words surveys for the firmware's author.
 import unicode
 import ./cycle { Cycle, Tally }
 import ./description
 import ./filter { Filter, State }
+import ./remedies { Remedy }
 import ./span { Span }
 import ./survey { Coverage, Finding, Survey }
 
@@ -17,6 +18,43 @@ pub fn of_survey(filter: Filter, survey: Survey, samples: Int) -> Text {
     section("Cycles that overflow", finding_lines(filter, survey.overflow, samples)),
     section("Verdict", verdict_lines(survey)),
   ].join("\n")
+}
+
+pub fn of_remedies(ranked: [Remedy]) -> Text {
+  var rows: List<List<Text>> = [["rank", "rounding", "overflow", "quiet from", "change"]]
+  for index, remedy in ranked {
+    rows.push([
+      "{index + 1}",
+      peak_cell(remedy.survey.rounding),
+      peak_cell(remedy.survey.overflow),
+      quiet_cell(remedy.survey),
+      if remedy.changes.is_empty() { "(as described)" } else { remedy.changes.join(", ") },
+    ])
+  }
+
+  var lines = table_lines(rows, [:right, :right, :right, :left, :left])
+  if ranked.any(remedy => not remedy.survey.is_complete()) {
+    lines.push("+ means that the search was partial, so there may be a larger one.")
+  }
+
+  var text = section("Remedies, by the largest peak found", lines)
+  if ranked.first() is some(best) and not best.changes.is_empty() {
+    text += "\n" + section("The first remedy in full", description.lines(best.filter))
+  }
+
+  text
+}
+
+fn peak_cell(finding: Finding) -> Text {
+  "{finding.peak()}{if finding.is_complete() { " " } else { "+" }}"
+}
+
+fn quiet_cell(survey: Survey) -> Text {
+  match survey.quiet() {
+    :everywhere => "every state"
+    :within(radius) => "{-radius}..{radius}"
+    :not_shown => "-"
+  }
 }
 
 fn section(title: Str, lines: [Text]) -> Text {

@@ -1,13 +1,13 @@
 // The ways that firmware drops the low bits of a number.
 import ./span { Span }
 
-pub table Rounding | word: Str {
-  floor            | "floor"         // v >> n, or two's complement truncation
-  ceiling          | "ceiling"       // -(-v >> n)
-  toward_zero      | "toward-zero"   // C's v / (1 << n), or magnitude truncation
-  nearest          | "nearest"       // (v + half) >> n, so ties go up
-  nearest_away     | "nearest-away"  // ties go away from zero
-  nearest_even     | "nearest-even"  // ties go to the even neighbor
+pub table Rounding | word: Str      | advice: Str {
+  floor            | "floor"        | "truncate down"         // v >> n
+  ceiling          | "ceiling"      | "round up"              // -(-v >> n)
+  toward_zero      | "toward-zero"  | "truncate toward zero"  // C's v / (1 << n)
+  nearest          | "nearest"      | "round to nearest"      // (v + half) >> n, so ties go up
+  nearest_away     | "nearest-away" | "round ties away from zero"
+  nearest_even     | "nearest-even" | "round ties to even"
 }
 
 // A number of low bits to drop.

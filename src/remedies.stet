@@ -1,0 +1,116 @@
+// Other arithmetic for the same coefficients and word, surveyed and ranked.
+import parallel
+import ./filter { Filter, Tap }
+import ./overflow
+import ./rounding { Rounding }
+import ./survey { Limits, Survey }
+
+// The filter as it was described has no changes.
+pub data Remedy { filter: Filter, changes: List<Text>, survey: Survey }
+
+// Surveys the filter and each alternative to it, and returns them all with the best first.
+pub fn compare(described: Filter, limits: Limits) -> List<Remedy> {
+  claim every i in 0..result.size {
+    every j in i..result.size { result[i].survey.peak() <= result[j].survey.peak() }
+  }
+
+  var remedies = parallel.map(candidates(described), filter => {
+    Remedy { filter, changes: changes(described, filter), survey: Survey.of(filter, limits) }
+  })
+
+  // Sorting is stable, so the first sort settles the second's ties.
+  remedies.sort_by(remedy => remedy.tie_breaker())
+  remedies.sort_by(remedy => remedy.survey.peak())
+  remedies
+}
+
+// Among equal peaks, prefer the one that's better covered, and then the smaller change.
+fn Remedy.tie_breaker(self) -> (Bool, Int, Bool, Int) {
+  rounding = @survey.rounding
+  (not @survey.is_complete(), rounding.peak(), not rounding.is_complete(), @changes.size)
+}
+
+fn candidates(described: Filter) -> List<Filter> {
+  var filters: List<Filter> = [described]
+  for rounding in [described.rounding, :nearest, :floor, :toward_zero] {
+    rerounded = rounding_everywhere(described, rounding)
+    filters.push_unique(rerounded)
+    exact = with_exact_products(rerounded)
+    filters.push_unique(Filter { ..exact, carries_error: false })
+    if exact.sum_fraction_bits() > 0 {
+      filters.push_unique(Filter { ..exact, carries_error: true })
+    }
+  }
+
+  for filter in filters.filter(overflow.is_possible) { filters.push_unique(saturating(filter)) }
+  filters
+}
+
+fn rounding_everywhere(take filter: Filter, rounding: Rounding) -> Filter {
+  filter.rounding = rounding
+  for k in 0..filter.order {
+    if is_rounded(filter, filter.taps[k]) { filter.taps[k].rounding = rounding }
+  }
+
+  filter
+}
+
+// A finer sum leaves the accumulator less headroom, so it's given back as much as it needs of that.
+fn with_exact_products(filter: Filter) -> Filter {
+  if not rounds_products(filter) { return filter }
+  var exact = filter
+  for k, tap in filter.taps[..filter.order] {
+    exact.taps[k] = Tap {
+      coefficient: tap.coefficient,
+      is_subtracted: tap.is_subtracted,
+      kept_bits: filter.fraction_bits,
+    }
+  }
+
+  if filter.accumulator_bits is some(bits) {
+    same_headroom = bits + filter.fraction_bits - filter.sum_fraction_bits()
+    exact.accumulator_bits = max(bits, min(same_headroom, accumulator_needed(exact)))
+  }
+
+  exact
+}
+
+// Saturating the output is no use if the accumulator has already wrapped.
+fn saturating(filter: Filter) -> Filter {
+  var changed = Filter { ..filter, overflow: :saturate }
+  if overflow.accumulator_can_wrap(filter) { changed.accumulator_bits = accumulator_needed(filter) }
+  changed
+}
+
+// Returns the width of the narrowest accumulator that never wraps.
+fn accumulator_needed(filter: Filter) -> Int {
+  var bits = filter.sum_fraction_bits() + 2
+  while overflow.accumulator_can_wrap(Filter { ..filter, accumulator_bits: bits }) { bits += 1 }
+  bits
+}
+
+fn is_rounded(filter: Filter, tap: Tap) -> Bool {
+  tap.coefficient != 0 and tap.kept_bits < filter.fraction_bits
+}
+
+fn rounds_products(filter: Filter) -> Bool { filter.taps.any(tap => is_rounded(filter, tap)) }
+
+fn changes(from: Filter, to: Filter) -> List<Text> {
+  var names = List<Text>()
+  is_made_exact = rounds_products(from) and not rounds_products(to)
+  if to.rounding != from.rounding or (to.taps != from.taps and not is_made_exact) {
+    names.push(to.rounding.advice)
+  }
+
+  if is_made_exact { names.push("round only the sum") }
+  if to.carries_error != from.carries_error {
+    names.push(if to.carries_error { "carry the error" } else { "drop the carry" })
+  }
+
+  if to.overflow != from.overflow { names.push("saturate") }
+  if to.accumulator_bits != from.accumulator_bits and to.accumulator_bits is some(bits) {
+    names.push("{bits}-bit accumulator")
+  }
+
+  names
+}
