@@ -146,7 +146,7 @@ fn verdict_lines(survey: Survey) -> List<Text> {
   heard: Text = if survey.hums() {
     "It hums. The largest cycle found peaks at {peak}."
   } else if survey.peak() > 0 {
-    "Undecided. No cycle closed, but one run didn't settle, so it may well hum."
+    "Undecided. No cycle closed, but one run didn't settle: it hums, or dies away very slowly."
   } else {
     "Undecided. No cycle was found, but some starting states weren't covered."
   }

@@ -47,6 +47,30 @@ END
 expect_exit 3 "$PROGRAM" widest
 expect_text out "No cycle closed, but one run didn't settle"
 
+# Rounding turns this into y = -y2 for outputs up to 2114, so there are (4229^2 - 1) / 4 cycles.
+cat > ringing <<END
+word 32
+fraction 17
+y2 subtract 131041
+rounding nearest
+overflow saturate
+END
+expect_exit 1 "$PROGRAM" ringing
+expect_text out 'A complete search found 4,471,110.'
+
+# Its region has 94 million states, so it's called quiet only once the limit is raised.
+cat > carrying <<END
+word 16
+fraction 21
+y1 add 4008009
+y2 subtract 1918857
+rounding nearest
+carry yes
+overflow saturate
+END
+expect_exit 3 "$PROGRAM" carrying --no-remedies
+expect_exit 0 "$PROGRAM" carrying --no-remedies --search-bits 27
+
 expect_exit 2 "$PROGRAM" missing
 expect_text err 'no such file or folder'
 
