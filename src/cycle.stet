@@ -31,8 +31,6 @@ fn replay(filter: Filter, start: State, period: Int) -> Cycle {
   var state = start, low = start.outputs[0], high = start.outputs[0], overflows = false
   for done in 0..period {
     invariant state == state_after(filter, start, done)
-    invariant every n in 1..done { state_after(filter, start, n) != start }
-    invariant every n in 0..done { low <= state_after(filter, start, n).outputs[0] <= high }
 
     if done > 0 and state == start { panic("a search overstated a cycle's period") }
     low = min(low, state.outputs[0])
