@@ -1,0 +1,53 @@
+import random { Rng }
+import ./model { plain_filter }
+import ./span { Span }
+
+// Half of the draws are at an end of the span.
+fn draw(edit rng: Rng, span: Span) -> Int {
+  match rng.below(4) {
+    0 => span.low
+    1 => span.high
+    else => span.low + rng.below(span.size())
+  }
+}
+
+// The accumulator is often as wide as a lane, or one bit from that.
+fn any_filter(edit rng: Rng) -> Filter {
+  limit = 1 << draw(edit rng, Span { low: 0, high: 31 })
+  coefficients =
+    List.filled_by(1 + rng.below(4), _ => { draw(edit rng, Span { low: -limit, high: limit }) })
+
+  word_bits = draw(edit rng, Span { low: 2, high: 32 })
+  plain = plain_filter(word_bits, draw(edit rng, Span { low: 0, high: 31 }), coefficients)
+  var filter = model.with_any_arithmetic(edit rng, plain)
+  if rng.chance(0.4) {
+    filter.accumulator_bits = [32, 32, 33, 63, 64, 65][rng.below(6)]
+  }
+
+  filter
+}
+
+test "each lane steps as the model does, in every accumulator" (seed: u64) {
+  var rng = random.new(seed), seen = Set<Accumulator>()
+  while seen.size < 3 {
+    filter = any_filter(edit rng)
+    states = List.filled_by(width, _ => {
+      var state = State { outputs: [0; 4], carry: draw(edit rng, filter.carries()) }
+      for k in 0..filter.order { state.outputs[k] = i32(draw(edit rng, filter.outputs())) }
+      state
+    })
+
+    stepper = Stepper.new(filter)
+    var block = Block {}
+    for lane, state in states { block.put(lane, state) }
+    stepper.step(edit block)
+    for lane, state in states { expect block.get(lane) == model.step(filter, state).0 }
+    seen.add(stepper.accumulator)
+  }
+}
+
+test "a filter gets the narrowest lanes that hold its sum" {
+  expect Stepper.new(plain_filter(16, 14, [31313, -14991])).accumulator == :bits32
+  expect Stepper.new(plain_filter(16, 15, [62626, -29982])).accumulator == :bits64
+  expect Stepper.new(plain_filter(32, 31, [1 << 31, -(1 << 31), 1 << 30])).accumulator == :wider
+}
