@@ -15,16 +15,21 @@ pub fn Cycle.through(filter: Filter, member: State, period: Int) -> Cycle {
   require period >= 1
   claim result.is_true_of(filter)
 
+  replay(filter, greatest_state(filter, member, period), period)
+}
+
+pub fn greatest_state(filter: Filter, member: State, period: Int) -> State {
   var state = member, greatest = member
   for _ in 1..period {
     state = filter.step(state).state
     if state > greatest { greatest = state }
   }
 
-  replay(filter, greatest, period)
+  greatest
 }
 
-fn replay(filter: Filter, start: State, period: Int) -> Cycle {
+// Returns the cycle that starts at `start`, and panics unless there is one with this period.
+pub fn replay(filter: Filter, start: State, period: Int) -> Cycle {
   require period >= 1
   claim result.is_true_of(filter)
 

@@ -9,7 +9,7 @@ import ./overflow
 import ./rounding { Rounding, Shift }
 
 pub const width = 128
-const vector = 16
+pub const vector = 16
 
 pub type Lane = Int where 0 <= it < width
 pub type Row = [i32; width]
@@ -93,6 +93,8 @@ fn acts_as(filter: Filter, bits: Int) -> Bool {
     or not (overflow.accumulator_can_wrap(filter)
       or overflow.accumulator_can_wrap(Filter { ..filter, accumulator_bits: bits }))
 }
+
+pub fn Stepper.is_vectorized(self) -> Bool { @accumulator != :wider }
 
 // Runs the filter for one sample in every lane.
 pub fn Stepper.step(self, edit block: Block) {

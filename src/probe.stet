@@ -1,9 +1,16 @@
 // The partial search, for when there are too many states to sweep. It follows a sample of starts,
 // so it can find a hum, but can never show that there's none.
+import parallel
 import random { Rng }
+import ./catalog { Catalog }
 import ./cycle { Cycle }
 import ./filter { Filter, State, max_order }
+import ./lanes { Stepper }
+import ./pack { Ending }
 import ./span { Span }
+
+const pack_size = 1024
+const max_wave = 8 * pack_size
 
 // One run may take `steps` samples, and no run begins once that many have been taken in all.
 pub data Effort { starts: Int, steps: Int }
@@ -13,10 +20,11 @@ pub data Sample {
   unsettled_peak: Int?,  // The last run never repeated, and reached this in its second half.
 }
 
-type Ending = cycle(Cycle) | calm | unsettled(peak: Int)
-
-// Follows starts whose outputs are drawn from `outputs`, and may pass `found` a cycle many times.
-// A run is dropped when it comes within `calm_radius` of zero.
+// Follows starts whose outputs are drawn from `outputs`, and passes `found` each hum once. A run is
+// dropped when it comes within `calm_radius` of zero.
+//
+// The starts are followed a wave at a time, in lanes and on all cores. But they're counted one by
+// one, so the result is the same as if each had waited for the last.
 pub fn each_cycle(
   filter: Filter,
   outputs: Span,
@@ -24,19 +32,41 @@ pub fn each_cycle(
   effort: Effort,
   found: fn(Cycle),
 ) -> Sample {
+  stepper = Stepper.new(filter)
+
+  // Too few runs can be longer than this to fill the lanes, so those are followed alone.
+  pack_steps = if stepper.is_vectorized() { effort.steps / (2 * lanes.width) } else { 0 }
   var rng = random.new(0), starts = 0, spent = 0  // A fixed seed makes every report repeatable.
+  var catalog = Catalog.new()
   while starts < effort.starts and spent < effort.steps {
-    (ending, steps) = follow(filter, draw(edit rng, filter, outputs), calm_radius, effort.steps)
-    starts += 1
-    spent += steps
-    match ending {
-      :cycle(cycle) => found(cycle)
-      :calm => {}
-      :unsettled(peak) => return Sample { starts, unsettled_peak: peak }
+    wave = List.filled_by(wave_size(effort, starts, spent), _ => draw(edit rng, filter, outputs))
+    packs = parallel.map(wave.chunks(pack_size).list(), part => {
+      pack.follow(stepper, part, calm_radius, pack_steps, catalog)
+    })
+
+    for index, start in wave {
+      if spent >= effort.steps { break }
+      (ending, steps) = packs[index / pack_size][index % pack_size]
+        else follow(filter, start, calm_radius, effort.steps)
+      starts += 1
+      spent += steps
+      match ending {
+        :repeats(member, period) => if catalog.add(filter, member, period) is some(cycle) {
+          found(cycle)
+        }
+        :settled => {}
+        :unsettled(peak) => return Sample { starts, unsettled_peak: peak }
+      }
     }
   }
 
   Sample { starts, unsettled_peak: none }
+}
+
+// Guesses how many more starts the effort will allow, from the runs so far.
+fn wave_size(effort: Effort, starts: Int, spent: Int) -> Int {
+  affordable = if starts == 0 { 1 } else { (effort.steps - spent).ceil_div(spent / starts) }
+  min(min(affordable, max_wave).round_up(lanes.width), effort.starts - starts)
 }
 
 // Overflow often holds the output near one value or flips its sign at each sample, and such a cycle
@@ -63,10 +93,8 @@ fn follow(filter: Filter, start: State, calm_radius: Int?, max_steps: Int) -> (E
   var state = start, landmark = start, landmark_at = 0, late_peak = 0
   for steps in 1..=max_steps {
     state = filter.step(state).state
-    if calm_radius is some(radius) and state.is_within(radius) { return (:calm, steps) }
-    if state == landmark {
-      return (:cycle(Cycle.through(filter, state, steps - landmark_at)), steps)
-    }
+    if calm_radius is some(radius) and state.is_within(radius) { return (:settled, steps) }
+    if state == landmark { return (:repeats(state, steps - landmark_at), steps) }
 
     if steps.is_power_of_two() { (landmark, landmark_at) = (state, steps) }
     if steps > max_steps / 2 { late_peak = max(late_peak, Int(state.outputs[0]).abs()) }

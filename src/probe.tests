@@ -2,22 +2,65 @@ import ./model { plain_filter }
 
 const modest = Effort { starts: 200, steps: 100_000 }
 
+// The plain search, which follows one start at a time. It returns each run's cycle, if it has one.
+fn plain_sample(
+  filter: Filter,
+  outputs: Span,
+  calm_radius: Int?,
+  effort: Effort,
+) -> (Sample, List<Cycle>) {
+  var rng = random.new(0), starts = 0, spent = 0, cycles = List<Cycle>()
+  while starts < effort.starts and spent < effort.steps {
+    (ending, steps) = follow(filter, draw(edit rng, filter, outputs), calm_radius, effort.steps)
+    starts += 1
+    spent += steps
+    match ending {
+      :repeats(member, period) => cycles.push(Cycle.through(filter, member, period))
+      :settled => {}
+      :unsettled(peak) => return (Sample { starts, unsettled_peak: peak }, cycles)
+    }
+  }
+
+  (Sample { starts, unsettled_peak: none }, cycles)
+}
+
+fn expect_same_as_plain(filter: Filter, calm_radius: Int?, effort: Effort) {
+  (expected, cycles) = plain_sample(filter, filter.outputs(), calm_radius, effort)
+  var hums = List<Cycle>(), found = List<Cycle>()
+  for cycle in cycles {
+    if cycle.peak() > 0 { hums.push_unique(cycle) }
+  }
+
+  sample = each_cycle(filter, filter.outputs(), calm_radius, effort, cycle => found.push(cycle))
+  expect sample == expected and found == hums
+}
+
 test "whatever a sample finds is one of the model's cycles" (seed: u64) {
   filter = model.small_filter(seed, 10)
   periods = Map.of(model.fates(filter).loops, one => (one.states[0], one.states.size))
-  var count = 0
-  sample = each_cycle(
-    filter,
-    filter.outputs(),
-    none,
-    Effort { starts: 20, steps: 1 << 30 },
-    cycle => {
-      expect periods.get(cycle.start) == cycle.period
-      count += 1
-    },
-  )
+  effort = Effort { starts: 20, steps: 1 << 30 }
+  (sample, cycles) = plain_sample(filter, filter.outputs(), none, effort)
+  for cycle in cycles { expect periods.get(cycle.start) == cycle.period }
+  expect cycles.size == 20 and sample == Sample { starts: 20, unsettled_peak: none }
+  expect_same_as_plain(filter, none, effort)
+}
 
-  expect count == 20 and sample == Sample { starts: 20, unsettled_peak: none }
+test "lanes follow as many starts as the plain search, and find the same hums" (seed: u64) {
+  var rng = random.stream(seed, 1)
+  calm_radius: Int? = if rng.chance(0.5) { rng.below(8) } else { none }
+  effort = Effort { starts: 1 + rng.below(1500), steps: 1 + rng.below(1 << (4 + rng.below(13))) }
+  expect_same_as_plain(model.small_filter(seed, 10 + rng.below(20)), calm_radius, effort)
+}
+
+test "runs that reach a known long cycle are charged as if they had gone round it" {
+  set_time_limit(120s)
+
+  // It swings from rail to rail, and its carry takes 1,024 steps to repeat.
+  plain = plain_filter(12, 9, [1629, -1977, 1081, -224])
+  filter = Filter { ..plain, carries_error: true, overflow: :saturate }
+  (_, cycles) = plain_sample(filter, filter.outputs(), 20, Effort { starts: 10, steps: 1 << 20 })
+  expect cycles.any(cycle => cycle.period == 1024)
+  expect_same_as_plain(filter, 20, Effort { starts: 1 << 20, steps: 1 << 19 })
 }
 
 test "it finds the overflow swing of a 32-bit filter, and drops the runs that calm down" {

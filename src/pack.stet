@@ -1,0 +1,158 @@
+// Follows a pack of runs in lanes, and ends each at the very step where the probe would alone.
+import cpu/simd512
+import ./catalog { Catalog }
+import ./filter { State }
+import ./lanes { Block, Row, Stepper, vector, width }
+
+// A run that's settled has come within the calm radius, or is on a cycle that's already known.
+pub type Ending = repeats(member: State, period: Int) | settled | unsettled(peak: Int)
+
+// The runs that have ended give up their lanes after this many steps.
+const max_leg = 32
+
+type Group {
+  states: Block = Block {},
+  landmarks: Block = Block {},
+  runs: [Int; width] = [0; width],  // Each lane's position among the starts.
+}
+
+// The runs that are still going fill the first `size` lanes.
+type Pack { groups: List<Group>, size: Int, endings: List<(Ending, Int)?> }
+
+// Returns each run's ending and its number of steps, or none if that's more than `max_steps`.
+pub fn follow(
+  stepper: Stepper,
+  starts: [State],
+  calm_radius: Int?,
+  max_steps: Int,
+  catalog: Catalog,
+) -> List<(Ending, Int)?> {
+  var pack = Pack.of(starts), steps = 0, landmark_at = 0
+  while pack.size > 0 and steps < max_steps {
+    leg = min(min(max(steps, 1), max_leg), max_steps - steps)
+    pack.advance(stepper, calm_radius, steps, leg, landmark_at)
+    steps += leg
+    if steps.is_power_of_two() {
+      landmark_at = steps
+      if catalog.has_long_cycles() { pack.end_known(catalog, steps, max_steps) }
+      for edit group in pack.groups[..pack.size.ceil_div(width)] { group.landmarks = group.states }
+    }
+  }
+
+  take pack.endings
+}
+
+fn Pack.of(starts: [State]) -> Pack {
+  var groups = List.filled(starts.size.ceil_div(width), Group {})
+  for run, start in starts {
+    edit group = groups[run / width]
+    group.states.put(run % width, start)
+    group.landmarks.put(run % width, start)
+    group.runs[run % width] = run
+  }
+
+  Pack { groups, size: starts.size, endings: List.filled(starts.size, none) }
+}
+
+// Takes `leg` more steps. It goes backward, so that a lane is only refilled from one that's moved.
+fn Pack.advance(
+  edit self,
+  stepper: Stepper,
+  calm_radius: Int?,
+  steps: Int,
+  leg: Int,
+  landmark_at: Int,
+) {
+  radius = i32(calm_radius else -1)
+  for number in reverse 0..@size.ceil_div(width) {
+    var events: Row = [no_event; width]
+    edit group = @groups[number]
+    for step in 1..=leg {
+      stepper.step(edit group.states)
+      watch(group.states, group.landmarks, stepper.filter.order, radius, i32(step), edit events)
+    }
+
+    for lane in reverse 0..min(width, @size - number * width) {
+      if events[lane] == no_event { continue }
+      ended_at = steps + events[lane] / 2
+      ending: Ending = if events[lane] % 2 == 0 {
+        :settled
+      } else {
+        :repeats(@groups[number].landmarks.get(lane), ended_at - landmark_at)
+      }
+
+      @end(number * width + lane, ending, ended_at)
+    }
+  }
+}
+
+// A run that's on a cycle ends one period after the first landmark that stays for that long.
+fn Pack.end_known(edit self, catalog: Catalog, landmark_at: Int, max_steps: Int) {
+  for place in reverse 0..@size {
+    period = catalog.period_at(@groups[place / width].states.get(place % width)) else continue
+    var last_landmark = landmark_at
+    while last_landmark < period { last_landmark *= 2 }
+    if last_landmark + period <= max_steps { @end(place, :settled, last_landmark + period) }
+  }
+}
+
+// Records a run's ending, and moves the last run into its lane.
+fn Pack.end(edit self, place: Int, ending: Ending, steps: Int) {
+  @size -= 1
+  last = @groups[@size / width]
+  state = last.states.get(@size % width)
+  landmark = last.landmarks.get(@size % width)
+  run = last.runs[@size % width]
+
+  edit group = @groups[place / width]
+  @endings[group.runs[place % width]] = (ending, steps)
+  group.states.put(place % width, state)
+  group.landmarks.put(place % width, landmark)
+  group.runs[place % width] = run
+}
+
+// An event is twice its step for a calm state, and one more for a repeat. So the least comes first.
+const no_event: i32 = 1 << 30
+
+simd fn watch(
+  states: Block,
+  landmarks: Block,
+  order: Int,
+  radius: i32,
+  step: i32,
+  edit events: Row,
+) {
+  simd512.enable()
+  calm = 2 * step
+  repeat = calm + 1
+  least = -radius
+  for group in 0..width / vector {
+    at = group * vector
+    var moved = [i32(0); vector], low = [i32(0); vector], high = [i32(0); vector]
+    for k in 0..vector {
+      y1 = states.outputs[0][at + k]
+      y2 = states.outputs[1][at + k]
+      moved[k] = (y1 ^ landmarks.outputs[0][at + k])
+        | (y2 ^ landmarks.outputs[1][at + k])
+        | (states.carries[at + k] ^ landmarks.carries[at + k])
+      low[k] = min(y1, y2)
+      high[k] = max(y1, y2)
+    }
+
+    if order > 2 {
+      for k in 0..vector {
+        y3 = states.outputs[2][at + k]
+        y4 = states.outputs[3][at + k]
+        moved[k] |= (y3 ^ landmarks.outputs[2][at + k]) | (y4 ^ landmarks.outputs[3][at + k])
+        low[k] = min(low[k], min(y3, y4))
+        high[k] = max(high[k], max(y3, y4))
+      }
+    }
+
+    for k in 0..vector {
+      is_calm = (low[k] >= least) & (high[k] <= radius)
+      event = if is_calm { calm } else if moved[k] == 0 { repeat } else { no_event }
+      events[at + k] = min(events[at + k], event)
+    }
+  }
+}
