@@ -6,6 +6,7 @@ import arrays
 import cpu/simd512
 import ./filter { Filter, Order, State, max_order }
 import ./overflow
+import ./line { Line }
 import ./rounding { Rounding, Shift }
 
 pub const width = 128
@@ -27,6 +28,28 @@ pub inline fn Block.get(self, lane: Lane) -> State {
 pub inline fn Block.put(edit self, lane: Lane, state: State) {
   for k in 0..max_order { @outputs[k][lane] = state.outputs[k] }
   @carries[lane] = i32(state.carry)
+}
+
+pub inline fn Block.copy_lane(edit self, lane: Lane, from: Block, from_lane: Lane) {
+  for k in 0..max_order { @outputs[k][lane] = from.outputs[k][from_lane] }
+  @carries[lane] = from.carries[from_lane]
+}
+
+// Puts the first `count` states of a line in the lanes from `first` on.
+pub simd fn Block.put_line(edit self, first: Lane, line: Line, count: Int, order: Order) {
+  require 0 <= count <= width - first
+
+  simd512.enable()
+  for k in 0..order {
+    fill(edit @outputs[k][first..first + count], line.first.outputs[k], line.stride.outputs[k])
+  }
+
+  fill(edit @carries[first..first + count], i32(line.first.carry), i32(line.stride.carry))
+}
+
+inline fn fill(edit values: [i32], first: i32, stride: i32) {
+  if stride == 0 { return values.fill(first) }
+  for k in 0..values.size { values[k] = i32(Int(first) + Int(stride) * k) }
 }
 
 // Any rounding is a shift, after adding a bias that may depend on the sign or the last bit kept.

@@ -1,5 +1,6 @@
 // A box of states, numbered from 0 so that each can have a bit in a bitmap.
 import ./filter { Filter, Order, State, max_order }
+import ./line { Line }
 import ./span { Span }
 
 // A low-pass filter's outputs change slowly, so its hums lie along a thin diagonal, and an upright
@@ -39,6 +40,30 @@ pub fn Region.size(self) -> Int? {
   size
 }
 
+// Returns the number of cells in a region that's being swept.
+pub fn Region.count(self) -> Int {
+  @size() else panic("the caller checks that the region is small")
+}
+
+// Cuts the region across its slowest axis, so that its lines stay long.
+pub fn Region.halves(self) -> [Region; 2] {
+  require @count() >= 2
+
+  var parts = [self, self]
+  slowest = @axes.find_last_where(axis => axis.size() > 1)
+  if slowest is some(k) and (k > 0 or @runs_along_carries()) {
+    (parts[0].axes[k], parts[1].axes[k]) = @axes[k].halves()
+  } else if @carries.size() > 1 {
+    (parts[0].carries, parts[1].carries) = @carries.halves()
+  } else {
+    (parts[0].axes[0], parts[1].axes[0]) = @axes[0].halves()
+  }
+
+  parts
+}
+
+fn Region.runs_along_carries(self) -> Bool { @carries.size() > @axes[0].size() }
+
 // Returns the number of the state's cell, or none if it's outside the region.
 pub inline fn Region.index_of(self, state: State) -> Int? {
   var point = [0; max_order]
@@ -69,6 +94,46 @@ pub inline fn Region.each_state(self, visit: fn(Int, State)) {
 
     first += @carries.size()
     if not @advance(edit point) { return }
+  }
+}
+
+// Visits every state, in lines that run along the first axis, or along the carries if they're more.
+pub inline fn Region.each_line(self, visit: fn(Line)) {
+  var firsts = self, stride = State { outputs: [0; max_order] }
+  if @runs_along_carries() {
+    firsts.carries.high = @carries.low
+    stride.carry = 1
+    return firsts.each_state((_, first) => visit(Line { first, stride, size: @carries.size() }))
+  }
+
+  var direction = [1, 0, 0, 0], point = [0; max_order]
+  shear(edit direction, -@slant.factor)
+  for k in 0..@order { stride.outputs[k] = i32(direction[k]) }
+  for k in 0..max_order { point[k] = @axes[k].low }
+  firsts.axes[0].high = @axes[0].low
+  loop {
+    var outputs = copy point
+    shear(edit outputs, -@slant.factor)
+
+    // These are the offsets along the line at which every output fits the word.
+    var inside = Span { low: 0, high: @axes[0].size() - 1 }
+    for k in 0..@order {
+      inside = inside.keeping(direction[k], @word.high - outputs[k])
+      inside = inside.keeping(-direction[k], outputs[k] - @word.low)
+    }
+
+    if inside.size() > 0 {
+      var first = State { outputs: [0; max_order] }
+      for k in 0..@order {
+        first.outputs[k] = i32(outputs[k] + direction[k] * inside.low)
+      }
+
+      for carry in @carries.low..=@carries.high {
+        visit(Line { first: State { ..first, carry }, stride, size: inside.size() })
+      }
+    }
+
+    if not firsts.advance(edit point) { return }
   }
 }
 

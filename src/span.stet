@@ -21,3 +21,19 @@ pub fn Span.plus(self, other: Span) -> Span {
 pub fn Span.times(self, factor: Int) -> Span {
   Span { low: min(@low * factor, @high * factor), high: max(@low * factor, @high * factor) }
 }
+
+pub fn Span.halves(self) -> (Span, Span) {
+  middle = @low + @size() / 2
+  (Span { low: @low, high: middle - 1 }, Span { low: middle, high: @high })
+}
+
+// Keeps the values for which `factor * value <= limit`. If there are none, the size isn't positive.
+pub inline fn Span.keeping(self, factor: Int, limit: Int) -> Span {
+  match factor {
+    0 => if limit >= 0 { self } else { Span { low: @low, high: @low - 1 } }
+    1 => Span { low: @low, high: min(@high, limit) }
+    -1 => Span { low: max(@low, -limit), high: @high }
+    _ if factor > 0 => Span { low: @low, high: min(@high, limit.floor_div(factor)) }
+    else => Span { low: max(@low, -(limit.floor_div(-factor))), high: @high }
+  }
+}

@@ -1,44 +1,42 @@
-// The complete search, which follows every state of a region and needs one bit for each.
+// The complete search, which follows a region's states and marks each one that it visits by a bit.
+import ./bitmap { Bitmap }
 import ./cycle { Cycle }
 import ./filter { Filter, State }
+import ./lanes { Stepper }
 import ./region { Region }
+import ./sieve
 
-type Bitmap { words: List<u64> }
-
-fn Bitmap.new(size: Int) -> Bitmap { Bitmap { words: List.filled(size.ceil_div(64), u64(0)) } }
-
-// Sets a bit, and returns true if it was clear.
-inline fn Bitmap.mark(edit self, index: Int) -> Bool {
-  edit word = @words[index >> 6]
-  bit = u64(1) << (index & 63)
-  if word & bit != 0 { return false }
-  word |= bit
-  true
-}
+// A smaller region is walked sooner than lanes can be set up for it.
+const min_sifted = 1 << 11
 
 // Calls `found` once for each cycle whose states all lie in the region.
-//
+pub fn each_cycle(filter: Filter, region: Region, found: fn(Cycle)) {
+  var visited = Bitmap.new(region.count())
+  each_seed(filter, region, seed => {
+    if walk(filter, region, seed, edit visited) is some(cycle) { found(cycle) }
+  })
+}
+
+// Visits at least one state of each cycle in the region.
+fn each_seed(filter: Filter, region: Region, visit: fn(State)) {
+  if region.count() >= min_sifted {
+    stepper = Stepper.new(filter)
+    if stepper.is_vectorized() { return sieve.each_seed(stepper, [region], :crests, visit) }
+  }
+
+  region.each_state((_, state) => visit(state))
+}
+
 // A walk goes on until it leaves the region or meets a marked state. So the first walk to touch a
 // cycle goes all the way round it and meets its own trail, and no later one does.
-pub fn each_cycle(filter: Filter, region: Region, found: fn(Cycle)) {
-  var visited = Bitmap.new(region.size() else panic("the caller checks that the region is small"))
-  region.each_state((start_index, start) => {
-    if not visited.mark(start_index) { return }
-    var state = start, length = 0
-    loop {
-      state = filter.step(state).state
-      length += 1
-      index = region.index_of(state) else return
+fn walk(filter: Filter, region: Region, start: State, edit visited: Bitmap) -> Cycle? {
+  var state = start, length = 0
+  while visited.mark(try region.index_of(state)) {
+    state = filter.step(state).state
+    length += 1
+  }
 
-      // Every cell before the start's was marked by an earlier walk, so there's no need to look.
-      if index < start_index { return }
-      if not visited.mark(index) { break }
-    }
-
-    if steps_to(filter, start, state, length) is some(lead_in) {
-      found(Cycle.through(filter, state, length - lead_in))
-    }
-  })
+  Cycle.through(filter, state, length - try steps_to(filter, start, state, length))
 }
 
 // Looks for `target` among the first `length` states of a walk. One bit can't say which walk marked

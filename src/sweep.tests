@@ -36,3 +36,39 @@ test "a sweep of a box finds just the cycles that stay in it" (seed: u64, slant:
     .filter(one => { one.states.all(state => region.index_of(state) is not none) })
   expect_finds(filter, region, inside)
 }
+
+// The plain sweep, which walks from every state in turn.
+fn plain_cycles(filter: Filter, region: Region) -> List<Cycle> {
+  var walks = List.filled(region.count(), -1), cycles = List<Cycle>()
+  region.each_state((start_index, start) => {
+    var state = start
+    while region.index_of(state) is some(index) and walks[index] == -1 {
+      walks[index] = start_index
+      state = filter.step(state).state
+    }
+
+    if region.index_of(state) is some(index) and walks[index] == start_index {
+      var period = 1, later = filter.step(state).state
+      while later != state {
+        later = filter.step(later).state
+        period += 1
+      }
+
+      cycles.push(Cycle.through(filter, state, period))
+    }
+  })
+
+  cycles
+}
+
+fn expect_same_as_plain(filter: Filter, region: Region) {
+  var found = List<Cycle>()
+  each_cycle(filter, region, cycle => found.push(cycle))
+  expected = plain_cycles(filter, region)
+  expect found.sorted_by(cycle => cycle.start) == expected.sorted_by(cycle => cycle.start)
+}
+
+test "a sweep that's large enough to sift finds what the plain one does" (seed: u64, slant: Slant) {
+  filter = model.small_filter(seed, 16)
+  expect_same_as_plain(filter, Region { ..Region.whole(filter), slant })
+}
