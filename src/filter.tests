@@ -59,3 +59,17 @@ test "a step agrees with the model at every width" (seed: u64) {
     expect filter.carries().has(next.state.carry)
   }
 }
+
+test "a carry can grow by its room, and only the next carry grows with it" (seed: u64) {
+  var rng = random.stream(seed, 1)
+  var filter = Filter { ..model.small_filter(seed, 12), carries_error: true }
+  var state = State { outputs: [0; 4], carry: draw(edit rng, filter.carries()) }
+  for k in 0..filter.order { state.outputs[k] = i32(draw(edit rng, filter.outputs())) }
+  next = model.step(filter, state).0
+  room = filter.carry_room(state)
+  expect room >= 0
+  for more in 0..=room {
+    later = model.step(filter, State { ..state, carry: state.carry + more }).0
+    expect later == State { ..next, carry: next.carry + more }
+  }
+}

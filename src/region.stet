@@ -81,6 +81,17 @@ pub inline fn Region.index_of(self, state: State) -> Int? {
   index * @carries.size() + (state.carry - @carries.low)
 }
 
+// Returns the state in a cell, or none if the cell is unused.
+pub inline fn Region.state_at(self, index: Int) -> State? {
+  var point = [0; max_order], rest = index / @carries.size()
+  for k in 0..@order {
+    point[k] = @axes[k].low + rest % @axes[k].size()
+    rest /= @axes[k].size()
+  }
+
+  State { outputs: try @outputs_at(point), carry: @carries.low + index % @carries.size() }
+}
+
 // Visits every state with its cell's number, in the order of those numbers.
 pub inline fn Region.each_state(self, visit: fn(Int, State)) {
   var point = [0; max_order], first = 0

@@ -28,6 +28,7 @@ test "each state in a box has a cell of its own, and no other state has one" (
   var cells = Map<State, Int>(), previous = -1
   region.each_state((index, state) => {
     expect previous < index < (region.size() else 0) and not cells.has(state)
+    expect region.state_at(index) == state
     cells[state] = index
     previous = index
   })

@@ -48,6 +48,21 @@ pub fn Rounding.leftovers(self, shift: Shift) -> Span {
   }
 }
 
+// Returns the most that can be left over by a value that rounds to `rounded`.
+pub inline fn Rounding.greatest_leftover(self, rounded: i128, shift: Shift) -> Int {
+  unit = 1 << shift
+  half = unit >> 1
+  if shift == 0 { return 0 }
+  match self {
+    :floor => unit - 1
+    :ceiling => 0
+    :toward_zero => if rounded < 0 { 0 } else { unit - 1 }
+    :nearest => half - 1
+    :nearest_away => half - Int(rounded >= 0)
+    :nearest_even => half - Int(rounded & 1)
+  }
+}
+
 // Every bound on a hum starts from this fact.
 pub proof fn leftovers_are_bounded(rounding: Rounding, value: Wide, shift: Shift) {
   spec span = rounding.leftovers(shift)

@@ -1,5 +1,6 @@
 // The complete search, which follows a region's states and marks each one that it visits by a bit.
 import ./bitmap { Bitmap }
+import ./carries
 import ./cycle { Cycle }
 import ./filter { Filter, State }
 import ./lanes { Stepper }
@@ -9,22 +10,29 @@ import ./sieve
 // A smaller region is walked sooner than lanes can be set up for it.
 const min_sifted = 1 << 11
 
-// Calls `found` once for each cycle whose states all lie in the region.
+// Calls `found` once for each cycle whose states all lie in the region, unless its output stays
+// at zero. A filter has a cycle like that for each error that it can carry.
 pub fn each_cycle(filter: Filter, region: Region, found: fn(Cycle)) {
   var visited = Bitmap.new(region.count())
   each_seed(filter, region, seed => {
-    if walk(filter, region, seed, edit visited) is some(cycle) { found(cycle) }
+    if walk(filter, region, seed, edit visited) is some(cycle) and cycle.peak() > 0 { found(cycle) }
   })
 }
 
-// Visits at least one state of each cycle in the region.
+// Visits at least one state of each hum in the region.
 fn each_seed(filter: Filter, region: Region, visit: fn(State)) {
-  if region.count() >= min_sifted {
-    stepper = Stepper.new(filter)
-    if stepper.is_vectorized() { return sieve.each_seed(stepper, [region], :crests, visit) }
+  boxes: List<Region> = if carries.can_narrow(region) {
+    carries.narrow(filter, region)
+  } else {
+    [region]
   }
 
-  region.each_state((_, state) => visit(state))
+  if boxes.sum(Region.count) >= min_sifted {
+    stepper = Stepper.new(filter)
+    if stepper.is_vectorized() { return sieve.each_seed(stepper, boxes, :crests, visit) }
+  }
+
+  for box in boxes { box.each_state((_, state) => visit(state)) }
 }
 
 // A walk goes on until it leaves the region or meets a marked state. So the first walk to touch a

@@ -9,7 +9,8 @@ fn expect_finds(filter: Filter, region: Region, loops: [Loop]) {
     found.push((cycle.start, cycle.period, cycle.peak(), cycle.overflows))
   })
 
-  expected = loops.map(one => (one.states[0], one.states.size, one.peak(), one.overflows))
+  hums = loops.filter(one => one.peak() > 0)
+  expected = hums.map(one => (one.states[0], one.states.size, one.peak(), one.overflows))
   expect found.sorted() == expected.sorted()
 }
 
@@ -17,7 +18,7 @@ test "a first-order filter sticks at each value in its dead band" {
   filter = model.plain_filter(8, 3, [7])
   var stuck = List<Int>()
   each_cycle(filter, Region.whole(filter), cycle => stuck.push(cycle.low))
-  expect stuck.sorted() == [-3, -2, -1, 0, 1, 2, 3, 4]
+  expect stuck.sorted() == [-3, -2, -1, 1, 2, 3, 4]
 }
 
 test "a sweep of all states finds each of the model's cycles once" (seed: u64) {
@@ -64,11 +65,23 @@ fn plain_cycles(filter: Filter, region: Region) -> List<Cycle> {
 fn expect_same_as_plain(filter: Filter, region: Region) {
   var found = List<Cycle>()
   each_cycle(filter, region, cycle => found.push(cycle))
-  expected = plain_cycles(filter, region)
+  expected = plain_cycles(filter, region).filter(cycle => cycle.peak() > 0)
   expect found.sorted_by(cycle => cycle.start) == expected.sorted_by(cycle => cycle.start)
 }
 
 test "a sweep that's large enough to sift finds what the plain one does" (seed: u64, slant: Slant) {
   filter = model.small_filter(seed, 16)
   expect_same_as_plain(filter, Region { ..Region.whole(filter), slant })
+}
+
+test "so does a sweep whose carries are stepped in runs" (seed: u64) {
+  var rng = random.stream(seed, 1), filter = model.small_filter(seed, 8)
+  filter = Filter { ..filter, fraction_bits: filter.fraction_bits + 4, carries_error: true }
+  for edit tap in filter.taps[..filter.order] {
+    tap.coefficient = 16 * tap.coefficient + rng.below(16) - 8
+    tap.kept_bits += 4
+  }
+
+  if filter.accumulator_bits is some(bits) { filter.accumulator_bits = bits + 4 }
+  expect_same_as_plain(filter, Region.whole(filter))
 }

@@ -1,0 +1,97 @@
+// Narrows a region whose states are mostly carries, by stepping whole runs of them at once.
+//
+// States that differ only a little in their carry round to the same output, and keep the same
+// difference. So a run of carries steps to two or three runs. A cycle steps onto itself, so each
+// state of a cycle in the region is still there, however often the region is stepped.
+import arrays
+import ./filter { Filter }
+import ./region { Region }
+import ./span { Span }
+
+// Stepping a run takes about as long as sifting this many states.
+const run_cost = 16
+
+// Neighboring cells of the region, which all have the same outputs.
+data Run { first: Int, size: Int }
+
+// Returns true if the runs are long, and wouldn't take much more memory than a full bitmap.
+pub fn can_narrow(region: Region) -> Bool {
+  run_size = region.carries.size()
+  run_size >= 2 * run_cost and (run_size >= 1024 or region.count() / run_size <= 1 << 16)
+}
+
+// Returns boxes that hold every state of each cycle in the region, unless it's the filter at rest.
+pub fn narrow(filter: Filter, region: Region) -> List<Region> {
+  run_size = region.carries.size()
+  var states = region.count(), work = 0
+  var runs = List.filled_by(states / run_size, k => Run { first: k * run_size, size: run_size })
+  max_runs = max(runs.size, 1 << 16)
+  loop {
+    cost = runs.size * run_cost
+    runs = merged(stepped(filter, region, runs), run_size)
+    left = runs.sum(run => run.size)
+    dropped = replace(edit states, left) - left
+    work += cost
+
+    // A slow start is put up with, until it has cost as much as sifting the rest would.
+    is_paying = dropped > cost or (dropped > 0 and work < states)
+    if not is_paying or runs.size > max_runs { break }
+  }
+
+  runs.map(run => box_of(region, run))
+}
+
+// Returns what the runs step to, apart from states that are outside the region or were at rest.
+fn stepped(filter: Filter, region: Region, runs: [Run]) -> List<Run> {
+  var images = List<Run>()
+  for run in runs {
+    var state = region.state_at(run.first) else continue
+    var left = run.size
+    while left > 0 {
+      size = min(left, filter.carry_room(state) + 1)
+      next = filter.step(state).state
+      is_at_rest = state.is_within(0) and next.is_within(0)
+      if not is_at_rest and region.index_of(next) is some(first) {
+        images.push(Run { first, size })
+      }
+
+      state.carry += size
+      left -= size
+    }
+  }
+
+  images
+}
+
+fn merged(take runs: List<Run>, run_size: Int) -> List<Run> {
+  runs.sort_by_int(run => run.first)
+  var count = 0
+  for k in 0..runs.size {
+    run = runs[k]
+    if count > 0 and runs[count - 1].joins(run, run_size) {
+      edit last = runs[count - 1]
+      last.size = max(last.size, run.first + run.size - last.first)
+    } else {
+      runs[count] = run
+      count += 1
+    }
+  }
+
+  runs.truncate(count)
+  runs
+}
+
+inline fn Run.joins(self, later: Run, run_size: Int) -> Bool {
+  end = @first + @size
+  later.first < end or (later.first == end and end % run_size != 0)
+}
+
+fn box_of(region: Region, run: Run) -> Region {
+  state = region.state_at(run.first) else panic("a step only leads to states that fit the word")
+  Region {
+    ..region,
+    slant: :upright,
+    axes: arrays.map(state.outputs, output => Span { low: output, high: output }),
+    carries: Span { low: state.carry, high: state.carry + run.size - 1 },
+  }
+}
