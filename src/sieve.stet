@@ -22,56 +22,61 @@ pub table Holding | first_leg: Int {
 const no_ceiling = i32.max_value()
 const jobs_per_wave = 32
 const min_job = 1 << 13
-const first_job = 1 << 15
 const max_job = 1 << 22
-const seeds_per_wave = 1 << 16
+
+// A filter can have millions of cycles. So once a job has this many seeds, it finishes its piece
+// and hands back the rest.
+const max_seeds = 1 << 12
+const piece_size = 1 << 13
 
 // Visits at least one state of each cycle that the boxes hold, along with some others.
 pub fn each_seed(stepper: Stepper, take boxes: List<Region>, holding: Holding, visit: fn(State)) {
-  even_share = (boxes.sum(Region.count) / jobs_per_wave).clamp(min_job, max_job)
-  var job_size = min(even_share, first_job)
+  job_size = (boxes.sum(Region.count) / jobs_per_wave).clamp(min_job, max_job)
   while not boxes.is_empty() {
     var jobs = List<List<Region>>()
     while not boxes.is_empty() and jobs.size < jobs_per_wave {
-      jobs.push(take_job(edit boxes, job_size))
+      jobs.push(take_states(edit boxes, job_size))
     }
 
-    wave = parallel.map(jobs, job => sift(stepper, job, holding))
-    for seeds in wave {
+    for (seeds, rest) in parallel.map(jobs, job => sift(stepper, job, holding)) {
       for seed in seeds { visit(seed) }
+      boxes.extend(rest)
     }
-
-    // More runs meet in a larger job, but a filter with millions of cycles would fill the memory.
-    is_roomy = wave.sum(seeds => seeds.size) < seeds_per_wave
-    job_size = if is_roomy { min(2 * job_size, even_share) } else { max(job_size / 2, min_job) }
   }
 }
 
 // Takes about `size` states from the end of the list.
-fn take_job(edit boxes: List<Region>, size: Int) -> List<Region> {
-  var job = List<Region>(), taken = 0
+fn take_states(edit boxes: List<Region>, size: Int) -> List<Region> {
+  var part = List<Region>(), taken = 0
   while 2 * taken < size and boxes.pop() is some(box) {
     if box.count() > size {
       boxes.extend(box.halves())
     } else {
       taken += box.count()
-      job.push(box)
+      part.push(box)
     }
   }
 
-  job
+  part
 }
 
-fn sift(stepper: Stepper, boxes: [Region], holding: Holding) -> List<State> {
+// Returns the seeds, and any boxes that it didn't get to.
+fn sift(
+  stepper: Stepper,
+  take boxes: List<Region>,
+  holding: Holding,
+) -> (List<State>, List<Region>) {
   var sieve = Sieve.new(boxes.sum(Region.count), holding)
-  for box in boxes {
-    box.each_line(line => {
-      sieve.pour(stepper, if holding == :crests { line.crests(box.order) } else { line })
-    })
+  while not boxes.is_empty() and sieve.seeds.size < max_seeds {
+    for box in take_states(edit boxes, piece_size) {
+      box.each_line(line => {
+        sieve.pour(stepper, if holding == :crests { line.crests(box.order) } else { line })
+      })
+    }
   }
 
   for level in 0..sieve.stages.size { sieve.drain(stepper, level) }
-  take sieve.seeds
+  (take sieve.seeds, boxes)
 }
 
 // Runs wait here until they fill a block, and then take `leg` steps.
@@ -122,12 +127,12 @@ fn Sieve.drain(edit self, stepper: Stepper, level: Int) {
   if stage.size == 0 { return }
   if level == 0 and @holding == :crests { stage.ceilings = stage.states.outputs[0] }
   survivors = climb(stepper, edit stage.states, stage.ceilings, stage.leg, stage.size)
-  is_last = not stage.is_paying() or level + 1 == @stages.size
   var kept = [u8(0); width]
   count = drop_repeats(edit @stages[level], edit @notes, level, survivors, edit kept)
   edit emptied = @stages[level]
   emptied.entered += replace(edit emptied.size, 0)
   emptied.passed += count
+  is_last = not emptied.is_paying() or level + 1 == @stages.size
   for lane in kept[..count] {
     if is_last {
       @seeds.push(@stages[level].states.get(lane))
@@ -148,7 +153,8 @@ inline fn Stage.take_run(edit self, from: Stage, lane: Lane) -> Bool {
 
 // Once a stage drops hardly any runs, they're mostly on cycles, and more steps would be wasted.
 fn Stage.is_paying(self) -> Bool {
-  @entered < 8 * width or 1024 * (@entered - @passed) > @entered * min(@leg, 128)
+  is_on_trial = @entered < 8 * width and @entered.ceil_div(width) * @leg < 256
+  is_on_trial or 1024 * (@entered - @passed) > @entered * min(@leg, 128)
 }
 
 // Lists the surviving lanes that no earlier run stands for, and returns how many there are. That
