@@ -34,9 +34,7 @@ fn weighted(weights: [Int], values: Span) -> Span {
 
 // Bounds how far rounding can move a weighted sum of recent outputs.
 pub fn rounding_reach(filter: Filter, response: Response, weights: [Int]) -> Reach {
-  if not filter.carries_error {
-    return response.sustained(weights, product_errors(filter).plus(sum_errors(filter)))
-  }
+  if not filter.carries_error { return response.sustained(weights, sample_errors(filter)) }
 
   // A carried error is given back a sample later, so only its change disturbs the filter.
   var changes = weights + [0]
@@ -45,6 +43,9 @@ pub fn rounding_reach(filter: Filter, response: Response, weights: [Int]) -> Rea
   lost = response.sustained(weights, product_errors(filter))
   Reach { low: lost.low + carried.low, high: lost.high + carried.high }
 }
+
+// Returns what all of a sample's rounding can add, in units of an exact product's last bit.
+pub fn sample_errors(filter: Filter) -> Span { product_errors(filter).plus(sum_errors(filter)) }
 
 // Returns what rounding the sum can add to it, in units of an exact product's last bit.
 pub fn sum_errors(filter: Filter) -> Span {

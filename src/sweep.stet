@@ -4,11 +4,15 @@ import ./carries
 import ./cycle { Cycle }
 import ./filter { Filter, State }
 import ./lanes { Stepper }
+import ./polygons
 import ./region { Region }
-import ./sieve
+import ./sieve { Holding }
 
 // A smaller region is walked sooner than lanes can be set up for it.
 const min_sifted = 1 << 11
+
+// This keeps the polygons to a small part of a sweep's time, where they turn out not to help.
+const states_per_polygon = 256
 
 // Calls `found` once for each cycle whose states all lie in the region, unless its output stays
 // at zero. A filter has a cycle like that for each error that it can carry.
@@ -21,18 +25,24 @@ pub fn each_cycle(filter: Filter, region: Region, found: fn(Cycle)) {
 
 // Visits at least one state of each hum in the region.
 fn each_seed(filter: Filter, region: Region, visit: fn(State)) {
-  boxes: List<Region> = if carries.can_narrow(region) {
-    carries.narrow(filter, region)
-  } else {
-    [region]
-  }
-
+  (boxes, holding) = narrow(filter, region)
   if boxes.sum(Region.count) >= min_sifted {
     stepper = Stepper.new(filter)
-    if stepper.is_vectorized() { return sieve.each_seed(stepper, boxes, :crests, visit) }
+    if stepper.is_vectorized() { return sieve.each_seed(stepper, boxes, holding, visit) }
   }
 
   for box in boxes { box.each_state((_, state) => visit(state)) }
+}
+
+// Returns the boxes that a sweep has to start from, and what they hold of each hum.
+fn narrow(filter: Filter, region: Region) -> (List<Region>, Holding) {
+  if carries.can_narrow(region) { return (carries.narrow(filter, region), :crests) }
+  if region.count() >= min_sifted and region == Region.whole(filter) and polygons.suit(filter) {
+    boxes = polygons.cover(filter, region.count() / states_per_polygon)
+    if boxes.sum(Region.count) < region.count() / 2 { return (boxes, :any_state) }
+  }
+
+  ([region], :crests)
 }
 
 // A walk goes on until it leaves the region or meets a marked state. So the first walk to touch a

@@ -1,6 +1,7 @@
 import random
 import ./model { Loop }
 import ./region { Slant }
+import ./rounding { Rounding }
 import ./span { Span }
 
 fn expect_finds(filter: Filter, region: Region, loops: [Loop]) {
@@ -83,5 +84,17 @@ test "so does a sweep whose carries are stepped in runs" (seed: u64) {
   }
 
   if filter.accumulator_bits is some(bits) { filter.accumulator_bits = bits + 4 }
+  expect_same_as_plain(filter, Region.whole(filter))
+}
+
+test "so does a sweep of a wrapping biquad, which starts from polygons" (seed: u64) {
+  var rng = random.new(seed)
+  second = -8 - rng.below(52)
+  first = (63 - second - rng.below(64)) * (if rng.chance(0.5) { 1 } else { -1 })
+  filter = Filter {
+    ..model.plain_filter(8, 6, [first, second]),
+    rounding: Rounding.all[rng.below(6)],
+  }
+
   expect_same_as_plain(filter, Region.whole(filter))
 }

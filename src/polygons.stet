@@ -1,0 +1,228 @@
+// Narrows down where the cycles of a wrapping second-order filter can be, a polygon at a time.
+//
+// Each cycle has a crest, which is a state whose latest output is the cycle's greatest. In the run
+// from there, each output is u + z, where z is what rounding has added since the crest, and u is
+// exact arithmetic with the same wraps. So u is linear in the crest, and all the crests that wrap
+// alike step together as one convex polygon. A polygon is cut in two where its wraps differ, and
+// loses the parts that would have passed their crest whatever z is. A stable filter shrinks what's
+// left, and a box around it, widened by the reach of z, holds a later state of each of its cycles.
+import arrays
+import ./bounds
+import ./filter { Filter }
+import ./region { Region, Slant }
+import ./span { Span }
+
+// Floats hold every number here to within 2^-28 of an output step, since it's below 2^22. That's
+// charged to each sample as more rounding, and the margin covers the errors that aren't fed back.
+const float_error = 1e-6
+const margin = 0.125
+const max_word_bits = 17
+
+const max_samples = 1 << 16
+const max_splits = 128
+
+// Stepping a polygon takes about as long as sifting this many states.
+const polygon_cost = 32
+
+// A corner of a polygon has the last two values of u, and the crest's output that they came from.
+data Corner { latest: F64, before: F64, crest: F64 }
+
+data Interval { low: F64 = 0.0, high: F64 = 0.0 }
+
+// How far z can have moved the latest output, and the second axis of each slant.
+data Drift { latest: Interval = Interval {}, axes: [Interval; 3] = [Interval {}; 3] }
+
+type Search {
+  whole: Region,
+  coefficients: (F64, F64),
+  errors: Interval,  // This is what rounding can add at one sample, in output steps.
+  response: (F64, F64) = (1.0, 0.0),  // The next term of the impulse response, and the one before.
+  drifts: List<Drift> = [Drift {}],  // There's one for each number of samples since the crest.
+  steps_left: Int,
+  boxes: List<Region> = [],
+}
+
+// Returns true if the outputs are those of a two-term recurrence and its rounding, modulo the word.
+pub fn suit(filter: Filter) -> Bool {
+  one = 1 << filter.fraction_bits
+  whole_bits = (filter.accumulator_bits else 96) - filter.sum_fraction_bits()
+  filter.order == 2
+    and filter.overflow == :wrap
+    and not filter.carries_error
+    and filter.word_bits <= min(whole_bits, max_word_bits)
+    and filter.taps[0].coefficient.abs() <= 2 * one  // Any stable filter has these two.
+    and filter.taps[1].coefficient.abs() <= one
+}
+
+// Returns boxes that hold a state of each of the filter's cycles. It steps at most `max_steps`
+// times.
+pub fn cover(filter: Filter, max_steps: Int) -> List<Region> {
+  require suit(filter)
+
+  one = F64(1 << filter.fraction_bits)
+  errors = bounds.sample_errors(filter)
+  var search = Search {
+    whole: Region.whole(filter),
+    coefficients: (
+      F64(filter.taps[0].signed_coefficient()) / one,
+      F64(filter.taps[1].signed_coefficient()) / one,
+    ),
+    errors: Interval {
+      low: F64(errors.low) / one - float_error,
+      high: F64(errors.high) / one + float_error,
+    },
+    steps_left: max_steps,
+  }
+
+  low = F64(filter.outputs().low)
+  high = F64(filter.outputs().high)
+  crests: List<Corner> = [
+    Corner { latest: low, before: low, crest: low },
+    Corner { latest: high, before: low, crest: high },
+    Corner { latest: high, before: high, crest: high },
+  ]
+
+  _ = search.cover(crests, 0, 0)
+  take search.boxes
+}
+
+// Adds boxes for a polygon's cycles, and returns their number of states. Any of the polygon's later
+// shapes will do, and since z grows as they shrink, the last isn't always the best.
+fn Search.cover(edit self, take polygon: List<Corner>, first_sample: Int, splits: Int) -> Int {
+  var sample = first_sample
+  var best = @whole
+  var best_count = Int.max_value()
+  var parts = List<List<Corner>>()
+  loop {
+    (box, count, is_final) = @box_around(polygon, @drifts[sample])
+    if count < best_count { (best, best_count) = (box, count) }
+    if is_final or @steps_left <= 0 or sample == max_samples or splits == max_splits { break }
+    sample += 1
+    @step(polygon, sample, edit parts)
+    if parts.size != 1 {
+      earlier = @boxes.size
+      var total = 0
+      for part in take parts { total += @cover(part, sample, splits + 1) }
+      if total < best_count { return total }
+      @boxes.truncate(earlier)
+      break
+    }
+
+    polygon = parts.remove(0)
+  }
+
+  if best_count > 0 { @boxes.push(best) }
+  best_count
+}
+
+// Moves a polygon on to this sample, and adds a part for each way that it can wrap there.
+fn Search.step(edit self, take polygon: List<Corner>, sample: Int, edit parts: List<List<Corner>>) {
+  @steps_left -= 1
+  if sample == @drifts.size { @add_drift() }
+  (c1, c2) = @coefficients
+  for edit corner in polygon {
+    (corner.latest, corner.before) = (c1 * corner.latest + c2 * corner.before, corner.latest)
+  }
+
+  drift = @drifts[sample].latest
+  floor = F64(@whole.word.low) - drift.high - margin
+  rise = margin - drift.low  // This is how far u can be above its crest.
+  modulus = F64(@whole.word.size())
+  reached = extent(polygon, corner => corner.latest)
+  wraps = whole_numbers(
+    (reached.low - F64(@whole.word.high) - rise) / modulus,
+    (reached.high - floor) / modulus,
+  )
+
+  for wrap in wraps.low..=wraps.high {
+    var part = if wrap == wraps.high { replace(edit polygon, []) } else { copy polygon }
+    for edit corner in part { corner.latest -= F64(wrap) * modulus }
+    clip(edit part, corner => floor - corner.latest)
+    clip(edit part, corner => corner.latest - corner.crest - rise)
+    if not part.is_empty() { parts.push(part) }
+  }
+}
+
+fn Search.add_drift(edit self) {
+  (term, before) = @response
+  var drift = @drifts[@drifts.size - 1]
+  drift.latest = drift.latest.plus(@errors.times(term))
+  for k, slant in Slant.all {
+    drift.axes[k] = drift.axes[k].plus(@errors.times(before + F64(slant.factor) * term))
+  }
+
+  @drifts.push(drift)
+  @response = (@coefficients.0 * term + @coefficients.1 * before, term)
+}
+
+// Returns the smallest box, its number of states, and whether more steps would gain too little.
+fn Search.box_around(self, polygon: [Corner], drift: Drift) -> (Region, Int, Bool) {
+  latest = extent(polygon, corner => corner.latest).plus(drift.latest).padded()
+  first = Span { low: max(latest.low, @whole.word.low), high: min(latest.high, @whole.word.high) }
+  seconds = arrays.map([0, 1, 2], k => {
+    factor = F64(Slant.all[k].factor)
+    extent(polygon, corner => corner.before + factor * corner.latest).plus(drift.axes[k]).padded()
+  })
+
+  k = seconds.find_min_by(span => span.size()) else panic("there are three slants")
+  var box = Region { ..@whole, slant: Slant.all[k] }
+  (box.axes[0], box.axes[1]) = (first, seconds[k])
+  count = max(first.size(), 0) * seconds[k].size()
+  blur = drift.latest.padded().size() * drift.axes[k].padded().size()
+  is_lost = drift.latest.padded().size() > @whole.word.size()
+  (box, count, is_lost or count <= 5 * blur / 2 + 8 * polygon_cost)
+}
+
+// Keeps the part of a polygon where `excess` isn't positive. It has to be linear.
+inline fn clip(edit polygon: List<Corner>, excess: fn(Corner) -> F64) {
+  if polygon.all(corner => excess(corner) <= 0.0) { return }
+  var kept = List<Corner>(), from = polygon[polygon.size - 1]
+  for to in polygon {
+    if (excess(from) <= 0.0) != (excess(to) <= 0.0) {
+      kept.push(from.toward(to, excess(from) / (excess(from) - excess(to))))
+    }
+
+    if excess(to) <= 0.0 { kept.push(to) }
+    from = to
+  }
+
+  polygon = kept
+}
+
+fn Corner.toward(self, other: Corner, share: F64) -> Corner {
+  Corner {
+    latest: @latest + share * (other.latest - @latest),
+    before: @before + share * (other.before - @before),
+    crest: @crest + share * (other.crest - @crest),
+  }
+}
+
+inline fn extent(polygon: [Corner], measure: fn(Corner) -> F64) -> Interval {
+  var low = F64.infinity(), high = -F64.infinity()
+  for corner in polygon {
+    value = measure(corner)
+    if value < low { low = value }
+    if value > high { high = value }
+  }
+
+  Interval { low, high }
+}
+
+fn Interval.plus(self, other: Interval) -> Interval {
+  Interval { low: @low + other.low, high: @high + other.high }
+}
+
+fn Interval.times(self, factor: F64) -> Interval {
+  (low, high) = (@low * factor, @high * factor)
+  if factor < 0.0 { Interval { low: high, high: low } } else { Interval { low, high } }
+}
+
+// Returns the whole numbers that are within the margin of the interval.
+fn Interval.padded(self) -> Span { whole_numbers(@low - margin, @high + margin) }
+
+fn whole_numbers(low: F64, high: F64) -> Span {
+  Span {
+    low: low.ceil().to_int() else panic("a polygon stays near the word"),
+    high: high.floor().to_int() else panic("a polygon stays near the word"),
+  }
+}

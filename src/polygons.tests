@@ -1,0 +1,57 @@
+import random { Rng }
+import ./filter { State }
+import ./model { plain_filter }
+
+// Its poles can be anywhere in the triangle of stable filters, or just outside it.
+fn any_biquad(edit rng: Rng, word_bits: Int) -> Filter {
+  fraction_bits = 1 + rng.below(12)
+  one = 1 << fraction_bits
+  second = if rng.chance(0.5) { rng.below(2 * one) - one } else { rng.below(one) / 4 - one }
+  first = rng.below(2 * (one - second) + 1) - (one - second)
+  filter =
+    model.with_any_arithmetic(edit rng, plain_filter(word_bits, fraction_bits, [first, second]))
+  Filter { ..filter, overflow: :wrap, carries_error: false }
+}
+
+fn holds(boxes: [Region], state: State) -> Bool {
+  boxes.any(box => box.index_of(state) is not none)
+}
+
+test "the boxes hold a state of each of the model's cycles, wherever the steps run out" (
+  seed: u64,
+) {
+  var rng = random.new(seed)
+  filter = any_biquad(edit rng, 2 + rng.below(5))
+  if not suit(filter) { return }
+  loops = model.fates(filter).loops
+  for max_steps in [0, rng.below(30), 1000] {
+    boxes = cover(filter, max_steps)
+    for one in loops { expect one.states.any(state => holds(boxes, state)) }
+  }
+}
+
+// This is the argument itself, for words too wide to search: any run that hasn't passed its first
+// output could be a cycle's, so it has to be in a box at some sample.
+test "a run that stays under its first output passes through a box" (seed: u64) {
+  var rng = random.new(seed)
+  filter = any_biquad(edit rng, 7 + rng.below(11))
+  if not suit(filter) { return }
+  max_steps = 1 + rng.below(500)
+  boxes = cover(filter, max_steps)
+  word = filter.outputs()
+  for _ in 0..40 {
+    crest = word.high - rng.below(1 + rng.below(word.size()))
+    var state = State { outputs: [i32(crest), i32(crest - rng.below(crest - word.low + 1)), 0, 0] }
+    var sample = 0
+    while state.outputs[0] <= crest and not holds(boxes, state) {
+      expect sample < max_steps
+      state = model.step(filter, state).0
+      sample += 1
+    }
+  }
+}
+
+test "the boxes hold under a thousandth of the sprayer's states" {
+  boxes = cover(plain_filter(16, 14, [31313, -14991]), 1 << 20)
+  expect boxes.sum(Region.count) < (1 << 32) / 1000
+}
