@@ -4,15 +4,17 @@
 // filter with that accumulator does. So they suit a filter that has one, or that never fills one.
 import arrays
 import cpu/simd512
-import ./filter { Filter, Order, State, max_order }
+import ./filter { Coefficient, Filter, Order, State, Tap, max_order }
 import ./overflow
 import ./line { Line }
 import ./rounding { Rounding, Shift }
 
 pub const width = 128
-pub const vector = 16
+pub const vector = 16  // A vector has this many lanes of 32 bits, and half as many of 64.
+const wide_vector = vector / 2
 
 pub type Lane = Int where 0 <= it < width
+pub type LaneCount = Int where 0 <= it <= width
 pub type Row = [i32; width]
 
 // The fields of a State, with a row for each.
@@ -52,25 +54,48 @@ inline fn fill(edit values: [i32], first: i32, stride: i32) {
   for k in 0..values.size { values[k] = i32(Int(first) + Int(stride) * k) }
 }
 
+type Bias = i32 where it >= 0
+
 // Any rounding is a shift, after adding a bias that may depend on the sign or the last bit kept.
-data Rounder { shift: Shift, bias: i32 = 0, negative_bias: i32 = 0, odd_bias: i32 = 0 }
+data Rounder { shift: Shift, bias: Bias, bias_if_negative: Bias, odd_mask: u8 }
 
 fn Rounder.new(rounding: Rounding, shift: Shift) -> Rounder {
-  if shift == 0 { return Rounder { shift } }
-  most = i32((1 << shift) - 1)
-  half = i32(1 << (shift - 1))
-  match rounding {
-    :floor => Rounder { shift }
-    :ceiling => Rounder { shift, bias: most }
-    :toward_zero => Rounder { shift, negative_bias: most }
-    :nearest => Rounder { shift, bias: half }
-    :nearest_away => Rounder { shift, bias: half, negative_bias: -1 }
-    :nearest_even => Rounder { shift, bias: half - 1, odd_bias: 1 }
+  most = (1 << shift) - 1
+  half = (most + 1) / 2
+  under_half = most / 2
+  (bias, bias_if_negative) = match rounding {
+    :floor => (0, 0)
+    :ceiling => (most, most)
+    :toward_zero => (0, most)
+    :nearest => (half, half)
+    :nearest_away => (half, under_half)
+    :nearest_even => (under_half, under_half)
+  }
+
+  odd_mask: u8 = if rounding == :nearest_even and shift > 0 { 1 } else { 0 }
+  Rounder { shift, bias: i32(bias), bias_if_negative: i32(bias_if_negative), odd_mask }
+}
+
+fn Rounder.is_uniform(self) -> Bool { @bias == @bias_if_negative and @odd_mask == 0 }
+
+inline fn Rounder.bias_for(self, value: Int) -> Int {
+  Int(if value < 0 { @bias_if_negative } else { @bias }) + ((value >> @shift) & Int(@odd_mask))
+}
+
+// A tap's share of the sum. `scale` gives it its sign, and lines it up with the other products.
+data Product { coefficient: Coefficient, rounder: Rounder, scale: Int }
+
+fn Product.new(filter: Filter, tap: Tap) -> Product {
+  Product {
+    coefficient: tap.coefficient,
+    rounder: Rounder.new(tap.rounding, filter.fraction_bits - tap.kept_bits),
+    scale: (if tap.is_subtracted { -1 } else { 1 }) << (filter.sum_fraction_bits() - tap.kept_bits),
   }
 }
 
-inline fn Rounder.bias_for(self, value: Int) -> Int {
-  Int(@bias) + ((value >> 63) & Int(@negative_bias)) + ((value >> @shift) & Int(@odd_bias))
+inline fn Product.of(self, output: i32) -> Int {
+  exact = @coefficient * output
+  ((exact + @rounder.bias_for(exact)) >> @rounder.shift) *% @scale
 }
 
 type Accumulator = bits32 | bits64 | wider
@@ -79,8 +104,9 @@ type Accumulator = bits32 | bits64 | wider
 pub type Stepper {
   pub readonly filter: Filter,
   accumulator: Accumulator,
-  factors: [i32; max_order],  // The signed coefficients, modulo 2^32.
-  products: [Rounder; max_order],
+  has_plain_products: Bool,  // If so, each is just an output times its factor.
+  factors: [i32; max_order],
+  products: [Product; max_order],
   sum: Rounder,
   spare_bits: Int where 0 <= it <= 62,  // A 64-bit lane has this many more than the accumulator.
   word_spare_bits: Shift,               // And a 32-bit lane has this many more than the word.
@@ -89,24 +115,30 @@ pub type Stepper {
 }
 
 pub fn Stepper.new(filter: Filter) -> Stepper {
+  factors = arrays.map(filter.taps, tap => plain_factor(filter, tap))
+  has_plain_products = factors.all(factor => factor is not none)
   Stepper {
     filter,
-    accumulator: accumulator_for(filter),
-    factors: arrays.map(filter.taps, tap => i32.wrap(tap.signed_coefficient())),
-    products: arrays.map(filter.taps, tap => {
-      Rounder.new(tap.rounding, filter.fraction_bits - tap.kept_bits)
-    }),
+    accumulator: accumulator_for(filter, has_plain_products),
+    has_plain_products,
+    factors: arrays.map(factors, factor => factor else 0),
+    products: arrays.map(filter.taps, tap => Product.new(filter, tap)),
     sum: Rounder.new(filter.rounding, filter.sum_fraction_bits()),
-    spare_bits: 64 - min(filter.accumulator_bits else 64, 64),
+    spare_bits: if acts_as(filter, 64) { 0 } else { 64 - min(filter.accumulator_bits else 64, 64) },
     word_spare_bits: 32 - filter.word_bits,
     low: i32(filter.outputs().low),
     high: i32(filter.outputs().high),
   }
 }
 
-fn accumulator_for(filter: Filter) -> Accumulator {
-  is_exact = filter.taps.all(tap => tap.coefficient == 0 or tap.kept_bits == filter.fraction_bits)
-  if is_exact and acts_as(filter, 32) { return :bits32 }
+// Returns the signed coefficient, if it fits a lane and its product isn't rounded.
+fn plain_factor(filter: Filter, tap: Tap) -> i32? {
+  if tap.coefficient != 0 and tap.kept_bits < filter.fraction_bits { return none }
+  i32.of(tap.signed_coefficient())
+}
+
+fn accumulator_for(filter: Filter, has_plain_products: Bool) -> Accumulator {
+  if has_plain_products and acts_as(filter, 32) { return :bits32 }
   if (filter.accumulator_bits else 96) < 64 or acts_as(filter, 64) { :bits64 } else { :wider }
 }
 
@@ -119,113 +151,150 @@ fn acts_as(filter: Filter, bits: Int) -> Bool {
 
 pub fn Stepper.is_vectorized(self) -> Bool { @accumulator != :wider }
 
-// Runs the filter for one sample in every lane.
-pub fn Stepper.step(self, edit block: Block) {
+// Runs the filter for one sample in the first `size` lanes, and perhaps a few more.
+pub inline fn Stepper.step(self, edit block: Block, size: LaneCount) {
   match @accumulator {
-    :bits32 => @step_in_32_bits(edit block)
-    :bits64 => @step_in_64_bits(edit block)
-    :wider => for lane in 0..width { block.put(lane, @filter.step(block.get(lane)).state) }
+    :bits32 => @step_in_32_bits(edit block, size)
+    :bits64 => @step_in_64_bits(edit block, size)
+    :wider => for lane in 0..size { block.put(lane, @filter.step(block.get(lane)).state) }
   }
 }
 
-simd fn Stepper.step_in_32_bits(self, edit block: Block) {
+// Passes a flag on as a literal, so that each value gets its own copy of a loop, with no branch.
+inline fn with_literal(flag: Bool, run: fn(Bool)) {
+  if flag { run(true) } else { run(false) }
+}
+
+simd fn Stepper.step_in_32_bits(self, edit block: Block, size: LaneCount) {
   simd512.enable()
-  order: Order = @filter.order
-  Rounder { shift, bias, negative_bias, odd_bias } = @sum
+  with_literal(@filter.order > 2, is_long => {
+    with_literal(@filter.carries_error, carries => {
+      with_literal(@sum.is_uniform(), is_uniform => {
+        with_literal(@filter.overflow == :wrap, wraps => {
+          @loop_in_32_bits(edit block, size, is_long, carries, is_uniform, wraps)
+        })
+      })
+    })
+  })
+}
+
+inline fn Stepper.loop_in_32_bits(
+  self,
+  edit block: Block,
+  size: LaneCount,
+  is_long: Bool,
+  carries: Bool,
+  is_uniform: Bool,
+  wraps: Bool,
+) {
+  Rounder { shift, bias, bias_if_negative, odd_mask } = @sum
   [c1, c2, c3, c4] = @factors
-  carries_error = @filter.carries_error
-  wraps = @filter.overflow == :wrap
-  spare = @word_spare_bits
-  low = @low
-  high = @high
-  for group in 0..width / vector {
+  last_mask = @last_mask()
+  (spare, low, high) = (@word_spare_bits, @low, @high)
+  for group in 0..size.ceil_div(vector) {
     at = group * vector
-    var sum = [i32(0); vector], whole = [i32(0); vector]
+    var outputs = [i32(0); vector], errors = [i32(0); vector]
     for k in 0..vector {
-      sum[k] = c1 *% block.outputs[0][at + k] +% c2 *% block.outputs[1][at + k]
-    }
-
-    if order > 2 {
-      for k in 0..vector {
-        sum[k] = sum[k] +% c3 *% block.outputs[2][at + k] +% c4 *% block.outputs[3][at + k]
+      var sum = c1 *% block.outputs[0][at + k] +% c2 *% block.outputs[1][at + k]
+      if is_long {
+        sum = sum +% c3 *% block.outputs[2][at + k] +% c4 *% block.outputs[3][at + k]
       }
 
-      if order > 3 {
-        for k in 0..vector { block.outputs[3][at + k] = block.outputs[2][at + k] }
+      if carries { sum = sum +% block.carries[at + k] }
+      var biased = sum +% bias
+      if not is_uniform {
+        biased =
+          sum +% (if sum < 0 { bias_if_negative } else { bias }) +% ((sum >> shift) & odd_mask)
       }
 
-      for k in 0..vector { block.outputs[2][at + k] = block.outputs[1][at + k] }
+      whole = biased >> shift
+      errors[k] = sum -% (whole <<% shift)
+      outputs[k] = if wraps { (whole <<% spare) >> spare } else { max(low, min(whole, high)) }
     }
 
-    if order > 1 {
-      for k in 0..vector { block.outputs[1][at + k] = block.outputs[0][at + k] }
+    if carries {
+      for k in 0..vector { block.carries[at + k] = errors[k] }
     }
 
-    if carries_error {
-      for k in 0..vector { sum[k] = sum[k] +% block.carries[at + k] }
-    }
-
-    for k in 0..vector { whole[k] = sum[k] +% bias }
-    if negative_bias != 0 {
-      for k in 0..vector { whole[k] = whole[k] +% ((sum[k] >> 31) & negative_bias) }
-    } else if odd_bias != 0 {
-      for k in 0..vector { whole[k] = whole[k] +% ((sum[k] >> shift) & 1) }
-    }
-
-    for k in 0..vector { whole[k] = whole[k] >> shift }
-    if carries_error {
-      for k in 0..vector { block.carries[at + k] = sum[k] -% (whole[k] <<% shift) }
-    }
-
-    if wraps {
-      for k in 0..vector { block.outputs[0][at + k] = (whole[k] <<% spare) >> spare }
-    } else {
-      for k in 0..vector { block.outputs[0][at + k] = max(low, min(whole[k], high)) }
-    }
+    block.shift_in(at, outputs, is_long, last_mask)
   }
 }
 
-simd fn Stepper.step_in_64_bits(self, edit block: Block) {
+// Loops step two outputs or four. In a filter of odd order, the last of those has to stay at zero.
+inline fn Stepper.last_mask(self) -> i32 {
+  if @filter.order % 2 == 0 { -1 } else { 0 }
+}
+
+inline fn Block.shift_in<n>(edit self, at: Lane, latest: [i32; n], is_long: Bool, last_mask: i32) {
+  if is_long {
+    for k in 0..n { @outputs[3][at + k] = @outputs[2][at + k] & last_mask }
+    for k in 0..n { @outputs[2][at + k] = @outputs[1][at + k] }
+    for k in 0..n { @outputs[1][at + k] = @outputs[0][at + k] }
+  } else {
+    for k in 0..n { @outputs[1][at + k] = @outputs[0][at + k] & last_mask }
+  }
+
+  for k in 0..n { @outputs[0][at + k] = latest[k] }
+}
+
+simd fn Stepper.step_in_64_bits(self, edit block: Block, size: LaneCount) {
   simd512.enable()
-  var sums = [0; width]
-  for lane in 0..width { sums[lane] = block.carries[lane] }
-  for k in reverse 0..@filter.order {
-    tap = @filter.taps[k]
-    product = @products[k]
-    if product.shift == 0 {
-      factor = tap.signed_coefficient()
-      for lane in 0..width { sums[lane] = sums[lane] +% factor * block.outputs[k][lane] }
-    } else {
-      scale = (if tap.is_subtracted { -1 } else { 1 }) << (@sum.shift - tap.kept_bits)
-      for lane in 0..width {
-        exact = tap.coefficient * block.outputs[k][lane]
-        sums[lane] = sums[lane] +% ((exact + product.bias_for(exact)) >> product.shift) *% scale
+  with_literal(@filter.order > 2, is_long => {
+    with_literal(@has_plain_products and @spare_bits == 0, is_plain => {
+      with_literal(@filter.overflow == :wrap, wraps => {
+        @loop_in_64_bits(edit block, size, is_long, is_plain, wraps)
+      })
+    })
+  })
+}
+
+// A plain filter rounds no product, and has all 64 bits.
+inline fn Stepper.loop_in_64_bits(
+  self,
+  edit block: Block,
+  size: LaneCount,
+  is_long: Bool,
+  is_plain: Bool,
+  wraps: Bool,
+) {
+  rounder = @sum
+  [c1, c2, c3, c4] = @factors
+  [p1, p2, p3, p4] = @products
+  last_mask = @last_mask()
+  carry_mask: i32 = if @filter.carries_error { -1 } else { 0 }
+  kept_bits = -1 << rounder.shift
+  spare = if is_plain { 0 } else { @spare_bits }
+  (word_spare, low, high) = (@word_spare_bits, Int(@low), Int(@high))
+  for group in 0..size.ceil_div(wide_vector) {
+    at = group * wide_vector
+    var sums = [0; wide_vector], outputs = [i32(0); wide_vector], errors = [i32(0); wide_vector]
+    for k in 0..wide_vector {
+      (y1, y2) = (block.outputs[0][at + k], block.outputs[1][at + k])
+      near = if is_plain { Int(c1) * y1 +% Int(c2) * y2 } else { p1.of(y1) +% p2.of(y2) }
+      sums[k] = near +% block.carries[at + k]
+    }
+
+    if is_long {
+      for k in 0..wide_vector {
+        (y3, y4) = (block.outputs[2][at + k], block.outputs[3][at + k])
+        far = if is_plain { Int(c3) * y3 +% Int(c4) * y4 } else { p3.of(y3) +% p4.of(y4) }
+        sums[k] = sums[k] +% far
       }
     }
 
-    if k + 1 < @filter.order { block.outputs[k + 1] = block.outputs[k] }
-  }
-
-  sum = @sum
-  spare = @spare_bits
-  carry_mask: i32 = if @filter.carries_error { -1 } else { 0 }
-  for lane in 0..width {
-    held = (sums[lane] <<% spare) >> spare
-    biased = held +% sum.bias_for(held)
-    block.carries[lane] = i32.wrap(held -% ((biased >> sum.shift) <<% sum.shift)) & carry_mask
-    sums[lane] = ((biased <<% spare) >> spare) >> sum.shift
-  }
-
-  if @filter.overflow == :wrap {
-    word_spare = @word_spare_bits
-    for lane in 0..width {
-      block.outputs[0][lane] = (i32.wrap(sums[lane]) <<% word_spare) >> word_spare
+    for k in 0..wide_vector {
+      held = (sums[k] <<% spare) >> spare
+      biased = held +% rounder.bias_for(held)
+      errors[k] = i32.wrap(held -% (biased & kept_bits)) & carry_mask
+      whole = ((biased <<% spare) >> spare) >> rounder.shift
+      outputs[k] = if wraps {
+        (i32.wrap(whole) <<% word_spare) >> word_spare
+      } else {
+        i32(max(low, min(whole, high)))
+      }
     }
-  } else {
-    low: Int = @low
-    high: Int = @high
-    for lane in 0..width {
-      block.outputs[0][lane] = i32(max(low, min(sums[lane], high)))
-    }
+
+    for k in 0..wide_vector { block.carries[at + k] = errors[k] }
+    block.shift_in(at, outputs, is_long, last_mask)
   }
 }

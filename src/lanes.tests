@@ -31,7 +31,7 @@ test "each lane steps as the model does, in every accumulator" (seed: u64) {
   var rng = random.new(seed), seen = Set<Accumulator>()
   while seen.size < 3 {
     filter = any_filter(edit rng)
-    states = List.filled_by(width, _ => {
+    states = List.filled_by(1 + rng.below(width), _ => {
       var state = State { outputs: [0; 4], carry: draw(edit rng, filter.carries()) }
       for k in 0..filter.order { state.outputs[k] = i32(draw(edit rng, filter.outputs())) }
       state
@@ -40,7 +40,7 @@ test "each lane steps as the model does, in every accumulator" (seed: u64) {
     stepper = Stepper.new(filter)
     var block = Block {}
     for lane, state in states { block.put(lane, state) }
-    stepper.step(edit block)
+    stepper.step(edit block, states.size)
     for lane, state in states { expect block.get(lane) == model.step(filter, state).0 }
     seen.add(stepper.accumulator)
   }

@@ -2,7 +2,7 @@
 import cpu/simd512
 import ./catalog { Catalog }
 import ./filter { State }
-import ./lanes { Block, Row, Stepper, vector, width }
+import ./lanes { Block, LaneCount, Row, Stepper, vector, width }
 
 // A run that's settled has come within the calm radius, or is on a cycle that's already known.
 pub type Ending = repeats(member: State, period: Int) | settled | unsettled(peak: Int)
@@ -66,13 +66,22 @@ fn Pack.advance(
   radius = i32(calm_radius else -1)
   for number in reverse 0..@size.ceil_div(width) {
     var events: Row = [no_event; width]
+    size = min(width, @size - number * width)
     edit group = @groups[number]
     for step in 1..=leg {
-      stepper.step(edit group.states)
-      watch(group.states, group.landmarks, stepper.filter.order, radius, i32(step), edit events)
+      stepper.step(edit group.states, size)
+      watch(
+        group.states,
+        group.landmarks,
+        size,
+        stepper.filter.order,
+        radius,
+        i32(step),
+        edit events,
+      )
     }
 
-    for lane in reverse 0..min(width, @size - number * width) {
+    for lane in reverse 0..size {
       if events[lane] == no_event { continue }
       ended_at = steps + events[lane] / 2
       ending: Ending = if events[lane] % 2 == 0 {
@@ -117,6 +126,7 @@ const no_event: i32 = 1 << 30
 simd fn watch(
   states: Block,
   landmarks: Block,
+  size: LaneCount,
   order: Int,
   radius: i32,
   step: i32,
@@ -126,7 +136,7 @@ simd fn watch(
   calm = 2 * step
   repeat = calm + 1
   least = -radius
-  for group in 0..width / vector {
+  for group in 0..size.ceil_div(vector) {
     at = group * vector
     var moved = [i32(0); vector], low = [i32(0); vector], high = [i32(0); vector]
     for k in 0..vector {

@@ -211,7 +211,7 @@ simd fn climb(
   simd512.enable()
   var highs = ceilings
   for _ in 0..steps {
-    stepper.step(edit states)
+    stepper.step(edit states, size)
     for lane in 0..width { highs[lane] = max(highs[lane], states.outputs[0][lane]) }
   }
 
