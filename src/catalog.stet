@@ -8,6 +8,7 @@ const max_members = 1 << 15
 
 pub type Catalog {
   starts: Set<State> = Set(),
+  members: Set<State> = Set(),       // These are the other states that runs have named a cycle by.
   periods: Map<State, Int> = Map(),  // This has every state of the first few long cycles.
 }
 
@@ -18,8 +19,9 @@ pub fn Catalog.add(edit self, filter: Filter, member: State, period: Int) -> Cyc
   require period >= 1
 
   if period == 1 and member.is_within(0) { return none }
-  if period >= long_period and @periods.has(member) { return none }
+  if @starts.has(member) or @members.has(member) or @periods.has(member) { return none }
   start = cycle.greatest_state(filter, member, period)
+  if start != member and @members.size < max_members { @members.add(member) }
   if not @starts.add(start) { return none }
   if long_period <= period <= max_members - @periods.size {
     var state = start

@@ -1,18 +1,27 @@
 // Follows a pack of runs in lanes, and ends each at the very step where the probe would alone.
 import cpu/simd512
 import ./catalog { Catalog }
-import ./filter { State }
+import ./filter { State, max_order }
 import ./lanes { Block, LaneCount, Row, Stepper, vector, width }
 
 // A run that's settled has come within the calm radius, or is on a cycle that's already known.
 pub type Ending = repeats(member: State, period: Int) | settled | unsettled(peak: Int)
 
-// The runs that have ended give up their lanes after this many steps.
+// The runs that have ended give up their lanes after each leg. Many end just after a landmark, so
+// the legs start short there.
+const min_leg = 4
 const max_leg = 32
+
+// From this step on, a period can be long enough that it's worth naming a cycle by its summit.
+const first_summit = 128
 
 type Group {
   states: Block = Block {},
   landmarks: Block = Block {},
+
+  // The highest state since the landmark. Once a run repeats, that's on its cycle, and it's nearly
+  // always the same one for any run, so the catalog knows the cycle without going round it.
+  summits: Block = Block {},
   runs: [Int; width] = [0; width],  // Each lane's position among the starts.
 }
 
@@ -29,13 +38,17 @@ pub fn follow(
 ) -> List<(Ending, Int)?> {
   var pack = Pack.of(starts), steps = 0, landmark_at = 0
   while pack.size > 0 and steps < max_steps {
-    leg = min(min(max(steps, 1), max_leg), max_steps - steps)
+    next_landmark = max(2 * landmark_at, 1)
+    leg = min((steps - landmark_at).clamp(min_leg, max_leg), min(next_landmark, max_steps) - steps)
     pack.advance(stepper, calm_radius, steps, leg, landmark_at)
     steps += leg
-    if steps.is_power_of_two() {
+    if steps == next_landmark {
       landmark_at = steps
       if catalog.has_long_cycles() { pack.end_known(catalog, steps, max_steps) }
-      for edit group in pack.groups[..pack.size.ceil_div(width)] { group.landmarks = group.states }
+      for edit group in pack.groups[..pack.size.ceil_div(width)] {
+        group.landmarks = group.states
+        if steps >= first_summit { group.summits = group.states }
+      }
     }
   }
 
@@ -64,6 +77,7 @@ fn Pack.advance(
   landmark_at: Int,
 ) {
   radius = i32(calm_radius else -1)
+  has_summits = landmark_at >= first_summit
   for number in reverse 0..@size.ceil_div(width) {
     var events: Row = [no_event; width]
     size = min(width, @size - number * width)
@@ -79,6 +93,9 @@ fn Pack.advance(
         i32(step),
         edit events,
       )
+      if has_summits {
+        climb(group.states, size, stepper.filter.order, edit group.summits)
+      }
     }
 
     for lane in reverse 0..size {
@@ -87,7 +104,8 @@ fn Pack.advance(
       ending: Ending = if events[lane] % 2 == 0 {
         :settled
       } else {
-        :repeats(@groups[number].landmarks.get(lane), ended_at - landmark_at)
+        members = if has_summits { @groups[number].summits } else { @groups[number].landmarks }
+        :repeats(members.get(lane), ended_at - landmark_at)
       }
 
       @end(number * width + lane, ending, ended_at)
@@ -111,12 +129,14 @@ fn Pack.end(edit self, place: Int, ending: Ending, steps: Int) {
   last = @groups[@size / width]
   state = last.states.get(@size % width)
   landmark = last.landmarks.get(@size % width)
+  summit = last.summits.get(@size % width)
   run = last.runs[@size % width]
 
   edit group = @groups[place / width]
   @endings[group.runs[place % width]] = (ending, steps)
   group.states.put(place % width, state)
   group.landmarks.put(place % width, landmark)
+  group.summits.put(place % width, summit)
   group.runs[place % width] = run
 }
 
@@ -165,4 +185,34 @@ simd fn watch(
       events[at + k] = min(events[at + k], event)
     }
   }
+}
+
+// Replaces each summit whose latest output is lower, or is the same with a lower carry.
+simd fn climb(states: Block, size: LaneCount, order: Int, edit summits: Block) {
+  simd512.enable()
+  for group in 0..size.ceil_div(vector) {
+    at = group * vector
+    var is_higher = [i32(0); vector]
+    for k in 0..vector {
+      (output, top) = (states.outputs[0][at + k], summits.outputs[0][at + k])
+      has_more = states.carries[at + k] > summits.carries[at + k]
+      is_higher[k] = if (output > top) | ((output == top) & has_more) { -1 } else { 0 }
+    }
+
+    blend(is_higher, states.carries, edit summits.carries, at)
+    for k in 0..max_order {
+      if k < order {
+        blend(is_higher, states.outputs[k], edit summits.outputs[k], at)
+      }
+    }
+  }
+}
+
+inline fn blend(is_taken: [i32; vector], from: Row, edit to: Row, at: Int) {
+  var blended = [i32(0); vector]
+  for k in 0..vector {
+    blended[k] = if is_taken[k] != 0 { from[at + k] } else { to[at + k] }
+  }
+
+  for k in 0..vector { to[at + k] = blended[k] }
 }
