@@ -3,6 +3,7 @@
 // Lanes hold the sum in a two's complement accumulator of 32 or 64 bits, and wrap just where a
 // filter with that accumulator does. So they suit a filter that has one, or that never fills one.
 import arrays
+import masks
 import cpu/simd512
 import ./filter { Coefficient, Filter, Order, State, Tap, max_order }
 import ./overflow
@@ -35,6 +36,49 @@ pub inline fn Block.put(edit self, lane: Lane, state: State) {
 pub inline fn Block.copy_lane(edit self, lane: Lane, from: Block, from_lane: Lane) {
   for k in 0..max_order { @outputs[k][lane] = from.outputs[k][from_lane] }
   @carries[lane] = from.carries[from_lane]
+}
+
+// Some of a block's lanes, with a bit for each.
+pub data LaneSet { halves: [u64; 2] }
+
+pub inline fn LaneSet.first(size: LaneCount) -> LaneSet {
+  LaneSet { halves: [low_bits(min(size, 64)), low_bits(max(size - 64, 0))] }
+}
+
+inline fn low_bits(count: Int) -> u64 {
+  if count == 0 { 0 } else { u64.max_value() >> (64 - count) }
+}
+
+pub inline fn LaneSet.size(self) -> Int { @halves[0].count_ones() + @halves[1].count_ones() }
+
+pub inline fn LaneSet.each(self, visit: fn(Lane)) {
+  for half in 0..2 {
+    var left = @halves[half]
+    while left != 0 {
+      visit(64 * half + masks.first_set_bit(left))
+      left = masks.clear_first_set_bit(left)
+    }
+  }
+}
+
+// Asks about each of the set's lanes in turn, and has no branch on the answers.
+pub inline fn LaneSet.retain(edit self, is_kept: fn(Lane) -> Bool) {
+  for half in 0..2 {
+    var left = @halves[half], kept = u64(0)
+    while left != 0 {
+      bit = masks.first_set_bit(left)
+      kept |= u64(Int(is_kept(64 * half + bit))) << bit
+      left = masks.clear_first_set_bit(left)
+    }
+
+    @halves[half] = kept
+  }
+}
+
+// Asks about every lane of the block, in vectors.
+pub inline fn LaneSet.retain_all_at_once(edit self, is_kept: fn(Lane) -> Bool) {
+  @halves[0] &= masks.bitmask_x64(lane => is_kept(lane))
+  @halves[1] &= masks.bitmask_x64(lane => is_kept(64 + lane))
 }
 
 // Puts the first `count` states of a line in the lanes from `first` on.
