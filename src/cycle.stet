@@ -1,5 +1,6 @@
 // Cycles of states. The searches only point to them: each is replayed here before it's reported.
 import ./filter { Filter, State }
+import ./lanes { Stepper }
 
 pub type Cycle {
   pub readonly start: State,
@@ -11,24 +12,25 @@ pub type Cycle {
 
 // Returns the cycle that `member` has to be on. It starts at its greatest state, so it's the same
 // for any member.
-pub fn Cycle.through(filter: Filter, member: State, period: Int) -> Cycle {
+pub fn Cycle.through(stepper: Stepper, member: State, period: Int) -> Cycle {
   require period >= 1
-  claim result.is_true_of(filter)
+  claim result.is_true_of(stepper.filter)
 
-  replay(filter, greatest_state(filter, member, period), period)
+  replay(stepper.filter, greatest_state(stepper, member, period), period)
 }
 
-pub fn greatest_state(filter: Filter, member: State, period: Int) -> State {
+pub fn greatest_state(stepper: Stepper, member: State, period: Int) -> State {
   var state = member, greatest = member
   for _ in 1..period {
-    state = filter.step(state).state
-    if state > greatest { greatest = state }
+    state = stepper.next(state)
+    if state.outputs[0] >= greatest.outputs[0] and state > greatest { greatest = state }
   }
 
   greatest
 }
 
 // Returns the cycle that starts at `start`, and panics unless there is one with this period.
+// It takes the plain step, so it also checks the quick ones that the searches take.
 pub fn replay(filter: Filter, start: State, period: Int) -> Cycle {
   require period >= 1
   claim result.is_true_of(filter)
@@ -37,7 +39,7 @@ pub fn replay(filter: Filter, start: State, period: Int) -> Cycle {
   for done in 0..period {
     invariant state == state_after(filter, start, done)
 
-    if done > 0 and state == start { panic("a search overstated a cycle's period") }
+    if done > 0 and state.is_same_as(start) { panic("a search overstated a cycle's period") }
     low = min(low, state.outputs[0])
     high = max(high, state.outputs[0])
     step = filter.step(state)

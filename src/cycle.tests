@@ -6,7 +6,7 @@ import ./model { plain_filter }
 fn ringing() -> Filter { plain_filter(8, 3, [0, -7]) }
 
 fn ring(latest: i32, before: i32) -> Cycle {
-  Cycle.through(ringing(), State { outputs: [latest, before, 0, 0] }, 4)
+  Cycle.through(Stepper.new(ringing()), State { outputs: [latest, before, 0, 0] }, 4)
 }
 
 test "a cycle is the same from each of its states" {
@@ -21,7 +21,10 @@ test "a cycle is the same from each of its states" {
 
 fn is_accepted(latest: i32, period: Int) -> Bool {
   member = State { outputs: [latest, 0, 0, 0] }
-  _ = tasks.isolated(() => Cycle.through(ringing(), member, period)) catch _ { return false }
+  _ = tasks.isolated(() => Cycle.through(Stepper.new(ringing()), member, period)) catch _ {
+    return false
+  }
+
   true
 }
 
@@ -35,7 +38,9 @@ test "a decaying state or a wrong period never becomes a cycle" {
 test "a tally counts every hum, and keeps the largest" {
   var tally = Tally.new(2)
   tally.add(ring(1, 0))
-  tally.add(Cycle.through(plain_filter(8, 3, [7]), State { outputs: [-3, 0, 0, 0] }, 1))
+  tally.add(
+    Cycle.through(Stepper.new(plain_filter(8, 3, [7])), State { outputs: [-3, 0, 0, 0] }, 1)
+  )
   tally.add(ring(3, 0))
   tally.add(ring(2, 2))
   expect (tally.count, tally.stuck_count, tally.peak) == (4, 1, 3)
@@ -45,6 +50,6 @@ test "a tally counts every hum, and keeps the largest" {
 test "a carry that never reaches the output isn't a hum" {
   var tally = Tally.new(1)
   carrying = Filter { ..ringing(), carries_error: true }
-  tally.add(Cycle.through(carrying, State { outputs: [0; 4], carry: 3 }, 1))
+  tally.add(Cycle.through(Stepper.new(carrying), State { outputs: [0; 4], carry: 3 }, 1))
   expect tally == Tally.new(1)
 }

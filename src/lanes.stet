@@ -3,6 +3,7 @@
 // Lanes hold the sum in a two's complement accumulator of 32 or 64 bits, and wrap just where a
 // filter with that accumulator does. So they suit a filter that has one, or that never fills one.
 import arrays
+import hint
 import masks
 import cpu/simd512
 import ./filter { Coefficient, Filter, Order, State, Tap, max_order }
@@ -195,12 +196,47 @@ fn acts_as(filter: Filter, bits: Int) -> Bool {
 
 pub fn Stepper.is_vectorized(self) -> Bool { @accumulator != :wider }
 
+// Runs the filter for one sample, with a single state. It's about twice as quick as Filter.step.
+pub inline fn Stepper.next(self, state: State) -> State {
+  if not @is_plain() { return @slow_next(state) }
+  [y1, y2, y3, y4] = state.outputs
+  [c1, c2, c3, c4] = @factors
+  sum = Int(c4) * y4 +% Int(c3) * y3 +% Int(c2) * y2 +% state.carry +% Int(c1) * y1
+  biased = sum +% @sum.bias_for(sum)
+  whole = biased >> @sum.shift
+  output = match @filter.overflow {
+    :wrap => (i32.wrap(whole) <<% @word_spare_bits) >> @word_spare_bits
+    :saturate => i32(max(Int(@low), min(whole, Int(@high))))
+  }
+
+  order = @filter.order
+  State {
+    outputs: [
+      output,
+      if order > 1 { y1 } else { 0 },
+      if order > 2 { y2 } else { 0 },
+      if order > 3 { y3 } else { 0 },
+    ],
+    carry: if @filter.carries_error { sum -% (whole <<% @sum.shift) } else { 0 },
+  }
+}
+
+// A plain filter rounds no product, and acts as if its accumulator had 64 bits.
+inline fn Stepper.is_plain(self) -> Bool {
+  @has_plain_products and @spare_bits == 0 and @accumulator != :wider
+}
+
+fn Stepper.slow_next(self, state: State) -> State {
+  hint.no_inline()
+  @filter.step(state).state
+}
+
 // Runs the filter for one sample in the first `size` lanes, and perhaps a few more.
 pub inline fn Stepper.step(self, edit block: Block, size: LaneCount) {
   match @accumulator {
     :bits32 => @step_in_32_bits(edit block, size)
     :bits64 => @step_in_64_bits(edit block, size)
-    :wider => for lane in 0..size { block.put(lane, @filter.step(block.get(lane)).state) }
+    :wider => for lane in 0..size { block.put(lane, @next(block.get(lane))) }
   }
 }
 
@@ -284,7 +320,7 @@ inline fn Block.shift_in<n>(edit self, at: Lane, latest: [i32; n], is_long: Bool
 simd fn Stepper.step_in_64_bits(self, edit block: Block, size: LaneCount) {
   simd512.enable()
   with_literal(@filter.order > 2, is_long => {
-    with_literal(@has_plain_products and @spare_bits == 0, is_plain => {
+    with_literal(@is_plain(), is_plain => {
       with_literal(@filter.overflow == :wrap, wraps => {
         @loop_in_64_bits(edit block, size, is_long, is_plain, wraps)
       })
@@ -292,7 +328,6 @@ simd fn Stepper.step_in_64_bits(self, edit block: Block, size: LaneCount) {
   })
 }
 
-// A plain filter rounds no product, and has all 64 bits.
 inline fn Stepper.loop_in_64_bits(
   self,
   edit block: Block,

@@ -41,7 +41,11 @@ test "each lane steps as the model does, in every accumulator" (seed: u64) {
     var block = Block {}
     for lane, state in states { block.put(lane, state) }
     stepper.step(edit block, states.size)
-    for lane, state in states { expect block.get(lane) == model.step(filter, state).0 }
+    for lane, state in states {
+      next = model.step(filter, state).0
+      expect block.get(lane) == next and stepper.next(state) == next
+    }
+
     seen.add(stepper.accumulator)
   }
 }

@@ -15,6 +15,9 @@ const max_leg = 32
 // From this step on, a period can be long enough that it's worth naming a cycle by its summit.
 const first_summit = 128
 
+// Most runs end before this step, and aren't worth looking up in the catalog.
+const first_lookup = 512
+
 type Group {
   states: Block = Block {},
   landmarks: Block = Block {},
@@ -44,7 +47,10 @@ pub fn follow(
     steps += leg
     if steps == next_landmark {
       landmark_at = steps
-      if catalog.has_long_cycles() { pack.end_known(catalog, steps, max_steps) }
+      if steps >= first_lookup and catalog.has_long_cycles() {
+        pack.end_known(catalog, steps, max_steps)
+      }
+
       for edit group in pack.groups[..pack.size.ceil_div(width)] {
         group.landmarks = group.states
         if steps >= first_summit { group.summits = group.states }

@@ -47,11 +47,11 @@ pub fn each_cycle(
     for index, start in wave {
       if spent >= effort.steps { break }
       (ending, steps) = packs[index / pack_size][index % pack_size]
-        else follow(filter, start, calm_radius, effort.steps)
+        else follow(stepper, start, calm_radius, effort.steps)
       starts += 1
       spent += steps
       match ending {
-        :repeats(member, period) => if catalog.add(filter, member, period) is some(cycle) {
+        :repeats(member, period) => if catalog.add(stepper, member, period) is some(cycle) {
           found(cycle)
         }
         :settled => {}
@@ -89,12 +89,12 @@ fn pick(edit rng: Rng, span: Span) -> Int { span.low + rng.below(span.size()) }
 
 // Returns how a run ends, and its number of steps. This is Brent's method, which compares each
 // state with a landmark that's moved at every power of two.
-fn follow(filter: Filter, start: State, calm_radius: Int?, max_steps: Int) -> (Ending, Int) {
+fn follow(stepper: Stepper, start: State, calm_radius: Int?, max_steps: Int) -> (Ending, Int) {
   var state = start, landmark = start, landmark_at = 0, late_peak = 0
   for steps in 1..=max_steps {
-    state = filter.step(state).state
+    state = stepper.next(state)
     if calm_radius is some(radius) and state.is_within(radius) { return (:settled, steps) }
-    if state == landmark { return (:repeats(state, steps - landmark_at), steps) }
+    if state.is_same_as(landmark) { return (:repeats(state, steps - landmark_at), steps) }
 
     if steps.is_power_of_two() { (landmark, landmark_at) = (state, steps) }
     if steps > max_steps / 2 { late_peak = max(late_peak, Int(state.outputs[0]).abs()) }

@@ -2,6 +2,20 @@ import ./model { plain_filter }
 
 const modest = Effort { starts: 200, steps: 100_000 }
 
+fn plain_follow(filter: Filter, start: State, calm_radius: Int?, max_steps: Int) -> (Ending, Int) {
+  var state = start, landmark = start, landmark_at = 0, late_peak = 0
+  for steps in 1..=max_steps {
+    state = filter.step(state).state
+    if calm_radius is some(radius) and state.is_within(radius) { return (:settled, steps) }
+    if state == landmark { return (:repeats(state, steps - landmark_at), steps) }
+
+    if steps.is_power_of_two() { (landmark, landmark_at) = (state, steps) }
+    if steps > max_steps / 2 { late_peak = max(late_peak, Int(state.outputs[0]).abs()) }
+  }
+
+  (:unsettled(late_peak), max_steps)
+}
+
 // The plain search, which follows one start at a time. It returns each run's cycle, if it has one.
 fn plain_sample(
   filter: Filter,
@@ -11,11 +25,12 @@ fn plain_sample(
 ) -> (Sample, List<Cycle>) {
   var rng = random.new(0), starts = 0, spent = 0, cycles = List<Cycle>()
   while starts < effort.starts and spent < effort.steps {
-    (ending, steps) = follow(filter, draw(edit rng, filter, outputs), calm_radius, effort.steps)
+    (ending, steps) =
+      plain_follow(filter, draw(edit rng, filter, outputs), calm_radius, effort.steps)
     starts += 1
     spent += steps
     match ending {
-      :repeats(member, period) => cycles.push(Cycle.through(filter, member, period))
+      :repeats(member, period) => cycles.push(Cycle.through(Stepper.new(filter), member, period))
       :settled => {}
       :unsettled(peak) => return (Sample { starts, unsettled_peak: peak }, cycles)
     }
@@ -55,12 +70,12 @@ test "lanes follow as many starts as the plain search, and find the same hums" (
 test "runs that reach a known long cycle are charged as if they had gone round it" {
   set_time_limit(120s)
 
-  // It swings from rail to rail, and its carry takes 1,024 steps to repeat.
-  plain = plain_filter(12, 9, [1629, -1977, 1081, -224])
+  // It swings from rail to rail, and its carry takes 4,096 steps to repeat.
+  plain = plain_filter(12, 11, [6515, -7908, 4325, -897])
   filter = Filter { ..plain, carries_error: true, overflow: :saturate }
   (_, cycles) = plain_sample(filter, filter.outputs(), 20, Effort { starts: 10, steps: 1 << 20 })
-  expect cycles.any(cycle => cycle.period == 1024)
-  expect_same_as_plain(filter, 20, Effort { starts: 1 << 20, steps: 1 << 19 })
+  expect cycles.any(cycle => cycle.period == 4096)
+  expect_same_as_plain(filter, 20, Effort { starts: 200, steps: 1 << 21 })
 }
 
 test "it finds the overflow swing of a 32-bit filter, and drops the runs that calm down" {

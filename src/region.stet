@@ -45,13 +45,15 @@ pub fn Region.count(self) -> Int {
   @size() else panic("the caller checks that the region is small")
 }
 
-// Cuts the region across its slowest axis, so that its lines stay long.
+// Cuts the region in two. It leaves the lines long if it can, and then the last axes, since states
+// that differ only in their oldest outputs are the soonest to meet.
 pub fn Region.halves(self) -> [Region; 2] {
   require @count() >= 2
 
   var parts = [self, self]
-  slowest = @axes.find_last_where(axis => axis.size() > 1)
-  if slowest is some(k) and (k > 0 or @runs_along_carries()) {
+  first = if @runs_along_carries() { 0 } else { 1 }
+  if @axes[first..].find_where(axis => axis.size() > 1) is some(found) {
+    k = first + found
     (parts[0].axes[k], parts[1].axes[k]) = @axes[k].halves()
   } else if @carries.size() > 1 {
     (parts[0].carries, parts[1].carries) = @carries.halves()
@@ -66,19 +68,17 @@ fn Region.runs_along_carries(self) -> Bool { @carries.size() > @axes[0].size() }
 
 // Returns the number of the state's cell, or none if it's outside the region.
 pub inline fn Region.index_of(self, state: State) -> Int? {
-  var point = [0; max_order]
-  for k in 0..max_order { point[k] = state.outputs[k] }
+  [y1, y2, y3, y4] = state.outputs
+  var point = [Int(y1), Int(y2), Int(y3), Int(y4)], index = 0
   shear(edit point, @slant.factor)
+  if @order > 3 { index = try append_digit(index, @axes[3], point[3]) }
+  if @order > 2 { index = try append_digit(index, @axes[2], point[2]) }
+  if @order > 1 { index = try append_digit(index, @axes[1], point[1]) }
+  append_digit(try append_digit(index, @axes[0], point[0]), @carries, state.carry)
+}
 
-  var index = 0
-  for k in reverse 0..max_order {
-    if k >= @order { continue }
-    if not @axes[k].has(point[k]) { return none }
-    index = index * @axes[k].size() + (point[k] - @axes[k].low)
-  }
-
-  if not @carries.has(state.carry) { return none }
-  index * @carries.size() + (state.carry - @carries.low)
+inline fn append_digit(index: Int, axis: Span, value: Int) -> Int? {
+  if axis.has(value) { index * axis.size() + (value - axis.low) } else { none }
 }
 
 // Returns the state in a cell, or none if the cell is unused.
@@ -104,7 +104,7 @@ pub inline fn Region.each_state(self, visit: fn(Int, State)) {
     }
 
     first += @carries.size()
-    if not @advance(edit point) { return }
+    if not @advance(edit point, [0, 1, 2, 3]) { return }
   }
 }
 
@@ -144,13 +144,14 @@ pub inline fn Region.each_line(self, visit: fn(Line)) {
       }
     }
 
-    if not firsts.advance(edit point) { return }
+    if not firsts.advance(edit point, [3, 2, 1, 0]) { return }
   }
 }
 
-// Moves on like an odometer, and returns false when it rolls over.
-inline fn Region.advance(self, edit point: [Int; max_order]) -> Bool {
-  for k in 0..max_order {
+// Moves on like an odometer whose fastest axis is listed first, and returns false when it rolls
+// over.
+inline fn Region.advance(self, edit point: [Int; max_order], axes: [Int; max_order]) -> Bool {
+  for k in axes {
     if point[k] < @axes[k].high {
       point[k] += 1
       return true
@@ -176,9 +177,11 @@ inline fn Region.outputs_at(self, take point: [Int; max_order]) -> [i32; max_ord
 
 // Turns outputs into a slanted box's coordinates. The opposite factor turns them back.
 inline fn shear(edit point: [Int; max_order], factor: Int) {
-  for level in 1..max_order {
-    for k in reverse level..max_order { point[k] += factor * point[k - 1] }
-  }
+  [a, b, c, d] = point
+  square = factor * factor
+  point[1] = b + factor * a
+  point[2] = c + 2 * factor * b + square * a
+  point[3] = d + 3 * (factor * c + square * b) + square * factor * a
 }
 
 // Returns what each past output is multiplied by in one coordinate, with the latest first.

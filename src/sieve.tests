@@ -48,7 +48,7 @@ test "a job that fills up with seeds hands back the rest of its states" {
   var boxes: List<Region> = [region], crests = Set<State>(), jobs = 0
   while not boxes.is_empty() {
     (seeds, rest) = sift(Stepper.new(filter), boxes, :crests)
-    crests.extend(seeds.map(seed => cycle.greatest_state(filter, seed, 4)))
+    crests.extend(seeds.map(seed => cycle.greatest_state(Stepper.new(filter), seed, 4)))
     boxes = rest
     jobs += 1
   }

@@ -17,18 +17,20 @@ const states_per_polygon = 256
 // Calls `found` once for each cycle whose states all lie in the region, unless its output stays
 // at zero. A filter has a cycle like that for each error that it can carry.
 pub fn each_cycle(filter: Filter, region: Region, found: fn(Cycle)) {
+  stepper = Stepper.new(filter)
   var visited = Bitmap.new(region.count())
-  each_seed(filter, region, seed => {
-    if walk(filter, region, seed, edit visited) is some(cycle) and cycle.peak() > 0 { found(cycle) }
+  each_seed(stepper, region, seed => {
+    if walk(stepper, region, seed, edit visited) is some(cycle) and cycle.peak() > 0 {
+      found(cycle)
+    }
   })
 }
 
 // Visits at least one state of each hum in the region.
-fn each_seed(filter: Filter, region: Region, visit: fn(State)) {
-  (boxes, holding) = narrow(filter, region)
-  if boxes.sum(Region.count) >= min_sifted {
-    stepper = Stepper.new(filter)
-    if stepper.is_vectorized() { return sieve.each_seed(stepper, boxes, holding, visit) }
+fn each_seed(stepper: Stepper, region: Region, visit: fn(State)) {
+  (boxes, holding) = narrow(stepper.filter, region)
+  if boxes.sum(Region.count) >= min_sifted and stepper.is_vectorized() {
+    return sieve.each_seed(stepper, boxes, holding, visit)
   }
 
   for box in boxes { box.each_state((_, state) => visit(state)) }
@@ -47,23 +49,23 @@ fn narrow(filter: Filter, region: Region) -> (List<Region>, Holding) {
 
 // A walk goes on until it leaves the region or meets a marked state. So the first walk to touch a
 // cycle goes all the way round it and meets its own trail, and no later one does.
-fn walk(filter: Filter, region: Region, start: State, edit visited: Bitmap) -> Cycle? {
+fn walk(stepper: Stepper, region: Region, start: State, edit visited: Bitmap) -> Cycle? {
   var state = start, length = 0
   while visited.mark(try region.index_of(state)) {
-    state = filter.step(state).state
+    state = stepper.next(state)
     length += 1
   }
 
-  Cycle.through(filter, state, length - try steps_to(filter, start, state, length))
+  Cycle.through(stepper, state, length - try steps_to(stepper, start, state, length))
 }
 
 // Looks for `target` among the first `length` states of a walk. One bit can't say which walk marked
 // a state, and repeating the walk costs no memory, however long it was.
-inline fn steps_to(filter: Filter, start: State, target: State, length: Int) -> Int? {
+inline fn steps_to(stepper: Stepper, start: State, target: State, length: Int) -> Int? {
   var state = start
   for steps in 0..length {
-    if steps > 0 { state = filter.step(state).state }
-    if state == target { return steps }
+    if steps > 0 { state = stepper.next(state) }
+    if state.is_same_as(target) { return steps }
   }
 
   none

@@ -56,7 +56,7 @@ fn plain_cycles(filter: Filter, region: Region) -> List<Cycle> {
         period += 1
       }
 
-      cycles.push(Cycle.through(filter, state, period))
+      cycles.push(Cycle.through(Stepper.new(filter), state, period))
     }
   })
 
