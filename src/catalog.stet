@@ -1,7 +1,7 @@
 // The cycles that a partial search has met, which it will meet again and again.
 import ./cycle { Cycle }
 import ./filter { State }
-import ./lanes { Stepper }
+import ./lanes { Cursor, Stepper }
 
 // It's quicker to go round a shorter cycle again than to remember its states.
 const long_period = 4096
@@ -25,10 +25,10 @@ pub fn Catalog.add(edit self, stepper: Stepper, member: State, period: Int) -> C
   if @names.size < max_members { @names.add(member) }
   if not is_new { return none }
   if long_period <= period <= max_members - @periods.size {
-    var state = start
+    var cursor = Cursor.at(start)
     for _ in 0..period {
-      @periods[state] = period
-      state = stepper.next(state)
+      @periods[cursor.state()] = period
+      cursor = stepper.next(cursor)
     }
   }
 

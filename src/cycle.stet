@@ -1,6 +1,6 @@
 // Cycles of states. The searches only point to them: each is replayed here before it's reported.
 import ./filter { Filter, State }
-import ./lanes { Stepper }
+import ./lanes { Cursor, Stepper }
 
 pub type Cycle {
   pub readonly start: State,
@@ -20,10 +20,12 @@ pub fn Cycle.through(stepper: Stepper, member: State, period: Int) -> Cycle {
 }
 
 pub fn greatest_state(stepper: Stepper, member: State, period: Int) -> State {
-  var state = member, greatest = member
+  var cursor = Cursor.at(member), greatest = member, high = cursor.y1
   for _ in 1..period {
-    state = stepper.next(state)
-    if state.outputs[0] >= greatest.outputs[0] and state > greatest { greatest = state }
+    cursor = stepper.next(cursor)
+    if cursor.y1 >= high {
+      (greatest, high) = (max(greatest, cursor.state()), cursor.y1)
+    }
   }
 
   greatest
@@ -39,7 +41,7 @@ pub fn replay(filter: Filter, start: State, period: Int) -> Cycle {
   for done in 0..period {
     invariant state == state_after(filter, start, done)
 
-    if done > 0 and state.is_same_as(start) { panic("a search overstated a cycle's period") }
+    if done > 0 and state == start { panic("a search overstated a cycle's period") }
     low = min(low, state.outputs[0])
     high = max(high, state.outputs[0])
     step = filter.step(state)

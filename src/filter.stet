@@ -36,17 +36,6 @@ pub data State { outputs: [i32; max_order], carry: Int = 0 }
 
 State is Ordered
 
-// This is `==`, but a field at a time, so that a loop can keep its state in registers.
-pub inline fn State.is_same_as(self, other: State) -> Bool {
-  claim result == (self == other)
-
-  @outputs[0] == other.outputs[0]
-    and @outputs[1] == other.outputs[1]
-    and @outputs[2] == other.outputs[2]
-    and @outputs[3] == other.outputs[3]
-    and @carry == other.carry
-}
-
 pub inline fn State.is_within(self, radius: Int) -> Bool {
   @outputs.all(output => -radius <= output <= radius)
 }

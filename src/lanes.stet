@@ -196,27 +196,37 @@ fn acts_as(filter: Filter, bits: Int) -> Bool {
 
 pub fn Stepper.is_vectorized(self) -> Bool { @accumulator != :wider }
 
-// Runs the filter for one sample, with a single state. It's about twice as quick as Filter.step.
-pub inline fn Stepper.next(self, state: State) -> State {
-  if not @is_plain() { return @slow_next(state) }
-  [y1, y2, y3, y4] = state.outputs
-  [c1, c2, c3, c4] = @factors
-  sum = Int(c4) * y4 +% Int(c3) * y3 +% Int(c2) * y2 +% state.carry +% Int(c1) * y1
-  biased = sum +% @sum.bias_for(sum)
-  whole = biased >> @sum.shift
-  output = match @filter.overflow {
-    :wrap => (i32.wrap(whole) <<% @word_spare_bits) >> @word_spare_bits
-    :saturate => i32(max(Int(@low), min(whole, Int(@high))))
-  }
+// A State with its fields apart, which a loop can keep in registers.
+pub data Cursor { y1: Output, y2: Output, y3: Output, y4: Output, carry: Int }
 
+pub type Output = Int where -(1 << 31) <= it < 1 << 31
+
+pub inline fn Cursor.at(state: State) -> Cursor {
+  [y1, y2, y3, y4] = state.outputs
+  Cursor { y1, y2, y3, y4, carry: state.carry }
+}
+
+pub inline fn Cursor.state(self) -> State {
+  State { outputs: [i32(@y1), i32(@y2), i32(@y3), i32(@y4)], carry: @carry }
+}
+
+// Runs the filter for one sample, with a single state. It's about twice as quick as Filter.step.
+pub inline fn Stepper.next(self, from: Cursor) -> Cursor {
+  if not @is_plain() { return Cursor.at(@slow_next(from.state())) }
+  [c1, c2, c3, c4] = @factors
+  early = Int(c4) * from.y4 +% Int(c3) * from.y3 +% Int(c2) * from.y2 +% from.carry
+  sum = early +% Int(c1) * from.y1
+  whole = (sum +% @sum.bias_for(sum)) >> @sum.shift
+  word_spare = 32 + @word_spare_bits
   order = @filter.order
-  State {
-    outputs: [
-      output,
-      if order > 1 { y1 } else { 0 },
-      if order > 2 { y2 } else { 0 },
-      if order > 3 { y3 } else { 0 },
-    ],
+  Cursor {
+    y1: match @filter.overflow {
+      :wrap => (whole <<% word_spare) >> word_spare
+      :saturate => max(Int(@low), min(whole, Int(@high)))
+    },
+    y2: if order > 1 { from.y1 } else { 0 },
+    y3: if order > 2 { from.y2 } else { 0 },
+    y4: if order > 3 { from.y3 } else { 0 },
     carry: if @filter.carries_error { sum -% (whole <<% @sum.shift) } else { 0 },
   }
 }
@@ -236,7 +246,7 @@ pub inline fn Stepper.step(self, edit block: Block, size: LaneCount) {
   match @accumulator {
     :bits32 => @step_in_32_bits(edit block, size)
     :bits64 => @step_in_64_bits(edit block, size)
-    :wider => for lane in 0..size { block.put(lane, @next(block.get(lane))) }
+    :wider => for lane in 0..size { block.put(lane, @slow_next(block.get(lane))) }
   }
 }
 

@@ -43,7 +43,7 @@ test "each lane steps as the model does, in every accumulator" (seed: u64) {
     stepper.step(edit block, states.size)
     for lane, state in states {
       next = model.step(filter, state).0
-      expect block.get(lane) == next and stepper.next(state) == next
+      expect block.get(lane) == next and stepper.next(Cursor.at(state)).state() == next
     }
 
     seen.add(stepper.accumulator)

@@ -5,7 +5,7 @@ import random { Rng }
 import ./catalog { Catalog }
 import ./cycle { Cycle }
 import ./filter { Filter, State, max_order }
-import ./lanes { Stepper }
+import ./lanes { Cursor, Stepper }
 import ./pack { Ending }
 import ./span { Span }
 
@@ -90,14 +90,17 @@ fn pick(edit rng: Rng, span: Span) -> Int { span.low + rng.below(span.size()) }
 // Returns how a run ends, and its number of steps. This is Brent's method, which compares each
 // state with a landmark that's moved at every power of two.
 fn follow(stepper: Stepper, start: State, calm_radius: Int?, max_steps: Int) -> (Ending, Int) {
-  var state = start, landmark = start, landmark_at = 0, late_peak = 0
+  var cursor = Cursor.at(start), landmark = cursor, landmark_at = 0, late_peak = 0
+  radius = calm_radius else -1
   for steps in 1..=max_steps {
-    state = stepper.next(state)
-    if calm_radius is some(radius) and state.is_within(radius) { return (:settled, steps) }
-    if state.is_same_as(landmark) { return (:repeats(state, steps - landmark_at), steps) }
+    cursor = stepper.next(cursor)
+    if cursor.y1.abs() <= radius and cursor.state().is_within(radius) { return (:settled, steps) }
+    if cursor == landmark {
+      return (:repeats(cursor.state(), steps - landmark_at), steps)
+    }
 
-    if steps.is_power_of_two() { (landmark, landmark_at) = (state, steps) }
-    if steps > max_steps / 2 { late_peak = max(late_peak, Int(state.outputs[0]).abs()) }
+    if steps.is_power_of_two() { (landmark, landmark_at) = (cursor, steps) }
+    if steps > max_steps / 2 { late_peak = max(late_peak, cursor.y1.abs()) }
   }
 
   (:unsettled(late_peak), max_steps)

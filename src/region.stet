@@ -68,7 +68,7 @@ fn Region.runs_along_carries(self) -> Bool { @carries.size() > @axes[0].size() }
 
 // Returns the number of the state's cell, or none if it's outside the region.
 pub inline fn Region.index_of(self, state: State) -> Int? {
-  [y1, y2, y3, y4] = state.outputs
+  (y1, y2, y3, y4) = (state.outputs[0], state.outputs[1], state.outputs[2], state.outputs[3])
   var point = [Int(y1), Int(y2), Int(y3), Int(y4)], index = 0
   shear(edit point, @slant.factor)
   if @order > 3 { index = try append_digit(index, @axes[3], point[3]) }

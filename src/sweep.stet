@@ -3,7 +3,7 @@ import ./bitmap { Bitmap }
 import ./carries
 import ./cycle { Cycle }
 import ./filter { Filter, State }
-import ./lanes { Stepper }
+import ./lanes { Cursor, Stepper }
 import ./polygons
 import ./region { Region }
 import ./sieve { Holding }
@@ -49,23 +49,24 @@ fn narrow(filter: Filter, region: Region) -> (List<Region>, Holding) {
 
 // A walk goes on until it leaves the region or meets a marked state. So the first walk to touch a
 // cycle goes all the way round it and meets its own trail, and no later one does.
-fn walk(stepper: Stepper, region: Region, start: State, edit visited: Bitmap) -> Cycle? {
-  var state = start, length = 0
-  while visited.mark(try region.index_of(state)) {
-    state = stepper.next(state)
+fn walk(stepper: Stepper, region: Region, seed: State, edit visited: Bitmap) -> Cycle? {
+  start = Cursor.at(seed)
+  var cursor = start, length = 0
+  while visited.mark(try region.index_of(cursor.state())) {
+    cursor = stepper.next(cursor)
     length += 1
   }
 
-  Cycle.through(stepper, state, length - try steps_to(stepper, start, state, length))
+  Cycle.through(stepper, cursor.state(), length - try steps_to(stepper, start, cursor, length))
 }
 
 // Looks for `target` among the first `length` states of a walk. One bit can't say which walk marked
 // a state, and repeating the walk costs no memory, however long it was.
-inline fn steps_to(stepper: Stepper, start: State, target: State, length: Int) -> Int? {
-  var state = start
+inline fn steps_to(stepper: Stepper, start: Cursor, target: Cursor, length: Int) -> Int? {
+  var cursor = start
   for steps in 0..length {
-    if steps > 0 { state = stepper.next(state) }
-    if state.is_same_as(target) { return steps }
+    if steps > 0 { cursor = stepper.next(cursor) }
+    if cursor == target { return steps }
   }
 
   none
