@@ -4,7 +4,7 @@
 // difference. So a run of carries steps to two or three runs. A cycle steps onto itself, so each
 // state of a cycle in the region is still there, however often the region is stepped.
 import arrays
-import ./filter { Filter }
+import ./lanes { Cursor, Stepper }
 import ./region { Region }
 import ./span { Span }
 
@@ -21,14 +21,14 @@ pub fn can_narrow(region: Region) -> Bool {
 }
 
 // Returns boxes that hold every state of each cycle in the region, unless it's the filter at rest.
-pub fn narrow(filter: Filter, region: Region) -> List<Region> {
+pub fn narrow(stepper: Stepper, region: Region) -> List<Region> {
   run_size = region.carries.size()
   var states = region.count(), work = 0
   var runs = List.filled_by(states / run_size, k => Run { first: k * run_size, size: run_size })
   max_runs = max(runs.size, 1 << 16)
   loop {
     cost = runs.size * run_cost
-    runs = merged(stepped(filter, region, runs), run_size)
+    runs = merged(stepped(stepper, region, runs), run_size)
     left = runs.sum(run => run.size)
     dropped = replace(edit states, left) - left
     work += cost
@@ -42,20 +42,20 @@ pub fn narrow(filter: Filter, region: Region) -> List<Region> {
 }
 
 // Returns what the runs step to, apart from states that are outside the region or were at rest.
-fn stepped(filter: Filter, region: Region, runs: [Run]) -> List<Run> {
+fn stepped(stepper: Stepper, region: Region, runs: [Run]) -> List<Run> {
+  shift = stepper.filter.sum_fraction_bits()
   var images = List<Run>()
   for run in runs {
-    var state = region.state_at(run.first) else continue
-    var left = run.size
+    var cursor = Cursor.at(region.state_at(run.first) else continue), left = run.size
     while left > 0 {
-      size = min(left, filter.carry_room(state) + 1)
-      next = filter.step(state).state
-      is_at_rest = state.is_within(0) and next.is_within(0)
-      if not is_at_rest and region.index_of(next) is some(first) {
+      next = stepper.next(cursor)
+      size = min(left, stepper.filter.rounding.room(next.carry, shift) + 1)
+      is_at_rest = next.y1 == 0 and cursor.state().is_within(0)
+      if not is_at_rest and region.index_of(next.state()) is some(first) {
         images.push(Run { first, size })
       }
 
-      state.carry += size
+      cursor.carry += size
       left -= size
     }
   }

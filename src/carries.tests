@@ -1,4 +1,5 @@
 import random
+import ./filter { Filter }
 import ./model { plain_filter }
 import ./region { Slant }
 
@@ -13,7 +14,7 @@ test "every state of each hum in a box is kept" (seed: u64, slant: Slant) {
     }
   }
 
-  boxes = narrow(filter, region)
+  boxes = narrow(Stepper.new(filter), region)
   for one in model.fates(filter).loops {
     if one.peak() == 0 or one.states.any(state => region.index_of(state) is none) { continue }
     expect one.states.all(state => boxes.count(box => box.index_of(state) is not none) == 1)
@@ -25,5 +26,5 @@ test "nothing is left of a quiet filter's 188 million states" {
   var region = Region { ..Region.whole(filter), slant: :differences }
   region.axes[0] = Span { low: -7, high: 7 }
   region.axes[1] = Span { low: -1, high: 1 }
-  expect can_narrow(region) and narrow(filter, region).is_empty()
+  expect can_narrow(region) and narrow(Stepper.new(filter), region).is_empty()
 }

@@ -78,17 +78,6 @@ pub inline fn Filter.step(self, state: State) -> Step {
   }
 }
 
-// Returns how much the carry can grow, and change nothing in the next state but its carry.
-pub inline fn Filter.carry_room(self, state: State) -> Int {
-  shift = @sum_fraction_bits()
-  var held = @sum(state)
-  if @accumulator_bits is some(bits) { held = fit(held, bits, :wrap) }
-  rounded = @rounding.apply(held, shift)
-  var top = (rounded << shift) + @rounding.greatest_leftover(rounded, shift)
-  if @accumulator_bits is some(bits) { top = min(top, (i128(1) << (bits - 1)) - 1) }
-  Int(top - held)
-}
-
 // Adds up the carry and the rounded products, with no overflow.
 pub inline fn Filter.sum(self, state: State) -> i128 {
   var sum = i128(state.carry)

@@ -66,7 +66,7 @@ test "a carry can grow by its room, and only the next carry grows with it" (seed
   var state = State { outputs: [0; 4], carry: draw(edit rng, filter.carries()) }
   for k in 0..filter.order { state.outputs[k] = i32(draw(edit rng, filter.outputs())) }
   next = model.step(filter, state).0
-  room = filter.carry_room(state)
+  room = filter.rounding.room(next.carry, filter.sum_fraction_bits())
   expect room >= 0
   for more in 0..=room {
     later = model.step(filter, State { ..state, carry: state.carry + more }).0

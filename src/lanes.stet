@@ -101,30 +101,31 @@ inline fn fill(edit values: [i32], first: i32, stride: i32) {
 
 type Bias = i32 where it >= 0
 
-// Any rounding is a shift, after adding a bias that may depend on the sign or the last bit kept.
-data Rounder { shift: Shift, bias: Bias, bias_if_negative: Bias, odd_mask: u8 }
+// Any rounding is a shift, after adding one of two biases. What picks between them is one bit of
+// the value, which is its sign or else the last bit that's kept.
+data Rounder { shift: Shift, bias: Bias, bias_if_set: Bias, deciding_bit: Int }
 
 fn Rounder.new(rounding: Rounding, shift: Shift) -> Rounder {
   most = (1 << shift) - 1
   half = (most + 1) / 2
   under_half = most / 2
-  (bias, bias_if_negative) = match rounding {
+  (bias, bias_if_set) = match rounding {
     :floor => (0, 0)
     :ceiling => (most, most)
     :toward_zero => (0, most)
     :nearest => (half, half)
     :nearest_away => (half, under_half)
-    :nearest_even => (under_half, under_half)
+    :nearest_even => (under_half, half)
   }
 
-  odd_mask: u8 = if rounding == :nearest_even and shift > 0 { 1 } else { 0 }
-  Rounder { shift, bias: i32(bias), bias_if_negative: i32(bias_if_negative), odd_mask }
+  deciding_bit = if rounding == :nearest_even { 1 << shift } else { Int.min_value() }
+  Rounder { shift, bias: i32(bias), bias_if_set: i32(bias_if_set), deciding_bit }
 }
 
-fn Rounder.is_uniform(self) -> Bool { @bias == @bias_if_negative and @odd_mask == 0 }
+fn Rounder.is_uniform(self) -> Bool { @bias == @bias_if_set }
 
 inline fn Rounder.bias_for(self, value: Int) -> Int {
-  Int(if value < 0 { @bias_if_negative } else { @bias }) + ((value >> @shift) & Int(@odd_mask))
+  if value & @deciding_bit == 0 { Int(@bias) } else { Int(@bias_if_set) }
 }
 
 // A tap's share of the sum. `scale` gives it its sign, and lines it up with the other products.
@@ -138,7 +139,7 @@ fn Product.new(filter: Filter, tap: Tap) -> Product {
   }
 }
 
-inline fn Product.of(self, output: i32) -> Int {
+inline fn Product.of(self, output: Output) -> Int {
   exact = @coefficient * output
   ((exact + @rounder.bias_for(exact)) >> @rounder.shift) *% @scale
 }
@@ -212,11 +213,27 @@ pub inline fn Cursor.state(self) -> State {
 
 // Runs the filter for one sample, with a single state. It's about twice as quick as Filter.step.
 pub inline fn Stepper.next(self, from: Cursor) -> Cursor {
-  if not @is_plain() { return Cursor.at(@slow_next(from.state())) }
-  [c1, c2, c3, c4] = @factors
-  early = Int(c4) * from.y4 +% Int(c3) * from.y3 +% Int(c2) * from.y2 +% from.carry
-  sum = early +% Int(c1) * from.y1
-  whole = (sum +% @sum.bias_for(sum)) >> @sum.shift
+  if @accumulator == :wider { return Cursor.at(@slow_next(from.state())) }
+  var sum = from.carry
+  if @has_plain_products {
+    [c1, c2, c3, c4] = @factors
+    sum = sum +% Int(c4) * from.y4 +% Int(c3) * from.y3 +% Int(c2) * from.y2 +% Int(c1) * from.y1
+  } else {
+    if @filter.order > 2 {
+      sum = sum +% @products[3].of(from.y4) +% @products[2].of(from.y3)
+    }
+
+    sum = sum +% @products[1].of(from.y2) +% @products[0].of(from.y1)
+  }
+
+  spare = @spare_bits
+  if spare > 0 { sum = (sum <<% spare) >> spare }
+  var whole = (sum +% @sum.bias_for(sum)) >> @sum.shift
+  error = sum -% (whole <<% @sum.shift)
+  if spare > 0 {
+    whole = (whole <<% (spare + @sum.shift)) >> (spare + @sum.shift)
+  }
+
   word_spare = 32 + @word_spare_bits
   order = @filter.order
   Cursor {
@@ -227,13 +244,8 @@ pub inline fn Stepper.next(self, from: Cursor) -> Cursor {
     y2: if order > 1 { from.y1 } else { 0 },
     y3: if order > 2 { from.y2 } else { 0 },
     y4: if order > 3 { from.y3 } else { 0 },
-    carry: if @filter.carries_error { sum -% (whole <<% @sum.shift) } else { 0 },
+    carry: if @filter.carries_error { error } else { 0 },
   }
-}
-
-// A plain filter rounds no product, and acts as if its accumulator had 64 bits.
-inline fn Stepper.is_plain(self) -> Bool {
-  @has_plain_products and @spare_bits == 0 and @accumulator != :wider
 }
 
 fn Stepper.slow_next(self, state: State) -> State {
@@ -277,7 +289,8 @@ inline fn Stepper.loop_in_32_bits(
   is_uniform: Bool,
   wraps: Bool,
 ) {
-  Rounder { shift, bias, bias_if_negative, odd_mask } = @sum
+  Rounder { shift, bias, bias_if_set, .. } = @sum
+  deciding_bit = if @sum.deciding_bit < 0 { i32.min_value() } else { i32.wrap(@sum.deciding_bit) }
   [c1, c2, c3, c4] = @factors
   last_mask = @last_mask()
   (spare, low, high) = (@word_spare_bits, @low, @high)
@@ -291,13 +304,8 @@ inline fn Stepper.loop_in_32_bits(
       }
 
       if carries { sum = sum +% block.carries[at + k] }
-      var biased = sum +% bias
-      if not is_uniform {
-        biased =
-          sum +% (if sum < 0 { bias_if_negative } else { bias }) +% ((sum >> shift) & odd_mask)
-      }
-
-      whole = biased >> shift
+      is_set = not is_uniform and sum & deciding_bit != 0
+      whole = (sum +% (if is_set { bias_if_set } else { bias })) >> shift
       errors[k] = sum -% (whole <<% shift)
       outputs[k] = if wraps { (whole <<% spare) >> spare } else { max(low, min(whole, high)) }
     }
@@ -330,7 +338,7 @@ inline fn Block.shift_in<n>(edit self, at: Lane, latest: [i32; n], is_long: Bool
 simd fn Stepper.step_in_64_bits(self, edit block: Block, size: LaneCount) {
   simd512.enable()
   with_literal(@filter.order > 2, is_long => {
-    with_literal(@is_plain(), is_plain => {
+    with_literal(@has_plain_products and @spare_bits == 0, is_plain => {
       with_literal(@filter.overflow == :wrap, wraps => {
         @loop_in_64_bits(edit block, size, is_long, is_plain, wraps)
       })
@@ -338,6 +346,7 @@ simd fn Stepper.step_in_64_bits(self, edit block: Block, size: LaneCount) {
   })
 }
 
+// A plain filter rounds no product, and acts as if its accumulator had 64 bits.
 inline fn Stepper.loop_in_64_bits(
   self,
   edit block: Block,

@@ -48,18 +48,13 @@ pub fn Rounding.leftovers(self, shift: Shift) -> Span {
   }
 }
 
-// Returns the most that can be left over by a value that rounds to `rounded`.
-pub inline fn Rounding.greatest_leftover(self, rounded: i128, shift: Shift) -> Int {
-  unit = 1 << shift
-  half = unit >> 1
-  if shift == 0 { return 0 }
+// Returns how much a value that leaves this over can surely grow, and still round the same.
+pub inline fn Rounding.room(self, leftover: Int, shift: Shift) -> Int {
+  most = @leftovers(shift).high
   match self {
-    :floor => unit - 1
-    :ceiling => 0
-    :toward_zero => if rounded < 0 { 0 } else { unit - 1 }
-    :nearest => half - 1
-    :nearest_away => half - Int(rounded >= 0)
-    :nearest_even => half - Int(rounded & 1)
+    :floor | :ceiling | :nearest => most - leftover
+    :toward_zero => if leftover <= 0 { -leftover } else { most - leftover }
+    :nearest_away | :nearest_even => max(most - 1 - leftover, 0)  // A tie may go either way.
   }
 }
 

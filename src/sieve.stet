@@ -160,9 +160,13 @@ simd fn keep_under_ceilings(stepper: Stepper, edit stage: Stage, edit kept: Lane
   var highs = copy stage.ceilings
   for _ in 0..stage.leg {
     stepper.step(edit stage.states, stage.size)
+    var any_left: i32 = 0
     for lane in 0..width {
       highs[lane] = max(highs[lane], stage.states.outputs[0][lane])
+      any_left |= if highs[lane] == stage.ceilings[lane] { 1 } else { 0 }
     }
+
+    if any_left == 0 { break }  // Neighbors on a line often go together.
   }
 
   kept.retain_all_at_once(lane => highs[lane] == stage.ceilings[lane])

@@ -28,7 +28,7 @@ pub fn each_cycle(filter: Filter, region: Region, found: fn(Cycle)) {
 
 // Visits at least one state of each hum in the region.
 fn each_seed(stepper: Stepper, region: Region, visit: fn(State)) {
-  (boxes, holding) = narrow(stepper.filter, region)
+  (boxes, holding) = narrow(stepper, region)
   if boxes.sum(Region.count) >= min_sifted and stepper.is_vectorized() {
     return sieve.each_seed(stepper, boxes, holding, visit)
   }
@@ -37,8 +37,9 @@ fn each_seed(stepper: Stepper, region: Region, visit: fn(State)) {
 }
 
 // Returns the boxes that a sweep has to start from, and what they hold of each hum.
-fn narrow(filter: Filter, region: Region) -> (List<Region>, Holding) {
-  if carries.can_narrow(region) { return (carries.narrow(filter, region), :crests) }
+fn narrow(stepper: Stepper, region: Region) -> (List<Region>, Holding) {
+  filter = stepper.filter
+  if carries.can_narrow(region) { return (carries.narrow(stepper, region), :crests) }
   if region.count() >= min_sifted and region == Region.whole(filter) and polygons.suit(filter) {
     boxes = polygons.cover(filter, region.count() / states_per_polygon)
     if boxes.sum(Region.count) < region.count() / 2 { return (boxes, :any_state) }
