@@ -45,11 +45,10 @@ type Search {
 // Returns true if the outputs are those of a two-term recurrence and its rounding, modulo the word.
 pub fn suit(filter: Filter) -> Bool {
   one = 1 << filter.fraction_bits
-  whole_bits = (filter.accumulator_bits else 96) - filter.sum_fraction_bits()
   filter.order == 2
     and filter.overflow == :wrap
     and not filter.carries_error
-    and filter.word_bits <= min(whole_bits, max_word_bits)
+    and filter.word_bits <= max_word_bits
     and filter.taps[0].coefficient.abs() <= 2 * one  // Any stable filter has these two.
     and filter.taps[1].coefficient.abs() <= one
 }
@@ -61,8 +60,13 @@ pub fn cover(filter: Filter, max_steps: Int) -> List<Region> {
 
   one = F64(1 << filter.fraction_bits)
   errors = bounds.sample_errors(filter)
+
+  // An accumulator with fewer whole bits than the word wraps first, and keeps every cycle inside
+  // it.
+  whole_bits = (filter.accumulator_bits else 96) - filter.sum_fraction_bits()
+  word = Span.of_word(min(filter.word_bits, whole_bits))
   var search = Search {
-    whole: Region.whole(filter),
+    whole: Region { ..Region.whole(filter), word },
     coefficients: (
       F64(filter.taps[0].signed_coefficient()) / one,
       F64(filter.taps[1].signed_coefficient()) / one,
@@ -74,8 +78,8 @@ pub fn cover(filter: Filter, max_steps: Int) -> List<Region> {
     steps_left: max_steps,
   }
 
-  low = F64(filter.outputs().low)
-  high = F64(filter.outputs().high)
+  low = F64(word.low)
+  high = F64(word.high)
   crests: List<Corner> = [
     Corner { latest: low, before: low, crest: low },
     Corner { latest: high, before: low, crest: high },
@@ -102,7 +106,10 @@ fn Search.cover(edit self, take polygon: List<Corner>, first_sample: Int, splits
     if parts.size != 1 {
       earlier = @boxes.size
       var total = 0
-      for part in take parts { total += @cover(part, sample, splits + 1) }
+      for part in take parts {
+        if total < best_count { total += @cover(part, sample, splits + 1) }
+      }
+
       if total < best_count { return total }
       @boxes.truncate(earlier)
       break
@@ -170,7 +177,7 @@ fn Search.box_around(self, polygon: [Corner], drift: Drift) -> (Region, Int, Boo
   count = max(first.size(), 0) * seconds[k].size()
   blur = drift.latest.padded().size() * drift.axes[k].padded().size()
   is_lost = drift.latest.padded().size() > @whole.word.size()
-  (box, count, is_lost or count <= 5 * blur / 2 + 8 * polygon_cost)
+  (box, count, is_lost or count <= 2 * blur + 8 * polygon_cost)
 }
 
 // Keeps the part of a polygon where `excess` isn't positive. It has to be linear.

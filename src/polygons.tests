@@ -38,7 +38,8 @@ test "a run that stays under its first output passes through a box" (seed: u64) 
   if not suit(filter) { return }
   max_steps = 1 + rng.below(500)
   boxes = cover(filter, max_steps)
-  word = filter.outputs()
+  whole_bits = (filter.accumulator_bits else 96) - filter.sum_fraction_bits()
+  word = Span.of_word(min(filter.word_bits, whole_bits))  // No cycle has an output beyond this.
   for _ in 0..40 {
     crest = word.high - rng.below(1 + rng.below(word.size()))
     var state = State { outputs: [i32(crest), i32(crest - rng.below(crest - word.low + 1)), 0, 0] }
