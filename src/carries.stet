@@ -11,13 +11,16 @@ import ./span { Span }
 // Stepping a run takes about as long as sifting this many states.
 const run_cost = 16
 
+// This many take about a megabyte as boxes.
+const few_runs = 1 << 13
+
 // Neighboring cells of the region, which all have the same outputs.
 data Run { first: Int, size: Int }
 
 // Returns true if the runs are long, and wouldn't take much more memory than a full bitmap.
 pub fn can_narrow(region: Region) -> Bool {
   run_size = region.carries.size()
-  run_size >= 2 * run_cost and (run_size >= 1024 or region.count() / run_size <= 1 << 16)
+  run_size >= 2 * run_cost and (run_size >= 4096 or region.count() / run_size <= few_runs)
 }
 
 // Returns boxes that hold every state of each cycle in the region, unless it's the filter at rest.
@@ -25,7 +28,7 @@ pub fn narrow(stepper: Stepper, region: Region) -> List<Region> {
   run_size = region.carries.size()
   var states = region.count(), work = 0
   var runs = List.filled_by(states / run_size, k => Run { first: k * run_size, size: run_size })
-  max_runs = max(runs.size, 1 << 16)
+  max_runs = max(runs.size, few_runs)
   loop {
     cost = runs.size * run_cost
     runs = merged(stepped(stepper, region, runs), run_size)

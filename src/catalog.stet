@@ -3,13 +3,15 @@ import ./cycle { Cycle }
 import ./filter { State }
 import ./lanes { Cursor, Stepper }
 
-// It's quicker to go round a shorter cycle again than to remember its states.
+// It's quicker to go round a shorter cycle again than to put posts along it.
 const long_period = 4096
-const max_members = 1 << 15
+const max_entries = 1 << 15
+
+const post_spacing = 16
 
 pub type Catalog {
-  names: Set<State> = Set(),  // This has each cycle's start, and other states that runs ended at.
-  periods: Map<State, Int> = Map(),  // This has every state of the first few long cycles.
+  names: Set<State> = Set(),       // Each cycle's start, and other states that runs have ended at.
+  posts: Map<State, Int> = Map(),  // Evenly spaced states of long cycles, with their periods.
 }
 
 pub fn Catalog.new() -> Catalog { Catalog {} }
@@ -19,15 +21,16 @@ pub fn Catalog.add(edit self, stepper: Stepper, member: State, period: Int) -> C
   require period >= 1
 
   if period == 1 and member.is_within(0) { return none }
-  if @names.has(member) or (period >= long_period and @periods.has(member)) { return none }
+  if @names.has(member) { return none }
+  if period >= long_period and @period_ahead(stepper, member) is not none { return none }
   start = cycle.greatest_state(stepper, member, period)
   is_new = @names.add(start)
-  if @names.size < max_members { @names.add(member) }
+  if @names.size < max_entries { @names.add(member) }
   if not is_new { return none }
-  if long_period <= period <= max_members - @periods.size {
+  if period >= long_period and @posts.size + period / post_spacing < max_entries {
     var cursor = Cursor.at(start)
-    for _ in 0..period {
-      @periods[cursor.state()] = period
+    for position in 0..period {
+      if position % post_spacing == 0 { @posts[cursor.state()] = period }
       cursor = stepper.next(cursor)
     }
   }
@@ -35,7 +38,16 @@ pub fn Catalog.add(edit self, stepper: Stepper, member: State, period: Int) -> C
   cycle.replay(stepper.filter, start, period)
 }
 
-pub fn Catalog.has_long_cycles(self) -> Bool { not @periods.is_empty() }
+pub fn Catalog.has_long_cycles(self) -> Bool { not @posts.is_empty() }
 
-// Returns the period of the long cycle that a state is known to be on.
-pub fn Catalog.period_at(self, state: State) -> Int? { @periods.get(state) }
+// Returns the period of a long cycle, if a run from this state is on it within `post_spacing`
+// steps.
+pub fn Catalog.period_ahead(self, stepper: Stepper, state: State) -> Int? {
+  var cursor = Cursor.at(state)
+  for _ in 0..post_spacing {
+    if @posts.get(cursor.state()) is some(period) { return period }
+    cursor = stepper.next(cursor)
+  }
+
+  none
+}

@@ -48,7 +48,7 @@ pub fn follow(
     if steps == next_landmark {
       landmark_at = steps
       if steps >= first_lookup and catalog.has_long_cycles() {
-        pack.end_known(catalog, steps, max_steps)
+        pack.end_known(stepper, catalog, steps, max_steps)
       }
 
       for edit group in pack.groups[..pack.size.ceil_div(width)] {
@@ -120,9 +120,12 @@ fn Pack.advance(
 }
 
 // A run that's on a cycle ends one period after the first landmark that stays for that long.
-fn Pack.end_known(edit self, catalog: Catalog, landmark_at: Int, max_steps: Int) {
+fn Pack.end_known(edit self, stepper: Stepper, catalog: Catalog, landmark_at: Int, max_steps: Int) {
   for place in reverse 0..@size {
-    period = catalog.period_at(@groups[place / width].states.get(place % width)) else continue
+    // The catalog looks a few steps ahead, so it's asked about a state that the run has left
+    // behind.
+    earlier = @groups[place / width].landmarks.get(place % width)
+    period = catalog.period_ahead(stepper, earlier) else continue
     var last_landmark = landmark_at
     while last_landmark < period { last_landmark *= 2 }
     if last_landmark + period <= max_steps { @end(place, :settled, last_landmark + period) }

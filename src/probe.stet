@@ -9,7 +9,7 @@ import ./lanes { Cursor, Stepper }
 import ./pack { Ending }
 import ./span { Span }
 
-const pack_size = 1024
+const pack_size = 512
 const max_wave = 8 * pack_size
 
 // One run may take `steps` samples, and no run begins once that many have been taken in all.

@@ -67,6 +67,27 @@ test "lanes follow as many starts as the plain search, and find the same hums" (
   expect_same_as_plain(model.small_filter(seed, 10 + rng.below(20)), calm_radius, effort)
 }
 
+test "each run in a pack ends at the plain search's step, and on its cycle" (seed: u64) {
+  var rng = random.stream(seed, 1)
+  filter = model.small_filter(seed, 10 + rng.below(20))
+  stepper = Stepper.new(filter)
+  calm_radius: Int? = if rng.chance(0.5) { rng.below(8) } else { none }
+  max_steps = 1 + rng.below(600)
+  starts = List.filled_by(1 + rng.below(300), _ => draw(edit rng, filter, filter.outputs()))
+  for index, outcome in pack.follow(stepper, starts, calm_radius, max_steps, Catalog.new()) {
+    expected = plain_follow(filter, starts[index], calm_radius, max_steps)
+    if expected.0 is :unsettled(_) {
+      expect outcome is none
+    } else if expected.0 is :repeats(member, period) {
+      expect outcome is some((:repeats(named, length), steps))
+        and steps == expected.1
+        and Cycle.through(stepper, named, length) == Cycle.through(stepper, member, period)
+    } else {
+      expect outcome == expected
+    }
+  }
+}
+
 test "runs that reach a known long cycle are charged as if they had gone round it" {
   set_time_limit(120s)
 
@@ -75,7 +96,7 @@ test "runs that reach a known long cycle are charged as if they had gone round i
   filter = Filter { ..plain, carries_error: true, overflow: :saturate }
   (_, cycles) = plain_sample(filter, filter.outputs(), 20, Effort { starts: 10, steps: 1 << 20 })
   expect cycles.any(cycle => cycle.period == 4096)
-  expect_same_as_plain(filter, 20, Effort { starts: 200, steps: 1 << 21 })
+  expect_same_as_plain(filter, 20, Effort { starts: 1 << 20, steps: 1 << 21 })
 }
 
 test "it finds the overflow swing of a 32-bit filter, and drops the runs that calm down" {
