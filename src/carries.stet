@@ -3,10 +3,9 @@
 // States that differ only a little in their carry round to the same output, and keep the same
 // difference. So a run of carries steps to two or three runs. A cycle steps onto itself, so each
 // state of a cycle in the region is still there, however often the region is stepped.
-import arrays
-import ./lanes { Cursor, Stepper }
 import ./region { Region }
 import ./span { Span }
+import ./stepper { Cursor, Stepper }
 
 // Stepping a run takes about as long as sifting this many states.
 const run_cost = 16
@@ -91,10 +90,8 @@ inline fn Run.joins(self, later: Run, run_size: Int) -> Bool {
 
 fn box_of(region: Region, run: Run) -> Region {
   state = region.state_at(run.first) else panic("a step only leads to states that fit the word")
-  Region {
-    ..region,
-    slant: :upright,
-    axes: arrays.map(state.outputs, output => Span { low: output, high: output }),
-    carries: Span { low: state.carry, high: state.carry + run.size - 1 },
-  }
+  var box = Region { ..region, slant: :upright }
+  for k, output in state.outputs { box.axes[k] = Span { low: output, high: output } }
+  box.carries = Span { low: state.carry, high: state.carry + run.size - 1 }
+  box
 }

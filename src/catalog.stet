@@ -1,7 +1,7 @@
 // The cycles that a partial search has met, which it will meet again and again.
 import ./cycle { Cycle }
 import ./filter { State }
-import ./lanes { Cursor, Stepper }
+import ./stepper { Cursor, Stepper }
 
 // It's quicker to go round a shorter cycle again than to put posts along it.
 const long_period = 4096

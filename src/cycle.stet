@@ -1,6 +1,6 @@
 // Cycles of states. The searches only point to them: each is replayed here before it's reported.
 import ./filter { Filter, State }
-import ./lanes { Cursor, Stepper }
+import ./stepper { Cursor, Stepper }
 
 pub type Cycle {
   pub readonly start: State,

@@ -1,19 +1,11 @@
-// Steps many states of one filter side by side, with one in each lane of the processor's vectors.
-//
-// Lanes hold the sum in a two's complement accumulator of 32 or 64 bits, and wrap just where a
-// filter with that accumulator does. So they suit a filter that has one, or that never fills one.
-import arrays
-import hint
+// Many states of one filter side by side, with one in each lane of the processor's vectors.
 import masks
 import cpu/simd512
-import ./filter { Coefficient, Filter, Order, State, Tap, max_order }
-import ./overflow
+import ./filter { Order, State, max_order }
 import ./line { Line }
-import ./rounding { Rounding, Shift }
 
 pub const width = 128
-pub const vector = 16  // A vector has this many lanes of 32 bits, and half as many of 64.
-const wide_vector = vector / 2
+pub const vector = 16  // A vector has this many lanes of 32 bits.
 
 pub type Lane = Int where 0 <= it < width
 pub type LaneCount = Int where 0 <= it <= width
@@ -97,302 +89,4 @@ pub simd fn Block.put_line(edit self, first: Lane, line: Line, count: Int, order
 inline fn fill(edit values: [i32], first: i32, stride: i32) {
   if stride == 0 { return values.fill(first) }
   for k in 0..values.size { values[k] = i32(Int(first) + Int(stride) * k) }
-}
-
-type Bias = i32 where it >= 0
-
-// Any rounding is a shift, after adding one of two biases. What picks between them is one bit of
-// the value, which is its sign or else the last bit that's kept.
-data Rounder { shift: Shift, bias: Bias, bias_if_set: Bias, deciding_bit: Int }
-
-fn Rounder.new(rounding: Rounding, shift: Shift) -> Rounder {
-  most = (1 << shift) - 1
-  half = (most + 1) / 2
-  under_half = most / 2
-  (bias, bias_if_set) = match rounding {
-    :floor => (0, 0)
-    :ceiling => (most, most)
-    :toward_zero => (0, most)
-    :nearest => (half, half)
-    :nearest_away => (half, under_half)
-    :nearest_even => (under_half, half)
-  }
-
-  deciding_bit = if rounding == :nearest_even { 1 << shift } else { Int.min_value() }
-  Rounder { shift, bias: i32(bias), bias_if_set: i32(bias_if_set), deciding_bit }
-}
-
-fn Rounder.is_uniform(self) -> Bool { @bias == @bias_if_set }
-
-inline fn Rounder.bias_for(self, value: Int) -> Int {
-  if value & @deciding_bit == 0 { Int(@bias) } else { Int(@bias_if_set) }
-}
-
-// A tap's share of the sum. `scale` gives it its sign, and lines it up with the other products.
-data Product { coefficient: Coefficient, rounder: Rounder, scale: Int }
-
-fn Product.new(filter: Filter, tap: Tap) -> Product {
-  Product {
-    coefficient: tap.coefficient,
-    rounder: Rounder.new(tap.rounding, filter.fraction_bits - tap.kept_bits),
-    scale: (if tap.is_subtracted { -1 } else { 1 }) << (filter.sum_fraction_bits() - tap.kept_bits),
-  }
-}
-
-inline fn Product.of(self, output: Output) -> Int {
-  exact = @coefficient * output
-  ((exact + @rounder.bias_for(exact)) >> @rounder.shift) *% @scale
-}
-
-type Accumulator = bits32 | bits64 | wider
-
-// A filter, with all that a step would work out each time.
-pub type Stepper {
-  pub readonly filter: Filter,
-  accumulator: Accumulator,
-  has_plain_products: Bool,  // If so, each is just an output times its factor.
-  factors: [i32; max_order],
-  products: [Product; max_order],
-  sum: Rounder,
-  spare_bits: Int where 0 <= it <= 62,  // A 64-bit lane has this many more than the accumulator.
-  word_spare_bits: Shift,               // And a 32-bit lane has this many more than the word.
-  low: i32,
-  high: i32,
-}
-
-pub fn Stepper.new(filter: Filter) -> Stepper {
-  factors = arrays.map(filter.taps, tap => plain_factor(filter, tap))
-  has_plain_products = factors.all(factor => factor is not none)
-  Stepper {
-    filter,
-    accumulator: accumulator_for(filter, has_plain_products),
-    has_plain_products,
-    factors: arrays.map(factors, factor => factor else 0),
-    products: arrays.map(filter.taps, tap => Product.new(filter, tap)),
-    sum: Rounder.new(filter.rounding, filter.sum_fraction_bits()),
-    spare_bits: if acts_as(filter, 64) { 0 } else { 64 - min(filter.accumulator_bits else 64, 64) },
-    word_spare_bits: 32 - filter.word_bits,
-    low: i32(filter.outputs().low),
-    high: i32(filter.outputs().high),
-  }
-}
-
-// Returns the signed coefficient, if it fits a lane and its product isn't rounded.
-fn plain_factor(filter: Filter, tap: Tap) -> i32? {
-  if tap.coefficient != 0 and tap.kept_bits < filter.fraction_bits { return none }
-  i32.of(tap.signed_coefficient())
-}
-
-fn accumulator_for(filter: Filter, has_plain_products: Bool) -> Accumulator {
-  if has_plain_products and acts_as(filter, 32) { return :bits32 }
-  if (filter.accumulator_bits else 96) < 64 or acts_as(filter, 64) { :bits64 } else { :wider }
-}
-
-// Returns true if an accumulator of this width would change nothing.
-fn acts_as(filter: Filter, bits: Int) -> Bool {
-  filter.accumulator_bits == bits
-    or not (overflow.accumulator_can_wrap(filter)
-      or overflow.accumulator_can_wrap(Filter { ..filter, accumulator_bits: bits }))
-}
-
-pub fn Stepper.is_vectorized(self) -> Bool { @accumulator != :wider }
-
-// A State with its fields apart, which a loop can keep in registers.
-pub data Cursor { y1: Output, y2: Output, y3: Output, y4: Output, carry: Int }
-
-pub type Output = Int where -(1 << 31) <= it < 1 << 31
-
-pub inline fn Cursor.at(state: State) -> Cursor {
-  [y1, y2, y3, y4] = state.outputs
-  Cursor { y1, y2, y3, y4, carry: state.carry }
-}
-
-pub inline fn Cursor.state(self) -> State {
-  State { outputs: [i32(@y1), i32(@y2), i32(@y3), i32(@y4)], carry: @carry }
-}
-
-// Runs the filter for one sample, with a single state. It's about twice as quick as Filter.step.
-pub inline fn Stepper.next(self, from: Cursor) -> Cursor {
-  if @accumulator == :wider { return Cursor.at(@slow_next(from.state())) }
-  var sum = from.carry
-  if @has_plain_products {
-    [c1, c2, c3, c4] = @factors
-    sum = sum +% Int(c4) * from.y4 +% Int(c3) * from.y3 +% Int(c2) * from.y2 +% Int(c1) * from.y1
-  } else {
-    if @filter.order > 2 {
-      sum = sum +% @products[3].of(from.y4) +% @products[2].of(from.y3)
-    }
-
-    sum = sum +% @products[1].of(from.y2) +% @products[0].of(from.y1)
-  }
-
-  spare = @spare_bits
-  if spare > 0 { sum = (sum <<% spare) >> spare }
-  var whole = (sum +% @sum.bias_for(sum)) >> @sum.shift
-  error = sum -% (whole <<% @sum.shift)
-  if spare > 0 {
-    whole = (whole <<% (spare + @sum.shift)) >> (spare + @sum.shift)
-  }
-
-  word_spare = 32 + @word_spare_bits
-  order = @filter.order
-  Cursor {
-    y1: match @filter.overflow {
-      :wrap => (whole <<% word_spare) >> word_spare
-      :saturate => max(Int(@low), min(whole, Int(@high)))
-    },
-    y2: if order > 1 { from.y1 } else { 0 },
-    y3: if order > 2 { from.y2 } else { 0 },
-    y4: if order > 3 { from.y3 } else { 0 },
-    carry: if @filter.carries_error { error } else { 0 },
-  }
-}
-
-fn Stepper.slow_next(self, state: State) -> State {
-  hint.no_inline()
-  @filter.step(state).state
-}
-
-// Runs the filter for one sample in the first `size` lanes, and perhaps a few more.
-pub inline fn Stepper.step(self, edit block: Block, size: LaneCount) {
-  match @accumulator {
-    :bits32 => @step_in_32_bits(edit block, size)
-    :bits64 => @step_in_64_bits(edit block, size)
-    :wider => for lane in 0..size { block.put(lane, @slow_next(block.get(lane))) }
-  }
-}
-
-// Passes a flag on as a literal, so that each value gets its own copy of a loop, with no branch.
-inline fn with_literal(flag: Bool, run: fn(Bool)) {
-  if flag { run(true) } else { run(false) }
-}
-
-simd fn Stepper.step_in_32_bits(self, edit block: Block, size: LaneCount) {
-  simd512.enable()
-  with_literal(@filter.order > 2, is_long => {
-    with_literal(@filter.carries_error, carries => {
-      with_literal(@sum.is_uniform(), is_uniform => {
-        with_literal(@filter.overflow == :wrap, wraps => {
-          @loop_in_32_bits(edit block, size, is_long, carries, is_uniform, wraps)
-        })
-      })
-    })
-  })
-}
-
-inline fn Stepper.loop_in_32_bits(
-  self,
-  edit block: Block,
-  size: LaneCount,
-  is_long: Bool,
-  carries: Bool,
-  is_uniform: Bool,
-  wraps: Bool,
-) {
-  Rounder { shift, bias, bias_if_set, .. } = @sum
-  deciding_bit = if @sum.deciding_bit < 0 { i32.min_value() } else { i32.wrap(@sum.deciding_bit) }
-  [c1, c2, c3, c4] = @factors
-  last_mask = @last_mask()
-  (spare, low, high) = (@word_spare_bits, @low, @high)
-  for group in 0..size.ceil_div(vector) {
-    at = group * vector
-    var outputs = [i32(0); vector], errors = [i32(0); vector]
-    for k in 0..vector {
-      var sum = c1 *% block.outputs[0][at + k] +% c2 *% block.outputs[1][at + k]
-      if is_long {
-        sum = sum +% c3 *% block.outputs[2][at + k] +% c4 *% block.outputs[3][at + k]
-      }
-
-      if carries { sum = sum +% block.carries[at + k] }
-      is_set = not is_uniform and sum & deciding_bit != 0
-      whole = (sum +% (if is_set { bias_if_set } else { bias })) >> shift
-      errors[k] = sum -% (whole <<% shift)
-      outputs[k] = if wraps { (whole <<% spare) >> spare } else { max(low, min(whole, high)) }
-    }
-
-    if carries {
-      for k in 0..vector { block.carries[at + k] = errors[k] }
-    }
-
-    block.shift_in(at, outputs, is_long, last_mask)
-  }
-}
-
-// Loops step two outputs or four. In a filter of odd order, the last of those has to stay at zero.
-inline fn Stepper.last_mask(self) -> i32 {
-  if @filter.order % 2 == 0 { -1 } else { 0 }
-}
-
-inline fn Block.shift_in<n>(edit self, at: Lane, latest: [i32; n], is_long: Bool, last_mask: i32) {
-  if is_long {
-    for k in 0..n { @outputs[3][at + k] = @outputs[2][at + k] & last_mask }
-    for k in 0..n { @outputs[2][at + k] = @outputs[1][at + k] }
-    for k in 0..n { @outputs[1][at + k] = @outputs[0][at + k] }
-  } else {
-    for k in 0..n { @outputs[1][at + k] = @outputs[0][at + k] & last_mask }
-  }
-
-  for k in 0..n { @outputs[0][at + k] = latest[k] }
-}
-
-simd fn Stepper.step_in_64_bits(self, edit block: Block, size: LaneCount) {
-  simd512.enable()
-  with_literal(@filter.order > 2, is_long => {
-    with_literal(@has_plain_products and @spare_bits == 0, is_plain => {
-      with_literal(@filter.overflow == :wrap, wraps => {
-        @loop_in_64_bits(edit block, size, is_long, is_plain, wraps)
-      })
-    })
-  })
-}
-
-// A plain filter rounds no product, and acts as if its accumulator had 64 bits.
-inline fn Stepper.loop_in_64_bits(
-  self,
-  edit block: Block,
-  size: LaneCount,
-  is_long: Bool,
-  is_plain: Bool,
-  wraps: Bool,
-) {
-  rounder = @sum
-  [c1, c2, c3, c4] = @factors
-  [p1, p2, p3, p4] = @products
-  last_mask = @last_mask()
-  carry_mask: i32 = if @filter.carries_error { -1 } else { 0 }
-  kept_bits = -1 << rounder.shift
-  spare = if is_plain { 0 } else { @spare_bits }
-  (word_spare, low, high) = (@word_spare_bits, Int(@low), Int(@high))
-  for group in 0..size.ceil_div(wide_vector) {
-    at = group * wide_vector
-    var sums = [0; wide_vector], outputs = [i32(0); wide_vector], errors = [i32(0); wide_vector]
-    for k in 0..wide_vector {
-      (y1, y2) = (block.outputs[0][at + k], block.outputs[1][at + k])
-      near = if is_plain { Int(c1) * y1 +% Int(c2) * y2 } else { p1.of(y1) +% p2.of(y2) }
-      sums[k] = near +% block.carries[at + k]
-    }
-
-    if is_long {
-      for k in 0..wide_vector {
-        (y3, y4) = (block.outputs[2][at + k], block.outputs[3][at + k])
-        far = if is_plain { Int(c3) * y3 +% Int(c4) * y4 } else { p3.of(y3) +% p4.of(y4) }
-        sums[k] = sums[k] +% far
-      }
-    }
-
-    for k in 0..wide_vector {
-      held = (sums[k] <<% spare) >> spare
-      biased = held +% rounder.bias_for(held)
-      errors[k] = i32.wrap(held -% (biased & kept_bits)) & carry_mask
-      whole = ((biased <<% spare) >> spare) >> rounder.shift
-      outputs[k] = if wraps {
-        (i32.wrap(whole) <<% word_spare) >> word_spare
-      } else {
-        i32(max(low, min(whole, high)))
-      }
-    }
-
-    for k in 0..wide_vector { block.carries[at + k] = errors[k] }
-    block.shift_in(at, outputs, is_long, last_mask)
-  }
 }

@@ -2,7 +2,8 @@
 import cpu/simd512
 import ./catalog { Catalog }
 import ./filter { State, max_order }
-import ./lanes { Block, LaneCount, Row, Stepper, vector, width }
+import ./lanes { Block, LaneCount, Row, vector, width }
+import ./stepper { Stepper }
 
 // A run that's settled has come within the calm radius, or is on a cycle that's already known.
 pub type Ending = repeats(member: State, period: Int) | settled | unsettled(peak: Int)

@@ -6,7 +6,6 @@
 // alike step together as one convex polygon. A polygon is cut in two where its wraps differ, and
 // loses the parts that would have passed their crest whatever z is. A stable filter shrinks what's
 // left, and a box around it, widened by the reach of z, holds a later state of each of its cycles.
-import arrays
 import ./bounds
 import ./filter { Filter }
 import ./region { Region, Slant }
@@ -166,10 +165,11 @@ fn Search.add_drift(edit self) {
 fn Search.box_around(self, polygon: [Corner], drift: Drift) -> (Region, Int, Bool) {
   latest = extent(polygon, corner => corner.latest).plus(drift.latest).padded()
   first = Span { low: max(latest.low, @whole.word.low), high: min(latest.high, @whole.word.high) }
-  seconds = arrays.map([0, 1, 2], k => {
-    factor = F64(Slant.all[k].factor)
-    extent(polygon, corner => corner.before + factor * corner.latest).plus(drift.axes[k]).padded()
-  })
+  var seconds = [first; 3]
+  for k, slant in Slant.all {
+    sheared = extent(polygon, corner => corner.before + F64(slant.factor) * corner.latest)
+    seconds[k] = sheared.plus(drift.axes[k]).padded()
+  }
 
   k = seconds.find_min_by(span => span.size()) else panic("there are three slants")
   var box = Region { ..@whole, slant: Slant.all[k] }

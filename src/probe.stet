@@ -5,9 +5,10 @@ import random { Rng }
 import ./catalog { Catalog }
 import ./cycle { Cycle }
 import ./filter { Filter, State, max_order }
-import ./lanes { Cursor, Stepper }
+import ./lanes
 import ./pack { Ending }
 import ./span { Span }
+import ./stepper { Cursor, Stepper }
 
 const pack_size = 512
 const max_wave = 8 * pack_size

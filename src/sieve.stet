@@ -1,5 +1,4 @@
-// Thins out a sweep's starts in lanes, which cost a hundredth of what a walk through the bitmap
-// does.
+// Thins out a sweep's starts in lanes, where a step costs a hundredth of one through the bitmap.
 //
 // A sweep needs only one state of each cycle, and any later state of a run will do for its start.
 // So runs are moved on together, and two that meet become one. Each cycle also has a *crest*, which
@@ -7,10 +6,11 @@
 import parallel
 import cpu/simd512
 import ./filter { Filter, State }
-import ./lanes { Block, Lane, LaneSet, Row, Stepper, width }
+import ./lanes { Block, Lane, LaneSet, Row, width }
 import ./line { Line }
 import ./notes { Notes, no_ceiling }
 import ./region { Region }
+import ./stepper { Stepper }
 
 // What some boxes are known to hold of each cycle. Only runs from crests can be dropped early, so
 // the others go further before they're looked at.

@@ -3,10 +3,10 @@ import ./bitmap { Bitmap }
 import ./carries
 import ./cycle { Cycle }
 import ./filter { Filter, State }
-import ./lanes { Cursor, Stepper }
 import ./polygons
 import ./region { Region }
 import ./sieve { Holding }
+import ./stepper { Cursor, Stepper }
 
 // A smaller region is walked sooner than lanes can be set up for it.
 const min_sifted = 1 << 11

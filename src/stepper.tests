@@ -1,4 +1,5 @@
 import random { Rng }
+import ./lanes { width }
 import ./model { plain_filter }
 import ./span { Span }
 
