@@ -52,19 +52,31 @@ pub fn suit(filter: Filter) -> Bool {
     and filter.taps[1].coefficient.abs() <= one
 }
 
-// Returns boxes that hold a state of each of the filter's cycles. It steps at most `max_steps`
-// times.
+// Returns boxes that hold a state of each of the filter's cycles, after at most `max_steps` steps.
 pub fn cover(filter: Filter, max_steps: Int) -> List<Region> {
   require suit(filter)
 
+  var search = Search.new(filter, max_steps)
+  low = F64(search.whole.word.low)
+  high = F64(search.whole.word.high)
+  crests: List<Corner> = [
+    Corner { latest: low, before: low, crest: low },
+    Corner { latest: high, before: low, crest: high },
+    Corner { latest: high, before: high, crest: high },
+  ]
+
+  _ = search.cover(crests, 0, 0)
+  take search.boxes
+}
+
+fn Search.new(filter: Filter, max_steps: Int) -> Search {
   one = F64(1 << filter.fraction_bits)
   errors = bounds.sample_errors(filter)
 
-  // An accumulator with fewer whole bits than the word wraps first, and keeps every cycle inside
-  // it.
+  // An accumulator with fewer whole bits than the word wraps first, and holds every cycle.
   whole_bits = (filter.accumulator_bits else 96) - filter.sum_fraction_bits()
   word = Span.of_word(min(filter.word_bits, whole_bits))
-  var search = Search {
+  Search {
     whole: Region { ..Region.whole(filter), word },
     coefficients: (
       F64(filter.taps[0].signed_coefficient()) / one,
@@ -76,17 +88,6 @@ pub fn cover(filter: Filter, max_steps: Int) -> List<Region> {
     },
     steps_left: max_steps,
   }
-
-  low = F64(word.low)
-  high = F64(word.high)
-  crests: List<Corner> = [
-    Corner { latest: low, before: low, crest: low },
-    Corner { latest: high, before: low, crest: high },
-    Corner { latest: high, before: high, crest: high },
-  ]
-
-  _ = search.cover(crests, 0, 0)
-  take search.boxes
 }
 
 // Adds boxes for a polygon's cycles, and returns their number of states. Any of the polygon's later

@@ -52,6 +52,29 @@ test "a run that stays under its first output passes through a box" (seed: u64) 
   }
 }
 
+// A polygon that's a single crest has no size of its own to hide a bound on z that's too small.
+test "at each sample, a run from a crest is in a box around one of that crest's parts" (seed: u64) {
+  var rng = random.new(seed)
+  filter = any_biquad(edit rng, 4 + rng.below(6))
+  if not suit(filter) { return }
+  var search = Search.new(filter, 0)
+  word = search.whole.word
+  for _ in 0..200 {
+    crest = word.high - rng.below(1 + rng.below(word.size()))
+    before = crest - rng.below(crest - word.low + 1)
+    var state = State { outputs: [i32(crest), i32(before), 0, 0] }
+    var parts: List<List<Corner>> = [
+      [Corner { latest: F64(crest), before: F64(before), crest: F64(crest) }],
+    ]
+    for sample in 1..=8 {
+      state = model.step(filter, state).0
+      if state.outputs[0] > crest { break }
+      for part in replace(edit parts, []) { search.step(part, sample, edit parts) }
+      expect holds(parts.map(part => search.box_around(part, search.drifts[sample]).0), state)
+    }
+  }
+}
+
 test "the boxes hold under a thousandth of the sprayer's states" {
   boxes = cover(plain_filter(16, 14, [31313, -14991]), 1 << 20)
   expect boxes.sum(Region.count) < (1 << 32) / 1000

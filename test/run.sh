@@ -30,6 +30,42 @@ expect_exit 1 "$PROGRAM" sprayer
 expect_text out 'A complete search found 264 (264 stuck at one value).'
 expect_text out 'y1=132 y2=132'
 
+# This count, and those of the next two filters, came from walking from every state in turn.
+expect_exit 1 "$PROGRAM" sprayer --search-bits 32 --no-remedies
+expect_text out 'A complete search found 183.'
+
+cat > narrow <<END
+word 13
+fraction 11
+y1 add 3914
+y2 subtract 1874
+rounding nearest
+overflow wrap
+END
+expect_exit 1 "$PROGRAM" narrow
+expect_text out 'A complete search found 587.'
+expect_text out '11        0      4096   -264..264    truncate toward zero'
+
+cat > fourth <<END
+word 16
+fraction 12
+y1 add 13030
+y2 subtract 15817
+y3 add 8651
+y4 subtract 1795
+rounding nearest
+carry yes
+overflow saturate
+END
+expect_exit 1 "$PROGRAM" fourth --no-remedies
+expect_text out 'A complete search found 652.'
+expect_text out 'A partial search from 701 starts found 2.'
+
+# The report is the same on any number of cores.
+mv out several
+expect_exit 1 env STET_CORES=1 "$PROGRAM" fourth --no-remedies
+cmp out several
+
 # The widest filter that can be described has 2^160 states. This one's overflow cycles are too long
 # to close, and it mustn't be called quiet.
 cat > widest <<END
