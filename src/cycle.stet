@@ -9,6 +9,7 @@ pub type Cycle {
   pub readonly high: i32,
   pub readonly overflows: Bool,
 }
+  claim @low <= @high
 
 // Returns the cycle that `member` has to be on. It starts at its greatest state, so it's the same
 // for any member.
@@ -35,7 +36,7 @@ pub fn greatest_state(stepper: Stepper, member: State, period: Int) -> State {
 // It takes the plain step, so it also checks the quick ones that the searches take.
 pub fn replay(filter: Filter, start: State, period: Int) -> Cycle {
   require period >= 1
-  claim result.is_true_of(filter)
+  claim result.is_true_of(filter) and result.start == start and result.period == period
 
   var state = start, low = start.outputs[0], high = start.outputs[0], overflows = false
   for done in 0..period {
@@ -53,20 +54,34 @@ pub fn replay(filter: Filter, start: State, period: Int) -> Cycle {
   Cycle { start, period, low, high, overflows }
 }
 
-spec fn state_after(filter: Filter, start: State, samples: Int) -> State {
+pub spec fn state_after(filter: Filter, start: State, samples: Int) -> State {
   if samples <= 0 { start } else { filter.step(state_after(filter, start, samples - 1)).state }
 }
 
-// It returns exactly to its start after its period and no sooner, and stays within its range.
-spec fn Cycle.is_true_of(self, filter: Filter) -> Bool {
+pub spec fn output_after(filter: Filter, start: State, samples: Int) -> Int {
+  state_after(filter, start, samples).outputs[0]
+}
+
+// It returns exactly to its start after its period and no sooner. It stays within its range and
+// reaches both ends, and it's put down to overflow just if one of its steps overflows.
+pub spec fn Cycle.is_true_of(self, filter: Filter) -> Bool {
   @period >= 1
     and state_after(filter, @start, @period) == @start
     and every n in 1..@period { state_after(filter, @start, n) != @start }
-    and every n in 0..@period { @low <= state_after(filter, @start, n).outputs[0] <= @high }
+    and every n in 0..@period { @low <= output_after(filter, @start, n) <= @high }
+    and any n in 0..@period { output_after(filter, @start, n) == @low }
+    and any n in 0..@period { output_after(filter, @start, n) == @high }
+    and @overflows == any n in 0..@period { filter.step(state_after(filter, @start, n)).overflowed }
 }
 
 // Returns the furthest that the output gets from zero.
 pub fn Cycle.peak(self) -> Int { max(-Int(@low), Int(@high)) }
+
+pub proof fn peak_is_reached_and_never_passed(filter: Filter, cycle: Cycle) {
+  require cycle.is_true_of(filter)
+  claim any n in 0..cycle.period { output_after(filter, cycle.start, n).abs() == cycle.peak() }
+  claim every n in 0..cycle.period { output_after(filter, cycle.start, n).abs() <= cycle.peak() }
+}
 
 fn Cycle.size_key(self) -> (Int, Int, State) { (@peak(), Int(@high) - @low, @start) }
 
@@ -78,12 +93,16 @@ pub type Tally {
   pub readonly stuck_count: Int = 0,  // This many of them hold one output for ever.
   pub readonly peak: Int = 0,
 }
+  claim @count >= 0 and @peak >= 0 and (@count == 0) == (@peak == 0)
+  claim every cycle in @kept { cycle.peak() <= @peak }
+  claim @count == 0 or any cycle in @kept { cycle.peak() == @peak }
 
 pub fn Tally.new(room: Int) -> Tally { Tally { room } }
 
 // A cycle whose output stays at zero is the filter at rest, whatever it carries, and isn't counted.
 pub fn Tally.add(edit self, cycle: Cycle) {
-  claim @peak >= old @peak and (cycle.peak() == 0 or @peak == max(old @peak, cycle.peak()))
+  claim @peak == max(old @peak, cycle.peak())
+  claim @count == old @count + Int(cycle.peak() > 0)
 
   if cycle.peak() == 0 { return }
   @count += 1
@@ -95,5 +114,9 @@ pub fn Tally.add(edit self, cycle: Cycle) {
 
 // Returns as many cycles as there's room for, with the largest first.
 pub fn Tally.largest(self) -> List<Cycle> {
+  // The peak that's reported is that of the first cycle that's listed.
+  claim if @count > 0 { result.size > 0 and result[0].peak() == @peak }
+  claim every cycle in result { @kept.has(cycle) }
+
   @kept.sorted_by(cycle => cycle.size_key()).last_items(@room).reversed()
 }

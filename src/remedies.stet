@@ -10,13 +10,35 @@ pub data Remedy { filter: Filter, changes: List<Text>, survey: Survey }
 
 // Surveys the filter and each alternative to it, and returns them all with the best first.
 pub fn compare(described: Filter, limits: Limits) -> List<Remedy> {
-  claim every i in 0..result.size {
-    every j in i..result.size { result[i].survey.peak() <= result[j].survey.peak() }
-  }
+  claim is_ranked(result)
 
-  var remedies = parallel.map(candidates(described), filter => {
+  // Each candidate is ranked once, with the survey of its own filter.
+  claim is_permutation(filters_of(result), candidates(described))
+  claim every remedy in result { identical(remedy.survey, Survey.of(remedy.filter, limits)) }
+
+  rank(survey_each(described, candidates(described), limits))
+}
+
+spec fn is_ranked(remedies: [Remedy]) -> Bool {
+  every i in 0..remedies.size {
+    every j in i..remedies.size { remedies[i].survey.peak() <= remedies[j].survey.peak() }
+  }
+}
+
+spec fn filters_of(remedies: [Remedy]) -> [Filter] { remedies.map(remedy => remedy.filter) }
+
+fn survey_each(described: Filter, filters: [Filter], limits: Limits) -> List<Remedy> {
+  claim result.size == filters.size and every k, remedy in result { remedy.filter == filters[k] }
+  claim every remedy in result { identical(remedy.survey, Survey.of(remedy.filter, limits)) }
+
+  parallel.map(filters, filter => {
     Remedy { filter, changes: changes(described, filter), survey: Survey.of(filter, limits) }
   })
+}
+
+fn rank(take remedies: List<Remedy>) -> List<Remedy> {
+  claim is_ranked(result) and is_permutation(result, old remedies)
+  claim is_permutation(filters_of(result), filters_of(old remedies))
 
   // Sorting is stable, so the first sort settles the second's ties.
   remedies.sort_by(remedy => remedy.tie_breaker())
@@ -31,6 +53,8 @@ fn Remedy.tie_breaker(self) -> (Bool, Int, Bool, Int) {
 }
 
 fn candidates(described: Filter) -> List<Filter> {
+  claim result.has(described)
+
   var filters: List<Filter> = [described]
   for rounding in [described.rounding, :nearest, :floor, :toward_zero] {
     rerounded = rounding_everywhere(described, rounding)
