@@ -13,8 +13,12 @@ import ./span { Span }
 
 // Floats hold every number here to within 2^-28 of an output step, since it's below 2^22. That's
 // charged to each sample as more rounding, and the margin covers the errors that aren't fed back.
+const max_magnitude = F64(1 << 22)
 const float_error = 1e-6
 const margin = 0.125
+
+// A polygon isn't stepped once z spans the word, and one step can only triple that. So no number
+// gets to 16 times the word's size.
 const max_word_bits = 17
 
 const max_samples = 1 << 16
@@ -26,7 +30,9 @@ const polygon_cost = 32
 // A corner of a polygon has the last two values of u, and the crest's output that they came from.
 data Corner { latest: F64, before: F64, crest: F64 }
 
+// Each polygon is measured by these at every sample, so this limit holds for its corners too.
 data Interval { low: F64 = 0.0, high: F64 = 0.0 }
+  where -max_magnitude < low and high < max_magnitude
 
 // How far z can have moved the latest output, and the second axis of each slant.
 data Drift { latest: Interval = Interval {}, axes: [Interval; 3] = [Interval {}; 3] }
@@ -43,6 +49,8 @@ type Search {
 
 // Returns true if the outputs are those of a two-term recurrence and its rounding, modulo the word.
 pub fn suit(filter: Filter) -> Bool {
+  claim if result { 16 * (1 << filter.word_bits) <= 1 << 22 }
+
   one = 1 << filter.fraction_bits
   filter.order == 2
     and filter.overflow == :wrap
@@ -126,9 +134,8 @@ fn Search.cover(edit self, take polygon: List<Corner>, first_sample: Int, splits
 fn Search.step(edit self, take polygon: List<Corner>, sample: Int, edit parts: List<List<Corner>>) {
   @steps_left -= 1
   if sample == @drifts.size { @add_drift() }
-  (c1, c2) = @coefficients
   for edit corner in polygon {
-    (corner.latest, corner.before) = (c1 * corner.latest + c2 * corner.before, corner.latest)
+    (corner.latest, corner.before) = (@next(corner.latest, corner.before), corner.latest)
   }
 
   drift = @drifts[sample].latest
@@ -159,7 +166,11 @@ fn Search.add_drift(edit self) {
   }
 
   @drifts.push(drift)
-  @response = (@coefficients.0 * term + @coefficients.1 * before, term)
+  @response = (@next(term, before), term)
+}
+
+inline fn Search.next(self, latest: F64, before: F64) -> F64 {
+  @coefficients.0 * latest + @coefficients.1 * before
 }
 
 // Returns the smallest box, its number of states, and whether more steps would gain too little.

@@ -1,6 +1,9 @@
 import random { Rng }
-import ./filter { State }
+import sim
+import tasks
+import ./filter { State, Tap }
 import ./model { plain_filter }
+import ./rounding { Rounding }
 
 // Its poles can be anywhere in the triangle of stable filters, or just outside it.
 fn any_biquad(edit rng: Rng, word_bits: Int) -> Filter {
@@ -34,7 +37,7 @@ test "the boxes hold a state of each of the model's cycles, wherever the steps r
 // output could be a cycle's, so it has to be in a box at some sample.
 test "a run that stays under its first output passes through a box" (seed: u64) {
   var rng = random.new(seed)
-  filter = any_biquad(edit rng, 7 + rng.below(11))
+  filter = any_biquad(edit rng, 7 + rng.below(max_word_bits - 6))
   if not suit(filter) { return }
   max_steps = 1 + rng.below(500)
   boxes = cover(filter, max_steps)
@@ -55,7 +58,7 @@ test "a run that stays under its first output passes through a box" (seed: u64) 
 // A polygon that's a single crest has no size of its own to hide a bound on z that's too small.
 test "at each sample, a run from a crest is in a box around one of that crest's parts" (seed: u64) {
   var rng = random.new(seed)
-  filter = any_biquad(edit rng, 4 + rng.below(6))
+  filter = any_biquad(edit rng, each(4 + rng.below(6), max_word_bits))
   if not suit(filter) { return }
   var search = Search.new(filter, 0)
   word = search.whole.word
@@ -79,3 +82,36 @@ test "the boxes hold under a thousandth of the sprayer's states" {
   boxes = cover(plain_filter(16, 14, [31313, -14991]), 1 << 20)
   expect boxes.sum(Region.count) < (1 << 32) / 1000
 }
+
+// An Interval panics if it's past the limit. These coefficients and roundings make the largest
+// ones.
+test "the widest word keeps every number within the floats' limit" {
+  one = 1 << 12
+  first = each(-2 * one, 3 - 2 * one, 1, 2 * one - 3, 2 * one)
+  var filter = plain_filter(max_word_bits, 12, [first, each(-one, 1 - one, one - 1)])
+  filter.rounding = each(Rounding.floor, :toward_zero)
+  filter.taps[1] = Tap { ..filter.taps[1], kept_bits: 0, rounding: filter.rounding }
+  expect holds(cover(filter, 2000), State { outputs: [0; 4] })
+}
+
+test "a polygon that's past the floats' limit stops the search" {
+  sim.allow_panics(1)
+  search = Search.new(plain_filter(16, 14, [31313, -14991]), 0)
+  far = Corner { latest: 0.0, before: each(-1.0, 1.0) * F64(1 << 22), crest: 0.0 }
+  expect tasks.isolated(() => search.box_around([far], Drift {})) fails _
+}
+
+test "a step in floats is within 2^-28 of the exact one, for numbers up to the limit" (seed: u64) {
+  var rng = random.new(seed)
+  one = 1 << 31
+  limit = max_magnitude.to_int_clamped() * one
+  (c1, c2) = (rng.below(2 * one + 1) - one, rng.below(one + 1) - one / 2)
+  (latest, before) = (rng.below(2 * limit) - limit, rng.below(2 * limit) - limit)
+  search = Search.new(plain_filter(16, 30, [c1, c2]), 0)
+  next = search.next(F64(latest) / F64(one), F64(before) / F64(one))
+  exact = (i128(c1) * latest + i128(c2) * before) >> 30
+  expect (exact - (next * F64(one)).to_int_clamped()).abs() <= one >> 28
+}
+
+// A corner is moved by one step and two clips at each sample.
+expect float_error >= 3.0 / F64(1 << 28) and margin >= 3.0 * F64(max_samples) / F64(1 << 28)
