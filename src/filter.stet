@@ -1,4 +1,5 @@
 // A fixed-point filter whose input has gone to zero, so that only its feedback is left.
+import ./meaning
 import ./rounding { Rounding, Shift, Wide }
 import ./span { Span }
 
@@ -29,7 +30,9 @@ pub data Filter {
   rounding: Rounding,      // This rounds the sum to a whole number.
   carries_error: Bool,     // Whether what that leaves over is added to the next sum.
   overflow: Overflow,
-} where taps.all(tap => tap.kept_bits <= fraction_bits)
+}
+  where taps.all(tap => tap.kept_bits <= fraction_bits)
+    and taps.all(tap => tap.kept_bits < (accumulator_bits else 96))
 
 // All that a filter remembers. The latest output is first, and those past the order are 0.
 pub data State { outputs: [i32; max_order], carry: Int = 0 }
@@ -57,8 +60,20 @@ pub fn Filter.carries(self) -> Span {
   if @carries_error { @rounding.leftovers(@sum_fraction_bits()) } else { Span { low: 0, high: 0 } }
 }
 
+// The filter can be in this state.
+pub spec fn Filter.can_hold(self, state: State) -> Bool {
+  @carries().has(state.carry) and every k in 0..max_order {
+    if k < @order { @outputs().has(state.outputs[k]) } else { state.outputs[k] == 0 }
+  }
+}
+
 // Runs the filter for one sample.
 pub inline fn Filter.step(self, state: State) -> Step {
+  claim meaning.steps_to(self, state, result.state)
+  claim result.overflowed == meaning.overflows_at(self, meaning.exact_sum(self, state))
+  claim if @can_hold(state) { @can_hold(result.state) }
+  claim never panics
+
   shift = @sum_fraction_bits()
   exact = @sum(state)
   var held = exact
@@ -80,15 +95,22 @@ pub inline fn Filter.step(self, state: State) -> Step {
 
 // Adds up the carry and the rounded products, with no overflow.
 pub inline fn Filter.sum(self, state: State) -> i128 {
+  claim result == meaning.exact_sum(self, state)
+
   var sum = i128(state.carry)
   for k in 0..max_order {
-    if k < @order { sum += @term(@taps[k], state.outputs[k]) }
+    if k < @order { sum += @term(k, state.outputs[k]) }
   }
 
   sum
 }
 
-inline fn Filter.term(self, tap: Tap, output: i32) -> Int {
+inline fn Filter.term(self, k: Int, output: i32) -> Int {
+  require 0 <= k < @order
+  claim result == meaning.share(self, k, output)
+  claim never panics
+
+  tap = @taps[k]
   var product = tap.coefficient * output
   if tap.kept_bits < @fraction_bits {
     rounded = tap.rounding.apply(product, @fraction_bits - tap.kept_bits)
@@ -111,6 +133,7 @@ inline fn Filter.shift_in(self, latest: i32, outputs: [i32; max_order]) -> [i32;
 inline fn fit(value: Wide, bits: Int, overflow: Overflow) -> i128 {
   require 1 <= bits <= 96
   claim fits_as(overflow, value, 1 << (bits - 1), result) by { cases bits }
+  claim result == meaning.stored(overflow, value, bits) by { cases bits }
 
   half = i128(1) << (bits - 1)
   if -half <= value < half { return value }

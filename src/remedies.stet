@@ -82,7 +82,7 @@ fn rounding_everywhere(take filter: Filter, rounding: Rounding) -> Filter {
 // A finer sum leaves the accumulator less headroom, so it's given back as much as it needs of that.
 fn with_exact_products(filter: Filter) -> Filter {
   if not rounds_products(filter) { return filter }
-  var exact = filter
+  var exact = Filter { ..filter, accumulator_bits: none }
   for k, tap in filter.taps[..filter.order] {
     exact.taps[k] = Tap {
       coefficient: tap.coefficient,

@@ -19,6 +19,7 @@ pub type Wide = i128 where -(1 << 100) <= it <= 1 << 100
 // Divides `value` by 2 to the power of `shift`, and rounds the quotient.
 pub inline fn Rounding.apply(self, value: Wide, shift: Shift) -> i128 {
   claim rounds_to(self, value, 1 << shift, result) by { cases shift }
+  claim result == rounded(self, value, shift) by { cases shift }
 
   if shift == 0 { return value }
   unit = 1 << shift
@@ -50,6 +51,8 @@ pub fn Rounding.leftovers(self, shift: Shift) -> Span {
 
 // Returns how much a value that leaves this over can surely grow, and still round the same.
 pub inline fn Rounding.room(self, leftover: Int, shift: Shift) -> Int {
+  claim if @leftovers(shift).has(leftover) { 0 <= result <= @leftovers(shift).high - leftover }
+
   most = @leftovers(shift).high
   match self {
     :floor | :ceiling | :nearest => most - leftover
@@ -64,9 +67,34 @@ pub proof fn leftovers_are_bounded(rounding: Rounding, value: Wide, shift: Shift
   claim span.low <= value - rounding.apply(value, shift) * (1 << shift) <= span.high
 }
 
+pub proof fn room_rounds_the_same(rounding: Rounding, value: Int, shift: Shift, more: Int) {
+  require 0 <= more <= rounding.room(leftover_of(rounding, value, shift), shift)
+  claim rounded(rounding, value + more, shift) == rounded(rounding, value, shift) by { cases shift }
+}
+
+pub proof fn rounding_keeps_order(rounding: Rounding, less: Int, more: Int, shift: Shift) {
+  require less <= more
+  claim rounded(rounding, less, shift) <= rounded(rounding, more, shift) by { cases shift }
+}
+
+// Of the two whole numbers around `value / (1 << shift)`, this is the one that it rounds to.
+pub spec fn rounded(rounding: Rounding, value: Int, shift: Shift) -> Int {
+  claim rounds_to(rounding, value, 1 << shift, result) by { cases shift }
+
+  below = value >> shift
+  if rounds_to(rounding, value, 1 << shift, below) { below } else { below + 1 }
+}
+
+pub spec fn leftover_of(rounding: Rounding, value: Int, shift: Shift) -> Int {
+  claim rounding.leftovers(shift).low <= result <= rounding.leftovers(shift).high by { cases shift }
+  claim -(1 << 31) < result < 1 << 31
+
+  value - rounded(rounding, value, shift) * (1 << shift)
+}
+
 // What each way of rounding `value / unit` means, with no shifts or biases.
-pub spec fn rounds_to(rounding: Rounding, value: Int, unit: Int, rounded: Int) -> Bool {
-  leftover = value - rounded * unit
+pub spec fn rounds_to(rounding: Rounding, value: Int, unit: Int, whole: Int) -> Bool {
+  leftover = value - whole * unit
   is_nearest = -unit < 2 * leftover < unit
   match rounding {
     :floor => 0 <= leftover < unit
@@ -74,6 +102,6 @@ pub spec fn rounds_to(rounding: Rounding, value: Int, unit: Int, rounded: Int) -
     :toward_zero => if value >= 0 { 0 <= leftover < unit } else { -unit < leftover <= 0 }
     :nearest => is_nearest or 2 * leftover == -unit
     :nearest_away => is_nearest or 2 * leftover == if value >= 0 { -unit } else { unit }
-    :nearest_even => is_nearest or (-unit <= 2 * leftover <= unit and rounded % 2 == 0)
+    :nearest_even => is_nearest or (-unit <= 2 * leftover <= unit and whole % 2 == 0)
   }
 }

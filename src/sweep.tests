@@ -78,12 +78,12 @@ test "a sweep that's large enough to sift finds what the plain one does" (seed: 
 test "so does a sweep whose carries are stepped in runs" (seed: u64) {
   var rng = random.stream(seed, 1), filter = model.small_filter(seed, 8)
   filter = Filter { ..filter, fraction_bits: filter.fraction_bits + 4, carries_error: true }
+  if filter.accumulator_bits is some(bits) { filter.accumulator_bits = bits + 4 }
   for edit tap in filter.taps[..filter.order] {
     tap.coefficient = 16 * tap.coefficient + rng.below(16) - 8
     tap.kept_bits += 4
   }
 
-  if filter.accumulator_bits is some(bits) { filter.accumulator_bits = bits + 4 }
   expect_same_as_plain(filter, Region.whole(filter))
 }
 

@@ -1,0 +1,84 @@
+// What a description means, as README.md words it, in numbers that have no limit. None of this is
+// compiled. Each way of stepping a filter is proved to agree with it.
+import ./filter { Filter, Overflow, State, Tap, max_order }
+import ./rounding { leftover_of, rounded }
+
+// The filter goes from one state to the other in a sample.
+pub spec fn steps_to(filter: Filter, from: State, to: State) -> Bool {
+  to.outputs[0] == output_for(filter, exact_sum(filter, from))
+    and to.carry == carry_for(filter, exact_sum(filter, from))
+    and every k in 1..max_order {
+      to.outputs[k] == if k < filter.order { from.outputs[k - 1] } else { 0 }
+    }
+}
+
+pub spec fn exact_sum(filter: Filter, state: State) -> Int {
+  state.carry
+    + share(filter, 0, state.outputs[0])
+    + share(filter, 1, state.outputs[1])
+    + share(filter, 2, state.outputs[2])
+    + share(filter, 3, state.outputs[3])
+}
+
+// What tap `k` adds to the sum. Its product is exact, then rounded, and then lined up with the
+// rest.
+pub spec fn share(filter: Filter, k: Int, output: Int) -> Int {
+  if not 0 <= k < filter.order { return 0 }
+  tap = filter.taps[k]
+  product = rounded(tap.rounding, tap.coefficient * output, filter.fraction_bits - tap.kept_bits)
+  aligned = product * (1 << (filter.sum_fraction_bits() - tap.kept_bits))
+  if tap.is_subtracted { -aligned } else { aligned }
+}
+
+pub spec fn held_sum(filter: Filter, sum: Int) -> Int {
+  if filter.accumulator_bits is some(bits) { wrapped(sum, bits) } else { sum }
+}
+
+pub spec fn rounded_sum(filter: Filter, sum: Int) -> Int {
+  rounded(filter.rounding, sum, filter.sum_fraction_bits())
+}
+
+// The sum is wrapped to the accumulator, and rounded there.
+pub spec fn whole_for(filter: Filter, sum: Int) -> Int {
+  whole = rounded_sum(filter, held_sum(filter, sum))
+  bits = filter.accumulator_bits else return whole
+  wrapped(whole, bits - filter.sum_fraction_bits())
+}
+
+pub spec fn output_for(filter: Filter, sum: Int) -> Int {
+  stored(filter.overflow, whole_for(filter, sum), filter.word_bits)
+}
+
+pub spec fn carry_for(filter: Filter, sum: Int) -> Int {
+  if not filter.carries_error { return 0 }
+  leftover_of(filter.rounding, held_sum(filter, sum), filter.sum_fraction_bits())
+}
+
+// The accumulator or the word changes a number on its way from the sum to the output.
+pub spec fn overflows_at(filter: Filter, sum: Int) -> Bool {
+  held_sum(filter, sum) != sum or output_for(filter, sum) != rounded_sum(filter, sum)
+}
+
+pub spec fn stored(overflow: Overflow, value: Int, bits: Int) -> Int {
+  require bits >= 1
+
+  half = 1 << (bits - 1)
+  match overflow {
+    :wrap => wrapped(value, bits)
+    :saturate => max(-half, min(value, half - 1))
+  }
+}
+
+pub spec fn wrapped(value: Int, bits: Int) -> Int {
+  require bits >= 1
+  claim fits(result, bits) and (result == value) == fits(value, bits)
+
+  half = 1 << (bits - 1)
+  (value + half).floor_mod(2 * half) - half
+}
+
+pub spec fn fits(value: Int, bits: Int) -> Bool {
+  require bits >= 1
+
+  -(1 << (bits - 1)) <= value < 1 << (bits - 1)
+}
