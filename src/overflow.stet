@@ -1,34 +1,96 @@
 // Reasons why overflow can't sustain a cycle, which spare us a search of every state.
+part proofs/overflow
+
 import ./bounds
-import ./filter { Filter, State, max_order }
+import ./filter { AccumulatorBits, Filter, State, max_order }
+import ./meaning { exact_sum, fits, overflows_at, rounded_sum, share }
 import ./response { Response, parts }
+import ./rounding
 
-// Each product only rises or only falls with its output, so the sum's extremes are among these.
-fn corners(filter: Filter) -> List<State> {
-  word = filter.outputs()
-  carries = filter.carries()
-  List.filled_by(2 << filter.order, choices => {
-    var outputs = [i32(0); max_order]
-    for k in 0..filter.order {
-      outputs[k] = i32(if choices & (2 << k) == 0 { word.low } else { word.high })
+// Returns the states with the least and the greatest sum. Each product only rises or only falls
+// with its output, so every output is at a rail.
+fn corners(filter: Filter) -> [State; 2] {
+  claim filter.can_hold(result[0]) and filter.can_hold(result[1])
+  claim every state: State {
+    if filter.can_hold(state) {
+      exact_sum(filter, result[0]) <= exact_sum(filter, state) <= exact_sum(filter, result[1])
     }
+  }
 
-    State { outputs, carry: if choices & 1 == 0 { carries.low } else { carries.high } }
-  })
+  (low, high) = (i32(filter.outputs().low), i32(filter.outputs().high))
+  var least = State { outputs: [0; max_order], carry: filter.carries().low }
+  var most = State { outputs: [0; max_order], carry: filter.carries().high }
+  for k in 0..filter.order {
+    rises = filter.taps[k].signed_coefficient() >= 0
+    (least.outputs[k], most.outputs[k]) = if rises { (low, high) } else { (high, low) }
+  }
+
+  prove every state: State {
+    if filter.can_hold(state) {
+      exact_sum(filter, least) <= exact_sum(filter, state) <= exact_sum(filter, most)
+    }
+  } by {
+    sum_keeps_order(filter, least, state)
+    sum_keeps_order(filter, state, most)
+  }
+
+  [least, most]
 }
 
 pub fn is_possible(filter: Filter) -> Bool {
-  corners(filter).any(state => filter.step(state).overflowed)
+  claim result == any state: State { filter.can_hold(state) and filter.step(state).overflowed }
+
+  [least, most] = corners(filter)
+  prove every state: State {
+    if filter.can_hold(state) and filter.step(state).overflowed {
+      filter.step(least).overflowed or filter.step(most).overflowed
+    }
+  } by {
+    no_overflow_between(
+      filter,
+      exact_sum(filter, least),
+      exact_sum(filter, state),
+      exact_sum(filter, most),
+    )
+  }
+
+  filter.step(least).overflowed or filter.step(most).overflowed
+}
+
+// No sum of the filter's needs more than this many bits, before or after it's rounded.
+pub spec fn never_fills(filter: Filter, bits: Int) -> Bool {
+  bits > filter.sum_fraction_bits() and every state: State {
+    if filter.can_hold(state) { sum_fits(filter, exact_sum(filter, state), bits) }
+  }
+}
+
+pub spec fn sum_fits(filter: Filter, sum: Int, bits: Int) -> Bool {
+  require bits > filter.sum_fraction_bits()
+
+  fits(sum, bits) and fits(rounded_sum(filter, sum), bits - filter.sum_fraction_bits())
 }
 
 pub fn accumulator_can_wrap(filter: Filter) -> Bool {
-  bits = filter.accumulator_bits else return false
+  filter.accumulator_bits is some(bits) and can_fill(filter, bits)
+}
+
+// Returns true if an accumulator of this width could wrap.
+pub fn can_fill(filter: Filter, bits: AccumulatorBits) -> Bool {
+  require bits > filter.sum_fraction_bits()
+  claim result or never_fills(filter, bits)
+
   half = i128(1) << (bits - 1)
   shift = filter.sum_fraction_bits()
-  corners(filter).any(state => {
-    sum = filter.sum(state)
-    sum < -half or filter.rounding.apply(sum, shift) << shift >= half
-  })
+  [least, most] = corners(filter)
+  (low, high) = (filter.sum(least), filter.sum(most))
+  if low < -half or filter.rounding.apply(high, shift) << shift >= half { return true }
+  prove every state: State {
+    if filter.can_hold(state) { sum_fits(filter, exact_sum(filter, state), bits) }
+  } by {
+    sum_fits_below(filter, exact_sum(filter, state), high, bits)
+  }
+
+  false
 }
 
 // Returns true if it can show that no cycle of this filter saturates.

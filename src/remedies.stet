@@ -109,7 +109,7 @@ fn saturating(filter: Filter) -> Filter {
 // Returns the width of the narrowest accumulator that never wraps.
 fn accumulator_needed(filter: Filter) -> Int {
   var bits = filter.sum_fraction_bits() + 2
-  while overflow.accumulator_can_wrap(Filter { ..filter, accumulator_bits: bits }) { bits += 1 }
+  while overflow.can_fill(filter, bits) { bits += 1 }
   bits
 }
 

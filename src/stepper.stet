@@ -112,8 +112,7 @@ fn accumulator_for(filter: Filter, has_plain_products: Bool) -> Accumulator {
 // Returns true if an accumulator of this width would change nothing.
 fn acts_as(filter: Filter, bits: Int) -> Bool {
   filter.accumulator_bits == bits
-    or not (overflow.accumulator_can_wrap(filter)
-      or overflow.accumulator_can_wrap(Filter { ..filter, accumulator_bits: bits }))
+    or not (overflow.accumulator_can_wrap(filter) or overflow.can_fill(filter, bits))
 }
 
 pub fn Stepper.is_vectorized(self) -> Bool { @accumulator != :wider }

@@ -1,0 +1,71 @@
+part of overflow
+
+proof fn share_keeps_order(filter: Filter, k: Int, a: Int, b: Int) {
+  require 0 <= k < max_order
+  require if k < filter.order and filter.taps[k].signed_coefficient() >= 0 { a <= b }
+  require if k < filter.order and filter.taps[k].signed_coefficient() < 0 { a >= b }
+  claim share(filter, k, a) <= share(filter, k, b)
+
+  if k >= filter.order { return }
+  tap = filter.taps[k]
+  (less, more) = if tap.is_subtracted { (b, a) } else { (a, b) }
+  dropped = filter.fraction_bits - tap.kept_bits
+  rounding.rounding_keeps_order(
+    tap.rounding,
+    tap.coefficient * less,
+    tap.coefficient * more,
+    dropped,
+  )
+}
+
+proof fn sum_keeps_order(filter: Filter, a: State, b: State) {
+  require a.carry <= b.carry
+  require every k in 0..filter.order {
+    if filter.taps[k].signed_coefficient() >= 0 {
+      a.outputs[k] <= b.outputs[k]
+    } else {
+      a.outputs[k] >= b.outputs[k]
+    }
+  }
+
+  claim exact_sum(filter, a) <= exact_sum(filter, b)
+
+  share_keeps_order(filter, 0, a.outputs[0], b.outputs[0])
+  share_keeps_order(filter, 1, a.outputs[1], b.outputs[1])
+  share_keeps_order(filter, 2, a.outputs[2], b.outputs[2])
+  share_keeps_order(filter, 3, a.outputs[3], b.outputs[3])
+}
+
+proof fn overflow_is_not_fitting(filter: Filter, sum: Int) {
+  spec is_held = if filter.accumulator_bits is some(bits) {
+    sum_fits(filter, sum, bits)
+  } else {
+    true
+  }
+
+  claim overflows_at(filter, sum)
+    == not (is_held and fits(rounded_sum(filter, sum), filter.word_bits))
+}
+
+proof fn no_overflow_between(filter: Filter, low: Int, sum: Int, high: Int) {
+  require low <= sum <= high
+  claim if overflows_at(filter, sum) { overflows_at(filter, low) or overflows_at(filter, high) }
+
+  rounding.rounding_keeps_order(filter.rounding, low, sum, filter.sum_fraction_bits())
+  rounding.rounding_keeps_order(filter.rounding, sum, high, filter.sum_fraction_bits())
+  overflow_is_not_fitting(filter, low)
+  overflow_is_not_fitting(filter, sum)
+  overflow_is_not_fitting(filter, high)
+}
+
+proof fn sum_fits_below(filter: Filter, sum: Int, high: Int, bits: Int) {
+  spec shift = filter.sum_fraction_bits()
+
+  require bits > shift, -(1 << (bits - 1)) <= sum <= high
+  require rounded_sum(filter, high) * (1 << shift) < 1 << (bits - 1)
+
+  claim sum_fits(filter, sum, bits)
+
+  rounding.rounding_keeps_order(filter.rounding, sum, high, shift)
+  shift_of_sum(bits - shift - 1, shift)
+}
