@@ -3,11 +3,14 @@
 // It holds the sum in a two's complement accumulator of 32 or 64 bits, and wraps just where a
 // filter with that accumulator does. So it suits a filter that has one, or that never fills one.
 // Any other takes the plain step in src/filter.stet.
+part proofs/stepper
+
 import cpu/simd512
 import ./filter { Coefficient, Filter, State, Tap, max_order }
 import ./lanes { Block, Lane, LaneCount, vector }
+import ./meaning { exact_sum, share, steps_to, wrapped }
 import ./overflow
-import ./rounding { Rounding, Shift }
+import ./rounding { Rounding, Shift, leftover_of, rounded }
 
 const wide_vector = vector / 2
 
@@ -71,8 +74,19 @@ pub type Stepper {
   low: i32,
   high: i32,
 }
+  claim @sum == Rounder.new(@filter.rounding, @filter.sum_fraction_bits())
+  claim every k, tap in @filter.taps { @products[k] == Product.new(@filter, tap) }
+  claim every k, tap in @filter.taps {
+    if @has_plain_products { plain_factor(@filter, tap) == @factors[k] }
+  }
+  claim if @accumulator == :bits32 { @has_plain_products and wraps_at(@filter, 32) }
+  claim if @accumulator != :wider { wraps_at(@filter, 64 - @spare_bits) }
+  claim @word_spare_bits == 32 - @filter.word_bits
+  claim @low == @filter.outputs().low and @high == @filter.outputs().high
 
 pub fn Stepper.new(filter: Filter) -> Stepper {
+  claim result.filter == filter
+
   var factors = [i32(0); max_order], products = [Product.new(filter, Tap {}); max_order]
   var has_plain_products = true
   for k, tap in filter.taps {
@@ -111,8 +125,16 @@ fn accumulator_for(filter: Filter, has_plain_products: Bool) -> Accumulator {
 
 // Returns true if an accumulator of this width would change nothing.
 fn acts_as(filter: Filter, bits: Int) -> Bool {
+  claim if result { wraps_at(filter, bits) }
+
   filter.accumulator_bits == bits
     or not (overflow.accumulator_can_wrap(filter) or overflow.can_fill(filter, bits))
+}
+
+spec fn wraps_at(filter: Filter, bits: Int) -> Bool {
+  filter.accumulator_bits == bits
+    or (overflow.never_fills(filter, bits)
+      and overflow.never_fills(filter, filter.accumulator_bits else bits))
 }
 
 pub fn Stepper.is_vectorized(self) -> Bool { @accumulator != :wider }
@@ -133,39 +155,71 @@ pub inline fn Cursor.state(self) -> State {
 
 // Runs the filter for one sample, with a single state. It's about twice as quick as Filter.step.
 pub inline fn Stepper.next(self, from: Cursor) -> Cursor {
+  claim if @filter.can_hold(from.state()) { result.state() == @filter.step(from.state()).state }
+
   if @accumulator == :wider { return Cursor.at(@slow_next(from.state())) }
-  var sum = from.carry
-  if @has_plain_products {
-    [c1, c2, c3, c4] = @factors
-    sum = sum +% Int(c4) * from.y4 +% Int(c3) * from.y3 +% Int(c2) * from.y2 +% Int(c1) * from.y1
-  } else {
-    if @filter.order > 2 {
-      sum = sum +% @products[3].of(from.y4) +% @products[2].of(from.y3)
-    }
-
-    sum = sum +% @products[1].of(from.y2) +% @products[0].of(from.y1)
-  }
-
-  spare = @spare_bits
-  if spare > 0 { sum = (sum <<% spare) >> spare }
-  var whole = (sum +% @sum.bias_for(sum)) >> @sum.shift
-  error = sum -% (whole <<% @sum.shift)
-  if spare > 0 {
-    whole = (whole <<% (spare + @sum.shift)) >> (spare + @sum.shift)
-  }
-
-  word_spare = 32 + @word_spare_bits
+  (whole, error) = @round(@add_up(from))
+  proof acts_as_its_lane(@filter, from.state(), 64 - @spare_bits)
   order = @filter.order
   Cursor {
-    y1: match @filter.overflow {
-      :wrap => (whole <<% word_spare) >> word_spare
-      :saturate => max(Int(@low), min(whole, Int(@high)))
-    },
+    y1: @store(whole),
     y2: if order > 1 { from.y1 } else { 0 },
     y3: if order > 2 { from.y2 } else { 0 },
     y4: if order > 3 { from.y3 } else { 0 },
     carry: if @filter.carries_error { error } else { 0 },
   }
+}
+
+inline fn Stepper.add_up(self, from: Cursor) -> Int {
+  claim if @filter.can_hold(from.state()) {
+    result == wrapped(exact_sum(@filter, from.state()), 64)
+  }
+
+  proof products_are_shares(self, from.state())
+  var sum = from.carry
+  if @has_plain_products {
+    [c1, c2, c3, c4] = @factors
+    return sum +% Int(c4) * from.y4 +% Int(c3) * from.y3 +% Int(c2) * from.y2 +% Int(c1) * from.y1
+  }
+
+  if @filter.order > 2 {
+    sum = sum +% @products[3].of(from.y4) +% @products[2].of(from.y3)
+  }
+
+  sum +% @products[1].of(from.y2) +% @products[0].of(from.y1)
+}
+
+// Wraps a sum to the accumulator and rounds it there. It also returns what that leaves over.
+inline fn Stepper.round(self, sum: Int) -> (Int, Int) {
+  proved require @accumulator != :wider
+  claim is_rounded_in(@filter, 64 - @spare_bits, sum, result.0, result.1)
+
+  spare = @spare_bits
+  held = if spare > 0 { sign_extend(sum, spare) } else { sum }
+  var whole = (held +% @sum.bias_for(held)) >> @sum.shift
+  error = held -% (whole <<% @sum.shift)
+  proof bias_rounds(@filter.rounding, @sum.shift, held)
+  proof shift_of_wrapped(held + @sum.bias_for(held), 64, @sum.shift)
+  proof wrap_twice(meaning.rounded_sum(@filter, held), 64 - @sum.shift, 64 - spare - @sum.shift)
+  proof error_survives_wrapping(held, @sum.bias_for(held), @sum.shift)
+  if spare > 0 { whole = sign_extend(whole, spare + @sum.shift) }
+  (whole, error)
+}
+
+inline fn Stepper.store(self, whole: Int) -> Output {
+  claim result == meaning.stored(@filter.overflow, whole, @filter.word_bits)
+
+  match @filter.overflow {
+    :wrap => sign_extend(whole, 32 + @word_spare_bits)
+    :saturate => max(Int(@low), min(whole, Int(@high)))
+  }
+}
+
+inline fn sign_extend(value: Int, spare: Int) -> Int {
+  require 0 <= spare < 64
+  claim result == wrapped(value, 64 - spare) by { cases spare }
+
+  (value <<% spare) >> spare
 }
 
 fn Stepper.slow_next(self, state: State) -> State { @filter.step(state).state }
