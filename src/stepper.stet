@@ -7,13 +7,14 @@ part proofs/stepper
 
 import cpu/simd512
 import ./filter { Coefficient, Filter, State, Tap, max_order }
-import ./lanes { Block, Lane, LaneCount, vector }
+import ./lanes { Block, Lane, LaneCount, Row, vector, width }
 import ./meaning { exact_sum, share, steps_to, wrapped }
 import ./overflow
 import ./rounding { Rounding, Shift, leftover_of, rounded }
 
 const wide_vector = vector / 2
 
+type SpareBits = Int where 0 <= it <= 62
 type Bias = i32 where it >= 0
 
 // Any rounding is a shift, after adding one of two biases. What picks between them is one bit of
@@ -69,8 +70,8 @@ pub type Stepper {
   factors: [i32; max_order],
   products: [Product; max_order],
   sum: Rounder,
-  spare_bits: Int where 0 <= it <= 62,  // A 64-bit lane has this many more than the accumulator.
-  word_spare_bits: Shift,               // And a 32-bit lane has this many more than the word.
+  spare_bits: SpareBits,   // A 64-bit lane has this many more than the accumulator.
+  word_spare_bits: Shift,  // And a 32-bit lane has this many more than the word.
   low: i32,
   high: i32,
 }
@@ -153,9 +154,14 @@ pub inline fn Cursor.state(self) -> State {
   State { outputs: [i32(@y1), i32(@y2), i32(@y3), i32(@y4)], carry: @carry }
 }
 
+// It agrees with the plain step, if it's given a state that the filter can be in.
+pub spec fn Stepper.has_stepped(self, from: State, to: State) -> Bool {
+  not @filter.can_hold(from) or to == @filter.step(from).state
+}
+
 // Runs the filter for one sample, with a single state. It's about twice as quick as Filter.step.
 pub inline fn Stepper.next(self, from: Cursor) -> Cursor {
-  claim if @filter.can_hold(from.state()) { result.state() == @filter.step(from.state()).state }
+  claim @has_stepped(from.state(), result.state())
 
   if @accumulator == :wider { return Cursor.at(@slow_next(from.state())) }
   (whole, error) = @round(@add_up(from))
@@ -171,9 +177,7 @@ pub inline fn Stepper.next(self, from: Cursor) -> Cursor {
 }
 
 inline fn Stepper.add_up(self, from: Cursor) -> Int {
-  claim if @filter.can_hold(from.state()) {
-    result == wrapped(exact_sum(@filter, from.state()), 64)
-  }
+  claim @adds_up_to(from.state(), result)
 
   proof products_are_shares(self, from.state())
   var sum = from.carry
@@ -226,10 +230,23 @@ fn Stepper.slow_next(self, state: State) -> State { @filter.step(state).state }
 
 // Runs the filter for one sample in the first `size` lanes, and perhaps a few more.
 pub inline fn Stepper.step(self, edit block: Block, size: LaneCount) {
+  claim every lane in 0..size { @has_stepped((old block).get(lane), block.get(lane)) }
+
   match @accumulator {
     :bits32 => @step_in_32_bits(edit block, size)
     :bits64 => @step_in_64_bits(edit block, size)
-    :wider => for lane in 0..size { block.put(lane, @slow_next(block.get(lane))) }
+    :wider => @step_slowly(edit block, size)
+  }
+}
+
+fn Stepper.step_slowly(self, edit block: Block, size: LaneCount) {
+  claim every lane in 0..size { @has_stepped((old block).get(lane), block.get(lane)) }
+
+  for done in 0..size {
+    invariant every lane in 0..done { @has_stepped((old block).get(lane), block.get(lane)) }
+    invariant every lane in done..width { block.get(lane) == (old block).get(lane) }
+
+    block.put(done, @slow_next(block.get(done)))
   }
 }
 
@@ -239,6 +256,9 @@ inline fn with_literal(flag: Bool, run: fn(Bool)) {
 }
 
 simd fn Stepper.step_in_32_bits(self, edit block: Block, size: LaneCount) {
+  proved require @accumulator == :bits32
+  claim every lane in 0..size { @has_stepped((old block).get(lane), block.get(lane)) }
+
   simd512.enable()
   with_literal(@filter.order > 2, is_long => {
     with_literal(@filter.carries_error, carries => {
@@ -260,33 +280,96 @@ inline fn Stepper.loop_in_32_bits(
   is_uniform: Bool,
   wraps: Bool,
 ) {
-  Rounder { shift, bias, bias_if_set, .. } = @sum
-  deciding_bit = if @sum.deciding_bit < 0 { i32.min_value() } else { i32.wrap(@sum.deciding_bit) }
-  [c1, c2, c3, c4] = @factors
+  proved require @is_32_bit_kind(is_long, carries, is_uniform, wraps)
+  claim every lane in 0..size { @has_stepped((old block).get(lane), block.get(lane)) }
+
   last_mask = @last_mask()
-  (spare, low, high) = (@word_spare_bits, @low, @high)
   for group in 0..size.ceil_div(vector) {
+    invariant every lane in 0..group * vector {
+      @has_stepped((old block).get(lane), block.get(lane))
+    }
+
+    invariant every lane in group * vector..width { block.get(lane) == (old block).get(lane) }
+
     at = group * vector
+    spec before = block
     var outputs = [i32(0); vector], errors = [i32(0); vector]
     for k in 0..vector {
-      var sum = c1 *% block.outputs[0][at + k] +% c2 *% block.outputs[1][at + k]
-      if is_long {
-        sum = sum +% c3 *% block.outputs[2][at + k] +% c4 *% block.outputs[3][at + k]
+      invariant every lane in at..at + k {
+        @yields(block.get(lane), outputs[lane - at], errors[lane - at])
       }
 
-      if carries { sum = sum +% block.carries[at + k] }
-      is_set = not is_uniform and sum & deciding_bit != 0
-      whole = (sum +% (if is_set { bias_if_set } else { bias })) >> shift
-      errors[k] = sum -% (whole <<% shift)
-      outputs[k] = if wraps { (whole <<% spare) >> spare } else { max(low, min(whole, high)) }
+      (outputs[k], errors[k]) = @lane_in_32_bits(block, at + k, is_long, carries, is_uniform, wraps)
     }
 
-    if carries {
-      for k in 0..vector { block.carries[at + k] = errors[k] }
-    }
-
+    if carries { put_carries(edit block.carries, at, errors) }
     shift_in(edit block, at, outputs, is_long, last_mask)
+    prove every lane in at..at + vector { @has_stepped(before.get(lane), block.get(lane)) } by {
+      shifting_steps(self, before.get(lane), block.get(lane))
+    }
   }
+}
+
+// Returns a lane's next output and carry.
+inline fn Stepper.lane_in_32_bits(
+  self,
+  block: Block,
+  lane: Lane,
+  is_long: Bool,
+  carries: Bool,
+  is_uniform: Bool,
+  wraps: Bool,
+) -> (i32, i32) {
+  proved require @is_32_bit_kind(is_long, carries, is_uniform, wraps)
+  claim @yields(block.get(lane), result.0, result.1)
+
+  [c1, c2, c3, c4] = @factors
+  var sum = c1 *% block.outputs[0][lane] +% c2 *% block.outputs[1][lane]
+  if is_long {
+    sum = sum +% c3 *% block.outputs[2][lane] +% c4 *% block.outputs[3][lane]
+  }
+
+  if carries { sum = sum +% block.carries[lane] }
+  spec state = block.get(lane)
+  prove if @filter.can_hold(state) { sum == wrapped(exact_sum(@filter, state), 32) } by {
+    products_are_shares(self, state)
+    sum_wraps_once(@factors, state.outputs, block.carries[lane])
+  }
+
+  (whole, error) = @round_in_32_bits(sum, is_uniform)
+  proof acts_as_its_lane(@filter, state, 32)
+  output = if wraps { @wrap_to_word(whole) } else { max(@low, min(whole, @high)) }
+  (output, if carries { error } else { 0 })
+}
+
+inline fn Stepper.round_in_32_bits(self, sum: i32, is_uniform: Bool) -> (i32, i32) {
+  proved require is_uniform == @sum.is_uniform()
+  claim is_rounded_in(@filter, 32, sum, result.0, result.1)
+
+  Rounder { shift, bias, bias_if_set, .. } = @sum
+  is_set = not is_uniform and sum & @sum.narrow_deciding_bit() != 0
+  whole = (sum +% (if is_set { bias_if_set } else { bias })) >> shift
+  proof bias_rounds_32_bits(@filter.rounding, shift, sum)
+  (whole, sum -% (whole <<% shift))
+}
+
+inline fn Rounder.narrow_deciding_bit(self) -> i32 {
+  if @deciding_bit < 0 { i32.min_value() } else { i32.wrap(@deciding_bit) }
+}
+
+inline fn Stepper.wrap_to_word(self, whole: i32) -> i32 {
+  claim result == wrapped(whole, 32 - @word_spare_bits) by { cases @word_spare_bits }
+
+  (whole <<% @word_spare_bits) >> @word_spare_bits
+}
+
+inline fn put_carries<n>(edit carries: Row, at: Lane, errors: [i32; n]) {
+  require at + n <= width
+  claim every lane in 0..width {
+    carries[lane] == if at <= lane < at + n { errors[lane - at] } else { (old carries)[lane] }
+  }
+
+  for k in 0..n { carries[at + k] = errors[k] }
 }
 
 // Loops step two outputs or four. In a filter of odd order, the last of those has to stay at zero.
@@ -301,6 +384,17 @@ inline fn shift_in<n>(
   is_long: Bool,
   last_mask: i32,
 ) {
+  require at + n <= width
+  claim block.carries == old block.carries
+  claim every lane in 0..width {
+    if at <= lane < at + n {
+      block.get(lane).outputs
+        == shifted((old block).get(lane), latest[lane - at], is_long, last_mask)
+    } else {
+      block.get(lane) == (old block).get(lane)
+    }
+  }
+
   if is_long {
     for k in 0..n {
       block.outputs[3][at + k] = block.outputs[2][at + k] & last_mask
@@ -318,6 +412,9 @@ inline fn shift_in<n>(
 }
 
 simd fn Stepper.step_in_64_bits(self, edit block: Block, size: LaneCount) {
+  proved require @accumulator == :bits64
+  claim every lane in 0..size { @has_stepped((old block).get(lane), block.get(lane)) }
+
   simd512.enable()
   with_literal(@filter.order > 2, is_long => {
     with_literal(@has_plain_products and @spare_bits == 0, is_plain => {
@@ -337,44 +434,117 @@ inline fn Stepper.loop_in_64_bits(
   is_plain: Bool,
   wraps: Bool,
 ) {
-  rounder = @sum
+  proved require @is_64_bit_kind(is_long, is_plain, wraps)
+  claim every lane in 0..size { @has_stepped((old block).get(lane), block.get(lane)) }
+
+  last_mask = @last_mask()
+  for group in 0..size.ceil_div(wide_vector) {
+    invariant every lane in 0..group * wide_vector {
+      @has_stepped((old block).get(lane), block.get(lane))
+    }
+
+    invariant every lane in group * wide_vector..width { block.get(lane) == (old block).get(lane) }
+
+    at = group * wide_vector
+    spec before = block
+    sums = @sums_in_64_bits(block, at, is_long, is_plain)
+    var outputs = [i32(0); wide_vector], errors = [i32(0); wide_vector]
+    for k in 0..wide_vector {
+      invariant every lane in at..at + k {
+        @yields(block.get(lane), outputs[lane - at], errors[lane - at])
+      }
+
+      (outputs[k], errors[k]) =
+        @lane_in_64_bits(sums[k], proof_only(block.get(at + k)), is_plain, wraps)
+    }
+
+    put_carries(edit block.carries, at, errors)
+    shift_in(edit block, at, outputs, is_long, last_mask)
+    prove every lane in at..at + wide_vector {
+      @has_stepped(before.get(lane), block.get(lane))
+    } by {
+      shifting_steps(self, before.get(lane), block.get(lane))
+    }
+  }
+}
+
+inline fn Stepper.sums_in_64_bits(
+  self,
+  block: Block,
+  at: Lane,
+  is_long: Bool,
+  is_plain: Bool,
+) -> [Int; wide_vector] {
+  require at + wide_vector <= width
+  proved require is_long == (@filter.order > 2), @has_plain_products or not is_plain
+  claim every k in 0..wide_vector { @adds_up_to(block.get(at + k), result[k]) }
+
   [c1, c2, c3, c4] = @factors
   [p1, p2, p3, p4] = @products
-  last_mask = @last_mask()
-  carry_mask: i32 = if @filter.carries_error { -1 } else { 0 }
-  kept_bits = -1 << rounder.shift
-  spare = if is_plain { 0 } else { @spare_bits }
-  (word_spare, low, high) = (@word_spare_bits, Int(@low), Int(@high))
-  for group in 0..size.ceil_div(wide_vector) {
-    at = group * wide_vector
-    var sums = [0; wide_vector], outputs = [i32(0); wide_vector], errors = [i32(0); wide_vector]
-    for k in 0..wide_vector {
-      (y1, y2) = (block.outputs[0][at + k], block.outputs[1][at + k])
-      near = if is_plain { Int(c1) * y1 +% Int(c2) * y2 } else { p1.of(y1) +% p2.of(y2) }
-      sums[k] = near +% block.carries[at + k]
-    }
+  var sums = [0; wide_vector]
+  for k in 0..wide_vector {
+    invariant every j in 0..k { @starts_sum(block.get(at + j), sums[j]) }
 
-    if is_long {
-      for k in 0..wide_vector {
-        (y3, y4) = (block.outputs[2][at + k], block.outputs[3][at + k])
-        far = if is_plain { Int(c3) * y3 +% Int(c4) * y4 } else { p3.of(y3) +% p4.of(y4) }
-        sums[k] = sums[k] +% far
-      }
+    (y1, y2) = (block.outputs[0][at + k], block.outputs[1][at + k])
+    near = if is_plain { Int(c1) * y1 +% Int(c2) * y2 } else { p1.of(y1) +% p2.of(y2) }
+    sums[k] = near +% block.carries[at + k]
+    prove @starts_sum(block.get(at + k), sums[k]) by {
+      products_are_shares(self, block.get(at + k))
     }
-
-    for k in 0..wide_vector {
-      held = (sums[k] <<% spare) >> spare
-      biased = held +% rounder.bias_for(held)
-      errors[k] = i32.wrap(held -% (biased & kept_bits)) & carry_mask
-      whole = ((biased <<% spare) >> spare) >> rounder.shift
-      outputs[k] = if wraps {
-        (i32.wrap(whole) <<% word_spare) >> word_spare
-      } else {
-        i32(max(low, min(whole, high)))
-      }
-    }
-
-    for k in 0..wide_vector { block.carries[at + k] = errors[k] }
-    shift_in(edit block, at, outputs, is_long, last_mask)
   }
+
+  if is_long {
+    for k in 0..wide_vector {
+      invariant every j in 0..k { @adds_up_to(block.get(at + j), sums[j]) }
+      invariant every j in k..wide_vector { @starts_sum(block.get(at + j), sums[j]) }
+
+      (y3, y4) = (block.outputs[2][at + k], block.outputs[3][at + k])
+      far = if is_plain { Int(c3) * y3 +% Int(c4) * y4 } else { p3.of(y3) +% p4.of(y4) }
+      sums[k] = sums[k] +% far
+      prove @adds_up_to(block.get(at + k), sums[k]) by {
+        products_are_shares(self, block.get(at + k))
+      }
+    }
+  }
+
+  sums
+}
+
+// Returns the next output and carry of the state that has this sum.
+inline fn Stepper.lane_in_64_bits(
+  self,
+  sum: Int,
+  state: ProofOnly<State>,
+  is_plain: Bool,
+  wraps: Bool,
+) -> (i32, i32) {
+  proved require @is_64_bit_kind(@filter.order > 2, is_plain, wraps), @adds_up_to(state, sum)
+  claim @yields(state, result.0, result.1)
+
+  (whole, error) = @round_in_64_bits(sum, if is_plain { 0 } else { @spare_bits })
+  proof acts_as_its_lane(@filter, state, 64 - @spare_bits)
+  proof wrap_twice(whole, 32, @filter.word_bits)
+  output = if wraps {
+    @wrap_to_word(i32.wrap(whole))
+  } else {
+    i32(max(Int(@low), min(whole, Int(@high))))
+  }
+
+  carry_mask: i32 = if @filter.carries_error { -1 } else { 0 }
+  (output, error & carry_mask)
+}
+
+// This is `round` with no branch.
+inline fn Stepper.round_in_64_bits(self, sum: Int, spare: SpareBits) -> (Int, i32) {
+  proved require spare + @sum.shift < 64
+  claim is_rounded_in(@filter, 64 - spare, sum, result.0, result.1)
+
+  held = sign_extend(sum, spare)
+  biased = held +% @sum.bias_for(held)
+  proof bias_rounds(@filter.rounding, @sum.shift, held)
+  proof wrap_twice(held + @sum.bias_for(held), 64, 64 - spare)
+  proof shift_of_wrapped(held + @sum.bias_for(held), 64 - spare, @sum.shift)
+  proof error_survives_wrapping(held, @sum.bias_for(held), @sum.shift)
+  proof mask_drops_low_bits(biased, @sum.shift)
+  (sign_extend(biased, spare) >> @sum.shift, i32.wrap(held -% (biased & (-1 << @sum.shift))))
 }
