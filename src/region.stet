@@ -1,4 +1,6 @@
 // A box of states, numbered from 0 so that each can have a bit in a bitmap.
+part proofs/region
+
 import ./filter { Filter, Order, State, max_order }
 import ./line { Line }
 import ./span { Span }
@@ -66,8 +68,27 @@ pub fn Region.halves(self) -> [Region; 2] {
 
 fn Region.runs_along_carries(self) -> Bool { @carries.size() > @axes[0].size() }
 
+// Each of the state's coordinates is on its axis.
+pub spec fn Region.has(self, state: State) -> Bool {
+  @carries.has(state.carry)
+    and every k in 0..@order { @axes[k].low <= @slant.coordinate(k, state) <= @axes[k].high }
+}
+
+pub spec fn Slant.coordinate(self, axis: Int, state: State) -> Int {
+  [y1, y2, y3, y4] = state.outputs
+  f = @factor
+  match axis {
+    0 => y1
+    1 => y2 + f * y1
+    2 => y3 + 2 * f * y2 + f * f * y1
+    else => y4 + 3 * f * y3 + 3 * f * f * y2 + f * f * f * y1
+  }
+}
+
 // Returns the number of the state's cell, or none if it's outside the region.
 pub inline fn Region.index_of(self, state: State) -> Int? {
+  claim if @has(state) { result is some(cell) and cell == @cell(state) } else { result is none }
+
   (y1, y2, y3, y4) = (state.outputs[0], state.outputs[1], state.outputs[2], state.outputs[3])
   var point = [Int(y1), Int(y2), Int(y3), Int(y4)], index = 0
   shear(edit point, @slant.factor)
