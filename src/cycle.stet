@@ -1,4 +1,6 @@
 // Cycles of states. The searches only point to them: each is replayed here before it's reported.
+part proofs/cycle
+
 import ./filter { Filter, State }
 import ./stepper { Cursor, Stepper }
 
@@ -15,14 +17,26 @@ pub type Cycle {
 // for any member.
 pub fn Cycle.through(stepper: Stepper, member: State, period: Int) -> Cycle {
   require period >= 1
-  claim result.is_true_of(stepper.filter)
+  claim result.is_true_of(stepper.filter) and result.period == period
+  claim if stepper.filter.can_hold(member) {
+    is_on_trail(stepper.filter, member, period, result.start)
+  }
 
   replay(stepper.filter, greatest_state(stepper, member, period), period)
 }
 
 pub fn greatest_state(stepper: Stepper, member: State, period: Int) -> State {
+  require period >= 1
+  spec filter = stepper.filter
+  claim if filter.can_hold(member) { is_on_trail(filter, member, period, result) }
+
   var cursor = Cursor.at(member), greatest = member, high = cursor.y1
-  for _ in 1..period {
+  for seen in 1..period {
+    invariant if filter.can_hold(member) {
+      cursor.state() == state_after(filter, member, seen - 1)
+        and is_on_trail(filter, member, seen, greatest)
+    }
+
     cursor = stepper.next(cursor)
     if cursor.y1 >= high {
       (greatest, high) = (max(greatest, cursor.state()), cursor.y1)
@@ -55,11 +69,22 @@ pub fn replay(filter: Filter, start: State, period: Int) -> Cycle {
 }
 
 pub spec fn state_after(filter: Filter, start: State, samples: Int) -> State {
+  claim if filter.can_hold(start) { filter.can_hold(result) }
+
   if samples <= 0 { start } else { filter.step(state_after(filter, start, samples - 1)).state }
 }
 
 pub spec fn output_after(filter: Filter, start: State, samples: Int) -> Int {
   state_after(filter, start, samples).outputs[0]
+}
+
+// The state is among the first `length` of a run.
+pub spec fn is_on_trail(filter: Filter, start: State, length: Int, state: State) -> Bool {
+  any n in 0..length { state_after(filter, start, n) == state }
+}
+
+pub spec fn Cycle.has(self, filter: Filter, state: State) -> Bool {
+  is_on_trail(filter, @start, @period, state)
 }
 
 // It returns exactly to its start after its period and no sooner. It stays within its range and

@@ -60,8 +60,8 @@ pub fn Filter.carries(self) -> Span {
   if @carries_error { @rounding.leftovers(@sum_fraction_bits()) } else { Span { low: 0, high: 0 } }
 }
 
-// The filter can be in this state.
-pub spec fn Filter.can_hold(self, state: State) -> Bool {
+// Returns true if the filter can be in this state.
+pub fn Filter.can_hold(self, state: State) -> Bool {
   @carries().has(state.carry) and every k in 0..max_order {
     if k < @order { @outputs().has(state.outputs[k]) } else { state.outputs[k] == 0 }
   }

@@ -1,12 +1,12 @@
 // The complete search, which follows a region's states and marks each one that it visits by a bit.
-import ./bitmap { Bitmap }
 import ./carries
 import ./cycle { Cycle }
 import ./filter { Filter, State }
 import ./polygons
 import ./region { Region }
 import ./sieve { Holding }
-import ./stepper { Cursor, Stepper }
+import ./stepper { Stepper }
+import ./walker { Walker }
 
 // A smaller region is walked sooner than lanes can be set up for it.
 const min_sifted = 1 << 11
@@ -18,11 +18,9 @@ const states_per_polygon = 256
 // at zero. A filter has a cycle like that for each error that it can carry.
 pub fn each_cycle(filter: Filter, region: Region, found: fn(Cycle)) {
   stepper = Stepper.new(filter)
-  var visited = Bitmap.new(region.count())
+  var walker = Walker.new(stepper, region)
   each_seed(stepper, region, seed => {
-    if walk(stepper, region, seed, edit visited) is some(cycle) and cycle.peak() > 0 {
-      found(cycle)
-    }
+    if walker.walk_from(seed) is some(cycle) and cycle.peak() > 0 { found(cycle) }
   })
 }
 
@@ -46,29 +44,4 @@ fn narrow(stepper: Stepper, region: Region) -> (List<Region>, Holding) {
   }
 
   ([region], :crests)
-}
-
-// A walk goes on until it leaves the region or meets a marked state. So the first walk to touch a
-// cycle goes all the way round it and meets its own trail, and no later one does.
-fn walk(stepper: Stepper, region: Region, seed: State, edit visited: Bitmap) -> Cycle? {
-  start = Cursor.at(seed)
-  var cursor = start, length = 0
-  while visited.mark(try region.index_of(cursor.state())) {
-    cursor = stepper.next(cursor)
-    length += 1
-  }
-
-  Cycle.through(stepper, cursor.state(), length - try steps_to(stepper, start, cursor, length))
-}
-
-// Looks for `target` among the first `length` states of a walk. One bit can't say which walk marked
-// a state, and repeating the walk costs no memory, however long it was.
-inline fn steps_to(stepper: Stepper, start: Cursor, target: Cursor, length: Int) -> Int? {
-  var cursor = start
-  for steps in 0..length {
-    if steps > 0 { cursor = stepper.next(cursor) }
-    if cursor == target { return steps }
-  }
-
-  none
 }
