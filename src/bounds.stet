@@ -1,44 +1,111 @@
 // Where rounding alone can keep a filter moving. Until it overflows, the filter is the exact one
 // plus a disturbance, which is what rounding takes away at each sample.
-import ./filter { Filter }
+part proofs/bounds
+
+import ./cycle { Cycle, place_on_trail, state_after }
+import ./filter { Filter, State, max_order }
+import ./meaning { exact_sum, rounded_sum, share }
 import ./region { Region, Slant }
-import ./response { Reach, Response, parts }
+import ./response {
+  History, Reach, Response, at, changes_of, no_push_adds_nothing, parts, stays_in_reach,
+  sum_of_weights, weigh,
+}
+import ./rounding { leftover_of }
 import ./span { Span }
 
 // Returns a region that holds every cycle in which nothing overflows.
 pub fn hum_region(filter: Filter, response: Response) -> Region {
+  proved require response.is_of(filter)
+  claim holds_rounding_cycles(filter, result)
+
   boxes = Slant.all.map(slant => box(filter, response, slant))
   boxes.min_by(region => region.size() else Int.max_value()) else panic("there are three slants")
 }
 
+pub spec fn holds_rounding_cycles(filter: Filter, region: Region) -> Bool {
+  every cycle: Cycle {
+    every state: State {
+      if is_sustained_by_rounding(filter, cycle, state) { region.has(state) }
+    }
+  }
+}
+
+// The state is on this cycle, which is a real one and never overflows.
+pub spec fn is_sustained_by_rounding(filter: Filter, cycle: Cycle, state: State) -> Bool {
+  opaque
+
+  claim if result { filter.can_hold(state) }
+
+  cycle.is_true_of(filter)
+    and filter.can_hold(cycle.start)
+    and not cycle.overflows
+    and cycle.has(filter, state)
+}
+
 fn box(filter: Filter, response: Response, slant: Slant) -> Region {
+  proved require response.is_of(filter)
+  claim holds_rounding_cycles(filter, result)
+
   var region = Region { ..Region.whole(filter), slant }
   for axis in 0..filter.order {
-    weights = slant.weights(axis)
-    reach = rounding_reach(filter, response, weights)
-    possible = weighted(weights, filter.outputs())
-    region.axes[axis] = Span {
-      low: Int(max(-(-reach.low).floor_div(parts), i128(possible.low))),
-      high: Int(min(reach.high.floor_div(parts), i128(possible.high))),
-    }
+    invariant every k in 0..axis { bounds_axis(filter, slant, k, region.axes[k]) }
+
+    region.axes[axis] = axis_span(filter, response, slant, axis)
   }
 
   region
 }
 
+fn axis_span(filter: Filter, response: Response, slant: Slant, axis: Int) -> Span {
+  proved require response.is_of(filter), 0 <= axis < filter.order
+  claim bounds_axis(filter, slant, axis, result)
+
+  weights = slant.weights(axis)
+  reach = rounding_reach(filter, response, weights)
+  possible = weighted(weights, filter.outputs())
+  low = Int(max(-(-reach.low).floor_div(parts), i128(possible.low)))
+  high = Int(min(reach.high.floor_div(parts), i128(possible.high)))
+  prove every cycle: Cycle {
+    every state: State {
+      if is_sustained_by_rounding(filter, cycle, state) {
+        low <= slant.coordinate(axis, state) <= high
+      }
+    }
+  } by {
+    prove slant.coordinate(axis, state) == weigh_state(weights, state) by { cases axis }
+    cycle_is_in_reach(filter, response, weights, reach, cycle, state)
+    sum_is_possible(filter, weights, possible, state)
+  }
+
+  Span { low, high }
+}
+
 fn weighted(weights: [Int], values: Span) -> Span {
+  proved require weights.size <= max_order
+  claim is_weighted_span(weights, values, result)
+
   var sum = Span { low: 0, high: 0 }
-  for weight in weights { sum = sum.plus(values.times(weight)) }
+  for k, weight in weights {
+    invariant is_weighted_span(weights[..k], values, sum)
+
+    sum = sum.plus(values.times(weight))
+  }
+
   sum
 }
 
 // Bounds how far rounding can move a weighted sum of recent outputs.
 pub fn rounding_reach(filter: Filter, response: Response, weights: [Int]) -> Reach {
+  require 1 <= weights.size <= max_order
+  claim response.covers_both(result, lost_errors(filter), carried_errors(filter), weights)
+
   if not filter.carries_error { return response.sustained(weights, sample_errors(filter)) }
 
   // A carried error is given back a sample later, so only its change disturbs the filter.
   var changes = weights + [0]
   for k, weight in weights { changes[k + 1] -= weight }
+  prove changes == changes_of(weights)
+  prove changes.sum() == 0 by { sum_of_weights(changes) }
   carried = response.sustained(changes, sum_errors(filter))
   lost = response.sustained(weights, product_errors(filter))
   Reach { low: lost.low + carried.low, high: lost.high + carried.high }
@@ -49,18 +116,28 @@ pub fn sample_errors(filter: Filter) -> Span { product_errors(filter).plus(sum_e
 
 // Returns what rounding the sum can add to it, in units of an exact product's last bit.
 pub fn sum_errors(filter: Filter) -> Span {
+  claim -(1 << 31) <= result.low <= 0 <= result.high <= 1 << 31
+  claim never panics
+
   shift = filter.sum_fraction_bits()
   filter.rounding.leftovers(shift).times(-(1 << (filter.fraction_bits - shift)))
 }
 
 fn product_errors(filter: Filter) -> Span {
-  var errors = Span { low: 0, high: 0 }
-  for tap in filter.taps[..filter.order] {
-    dropped = filter.fraction_bits - tap.kept_bits
-    if tap.coefficient % (1 << dropped) == 0 { continue }  // It only ever drops zeros.
-    sign = if tap.is_subtracted { 1 } else { -1 }
-    errors = errors.plus(tap.rounding.leftovers(dropped).times(sign))
-  }
+  tap_errors(filter, 0)
+    .plus(tap_errors(filter, 1))
+    .plus(tap_errors(filter, 2))
+    .plus(tap_errors(filter, 3))
+}
 
-  errors
+fn tap_errors(filter: Filter, k: Int) -> Span {
+  require 0 <= k < max_order
+  claim -(1 << 31) <= result.low <= 0 <= result.high <= 1 << 31
+  claim never panics
+
+  tap = filter.taps[k]
+  dropped = filter.fraction_bits - tap.kept_bits
+  drops_only_zeros = tap.coefficient % (1 << dropped) == 0
+  if k >= filter.order or drops_only_zeros { return Span { low: 0, high: 0 } }
+  tap.rounding.leftovers(dropped).times(if tap.is_subtracted { 1 } else { -1 })
 }

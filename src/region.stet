@@ -207,6 +207,15 @@ inline fn shear(edit point: [Int; max_order], factor: Int) {
 
 // Returns what each past output is multiplied by in one coordinate, with the latest first.
 pub fn Slant.weights(self, axis: Int) -> List<Int> {
+  require 0 <= axis < max_order
+  spec f = @factor
+  claim result == match axis {
+    0 => [1]
+    1 => [f, 1]
+    2 => [f * f, 2 * f, 1]
+    else => [f * f * f, 3 * f * f, 3 * f, 1]
+  }
+
   List.filled_by(axis + 1, k => {
     var point = [0; max_order]
     point[k] = 1

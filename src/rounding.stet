@@ -77,6 +77,10 @@ pub proof fn rounding_keeps_order(rounding: Rounding, less: Int, more: Int, shif
   claim rounded(rounding, less, shift) <= rounded(rounding, more, shift) by { cases shift }
 }
 
+pub proof fn multiple_is_exact(rounding: Rounding, whole: Int, shift: Shift) {
+  claim leftover_of(rounding, whole * (1 << shift), shift) == 0 by { cases shift }
+}
+
 // Of the two whole numbers around `value / (1 << shift)`, this is the one that it rounds to.
 pub spec fn rounded(rounding: Rounding, value: Int, shift: Shift) -> Int {
   claim rounds_to(rounding, value, 1 << shift, result) by { cases shift }

@@ -75,6 +75,13 @@ pub spec fn Response.absorbs(self, weights: [Int], pushes: [Int], age: Int, swel
   in_turn(@terms, weights, as_it_was(pushes, age), @terms.size).abs() * parts <= swell * @margin
 }
 
+pub proof fn no_push_adds_nothing(response: Response, weights: [Int], age: Int) {
+  require weights.size >= 1
+  claim response.absorbs(weights, [], age, 0)
+
+  gain_bounds(response.terms, weights, as_it_was([], age), 0)
+}
+
 // The latest weighted sum is within the reach, if the history has no new values after its first
 // `ages`. That's so of a cycle, and of a run from rest.
 pub proof fn stays_in_reach(
