@@ -1,10 +1,11 @@
 // Reasons why overflow can't sustain a cycle, which spare us a search of every state.
-part proofs/overflow
+part proofs/overflow, proofs/safe_starts
 
-import ./bounds
+import ./bounds { carried_errors, carried_in, carried_out, lost_at, lost_errors, unbounded_output }
+import ./cycle { state_after }
 import ./filter { AccumulatorBits, Filter, State, max_order }
 import ./meaning { exact_sum, fits, overflows_at, rounded_sum, share }
-import ./response { Response, parts }
+import ./response { History, Reach, Response, at, parts, weigh }
 import ./rounding
 
 // Returns the states with the least and the greatest sum. Each product only rises or only falls
@@ -115,20 +116,61 @@ pub fn saturation_dies_out(filter: Filter, response: Response) -> Bool {
 
 // A run never overflows if none of its starting outputs is further than this from zero.
 pub fn safe_radius(filter: Filter, response: Response) -> Int? {
-  var bits: Int = filter.word_bits
-  if filter.accumulator_bits is some(held) { bits = min(bits, held - filter.sum_fraction_bits()) }
-  var headroom = i128((1 << (bits - 1)) - 1) * parts
-  headroom -= bounds.rounding_reach(filter, response, [1]).magnitude()
-  if filter.carries_error {
-    headroom -= response.peak_after([bounds.sum_errors(filter).magnitude()])  // The first carry.
+  proved require response.is_of(filter)
+  claim if result is some(radius) { is_safe(filter, radius) }
+
+  reach = bounds.rounding_reach(filter, response, [1])
+  first_carry = if filter.carries_error {
+    response.peak_after([bounds.sum_errors(filter).magnitude()])
+  } else {
+    0
   }
 
+  headroom = i128(max_safe_output(filter)) * parts - reach.magnitude() - first_carry
   if headroom < 0 { return none }
 
-  // A starting output disturbs the filter through its own tap, and then through each later one.
+  swell = swell_of_starts(filter, response)
+  rail = filter.outputs().high
+  radius = if swell * rail <= headroom { rail } else { Int(headroom / swell) }
+  proof room_makes_safe(filter, Room { gains: response, reach, first_carry, swell, radius })
+  radius
+}
+
+pub spec fn is_safe(filter: Filter, radius: Int) -> Bool {
+  every start: State {
+    every samples: Int {
+      if is_start_within(filter, start, radius) {
+        not filter.step(state_after(filter, start, samples)).overflowed
+      }
+    }
+  }
+}
+
+pub spec fn is_start_within(filter: Filter, start: State, radius: Int) -> Bool {
+  filter.can_hold(start) and every output in start.outputs { -radius <= output <= radius }
+}
+
+// An accumulator with fewer whole bits than the word overflows first.
+fn max_safe_output(filter: Filter) -> Int {
+  var bits: Int = filter.word_bits
+  if filter.accumulator_bits is some(held) { bits = min(bits, held - filter.sum_fraction_bits()) }
+  (1 << (bits - 1)) - 1
+}
+
+// Bounds the outputs that follow from starting outputs of at most 1. Each of those disturbs the
+// filter through its own tap, and then through each later one.
+fn swell_of_starts(filter: Filter, response: Response) -> i128 {
+  claim is_swell(filter, response, filter.order, result)
+
   coefficients = filter.taps[..filter.order].map(tap => tap.signed_coefficient())
   var swell = i128(0)
-  for k in 0..filter.order { swell += response.peak_after(coefficients[k..]) }
-  rail = filter.outputs().high
-  if swell * rail <= headroom { rail } else { Int(headroom / swell) }
+  for k in 0..filter.order {
+    invariant is_swell(filter, response, k, swell)
+
+    peak = response.peak_after(coefficients[k..])
+    proof swell_grows(filter, response, k, swell, coefficients[k..], peak)
+    swell += peak
+  }
+
+  swell
 }

@@ -75,6 +75,81 @@ pub spec fn Response.absorbs(self, weights: [Int], pushes: [Int], age: Int, swel
   in_turn(@terms, weights, as_it_was(pushes, age), @terms.size).abs() * parts <= swell * @margin
 }
 
+proof fn peak_holds_for_ever(response: Response, disturbance: [Int], peak: Int, n: Int) {
+  require response.is_peak(disturbance, peak)
+  claim convolved(disturbance, response.terms, n).abs() * parts <= peak * response.margin
+}
+
+pub proof fn peak_holds_for_less(response: Response, most: Int, peak: Int, push: Int) {
+  require response.is_peak([most], peak), push.abs() <= most
+  claim response.is_peak([push], peak)
+
+  prove every n in 0..response.terms.size {
+    convolved([push], response.terms, n).abs() <= convolved([most], response.terms, n).abs()
+  } by {
+    product_is_bounded(push, response.terms[n], most, response.terms[n].abs())
+  }
+}
+
+// This bounds the disturbance `a + factor * b`.
+pub proof fn peaks_add_up(
+  response: Response,
+  a: [Int],
+  a_peak: Int,
+  b: [Int],
+  b_peak: Int,
+  factor: Int,
+  most: Int,
+  sum: [Int],
+) {
+  require response.is_peak(a, a_peak), response.is_peak(b, b_peak), factor.abs() <= most
+  require every k in 0..max_weights { at(sum, k) == at(a, k) + factor * at(b, k) }
+  claim response.is_peak(sum, a_peak + most * b_peak)
+
+  g = response.terms
+  prove every n in 0..g.size + sum.size - 1 {
+    convolved(sum, g, n).abs() * parts <= (a_peak + most * b_peak) * response.margin
+  } by {
+    prove convolved(sum, g, n) == convolved(a, g, n) + factor * convolved(b, g, n)
+    peak_holds_for_ever(response, a, a_peak, n)
+    peak_holds_for_ever(response, b, b_peak, n)
+    product_is_bounded(factor, convolved(b, g, n) * parts, most, b_peak * response.margin)
+  }
+}
+
+// The pushes are a short disturbance, which began at the oldest sample.
+pub proof fn peak_is_absorbed(
+  response: Response,
+  disturbance: [Int],
+  peak: Int,
+  pushes: [Int],
+  age: Int,
+) {
+  require response.is_peak(disturbance, peak),
+    disturbance.size <= max_weights,
+    0 <= age <= pushes.size
+  require every k, push in pushes { push == at(disturbance, pushes.size - 1 - k) }
+  claim response.absorbs([1], pushes, age, peak)
+
+  pushes_convolve(response.terms, disturbance, as_it_was(pushes, age), response.terms.size)
+  peak_holds_for_ever(response, disturbance, peak, pushes.size - 1 - age)
+}
+
+proof fn pushes_convolve(g: [Int], disturbance: [Int], pushes: [Int], n: Int) {
+  require disturbance.size <= max_weights, 0 <= n <= g.size
+  require every k, push in pushes { push == at(disturbance, pushes.size - 1 - k) }
+  claim in_turn(g, [1], pushes, n) == convolved(disturbance, g[..n], pushes.size - 1)
+
+  if n == 0 { return }
+  pushes_convolve(g, disturbance, pushes, n - 1)
+  prove weigh([1], pushes, n - 1) == at(disturbance, pushes.size - n)
+  prove convolved(disturbance, g[..n], pushes.size - 1)
+      == convolved(disturbance, g[..n - 1], pushes.size - 1)
+        + g[n - 1] * at(disturbance, pushes.size - n) by {
+    cases max(0, min(pushes.size - n + 1, max_weights + 1))
+  }
+}
+
 pub proof fn no_push_adds_nothing(response: Response, weights: [Int], age: Int) {
   require weights.size >= 1
   claim response.absorbs(weights, [], age, 0)
