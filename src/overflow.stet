@@ -1,12 +1,13 @@
 // Reasons why overflow can't sustain a cycle, which spare us a search of every state.
-part proofs/overflow, proofs/safe_starts
+part proofs/overflow, proofs/safe_starts, proofs/saturation
 
 import ./bounds { carried_errors, carried_in, carried_out, lost_at, lost_errors, unbounded_output }
-import ./cycle { state_after }
+import ./cycle { Cycle, state_after, steps_add_up }
 import ./filter { AccumulatorBits, Filter, State, max_order }
 import ./meaning { exact_sum, fits, overflows_at, rounded_sum, share }
 import ./response { History, Reach, Response, at, parts, weigh }
 import ./rounding
+import ./span { Span }
 
 // Returns the states with the least and the greatest sum. Each product only rises or only falls
 // with its output, so every output is at a rail.
@@ -96,22 +97,41 @@ pub fn can_fill(filter: Filter, bits: AccumulatorBits) -> Bool {
 
 // Returns true if it can show that no cycle of this filter saturates.
 //
-// Suppose that one does. Let d be what's clipped off each output y, and z the part of y that
-// rounding causes, so that u = y - z obeys u - c1 u1 - c2 u2 = -d. Take m from max(0, -c2) to 1.
-// Over a period, the sum of -d (u - m u2) is a quadratic form in u. Its spectrum is concave in the
-// cosine of the frequency, and stability keeps it from being negative at either end. So the sum of
-// d (y - m y2) is at most that of d (z - m z2). But wherever d isn't 0, y is at the rail on d's
-// side. If that puts y - m y2 beyond all that z - m z2 can reach, d has to be 0 throughout.
+// Let d be what's clipped off each output y, and z the part of y that rounding causes, so that
+// u = y - z obeys u - c1 u1 - c2 u2 = -d. Take m from max(0, -c2) to 1. A stable filter then has an
+// energy in u that's never negative, and falls by at least d (u - m u2) at each sample. Wherever d
+// isn't 0, y is at the rail on d's side. If that puts y - m y2 beyond all that z - m z2 can reach,
+// every clip costs energy, so a run can only clip so many times.
 pub fn saturation_dies_out(filter: Filter, response: Response) -> Bool {
+  proved require response.is_of(filter)
+  claim if result { no_cycle_overflows(filter) }
+
   if filter.order > 2 or filter.overflow != :saturate or accumulator_can_wrap(filter) {
     return false
   }
 
   second = if filter.order == 2 { filter.taps[1].signed_coefficient() } else { 0 }
-  m = (max(0, -second) * parts).ceil_div(1 << filter.fraction_bits)
-  word = filter.outputs()
-  clearance = word.high * parts + word.low * m
-  i128(clearance) * parts > bounds.rounding_reach(filter, response, [parts, 0, -m]).magnitude()
+  one = 1 << filter.fraction_bits
+
+  // It's unstable.
+  if second < -one or filter.taps[0].coefficient.abs() + second > one { return false }
+
+  m = (max(0, -second) * parts).ceil_div(one)
+  reach = bounds.rounding_reach(filter, response, [parts, 0, -m])
+  if i128(clearance(filter, m)) * parts <= reach.magnitude() { return false }
+  proof damping_stops_cycles(Damping { filter, gains: response, m, reach })
+  true
+}
+
+// At a rail, y - m y2 is at least this many parts from zero.
+fn clearance(filter: Filter, m: Int) -> Int {
+  filter.outputs().high * parts + filter.outputs().low * m
+}
+
+pub spec fn no_cycle_overflows(filter: Filter) -> Bool {
+  every cycle: Cycle {
+    if cycle.is_true_of(filter) and filter.can_hold(cycle.start) { not cycle.overflows }
+  }
 }
 
 // A run never overflows if none of its starting outputs is further than this from zero.

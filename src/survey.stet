@@ -101,6 +101,8 @@ pub fn Survey.of(filter: Filter, limits: Limits) -> Survey {
 }
 
 fn overflow_argument(filter: Filter, response: Response?) -> Coverage? {
+  proved require if response is some(gains) { gains.is_of(filter) }
+
   if not overflow.is_possible(filter) { return :cannot_overflow }
   if overflow.saturation_dies_out(filter, try response) { :saturation_dies_out } else { none }
 }

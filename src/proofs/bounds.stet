@@ -248,7 +248,7 @@ proof fn cycle_is_in_reach(
     no_push_adds_nothing(response, weights, age)
   }
 
-  stays_in_reach(response, history, weights, cycle.period, reach, 0)
+  stays_in_reach(response, history, weights, cycle.period, 0, reach, 0)
 }
 
 proof fn weighing_what_is_shown(

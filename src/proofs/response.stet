@@ -157,19 +157,20 @@ pub proof fn no_push_adds_nothing(response: Response, weights: [Int], age: Int) 
   gain_bounds(response.terms, weights, as_it_was([], age), 0)
 }
 
-// The latest weighted sum is within the reach, if the history has no new values after its first
+// A weighted sum is within the reach at any age, if the history has no new values after its first
 // `ages`. That's so of a cycle, and of a run from rest.
 pub proof fn stays_in_reach(
   response: Response,
   history: History,
   weights: [Int],
   ages: Int,
+  now: Int,
   reach: Reach,
   swell: Int,
 ) {
   spec outputs = history.outputs
 
-  require 1 <= weights.size < max_weights, ages >= 1, history.unit >= 1
+  require 1 <= weights.size < max_weights, 0 <= now < ages, history.unit >= 1
   require response.covers_both(reach, history.lost_errors, history.carried_errors, weights)
   require every age in 0..ages + response.memory() { history.obeys(response.polynomial, age) }
   require every age in ages..ages + response.memory() {
@@ -181,7 +182,7 @@ pub proof fn stays_in_reach(
   require every age in 0..ages { response.absorbs(weights, history.pushes, age, swell) }
 
   claim reach.low * history.unit - swell
-    <= weigh(weights, outputs, 0) * parts
+    <= weigh(weights, outputs, now) * parts
     <= reach.high * history.unit + swell
 
   strays = range_list(0, ages + response.memory()).map(age => response.stray(history, weights, age))
@@ -193,8 +194,9 @@ pub proof fn stays_in_reach(
   repeats_are_no_further(strays, ages, strays.size)
   bound_at_top(response, history, weights, top)
   prove response.absorbs(weights, history.pushes, top, swell)
-  prove response.stray(history, weights, 0).abs() <= response.stray(history, weights, top).abs()
-  divide_out(response, history, weights, top, reach, swell)
+  prove strays[now].abs() <= strays[top].abs()
+  prove response.stray(history, weights, now).abs() <= response.stray(history, weights, top).abs()
+  divide_out(response, history, weights, top, now, reach, swell)
 }
 
 // How far the weighted sum was from its middle, times twice the leak.
@@ -238,15 +240,16 @@ proof fn divide_out(
   history: History,
   weights: [Int],
   top: Int,
+  now: Int,
   reach: Reach,
   swell: Int,
 ) {
   require history.unit >= 1, response.absorbs(weights, history.pushes, top, swell)
   require response.covers_both(reach, history.lost_errors, history.carried_errors, weights)
-  require response.margin * response.stray(history, weights, 0).abs()
+  require response.margin * response.stray(history, weights, now).abs()
     <= response.allowance(history, weights, top)
 
-  spec sum = weigh(weights, history.outputs, 0)
+  spec sum = weigh(weights, history.outputs, now)
   claim reach.low * history.unit - swell <= sum * parts <= reach.high * history.unit + swell
 
   (leak, margin, unit) = (response.leak, response.margin, history.unit)

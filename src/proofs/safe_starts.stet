@@ -214,7 +214,7 @@ proof fn stays_clear(filter: Filter, room: Room, start: State, size: Int) {
   }
 
   prove weigh([1], history.outputs, size) == 0
-  response.stays_in_reach(gains, history, [1], size + 1, room.reach, peak)
+  response.stays_in_reach(gains, history, [1], size + 1, 0, room.reach, peak)
   prove swell <= room.radius * room.swell
   last = state_after(filter, start, size - 1)
   prove weigh([1], history.outputs, 0) == at(history.outputs, 0)
