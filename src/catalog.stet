@@ -19,6 +19,7 @@ pub fn Catalog.new() -> Catalog { Catalog {} }
 // Returns the cycle that `member` is on, unless it's been met before or is the filter at rest.
 pub fn Catalog.add(edit self, stepper: Stepper, member: State, period: Int) -> Cycle? {
   require period >= 1
+  claim if result is some(found) { found.is_true_of(stepper.filter) }
 
   if period == 1 and member.is_within(0) { return none }
   if @names.has(member) { return none }

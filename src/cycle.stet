@@ -122,12 +122,15 @@ pub type Tally {
   claim every cycle in @kept { cycle.peak() <= @peak }
   claim @count == 0 or any cycle in @kept { cycle.peak() == @peak }
 
+pub spec fn Tally.keeps(self, cycle: Cycle) -> Bool { @kept.has(cycle) }
+
 pub fn Tally.new(room: Int) -> Tally { Tally { room } }
 
 // A cycle whose output stays at zero is the filter at rest, whatever it carries, and isn't counted.
 pub fn Tally.add(edit self, cycle: Cycle) {
   claim @peak == max(old @peak, cycle.peak())
   claim @count == old @count + Int(cycle.peak() > 0)
+  claim every other in @kept { other == cycle or (old self).keeps(other) }
 
   if cycle.peak() == 0 { return }
   @count += 1
@@ -141,7 +144,7 @@ pub fn Tally.add(edit self, cycle: Cycle) {
 pub fn Tally.largest(self) -> List<Cycle> {
   // The peak that's reported is that of the first cycle that's listed.
   claim if @count > 0 { result.size > 0 and result[0].peak() == @peak }
-  claim every cycle in result { @kept.has(cycle) }
+  claim every cycle in result { @keeps(cycle) }
 
   @kept.sorted_by(cycle => cycle.size_key()).last_items(@room).reversed()
 }

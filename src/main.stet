@@ -67,6 +67,9 @@ fn complain(message: Str) -> u8 {
 }
 
 fn exit_for(survey: Survey) -> Exit {
+  claim (result == :hums) == survey.hums()
+  claim (result == :quiet) == (survey.is_complete() and not survey.hums())
+
   if survey.quiet() == :everywhere { :quiet } else if survey.hums() { :hums } else { :undecided }
 }
 

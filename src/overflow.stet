@@ -156,11 +156,14 @@ pub fn safe_radius(filter: Filter, response: Response) -> Int? {
   radius
 }
 
+// Unlike an Int, this has no limit.
+pub spec data Time { samples: Int }
+
 pub spec fn is_safe(filter: Filter, radius: Int) -> Bool {
   every start: State {
-    every samples: Int {
+    every time: Time {
       if is_start_within(filter, start, radius) {
-        not filter.step(state_after(filter, start, samples)).overflowed
+        not filter.step(state_after(filter, start, time.samples)).overflowed
       }
     }
   }

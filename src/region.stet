@@ -24,6 +24,10 @@ pub data Region {
 
 // Returns every state that the filter can hold.
 pub fn Region.whole(filter: Filter) -> Region {
+  claim every state: State {
+    if filter.can_hold(state) { result.has(state) }
+  }
+
   var axes = [Span { low: 0, high: 0 }; max_order]
   for k in 0..filter.order { axes[k] = filter.outputs() }
   Region {

@@ -2,13 +2,14 @@
 //
 // Every run ends in a cycle, which either overflows at some step or never does. So the two kinds
 // are accounted for separately, and a filter is quiet everywhere only if both are ruled out.
-import ./bounds
-import ./cycle { Cycle, Tally }
+import ./bounds { holds_rounding_cycles }
+import ./cycle { Cycle, Tally, state_after, steps_add_up }
 import ./filter { Filter, State }
 import ./overflow
 import ./probe { Effort, Sample }
 import ./region { Region }
 import ./response { Response }
+import ./span { Span }
 import ./sweep
 
 pub data Limits { sweep_states: Int, effort: Effort, listed_cycles: Int }
@@ -42,7 +43,13 @@ pub fn Finding.unsettled_peak(self) -> Int? {
 // A run that never settled counts too, or a cycle too long to close would rank as no hum at all.
 pub fn Finding.peak(self) -> Int { max(@cycles.peak, @unsettled_peak() else 0) }
 
-pub fn Survey.peak(self) -> Int { max(@rounding.peak(), @overflow.peak()) }
+pub fn Survey.peak(self) -> Int {
+  spec closed = [@rounding.cycles.peak, @overflow.cycles.peak]
+  spec unsettled = [@rounding.unsettled_peak() else 0, @overflow.unsettled_peak() else 0]
+  claim (closed + unsettled).has(result) and every peak in closed + unsettled { peak <= result }
+
+  max(@rounding.peak(), @overflow.peak())
+}
 
 pub fn Survey.hums(self) -> Bool { @rounding.cycles.count > 0 or @overflow.cycles.count > 0 }
 
@@ -53,6 +60,7 @@ pub fn Survey.quiet(self) -> Quiet {
   claim if @rounding.coverage is :sampled(_) or @rounding.cycles.count > 0 { result == :not_shown }
   claim if @overflow.coverage is :sampled(_) or @overflow.cycles.count > 0 { result != :everywhere }
   claim if result is :within(radius) { @safe_radius == radius }
+  claim if @is_complete() and not @hums() { result == :everywhere }
 
   if not @rounding.is_ruled_out() { return :not_shown }
   if @overflow.is_ruled_out() { return :everywhere }
@@ -60,6 +68,21 @@ pub fn Survey.quiet(self) -> Quiet {
 }
 
 pub fn Survey.of(filter: Filter, limits: Limits) -> Survey {
+  claim result.is_true_of(filter)
+
+  // A search is only called complete after a sweep of all the states where its cycles could be.
+  claim if result.rounding.coverage == :swept {
+    any sweep.each_cycle(swept, states, _) returned _ {
+      swept == filter and holds_rounding_cycles(filter, states)
+    }
+  }
+
+  claim if result.overflow.coverage == :swept {
+    any sweep.each_cycle(swept, states, _) returned _ {
+      swept == filter and states == Region.whole(filter)
+    }
+  }
+
   response = Response.of(filter)
   region = response.map(gains => bounds.hum_region(filter, gains))
   safe_radius = if response is some(gains) { overflow.safe_radius(filter, gains) } else { none }
@@ -72,23 +95,16 @@ pub fn Survey.of(filter: Filter, limits: Limits) -> Survey {
 
   var haul = Haul.new(limits.listed_cycles)
   rounding_coverage: Coverage = if limits.can_sweep(searched) {
-    sweep.each_cycle(filter, searched, cycle => {
-      // A probe may follow, and meet an overflow cycle again.
-      if cycle.overflows and not sweeps_whole { haul.add_once(cycle) } else { haul.add(cycle) }
-    })
-
+    haul.sweep(filter, searched, is_last: sweeps_whole)
     :swept
   } else {
-    outputs = searched.axes[0]
-    :sampled(probe.each_cycle(filter, outputs, none, limits.effort, cycle => haul.add_once(cycle)))
+    :sampled(haul.probe(filter, searched.axes[0], none, limits.effort, only_overflow: false))
   }
 
   var overflow_coverage = argument else :swept
   if argument is none and not sweeps_whole {
-    sample = probe.each_cycle(filter, filter.outputs(), safe_radius, limits.effort, cycle => {
-      if cycle.overflows or rounding_coverage != :swept { haul.add_once(cycle) }
-    })
-
+    only_overflow = rounding_coverage == :swept
+    sample = haul.probe(filter, filter.outputs(), safe_radius, limits.effort, only_overflow)
     overflow_coverage = :sampled(sample)
   }
 
@@ -100,8 +116,60 @@ pub fn Survey.of(filter: Filter, limits: Limits) -> Survey {
   }
 }
 
+// Its bounds and arguments hold, and each cycle that it can list is real and of the kind it says.
+pub spec fn Survey.is_true_of(self, filter: Filter) -> Bool {
+  (if @region is some(region) { holds_rounding_cycles(filter, region) } else { true })
+    and (if @safe_radius is some(radius) { overflow.is_safe(filter, radius) } else { true })
+    and not @rounding.coverage.is_argument()
+    and (not @overflow.coverage.is_argument() or overflow.no_cycle_overflows(filter))
+    and are_filed_truly(filter, @rounding.cycles, @overflow.cycles)
+}
+
+spec fn Coverage.is_argument(self) -> Bool { self is :cannot_overflow | :saturation_dies_out }
+
+spec fn are_filed_truly(filter: Filter, by_rounding: Tally, by_overflow: Tally) -> Bool {
+  every cycle: Cycle {
+    (not by_rounding.keeps(cycle) or (cycle.is_true_of(filter) and not cycle.overflows))
+      and (not by_overflow.keeps(cycle) or (cycle.is_true_of(filter) and cycle.overflows))
+  }
+}
+
+// A start that's called quiet never leads to a hum, unless a sweep missed every hum of that kind.
+pub proof fn quiet_start_never_hums(
+  filter: Filter,
+  survey: Survey,
+  start: State,
+  samples: Int,
+  hum: Cycle,
+) {
+  require survey.is_true_of(filter), survey.calls_quiet(filter, start)
+  require hum.is_true_of(filter), samples >= 0, hum.start == state_after(filter, start, samples)
+
+  spec finding = if hum.overflows { survey.overflow } else { survey.rounding }
+  claim finding.coverage == :swept and finding.cycles.count == 0
+
+  if survey.quiet() == :everywhere { return }
+  prove every n in 0..hum.period {
+    not filter.step(state_after(filter, hum.start, n)).overflowed
+  } by {
+    steps_add_up(filter, start, samples, n)
+    overflow.is_safe_at(filter, survey.safe_radius else 0, start, overflow.Time {
+      samples: samples + n,
+    })
+  }
+}
+
+spec fn Survey.calls_quiet(self, filter: Filter, start: State) -> Bool {
+  match @quiet() {
+    :everywhere => filter.can_hold(start)
+    :within(radius) => overflow.is_start_within(filter, start, radius)
+    :not_shown => false
+  }
+}
+
 fn overflow_argument(filter: Filter, response: Response?) -> Coverage? {
   proved require if response is some(gains) { gains.is_of(filter) }
+  claim if result is some(reason) { reason.is_argument() and overflow.no_cycle_overflows(filter) }
 
   if not overflow.is_possible(filter) { return :cannot_overflow }
   if overflow.saturation_dies_out(filter, try response) { :saturation_dies_out } else { none }
@@ -118,7 +186,47 @@ fn Haul.new(room: Int) -> Haul {
   Haul { rounding: Tally.new(room), overflow: Tally.new(room) }
 }
 
+spec fn Haul.is_true_of(self, filter: Filter) -> Bool {
+  are_filed_truly(filter, @rounding, @overflow)
+}
+
+fn Haul.sweep(edit self, filter: Filter, region: Region, is_last: Bool) {
+  proved require @is_true_of(filter)
+  claim @is_true_of(filter)
+
+  sweep.each_cycle(filter, region, cycle => {
+    invariant @is_true_of(filter)
+
+    // A probe may follow, and meet an overflow cycle again.
+    if cycle.overflows and not is_last { @add_once(cycle) } else { @add(cycle) }
+  })
+}
+
+fn Haul.probe(
+  edit self,
+  filter: Filter,
+  outputs: Span,
+  calm_radius: Int?,
+  effort: Effort,
+  only_overflow: Bool,
+) -> Sample {
+  proved require @is_true_of(filter)
+  claim @is_true_of(filter)
+
+  probe.each_cycle(filter, outputs, calm_radius, effort, cycle => {
+    invariant @is_true_of(filter)
+
+    if cycle.overflows or not only_overflow { @add_once(cycle) }
+  })
+}
+
 fn Haul.add(edit self, cycle: Cycle) {
+  claim @rounding.count == old @rounding.count + Int(cycle.peak() > 0 and not cycle.overflows)
+  claim @overflow.count == old @overflow.count + Int(cycle.peak() > 0 and cycle.overflows)
+  claim every filter: Filter {
+    if (old self).is_true_of(filter) and cycle.is_true_of(filter) { @is_true_of(filter) }
+  }
+
   if cycle.overflows { @overflow.add(cycle) } else { @rounding.add(cycle) }
 }
 

@@ -229,13 +229,19 @@ proof fn room_makes_safe(filter: Filter, room: Room) {
   claim is_safe(filter, room.radius)
 
   prove every start: State {
-    every samples: Int {
+    every time: Time {
       if is_start_within(filter, start, room.radius) {
-        not filter.step(state_after(filter, start, samples)).overflowed
+        not filter.step(state_after(filter, start, time.samples)).overflowed
       }
     }
   } by {
-    stays_clear(filter, room, start, max(samples, 0) + 1)
-    prove state_after(filter, start, samples) == state_after(filter, start, max(samples, 0))
+    stays_clear(filter, room, start, max(time.samples, 0) + 1)
+    prove state_after(filter, start, time.samples)
+      == state_after(filter, start, max(time.samples, 0))
   }
+}
+
+pub proof fn is_safe_at(filter: Filter, radius: Int, start: State, time: Time) {
+  require is_safe(filter, radius), is_start_within(filter, start, radius)
+  claim not filter.step(state_after(filter, start, time.samples)).overflowed
 }
