@@ -1,7 +1,9 @@
 // What a description means, as README.md words it, in numbers that have no limit. None of this is
 // compiled. Each way of stepping a filter is proved to agree with it.
+part proofs/wrapping
+
 import ./filter { Filter, Overflow, State, Tap, max_order }
-import ./rounding { leftover_of, rounded }
+import ./rounding { Shift, leftover_of, rounded }
 
 // The filter goes from one state to the other in a sample.
 pub spec fn steps_to(filter: Filter, from: State, to: State) -> Bool {

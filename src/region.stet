@@ -39,15 +39,32 @@ pub fn Region.whole(filter: Filter) -> Region {
   }
 }
 
+// Returns true if only its slant and its axes can make it less than the whole.
+pub fn Region.is_for(self, filter: Filter) -> Bool {
+  @order == filter.order
+    and @carries == filter.carries()
+    and @word == filter.outputs()
+    and every k in @order..max_order { @axes[k] == Span { low: 0, high: 0 } }
+}
+
 // Returns the number of cells, or none if it doesn't fit in an Int.
 pub fn Region.size(self) -> Int? {
+  claim if result is some(count) { @has_cells(count) }
+
   var size = @carries.size()
-  for axis in @axes { size = try size.checked_mul(axis.size()) }
+  for k, axis in @axes {
+    invariant size == @cells_before(k)
+
+    size = try size.checked_mul(axis.size())
+  }
+
   size
 }
 
 // Returns the number of cells in a region that's being swept.
 pub fn Region.count(self) -> Int {
+  claim @has_cells(result)
+
   @size() else panic("the caller checks that the region is small")
 }
 
@@ -76,6 +93,13 @@ fn Region.runs_along_carries(self) -> Bool { @carries.size() > @axes[0].size() }
 pub spec fn Region.has(self, state: State) -> Bool {
   @carries.has(state.carry)
     and every k in 0..@order { @axes[k].low <= @slant.coordinate(k, state) <= @axes[k].high }
+}
+
+// It has the state, in a cell that's used.
+pub spec fn Region.uses(self, state: State) -> Bool {
+  @has(state) and every k in 0..max_order {
+    if k < @order { @word.has(state.outputs[k]) } else { state.outputs[k] == 0 }
+  }
 }
 
 pub spec fn Slant.coordinate(self, axis: Int, state: State) -> Int {
@@ -108,8 +132,33 @@ inline fn append_digit(index: Int, axis: Span, value: Int) -> Int? {
 
 // Returns the state in a cell, or none if the cell is unused.
 pub inline fn Region.state_at(self, index: Int) -> State? {
+  claim every state: State {
+    if @uses(state) and @cell(state) == index { result == state }
+  }
+
   var point = [0; max_order], rest = index / @carries.size()
+  prove every state: State {
+    if @has(state) and @cell(state) == index {
+      rest == @digits(0, state) and @carries.low + index % @carries.size() == state.carry
+    }
+  } by {
+    digit_splits_off(@digits(0, state), @carries, state.carry)
+  }
+
   for k in 0..@order {
+    invariant every state: State {
+      if @has(state) and @cell(state) == index { @is_read_up_to(k, point, rest, state) }
+    }
+
+    prove every state: State {
+      if @has(state) and @cell(state) == index {
+        rest / @axes[k].size() == @digits(k + 1, state)
+          and @axes[k].low + rest % @axes[k].size() == @slant.coordinate(k, state)
+      }
+    } by {
+      digit_splits_off(@digits(k + 1, state), @axes[k], @slant.coordinate(k, state))
+    }
+
     point[k] = @axes[k].low + rest % @axes[k].size()
     rest /= @axes[k].size()
   }
@@ -189,6 +238,10 @@ inline fn Region.advance(self, edit point: [Int; max_order], axes: [Int; max_ord
 }
 
 inline fn Region.outputs_at(self, take point: [Int; max_order]) -> [i32; max_order]? {
+  claim every state: State {
+    if @uses(state) and @is_read_up_to(@order, old point, 0, state) { result == state.outputs }
+  }
+
   shear(edit point, -@slant.factor)
   var outputs = [i32(0); max_order]
   for k in 0..max_order {

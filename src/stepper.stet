@@ -8,7 +8,7 @@ part proofs/stepper
 import cpu/simd512
 import ./filter { Coefficient, Filter, State, Tap, max_order }
 import ./lanes { Block, Lane, LaneCount, Row, vector, width }
-import ./meaning { exact_sum, share, steps_to, wrapped }
+import ./meaning { exact_sum, share, shift_of_wrapped, wrap_twice, wrapped }
 import ./overflow
 import ./rounding { Rounding, Shift, leftover_of, rounded }
 

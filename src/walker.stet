@@ -66,7 +66,7 @@ pub fn Walker.walk_from(edit self, seed: State) -> Cycle? {
   reached
 }
 
-spec fn lies_in(filter: Filter, region: Region, cycle: Cycle) -> Bool {
+pub spec fn lies_in(filter: Filter, region: Region, cycle: Cycle) -> Bool {
   cycle.is_true_of(filter)
     and filter.can_hold(cycle.start)
     and every n in 0..cycle.period { region.has(state_after(filter, cycle.start, n)) }
