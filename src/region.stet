@@ -72,6 +72,9 @@ pub fn Region.count(self) -> Int {
 // that differ only in their oldest outputs are the soonest to meet.
 pub fn Region.halves(self) -> [Region; 2] {
   require @count() >= 2
+  claim every state: State {
+    @uses(state) == (result[0].uses(state) or result[1].uses(state))
+  }
 
   var parts = [self, self]
   first = if @runs_along_carries() { 0 } else { 1 }

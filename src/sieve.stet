@@ -46,8 +46,16 @@ pub fn each_seed(stepper: Stepper, take boxes: List<Region>, holding: Holding, v
 
 // Takes about `size` states from the end of the list.
 fn take_states(edit boxes: List<Region>, size: Int) -> List<Region> {
+  claim every state: State {
+    if hold(old boxes, state) { hold(result, state) or hold(boxes, state) }
+  }
+
   var part = List<Region>(), taken = 0
   while 2 * taken < size and boxes.pop() is some(box) {
+    invariant every state: State {
+      if hold(old boxes, state) { hold(part, state) or hold(boxes, state) }
+    }
+
     if box.count() > size {
       boxes.extend(box.halves())
     } else {
@@ -57,6 +65,10 @@ fn take_states(edit boxes: List<Region>, size: Int) -> List<Region> {
   }
 
   part
+}
+
+spec fn hold(boxes: [Region], state: State) -> Bool {
+  any box in boxes { box.uses(state) }
 }
 
 // Returns the seeds, and any boxes that it didn't get to.

@@ -29,6 +29,10 @@ pub fn Span.halves(self) -> (Span, Span) {
 
 // Keeps the values for which `factor * value <= limit`. If there are none, the size isn't positive.
 pub inline fn Span.keeping(self, factor: Int, limit: Int) -> Span {
+  claim every value: Int {
+    result.has(value) == (@has(value) and factor * value <= limit)
+  }
+
   match factor {
     0 => if limit >= 0 { self } else { Span { low: @low, high: @low - 1 } }
     1 => Span { low: @low, high: min(@high, limit) }
