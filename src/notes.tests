@@ -34,3 +34,26 @@ test "a run is dropped only if one at its stage and state has gone on as high" (
 
   expect dropped > width
 }
+
+test "states that differ in any one bit are never taken for each other" {
+  word_bits = each(27, 28, 32)
+  plain = plain_filter(word_bits, 31, List.filled(each(1..=4), 1))
+  filter = Filter { ..plain, carries_error: each(false, true) }
+  has_ceilings = each(false, true)
+  for field in 0..filter.order + Int(filter.carries_error) {
+    bits = if field < filter.order { word_bits } else { 32 }
+    var block = Block {}, ceilings: Row = [no_ceiling; width], kept = LaneSet.first(bits + 1)
+    for bit in 0..bits {
+      value = i32(if bit + 1 == bits { -(1 << bit) } else { 1 << bit })
+      if field < filter.order {
+        block.outputs[field][bit + 1] = value
+      } else {
+        block.carries[bit + 1] = value
+      }
+    }
+
+    var notes = Notes.new(filter, has_ceilings)
+    notes.drop_repeats(block, edit ceilings, 0, edit kept)
+    expect kept.size() == bits + 1
+  }
+}

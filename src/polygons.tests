@@ -20,6 +20,15 @@ fn holds(boxes: [Region], state: State) -> Bool {
   boxes.any(box => box.index_of(state) is not none)
 }
 
+test "a filter that saturates, carries its error or has another order doesn't suit" {
+  biquad = plain_filter(8, 6, [100, -50])
+  expect suit(biquad)
+  expect not suit(Filter { ..biquad, overflow: :saturate })
+  expect not suit(Filter { ..biquad, carries_error: true })
+  expect not suit(plain_filter(8, 6, [100, -50, 1])) and not suit(plain_filter(8, 6, [50]))
+  expect not suit(plain_filter(8, 6, each([129, -50], [-129, -50], [100, 65], [100, -65])))
+}
+
 test "the boxes hold a state of each of the model's cycles, wherever the steps run out" (
   seed: u64,
 ) {
@@ -111,6 +120,19 @@ test "a step in floats is within 2^-28 of the exact one, for numbers up to the l
   next = search.next(F64(latest) / F64(one), F64(before) / F64(one))
   exact = (i128(c1) * latest + i128(c2) * before) >> 30
   expect (exact - (next * F64(one)).to_int_clamped()).abs() <= one >> 28
+}
+
+// This is y = -y2, which rounds nothing. So only the margin can hold a corner that's a little out.
+test "a corner that floats have moved by a tenth of a step is still in its box" {
+  var search = Search.new(plain_filter(8, 0, [0, -1]), 0), parts = List<List<Corner>>()
+  expect search.errors.low <= -float_error and search.errors.high >= float_error
+
+  // The next output is level with the crest, and the second of them is at the rail too.
+  (crest, before) = each((5, -5), (-128, -128))
+  corner = Corner { latest: F64(crest), before: F64(before) + each(-0.1, 0.1), crest: F64(crest) }
+  search.step([corner], 1, edit parts)
+  boxes = parts.map(part => search.box_around(part, search.drifts[1]).0)
+  expect holds(boxes, State { outputs: [i32(crest), i32(crest), 0, 0] })
 }
 
 // A corner is moved by one step and two clips at each sample.

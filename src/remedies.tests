@@ -53,3 +53,20 @@ test "each candidate is the same filter, with its own label and a valid descript
     expect candidate.taps.map(Tap.signed_coefficient) == filter.taps.map(Tap.signed_coefficient)
   }
 }
+
+test "equal peaks are ranked by coverage, the rounding peak, and then the changes" (seed: u64) {
+  ranked = compare(model.small_filter(seed, 10), Limits { ..limits, sweep_states: 200 })
+  keys = ranked.map(remedy => {
+    (by_rounding, by_overflow) = (remedy.survey.rounding, remedy.survey.overflow)
+    is_sampled = by_rounding.coverage is :sampled(_)
+    [
+      max(by_rounding.peak(), by_overflow.peak()),
+      Int(is_sampled or by_overflow.coverage is :sampled(_)),
+      by_rounding.peak(),
+      Int(is_sampled),
+      remedy.changes.size,
+    ]
+  })
+
+  expect keys.is_sorted()
+}

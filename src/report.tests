@@ -28,3 +28,67 @@ test "each printed cycle plays back on the model, and returns to its start" (see
     expect outputs.map(output => output.abs()).max() == number(words[0])
   }
 }
+
+// Reads the first range in a line, such as -3..4.
+fn range_in(line: Str) -> Span? {
+  (low, high) = (try line.words().first_where(word => word.contains(".."))).cut_text("..")
+  Span { low: number(low), high: number((try high).trim_suffix(",").trim_suffix(".")) }
+}
+
+fn expect_quiet_within(span: Span, fates: model.Fates) {
+  for start, end in fates.ends {
+    if start.outputs.all(output => span.has(output)) { expect fates.loops[end].peak() == 0 }
+  }
+}
+
+// A line may call no start quiet beyond what the survey does, and none that hums on the model.
+fn expect_says_quiet(line: Str, everywhere: Str, filter: Filter, found: Survey) {
+  expect line.contains(everywhere) == (found.quiet() == :everywhere)
+  within: Span? = if found.quiet() is :within(radius) {
+    Span { low: -radius, high: radius }
+  } else {
+    none
+  }
+
+  expect range_in(line) == within
+  if line.contains(everywhere) { expect_quiet_within(filter.outputs(), model.fates(filter)) }
+  if within is some(span) { expect_quiet_within(span, model.fates(filter)) }
+}
+
+const tight = Limits {
+  sweep_states: 100,
+  effort: Effort { starts: 3, steps: 1 << 10 },
+  listed_cycles: 1,
+}
+
+test "the printed region, coverage and verdict are true of the model" (seed: u64) {
+  filter = model.small_filter(seed, 10)
+  found = Survey.of(filter, tight)
+  lines = of_survey(filter, found, 1).lines()
+  verdict = lines.first_where(line => line.contains("quiet")) else ""
+  expect_says_quiet(verdict, "every starting state", filter, found)
+  expect lines.count(line => line.contains("A partial search"))
+    == [found.rounding, found.overflow].count(finding => finding.coverage is :sampled(_))
+
+  region = range_in(lines.first_where(line => line.contains("They can only")) else "") else return
+  for one in model.fates(filter).loops {
+    expect one.overflows or one.states.all(state => region.has(state.outputs[0]))
+  }
+}
+
+test "each remedy's row has its own peaks, coverage and quiet starts" (seed: u64) {
+  ranked = remedies.compare(model.small_filter(seed, 8), tight)
+  rows = of_remedies(ranked).lines()
+  for index, remedy in ranked {
+    row = rows[2 + index]
+    words = row.words().list()
+    expect number(words[0]) == index + 1
+    for column, finding in [remedy.survey.rounding, remedy.survey.overflow] {
+      cell = words[1 + column]
+      expect cell.ends_with("+") == (finding.coverage is :sampled(_))
+      expect number(cell.trim_suffix("+")) == finding.peak()
+    }
+
+    expect_says_quiet(row, "every state", remedy.filter, remedy.survey)
+  }
+}

@@ -11,6 +11,65 @@ test "each of the model's cycles keeps a seed" (seed: u64, holding: Holding) {
   for one in model.fates(filter).loops { expect one.states.any(state => seeds.has(state)) }
 }
 
+fn box_of_one(filter: Filter, state: State) -> Region {
+  var box = Region { ..Region.whole(filter), carries: Span { low: state.carry, high: state.carry } }
+  for k, output in state.outputs { box.axes[k] = Span { low: output, high: output } }
+  box
+}
+
+// From a whole region so many runs reach a cycle that losing the one from its crest goes unseen.
+// Here all the others will pass their ceilings, and they're sifted first, so the crest meets them.
+test "one crest keeps its cycle, among runs that are dropped later" (seed: u64) {
+  filter = model.small_filter(seed, 10)
+  fates = model.fates(filter)
+  var boxes = fates.loops.map(one => box_of_one(filter, one.states[0]))
+  for start, end in fates.ends {
+    if start.outputs[0] < fates.loops[end].states[0].outputs[0] {
+      boxes.push(box_of_one(filter, start))
+    }
+  }
+
+  var seeds = Set<State>()
+  each_seed(Stepper.new(filter), boxes, :crests, state => { seeds.add(state) })
+  for one in fates.loops { expect one.states.any(state => seeds.has(state)) }
+}
+
+// Returns where a run is after the first leg, unless it has passed its first output.
+fn after_first_leg(filter: Filter, start: State) -> State? {
+  var state = start
+  for _ in 0..Holding.crests.first_leg {
+    state = model.step(filter, state).0
+    if state.outputs[0] > start.outputs[0] { return none }
+  }
+
+  state
+}
+
+test "a crest isn't dropped for meeting a run that has a lower ceiling" {
+  set_time_limit(120s)
+  var meetings = 0
+  for first in -28..=28 {
+    filter = model.plain_filter(4, 4, [first, -13])
+    for one in model.fates(filter).loops {
+      crest = one.states[0]
+      for lower in model.all_states(filter).filter(state => state.outputs[0] < crest.outputs[0]) {
+        if after_first_leg(filter, lower) != after_first_leg(filter, crest) { continue }
+        var sieve = Sieve.new(filter, min_job, :crests)
+        stepper = Stepper.new(filter)
+        for start in [lower, crest] {
+          box_of_one(filter, start).each_line(line => sieve.pour(stepper, line))
+        }
+
+        for level in 0..sieve.stages.size { sieve.drain(stepper, level) }
+        expect sieve.seeds.any(state => one.states.has(state))
+        meetings += 1
+      }
+    }
+  }
+
+  expect meetings > 0
+}
+
 test "a wave's jobs share out every state once" (seed: u64, slant: Slant) {
   var rng = random.stream(seed, 1)
   var region = Region { ..Region.whole(model.small_filter(seed, 10)), slant }

@@ -41,6 +41,11 @@ test "whatever the limit, no start that's called quiet leads to a hum" (seed: u6
   expect checked_survey(filter, fates, 1 << 20).is_complete()
 }
 
+test "an overflow cycle that a sweep and then a sample both meet is counted once" (seed: u64) {
+  filter = model.small_filter(seed, 8)
+  _ = checked_survey(filter, model.fates(filter), Region.whole(filter).count() - 1)
+}
+
 test "those random filters reach every verdict and every argument" {
   set_time_limit(120s)
   surveys = List.filled_by(200, seed => {

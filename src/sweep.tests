@@ -98,3 +98,19 @@ test "so does a sweep of a wrapping biquad, which starts from polygons" (seed: u
 
   expect_same_as_plain(filter, Region.whole(filter))
 }
+
+test "so does a sweep near zero of a filter with a wide word and fine coefficients" (
+  seed: u64,
+  slant: Slant,
+) {
+  var rng = random.new(seed)
+  fraction_bits = 16 + rng.below(15)
+  one = 1 << fraction_bits
+  second = 1 + rng.below(one / 16) - one
+  first = rng.below(2 * (one - second) - 1) - (one - second - 1)
+  plain = model.plain_filter(24 + rng.below(9), fraction_bits, [first, second])
+  filter = Filter { ..model.with_any_arithmetic(edit rng, plain), carries_error: false }
+  var region = Region { ..Region.whole(filter), slant }
+  for k in 0..2 { region.axes[k] = Span { low: -30, high: 30 } }
+  expect_same_as_plain(filter, region)
+}
