@@ -48,6 +48,9 @@ inline fn Rounder.bias_for(self, value: Int) -> Int {
 data Product { coefficient: Coefficient, rounder: Rounder, scale: Int }
 
 fn Product.new(filter: Filter, tap: Tap) -> Product {
+  require tap.kept_bits <= filter.sum_fraction_bits()
+  claim never panics
+
   Product {
     coefficient: tap.coefficient,
     rounder: Rounder.new(tap.rounding, filter.fraction_bits - tap.kept_bits),
