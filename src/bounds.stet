@@ -53,6 +53,7 @@ fn box(filter: Filter, response: Response, slant: Slant) -> Region {
     region.axes[axis] = axis_span(filter, response, slant, axis)
   }
 
+  proof bounded_axes_hold_cycles(filter, region)
   region
 }
 

@@ -301,3 +301,22 @@ spec fn bounds_axis(filter: Filter, slant: Slant, axis: Int, span: Span) -> Bool
     }
   }
 }
+
+proof fn bounded_axes_hold_cycles(filter: Filter, region: Region) {
+  require region.order == filter.order, region.carries == filter.carries()
+  require every k in 0..filter.order { bounds_axis(filter, region.slant, k, region.axes[k]) }
+  claim holds_rounding_cycles(filter, region)
+
+  prove every cycle: Cycle {
+    every state: State {
+      if is_sustained_by_rounding(filter, cycle, state) { region.has(state) }
+    }
+  } by {
+    prove region.carries.has(state.carry)
+    prove every k in 0..filter.order {
+      region.axes[k].low <= region.slant.coordinate(k, state) <= region.axes[k].high
+    } by {
+      prove bounds_axis(filter, region.slant, k, region.axes[k])
+    }
+  }
+}
