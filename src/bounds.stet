@@ -48,6 +48,8 @@ fn box(filter: Filter, response: Response, slant: Slant) -> Region {
 
   var region = Region { ..Region.whole(filter), slant }
   for axis in 0..filter.order {
+    // Each axis is bounded by itself.
+    invariant region.order == filter.order and region.slant == slant
     invariant every k in 0..axis { bounds_axis(filter, slant, k, region.axes[k]) }
 
     region.axes[axis] = axis_span(filter, response, slant, axis)
@@ -73,7 +75,6 @@ fn axis_span(filter: Filter, response: Response, slant: Slant, axis: Int) -> Spa
       }
     }
   } by {
-    prove slant.coordinate(axis, state) == weigh_state(weights, state) by { cases axis }
     cycle_is_in_reach(filter, response, weights, reach, cycle, state)
     sum_is_possible(filter, weights, possible, state)
   }
@@ -86,11 +87,7 @@ fn weighted(weights: [Int], values: Span) -> Span {
   claim is_weighted_span(weights, values, result)
 
   var sum = Span { low: 0, high: 0 }
-  for k, weight in weights {
-    invariant is_weighted_span(weights[..k], values, sum)
-
-    sum = sum.plus(values.times(weight))
-  }
+  for weight in weights { sum = sum.plus(values.times(weight)) }
 
   sum
 }

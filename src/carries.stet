@@ -80,14 +80,7 @@ fn stepped(stepper: Stepper, region: Region, runs: [Run]) -> List<Run> {
   claim are_in_rows(result, region.carries.size()) and hold_hums(filter, region, result)
 
   var images = List<Run>()
-  for done, run in runs {
-    invariant are_in_rows(images, region.carries.size())
-    invariant every k in 0..done {
-      hold_image(filter, region, runs[k].first, runs[k].size, images)
-    }
-
-    add_image(stepper, region, run, edit images)
-  }
+  for run in runs { add_image(stepper, region, run, edit images) }
 
   proof images_hold_hums(filter, region, runs, images)
   images
@@ -108,7 +101,6 @@ inline fn add_image(stepper: Stepper, region: Region, run: Run, edit images: Lis
     invariant cursor.state().outputs == start.outputs
       and cursor.carry == start.carry + run.size - left
     invariant left <= run.size and hold_image(filter, region, run.first, run.size - left, images)
-    invariant are_in_rows(images, region.carries.size()) and (old images).is_prefix_of(images)
 
     next = stepper.next(cursor)
     size: Size = min(left, stepper.filter.rounding.room(next.carry, shift) + 1)
@@ -140,7 +132,6 @@ fn merged(take runs: List<Run>, run_size: Int) -> List<Run> {
     invariant 0 <= count <= k and runs.size == sorted.size
     invariant every later in k..runs.size { runs[later] == sorted[later] }
     invariant count == 0 or runs[count - 1].first <= sorted[k - 1].first
-    invariant are_in_rows(runs, run_size)
     invariant every done in 0..k {
       any kept in 0..count { runs[kept].spans(sorted[done]) }
     }

@@ -133,7 +133,7 @@ inline fn Filter.shift_in(self, latest: i32, outputs: [i32; max_order]) -> [i32;
 inline fn fit(value: Wide, bits: Int, overflow: Overflow) -> i128 {
   require 1 <= bits <= 96
   claim fits_as(overflow, value, 1 << (bits - 1), result) by { cases bits }
-  claim result == meaning.stored(overflow, value, bits) by { cases bits }
+  claim result == meaning.stored(overflow, value, bits)
 
   half = i128(1) << (bits - 1)
   if -half <= value < half { return value }

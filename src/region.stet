@@ -52,11 +52,7 @@ pub fn Region.size(self) -> Int? {
   claim if result is some(count) { @has_cells(count) }
 
   var size = @carries.size()
-  for k, axis in @axes {
-    invariant size == @cells_before(k)
-
-    size = try size.checked_mul(axis.size())
-  }
+  for axis in @axes { size = try size.checked_mul(axis.size()) }
 
   size
 }

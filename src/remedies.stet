@@ -16,7 +16,10 @@ pub fn compare(described: Filter, limits: Limits) -> List<Remedy> {
   claim is_permutation(filters_of(result), candidates(described))
   claim every remedy in result { identical(remedy.survey, Survey.of(remedy.filter, limits)) }
 
-  rank(survey_each(described, candidates(described), limits))
+  filters = candidates(described)
+  surveyed = survey_each(described, filters, limits)
+  prove filters_of(surveyed) == filters
+  rank(surveyed)
 }
 
 spec fn is_ranked(remedies: [Remedy]) -> Bool {

@@ -136,11 +136,7 @@ fn total_magnitude(weights: [Int], terms: [Int]) -> i128 {
   claim result == gain(weights, terms)
 
   var total = i128(0)
-  for n in 0..terms.size + weights.size - 1 {
-    invariant total == gain_up_to(weights, terms, n)
-
-    total += convolve(weights, terms, n).abs()
-  }
+  for n in 0..terms.size + weights.size - 1 { total += convolve(weights, terms, n).abs() }
 
   total
 }

@@ -19,7 +19,7 @@ pub type Wide = i128 where -(1 << 100) <= it <= 1 << 100
 // Divides `value` by 2 to the power of `shift`, and rounds the quotient.
 pub inline fn Rounding.apply(self, value: Wide, shift: Shift) -> i128 {
   claim rounds_to(self, value, 1 << shift, result) by { cases shift }
-  claim result == rounded(self, value, shift) by { cases shift }
+  claim result == rounded(self, value, shift)
 
   if shift == 0 { return value }
   unit = 1 << shift
@@ -69,16 +69,16 @@ pub proof fn leftovers_are_bounded(rounding: Rounding, value: Wide, shift: Shift
 
 pub proof fn room_rounds_the_same(rounding: Rounding, value: Int, shift: Shift, more: Int) {
   require 0 <= more <= rounding.room(leftover_of(rounding, value, shift), shift)
-  claim rounded(rounding, value + more, shift) == rounded(rounding, value, shift) by { cases shift }
+  claim rounded(rounding, value + more, shift) == rounded(rounding, value, shift)
 }
 
 pub proof fn rounding_keeps_order(rounding: Rounding, less: Int, more: Int, shift: Shift) {
   require less <= more
-  claim rounded(rounding, less, shift) <= rounded(rounding, more, shift) by { cases shift }
+  claim rounded(rounding, less, shift) <= rounded(rounding, more, shift)
 }
 
 pub proof fn multiple_is_exact(rounding: Rounding, whole: Int, shift: Shift) {
-  claim leftover_of(rounding, whole * (1 << shift), shift) == 0 by { cases shift }
+  claim leftover_of(rounding, whole * (1 << shift), shift) == 0
 }
 
 // Of the two whole numbers around `value / (1 << shift)`, this is the one that it rounds to.

@@ -52,10 +52,6 @@ fn take_states(edit boxes: List<Region>, size: Int) -> List<Region> {
 
   var part = List<Region>(), taken = 0
   while 2 * taken < size and boxes.pop() is some(box) {
-    invariant every state: State {
-      if hold(old boxes, state) { hold(part, state) or hold(boxes, state) }
-    }
-
     if box.count() > size {
       boxes.extend(box.halves())
     } else {

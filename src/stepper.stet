@@ -207,7 +207,6 @@ inline fn Stepper.round(self, sum: Int) -> (Int, Int) {
   error = held -% (whole <<% @sum.shift)
   proof bias_rounds(@filter.rounding, @sum.shift, held)
   proof shift_of_wrapped(held + @sum.bias_for(held), 64, @sum.shift)
-  proof wrap_twice(meaning.rounded_sum(@filter, held), 64 - @sum.shift, 64 - spare - @sum.shift)
   proof error_survives_wrapping(held, @sum.bias_for(held), @sum.shift)
   if spare > 0 { whole = sign_extend(whole, spare + @sum.shift) }
   (whole, error)
@@ -361,7 +360,7 @@ inline fn Rounder.narrow_deciding_bit(self) -> i32 {
 }
 
 inline fn Stepper.wrap_to_word(self, whole: i32) -> i32 {
-  claim result == wrapped(whole, 32 - @word_spare_bits) by { cases @word_spare_bits }
+  claim result == wrapped(whole, 32 - @word_spare_bits)
 
   (whole <<% @word_spare_bits) >> @word_spare_bits
 }
@@ -486,8 +485,6 @@ inline fn Stepper.sums_in_64_bits(
   [p1, p2, p3, p4] = @products
   var sums = [0; wide_vector]
   for k in 0..wide_vector {
-    invariant every j in 0..k { @starts_sum(block.get(at + j), sums[j]) }
-
     (y1, y2) = (block.outputs[0][at + k], block.outputs[1][at + k])
     near = if is_plain { Int(c1) * y1 +% Int(c2) * y2 } else { p1.of(y1) +% p2.of(y2) }
     sums[k] = near +% block.carries[at + k]
@@ -498,9 +495,6 @@ inline fn Stepper.sums_in_64_bits(
 
   if is_long {
     for k in 0..wide_vector {
-      invariant every j in 0..k { @adds_up_to(block.get(at + j), sums[j]) }
-      invariant every j in k..wide_vector { @starts_sum(block.get(at + j), sums[j]) }
-
       (y3, y4) = (block.outputs[2][at + k], block.outputs[3][at + k])
       far = if is_plain { Int(c3) * y3 +% Int(c4) * y4 } else { p3.of(y3) +% p4.of(y4) }
       sums[k] = sums[k] +% far

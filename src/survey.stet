@@ -153,9 +153,6 @@ pub proof fn quiet_start_never_hums(
     not filter.step(state_after(filter, hum.start, n)).overflowed
   } by {
     steps_add_up(filter, start, samples, n)
-    overflow.is_safe_at(filter, survey.safe_radius else 0, start, overflow.Time {
-      samples: samples + n,
-    })
   }
 }
 
@@ -214,8 +211,6 @@ fn Haul.probe(
   claim @is_true_of(filter)
 
   probe.each_cycle(filter, outputs, calm_radius, effort, cycle => {
-    invariant @is_true_of(filter)
-
     if cycle.overflows or not only_overflow { @add_once(cycle) }
   })
 }

@@ -121,13 +121,11 @@ pub proof fn weighing_a_state(
 ) {
   require response.is_of(filter), shows_state(filter, signal, age + 1, state)
   claim weigh(response.polynomial, signal, age)
-      == at(signal, age) * (1 << filter.fraction_bits)
-        - feedback(filter, state, 0)
-        - feedback(filter, state, 1)
-        - feedback(filter, state, 2)
-        - feedback(filter, state, 3) by {
-    cases filter.order
-  }
+    == at(signal, age) * (1 << filter.fraction_bits)
+      - feedback(filter, state, 0)
+      - feedback(filter, state, 1)
+      - feedback(filter, state, 2)
+      - feedback(filter, state, 3)
 }
 
 // Each state in the list steps to the one before it, and none overflows.
@@ -188,6 +186,7 @@ proof fn past_shows_states(filter: Filter, past: [State], age: Int) {
   require is_past(filter, past), 0 <= age, age + max_order <= past.size
   claim shows_state(filter, history_of(filter, past).outputs, age, past[age])
 
+  // Each older output was the latest one, that many steps before.
   prove meaning.steps_to(filter, past[age + 1], past[age])
   prove meaning.steps_to(filter, past[age + 2], past[age + 1])
   prove meaning.steps_to(filter, past[age + 3], past[age + 2])
@@ -232,7 +231,6 @@ proof fn cycle_is_in_reach(
     weigh(weights, history.outputs, age) == weigh_state(weights, past[age])
   } by {
     past_shows_states(filter, past, age)
-    weighing_what_is_shown(filter, weights, history.outputs, age, past[age])
   }
 
   prove every age in cycle.period..ages {
@@ -249,17 +247,6 @@ proof fn cycle_is_in_reach(
   }
 
   stays_in_reach(response, history, weights, cycle.period, 0, reach, 0)
-}
-
-proof fn weighing_what_is_shown(
-  filter: Filter,
-  weights: [Int],
-  signal: [Int],
-  age: Int,
-  state: State,
-) {
-  require weights.size <= filter.order, shows_state(filter, signal, age, state)
-  claim weigh(weights, signal, age) == weigh_state(weights, state) by { cases filter.order }
 }
 
 spec fn is_weighted_span(weights: [Int], values: Span, sums: Span) -> Bool {
@@ -306,17 +293,4 @@ proof fn bounded_axes_hold_cycles(filter: Filter, region: Region) {
   require region.order == filter.order, region.carries == filter.carries()
   require every k in 0..filter.order { bounds_axis(filter, region.slant, k, region.axes[k]) }
   claim holds_rounding_cycles(filter, region)
-
-  prove every cycle: Cycle {
-    every state: State {
-      if is_sustained_by_rounding(filter, cycle, state) { region.has(state) }
-    }
-  } by {
-    prove region.carries.has(state.carry)
-    prove every k in 0..filter.order {
-      region.axes[k].low <= region.slant.coordinate(k, state) <= region.axes[k].high
-    } by {
-      prove bounds_axis(filter, region.slant, k, region.axes[k])
-    }
-  }
 }

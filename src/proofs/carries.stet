@@ -44,7 +44,6 @@ proof fn rows_hold_hums(filter: Filter, region: Region, count: Int, runs: [Run])
   prove every state: State {
     if region.has(state) { hold(region, runs, state) }
   } by {
-    cell_is_in_row(region, state)
     row_is_counted(region, filter, state, count)
     prove runs[region.row(state)].has(region.cell(state))
   }
@@ -66,13 +65,8 @@ proof fn members_follow_the_first(region: Region, run: Run) {
       }
     }
   } by {
-    cell_is_in_row(region, member)
-    prove run.first / (region.carries.high - region.carries.low + 1) == region.row(member)
     start = State { ..member, carry: member.carry - (region.cell(member) - run.first) }
     outputs_decide_the_row(region, member, start)
-    prove region.uses(start)
-      and region.cell(start) == run.first
-      and follows(region, member, start, run.first)
   }
 }
 
@@ -88,7 +82,6 @@ proof fn held_sum_grows(filter: Filter, sum: Int, more: Int) {
 
   room_rounds_the_same(filter.rounding, held, shift, more)
   bits = filter.accumulator_bits else return
-  shift_of_sum(bits - shift - 1, shift)
   if meaning.fits(held + more, bits) {
     meaning.wrap_is_unique(sum + more, bits, meaning.turns(sum, bits))
     return
@@ -98,7 +91,6 @@ proof fn held_sum_grows(filter: Filter, sum: Int, more: Int) {
   meaning.wrap_is_unique(sum + more, bits, meaning.turns(sum, bits) + 1)
   end = 1 << (bits - shift - 1)
   room_reaches_round(filter.rounding, held, shift, more, end)
-  meaning.wrap_is_unique(end, bits - shift, 1)
 }
 
 proof fn room_reaches_round(
@@ -113,8 +105,8 @@ proof fn room_reaches_round(
   require end >= 1, value < end * unit <= value + more
   require more <= how.room(leftover_of(how, value, shift), shift)
 
-  claim rounded(how, value, shift) == end by { cases shift }
-  claim rounded(how, value + more - 2 * end * unit, shift) == -end by { cases shift }
+  claim rounded(how, value, shift) == end
+  claim rounded(how, value + more - 2 * end * unit, shift) == -end
 }
 
 // A carry can grow by its room, and only the next carry grows with it.
@@ -251,7 +243,6 @@ proof fn piece_is_held(
     prove filter.can_hold(piece.from)
     carries_step_together(filter, piece.from, state)
     hum_goes_on(filter, region, state)
-    outputs_decide_the_row(region, piece.to, filter.step(state).state)
     prove region.has(piece.to)
   }
 }

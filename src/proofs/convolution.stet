@@ -96,12 +96,11 @@ proof fn gain_bounds(g: [Int], w: [Int], x: [Int], most: Int) {
 
   n = g.size + w.size - 1
   convolution_regroups(g, w, x, n)
-  prove lead(g, w, x, n) == 0 by { cases min(w.size, max_weights) }
+  prove lead(g, w, x, n) == 0
   older_samples_are_bounded(g, w, x, n, most)
-  product_is_bounded(convolved(w, g, 0), at(x, 0), convolved(w, g, 0).abs(), most)
 }
 
 pub proof fn sum_of_weights(w: [Int]) {
   require w.size <= max_weights
-  claim w.sum() == at(w, 0) + at(w, 1) + at(w, 2) + at(w, 3) + at(w, 4) by { cases w.size }
+  claim w.sum() == at(w, 0) + at(w, 1) + at(w, 2) + at(w, 3) + at(w, 4)
 }

@@ -53,6 +53,8 @@ proof fn no_overflow_between(filter: Filter, low: Int, sum: Int, high: Int) {
 
   rounding.rounding_keeps_order(filter.rounding, low, sum, filter.sum_fraction_bits())
   rounding.rounding_keeps_order(filter.rounding, sum, high, filter.sum_fraction_bits())
+
+  // Each of the three overflows just if it, or its rounding, is out of a range.
   overflow_is_not_fitting(filter, low)
   overflow_is_not_fitting(filter, sum)
   overflow_is_not_fitting(filter, high)
@@ -65,7 +67,4 @@ proof fn sum_fits_below(filter: Filter, sum: Int, high: Int, bits: Int) {
   require rounded_sum(filter, high) * (1 << shift) < 1 << (bits - 1)
 
   claim sum_fits(filter, sum, bits)
-
-  rounding.rounding_keeps_order(filter.rounding, sum, high, shift)
-  shift_of_sum(bits - shift - 1, shift)
 }

@@ -6,7 +6,6 @@ pub proof fn no_cell_is_shared(region: Region, a: State, b: State) {
   require region.has(a), region.has(b), region.cell(a) == region.cell(b)
   claim a == b
 
-  digits_are_unique(region.carries, region.digits(0, a), a.carry, region.digits(0, b), b.carry)
   same_digits(region, 0, a, b)
 }
 
@@ -27,12 +26,6 @@ spec fn with_digit(index: Int, axis: Span, value: Int) -> Int {
   index * length(axis) + (value - axis.low)
 }
 
-proof fn digits_are_unique(axis: Span, i: Int, a: Int, j: Int, b: Int) {
-  require axis.low <= a <= axis.high, axis.low <= b <= axis.high
-  require with_digit(i, axis, a) == with_digit(j, axis, b)
-  claim i == j and a == b
-}
-
 proof fn same_digits(region: Region, axis: Int, a: State, b: State) {
   require 0 <= axis <= region.order, region.has(a), region.has(b)
   require region.digits(axis, a) == region.digits(axis, b)
@@ -43,13 +36,6 @@ proof fn same_digits(region: Region, axis: Int, a: State, b: State) {
   decreases max_order - axis
 
   if axis == region.order { return }
-  digits_are_unique(
-    region.axes[axis],
-    region.digits(axis + 1, a),
-    region.slant.coordinate(axis, a),
-    region.digits(axis + 1, b),
-    region.slant.coordinate(axis, b),
-  )
   same_digits(region, axis + 1, a, b)
 }
 
@@ -82,16 +68,11 @@ pub proof fn cell_is_in_row(region: Region, state: State) {
   spec size = length(region.carries)
   claim region.cell(state) == region.row(state) * size + state.carry - region.carries.low
   claim region.cell(state) >= 0 and region.cell(state) / size == region.row(state)
-
-  digit_splits_off(region.row(state), region.carries, state.carry)
 }
 
 pub proof fn outputs_decide_the_row(region: Region, a: State, b: State) {
   require a.outputs == b.outputs
-  claim region.cell(a) - a.carry == region.cell(b) - b.carry by {
-    unfold region.digits(0, a) 5
-    unfold region.digits(0, b) 5
-  }
+  claim region.cell(a) - a.carry == region.cell(b) - b.carry
 }
 
 spec fn Region.rows(self, axis: Int) -> Int {

@@ -60,9 +60,6 @@ proof fn rounds_outward(leak: Int, margin: Int, offset: Int, exact: Int, spread:
   require leak > 0, margin > 0, spread * margin >= exact * (parts / 2)
   claim 2 * leak * margin * (offset.floor_div(leak) - spread)
     <= 2 * offset * margin - parts * leak * exact
-
-  prove margin * (offset - leak * offset.floor_div(leak)) >= 0
-  prove leak * (2 * spread * margin - exact * parts) >= 0
 }
 
 // A bound at one sample looks back over fewer than this many.
@@ -86,8 +83,6 @@ pub proof fn peak_holds_for_less(response: Response, most: Int, peak: Int, push:
 
   prove every n in 0..response.terms.size {
     convolved([push], response.terms, n).abs() <= convolved([most], response.terms, n).abs()
-  } by {
-    product_is_bounded(push, response.terms[n], most, response.terms[n].abs())
   }
 }
 
@@ -110,7 +105,6 @@ pub proof fn peaks_add_up(
   prove every n in 0..g.size + sum.size - 1 {
     convolved(sum, g, n).abs() * parts <= (a_peak + most * b_peak) * response.margin
   } by {
-    prove convolved(sum, g, n) == convolved(a, g, n) + factor * convolved(b, g, n)
     peak_holds_for_ever(response, a, a_peak, n)
     peak_holds_for_ever(response, b, b_peak, n)
     product_is_bounded(factor, convolved(b, g, n) * parts, most, b_peak * response.margin)
@@ -132,7 +126,6 @@ pub proof fn peak_is_absorbed(
   claim response.absorbs([1], pushes, age, peak)
 
   pushes_convolve(response.terms, disturbance, as_it_was(pushes, age), response.terms.size)
-  peak_holds_for_ever(response, disturbance, peak, pushes.size - 1 - age)
 }
 
 proof fn pushes_convolve(g: [Int], disturbance: [Int], pushes: [Int], n: Int) {
@@ -143,11 +136,6 @@ proof fn pushes_convolve(g: [Int], disturbance: [Int], pushes: [Int], n: Int) {
   if n == 0 { return }
   pushes_convolve(g, disturbance, pushes, n - 1)
   prove weigh([1], pushes, n - 1) == at(disturbance, pushes.size - n)
-  prove convolved(disturbance, g[..n], pushes.size - 1)
-      == convolved(disturbance, g[..n - 1], pushes.size - 1)
-        + g[n - 1] * at(disturbance, pushes.size - n) by {
-    cases max(0, min(pushes.size - n + 1, max_weights + 1))
-  }
 }
 
 pub proof fn no_push_adds_nothing(response: Response, weights: [Int], age: Int) {
@@ -187,15 +175,10 @@ pub proof fn stays_in_reach(
 
   strays = range_list(0, ages + response.memory()).map(age => response.stray(history, weights, age))
   top = furthest(strays, ages)
-  prove every age in ages..strays.size {
-    any recent in 0..age { strays[recent] == strays[age] }
-  }
 
   repeats_are_no_further(strays, ages, strays.size)
   bound_at_top(response, history, weights, top)
-  prove response.absorbs(weights, history.pushes, top, swell)
   prove strays[now].abs() <= strays[top].abs()
-  prove response.stray(history, weights, now).abs() <= response.stray(history, weights, top).abs()
   divide_out(response, history, weights, top, now, reach, swell)
 }
 
@@ -279,8 +262,6 @@ proof fn divide_one_side(
   claim sum * parts <= end * unit + swell
 
   prove unit * parts * (middle * margin + leak * spread) <= unit * 2 * leak * margin * end
-  prove leak * pushed * parts <= leak * swell * margin
-  prove leak * margin * (end * unit + swell - sum * parts) >= 0
 }
 
 // Twice a signal's distance from the middle of its errors, from `top` samples ago.
@@ -312,11 +293,8 @@ proof fn bound_at_top(response: Response, history: History, weights: [Int], top:
   )
   prove every age in 0..size {
     window.lost[age].abs() <= lost_width and window.carried[age].abs() <= carried_width
-  } by {
-    prove history.obeys(response.polynomial, top + age)
   }
 
-  prove window.lost[0].abs() <= lost_width and window.carried[0].abs() <= carried_width
   prove every age in 0..size { window.shows(response, history, weights, top, age) }
   prove every age in 0..g.size { window.obeys(response, weights, age) } by {
     weights_commute(response, history, weights, window, top, age)
@@ -397,8 +375,6 @@ proof fn weights_commute(
   prove weigh(changes_of(w), window.carried, age) == 2 * change by {
     weighing_changes(w, window.carried, age)
   }
-
-  prove weigh(w, window.pushes, age) == weigh(w, history.pushes, then)
 }
 
 proof fn weighing_changes(w: [Int], signal: [Int], age: Int) {

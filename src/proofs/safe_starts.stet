@@ -93,7 +93,6 @@ proof fn origin_of_output(filter: Filter, start: State, sample: Int, k: Int) {
     }
 
   if sample == 0 { return }
-  bounds.steps_without_overflow(filter, state_after(filter, start, sample - 1))
   if k > 0 { origin_of_output(filter, start, sample - 1, k - 1) }
 }
 
@@ -136,8 +135,6 @@ proof fn disturbance_is_left_over(filter: Filter, start: State, sample: Int) {
         + left_over(filter, start, sample, 1)
         + left_over(filter, start, sample, 2)
         + left_over(filter, start, sample, 3) by {
-    cases filter.order
-    cases min(sample, max_order)
     unfold push(filter, start, filter.order, sample) 5
   }
 }
@@ -167,10 +164,8 @@ proof fn small_output_fits(filter: Filter, sum: Int) {
   require rounded_sum(filter, sum).abs() <= max_safe_output(filter)
   claim not overflows_at(filter, sum)
 
-  overflow_is_not_fitting(filter, sum)
   if filter.accumulator_bits is some(bits) {
     shift = filter.sum_fraction_bits()
-    shift_of_sum(bits - shift - 1, shift)
     response.product_is_bounded(
       rounded_sum(filter, sum),
       1 << shift,
@@ -239,9 +234,4 @@ proof fn room_makes_safe(filter: Filter, room: Room) {
     prove state_after(filter, start, time.samples)
       == state_after(filter, start, max(time.samples, 0))
   }
-}
-
-pub proof fn is_safe_at(filter: Filter, radius: Int, start: State, time: Time) {
-  require is_safe(filter, radius), is_start_within(filter, start, radius)
-  claim not filter.step(state_after(filter, start, time.samples)).overflowed
 }

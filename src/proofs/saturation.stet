@@ -63,8 +63,6 @@ proof fn energy_is_not_negative(form: Form, u: Int, before: Int) {
 
   Form { one, c1, c2, m } = form
   square_is_not_negative(form.before_weight(), u)
-  square_is_not_negative(form.before_weight(), before)
-  square_is_not_negative(parts * c1.abs(), u)
   if c2 >= 0 { return }
 
   (q, w) = (-c2, if c1 < 0 { -before } else { before })
@@ -93,7 +91,6 @@ proof fn term_is_bounded(weight: Int, a: Int, b: Int, most: Int) {
   claim (weight * a * b).abs() <= weight.abs() * most * most
 
   response.product_is_bounded(a, b, most, most)
-  response.product_is_bounded(weight, a * b, weight.abs(), most * most)
 }
 
 // The two sides differ by three squares.
@@ -133,12 +130,7 @@ proof fn driving_is_exact(form: Form, errors: [Int], age: Int) {
   older = form.driven_by(errors[1..])
   prove at(z, age + 1) == form.one * at(older, age)
     and at(z, age + 2) == form.one * at(older, age + 1)
-  prove form.one.power(errors.size) == form.one * form.one.power(older.size)
-  if age > 0 {
-    driving_is_exact(form, errors[1..], age - 1)
-    prove at(z, age) == form.one * at(older, age - 1)
-      and at(errors, age) == at(errors[1..], age - 1)
-  }
+  if age > 0 { driving_is_exact(form, errors[1..], age - 1) }
 }
 
 // A run from `start`, which has `size` states.
@@ -249,8 +241,6 @@ proof fn z_is_in_reach(run: Run, sample: Int) {
   prove weigh(weights, history.outputs, run.size) == 0
   now = run.size - 1 - sample
   response.stays_in_reach(gains, history, weights, run.size + 1, now, damping.reach, 0)
-  prove weigh(weights, history.outputs, now)
-    == parts * run.z(sample) - damping.m * run.z(sample - 2)
 }
 
 // This is u, for the output that's `k` samples old.
@@ -293,11 +283,9 @@ proof fn u_follows_clips(run: Run, sample: Int) {
   only_the_word_overflows(run.damping, state)
   z_follows_errors(run, sample + 1)
   prove form.one * run.state(sample + 1).outputs[0]
-        - form.c1 * state.outputs[0]
-        - form.c2 * state.outputs[1]
-      == run.error(sample + 1) - form.one * clipped(filter, state) by {
-    cases filter.order
-  }
+      - form.c1 * state.outputs[0]
+      - form.c2 * state.outputs[1]
+    == run.error(sample + 1) - form.one * clipped(filter, state)
 }
 
 // Where the output is clipped, u - m u2 is on that side of zero.
@@ -325,11 +313,6 @@ proof fn rail_is_beyond_reach(run: Run, sample: Int) {
 proof fn cost_of_a_clip(one: Int, unit: Int, clip: Int, lean: Int) {
   require one >= 1, unit >= 1, clip >= 1, lean * parts >= unit
   claim one * clip * unit * lean * parts >= unit * unit
-
-  prove one * clip >= 1
-
-  response.product_is_bounded(1, unit, one * clip, unit)
-  response.product_is_bounded(unit, unit, one * clip * unit, lean * parts)
 }
 
 proof fn clipping_costs_energy(run: Run, sample: Int) {
@@ -413,8 +396,6 @@ proof fn clips_run_out(damping: Damping, start: State, samples: Int) {
 proof fn square_divides_out(less: Int, more: Int, unit: Int) {
   require unit >= 1, less * unit * unit <= more * unit * unit
   claim less <= more
-
-  if less > more { square_is_not_negative(less - more - 1, unit) }
 }
 
 proof fn counts_add_up(filter: Filter, start: State, first: Int, more: Int) {

@@ -62,45 +62,30 @@ spec fn is_rounded_in(filter: Filter, bits: Int, sum: Int, whole: Int, error: In
 proof fn bias_rounds(rounding: Rounding, shift: Shift, value: Int) {
   require meaning.fits(value, 64)
   claim (value + Rounder.new(rounding, shift).bias_for(value)) >> shift
-      == rounded(rounding, value, shift) by {
-    cases shift
-  }
+    == rounded(rounding, value, shift)
 }
 
 proof fn bias_rounds_32_bits(rounding: Rounding, shift: Shift, sum: i32) {
   spec rounder = Rounder.new(rounding, shift)
   spec bias = i32(rounder.bias_for(sum))
   spec whole = (sum +% bias) >> shift
-  claim (sum & rounder.narrow_deciding_bit() == 0) == (Int(sum) & rounder.deciding_bit == 0) by {
-    cases shift
-  }
+  claim (sum & rounder.narrow_deciding_bit() == 0) == (Int(sum) & rounder.deciding_bit == 0)
 
   claim whole == wrapped(rounded(rounding, sum, shift), 32 - shift)
   claim sum -% (whole <<% shift) == leftover_of(rounding, sum, shift)
 
   bias_rounds(rounding, shift, sum)
   shift_of_wrapped(Int(sum) + bias, 32, shift)
-  error_survives_32_bits(sum, bias, shift)
-}
-
-proof fn error_survives_32_bits(sum: i32, bias: Bias, shift: Shift) {
-  claim sum -% (((sum +% bias) >> shift) <<% shift)
-      == Int(sum) - ((Int(sum) + bias) >> shift) * (1 << shift) by {
-    cases shift
-  }
 }
 
 proof fn mask_drops_low_bits(value: Int, shift: Shift) {
   require meaning.fits(value, 64)
-  claim value & (-1 << shift) == (value >> shift) <<% shift by { cases shift }
+  claim value & (-1 << shift) == (value >> shift) <<% shift
 }
 
 proof fn error_survives_wrapping(sum: Int, bias: Int, shift: Shift) {
   require meaning.fits(sum, 64), 0 <= bias < 1 << 31
-  claim sum -% (((sum +% bias) >> shift) <<% shift)
-      == sum - ((sum + bias) >> shift) * (1 << shift) by {
-    cases shift
-  }
+  claim sum -% (((sum +% bias) >> shift) <<% shift) == sum - ((sum + bias) >> shift) * (1 << shift)
 }
 
 proof fn acts_as_its_lane(filter: Filter, state: State, bits: Int) {
@@ -144,19 +129,7 @@ proof fn products_are_shares(stepper: Stepper, state: State) {
   }
 }
 
-proof fn add_wraps_once(sum: i32, exact: Int, factor: i32, output: i32) {
-  require sum == wrapped(exact, 32)
-  claim sum +% factor *% output == wrapped(exact + factor * output, 32)
-}
-
 proof fn sum_wraps_once(c: [i32; max_order], y: [i32; max_order], carry: i32) {
   claim c[0] *% y[0] +% c[1] *% y[1] +% c[2] *% y[2] +% c[3] *% y[3] +% carry
     == wrapped(c[0] * y[0] + c[1] * y[1] + c[2] * y[2] + c[3] * y[3] + carry, 32)
-
-  add_wraps_once(0, 0, c[0], y[0])
-  add_wraps_once(c[0] *% y[0], c[0] * y[0], c[1], y[1])
-  (near, exact) = (c[0] *% y[0] +% c[1] *% y[1], c[0] * y[0] + c[1] * y[1])
-  add_wraps_once(near, exact, c[2], y[2])
-  add_wraps_once(near +% c[2] *% y[2], exact + c[2] * y[2], c[3], y[3])
-  add_wraps_once(near +% c[2] *% y[2] +% c[3] *% y[3], exact + c[2] * y[2] + c[3] * y[3], 1, carry)
 }

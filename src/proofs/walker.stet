@@ -93,6 +93,7 @@ proof fn walk_keeps_account(taken: Walk, found: [Cycle], cycle: Cycle) {
     passes_all_or_none(taken, cycle, state)
   }
 
+  // A walk that starts on the cycle ends on it.
   stays_on_cycle(filter, cycle, taken.seed, taken.length)
   if taken.reached is some(reached) {
     onward = place_on_trail(filter, taken.end(), reached.period, reached.start)

@@ -17,7 +17,6 @@ pub proof fn wrap_twice(value: Int, wide: Int, narrow: Int) {
   require 1 <= narrow <= wide
   claim wrapped(wrapped(value, wide), narrow) == wrapped(value, narrow)
 
-  shift_of_sum(wide - narrow, narrow)
   wrap_is_unique(
     value,
     narrow,
@@ -29,9 +28,6 @@ pub proof fn shift_of_wrapped(value: Int, bits: Int, shift: Shift) {
   require shift < bits
   claim wrapped(value, bits) >> shift == wrapped(value >> shift, bits - shift)
 
-  shift_of_sum(bits - shift, shift)
   shift_of_sum(bits - shift - 1, shift)
-  prove wrapped(value, bits) >> shift
-    == (value >> shift) - turns(value, bits) * (1 << (bits - shift))
   wrap_is_unique(value >> shift, bits - shift, turns(value, bits))
 }
