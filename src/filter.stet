@@ -51,6 +51,9 @@ pub fn Tap.signed_coefficient(self) -> Int {
 
 // Returns how many fraction bits the sum has, which is as many as its finest product.
 pub inline fn Filter.sum_fraction_bits(self) -> Shift {
+  claim every tap in @taps { tap.kept_bits <= result }
+  claim any tap in @taps { tap.kept_bits == result }
+
   max(max(@taps[0].kept_bits, @taps[1].kept_bits), max(@taps[2].kept_bits, @taps[3].kept_bits))
 }
 
@@ -62,6 +65,20 @@ pub fn Filter.carries(self) -> Span {
 
 // Returns true if the filter can be in this state.
 pub fn Filter.can_hold(self, state: State) -> Bool {
+  spec leftovers = @rounding.leftovers(@sum_fraction_bits())
+  spec is_carried = if @carries_error {
+    leftovers.low <= state.carry <= leftovers.high
+  } else {
+    state.carry == 0
+  }
+
+  spec is_stored = every k, output in state.outputs {
+    if k < @order { meaning.fits(output, @word_bits) } else { output == 0 }
+  }
+
+  // Most claims are about these states, so none may be left out.
+  claim result == (is_carried and is_stored)
+
   @carries().has(state.carry) and every k in 0..max_order {
     if k < @order { @outputs().has(state.outputs[k]) } else { state.outputs[k] == 0 }
   }

@@ -22,11 +22,19 @@ pub inline fn Block.get(self, lane: Lane) -> State {
 }
 
 pub inline fn Block.put(edit self, lane: Lane, state: State) {
+  claim every other in 0..width {
+    @get(other) == if other == lane { state } else { (old self).get(other) }
+  }
+
   for k in 0..max_order { @outputs[k][lane] = state.outputs[k] }
   @carries[lane] = i32(state.carry)
 }
 
 pub inline fn Block.copy_lane(edit self, lane: Lane, from: Block, from_lane: Lane) {
+  claim every other in 0..width {
+    @get(other) == if other == lane { from.get(from_lane) } else { (old self).get(other) }
+  }
+
   for k in 0..max_order { @outputs[k][lane] = from.outputs[k][from_lane] }
   @carries[lane] = from.carries[from_lane]
 }

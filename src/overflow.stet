@@ -112,9 +112,8 @@ pub fn saturation_dies_out(filter: Filter, response: Response) -> Bool {
 
   second = if filter.order == 2 { filter.taps[1].signed_coefficient() } else { 0 }
   one = 1 << filter.fraction_bits
-
-  // It's unstable.
-  if second < -one or filter.taps[0].coefficient.abs() + second > one { return false }
+  is_unstable = second < -one or filter.taps[0].coefficient.abs() + second > one
+  if is_unstable { return false }
 
   m = (max(0, -second) * parts).ceil_div(one)
   reach = bounds.rounding_reach(filter, response, [parts, 0, -m])

@@ -211,6 +211,9 @@ fn Haul.probe(
   claim @is_true_of(filter)
 
   probe.each_cycle(filter, outputs, calm_radius, effort, cycle => {
+    // A sample passes on only cycles that have been replayed.
+    invariant @is_true_of(filter)
+
     if cycle.overflows or not only_overflow { @add_once(cycle) }
   })
 }

@@ -25,6 +25,7 @@ pub type Walker {
 
 pub fn Walker.new(stepper: Stepper, region: Region) -> Walker {
   require region.order == stepper.filter.order
+  claim result.stepper.filter == stepper.filter and result.region == region and result.found == []
 
   Walker { stepper, region, visited: Bitmap.new(region.count()) }
 }
@@ -33,6 +34,7 @@ pub fn Walker.new(stepper: Stepper, region: Region) -> Walker {
 pub fn Walker.walk_from(edit self, seed: State) -> Cycle? {
   require @stepper.filter.can_hold(seed)
   spec filter = (old @stepper).filter
+  claim @stepper.filter == filter and @region == old @region
   claim if result is some(cycle) {
     cycle.is_true_of(filter) and @found == old @found + [cycle]
   } else {
