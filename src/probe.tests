@@ -117,3 +117,14 @@ test "a run that outlasts its steps is reported as unsettled, and not as a cycle
   sample = each_cycle(filter, start, none, modest, _ => { expect false })
   expect sample == Sample { starts: 1, unsettled_peak: 949_999 }
 }
+
+// Both filters fall by 1 at each sample, so both runs stop moving after 90,000 of their steps.
+test "a run that sticks or comes to rest late in its steps isn't called unsettled" {
+  sticking = plain_filter(32, 31, [(1 << 31) - (1 << 10)])
+  resting = Filter { ..sticking, rounding: :floor }
+  (filter, level) = each((sticking, 1 << 20), (resting, 0))
+  start = Span { low: level + 90_000, high: level + 90_000 }
+  var peak = 0
+  sample = each_cycle(filter, start, none, modest, cycle => { peak = cycle.peak() })
+  expect sample == Sample { starts: 1, unsettled_peak: none } and peak == level
+}

@@ -83,6 +83,20 @@ END
 expect_exit 3 "$PROGRAM" widest
 expect_text out "No cycle closed, but one run didn't settle"
 
+# One of its sampled runs wraps for over four million samples, and then falls into a short cycle.
+cat > late <<END
+word 27
+fraction 26
+y1 add 97079053
+y2 subtract 43354792
+y3 add 13384500
+rounding nearest-away
+carry yes
+overflow wrap
+END
+expect_exit 1 "$PROGRAM" late --no-remedies
+expect_text out 'It hums. The largest cycle found peaks at 63814371.'
+
 # Rounding turns this into y = -y2 for outputs up to 2114, so there are (4229^2 - 1) / 4 cycles.
 cat > ringing <<END
 word 32
