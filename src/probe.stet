@@ -3,7 +3,7 @@
 import parallel
 import random { Rng }
 import ./catalog { Catalog }
-import ./cycle { Cycle }
+import ./cycle { Cycle, is_on_trail, state_after }
 import ./filter { Filter, State, max_order }
 import ./lanes
 import ./pack { Ending }
@@ -91,6 +91,10 @@ fn pick(edit rng: Rng, span: Span) -> Int { span.low + rng.below(span.size()) }
 // Returns how a run ends, and its number of steps. This is Brent's method, which compares each
 // state with a landmark that's moved at every power of two.
 fn follow(stepper: Stepper, start: State, calm_radius: Int?, max_steps: Int) -> (Ending, Int) {
+  claim if result.0 is :unsettled(_) and stepper.filter.can_hold(start) {
+    not has_repeated(stepper.filter, start, max_steps)
+  }
+
   var cursor = Cursor.at(start), landmark = cursor, landmark_at = 0, late_peak = 0
   radius = calm_radius else -1
   for steps in 1..=max_steps {
@@ -105,4 +109,9 @@ fn follow(stepper: Stepper, start: State, calm_radius: Int?, max_steps: Int) -> 
   }
 
   (:unsettled(late_peak), max_steps)
+}
+
+// Once a run has repeated any state, it repeats one at every later step.
+spec fn has_repeated(filter: Filter, start: State, steps: Int) -> Bool {
+  is_on_trail(filter, start, steps, state_after(filter, start, steps))
 }

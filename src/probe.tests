@@ -128,3 +128,33 @@ test "a run that sticks or comes to rest late in its steps isn't called unsettle
   sample = each_cycle(filter, start, none, modest, cycle => { peak = cycle.peak() })
   expect sample == Sample { starts: 1, unsettled_peak: none } and peak == level
 }
+
+// This remembers every state, so it shares none of Brent's method with the search.
+fn remembered_ending(filter: Filter, start: State, max_steps: Int) -> Ending {
+  var seen = Map<State, Int>(), state = start, late_peak = 0
+  for steps in 1..=max_steps {
+    seen[state] = steps - 1
+    state = model.step(filter, state).0
+    if seen.get(state) is some(first) { return :repeats(state, steps - first) }
+    if steps > max_steps / 2 { late_peak = max(late_peak, Int(state.outputs[0]).abs()) }
+  }
+
+  :unsettled(late_peak)
+}
+
+test "whatever its steps, a run ends on its cycle just if it has repeated a state" (seed: u64) {
+  var rng = random.stream(seed, 1)
+  filter = model.small_filter(seed, 10 + rng.below(20))
+  stepper = Stepper.new(filter)
+  start = draw(edit rng, filter, filter.outputs())
+  for max_steps in 1..=70 {
+    (ending, _) = follow(stepper, start, none, max_steps)
+    expected = remembered_ending(filter, start, max_steps)
+    if expected is :repeats(member, period) {
+      expect ending is :repeats(named, length)
+        and Cycle.through(stepper, named, length) == Cycle.through(stepper, member, period)
+    } else {
+      expect ending == expected
+    }
+  }
+}
