@@ -95,9 +95,14 @@ fn follow(stepper: Stepper, start: State, calm_radius: Int?, max_steps: Int) -> 
     not has_repeated(stepper.filter, start, max_steps)
   }
 
-  var cursor = Cursor.at(start), landmark = cursor, landmark_at = 0, late_peak = 0
+  var cursor = Cursor.at(start), landmark = cursor, landmark_at = 0
   radius = calm_radius else -1
-  for steps in 1..=max_steps {
+  for done in 0..max_steps {
+    invariant if stepper.filter.can_hold(start) {
+      cursor.state() == state_after(stepper.filter, start, done)
+    }
+
+    steps = done + 1
     cursor = stepper.next(cursor)
     if cursor.y1.abs() <= radius and cursor.state().is_within(radius) { return (:settled, steps) }
     if cursor == landmark {
@@ -105,10 +110,28 @@ fn follow(stepper: Stepper, start: State, calm_radius: Int?, max_steps: Int) -> 
     }
 
     if steps.is_power_of_two() { (landmark, landmark_at) = (cursor, steps) }
-    if steps > max_steps / 2 { late_peak = max(late_peak, cursor.y1.abs()) }
   }
 
-  (:unsettled(late_peak), max_steps)
+  (retrace(stepper.filter, start, cursor.state(), max_steps), max_steps)
+}
+
+// A run can reach its cycle after the last landmark that it has time to come back to. So one that's
+// out of steps is gone over again, to look for its last state.
+fn retrace(filter: Filter, start: State, last: State, steps: Int) -> Ending {
+  claim (result is :repeats(_, _)) == is_on_trail(filter, start, steps, last)
+
+  var state = start, late_peak = 0
+  var period: Int? = none
+  for done in 0..steps {
+    invariant state == state_after(filter, start, done)
+    invariant (period is not none) == is_on_trail(filter, start, done, last)
+
+    if state == last { period = steps - done }
+    state = filter.step(state).state
+    if done >= steps / 2 { late_peak = max(late_peak, Int(state.outputs[0]).abs()) }
+  }
+
+  if period is some(length) { :repeats(last, length) } else { :unsettled(late_peak) }
 }
 
 // Once a run has repeated any state, it repeats one at every later step.

@@ -2,18 +2,31 @@ import ./model { plain_filter }
 
 const modest = Effort { starts: 200, steps: 100_000 }
 
-fn plain_follow(filter: Filter, start: State, calm_radius: Int?, max_steps: Int) -> (Ending, Int) {
-  var state = start, landmark = start, landmark_at = 0, late_peak = 0
+// Returns none if Brent's method runs out of steps.
+fn plain_follow(filter: Filter, start: State, calm_radius: Int?, max_steps: Int) -> (Ending, Int)? {
+  var state = start, landmark = start, landmark_at = 0
   for steps in 1..=max_steps {
     state = filter.step(state).state
     if calm_radius is some(radius) and state.is_within(radius) { return (:settled, steps) }
     if state == landmark { return (:repeats(state, steps - landmark_at), steps) }
 
     if steps.is_power_of_two() { (landmark, landmark_at) = (state, steps) }
+  }
+
+  none
+}
+
+// This remembers every state, so it shares none of Brent's method with the search.
+fn remembered_ending(filter: Filter, start: State, max_steps: Int) -> Ending {
+  var seen = Map<State, Int>(), state = start, late_peak = 0
+  for steps in 1..=max_steps {
+    seen[state] = steps - 1
+    state = model.step(filter, state).0
+    if seen.get(state) is some(first) { return :repeats(state, steps - first) }
     if steps > max_steps / 2 { late_peak = max(late_peak, Int(state.outputs[0]).abs()) }
   }
 
-  (:unsettled(late_peak), max_steps)
+  :unsettled(late_peak)
 }
 
 // The plain search, which follows one start at a time. It returns each run's cycle, if it has one.
@@ -25,8 +38,9 @@ fn plain_sample(
 ) -> (Sample, List<Cycle>) {
   var rng = random.new(0), starts = 0, spent = 0, cycles = List<Cycle>()
   while starts < effort.starts and spent < effort.steps {
-    (ending, steps) =
-      plain_follow(filter, draw(edit rng, filter, outputs), calm_radius, effort.steps)
+    start = draw(edit rng, filter, outputs)
+    (ending, steps) = plain_follow(filter, start, calm_radius, effort.steps)
+      else (remembered_ending(filter, start, effort.steps), effort.steps)
     starts += 1
     spent += steps
     match ending {
@@ -76,11 +90,9 @@ test "each run in a pack ends at the plain search's step, and on its cycle" (see
   starts = List.filled_by(1 + rng.below(300), _ => draw(edit rng, filter, filter.outputs()))
   for index, outcome in pack.follow(stepper, starts, calm_radius, max_steps, Catalog.new()) {
     expected = plain_follow(filter, starts[index], calm_radius, max_steps)
-    if expected.0 is :unsettled(_) {
-      expect outcome is none
-    } else if expected.0 is :repeats(member, period) {
+    if expected is some((:repeats(member, period), expected_steps)) {
       expect outcome is some((:repeats(named, length), steps))
-        and steps == expected.1
+        and steps == expected_steps
         and Cycle.through(stepper, named, length) == Cycle.through(stepper, member, period)
     } else {
       expect outcome == expected
@@ -127,19 +139,6 @@ test "a run that sticks or comes to rest late in its steps isn't called unsettle
   var peak = 0
   sample = each_cycle(filter, start, none, modest, cycle => { peak = cycle.peak() })
   expect sample == Sample { starts: 1, unsettled_peak: none } and peak == level
-}
-
-// This remembers every state, so it shares none of Brent's method with the search.
-fn remembered_ending(filter: Filter, start: State, max_steps: Int) -> Ending {
-  var seen = Map<State, Int>(), state = start, late_peak = 0
-  for steps in 1..=max_steps {
-    seen[state] = steps - 1
-    state = model.step(filter, state).0
-    if seen.get(state) is some(first) { return :repeats(state, steps - first) }
-    if steps > max_steps / 2 { late_peak = max(late_peak, Int(state.outputs[0]).abs()) }
-  }
-
-  :unsettled(late_peak)
 }
 
 test "whatever its steps, a run ends on its cycle just if it has repeated a state" (seed: u64) {
