@@ -67,3 +67,21 @@ test "truncation toward zero quiets a first-order filter from all 2^32 states" {
   sampled = Survey.of(filter, limits(10))
   expect not sampled.hums() and sampled.quiet() == :not_shown
 }
+
+fn carrying(word_bits: Int, fraction_bits: Int, coefficients: [Int]) -> Filter {
+  plain = plain_filter(word_bits, fraction_bits, coefficients)
+  Filter { ..plain, carries_error: true, overflow: :saturate }
+}
+
+test "a run that's still dying away outside the region counts as the region's edge" {
+  survey = Survey.of(carrying(17, 30, [2123879968, -1050138277]), limits(1 << 20))
+  expect survey.overflow.coverage == :saturation_dies_out
+  expect survey.region is some(region) and region.axes[0] == Span { low: -45, high: 45 }
+  expect survey.peak() == 45
+}
+
+test "a saturating swing that's too long to close isn't put down to rounding" {
+  survey = Survey.of(carrying(9, 22, [16184140, -23629180, 15477801, -3838496]), limits(1 << 20))
+  expect not survey.hums()
+  expect (survey.rounding.peak(), survey.overflow.peak()) == (0, 256)
+}
