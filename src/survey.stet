@@ -70,6 +70,11 @@ pub fn Survey.quiet(self) -> Quiet {
 pub fn Survey.of(filter: Filter, limits: Limits) -> Survey {
   claim result.is_true_of(filter)
 
+  // Rounding is never blamed for more than it can sustain.
+  claim if result.region is some(bound) and result.rounding.unsettled_peak() is some(peak) {
+    peak <= bound.axes[0].magnitude()
+  }
+
   // A search is only called complete after a sweep of all the states where its cycles could be.
   claim if result.rounding.coverage == :swept {
     any sweep.each_cycle(swept, states, _) returned _ {

@@ -85,3 +85,14 @@ test "a saturating swing that's too long to close isn't put down to rounding" {
   expect not survey.hums()
   expect (survey.rounding.peak(), survey.overflow.peak()) == (0, 256)
 }
+
+test "however soon its runs are cut short, no peak contradicts what a survey proved" (seed: u64) {
+  filter = model.small_filter(seed, 16)
+  for steps in 1..=12 {
+    survey = Survey.of(filter, Limits { ..limits(30), effort: Effort { starts: 30, steps } })
+    if survey.region is some(region) { expect survey.rounding.peak() <= region.axes[0].magnitude() }
+    for finding in [survey.rounding, survey.overflow] {
+      if finding.is_complete() { expect finding.peak() == finding.cycles.peak }
+    }
+  }
+}
