@@ -18,7 +18,8 @@
 - A stable filter that takes over 2^22 samples to die away, or whose impulse response passes 2^27, may get no bound. All of its states are then its region.
 - An output that stays at zero is quiet, whatever error is still carried. A verdict on a range of starting outputs holds for any carry that the rounding can leave.
 - Only the error of rounding the sum is carried. What a product drops, and what overflow takes, are lost.
-- A sampled run that doesn't repeat within its steps isn't reported as a cycle, and doesn't make the exit code 1. Its late peak does count in the ranking.
+- A sampled run that doesn't repeat within its steps isn't reported as a cycle, and doesn't make the exit code 1. Its peak in its second half does count in the ranking.
+- That peak is put down to rounding if it could be a rounding cycle that wasn't found, and otherwise to overflow. If overflow is ruled out too, the run is still dying away, and counts as rounding, up to the edge of the region.
 - Remedies keep the coefficients and the word. They try the described rounding, nearest, floor and toward zero: at the described places, on the sum alone, and on the sum with its error carried. Each that can overflow is also tried with saturation. The accumulator is widened where a remedy needs it.
 - Among remedies with equal peaks, complete coverage comes first, then the smaller rounding peak, then a complete rounding search, and then fewer changes.
 - A cycle is printed from its greatest state, and its listed outputs are those that follow that state.

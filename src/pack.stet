@@ -6,7 +6,10 @@ import ./lanes { Block, LaneCount, Row, vector, width }
 import ./stepper { Stepper }
 
 // A run that's settled has come within the calm radius, or is on a cycle that's already known.
-pub type Ending = repeats(member: State, period: Int) | settled | unsettled(peak: Int)
+pub type Ending = repeats(member: State, period: Int) | settled | unsettled(Tail)
+
+// What a run that never repeated did in its second half.
+pub data Tail { peak: Int = 0, overflows: Bool = false }
 
 // The runs that have ended give up their lanes after each leg. Many end just after a landmark, so
 // the legs start short there.

@@ -6,7 +6,7 @@ import ./catalog { Catalog }
 import ./cycle { Cycle, is_on_trail, state_after }
 import ./filter { Filter, State, max_order }
 import ./lanes
-import ./pack { Ending }
+import ./pack { Ending, Tail }
 import ./span { Span }
 import ./stepper { Cursor, Stepper }
 
@@ -17,8 +17,8 @@ const max_wave = 8 * pack_size
 pub data Effort { starts: Int, steps: Int }
 
 pub data Sample {
-  starts: Int,           // This many were followed, and some may be repeats.
-  unsettled_peak: Int?,  // The last run never repeated, and reached this in its second half.
+  starts: Int,  // This many were followed, and some may be repeats.
+  tail: Tail?,  // The last run has one if it never repeated.
 }
 
 // Follows starts whose outputs are drawn from `outputs`, and passes `found` each hum once. A run is
@@ -56,12 +56,12 @@ pub fn each_cycle(
           found(cycle)
         }
         :settled => {}
-        :unsettled(peak) => return Sample { starts, unsettled_peak: peak }
+        :unsettled(tail) => return Sample { starts, tail }
       }
     }
   }
 
-  Sample { starts, unsettled_peak: none }
+  Sample { starts, tail: none }
 }
 
 // Guesses how many more starts the effort will allow, from the runs so far.
@@ -120,18 +120,22 @@ fn follow(stepper: Stepper, start: State, calm_radius: Int?, max_steps: Int) -> 
 fn retrace(filter: Filter, start: State, last: State, steps: Int) -> Ending {
   claim (result is :repeats(_, _)) == is_on_trail(filter, start, steps, last)
 
-  var state = start, late_peak = 0
+  var state = start, tail = Tail {}
   var period: Int? = none
   for done in 0..steps {
     invariant state == state_after(filter, start, done)
     invariant (period is not none) == is_on_trail(filter, start, done, last)
 
     if state == last { period = steps - done }
-    state = filter.step(state).state
-    if done >= steps / 2 { late_peak = max(late_peak, Int(state.outputs[0]).abs()) }
+    step = filter.step(state)
+    state = step.state
+    if done >= steps / 2 {
+      tail.peak = max(tail.peak, Int(state.outputs[0]).abs())
+      tail.overflows = tail.overflows or step.overflowed
+    }
   }
 
-  if period is some(length) { :repeats(last, length) } else { :unsettled(late_peak) }
+  if period is some(length) { :repeats(last, length) } else { :unsettled(tail) }
 }
 
 // Once a run has repeated any state, it repeats one at every later step.

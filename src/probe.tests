@@ -18,15 +18,17 @@ fn plain_follow(filter: Filter, start: State, calm_radius: Int?, max_steps: Int)
 
 // This remembers every state, so it shares none of Brent's method with the search.
 fn remembered_ending(filter: Filter, start: State, max_steps: Int) -> Ending {
-  var seen = Map<State, Int>(), state = start, late_peak = 0
+  var seen = Map<State, Int>(), state = start, late = List<(State, Bool)>()
   for steps in 1..=max_steps {
     seen[state] = steps - 1
-    state = model.step(filter, state).0
+    step = model.step(filter, state)
+    state = step.0
     if seen.get(state) is some(first) { return :repeats(state, steps - first) }
-    if steps > max_steps / 2 { late_peak = max(late_peak, Int(state.outputs[0]).abs()) }
+    if steps > max_steps / 2 { late.push(step) }
   }
 
-  :unsettled(late_peak)
+  peak = late.map(step => Int(step.0.outputs[0]).abs()).max() else panic("a run takes a step")
+  :unsettled(Tail { peak, overflows: late.any(step => step.1) })
 }
 
 // The plain search, which follows one start at a time. It returns each run's cycle, if it has one.
@@ -46,11 +48,11 @@ fn plain_sample(
     match ending {
       :repeats(member, period) => cycles.push(Cycle.through(Stepper.new(filter), member, period))
       :settled => {}
-      :unsettled(peak) => return (Sample { starts, unsettled_peak: peak }, cycles)
+      :unsettled(tail) => return (Sample { starts, tail }, cycles)
     }
   }
 
-  (Sample { starts, unsettled_peak: none }, cycles)
+  (Sample { starts, tail: none }, cycles)
 }
 
 fn expect_same_as_plain(filter: Filter, calm_radius: Int?, effort: Effort) {
@@ -70,7 +72,7 @@ test "whatever a sample finds is one of the model's cycles" (seed: u64) {
   effort = Effort { starts: 20, steps: 1 << 30 }
   (sample, cycles) = plain_sample(filter, filter.outputs(), none, effort)
   for cycle in cycles { expect periods.get(cycle.start) == cycle.period }
-  expect cycles.size == 20 and sample == Sample { starts: 20, unsettled_peak: none }
+  expect cycles.size == 20 and sample == Sample { starts: 20, tail: none }
   expect_same_as_plain(filter, none, effort)
 }
 
@@ -127,7 +129,7 @@ test "a run that outlasts its steps is reported as unsettled, and not as a cycle
   filter = Filter { ..plain_filter(32, 31, [(1 << 31) - 1]), rounding: :floor }
   start = Span { low: 1_000_000, high: 1_000_000 }
   sample = each_cycle(filter, start, none, modest, _ => { expect false })
-  expect sample == Sample { starts: 1, unsettled_peak: 949_999 }
+  expect sample == Sample { starts: 1, tail: Tail { peak: 949_999 } }
 }
 
 // Both filters fall by 1 at each sample, so both runs stop moving after 90,000 of their steps.
@@ -138,7 +140,7 @@ test "a run that sticks or comes to rest late in its steps isn't called unsettle
   start = Span { low: level + 90_000, high: level + 90_000 }
   var peak = 0
   sample = each_cycle(filter, start, none, modest, cycle => { peak = cycle.peak() })
-  expect sample == Sample { starts: 1, unsettled_peak: none } and peak == level
+  expect sample == Sample { starts: 1, tail: none } and peak == level
 }
 
 test "whatever its steps, a run ends on its cycle just if it has repeated a state" (seed: u64) {

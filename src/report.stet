@@ -80,8 +80,8 @@ fn counted(count: Int, noun: Str) -> Text {
 
 fn finding_lines(filter: Filter, finding: Finding, samples: Int) -> List<Text> {
   var lines: List<Text> = [coverage_line(finding)]
-  if finding.unsettled_peak() is some(peak) {
-    lines.push("One run didn't repeat in the time allowed, and was still peaking at {peak}.")
+  if finding.unsettled_peak is some(peak) {
+    lines.push("One run didn't repeat in the time allowed, and was still reaching {peak}.")
   }
 
   lines + cycle_lines(filter, finding.cycles, samples)
@@ -96,7 +96,7 @@ fn coverage_line(finding: Finding) -> Text {
 
   match finding.coverage {
     :swept => "A complete search found {found}."
-    :sampled(sample) => "A partial search from {counted(sample.starts, "start")} found {found}."
+    :sampled(starts) => "A partial search from {counted(starts, "start")} found {found}."
     :cannot_overflow => "There are none, since no state overflows."
     :saturation_dies_out => "There are none, since saturation provably dies out in this filter."
   }

@@ -6,7 +6,8 @@ import ./bounds { holds_rounding_cycles }
 import ./cycle { Cycle, Tally, state_after, steps_add_up }
 import ./filter { Filter, State }
 import ./overflow
-import ./probe { Effort, Sample }
+import ./pack { Tail }
+import ./probe { Effort }
 import ./region { Region }
 import ./response { Response }
 import ./span { Span }
@@ -18,9 +19,13 @@ pub type Coverage =
   | swept                // Every state where such a cycle could be was followed.
   | cannot_overflow      // No state overflows.
   | saturation_dies_out  // Some states saturate, but no cycle does.
-  | sampled(Sample)
+  | sampled(starts: Int)
 
-pub data Finding { cycles: Tally, coverage: Coverage }
+pub data Finding {
+  cycles: Tally,
+  coverage: Coverage,
+  unsettled_peak: Int? = none,  // A sampled run never repeated, and was still reaching this.
+}
 
 pub data Survey {
   region: Region?,  // This holds every cycle with no overflow, if a bound was found.
@@ -36,16 +41,16 @@ pub fn Finding.is_complete(self) -> Bool { @coverage is not :sampled(_) }
 
 fn Finding.is_ruled_out(self) -> Bool { @is_complete() and @cycles.count == 0 }
 
-pub fn Finding.unsettled_peak(self) -> Int? {
-  if @coverage is :sampled(sample) { sample.unsettled_peak } else { none }
+fn Finding.add_unsettled(edit self, peak: Int) {
+  @unsettled_peak = max(@unsettled_peak else peak, peak)
 }
 
 // A run that never settled counts too, or a cycle too long to close would rank as no hum at all.
-pub fn Finding.peak(self) -> Int { max(@cycles.peak, @unsettled_peak() else 0) }
+pub fn Finding.peak(self) -> Int { max(@cycles.peak, @unsettled_peak else 0) }
 
 pub fn Survey.peak(self) -> Int {
   spec closed = [@rounding.cycles.peak, @overflow.cycles.peak]
-  spec unsettled = [@rounding.unsettled_peak() else 0, @overflow.unsettled_peak() else 0]
+  spec unsettled = [@rounding.unsettled_peak else 0, @overflow.unsettled_peak else 0]
   claim (closed + unsettled).has(result) and every peak in closed + unsettled { peak <= result }
 
   max(@rounding.peak(), @overflow.peak())
@@ -69,11 +74,7 @@ pub fn Survey.quiet(self) -> Quiet {
 
 pub fn Survey.of(filter: Filter, limits: Limits) -> Survey {
   claim result.is_true_of(filter)
-
-  // Rounding is never blamed for more than it can sustain.
-  claim if result.region is some(bound) and result.rounding.unsettled_peak() is some(peak) {
-    peak <= bound.axes[0].magnitude()
-  }
+  claim result.has_possible_tails()
 
   // A search is only called complete after a sweep of all the states where its cycles could be.
   claim if result.rounding.coverage == :swept {
@@ -103,22 +104,54 @@ pub fn Survey.of(filter: Filter, limits: Limits) -> Survey {
     haul.sweep(filter, searched, is_last: sweeps_whole)
     :swept
   } else {
-    :sampled(haul.probe(filter, searched.axes[0], none, limits.effort, only_overflow: false))
+    haul.probe(filter, searched.axes[0], none, limits.effort, only_overflow: false)
   }
 
   var overflow_coverage = argument else :swept
   if argument is none and not sweeps_whole {
     only_overflow = rounding_coverage == :swept
-    sample = haul.probe(filter, filter.outputs(), safe_radius, limits.effort, only_overflow)
-    overflow_coverage = :sampled(sample)
+    overflow_coverage =
+      haul.probe(filter, filter.outputs(), safe_radius, limits.effort, only_overflow)
   }
 
-  Survey {
+  var survey = Survey {
     region,
     safe_radius,
     rounding: Finding { cycles: haul.rounding, coverage: rounding_coverage },
     overflow: Finding { cycles: haul.overflow, coverage: overflow_coverage },
   }
+
+  for tail in haul.tails { survey.add_tail(tail) }
+  survey
+}
+
+// Either sample can leave a run of either kind, so it goes with the kind of hum that it could be.
+// One that can be neither is still dying away, and counts as the most that it could end up at.
+fn Survey.add_tail(edit self, tail: Tail) {
+  proved require not @is_complete(), @has_possible_tails()
+  claim @has_possible_tails()
+
+  // While overflow is in doubt, a run counts in full, and not against rounding if it overflows.
+  claim if not @overflow.is_complete() {
+    @peak() >= tail.peak
+      and (not tail.overflows or @rounding.unsettled_peak == old @rounding.unsettled_peak)
+  }
+
+  edge = if @region is some(region) { region.axes[0].magnitude() } else { tail.peak }
+  could_be_rounding = not @rounding.is_complete() and not tail.overflows and tail.peak <= edge
+  if could_be_rounding or @overflow.is_complete() {
+    @rounding.add_unsettled(min(tail.peak, edge))
+  } else {
+    @overflow.add_unsettled(tail.peak)
+  }
+}
+
+// No unsettled run is taken for a hum that a complete search, an argument or the region rules out.
+spec fn Survey.has_possible_tails(self) -> Bool {
+  if @overflow.unsettled_peak is not none and @overflow.is_complete() { return false }
+  peak = @rounding.unsettled_peak else return true
+  not @rounding.is_complete()
+    and if @region is some(region) { peak <= region.axes[0].magnitude() } else { true }
 }
 
 // Its bounds and arguments hold, and each cycle that it can list is real and of the kind it says.
@@ -181,8 +214,8 @@ fn Limits.can_sweep(self, region: Region) -> Bool {
   region.size() is some(size) and size <= @sweep_states
 }
 
-// The cycles found so far, by kind.
-type Haul { rounding: Tally, overflow: Tally, known: Set<State> = Set() }
+// The cycles found so far, by kind, and the runs that never reached one.
+type Haul { rounding: Tally, overflow: Tally, known: Set<State> = Set(), tails: List<Tail> = [] }
 
 fn Haul.new(room: Int) -> Haul {
   Haul { rounding: Tally.new(room), overflow: Tally.new(room) }
@@ -211,16 +244,19 @@ fn Haul.probe(
   calm_radius: Int?,
   effort: Effort,
   only_overflow: Bool,
-) -> Sample {
+) -> Coverage {
   proved require @is_true_of(filter)
   claim @is_true_of(filter)
 
-  probe.each_cycle(filter, outputs, calm_radius, effort, cycle => {
+  sample = probe.each_cycle(filter, outputs, calm_radius, effort, cycle => {
     // A sample passes on only cycles that have been replayed.
     invariant @is_true_of(filter)
 
     if cycle.overflows or not only_overflow { @add_once(cycle) }
   })
+
+  if sample.tail is some(tail) { @tails.push(tail) }
+  :sampled(sample.starts)
 }
 
 fn Haul.add(edit self, cycle: Cycle) {
