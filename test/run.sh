@@ -121,6 +121,18 @@ END
 expect_exit 3 "$PROGRAM" carrying --no-remedies
 expect_exit 0 "$PROGRAM" carrying --no-remedies --search-bits 27
 
+# No limit is large enough for its 2^96 states.
+cat > vast <<END
+word 32
+fraction 3
+y1 add 6
+y3 subtract 3
+rounding toward-zero
+overflow saturate
+END
+expect_exit 3 "$PROGRAM" vast --no-remedies --search-bits 34
+if grep -F 'A larger --search-bits' out; then exit 1; fi
+
 expect_exit 2 "$PROGRAM" missing
 expect_text err 'no such file or folder'
 
