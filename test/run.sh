@@ -121,7 +121,7 @@ END
 expect_exit 3 "$PROGRAM" carrying --no-remedies
 expect_exit 0 "$PROGRAM" carrying --no-remedies --search-bits 27
 
-# No limit is large enough for its 2^96 states.
+# No limit covers its 2^96 states, so a larger one is advised just if it would be accepted.
 cat > vast <<END
 word 32
 fraction 3
@@ -130,8 +130,11 @@ y3 subtract 3
 rounding toward-zero
 overflow saturate
 END
-expect_exit 3 "$PROGRAM" vast --no-remedies --search-bits 34
-if grep -F 'A larger --search-bits' out; then exit 1; fi
+for bits in $(seq 16 34); do
+  expect_exit 3 "$PROGRAM" vast --no-remedies --search-bits "$bits"
+  if grep -qF 'A larger --search-bits' out; then next_code=3; else next_code=2; fi
+  expect_exit "$next_code" "$PROGRAM" vast --no-remedies --search-bits $((bits + 1))
+done
 
 expect_exit 2 "$PROGRAM" missing
 expect_text err 'no such file or folder'
