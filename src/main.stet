@@ -21,8 +21,10 @@ data Options {
   no_remedies: Bool,             // don't try other arithmetic
 }
 
+const max_search_bits = 34  // The largest bitmap is 2 GiB.
+
 type Positive = Int where it >= 1
-type SearchBits = Int where 16 <= it <= 34  // The largest bitmap is 2 GiB.
+type SearchBits = Int where 16 <= it <= max_search_bits
 
 Options is cli.Cli { file as "FILE" }
 
@@ -83,9 +85,9 @@ fn main() -> u8 {
   }
 
   (survey, advice) = investigate(filter, options)
-  io.write_stdout(report.of_survey(filter, survey, options.samples) + advice) catch e {
-    return complain("the report is incomplete: {e}")
-  }
+  can_search_more = options.search_bits < max_search_bits
+  findings = report.of_survey(filter, survey, options.samples, can_search_more)
+  io.write_stdout(findings + advice) catch e { return complain("the report is incomplete: {e}") }
 
   exit_for(survey).code
 }

@@ -8,7 +8,7 @@ import ./span { Span }
 import ./survey { Coverage, Finding, Survey }
 
 // Lists at most `samples` outputs of each cycle.
-pub fn of_survey(filter: Filter, survey: Survey, samples: Int) -> Text {
+pub fn of_survey(filter: Filter, survey: Survey, samples: Int, can_search_more: Bool) -> Text {
   [
     section("Filter", description.lines(filter)),
     section(
@@ -16,7 +16,7 @@ pub fn of_survey(filter: Filter, survey: Survey, samples: Int) -> Text {
       [region_line(survey)] + finding_lines(filter, survey.rounding, samples),
     ),
     section("Cycles that overflow", finding_lines(filter, survey.overflow, samples)),
-    section("Verdict", verdict_lines(survey)),
+    section("Verdict", verdict_lines(survey, can_search_more)),
   ].join("\n")
 }
 
@@ -141,7 +141,7 @@ fn outputs_text(filter: Filter, cycle: Cycle, samples: Int) -> Text {
   outputs.join(" ")
 }
 
-fn verdict_lines(survey: Survey) -> List<Text> {
+fn verdict_lines(survey: Survey, can_search_more: Bool) -> List<Text> {
   peak = max(survey.rounding.cycles.peak, survey.overflow.cycles.peak)
   heard: Text = if survey.hums() {
     "It hums. The largest cycle found peaks at {peak}."
@@ -157,6 +157,9 @@ fn verdict_lines(survey: Survey) -> List<Text> {
     :not_shown => [heard]
   }
 
-  if not survey.is_complete() { lines.push("A larger --search-bits may find more.") }
+  if can_search_more and not survey.is_complete() {
+    lines.push("A larger --search-bits may find more.")
+  }
+
   lines
 }

@@ -9,7 +9,9 @@ test "each printed cycle plays back on the model, and returns to its start" (see
   filter = model.small_filter(seed, 10)
   effort = Effort { starts: 20, steps: 1 << 16 }
   found = Survey.of(filter, Limits { sweep_states: 500, effort, listed_cycles: 1 << 20 })
-  rows = of_survey(filter, found, 1 << 20).lines().filter(line => line.contains("y1="))
+  rows = of_survey(filter, found, 1 << 20, can_search_more: true)
+    .lines()
+    .filter(line => line.contains("y1="))
   expect rows.size == found.rounding.cycles.count + found.overflow.cycles.count
   for row in rows {
     words = row.words().list()
@@ -64,7 +66,7 @@ const tight = Limits {
 test "the printed region, coverage and verdict are true of the model" (seed: u64) {
   filter = model.small_filter(seed, 10)
   found = Survey.of(filter, tight)
-  lines = of_survey(filter, found, 1).lines()
+  lines = of_survey(filter, found, 1, can_search_more: true).lines()
   verdict = lines.first_where(line => line.contains("quiet")) else ""
   expect_says_quiet(verdict, "every starting state", filter, found)
   expect lines.count(line => line.contains("A partial search"))
