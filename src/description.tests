@@ -87,3 +87,22 @@ test "a damaged description is refused, or else can be run" (position: u8, byte:
   filter = parse(bytes.utf8_lossy()) catch _ { return }
   expect not filter.step(State { outputs: [0; 4] }).overflowed
 }
+
+// The proofs begin at a Rounding, so only this ties each one to the word that asks for it.
+test "each rounding's word does what README.md says" {
+  (word, expected) = each(
+    ("floor", [-3, -2, -2, 1, 1, 2]),
+    ("ceiling", [-2, -1, -1, 2, 2, 3]),
+    ("toward-zero", [-2, -1, -1, 1, 1, 2]),
+    ("nearest", [-2, -1, -1, 1, 2, 3]),
+    ("nearest-away", [-3, -2, -1, 1, 2, 3]),
+    ("nearest-even", [-2, -2, -1, 1, 2, 2]),
+  )
+
+  places = each("y1 add 1\nrounding {word}", "y1 add 1 drop 2 {word}\nrounding floor")
+  quartering = parse("word 8\nfraction 2\n{places}\noverflow wrap")
+  for k, output in [-10, -6, -5, 5, 6, 10] {
+    start = State { outputs: [i32(output), 0, 0, 0] }
+    expect quartering.step(start).state.outputs[0] == expected[k]
+  }
+}

@@ -78,6 +78,34 @@ test "the printed region, coverage and verdict are true of the model" (seed: u64
   }
 }
 
+// Reads the number that ends the line with this phrase.
+fn number_after(text: Str, phrase: Str) -> Int? { number((try text.cut_text(phrase).1).cut('.').0) }
+
+test "an unsettled run is printed under its kind, and never as the largest cycle" (seed: u64) {
+  filter = model.small_filter(seed, 14)
+  for steps in [2, 8, 32] {
+    found = Survey.of(filter, Limits { ..tight, effort: Effort { starts: 3, steps } })
+    text = of_survey(filter, found, 1, can_search_more: true)
+    [_, by_rounding, by_overflow, verdict] =
+      text.split_text("\n\n").map(part => copy part) else panic("a report has four sections")
+    expect number_after(by_rounding, "still reaching ") == found.rounding.unsettled_peak
+    expect number_after(by_overflow, "still reaching ") == found.overflow.unsettled_peak
+
+    rows = (by_rounding.lines() + by_overflow.lines()).filter(line => line.contains("y1="))
+    peaks = rows.map(row => number(row.words().list()[0]))
+    expect number_after(verdict, "peaks at ") == peaks.max()
+  }
+}
+
+test "the remedy that's printed in full reads back as the one that was ranked first" (seed: u64) {
+  described = model.small_filter(seed, 8)
+  ranked = remedies.compare(described, tight)
+  text = of_remedies(ranked)
+  (_, in_full) = text.cut_text("The first remedy in full")
+  expect ranked[0].filter
+    == if in_full is some(lines) { description.parse(lines) } else { described }
+}
+
 test "each remedy's row has its own peaks, coverage and quiet starts" (seed: u64) {
   ranked = remedies.compare(model.small_filter(seed, 8), tight)
   rows = of_remedies(ranked).lines()

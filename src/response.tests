@@ -1,3 +1,4 @@
+import random
 import ./model { plain_filter }
 
 test "a second-order filter is stable just inside the triangle" {
@@ -6,6 +7,18 @@ test "a second-order filter is stable just inside the triangle" {
       filter = plain_filter(8, 3, [first, second])
       expect is_stable(filter) == (second > -8 and first.abs() < 8 - second)
     }
+  }
+}
+
+test "a product of two biquads is stable just if both of them are" (seed: u64) {
+  var rng = random.new(seed)
+  for _ in 0..20 {
+    (a1, a2) = (rng.below(33) - 16, rng.below(19) - 9)
+    (b1, b2) = (rng.below(33) - 16, rng.below(19) - 9)
+    product = [8 * (a1 + b1), 8 * (a2 + b2) - a1 * b1, -a1 * b2 - a2 * b1, -a2 * b2]
+    order = if product[3] == 0 { 3 } else { 4 }
+    expect is_stable(plain_filter(8, 6, product[..order]))
+      == (is_stable(plain_filter(8, 3, [a1, a2])) and is_stable(plain_filter(8, 3, [b1, b2])))
   }
 }
 

@@ -96,3 +96,9 @@ test "however soon its runs are cut short, no peak contradicts what a survey pro
     }
   }
 }
+
+test "where both samples leave an unsettled run, each counts for its own kind" {
+  filter = Filter { ..carrying(28, 24, [42502, -41747, 42500, 16733948]), overflow: :wrap }
+  survey = Survey.of(filter, limits(1 << 20))
+  expect not survey.hums() and 0 < survey.rounding.peak() < survey.overflow.peak()
+}
