@@ -100,3 +100,48 @@ test "remedies are ranked, and the exit code is still the described filter's" wi
     expect run.stdout == run_command("smoother --no-remedies").stdout + "\n" + expected
   })
 }
+
+// The cases below are tickets', word for word.
+fn expect_report(args: Str, input: Str, exit_code: Int, stdout: Str) {
+  with_tool(() => {
+    expect run_command(args, input: input) == CommandResult { exit_code, stdout }
+  })
+}
+
+test "a polygon that ties with some of its parts loses no overflow cycle" with scenarios {
+  input = """
+    word 8
+    fraction 7
+    y1 add 138
+    y2 subtract 118
+    rounding nearest
+    overflow wrap
+    """
+  expected = """
+    Filter
+      word 8
+      fraction 7
+      y1 add 138
+      y2 subtract 118
+      rounding nearest
+      overflow wrap
+
+    Cycles sustained by rounding
+      They can only have outputs in -9..9, in a region of 361 states.
+      A complete search found 7.
+        peak  period  start      outputs
+           4       6  y1=4 y2=2  2 -2 -4 -2 2 4
+        and 6 more, which --cycles can list
+
+    Cycles that overflow
+      A complete search found 16.
+        peak  period  start        outputs
+         128       6  y1=124 y2=6  -128 4 122 -128 6 124
+        and 15 more, which --cycles can list
+
+    Verdict
+      It hums. The largest cycle found peaks at 128.
+
+    """
+  expect_report("--no-remedies --cycles 1", input, 1, expected)
+}

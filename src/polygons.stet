@@ -45,7 +45,10 @@ type Search {
   drifts: List<Drift> = [Drift {}],  // There's one for each number of samples since the crest.
   steps_left: Int,
   boxes: List<Region> = [],
+  unboxed: ProofOnly<Count> = proof_only(Count { polygons: 1 }),  // No box stands for these yet.
 }
+
+spec data Count { polygons: Int }
 
 // Returns true if the outputs are those of a two-term recurrence and its rounding, modulo the word.
 pub fn suit(filter: Filter) -> Bool {
@@ -101,11 +104,17 @@ fn Search.new(filter: Filter, max_steps: Int) -> Search {
 // Adds boxes for a polygon's cycles, and returns their number of states. Any of the polygon's later
 // shapes will do, and since z grows as they shrink, the last isn't always the best.
 fn Search.cover(edit self, take polygon: List<Corner>, first_sample: Int, splits: Int) -> Int {
+  // Either every part of a split is covered, or an earlier shape stands for them all.
+  spec others = (old @unboxed).polygons - 1
+  claim @unboxed.polygons == others
+
   var sample = first_sample
   var best = @whole
   var best_count = Int.max_value()
   var parts = List<List<Corner>>()
   loop {
+    invariant parts.is_empty() and @unboxed.polygons == others + 1
+
     (box, count, is_final) = @box_around(polygon, @drifts[sample])
     if count < best_count { (best, best_count) = (box, count) }
     if is_final or @steps_left <= 0 or sample == max_samples or splits == max_splits { break }
@@ -114,7 +123,10 @@ fn Search.cover(edit self, take polygon: List<Corner>, first_sample: Int, splits
     if parts.size != 1 {
       earlier = @boxes.size
       var total = 0
-      for part in take parts {
+      spec split = parts.size
+      for done, part in take parts {
+        invariant total >= best_count or @unboxed.polygons == others + split - done
+
         if total < best_count { total += @cover(part, sample, splits + 1) }
       }
 
@@ -127,11 +139,15 @@ fn Search.cover(edit self, take polygon: List<Corner>, first_sample: Int, splits
   }
 
   if best_count > 0 { @boxes.push(best) }
+  @unboxed = proof_only(Count { polygons: others })
   best_count
 }
 
 // Moves a polygon on to this sample, and adds a part for each way that it can wrap there.
 fn Search.step(edit self, take polygon: List<Corner>, sample: Int, edit parts: List<List<Corner>>) {
+  claim @unboxed.polygons == (old @unboxed).polygons - 1 + parts.size - (old parts).size
+
+  spec others = @unboxed.polygons - 1 - parts.size
   @steps_left -= 1
   if sample == @drifts.size { @add_drift() }
   for edit corner in polygon {
@@ -155,6 +171,8 @@ fn Search.step(edit self, take polygon: List<Corner>, sample: Int, edit parts: L
     clip(edit part, corner => corner.latest - corner.crest - rise)
     if not part.is_empty() { parts.push(part) }
   }
+
+  @unboxed = proof_only(Count { polygons: others + parts.size })
 }
 
 fn Search.add_drift(edit self) {

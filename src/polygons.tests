@@ -87,6 +87,41 @@ test "at each sample, a run from a crest is in a box around one of that crest's 
   }
 }
 
+// Returns true if the polygon has a box at this sample, or else each of its parts has a later one.
+fn is_boxed(edit search: Search, boxes: [Region], polygon: List<Corner>, sample: Int) -> Bool {
+  (box, count, is_final) = search.box_around(polygon, search.drifts[sample])
+  if count == 0 or boxes.has(box) { return true }
+  if is_final or sample == max_samples { return false }
+  var parts = List<List<Corner>>()
+  search.step(polygon, sample + 1, edit parts)
+  parts.all(part => is_boxed(edit search, boxes, part, sample + 1))
+}
+
+fn expect_no_part_skipped(filter: Filter, max_steps: Int) {
+  var search = Search.new(filter, 0)
+  (low, high) = (F64(search.whole.word.low), F64(search.whole.word.high))
+  crests = [(low, low), (high, low), (high, high)].map(((latest, before)) => Corner {
+    latest,
+    before,
+    crest: latest,
+  })
+
+  expect is_boxed(edit search, cover(filter, max_steps), crests, 0)
+}
+
+// Few parts hold a cycle that no other does, so this looks for the parts and not for the cycles.
+test "no part of a split polygon is skipped, wherever the steps run out" (seed: u64) {
+  var rng = random.new(seed)
+  for _ in 0..20 {
+    filter = any_biquad(edit rng, 5 + rng.below(6))
+    if suit(filter) { expect_no_part_skipped(filter, 1 + rng.below(300)) }
+  }
+}
+
+test "nor where its first parts have just as many states as its own box" {
+  expect_no_part_skipped(plain_filter(8, 7, [138, -118]), 256)
+}
+
 test "the boxes hold under a thousandth of the sprayer's states" {
   boxes = cover(plain_filter(16, 14, [31313, -14991]), 1 << 20)
   expect boxes.sum(Region.count) < (1 << 32) / 1000
