@@ -26,14 +26,14 @@ pub fn parse(text: Str) -> Filter {
   rounding = required(lines, "rounding").read(rounding_choices(), parse_rounding)
   overflow = required(lines, "overflow").read("wrap or saturate", Overflow.from_name)
 
-  var taps = [Tap {}; max_order], order = 0
+  var taps = [Tap {}; max_order], tap_count = 0
   for k, name in tap_names {
     line = lines.get(name) else continue
     taps[k] = parse_tap(line, fraction_bits, rounding)
-    order = k + 1
+    tap_count = k + 1
   }
 
-  if order == 0 {
+  if tap_count == 0 {
     fail Mistake { message: "there's no feedback: add a line such as `y1 add 230`" }
   }
 
@@ -41,7 +41,8 @@ pub fn parse(text: Str) -> Filter {
     word_bits,
     fraction_bits,
     accumulator_bits: none,
-    order,
+    order: tap_count,
+    tap_count,
     taps,
     rounding,
     carries_error: false,
@@ -54,7 +55,7 @@ pub fn parse(text: Str) -> Filter {
   }
 
   if lines.get("carry") is some(line) { filter.carries_error = parse_carry(line, sum_bits) }
-  filter
+  filter.with_least_order()
 }
 
 fn lines_by_name(text: Str) -> Map<Text, Line> {
@@ -138,7 +139,7 @@ fn parse_carry(line: Line, sum_fraction_bits: Shift) -> Bool {
 pub fn lines(filter: Filter) -> List<Text> {
   var out: List<Text> = ["word {filter.word_bits}", "fraction {filter.fraction_bits}"]
   if filter.accumulator_bits is some(bits) { out.push("accumulator {bits}") }
-  for k, tap in filter.taps[..filter.order] {
+  for k, tap in filter.taps[..filter.tap_count] {
     var line =
       "{tap_names[k]} {if tap.is_subtracted { "subtract" } else { "add" }} {tap.coefficient}"
     dropped = filter.fraction_bits - tap.kept_bits

@@ -21,6 +21,7 @@ test "every part of a description is read" {
     fraction_bits: 14,
     accumulator_bits: 32,
     order: 3,
+    tap_count: 3,
     taps: [
       Tap { coefficient: 31130, kept_bits: 14 },
       Tap {},
@@ -79,6 +80,46 @@ test "what's written reads back the same" (seed: u64) {
   plain = model.plain_filter(2 + rng.below(31), rng.below(32), coefficients)
   filter = model.with_any_arithmetic(edit rng, plain)
   expect parse(lines(filter).join("\n")) == filter
+}
+
+fn with_taps(taps: Str) -> Filter {
+  parse("word 8\nfraction 4\n{taps}\nrounding floor\noverflow wrap")
+}
+
+test "the order is that of the last tap that isn't 0, or else 1" {
+  expect with_taps("y1 add 5\ny2 subtract 3\ny3 add 0\ny4 subtract 0").order == 2
+  expect with_taps("y1 add 0\ny3 add 1 drop 4\ny4 add 0").order == 3
+  expect with_taps(each("y1 add 0", "y4 add 0", "y1 add 0\ny2 add 0")).order == 1
+}
+
+test "a last tap of 0 is written back, even if it's like one that was left out" {
+  last = each("y2 add 0", "y2 subtract 0 drop 1 ceiling", "y2 add 0 drop 4 floor")
+  expect lines(with_taps("y1 add 5\n{last}"))[2..]
+    == ["y1 add 5", last, "rounding floor", "overflow wrap"]
+}
+
+test "a last tap of 0 gives the sum fraction bits, which can be carried and have to be held" {
+  taps = "y1 add 5 drop 4\ny2 add 0"
+  expect with_taps("{taps}\ncarry yes").carries().size() == 16
+  expect with_taps("{taps}\naccumulator 4") fails Mistake { .. }
+}
+
+test "a run is that of the model with every described tap, whatever its older outputs" (seed: u64) {
+  var rng = random.new(seed)
+  coefficients = List.filled_by(1 + rng.below(4), _ => rng.below(2) * (rng.below(65) - 32))
+  drawn = model.with_any_arithmetic(edit rng, model.plain_filter(8, 5, coefficients))
+  described = Filter { ..drawn, order: coefficients.size }
+  filter = parse(lines(described).join("\n"))
+  var long = State { outputs: [0; 4] }, short = State { outputs: [0; 4] }
+  for k in 0..described.order { long.outputs[k] = i32(rng.below(256) - 128) }
+  for k in 0..filter.order { short.outputs[k] = long.outputs[k] }
+  for _ in 0..20 {
+    (expected, overflowed) = model.step(described, long)
+    step = filter.step(short)
+    (long, short) = (expected, step.state)
+    expect short.outputs[..filter.order] == long.outputs[..filter.order]
+    expect short.carry == long.carry and step.overflowed == overflowed
+  }
 }
 
 test "a damaged description is refused, or else can be run" (position: u8, byte: u8) {

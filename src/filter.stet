@@ -26,7 +26,8 @@ pub data Filter {
   fraction_bits: Shift,                // A coefficient of 1.0 is 1 << fraction_bits.
   accumulator_bits: AccumulatorBits?,  // With none, it's wide enough for any sum.
   order: Order,
-  taps: [Tap; max_order],  // The first is for the latest output. Those past `order` aren't used.
+  tap_count: Order,        // This many were described, counting any last ones of 0.
+  taps: [Tap; max_order],  // The first is for the latest output. Those past `order` add nothing.
   rounding: Rounding,      // This rounds the sum to a whole number.
   carries_error: Bool,     // Whether what that leaves over is added to the next sum.
   overflow: Overflow,
@@ -55,6 +56,21 @@ pub inline fn Filter.sum_fraction_bits(self) -> Shift {
   claim any tap in @taps { tap.kept_bits == result }
 
   max(max(@taps[0].kept_bits, @taps[1].kept_bits), max(@taps[2].kept_bits, @taps[3].kept_bits))
+}
+
+// Lowers the order past any last taps of 0. They stay, since they can set the sum's fraction bits.
+pub fn Filter.with_least_order(self) -> Filter {
+  claim result == Filter { ..self, order: result.order } and result.order <= @order
+  claim result.order == 1 or @taps[result.order - 1].coefficient != 0
+
+  // The outputs that it forgets make no difference to the sum, and so to any step.
+  claim every state: State {
+    meaning.exact_sum(result, state) == meaning.exact_sum(self, state)
+  }
+
+  var order = @order
+  while order > 1 and @taps[order - 1].coefficient == 0 { order -= 1 }
+  Filter { ..self, order }
 }
 
 pub fn Filter.outputs(self) -> Span { Span.of_word(@word_bits) }

@@ -145,3 +145,77 @@ test "a polygon that ties with some of its parts loses no overflow cycle" with s
     """
   expect_report("--no-remedies --cycles 1", input, 1, expected)
 }
+
+test "a last tap of 0 doesn't leave a quiet biquad undecided" with scenarios {
+  input = """
+    word 16
+    fraction 14
+    y1 add 13751
+    y2 subtract 12094
+    y3 add 0
+    rounding toward-zero
+    overflow saturate
+    """
+  expected = """
+    Filter
+      word 16
+      fraction 14
+      y1 add 13751
+      y2 subtract 12094
+      y3 add 0
+      rounding toward-zero
+      overflow saturate
+
+    Cycles sustained by rounding
+      They can only have outputs in -5..5, in a region of 121 states.
+      A complete search found none.
+
+    Cycles that overflow
+      There are none, since saturation provably dies out in this filter.
+
+    Verdict
+      It's quiet from every starting state.
+
+    """
+  expect_report("--no-remedies", input, 0, expected)
+}
+
+test "a last tap of 0 is in no start, and still sets the sum's fraction bits" with scenarios {
+  input = """
+    word 8
+    fraction 4
+    accumulator 7
+    y1 subtract 15 drop 4 nearest
+    y2 add 0
+    rounding nearest
+    overflow saturate
+    """
+  expected = """
+    Filter
+      word 8
+      fraction 4
+      accumulator 7
+      y1 subtract 15 drop 4 nearest
+      y2 add 0
+      rounding nearest
+      overflow saturate
+
+    Cycles sustained by rounding
+      They can only have outputs in -15..15, in a region of 31 states.
+      A complete search found 3.
+        peak  period  start  outputs
+           3       2  y1=3   -3 3
+           2       2  y1=2   -2 2
+           1       2  y1=1   -1 1
+
+    Cycles that overflow
+      A complete search found 1 (1 stuck at one value).
+        peak  period  start  outputs
+           4       1  y1=-4  -4
+
+    Verdict
+      It hums. The largest cycle found peaks at 4.
+
+    """
+  expect_report("--no-remedies", input, 1, expected)
+}

@@ -30,7 +30,7 @@ fn finest_bits(filter: Filter) -> Int { filter.taps.map(tap => tap.kept_bits).ma
 pub fn step(filter: Filter, state: State) -> (State, Bool) {
   finest = finest_bits(filter)
   var sum = i128(state.carry)
-  for k, tap in filter.taps[..filter.order] {
+  for k, tap in filter.taps[..filter.tap_count] {
     product = i128(tap.coefficient) * state.outputs[k]
     rounded = divide(product, power_of_two(filter.fraction_bits - tap.kept_bits), tap.rounding)
     aligned = rounded * power_of_two(finest - tap.kept_bits)
@@ -61,7 +61,8 @@ pub fn plain_filter(word_bits: Int, fraction_bits: Int, coefficients: [Int]) -> 
     word_bits,
     fraction_bits,
     accumulator_bits: none,
-    order: coefficients.size,
+    order: (coefficients.find_last_where(coefficient => coefficient != 0) else 0) + 1,
+    tap_count: coefficients.size,
     taps,
     rounding: :nearest,
     carries_error: false,
@@ -74,7 +75,7 @@ fn any_rounding(edit rng: Rng) -> Rounding { Rounding.all[rng.below(Rounding.all
 // Keeps a filter's poles and its word, and draws all of its other choices.
 pub fn with_any_arithmetic(edit rng: Rng, take filter: Filter) -> Filter {
   rounds_products = rng.chance(0.5)
-  for k in 0..filter.order {
+  for k in 0..filter.tap_count {
     edit tap = filter.taps[k]
     if rng.chance(0.5) {
       tap = Tap { ..tap, coefficient: -tap.coefficient, is_subtracted: true }

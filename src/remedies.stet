@@ -86,7 +86,7 @@ fn rounding_everywhere(take filter: Filter, rounding: Rounding) -> Filter {
 fn with_exact_products(filter: Filter) -> Filter {
   if not rounds_products(filter) { return filter }
   var exact = Filter { ..filter, accumulator_bits: none }
-  for k, tap in filter.taps[..filter.order] {
+  for k, tap in filter.taps[..filter.tap_count] {
     exact.taps[k] = Tap {
       coefficient: tap.coefficient,
       is_subtracted: tap.is_subtracted,

@@ -43,6 +43,14 @@ test "exact products come with room for their fraction bits" {
   expect labels(filter).has("round only the sum, carry the error, 15-bit accumulator")
 }
 
+test "a remedy keeps a last tap of 0, and makes it exact along with the others" {
+  filter = description.parse(
+    "word 8\nfraction 4\ny1 add 9 drop 2\ny2 add 0 drop 1\nrounding floor\noverflow wrap"
+  )
+  expect candidates(filter).all(candidate => candidate.order == 1 and candidate.tap_count == 2)
+  expect description.lines(with_exact_products(filter)).has("y2 add 0")
+}
+
 test "each candidate is the same filter, with its own label and a valid description" (seed: u64) {
   filter = model.small_filter(seed, 10)
   expect Set.of(labels(filter)).size == candidates(filter).size
