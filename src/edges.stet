@@ -1,0 +1,84 @@
+// Finds the hums of a region that has too many carries to sweep, by following only a few of them.
+//
+// Add one to each carry of a cycle, and it's still a cycle with the same outputs, unless one of its
+// carries is at an *edge*, where it has no room to grow and round the same. So every hum is one of
+// a stack of them, and the top one has a state at an edge. A rounding has at most two edges,
+// however many carries it has.
+import ./filter { Filter, State }
+import ./region { Region }
+import ./stepper { Cursor, Stepper }
+
+// A step here takes about as long as sweeping this many states.
+const step_cost = 16
+
+// A hum's state is walked later, and its mark can take as much memory as this many states' bits.
+const mark_cost = 512
+
+// States that are all on hums. They're `top` and those just below it in their carry.
+pub data Stack { top: State, size: Int }
+
+// Returns stacks that hold a state of each hum in the region, or none if finding and walking them
+// would cost more than a sweep of `max_states` states.
+pub fn stacks(stepper: Stepper, region: Region, max_states: Int) -> List<Stack>? {
+  require region.is_for(stepper.filter), stepper.filter.carries_error
+
+  rows = (try region.size()) / region.carries.size()
+  if rows > max_states / step_cost { return none }
+  edges = edges_of(stepper.filter)
+  var found = List<Stack>(), budget = max_states
+  for row in 0..rows {
+    first = region.state_at(row * region.carries.size()) else continue
+    for carry in edges {
+      stack = try stack_under(stepper, region, State { ..first, carry }, edit budget)
+      if stack.size > 0 { found.push(stack) }
+    }
+  }
+
+  found
+}
+
+fn edges_of(filter: Filter) -> List<Int> {
+  shift = filter.sum_fraction_bits()
+  var edges = List<Int>(), carry = filter.carries().low
+  while carry <= filter.carries().high {
+    carry += filter.rounding.room(carry, shift)
+    edges.push(carry)
+    carry += 1
+  }
+
+  edges
+}
+
+// Goes down from `top` for as long as the states are on hums. Returns none if the budget runs out.
+fn stack_under(stepper: Stepper, region: Region, top: State, edit budget: Int) -> Stack? {
+  var state = top
+  while state.carry >= region.carries.low and try is_on_hum(stepper, region, state, edit budget) {
+    state.carry -= 1
+  }
+
+  Stack { top, size: top.carry - state.carry }
+}
+
+// Follows a run until it comes back, rests, leaves the region or repeats some other state, which it
+// sees by Brent's method. Returns none if the budget runs out.
+fn is_on_hum(stepper: Stepper, region: Region, state: State, edit budget: Int) -> Bool? {
+  start = Cursor.at(state)
+  var cursor = start, landmark = start, steps = 0
+  while budget >= step_cost {
+    budget -= step_cost
+    steps += 1
+    next = stepper.next(cursor)
+    is_at_rest = next.y1 == 0 and cursor.state().is_within(0)
+    if is_at_rest or region.index_of(next.state()) is none { return false }
+    if next == start {
+      budget -= steps * mark_cost
+      return if budget >= 0 { true } else { none }
+    }
+
+    if next == landmark { return false }
+    if steps.is_power_of_two() { landmark = next }
+    cursor = next
+  }
+
+  none
+}

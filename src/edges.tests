@@ -1,0 +1,70 @@
+import random
+import ./model { plain_filter }
+import ./region { Slant }
+import ./rounding { Rounding }
+import ./span { Span }
+
+fn carrying(rounding: Rounding, coefficients: [Int]) -> Filter {
+  Filter { ..plain_filter(32, 31, coefficients), rounding, carries_error: true }
+}
+
+fn near_zero(filter: Filter, radius: Int) -> Region {
+  var region = Region.whole(filter)
+  for k in 0..filter.order { region.axes[k] = Span { low: -radius, high: radius } }
+  region
+}
+
+test "a rounding has one edge or two" {
+  (half, most) = (1 << 30, (1 << 31) - 1)
+  expect edges_of(carrying(:floor, [1])) == [most] and edges_of(carrying(:ceiling, [1])) == [0]
+  expect edges_of(carrying(:nearest, [1])) == [half - 1]
+  expect edges_of(carrying(:toward_zero, [1])) == [0, most]
+  expect edges_of(carrying(each(Rounding.nearest_away, :nearest_even), [1])) == [half - 1, half]
+}
+
+test "the stacks hold a state of each hum in a box, and nothing else" (seed: u64, slant: Slant) {
+  var rng = random.stream(seed, 1), filter = model.small_filter(seed, 8)
+  filter.carries_error = true
+  var region = Region { ..Region.whole(filter), slant }
+  for k in 0..filter.order {
+    if rng.chance(0.5) {
+      region.axes[k] = Span { low: -rng.below(6), high: rng.below(6) }
+    }
+  }
+
+  found = stacks(Stepper.new(filter), region, 1 << 40) else panic("that's plenty")
+  held = Set.of(found.flat_map(stack => {
+    List.filled_by(stack.size, k => State { ..stack.top, carry: stack.top.carry - k })
+  }))
+
+  hums = model.fates(filter).loops.filter(one => {
+    one.peak() > 0 and one.states.all(state => region.index_of(state) is not none)
+  })
+
+  for hum in hums { expect hum.states.any(state => held.has(state)) }
+  expect Set.of(hums.flat_map(hum => hum.states)).has_all(held)
+}
+
+test "a hum that needs one carry in 2^31 is found" {
+  filter = carrying(:nearest_away, [0])
+  top = State { outputs: [-1, 0, 0, 0], carry: 1 << 30 }
+  found = stacks(Stepper.new(filter), near_zero(filter, 1), 1 << 16) else panic("it's small")
+  expect found == [Stack { top, size: 1 }]
+}
+
+test "it gives up on too many outputs, on runs that are too long, and on too many hums" {
+  quick = carrying(:floor, [1 << 30])
+  expect stacks(Stepper.new(quick), near_zero(quick, 100), 1 << 16) is some([])
+  expect stacks(Stepper.new(quick), near_zero(quick, 10_000), 1 << 16) is none
+
+  slow = carrying(:floor, [(1 << 31) - (1 << 16)])
+  expect stacks(Stepper.new(slow), near_zero(slow, 1), 1 << 22) is some([])
+  expect stacks(Stepper.new(slow), near_zero(slow, 1), 1 << 16) is none
+
+  ringing = carrying(:floor, [-(3 << 29)])
+  expect stacks(Stepper.new(ringing), near_zero(ringing, 4), 1 << 22) is none
+}
+
+// The default limit has room for 500 combinations of outputs at two edges. An output that rests
+// within 1,000 samples takes up to five more to show it.
+expect 500 * 2 * 1005 * step_cost <= 1 << 26
