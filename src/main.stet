@@ -17,7 +17,7 @@ data Options {
   file: cli.FileOrDash?,         // the filter's description, or else standard input
   cycles: Positive = 5,          // list the N largest cycles of each kind
   samples: Positive = 10,        // list N outputs of each cycle
-  search_bits: SearchBits = 26,  // search completely where there are at most 2^N states
+  search_bits: SearchBits = 26,  // give a complete search the time and memory of 2^N states
   no_remedies: Bool,             // don't try other arithmetic
 }
 

@@ -16,7 +16,7 @@ import ./sweep
 pub data Limits { sweep_states: Int, effort: Effort, listed_cycles: Int }
 
 pub type Coverage =
-  | swept                // Every state where such a cycle could be was followed.
+  | swept                // Every state where such a cycle could be was searched.
   | cannot_overflow      // No state overflows.
   | saturation_dies_out  // Some states saturate, but no cycle does.
   | sampled(starts: Int)
@@ -81,6 +81,9 @@ pub fn Survey.of(filter: Filter, limits: Limits) -> Survey {
     any sweep.each_cycle(swept, states, _) returned _ {
       swept == filter and holds_rounding_cycles(filter, states)
     }
+      or any sweep.each_cycle_from_edges(swept, states, _, _) returned true {
+        swept == filter and holds_rounding_cycles(filter, states)
+      }
   }
 
   claim if result.overflow.coverage == :swept {
@@ -102,6 +105,8 @@ pub fn Survey.of(filter: Filter, limits: Limits) -> Survey {
   var haul = Haul.new(limits.listed_cycles)
   rounding_coverage: Coverage = if limits.can_sweep(searched) {
     haul.sweep(filter, searched, is_last: sweeps_whole)
+    :swept
+  } else if haul.sweep_from_edges(filter, searched, limits.sweep_states) {
     :swept
   } else {
     haul.probe(filter, searched.axes[0], none, limits.effort, only_overflow: false)
@@ -234,6 +239,18 @@ fn Haul.sweep(edit self, filter: Filter, region: Region, is_last: Bool) {
 
     // A probe may follow, and meet an overflow cycle again.
     if cycle.overflows and not is_last { @add_once(cycle) } else { @add(cycle) }
+  })
+}
+
+// Returns false if it's too much work, and then adds nothing.
+fn Haul.sweep_from_edges(edit self, filter: Filter, region: Region, max_states: Int) -> Bool {
+  proved require @is_true_of(filter)
+  claim @is_true_of(filter)
+
+  sweep.each_cycle_from_edges(filter, region, max_states, cycle => {
+    invariant @is_true_of(filter)
+
+    if cycle.overflows { @add_once(cycle) } else { @add(cycle) }
   })
 }
 

@@ -1,4 +1,6 @@
+import random
 import ./model { Loop, plain_filter }
+import ./rounding { Rounding }
 
 fn limits(sweep_states: Int) -> Limits {
   Limits { sweep_states, effort: Effort { starts: 30, steps: 1 << 16 }, listed_cycles: 1 << 20 }
@@ -46,6 +48,16 @@ test "an overflow cycle that a sweep and then a sample both meet is counted once
   _ = checked_survey(filter, model.fates(filter), Region.whole(filter).count() - 1)
 }
 
+test "so is one that a sweep from edges and then a sample both meet" (seed: u64) {
+  filter = Filter { ..model.small_filter(seed, 8), carries_error: true }
+  var haul = Haul.new(1)
+  expect haul.sweep_from_edges(filter, Region.whole(filter), 1 << 40)
+  _ = haul.probe(filter, filter.outputs(), none, limits(0).effort, only_overflow: true)
+  hums = model.fates(filter).loops.filter(one => one.peak() > 0)
+  expect haul.overflow.count == hums.count(hum => hum.overflows)
+  expect haul.rounding.count == hums.count(hum => not hum.overflows)
+}
+
 test "those random filters reach every verdict and every argument" {
   set_time_limit(120s)
   surveys = List.filled_by(200, seed => {
@@ -71,6 +83,24 @@ test "truncation toward zero quiets a first-order filter from all 2^32 states" {
 fn carrying(word_bits: Int, fraction_bits: Int, coefficients: [Int]) -> Filter {
   plain = plain_filter(word_bits, fraction_bits, coefficients)
   Filter { ..plain, carries_error: true, overflow: :saturate }
+}
+
+test "a slow biquad with 475 combinations of outputs is cleared, however it rounds" {
+  slow = carrying(32, 30, [2114786773, -1041330610])
+  survey = Survey.of(Filter { ..slow, rounding: each(Rounding.all) }, limits(1 << 26))
+  expect survey.quiet() == :everywhere
+}
+
+test "a search that's complete below its region's size finds what a sweep does" (seed: u64) {
+  var rng = random.new(seed)
+  coefficients = [rng.below(1 << 11) - (1 << 10), -rng.below(1 << 9)]
+  filter = Filter { ..carrying(16, 10, coefficients), rounding: Rounding.all[rng.below(6)] }
+  swept = Survey.of(filter, limits(1 << 26))
+  states = (swept.region else return).count()
+  survey = Survey.of(filter, limits(states - 1))
+  if survey.rounding.is_complete() {
+    expect survey.rounding.cycles.largest() == swept.rounding.cycles.largest()
+  }
 }
 
 test "a run that's still dying away outside the region counts as the region's edge" {

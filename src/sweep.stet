@@ -1,6 +1,7 @@
 // The complete search, which follows a region's states and marks each one that it visits by a bit.
 import ./carries
 import ./cycle { Cycle }
+import ./edges
 import ./filter { Filter, State }
 import ./polygons
 import ./region { Region }
@@ -22,6 +23,28 @@ pub fn each_cycle(filter: Filter, region: Region, found: fn(Cycle)) {
   each_seed(stepper, region, seed => {
     if walker.walk_from(seed) is some(cycle) and cycle.peak() > 0 { found(cycle) }
   })
+}
+
+// Does the same for a region with too many carries, at no more cost than a sweep of `max_states`
+// states. If it can't, it returns false without having called `found`.
+pub fn each_cycle_from_edges(
+  filter: Filter,
+  region: Region,
+  max_states: Int,
+  found: fn(Cycle),
+) -> Bool {
+  if not filter.carries_error { return false }
+  stepper = Stepper.new(filter)
+  stacks = edges.stacks(stepper, region, max_states) else return false
+  var walker = Walker.new(stepper, region)
+  for stack in stacks {
+    for depth in 0..stack.size {
+      seed = State { ..stack.top, carry: stack.top.carry - depth }
+      if walker.walk_from(seed) is some(cycle) { found(cycle) }
+    }
+  }
+
+  true
 }
 
 // Visits at least one state of each hum in the region.

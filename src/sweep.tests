@@ -75,7 +75,7 @@ test "a sweep that's large enough to sift finds what the plain one does" (seed: 
   expect_same_as_plain(filter, Region { ..Region.whole(filter), slant })
 }
 
-test "so does a sweep whose carries are stepped in runs" (seed: u64) {
+fn with_many_carries(seed: u64) -> Filter {
   var rng = random.stream(seed, 1), filter = model.small_filter(seed, 8)
   filter = Filter { ..filter, fraction_bits: filter.fraction_bits + 4, carries_error: true }
   if filter.accumulator_bits is some(bits) { filter.accumulator_bits = bits + 4 }
@@ -84,7 +84,26 @@ test "so does a sweep whose carries are stepped in runs" (seed: u64) {
     tap.kept_bits += 4
   }
 
+  filter
+}
+
+test "so does a sweep whose carries are stepped in runs" (seed: u64) {
+  filter = with_many_carries(seed)
   expect_same_as_plain(filter, Region.whole(filter))
+}
+
+test "so does a sweep from edges, or else it says so and finds nothing" (seed: u64, slant: Slant) {
+  filter = with_many_carries(seed)
+  region = Region { ..Region.whole(filter), slant }
+  expected = plain_cycles(filter, region).filter(cycle => cycle.peak() > 0)
+  for max_states in [1 << 12, 1 << 16, 1 << 40] {
+    var found = List<Cycle>()
+    if each_cycle_from_edges(filter, region, max_states, cycle => found.push(cycle)) {
+      expect found.sorted_by(cycle => cycle.start) == expected.sorted_by(cycle => cycle.start)
+    } else {
+      expect found.is_empty() and max_states < 1 << 40
+    }
+  }
 }
 
 test "so does a sweep of a wrapping biquad, which starts from polygons" (seed: u64) {

@@ -108,7 +108,7 @@ END
 expect_exit 1 "$PROGRAM" ringing
 expect_text out 'A complete search found 4,471,110.'
 
-# Its region has 94 million states, so it's called quiet only once the limit is raised.
+# Its region has 94 million states, but only 45 combinations of outputs.
 cat > carrying <<END
 word 16
 fraction 21
@@ -118,8 +118,20 @@ rounding nearest
 carry yes
 overflow saturate
 END
-expect_exit 3 "$PROGRAM" carrying --no-remedies
+expect_exit 0 "$PROGRAM" carrying --no-remedies
 expect_exit 0 "$PROGRAM" carrying --no-remedies --search-bits 27
+
+# Its runs last for millions of samples, so it's called quiet only once the limit is raised.
+cat > lingering <<END
+word 32
+fraction 31
+y1 add 2147483136
+rounding toward-zero
+carry yes
+overflow saturate
+END
+expect_exit 3 "$PROGRAM" lingering --no-remedies
+expect_exit 0 "$PROGRAM" lingering --no-remedies --search-bits 30
 
 # No limit covers its 2^96 states, so a larger one is advised just if it would be accepted.
 cat > vast <<END
