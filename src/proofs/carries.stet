@@ -143,7 +143,7 @@ proof fn rest_is_for_good(filter: Filter, state: State, samples: Int) {
 }
 
 // A hum's state is no state of rest, and has such a state on each side.
-spec fn goes_on(filter: Filter, region: Region, state: State) -> Bool {
+pub spec fn goes_on(filter: Filter, region: Region, state: State) -> Bool {
   next = filter.step(state).state
   region.has(next)
     and (state.outputs != [0, 0, 0, 0] or next.outputs[0] != 0)
@@ -165,7 +165,7 @@ proof fn hum_goes_on(filter: Filter, region: Region, state: State) {
   }
 }
 
-proof fn cycle_goes_on(filter: Filter, region: Region, cycle: Cycle, state: State) {
+pub proof fn cycle_goes_on(filter: Filter, region: Region, cycle: Cycle, state: State) {
   require lies_in(filter, region, cycle), cycle.peak() > 0, cycle.has(filter, state)
   claim goes_on(filter, region, state)
 
