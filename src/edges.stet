@@ -47,6 +47,7 @@ pub fn stacks(stepper: Stepper, region: Region, max_states: Int) -> List<Stack>?
   edges = edges_of(stepper.filter)
   var found = List<Stack>(), budget = max_states
   for row in 0..rows {
+    // A hum's state with the least room is in a stack, if its row is done.
     invariant every state: State {
       if is_stacked(filter, region, state) and region.row(state) < row { hold(found, state) }
     }
@@ -126,6 +127,8 @@ fn is_on_hum(stepper: Stepper, region: Region, state: State, edit budget: Int) -
   var cursor = start, landmark = start, steps = 0
   while budget >= step_cost {
     invariant steps >= 0
+
+    // A state of a hum would come back before it did anything that's answered with false.
     invariant if filter.can_hold(state) {
       is_under_way(filter, state, steps, cursor.state(), landmark.state())
     }

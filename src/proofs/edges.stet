@@ -100,7 +100,6 @@ proof fn run_goes_round(
     and region.has(next)
     and (next == start or next != landmark)
 
-  prove steps < period
   prove state_after(filter, start, 0) == start
   if next == start or next != landmark { return }
 
@@ -110,7 +109,6 @@ proof fn run_goes_round(
   steps_add_up(filter, start, 1, steps)
   steps_add_up(filter, start, 1, place - 1)
   steps_add_up(filter, start, 1, period - 1)
-  prove state_after(filter, second, 0) == second
   stays_on_trail(filter, second, steps, second, period - 1)
   steps_add_up(filter, start, 1, place_on_trail(filter, second, steps, start))
 }
@@ -149,7 +147,6 @@ proof fn hum_rises(filter: Filter, region: Region, start: State, period: Int, ab
 
   claim repeats(filter, region, above)
 
-  prove state_after(filter, start, 0) == start
   prove filter.can_hold(above)
   runs_rise_together(filter, start, above, period)
   prove every n in 0..period { is_moving_in(filter, region, state_after(filter, above, n)) } by {
@@ -157,8 +154,6 @@ proof fn hum_rises(filter: Filter, region: Region, start: State, period: Int, ab
     runs_rise_together(filter, start, above, n + 1)
     prove is_moving_in(filter, region, state_after(filter, start, n))
   }
-
-  prove repeats_after(filter, region, above, period)
 }
 
 // Of a run's first states, this is the place of one whose carry has the least room.
@@ -247,6 +242,5 @@ proof fn stacks_hold_hums(filter: Filter, region: Region, count: Int, found: [St
     member = state_after(filter, cycle.start, tightest(filter, cycle.start, cycle.period))
     hum_is_stacked(filter, region, cycle)
     row_is_counted(region, filter, member, count)
-    prove hold(found, member)
   }
 }
