@@ -1,9 +1,12 @@
 // Reads and writes the text that describes a filter. README.md has the format.
-import ./filter { AccumulatorBits, Coefficient, Filter, Overflow, Tap, WordBits, max_order }
+import ./filter {
+  AccumulatorBits, Coefficient, Filter, Overflow, Tap, WordBits, max_input_taps, max_order,
+}
 import ./rounding { Rounding, Shift }
 
 pub data Mistake { message: Text }
 
+const input_tap_names: [Str; max_input_taps] = ["x0", "x1", "x2", "x3", "x4"]
 const tap_names: [Str; max_order] = ["y1", "y2", "y3", "y4"]
 const setting_names = ["word", "fraction", "accumulator", "rounding", "carry", "overflow"]
 
@@ -26,6 +29,11 @@ pub fn parse(text: Str) -> Filter {
   rounding = required(lines, "rounding").read(rounding_choices(), parse_rounding)
   overflow = required(lines, "overflow").read("wrap or saturate", Overflow.from_name)
 
+  var input_taps: [Tap?; max_input_taps] = [none; max_input_taps]
+  for k, name in input_tap_names {
+    if lines.get(name) is some(line) { input_taps[k] = parse_tap(line, fraction_bits, rounding) }
+  }
+
   var taps = [Tap {}; max_order], tap_count = 0
   for k, name in tap_names {
     line = lines.get(name) else continue
@@ -41,6 +49,7 @@ pub fn parse(text: Str) -> Filter {
     word_bits,
     fraction_bits,
     accumulator_bits: none,
+    input_taps,
     order: tap_count,
     tap_count,
     taps,
@@ -64,8 +73,8 @@ fn lines_by_name(text: Str) -> Map<Text, Line> {
     words = content.cut('#').0.words().list()
     name = words.first() else continue
     line = Line { number: index + 1, values: words[1..].map(word => copy word) }
-    if not setting_names.has(name) and not tap_names.has(name) {
-      fail line.mistake("expected {setting_names.join(", ")}, or y1 to y{max_order}")
+    if not setting_names.has(name) and not input_tap_names.has(name) and not tap_names.has(name) {
+      fail line.mistake("expected {setting_names.join(", ")}, x0 to x4, or y1 to y4")
     }
 
     if lines.get(name) is some(first) {
@@ -139,16 +148,20 @@ fn parse_carry(line: Line, sum_fraction_bits: Shift) -> Bool {
 pub fn lines(filter: Filter) -> List<Text> {
   var out: List<Text> = ["word {filter.word_bits}", "fraction {filter.fraction_bits}"]
   if filter.accumulator_bits is some(bits) { out.push("accumulator {bits}") }
-  for k, tap in filter.taps[..filter.tap_count] {
-    var line =
-      "{tap_names[k]} {if tap.is_subtracted { "subtract" } else { "add" }} {tap.coefficient}"
-    dropped = filter.fraction_bits - tap.kept_bits
-    if dropped > 0 { line += " drop {dropped} {tap.rounding.word}" }
-    out.push(line)
+  for k, given in filter.input_taps {
+    if given is some(tap) { out.push(tap_line(filter, input_tap_names[k], tap)) }
   }
 
+  for k, tap in filter.taps[..filter.tap_count] { out.push(tap_line(filter, tap_names[k], tap)) }
   out.push("rounding {filter.rounding.word}")
   if filter.carries_error { out.push("carry yes") }
   out.push("overflow {filter.overflow.name}")
   out
+}
+
+fn tap_line(filter: Filter, name: Str, tap: Tap) -> Text {
+  var line = "{name} {if tap.is_subtracted { "subtract" } else { "add" }} {tap.coefficient}"
+  dropped = filter.fraction_bits - tap.kept_bits
+  if dropped > 0 { line += " drop {dropped} {tap.rounding.word}" }
+  line
 }

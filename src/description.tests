@@ -58,7 +58,7 @@ test "a number out of its range is refused" {
 
 test "a line that's unknown, repeated, missing or misspelled is refused" {
   expect mistake_with("y3", "y5")
-    == "line 7: expected word, fraction, accumulator, rounding, carry, overflow, or y1 to y4"
+    == "line 7: expected word, fraction, accumulator, rounding, carry, overflow, x0 to x4, or y1 to y4"
   expect mistake_with("y3", "y1") == "line 7: y1 was already given on line 6"
   expect mistake_with("overflow saturate", "") == "there's no `overflow` line"
   expect mistake_with("\ny", "\n# y").starts_with("there's no feedback")
@@ -77,7 +77,8 @@ test "lines that contradict each other are refused" {
 test "what's written reads back the same" (seed: u64) {
   var rng = random.new(seed)
   coefficients = List.filled_by(1 + rng.below(4), _ => rng.below(2001) - 1000)
-  plain = model.plain_filter(2 + rng.below(31), rng.below(32), coefficients)
+  var plain = model.plain_filter(2 + rng.below(31), rng.below(32), coefficients)
+  if rng.chance(0.5) { plain = model.with_any_input_taps(edit rng, plain, 1000) }
   filter = model.with_any_arithmetic(edit rng, plain)
   expect parse(lines(filter).join("\n")) == filter
 }
@@ -102,6 +103,26 @@ test "a last tap of 0 gives the sum fraction bits, which can be carried and have
   taps = "y1 add 5 drop 4\ny2 add 0"
   expect with_taps("{taps}\ncarry yes").carries().size() == 16
   expect with_taps("{taps}\naccumulator 4") fails Mistake { .. }
+}
+
+test "input taps are written first, with no line for one that was left out" {
+  filter = with_taps("y1 add 5\nx4 subtract 2 drop 1\nx0 add 0 drop 4\nx2 add 7")
+  expect filter.order == 1
+  expect lines(filter)[2..6]
+    == ["x0 add 0 drop 4 floor", "x2 add 7", "x4 subtract 2 drop 1 floor", "y1 add 5"]
+}
+
+test "an input tap is checked as the others are, and isn't feedback" {
+  expect mistake_with("y3", "x5").starts_with("line 7: expected word")
+  expect mistake_with("y3 subtract -14787 drop 10", "x1 add 1 drop 15")
+    == "line 7: a product can drop 0 to 14 bits"
+  expect mistake_with("\ny", "\nx").starts_with("there's no feedback")
+}
+
+test "an input tap gives the sum fraction bits too" {
+  taps = "y1 add 5 drop 4\nx{each(0..5)} add 1 drop 1"
+  expect with_taps("{taps}\ncarry yes").carries().size() == 8
+  expect with_taps("{taps}\naccumulator 3") fails Mistake { .. }
 }
 
 test "a run is that of the model with every described tap, whatever its older outputs" (seed: u64) {

@@ -4,6 +4,7 @@ import ./rounding { Rounding, Shift, Wide }
 import ./span { Span }
 
 pub const max_order = 4
+pub const max_input_taps = 5
 
 pub type Order = Int where 1 <= it <= max_order
 pub type WordBits = Int where 2 <= it <= 32
@@ -12,8 +13,8 @@ pub type Coefficient = Int where -(1 << 31) <= it <= 1 << 31
 
 pub type Overflow = wrap | saturate
 
-// One past output's share of the sum. Subtracting a rounded product isn't the same as negating its
-// coefficient, so the two signs are kept apart.
+// One input's or past output's share of the sum. Subtracting a rounded product isn't the same as
+// negating its coefficient, so the two signs are kept apart.
 pub data Tap {
   coefficient: Coefficient = 0,
   is_subtracted: Bool = false,
@@ -23,8 +24,9 @@ pub data Tap {
 
 pub data Filter {
   word_bits: WordBits,
-  fraction_bits: Shift,                // A coefficient of 1.0 is 1 << fraction_bits.
+  fraction_bits: Shift,  // A coefficient of 1.0 is 1 << fraction_bits.
   accumulator_bits: AccumulatorBits?,  // With none, it's wide enough for any sum.
+  input_taps: [Tap?; max_input_taps] = [none; max_input_taps],  // Any of these can be left out.
   order: Order,
   tap_count: Order,        // This many were described, counting any last ones of 0.
   taps: [Tap; max_order],  // The first is for the latest output. Those past `order` add nothing.
@@ -34,6 +36,10 @@ pub data Filter {
 }
   where taps.all(tap => tap.kept_bits <= fraction_bits)
     and taps.all(tap => tap.kept_bits < (accumulator_bits else 96))
+    and input_taps.all(tap => kept_bits_of(tap) <= fraction_bits)
+    and input_taps.all(tap => kept_bits_of(tap) < (accumulator_bits else 96))
+
+inline fn kept_bits_of(tap: Tap?) -> Shift { tap?.kept_bits else 0 }
 
 // All that a filter remembers. The latest output is first, and those past the order are 0.
 pub data State { outputs: [i32; max_order], carry: Int = 0 }
@@ -53,9 +59,15 @@ pub fn Tap.signed_coefficient(self) -> Int {
 // Returns how many fraction bits the sum has, which is as many as its finest product.
 pub inline fn Filter.sum_fraction_bits(self) -> Shift {
   claim every tap in @taps { tap.kept_bits <= result }
+  claim every tap in @input_taps { kept_bits_of(tap) <= result }
   claim any tap in @taps { tap.kept_bits == result }
+    or any tap in @input_taps { kept_bits_of(tap) == result }
 
-  max(max(@taps[0].kept_bits, @taps[1].kept_bits), max(@taps[2].kept_bits, @taps[3].kept_bits))
+  [y1, y2, y3, y4] = @taps
+  [x0, x1, x2, x3, x4] = @input_taps
+  of_outputs = max(max(y1.kept_bits, y2.kept_bits), max(y3.kept_bits, y4.kept_bits))
+  of_inputs = max(max(kept_bits_of(x0), kept_bits_of(x1)), max(kept_bits_of(x2), kept_bits_of(x3)))
+  max(of_outputs, max(of_inputs, kept_bits_of(x4)))
 }
 
 // Lowers the order past any last taps of 0. They stay, since they can set the sum's fraction bits.

@@ -24,7 +24,11 @@ fn wrap(value: i128, bits: Int) -> i128 {
   if unsigned >= power_of_two(bits - 1) { unsigned - power_of_two(bits) } else { unsigned }
 }
 
-fn finest_bits(filter: Filter) -> Int { filter.taps.map(tap => tap.kept_bits).max() else 0 }
+fn finest_bits(filter: Filter) -> Int {
+  (input_taps(filter) + filter.taps).map(tap => tap.kept_bits).max() else 0
+}
+
+pub fn input_taps(filter: Filter) -> List<Tap> { filter.input_taps.filter_map(tap => tap) }
 
 // Returns the next state, and whether anything overflowed on the way.
 pub fn step(filter: Filter, state: State) -> (State, Bool) {
@@ -72,17 +76,50 @@ pub fn plain_filter(word_bits: Int, fraction_bits: Int, coefficients: [Int]) -> 
 
 fn any_rounding(edit rng: Rng) -> Rounding { Rounding.all[rng.below(Rounding.all.size)] }
 
+fn any_product(edit rng: Rng, take tap: Tap, may_round: Bool) -> Tap {
+  if rng.chance(0.5) {
+    tap = Tap { ..tap, coefficient: -tap.coefficient, is_subtracted: true }
+  }
+
+  if may_round and tap.kept_bits > 0 and rng.chance(0.8) {
+    tap = Tap { ..tap, kept_bits: rng.below(tap.kept_bits), rounding: any_rounding(edit rng) }
+  }
+
+  tap
+}
+
+// Gives a filter exact input taps, from x0 on.
+pub fn with_input_taps(take filter: Filter, coefficients: [Int]) -> Filter {
+  for k, coefficient in coefficients {
+    filter.input_taps[k] = Tap { coefficient, kept_bits: filter.fraction_bits }
+  }
+
+  filter
+}
+
+// Gives a filter some of the five input taps, with coefficients up to `limit`.
+pub fn with_any_input_taps(edit rng: Rng, take filter: Filter, limit: Int) -> Filter {
+  sure = rng.below(5)
+  for k in 0..5 {
+    if k == sure or rng.chance(0.3) {
+      coefficient = rng.below(2 * limit + 1) - limit
+      filter.input_taps[k] = Tap { coefficient, kept_bits: filter.fraction_bits }
+    }
+  }
+
+  filter
+}
+
 // Keeps a filter's poles and its word, and draws all of its other choices.
 pub fn with_any_arithmetic(edit rng: Rng, take filter: Filter) -> Filter {
   rounds_products = rng.chance(0.5)
   for k in 0..filter.tap_count {
-    edit tap = filter.taps[k]
-    if rng.chance(0.5) {
-      tap = Tap { ..tap, coefficient: -tap.coefficient, is_subtracted: true }
-    }
+    filter.taps[k] = any_product(edit rng, filter.taps[k], rounds_products)
+  }
 
-    if rounds_products and tap.kept_bits > 0 and rng.chance(0.8) {
-      tap = Tap { ..tap, kept_bits: rng.below(tap.kept_bits), rounding: any_rounding(edit rng) }
+  for k in 0..5 {
+    if filter.input_taps[k] is some(tap) {
+      filter.input_taps[k] = any_product(edit rng, tap, rounds_products)
     }
   }
 

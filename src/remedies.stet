@@ -1,6 +1,6 @@
 // Other arithmetic for the same coefficients and word, surveyed and ranked.
 import parallel
-import ./filter { Filter, Tap }
+import ./filter { Filter, Tap, max_input_taps }
 import ./overflow
 import ./rounding { Rounding }
 import ./survey { Limits, Survey }
@@ -79,6 +79,12 @@ fn rounding_everywhere(take filter: Filter, rounding: Rounding) -> Filter {
     if is_rounded(filter, filter.taps[k]) { filter.taps[k].rounding = rounding }
   }
 
+  for k in 0..max_input_taps {
+    if filter.input_taps[k] is some(tap) and is_rounded(filter, tap) {
+      filter.input_taps[k] = Tap { ..tap, rounding }
+    }
+  }
+
   filter
 }
 
@@ -86,12 +92,9 @@ fn rounding_everywhere(take filter: Filter, rounding: Rounding) -> Filter {
 fn with_exact_products(filter: Filter) -> Filter {
   if not rounds_products(filter) { return filter }
   var exact = Filter { ..filter, accumulator_bits: none }
-  for k, tap in filter.taps[..filter.tap_count] {
-    exact.taps[k] = Tap {
-      coefficient: tap.coefficient,
-      is_subtracted: tap.is_subtracted,
-      kept_bits: filter.fraction_bits,
-    }
+  for k, tap in filter.taps[..filter.tap_count] { exact.taps[k] = made_exact(filter, tap) }
+  for k, given in filter.input_taps {
+    exact.input_taps[k] = given.map(tap => made_exact(filter, tap))
   }
 
   if filter.accumulator_bits is some(bits) {
@@ -100,6 +103,14 @@ fn with_exact_products(filter: Filter) -> Filter {
   }
 
   exact
+}
+
+fn made_exact(filter: Filter, tap: Tap) -> Tap {
+  Tap {
+    coefficient: tap.coefficient,
+    is_subtracted: tap.is_subtracted,
+    kept_bits: filter.fraction_bits,
+  }
 }
 
 // Saturating the output is no use if the accumulator has already wrapped.
@@ -120,12 +131,16 @@ fn is_rounded(filter: Filter, tap: Tap) -> Bool {
   tap.coefficient != 0 and tap.kept_bits < filter.fraction_bits
 }
 
-fn rounds_products(filter: Filter) -> Bool { filter.taps.any(tap => is_rounded(filter, tap)) }
+fn rounds_products(filter: Filter) -> Bool {
+  filter.taps.any(tap => is_rounded(filter, tap))
+    or filter.input_taps.any(given => given is some(tap) and is_rounded(filter, tap))
+}
 
 fn changes(from: Filter, to: Filter) -> List<Text> {
   var names = List<Text>()
   is_made_exact = rounds_products(from) and not rounds_products(to)
-  if to.rounding != from.rounding or (to.taps != from.taps and not is_made_exact) {
+  has_other_taps = to.taps != from.taps or to.input_taps != from.input_taps
+  if to.rounding != from.rounding or (has_other_taps and not is_made_exact) {
     names.push(to.rounding.advice)
   }
 

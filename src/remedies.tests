@@ -51,6 +51,19 @@ test "a remedy keeps a last tap of 0, and makes it exact along with the others" 
   expect description.lines(with_exact_products(filter)).has("y2 add 0")
 }
 
+test "a remedy rounds an input's product its own way, or makes it exact" {
+  filter = description.parse(
+    "word 8\nfraction 4\nx1 add 5 drop 2 ceiling\ny1 add 9\nrounding floor\noverflow wrap"
+  )
+  input_lines = Map.of(candidates(filter), candidate => {
+    (changes(filter, candidate).join(", "), description.lines(candidate)[2])
+  })
+
+  expect input_lines.get("truncate down") == "x1 add 5 drop 2 floor"
+  expect input_lines.get("round to nearest") == "x1 add 5 drop 2 nearest"
+  expect input_lines.get("round only the sum") == "x1 add 5"
+}
+
 test "each candidate is the same filter, with its own label and a valid description" (seed: u64) {
   filter = model.small_filter(seed, 10)
   expect Set.of(labels(filter)).size == candidates(filter).size
