@@ -1,4 +1,4 @@
-// A fixed-point filter whose input has gone to zero, so that only its feedback is left.
+// A fixed-point filter whose input is held steady, so that only its feedback can keep it moving.
 import ./meaning
 import ./rounding { Rounding, Shift, Wide }
 import ./span { Span }
@@ -27,6 +27,7 @@ pub data Filter {
   fraction_bits: Shift,  // A coefficient of 1.0 is 1 << fraction_bits.
   accumulator_bits: AccumulatorBits?,  // With none, it's wide enough for any sum.
   input_taps: [Tap?; max_input_taps] = [none; max_input_taps],  // Any of these can be left out.
+  input: i32 = 0,  // Each of those taps has this at every sample.
   order: Order,
   tap_count: Order,        // This many were described, counting any last ones of 0.
   taps: [Tap; max_order],  // The first is for the latest output. Those past `order` add nothing.
@@ -84,6 +85,8 @@ pub fn Filter.with_least_order(self) -> Filter {
   while order > 1 and @taps[order - 1].coefficient == 0 { order -= 1 }
   Filter { ..self, order }
 }
+
+pub fn Filter.at(self, input: Int) -> Filter { Filter { ..self, input: i32(input) } }
 
 pub fn Filter.outputs(self) -> Span { Span.of_word(@word_bits) }
 
@@ -143,8 +146,22 @@ pub inline fn Filter.sum(self, state: State) -> i128 {
   claim result == meaning.exact_sum(self, state)
 
   var sum = i128(state.carry)
+  if @input != 0 { sum += @input_sum() }
   for k in 0..max_order {
     if k < @order { sum += @term(k, state.outputs[k]) }
+  }
+
+  sum
+}
+
+// Adds up the input's rounded products, which are the same at every sample.
+pub fn Filter.input_sum(self) -> i128 {
+  claim result == meaning.input_sum(self)
+  claim never panics
+
+  var sum = i128(0)
+  for k in 0..max_input_taps {
+    if @input_taps[k] is some(tap) { sum += @product(tap, @input) }
   }
 
   sum
@@ -155,8 +172,16 @@ inline fn Filter.term(self, k: Int, output: i32) -> Int {
   claim result == meaning.share(self, k, output)
   claim never panics
 
-  tap = @taps[k]
-  var product = tap.coefficient * output
+  @product(@taps[k], output)
+}
+
+inline fn Filter.product(self, tap: Tap, value: i32) -> Int {
+  proved require tap.kept_bits <= @sum_fraction_bits()
+  claim result == meaning.product(self, tap, value)
+  claim -(1 << 62) <= result <= 1 << 62
+  claim never panics
+
+  var product = tap.coefficient * value
   if tap.kept_bits < @fraction_bits {
     rounded = tap.rounding.apply(product, @fraction_bits - tap.kept_bits)
     product = Int(rounded) << (@sum_fraction_bits() - tap.kept_bits)

@@ -34,6 +34,15 @@ test "a narrow accumulator wraps before the output can saturate" {
   expect outputs_after(filter, [79, -79, 0, 0], 1) == [-78]
 }
 
+test "each input tap adds its own rounded product at every sample" {
+  var filter = model.with_input_taps(plain_filter(8, 2, [2]), [3, 3]).at(5)
+  expect outputs_after(filter, [0, 0, 0, 0], 5) == [8, 12, 14, 15, 15]
+
+  // This takes away 15 / 4, rounded up.
+  filter.input_taps[1] = Tap { coefficient: 3, is_subtracted: true, rounding: :ceiling }
+  expect filter.input_sum() == 15 - 16
+}
+
 // Half of the draws are at an end of the span.
 fn draw(edit rng: Rng, span: Span) -> Int {
   match rng.below(4) {
@@ -50,7 +59,11 @@ test "a step agrees with the model at every width" (seed: u64) {
     limit = 1 << draw(edit rng, Span { low: 0, high: 31 })
     coefficients = List.filled_by(order, _ => draw(edit rng, Span { low: -limit, high: limit }))
     word_bits = draw(edit rng, Span { low: 2, high: 32 })
-    plain = plain_filter(word_bits, draw(edit rng, Span { low: 0, high: 31 }), coefficients)
+    var plain = plain_filter(word_bits, draw(edit rng, Span { low: 0, high: 31 }), coefficients)
+    if rng.chance(0.5) {
+      plain = model.with_any_input_taps(edit rng, plain, limit).at(draw(edit rng, plain.outputs()))
+    }
+
     filter = model.with_any_arithmetic(edit rng, plain)
     var state = State { outputs: [0; 4], carry: draw(edit rng, filter.carries()) }
     for k in 0..order { state.outputs[k] = i32(draw(edit rng, filter.outputs())) }

@@ -2,7 +2,7 @@
 // compiled. Each way of stepping a filter is proved to agree with it.
 part proofs/wrapping
 
-import ./filter { Filter, Overflow, State, Tap, max_order }
+import ./filter { Filter, Overflow, State, Tap, max_input_taps, max_order }
 import ./rounding { Shift, leftover_of, rounded }
 
 // The filter goes from one state to the other in a sample.
@@ -16,19 +16,44 @@ pub spec fn steps_to(filter: Filter, from: State, to: State) -> Bool {
 
 pub spec fn exact_sum(filter: Filter, state: State) -> Int {
   state.carry
+    + input_sum(filter)
     + share(filter, 0, state.outputs[0])
     + share(filter, 1, state.outputs[1])
     + share(filter, 2, state.outputs[2])
     + share(filter, 3, state.outputs[3])
 }
 
-// What tap `k` adds to the sum. Its product is exact, then rounded, and then lined up with the
-// rest.
+pub spec fn input_sum(filter: Filter) -> Int {
+  opaque
+
+  claim if filter.input == 0 { result == 0 }
+  claim -(5 << 62) <= result <= 5 << 62
+
+  input_share(filter, 0)
+    + input_share(filter, 1)
+    + input_share(filter, 2)
+    + input_share(filter, 3)
+    + input_share(filter, 4)
+}
+
+pub spec fn input_share(filter: Filter, k: Int) -> Int {
+  require 0 <= k < max_input_taps
+
+  if filter.input_taps[k] is some(tap) { product(filter, tap, filter.input) } else { 0 }
+}
+
+// What the feedback's tap `k` adds to the sum.
 pub spec fn share(filter: Filter, k: Int, output: Int) -> Int {
   if not 0 <= k < filter.order { return 0 }
-  tap = filter.taps[k]
-  product = rounded(tap.rounding, tap.coefficient * output, filter.fraction_bits - tap.kept_bits)
-  aligned = product * (1 << (filter.sum_fraction_bits() - tap.kept_bits))
+  product(filter, filter.taps[k], output)
+}
+
+// A product is exact, then rounded, and then lined up with the rest.
+pub spec fn product(filter: Filter, tap: Tap, value: Int) -> Int {
+  require tap.kept_bits <= filter.sum_fraction_bits()
+
+  kept = rounded(tap.rounding, tap.coefficient * value, filter.fraction_bits - tap.kept_bits)
+  aligned = kept * (1 << (filter.sum_fraction_bits() - tap.kept_bits))
   if tap.is_subtracted { -aligned } else { aligned }
 }
 

@@ -34,8 +34,10 @@ pub fn input_taps(filter: Filter) -> List<Tap> { filter.input_taps.filter_map(ta
 pub fn step(filter: Filter, state: State) -> (State, Bool) {
   finest = finest_bits(filter)
   var sum = i128(state.carry)
-  for k, tap in filter.taps[..filter.tap_count] {
-    product = i128(tap.coefficient) * state.outputs[k]
+  var terms = input_taps(filter).map(tap => (tap, filter.input))
+  for k, tap in filter.taps[..filter.tap_count] { terms.push((tap, state.outputs[k])) }
+  for (tap, value) in terms {
+    product = i128(tap.coefficient) * value
     rounded = divide(product, power_of_two(filter.fraction_bits - tap.kept_bits), tap.rounding)
     aligned = rounded * power_of_two(finest - tap.kept_bits)
     sum = if tap.is_subtracted { sum - aligned } else { sum + aligned }

@@ -72,6 +72,7 @@ pub type Stepper {
   has_plain_products: Bool,  // If so, each is just an output times its factor.
   factors: [i32; max_order],
   products: [Product; max_order],
+  input_sum: Int,  // This is wrapped to 64 bits.
   sum: Rounder,
   spare_bits: SpareBits,   // A 64-bit lane has this many more than the accumulator.
   word_spare_bits: Shift,  // And a 32-bit lane has this many more than the word.
@@ -79,6 +80,7 @@ pub type Stepper {
   high: i32,
 }
   claim @sum == Rounder.new(@filter.rounding, @filter.sum_fraction_bits())
+  claim @input_sum == wrapped(meaning.input_sum(@filter), 64)
   claim every k, tap in @filter.taps { @products[k] == Product.new(@filter, tap) }
   claim every k, tap in @filter.taps {
     if @has_plain_products { plain_factor(@filter, tap) == @factors[k] }
@@ -108,6 +110,7 @@ pub fn Stepper.new(filter: Filter) -> Stepper {
     has_plain_products,
     factors,
     products,
+    input_sum: Int.wrap(filter.input_sum()),
     sum: Rounder.new(filter.rounding, filter.sum_fraction_bits()),
     spare_bits: if acts_as(filter, 64) { 0 } else { 64 - min(filter.accumulator_bits else 64, 64) },
     word_spare_bits: 32 - filter.word_bits,
@@ -183,7 +186,7 @@ inline fn Stepper.add_up(self, from: Cursor) -> Int {
   claim @adds_up_to(from.state(), result)
 
   proof products_are_shares(self, from.state())
-  var sum = from.carry
+  var sum = from.carry +% @input_sum
   if @has_plain_products {
     [c1, c2, c3, c4] = @factors
     return sum +% Int(c4) * from.y4 +% Int(c3) * from.y3 +% Int(c2) * from.y2 +% Int(c1) * from.y1
@@ -332,6 +335,7 @@ inline fn Stepper.lane_in_32_bits(
   }
 
   if carries { sum = sum +% block.carries[lane] }
+  sum = sum +% i32.wrap(@input_sum)
   spec state = block.get(lane)
   prove if @filter.can_hold(state) { sum == wrapped(exact_sum(@filter, state), 32) } by {
     products_are_shares(self, state)
@@ -487,7 +491,7 @@ inline fn Stepper.sums_in_64_bits(
   for k in 0..wide_vector {
     (y1, y2) = (block.outputs[0][at + k], block.outputs[1][at + k])
     near = if is_plain { Int(c1) * y1 +% Int(c2) * y2 } else { p1.of(y1) +% p2.of(y2) }
-    sums[k] = near +% block.carries[at + k]
+    sums[k] = near +% block.carries[at + k] +% @input_sum
     prove @starts_sum(block.get(at + k), sums[k]) by {
       products_are_shares(self, block.get(at + k))
     }

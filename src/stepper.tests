@@ -19,7 +19,11 @@ fn any_filter(edit rng: Rng) -> Filter {
     List.filled_by(1 + rng.below(4), _ => { draw(edit rng, Span { low: -limit, high: limit }) })
 
   word_bits = draw(edit rng, Span { low: 2, high: 32 })
-  plain = plain_filter(word_bits, draw(edit rng, Span { low: 0, high: 31 }), coefficients)
+  var plain = plain_filter(word_bits, draw(edit rng, Span { low: 0, high: 31 }), coefficients)
+  if rng.chance(0.5) {
+    plain = model.with_any_input_taps(edit rng, plain, limit).at(draw(edit rng, plain.outputs()))
+  }
+
   var filter = model.with_any_arithmetic(edit rng, plain)
   if rng.chance(0.4) {
     filter.accumulator_bits = [32, 32, 33, 63, 64, 65][rng.below(6)]
@@ -55,4 +59,12 @@ test "a filter gets the narrowest lanes that hold its sum" {
   expect Stepper.new(plain_filter(16, 14, [31313, -14991])).accumulator == :bits32
   expect Stepper.new(plain_filter(16, 15, [62626, -29982])).accumulator == :bits64
   expect Stepper.new(plain_filter(32, 31, [1 << 31, -(1 << 31), 1 << 30])).accumulator == :wider
+}
+
+test "an input's products can add up to more than 64 bits" {
+  plain = Filter { ..plain_filter(32, 31, [1 << 30]), accumulator_bits: each(32, 63, 64, 65, 96) }
+  filter = model.with_input_taps(plain, [1 << 31, 1 << 31, 1 << 31, 1 << 31, 1 - (1 << 31) / 3])
+    .at(each(-(1 << 31), (1 << 31) - 1))
+  state = State { outputs: [12345, 0, 0, 0] }
+  expect Stepper.new(filter).next(Cursor.at(state)).state() == model.step(filter, state).0
 }

@@ -22,9 +22,12 @@ spec fn Stepper.is_64_bit_kind(self, is_long: Bool, is_plain: Bool, wraps: Bool)
     and wraps == (@filter.overflow == :wrap)
 }
 
-// The sum has the carry and the first two products.
+// The sum has the carry, the input's products and the first two of the feedback's.
 spec fn Stepper.starts_sum(self, state: State, sum: Int) -> Bool {
-  near = state.carry + share(@filter, 0, state.outputs[0]) + share(@filter, 1, state.outputs[1])
+  near = state.carry
+    + meaning.input_sum(@filter)
+    + share(@filter, 0, state.outputs[0])
+    + share(@filter, 1, state.outputs[1])
   not @filter.can_hold(state) or sum == wrapped(near, 64)
 }
 
