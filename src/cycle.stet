@@ -2,7 +2,10 @@
 part proofs/cycle
 
 import ./filter { Filter, State }
+import ./level { are_rests }
+import ./span { Span }
 import ./stepper { Cursor, Stepper }
+import ./meaning
 
 pub type Cycle {
   pub readonly start: State,
@@ -10,8 +13,9 @@ pub type Cycle {
   pub readonly low: i32,  // These are its least and greatest outputs.
   pub readonly high: i32,
   pub readonly overflows: Bool,
+  rests: Span,  // These are the filter's level, rounded down and up.
 }
-  claim @low <= @high
+  claim @low <= @high and @rests.low <= @rests.high
 
 // Returns the cycle that `member` has to be on. It starts at its greatest state, so it's the same
 // for any member.
@@ -65,7 +69,7 @@ pub fn replay(filter: Filter, start: State, period: Int) -> Cycle {
   }
 
   if state != start { panic("a search found a cycle that doesn't close") }
-  Cycle { start, period, low, high, overflows }
+  Cycle { start, period, low, high, overflows, rests: level.rests(filter) }
 }
 
 pub spec fn state_after(filter: Filter, start: State, samples: Int) -> State {
@@ -91,6 +95,7 @@ pub spec fn Cycle.has(self, filter: Filter, state: State) -> Bool {
 // reaches both ends, and it's put down to overflow just if one of its steps overflows.
 pub spec fn Cycle.is_true_of(self, filter: Filter) -> Bool {
   @period >= 1
+    and are_rests(filter, @rests)
     and state_after(filter, @start, @period) == @start
     and every n in 1..@period { state_after(filter, @start, n) != @start }
     and every n in 0..@period { @low <= output_after(filter, @start, n) <= @high }
@@ -99,13 +104,35 @@ pub spec fn Cycle.is_true_of(self, filter: Filter) -> Bool {
     and @overflows == any n in 0..@period { filter.step(state_after(filter, @start, n)).overflowed }
 }
 
-// Returns the furthest that the output gets from zero.
-pub fn Cycle.peak(self) -> Int { max(-Int(@low), Int(@high)) }
+// Returns the furthest that the output gets from the level, rounded up, or 0 if it's at rest.
+pub fn Cycle.peak(self) -> Int {
+  claim result >= 0 and (result == 0) == (@low == @high and @rests.has(@low))
+
+  if @low == @high and @rests.has(@low) { return 0 }
+  Span { low: @low, high: @high }.furthest_from(@rests)
+}
+
+// A cycle is a hum unless its output stays at one value that's less than 1 from the level.
+pub proof fn only_rest_has_no_peak(filter: Filter, cycle: Cycle) {
+  require cycle.is_true_of(filter), meaning.leak(filter) > 0
+
+  spec first = cycle.start.outputs[0]
+  spec is_steady = every n in 0..cycle.period { output_after(filter, cycle.start, n) == first }
+  claim (cycle.peak() == 0) == (is_steady and meaning.is_near_level(filter, first))
+
+  prove output_after(filter, cycle.start, 0) == first
+  level.rests_are_near_the_level(filter, cycle.rests, first)
+}
 
 pub proof fn peak_is_reached_and_never_passed(filter: Filter, cycle: Cycle) {
-  require cycle.is_true_of(filter)
-  claim any n in 0..cycle.period { output_after(filter, cycle.start, n).abs() == cycle.peak() }
-  claim every n in 0..cycle.period { output_after(filter, cycle.start, n).abs() <= cycle.peak() }
+  require cycle.is_true_of(filter), cycle.peak() > 0
+  claim any n in 0..cycle.period {
+    cycle.rests.distance_to(output_after(filter, cycle.start, n)) == cycle.peak()
+  }
+
+  claim every n in 0..cycle.period {
+    cycle.rests.distance_to(output_after(filter, cycle.start, n)) <= cycle.peak()
+  }
 }
 
 fn Cycle.size_key(self) -> (Int, Int, State) { (@peak(), Int(@high) - @low, @start) }
@@ -126,7 +153,7 @@ pub spec fn Tally.keeps(self, cycle: Cycle) -> Bool { @kept.has(cycle) }
 
 pub fn Tally.new(room: Int) -> Tally { Tally { room } }
 
-// A cycle whose output stays at zero is the filter at rest, whatever it carries, and isn't counted.
+// A cycle with no peak is the filter at rest, whatever it carries, and isn't counted.
 pub fn Tally.add(edit self, cycle: Cycle) {
   claim @peak == max(old @peak, cycle.peak())
   claim @count == old @count + Int(cycle.peak() > 0)

@@ -16,6 +16,7 @@ test "a cycle is the same from each of its states" {
     low: -3,
     high: 3,
     overflows: false,
+    rests: Span { low: 0, high: 0 },
   }
 }
 
@@ -52,4 +53,15 @@ test "a carry that never reaches the output isn't a hum" {
   carrying = Filter { ..ringing(), carries_error: true }
   tally.add(Cycle.through(Stepper.new(carrying), State { outputs: [0; 4], carry: 3 }, 1))
   expect tally == Tally.new(1)
+}
+
+test "a peak is measured from the level, and an output that sticks beside it has none" {
+  // Its level is 10 / 3, and rounding down leaves it stuck at 1, 2 or 3.
+  filter = Filter { ..model.with_input_taps(plain_filter(8, 3, [5]), [1]).at(10), rounding: :floor }
+  stuck = [1, 2, 3].map(output => replay(filter, State { outputs: [i32(output), 0, 0, 0] }, 1))
+  expect stuck.map(Cycle.peak) == [3, 2, 0]
+
+  // With its error carried, it goes 3 3 4.
+  carrying = Filter { ..filter, carries_error: true }
+  expect replay(carrying, State { outputs: [4, 0, 0, 0], carry: 0 }, 3).peak() == 1
 }

@@ -57,6 +57,50 @@ pub spec fn product(filter: Filter, tap: Tap, value: Int) -> Int {
   if tap.is_subtracted { -aligned } else { aligned }
 }
 
+// The level is this over the leak.
+pub spec fn level_times_leak(filter: Filter) -> Int {
+  [x0, x1, x2, x3, x4] = filter.input_taps
+  filter.input * (signed(x0) + signed(x1) + signed(x2) + signed(x3) + signed(x4))
+}
+
+// This is positive in a stable filter.
+pub spec fn leak(filter: Filter) -> Int {
+  (1 << filter.fraction_bits)
+    - fed_back(filter, 0)
+    - fed_back(filter, 1)
+    - fed_back(filter, 2)
+    - fed_back(filter, 3)
+}
+
+spec fn fed_back(filter: Filter, k: Int) -> Int {
+  if 0 <= k < filter.order { signed(filter.taps[k]) } else { 0 }
+}
+
+spec fn signed(given: Tap?) -> Int {
+  tap = given else return 0
+  if tap.is_subtracted { -tap.coefficient } else { tap.coefficient }
+}
+
+// The output is less than 1 from the level.
+pub spec fn is_near_level(filter: Filter, output: Int) -> Bool {
+  (output * leak(filter) - level_times_leak(filter)).abs() < leak(filter)
+}
+
+// A filter that doesn't leak is only ever searched at an input of 0.
+pub spec fn level_rounded_down(filter: Filter) -> Int {
+  opaque
+
+  if leak(filter) > 0 { level_times_leak(filter).floor_div(leak(filter)) } else { 0 }
+}
+
+pub spec fn level_rounded_up(filter: Filter) -> Int {
+  opaque
+
+  claim 0 <= result - level_rounded_down(filter) <= 1
+
+  if leak(filter) > 0 { -(-level_times_leak(filter)).floor_div(leak(filter)) } else { 0 }
+}
+
 pub spec fn held_sum(filter: Filter, sum: Int) -> Int {
   if filter.accumulator_bits is some(bits) { wrapped(sum, bits) } else { sum }
 }

@@ -3,6 +3,7 @@
 import random { Rng }
 import ./filter { Filter, State, Tap }
 import ./rounding { Rounding }
+import ./span { Span }
 
 fn power_of_two(exponent: Int) -> i128 { i128(1) << exponent }
 
@@ -164,11 +165,43 @@ pub fn weigh(weights: [Int], state: State) -> Int {
   sum
 }
 
-// A cycle's states, with the greatest first.
-pub data Loop { states: List<State>, overflows: Bool }
+// Returns the level as a fraction.
+fn level(filter: Filter) -> (i128, i128) {
+  if filter.input == 0 { return (0, 1) }
+  signed_sum = input_taps(filter).sum(signed)
+  (i128(filter.input) * signed_sum, power_of_two(filter.fraction_bits) - filter.taps.sum(signed))
+}
 
+fn signed(tap: Tap) -> Int {
+  if tap.is_subtracted { -tap.coefficient } else { tap.coefficient }
+}
+
+// Returns how far an output is from the level, rounded up.
+pub fn distance(filter: Filter, output: Int) -> Int {
+  (above, below) = level(filter)
+  Int(divide((below * output - above).abs(), below, :ceiling))
+}
+
+fn is_near_level(filter: Filter, output: Int) -> Bool {
+  (above, below) = level(filter)
+  (below * output - above).abs() < below
+}
+
+// Returns a few values around what these weights make of outputs that are at the level.
+pub fn span_near_level(edit rng: Rng, filter: Filter, weights: [Int]) -> Span {
+  (above, below) = level(filter)
+  middle = Int(above / below) * weights.sum()
+  Span { low: middle - rng.below(6), high: middle + rng.below(6) }
+}
+
+// A cycle's states, with the greatest first.
+pub data Loop { filter: Filter, states: List<State>, overflows: Bool }
+
+// It's 0 just if the filter is at rest.
 pub fn Loop.peak(self) -> Int {
-  @states.map(state => Int(state.outputs[0]).abs()).max() else 0
+  outputs = @states.map(state => Int(state.outputs[0]))
+  if outputs.min() == outputs.max() and is_near_level(@filter, outputs[0]) { return 0 }
+  outputs.map(output => distance(@filter, output)).max() else 0
 }
 
 // Every cycle of a filter, and the position in that list of the one that each state ends up in.
@@ -187,7 +220,7 @@ pub fn fates(filter: Filter) -> Fates {
       ring = trail[entry..]
       top = ring.find_max_by(member => member) else 0
       overflows = ring.any(member => step(filter, member).1)
-      loops.push(Loop { states: ring[top..] + ring[..top], overflows })
+      loops.push(Loop { filter, states: ring[top..] + ring[..top], overflows })
     }
 
     end = ends.get(state) else (loops.size - 1)
@@ -199,7 +232,34 @@ pub fn fates(filter: Filter) -> Fates {
 
 // Returns a filter that has about 2 to the `state_bits` states or fewer. It's built from reflection
 // coefficients, so it's stable unless rounding them to a few bits spoils that.
-pub fn small_filter(seed: u64, state_bits: Int) -> Filter {
+pub fn small_filter(seed: u64, state_bits: Int) -> Filter { draw_filter(seed, state_bits, false) }
+
+// Returns one like it that has input taps, and an input whose level is in the word.
+pub fn driven_filter(seed: u64, state_bits: Int) -> Filter {
+  var rng = random.stream(seed, 2)
+  with_any_input(edit rng, draw_filter(seed, state_bits, true))
+}
+
+// The test that calls this is run with each of those two.
+pub fn each_small_filter(seed: u64, state_bits: Int) -> Filter {
+  each(small_filter(seed, state_bits), driven_filter(seed, state_bits))
+}
+
+// A third of the time, the level is as near to a rail as the input can take it.
+pub fn with_any_input(edit rng: Rng, filter: Filter) -> Filter {
+  (gain, leak) = level(filter.at(-1))
+  if leak <= 0 { return filter }
+  rail = power_of_two(filter.word_bits - 1)
+  var input = i128(rng.below(Int(2 * rail))) - rail
+  if gain != 0 {
+    target = if rng.chance(0.67) { input } else if rng.chance(0.5) { rail - 1 } else { -rail }
+    input = (target * leak / -gain).clamp(-rail, rail - 1)
+  }
+
+  filter.at(Int(input))
+}
+
+fn draw_filter(seed: u64, state_bits: Int, has_input_taps: Bool) -> Filter {
   var rng = random.new(seed)
   order = [1, 2, 2, 2, 3, 4][rng.below(6)]
   fraction_bits = 2 + rng.below(4)
@@ -213,7 +273,12 @@ pub fn small_filter(seed: u64, state_bits: Int) -> Filter {
   var word_bits = state_bits / order
   loop {
     var choices = copy rng
-    filter = with_any_arithmetic(edit choices, plain_filter(word_bits, fraction_bits, coefficients))
+    var plain = plain_filter(word_bits, fraction_bits, coefficients)
+    if has_input_taps {
+      plain = with_any_input_taps(edit choices, plain, 1 << fraction_bits)
+    }
+
+    filter = with_any_arithmetic(edit choices, plain)
     carry_bits = if filter.carries_error { finest_bits(filter) } else { 0 }
     if word_bits == 2 or order * word_bits + carry_bits <= state_bits { return filter }
     word_bits -= 1

@@ -14,6 +14,12 @@ pub fn Span.of_word(bits: Int) -> Span {
 
 pub fn Span.magnitude(self) -> Int { max(-@low, @high) }
 
+// Returns how far a value is from the further end.
+pub fn Span.distance_to(self, value: Int) -> Int { max(value - @low, @high - value) }
+
+// Returns the greatest distance between a value of each.
+pub fn Span.furthest_from(self, other: Span) -> Int { max(@high - other.low, other.high - @low) }
+
 pub fn Span.plus(self, other: Span) -> Span {
   Span { low: @low + other.low, high: @high + other.high }
 }

@@ -15,8 +15,8 @@ const min_sifted = 1 << 11
 // This keeps the polygons to a small part of a sweep's time, where they turn out not to help.
 const states_per_polygon = 256
 
-// Calls `found` once for each cycle whose states all lie in the region, unless its output stays
-// at zero. A filter has a cycle like that for each error that it can carry.
+// Calls `found` once for each cycle whose states all lie in the region, unless it's the filter
+// at rest. A filter can have a cycle like that for each error that it can carry.
 pub fn each_cycle(filter: Filter, region: Region, found: fn(Cycle)) {
   stepper = Stepper.new(filter)
   var walker = Walker.new(stepper, region)
@@ -40,7 +40,7 @@ pub fn each_cycle_from_edges(
   for stack in stacks {
     for depth in 0..stack.size {
       seed = State { ..stack.top, carry: stack.top.carry - depth }
-      if walker.walk_from(seed) is some(cycle) { found(cycle) }
+      if walker.walk_from(seed) is some(cycle) and cycle.peak() > 0 { found(cycle) }
     }
   }
 

@@ -23,15 +23,15 @@ test "a first-order filter sticks at each value in its dead band" {
 }
 
 test "a sweep of all states finds each of the model's cycles once" (seed: u64) {
-  filter = model.small_filter(seed, 10)
+  filter = model.each_small_filter(seed, 10)
   expect_finds(filter, Region.whole(filter), model.fates(filter).loops)
 }
 
 test "a sweep of a box finds just the cycles that stay in it" (seed: u64, slant: Slant) {
-  filter = model.small_filter(seed, 10)
+  filter = model.each_small_filter(seed, 10)
   var rng = random.stream(seed, 1), region = Region { ..Region.whole(filter), slant }
   for k in 0..filter.order {
-    region.axes[k] = Span { low: -rng.below(6), high: rng.below(6) }
+    region.axes[k] = model.span_near_level(edit rng, filter, slant.weights(k))
   }
 
   inside = model.fates(filter).loops
