@@ -7,6 +7,7 @@ part proofs/carries
 
 import ./cycle { Cycle, place_on_trail, state_after, stays_on_cycle }
 import ./filter { Filter, State }
+import ./level { is_rest }
 import ./meaning { exact_sum, held_sum, wrapped }
 import ./region { Region, cell_is_in_row, outputs_decide_the_row, row_is_counted }
 import ./rounding { leftover_of, room_rounds_the_same, rounded }
@@ -61,7 +62,7 @@ pub fn narrow(stepper: Stepper, region: Region) -> List<Region> {
   runs.map(run => box_of(region, run))
 }
 
-// The state is on a cycle that stays in the region, and whose output isn't always zero.
+// The state is on a cycle that stays in the region, and isn't the filter at rest.
 pub spec fn hums_in(filter: Filter, region: Region, state: State) -> Bool {
   opaque
 
@@ -104,7 +105,7 @@ inline fn add_image(stepper: Stepper, region: Region, run: Run, edit images: Lis
 
     next = stepper.next(cursor)
     size: Size = min(left, stepper.filter.rounding.room(next.carry, shift) + 1)
-    is_at_rest = next.y1 == 0 and cursor.state().is_within(0)
+    is_at_rest = stepper.is_at_rest(cursor, next)
     spec earlier = images
     if not is_at_rest and region.index_of(next.state()) is some(first) {
       proof cell_is_in_row(region, next.state())

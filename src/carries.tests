@@ -4,13 +4,13 @@ import ./model { plain_filter }
 import ./region { Slant }
 
 test "every state of each hum in a box is kept" (seed: u64, slant: Slant) {
-  var rng = random.stream(seed, 1), filter = model.small_filter(seed, 8)
+  var rng = random.stream(seed, 1), filter = model.each_small_filter(seed, 8)
   if filter.sum_fraction_bits() == 0 { return }
   filter.carries_error = true
   var region = Region { ..Region.whole(filter), slant }
   for k in 0..filter.order {
     if rng.chance(0.5) {
-      region.axes[k] = Span { low: -rng.below(6), high: rng.below(6) }
+      region.axes[k] = model.span_near_level(edit rng, filter, slant.weights(k))
     }
   }
 

@@ -11,6 +11,7 @@ import ./cycle {
   Cycle, is_on_trail, place_on_trail, state_after, stays_on_cycle, stays_on_trail, steps_add_up,
 }
 import ./filter { Filter, State }
+import ./level
 import ./region { Region, cell_is_in_row, outputs_decide_the_row, row_is_counted }
 import ./stepper { Cursor, Stepper }
 import ./walker { lies_in }
@@ -137,8 +138,7 @@ fn is_on_hum(stepper: Stepper, region: Region, state: State, edit budget: Int) -
     budget -= step_cost
     steps += 1
     next = stepper.next(cursor)
-    is_at_rest = next.y1 == 0 and cursor.state().is_within(0)
-    if is_at_rest or region.index_of(next.state()) is none { return false }
+    if stepper.is_at_rest(cursor, next) or region.index_of(next.state()) is none { return false }
     if next == start {
       budget -= steps * mark_cost
       return if budget >= 0 { true } else { none }

@@ -23,12 +23,12 @@ test "a rounding has one edge or two" {
 }
 
 test "the stacks hold a state of each hum in a box, and nothing else" (seed: u64, slant: Slant) {
-  var rng = random.stream(seed, 1), filter = model.small_filter(seed, 8)
+  var rng = random.stream(seed, 1), filter = model.each_small_filter(seed, 8)
   filter.carries_error = true
   var region = Region { ..Region.whole(filter), slant }
   for k in 0..filter.order {
     if rng.chance(0.5) {
-      region.axes[k] = Span { low: -rng.below(6), high: rng.below(6) }
+      region.axes[k] = model.span_near_level(edit rng, filter, slant.weights(k))
     }
   }
 
@@ -37,10 +37,10 @@ test "the stacks hold a state of each hum in a box, and nothing else" (seed: u64
     List.filled_by(stack.size, k => State { ..stack.top, carry: stack.top.carry - k })
   }))
 
-  hums = model.fates(filter).loops.filter(one => {
-    one.peak() > 0 and one.states.all(state => region.index_of(state) is not none)
-  })
+  inside = model.fates(filter).loops
+    .filter(one => { one.states.all(state => region.index_of(state) is not none) })
 
+  hums = inside.filter(one => one.peak() > 0)
   for hum in hums { expect hum.states.any(state => held.has(state)) }
   expect Set.of(hums.flat_map(hum => hum.states)).has_all(held)
 }

@@ -1,5 +1,5 @@
 // Where exact arithmetic would settle at a filter's steady input. Peaks are measured from there.
-import ./filter { Filter, max_input_taps }
+import ./filter { Filter, State, max_input_taps }
 import ./meaning { is_near_level, leak, level_times_leak }
 import ./span { Span }
 
@@ -45,6 +45,12 @@ pub inline fn rests(filter: Filter) -> Span {
 
 pub spec fn are_rests(filter: Filter, span: Span) -> Bool {
   span.low == meaning.level_rounded_down(filter) and span.high == meaning.level_rounded_up(filter)
+}
+
+// The step changes nothing, and its output is less than 1 from the level.
+pub spec fn is_rest(filter: Filter, from: State, to: State) -> Bool {
+  to == from
+    and meaning.level_rounded_down(filter) <= to.outputs[0] <= meaning.level_rounded_up(filter)
 }
 
 // These are the two rules as README.md words them, with each side multiplied by the leak.

@@ -2,7 +2,7 @@
 //
 // Each cycle has a crest, which is a state whose latest output is the cycle's greatest. In the run
 // from there, each output is u + z, where z is what rounding has added since the crest, and u is
-// exact arithmetic with the same wraps. So u is linear in the crest, and all the crests that wrap
+// exact arithmetic with the same wraps. So u is affine in the crest, and all the crests that wrap
 // alike step together as one convex polygon. A polygon is cut in two where its wraps differ, and
 // loses the parts that would have passed their crest whatever z is. A stable filter shrinks what's
 // left, and a box around it, widened by the reach of z, holds a later state of each of its cycles.
@@ -17,8 +17,8 @@ const max_magnitude = F64(1 << 22)
 const float_error = 1e-6
 const margin = 0.125
 
-// A polygon isn't stepped once z spans the word, and one step can only triple that. So no number
-// gets to 16 times the word's size.
+// A polygon isn't stepped once z spans the word, and one step can only triple that and add half a
+// word for the input. So no number gets to 16 times the word's size.
 const max_word_bits = 17
 
 const max_samples = 1 << 16
@@ -40,6 +40,7 @@ data Drift { latest: Interval = Interval {}, axes: [Interval; 3] = [Interval {};
 type Search {
   whole: Region,
   coefficients: (F64, F64),
+  input: F64,  // This is what the input adds at each sample, less any whole wraps.
   errors: Interval,  // This is what rounding can add at one sample, in output steps.
   response: (F64, F64) = (1.0, 0.0),  // The next term of the impulse response, and the one before.
   drifts: List<Drift> = [Drift {}],  // There's one for each number of samples since the crest.
@@ -50,7 +51,8 @@ type Search {
 
 spec data Count { polygons: Int }
 
-// Returns true if the outputs are those of a two-term recurrence and its rounding, modulo the word.
+// Returns true if the outputs are those of a two-term recurrence, its input and its rounding,
+// modulo the word.
 pub fn suit(filter: Filter) -> Bool {
   claim if result { 16 * (1 << filter.word_bits) <= 1 << 22 }
 
@@ -87,12 +89,16 @@ fn Search.new(filter: Filter, max_steps: Int) -> Search {
   // An accumulator with fewer whole bits than the word wraps first, and holds every cycle.
   whole_bits = (filter.accumulator_bits else 96) - filter.sum_fraction_bits()
   word = Span.of_word(min(filter.word_bits, whole_bits))
+  unit = 1 << filter.sum_fraction_bits()
+  modulus = word.size() * unit
+  input_sum = Int((filter.input_sum() + modulus / 2).floor_mod(modulus)) - modulus / 2
   Search {
     whole: Region { ..Region.whole(filter), word },
     coefficients: (
       F64(filter.taps[0].signed_coefficient()) / one,
       F64(filter.taps[1].signed_coefficient()) / one,
     ),
+    input: F64(input_sum) / F64(unit),
     errors: Interval {
       low: F64(errors.low) / one - float_error,
       high: F64(errors.high) / one + float_error,
@@ -151,7 +157,7 @@ fn Search.step(edit self, take polygon: List<Corner>, sample: Int, edit parts: L
   @steps_left -= 1
   if sample == @drifts.size { @add_drift() }
   for edit corner in polygon {
-    (corner.latest, corner.before) = (@next(corner.latest, corner.before), corner.latest)
+    (corner.latest, corner.before) = (@next(corner.latest, corner.before) + @input, corner.latest)
   }
 
   drift = @drifts[sample].latest

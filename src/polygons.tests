@@ -6,13 +6,17 @@ import ./model { plain_filter }
 import ./rounding { Rounding }
 
 // Its poles can be anywhere in the triangle of stable filters, or just outside it.
-fn any_biquad(edit rng: Rng, word_bits: Int) -> Filter {
+fn any_biquad(edit rng: Rng, word_bits: Int, has_input: Bool) -> Filter {
   fraction_bits = 1 + rng.below(12)
   one = 1 << fraction_bits
   second = if rng.chance(0.5) { rng.below(2 * one) - one } else { rng.below(one) / 4 - one }
   first = rng.below(2 * (one - second) + 1) - (one - second)
-  filter =
-    model.with_any_arithmetic(edit rng, plain_filter(word_bits, fraction_bits, [first, second]))
+  var filter = plain_filter(word_bits, fraction_bits, [first, second])
+  if has_input {
+    filter = model.with_any_input(edit rng, model.with_any_input_taps(edit rng, filter, one))
+  }
+
+  filter = model.with_any_arithmetic(edit rng, filter)
   Filter { ..filter, overflow: :wrap, carries_error: false }
 }
 
@@ -33,7 +37,7 @@ test "the boxes hold a state of each of the model's cycles, wherever the steps r
   seed: u64,
 ) {
   var rng = random.new(seed)
-  filter = any_biquad(edit rng, 2 + rng.below(5))
+  filter = any_biquad(edit rng, 2 + rng.below(5), each(false, true))
   if not suit(filter) { return }
   loops = model.fates(filter).loops
   for max_steps in [0, rng.below(30), 1000] {
@@ -46,7 +50,7 @@ test "the boxes hold a state of each of the model's cycles, wherever the steps r
 // output could be a cycle's, so it has to be in a box at some sample.
 test "a run that stays under its first output passes through a box" (seed: u64) {
   var rng = random.new(seed)
-  filter = any_biquad(edit rng, 7 + rng.below(max_word_bits - 6))
+  filter = any_biquad(edit rng, 7 + rng.below(max_word_bits - 6), each(false, true))
   if not suit(filter) { return }
   max_steps = 1 + rng.below(500)
   boxes = cover(filter, max_steps)
@@ -67,7 +71,7 @@ test "a run that stays under its first output passes through a box" (seed: u64) 
 // A polygon that's a single crest has no size of its own to hide a bound on z that's too small.
 test "at each sample, a run from a crest is in a box around one of that crest's parts" (seed: u64) {
   var rng = random.new(seed)
-  filter = any_biquad(edit rng, each(4 + rng.below(6), max_word_bits))
+  filter = any_biquad(edit rng, each(4 + rng.below(6), max_word_bits), each(false, true))
   if not suit(filter) { return }
   var search = Search.new(filter, 0)
   word = search.whole.word
@@ -112,8 +116,9 @@ fn expect_no_part_skipped(filter: Filter, max_steps: Int) {
 // Few parts hold a cycle that no other does, so this looks for the parts and not for the cycles.
 test "no part of a split polygon is skipped, wherever the steps run out" (seed: u64) {
   var rng = random.new(seed)
+  has_input = each(false, true)
   for _ in 0..20 {
-    filter = any_biquad(edit rng, 5 + rng.below(6))
+    filter = any_biquad(edit rng, 5 + rng.below(6), has_input)
     if suit(filter) { expect_no_part_skipped(filter, 1 + rng.below(300)) }
   }
 }
@@ -138,6 +143,13 @@ test "the widest word keeps every number within the floats' limit" {
   expect holds(cover(filter, 2000), State { outputs: [0; 4] })
 }
 
+test "so does the greatest input, since it's only taken modulo the word" {
+  one = 1 << 12
+  plain = plain_filter(max_word_bits, 12, [each(3 - 2 * one, 2 * one - 3), 1 - one])
+  filter = model.with_input_taps(plain, List.filled(5, (1 << 31) - 2049)).at(each(-65535, 65535))
+  expect not cover(filter, 2000).is_empty()
+}
+
 test "a polygon that's past the floats' limit stops the search" {
   sim.allow_panics(1)
   search = Search.new(plain_filter(16, 14, [31313, -14991]), 0)
@@ -152,8 +164,9 @@ test "a step in floats is within 2^-28 of the exact one, for numbers up to the l
   (c1, c2) = (rng.below(2 * one + 1) - one, rng.below(one + 1) - one / 2)
   (latest, before) = (rng.below(2 * limit) - limit, rng.below(2 * limit) - limit)
   search = Search.new(plain_filter(16, 30, [c1, c2]), 0)
-  next = search.next(F64(latest) / F64(one), F64(before) / F64(one))
-  exact = (i128(c1) * latest + i128(c2) * before) >> 30
+  input = each(0, rng.below(one << max_word_bits) - (one << (max_word_bits - 1)))
+  next = search.next(F64(latest) / F64(one), F64(before) / F64(one)) + F64(input) / F64(one)
+  exact = ((i128(c1) * latest + i128(c2) * before) >> 30) + input
   expect (exact - (next * F64(one)).to_int_clamped()).abs() <= one >> 28
 }
 

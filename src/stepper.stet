@@ -8,6 +8,7 @@ part proofs/stepper
 import cpu/simd512
 import ./filter { Coefficient, Filter, State, Tap, max_order }
 import ./lanes { Block, Lane, LaneCount, Row, vector, width }
+import ./level
 import ./meaning { exact_sum, share, shift_of_wrapped, wrap_twice, wrapped }
 import ./overflow
 import ./rounding { Rounding, Shift, leftover_of, rounded }
@@ -180,6 +181,14 @@ pub inline fn Stepper.next(self, from: Cursor) -> Cursor {
     y4: if order > 3 { from.y3 } else { 0 },
     carry: if @filter.carries_error { error } else { 0 },
   }
+}
+
+// Returns true if a step has changed nothing, beside the level. An output that stays put isn't
+// enough, since a carried error can still be building up.
+pub inline fn Stepper.is_at_rest(self, from: Cursor, to: Cursor) -> Bool {
+  claim result == level.is_rest(@filter, from.state(), to.state())
+
+  to == from and level.rests(@filter).has(to.y1)
 }
 
 inline fn Stepper.add_up(self, from: Cursor) -> Int {

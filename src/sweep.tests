@@ -1,4 +1,5 @@
 import random
+import ./filter { Tap }
 import ./model { Loop }
 import ./region { Slant }
 import ./rounding { Rounding }
@@ -71,12 +72,12 @@ fn expect_same_as_plain(filter: Filter, region: Region) {
 }
 
 test "a sweep that's large enough to sift finds what the plain one does" (seed: u64, slant: Slant) {
-  filter = model.small_filter(seed, 16)
+  filter = model.each_small_filter(seed, 16)
   expect_same_as_plain(filter, Region { ..Region.whole(filter), slant })
 }
 
 fn with_many_carries(seed: u64) -> Filter {
-  var rng = random.stream(seed, 1), filter = model.small_filter(seed, 8)
+  var rng = random.stream(seed, 1), filter = model.each_small_filter(seed, 8)
   filter = Filter { ..filter, fraction_bits: filter.fraction_bits + 4, carries_error: true }
   if filter.accumulator_bits is some(bits) { filter.accumulator_bits = bits + 4 }
   for edit tap in filter.taps[..filter.order] {
@@ -84,7 +85,17 @@ fn with_many_carries(seed: u64) -> Filter {
     tap.kept_bits += 4
   }
 
-  filter
+  for k in 0..5 {
+    if filter.input_taps[k] is some(tap) {
+      filter.input_taps[k] = Tap {
+        ..tap,
+        coefficient: 16 * tap.coefficient,
+        kept_bits: tap.kept_bits + 4,
+      }
+    }
+  }
+
+  model.with_any_input(edit rng, filter.at(0))
 }
 
 test "so does a sweep whose carries are stepped in runs" (seed: u64) {
@@ -110,9 +121,13 @@ test "so does a sweep of a wrapping biquad, which starts from polygons" (seed: u
   var rng = random.new(seed)
   second = -8 - rng.below(52)
   first = (63 - second - rng.below(64)) * (if rng.chance(0.5) { 1 } else { -1 })
-  filter = Filter {
+  var filter = Filter {
     ..model.plain_filter(8, 6, [first, second]),
     rounding: Rounding.all[rng.below(6)],
+  }
+
+  if each(false, true) {
+    filter = model.with_any_input(edit rng, model.with_any_input_taps(edit rng, filter, 64))
   }
 
   expect_same_as_plain(filter, Region.whole(filter))

@@ -124,32 +124,18 @@ pub proof fn carries_step_together(filter: Filter, from: State, later: State) {
 }
 
 proof fn rest_is_for_good(filter: Filter, state: State, samples: Int) {
-  require filter.can_hold(state),
-    state.outputs == [0, 0, 0, 0],
-    filter.step(state).state.outputs[0] == 0
+  require filter.step(state).state == state
   claim state_after(filter, state, samples) == state
 
-  shift = filter.sum_fraction_bits()
-  prove every k in 0..4 { meaning.share(filter, k, 0) == 0 }
-  prove exact_sum(filter, state) == state.carry
-  prove held_sum(filter, state.carry) == state.carry
-  prove -1 <= rounded(filter.rounding, state.carry, shift) <= 1 by { cases shift }
-  prove rounded(filter.rounding, state.carry, shift) == 0 by {
-    cases filter.accumulator_bits == shift + 1
-  }
-
-  prove filter.step(state).state == state
   if samples > 0 { rest_is_for_good(filter, state, samples - 1) }
 }
 
 // A hum's state is no state of rest, and has such a state on each side.
 pub spec fn goes_on(filter: Filter, region: Region, state: State) -> Bool {
   next = filter.step(state).state
-  region.has(next)
-    and (state.outputs != [0, 0, 0, 0] or next.outputs[0] != 0)
-    and any before: State {
-      hums_in(filter, region, before) and filter.step(before).state == state
-    }
+  region.has(next) and not is_rest(filter, state, next) and any before: State {
+    hums_in(filter, region, before) and filter.step(before).state == state
+  }
 }
 
 proof fn hum_goes_on(filter: Filter, region: Region, state: State) {
@@ -174,7 +160,7 @@ pub proof fn cycle_goes_on(filter: Filter, region: Region, cycle: Cycle, state: 
   before = state_after(filter, cycle.start, (if place == 0 { cycle.period } else { place }) - 1)
   prove cycle.has(filter, before) and filter.step(before).state == state
   prove hums_in(filter, region, before)
-  if state.outputs == [0, 0, 0, 0] and filter.step(state).state.outputs[0] == 0 {
+  if is_rest(filter, state, filter.step(state).state) {
     prove every n in 0..cycle.period { state_after(filter, cycle.start, n) == state } by {
       rest_is_for_good(
         filter,
@@ -210,7 +196,7 @@ proof fn piece_is_held(
   images: [Run],
 ) {
   spec filter = stepper.filter
-  spec is_at_rest = piece.to.outputs[0] == 0 and piece.from.outputs == [0, 0, 0, 0]
+  spec is_at_rest = is_rest(filter, piece.from, piece.to)
 
   require region.is_for(filter), filter.carries_error, stepper.has_stepped(piece.from, piece.to)
   require if filter.can_hold(piece.from) {

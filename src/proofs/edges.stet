@@ -12,7 +12,7 @@ spec fn room_of(filter: Filter, carry: Int) -> Int {
 spec fn edge_above(filter: Filter, carry: Int) -> Int { carry + room_of(filter, carry) }
 
 spec fn is_moving_in(filter: Filter, region: Region, state: State) -> Bool {
-  region.has(state) and (state.outputs != [0, 0, 0, 0] or filter.step(state).state.outputs[0] != 0)
+  region.has(state) and not level.is_rest(filter, state, filter.step(state).state)
 }
 
 // The run comes back to its start, and neither rests nor leaves the region on the way.
