@@ -1,5 +1,6 @@
 // Where rounding alone can keep a filter moving. Until it overflows, the filter is the exact one
-// plus a disturbance, which is what rounding takes away at each sample.
+// plus a disturbance, which is what rounding takes away at each sample. The input's products never
+// change, even if they're rounded, so they only move the point that it settles at.
 part proofs/bounds
 
 import ./cycle { Cycle, place_on_trail, state_after }
@@ -66,8 +67,11 @@ fn axis_span(filter: Filter, response: Response, slant: Slant, axis: Int) -> Spa
   weights = slant.weights(axis)
   reach = rounding_reach(filter, response, weights)
   possible = weighted(weights, filter.outputs())
-  low = Int(max(-(-reach.low).floor_div(parts), i128(possible.low)))
-  high = Int(min(reach.high.floor_div(parts), i128(possible.high)))
+  middle = response.settled(drive(filter) * weights.sum())
+
+  // Rounded input products can put all of the reach past a rail, and a region is never empty.
+  low = Int((-(-middle.low - reach.low).floor_div(parts)).clamp(possible.low, possible.high))
+  high = Int((middle.high + reach.high).floor_div(parts).clamp(possible.low, possible.high))
   prove every cycle: Cycle {
     every state: State {
       if is_sustained_by_rounding(filter, cycle, state) {
@@ -90,6 +94,13 @@ fn weighted(weights: [Int], values: Span) -> Span {
   for weight in weights { sum = sum.plus(values.times(weight)) }
 
   sum
+}
+
+// Returns what the input adds at each sample, in units of an exact product's last bit.
+pub fn drive(filter: Filter) -> i128 {
+  claim result == driven(filter)
+
+  filter.input_sum() * (1 << (filter.fraction_bits - filter.sum_fraction_bits()))
 }
 
 // Bounds how far rounding can move a weighted sum of recent outputs.

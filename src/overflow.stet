@@ -97,11 +97,11 @@ pub fn can_fill(filter: Filter, bits: AccumulatorBits) -> Bool {
 
 // Returns true if it can show that no cycle of this filter saturates.
 //
-// Let d be what's clipped off each output y, and z the part of y that rounding causes, so that
-// u = y - z obeys u - c1 u1 - c2 u2 = -d. Take m from max(0, -c2) to 1. A stable filter then has an
-// energy in u that's never negative, and falls by at least d (u - m u2) at each sample. Wherever d
-// isn't 0, y is at the rail on d's side. If that puts y - m y2 beyond all that z - m z2 can reach,
-// every clip costs energy, so a run can only clip so many times.
+// Let d be what's clipped off each output y, and z the part of y that the input and rounding cause,
+// so that u = y - z obeys u - c1 u1 - c2 u2 = -d. Take m from max(0, -c2) to 1. A stable filter
+// then has an energy in u that's never negative, and falls by at least d (u - m u2) at each sample.
+// Wherever d isn't 0, y is at the rail on d's side. If that puts y - m y2 beyond all that z - m z2
+// can reach, every clip costs energy, so a run can only clip so many times.
 pub fn saturation_dies_out(filter: Filter, response: Response) -> Bool {
   proved require response.is_of(filter)
   claim if result { no_cycle_overflows(filter) }
@@ -117,7 +117,8 @@ pub fn saturation_dies_out(filter: Filter, response: Response) -> Bool {
 
   m = (max(0, -second) * parts).ceil_div(one)
   reach = bounds.rounding_reach(filter, response, [parts, 0, -m])
-  if i128(clearance(filter, m)) * parts <= reach.magnitude() { return false }
+  middle = response.settled(bounds.drive(filter) * (parts - m))
+  if i128(clearance(filter, m)) * parts <= middle.magnitude() + reach.magnitude() { return false }
   proof damping_stops_cycles(Damping { filter, gains: response, m, reach })
   true
 }

@@ -15,7 +15,7 @@ fn has_overflow_cycle(filter: Filter) -> Bool {
 }
 
 test "the corners show whether any state overflows" (seed: u64) {
-  filter = model.small_filter(seed, 10)
+  filter = model.each_small_filter(seed, 10)
   states = model.all_states(filter)
   expect is_possible(filter) == states.any(state => model.step(filter, state).1)
 
@@ -30,6 +30,13 @@ test "saturation dies out in a 16-bit low-pass filter, unless its accumulator wr
   expect saturation_dies_out(Filter { ..filter, accumulator_bits: 32 }, gains)
   expect not saturation_dies_out(Filter { ..filter, accumulator_bits: 31 }, gains)
   expect not saturation_dies_out(Filter { ..filter, overflow: :wrap }, gains)
+}
+
+test "it dies out at a steady input too, unless rounding can take the level to a rail" {
+  plain = Filter { ..plain_filter(16, 14, [31313, -14991]), overflow: :saturate }
+  filter = model.with_input_taps(plain, [15, 31, 16])
+  expect saturation_dies_out(filter.at(each(1000, 32000, -32000)), response_of(filter))
+  expect not saturation_dies_out(filter.at(each(32700, -32700)), response_of(filter))
 }
 
 // The words are so short that rounding can reach the rails, which is where the argument is tight.
@@ -54,8 +61,31 @@ test "no second-order filter with a saturating cycle is cleared" {
   expect cleared > 1000 and humming > 100
 }
 
+test "nor is one at a steady input" {
+  set_time_limit(120s)
+  var rng = random.new(1), cleared = 0, humming = 0
+  for second in -15..16 {
+    for first in second - 15..16 - second {
+      for trial in 0..12 {
+        plain =
+          model.with_any_input_taps(edit rng, plain_filter(3 + trial % 3, 4, [first, second]), 32)
+        drawn = model.with_any_arithmetic(edit rng, model.with_any_input(edit rng, plain))
+        filter = Filter { ..drawn, overflow: :saturate }
+        if accumulator_can_wrap(filter) { continue }
+        is_cleared = saturation_dies_out(filter, response_of(filter))
+        hums = has_overflow_cycle(filter)
+        expect not (is_cleared and hums)
+        cleared += Int(is_cleared)
+        humming += Int(hums)
+      }
+    }
+  }
+
+  expect cleared > 1000 and humming > 100
+}
+
 test "nor is one of any order or arithmetic" (seed: u64) {
-  filter = Filter { ..model.small_filter(seed, 12), overflow: :saturate }
+  filter = Filter { ..model.each_small_filter(seed, 12), overflow: :saturate }
   if response.is_stable(filter) and saturation_dies_out(filter, response_of(filter)) {
     expect not has_overflow_cycle(filter)
   }

@@ -30,7 +30,7 @@ pub fn Reach.magnitude(self) -> i128 { max(-@low, @high) }
 pub type Response {
   terms: List<Int>,                               // This is g.
   margin: i128 where it > 0,                      // This is scale - sum |r|.
-  leak: Int where it > 0,                         // A constant disturbance e settles at e / leak.
+  pub readonly leak: Int where it > 0,            // A constant disturbance e settles at e / leak.
   pub readonly polynomial: ProofOnly<List<Int>>,  // This is A.
 }
   claim 1 <= @polynomial.size <= max_weights and @terms.size >= 1 and @leak == @polynomial.sum()
@@ -108,6 +108,14 @@ pub fn Response.sustained(self, weights: [Int], errors: Span) -> Reach {
   proof rounds_outward(@leak, @margin, offset, @spread(weights, errors), spread)
   proof rounds_outward(@leak, @margin, -offset, @spread(weights, errors), spread)
   Reach { low: offset.floor_div(@leak) - spread, high: spread - (-offset).floor_div(@leak) }
+}
+
+// Returns where a disturbance that never changes settles.
+pub fn Response.settled(self, disturbance: i128) -> Reach {
+  claim result.low * @leak <= disturbance * parts <= result.high * @leak
+
+  scaled = disturbance * parts
+  Reach { low: scaled.floor_div(@leak), high: -(-scaled).floor_div(@leak) }
 }
 
 // Bounds the magnitude of every output after a disturbance that lasts a few samples.

@@ -15,6 +15,8 @@ pub spec fn feedback(filter: Filter, state: State, k: Int) -> Int {
 // This many of an exact product's last bit make up the sum's.
 spec fn sum_unit(filter: Filter) -> Int { 1 << (filter.fraction_bits - filter.sum_fraction_bits()) }
 
+pub spec fn driven(filter: Filter) -> Int { meaning.input_sum(filter) * sum_unit(filter) }
+
 // What rounding added at the last sample and gives back at this one.
 pub spec fn carried_in(filter: Filter, state: State) -> Int { -state.carry * sum_unit(filter) }
 
@@ -26,7 +28,8 @@ pub spec fn carried_out(filter: Filter, state: State) -> Int {
 
 // What it adds at this sample for good.
 pub spec fn lost_at(filter: Filter, state: State) -> Int {
-  exact = feedback(filter, state, 0)
+  exact = driven(filter)
+    + feedback(filter, state, 0)
     + feedback(filter, state, 1)
     + feedback(filter, state, 2)
     + feedback(filter, state, 3)
