@@ -1,6 +1,7 @@
 // The cycles that a partial search has met, which it will meet again and again.
 import ./cycle { Cycle }
 import ./filter { State }
+import ./level
 import ./stepper { Cursor, Stepper }
 
 // It's quicker to go round a shorter cycle again than to put posts along it.
@@ -21,7 +22,7 @@ pub fn Catalog.add(edit self, stepper: Stepper, member: State, period: Int) -> C
   require period >= 1
   claim if result is some(found) { found.is_true_of(stepper.filter) }
 
-  if period == 1 and member.is_within(0) { return none }
+  if period == 1 and level.rests(stepper.filter).has(member.outputs[0]) { return none }
   if @names.has(member) { return none }
   if period >= long_period and @period_ahead(stepper, member) is not none { return none }
   start = cycle.greatest_state(stepper, member, period)
@@ -36,7 +37,8 @@ pub fn Catalog.add(edit self, stepper: Stepper, member: State, period: Int) -> C
     }
   }
 
-  cycle.replay(stepper.filter, start, period)
+  found = cycle.replay(stepper.filter, start, period)
+  if found.peak() > 0 { found } else { none }  // A clipped output can rest while its carry moves.
 }
 
 pub fn Catalog.has_long_cycles(self) -> Bool { not @posts.is_empty() }

@@ -47,8 +47,8 @@ pub data State { outputs: [i32; max_order], carry: Int = 0 }
 
 State is Ordered
 
-pub inline fn State.is_within(self, radius: Int) -> Bool {
-  @outputs.all(output => -radius <= output <= radius)
+pub inline fn State.is_within(self, span: Span, order: Order) -> Bool {
+  @outputs[..order].all(output => span.has(output))
 }
 
 pub data Step { state: State, overflowed: Bool }

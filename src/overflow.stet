@@ -4,6 +4,7 @@ part proofs/overflow, proofs/safe_starts, proofs/saturation
 import ./bounds { carried_errors, carried_in, carried_out, lost_at, lost_errors, unbounded_output }
 import ./cycle { Cycle, state_after, steps_add_up }
 import ./filter { AccumulatorBits, Filter, State, max_order }
+import ./level
 import ./meaning { exact_sum, fits, overflows_at, rounded_sum, share }
 import ./response { History, Reach, Response, at, parts, weigh }
 import ./rounding
@@ -134,11 +135,12 @@ pub spec fn no_cycle_overflows(filter: Filter) -> Bool {
   }
 }
 
-// A run never overflows if none of its starting outputs is further than this from zero.
-pub fn safe_radius(filter: Filter, response: Response) -> Int? {
+// A run never overflows if all of its starting outputs are in this span, which is around the level.
+pub fn safe_starts(filter: Filter, response: Response) -> Span? {
   proved require response.is_of(filter)
-  claim if result is some(radius) { is_safe(filter, radius) }
+  claim if result is some(starts) { is_safe(filter, starts) }
 
+  middle = response.settled(bounds.drive(filter))
   reach = bounds.rounding_reach(filter, response, [1])
   first_carry = if filter.carries_error {
     response.peak_after([bounds.sum_errors(filter).magnitude()])
@@ -146,31 +148,49 @@ pub fn safe_radius(filter: Filter, response: Response) -> Int? {
     0
   }
 
-  headroom = i128(max_safe_output(filter)) * parts - reach.magnitude() - first_carry
+  headroom =
+    i128(max_safe_output(filter)) * parts - middle.magnitude() - reach.magnitude() - first_carry
   if headroom < 0 { return none }
 
   swell = swell_of_starts(filter, response)
   rail = filter.outputs().high
   radius = if swell * rail <= headroom { rail } else { Int(headroom / swell) }
-  proof room_makes_safe(filter, Room { gains: response, reach, first_carry, swell, radius })
-  radius
+
+  // The radius is from the middle, which rounded input products can put to one side of the level.
+  below = Int(middle.low.floor_div(parts))
+  above = Int(-(-middle.high).floor_div(parts))
+  rests = level.rests(filter)
+  left = radius - max(rests.low - below, above - rests.high)
+  starts = Span {
+    low: max(rests.high - left, filter.outputs().low),
+    high: min(rests.low + left, rail),
+  }
+
+  if starts.low > starts.high { return none }
+  proof room_makes_safe(
+    filter,
+    Room { gains: response, middle, reach, first_carry, swell, radius },
+    starts,
+  )
+  starts
 }
 
 // Unlike an Int, this has no limit.
 pub spec data Time { samples: Int }
 
-pub spec fn is_safe(filter: Filter, radius: Int) -> Bool {
+pub spec fn is_safe(filter: Filter, starts: Span) -> Bool {
   every start: State {
     every time: Time {
-      if is_start_within(filter, start, radius) {
+      if is_start_within(filter, start, starts) {
         not filter.step(state_after(filter, start, time.samples)).overflowed
       }
     }
   }
 }
 
-pub spec fn is_start_within(filter: Filter, start: State, radius: Int) -> Bool {
-  filter.can_hold(start) and every output in start.outputs { -radius <= output <= radius }
+pub spec fn is_start_within(filter: Filter, start: State, starts: Span) -> Bool {
+  filter.can_hold(start)
+    and every k in 0..filter.order { starts.low <= start.outputs[k] <= starts.high }
 }
 
 // An accumulator with fewer whole bits than the word overflows first.
@@ -180,8 +200,8 @@ fn max_safe_output(filter: Filter) -> Int {
   (1 << (bits - 1)) - 1
 }
 
-// Bounds the outputs that follow from starting outputs of at most 1. Each of those disturbs the
-// filter through its own tap, and then through each later one.
+// Bounds the outputs that follow from starting outputs at most 1 from the middle. Each of those
+// disturbs the filter through its own tap, and then through each later one.
 fn swell_of_starts(filter: Filter, response: Response) -> i128 {
   claim is_swell(filter, response, filter.order, result)
 

@@ -91,13 +91,13 @@ test "nor is one of any order or arithmetic" (seed: u64) {
   }
 }
 
-test "no run from inside the safe radius overflows" (seed: u64) {
-  filter = model.small_filter(seed, 14)
+test "no run from the safe starts overflows" (seed: u64) {
+  filter = model.each_small_filter(seed, 14)
   if not response.is_stable(filter) { return }
-  radius = safe_radius(filter, response_of(filter)) else return
+  starts = safe_starts(filter, response_of(filter)) else return
   var seen = Set<State>()
   Region.whole(filter).each_state((_, start) => {
-    if not start.is_within(radius) { return }
+    if not start.outputs[..filter.order].all(output => starts.has(output)) { return }
     var state = start
     while seen.add(state) {
       step = filter.step(state)
@@ -107,11 +107,15 @@ test "no run from inside the safe radius overflows" (seed: u64) {
   })
 }
 
-test "the safe radius of a low-pass filter is within a tenth of where overflow begins" {
-  filter = plain_filter(16, 14, [31130, -14900])
-  radius = safe_radius(filter, response_of(filter)) else panic("there's room")
-  beyond = i32(radius + radius / 10)
-  var state = State { outputs: [beyond, -beyond, 0, 0] }, overflowed = false
+test "the safe starts of a low-pass filter end within a tenth of where overflow begins" {
+  middle = each(0, 20_000)
+  filter = model.with_input_taps(plain_filter(16, 14, [31130, -14900]), [154]).at(middle)
+  starts = safe_starts(filter, response_of(filter)) else panic("there's room")
+  radius = starts.high - middle
+  expect starts.low == middle - radius
+  beyond = radius + radius / 10
+  var state = State { outputs: [i32(middle + beyond), i32(middle - beyond), 0, 0] }
+  var overflowed = false
   for _ in 0..100 {
     step = filter.step(state)
     overflowed = overflowed or step.overflowed

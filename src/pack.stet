@@ -1,15 +1,18 @@
 // Follows a pack of runs in lanes, and ends each at the very step where the probe would alone.
 import cpu/simd512
 import ./catalog { Catalog }
-import ./filter { State, max_order }
+import ./filter { Order, State, max_order }
 import ./lanes { Block, LaneCount, Row, vector, width }
+import ./span { Span }
 import ./stepper { Stepper }
 
-// A run that's settled has come within the calm radius, or is on a cycle that's already known.
+// A run that's settled has come within the calm span, or is on a cycle that's already known.
 pub type Ending = repeats(member: State, period: Int) | settled | unsettled(Tail)
 
-// What a run that never repeated did in its second half.
+// What a run that never repeated did in its second half. Its peak is from the level.
 pub data Tail { peak: Int = 0, overflows: Bool = false }
+
+pub const no_calm = Span { low: 1, high: 0 }
 
 // The runs that have ended give up their lanes after each leg. Many end just after a landmark, so
 // the legs start short there.
@@ -39,7 +42,7 @@ type Pack { groups: List<Group>, size: Int, endings: List<(Ending, Int)?> }
 pub fn follow(
   stepper: Stepper,
   starts: [State],
-  calm_radius: Int?,
+  calm: Span?,
   max_steps: Int,
   catalog: Catalog,
 ) -> List<(Ending, Int)?> {
@@ -47,7 +50,7 @@ pub fn follow(
   while pack.size > 0 and steps < max_steps {
     next_landmark = max(2 * landmark_at, 1)
     leg = min((steps - landmark_at).clamp(min_leg, max_leg), min(next_landmark, max_steps) - steps)
-    pack.advance(stepper, calm_radius, steps, leg, landmark_at)
+    pack.advance(stepper, calm, steps, leg, landmark_at)
     steps += leg
     if steps == next_landmark {
       landmark_at = steps
@@ -78,15 +81,8 @@ fn Pack.of(starts: [State]) -> Pack {
 }
 
 // Takes `leg` more steps. It goes backward, so that a lane is only refilled from one that's moved.
-fn Pack.advance(
-  edit self,
-  stepper: Stepper,
-  calm_radius: Int?,
-  steps: Int,
-  leg: Int,
-  landmark_at: Int,
-) {
-  radius = i32(calm_radius else -1)
+fn Pack.advance(edit self, stepper: Stepper, calm: Span?, steps: Int, leg: Int, landmark_at: Int) {
+  span = calm else no_calm
   has_summits = landmark_at >= first_summit
   for number in reverse 0..@size.ceil_div(width) {
     var events: Row = [no_event; width]
@@ -94,15 +90,7 @@ fn Pack.advance(
     edit group = @groups[number]
     for step in 1..=leg {
       stepper.step(edit group.states, size)
-      watch(
-        group.states,
-        group.landmarks,
-        size,
-        stepper.filter.order,
-        radius,
-        i32(step),
-        edit events,
-      )
+      watch(group.states, group.landmarks, size, stepper.filter.order, span, i32(step), edit events)
       if has_summits {
         climb(group.states, size, stepper.filter.order, edit group.summits)
       }
@@ -160,23 +148,27 @@ simd fn watch(
   states: Block,
   landmarks: Block,
   size: LaneCount,
-  order: Int,
-  radius: i32,
+  order: Order,
+  span: Span,
   step: i32,
   edit events: Row,
 ) {
   simd512.enable()
   calm = 2 * step
   repeat = calm + 1
-  least = -radius
+  (least, most) = (i32(span.low), i32(span.high))
+
+  // A filter of odd order has its last output looked at twice, since the 0 after it may not be
+  // calm.
+  (second, fourth) = (min(1, order - 1), min(3, order - 1))
   for group in 0..size.ceil_div(vector) {
     at = group * vector
     var moved = [i32(0); vector], low = [i32(0); vector], high = [i32(0); vector]
     for k in 0..vector {
       y1 = states.outputs[0][at + k]
-      y2 = states.outputs[1][at + k]
+      y2 = states.outputs[second][at + k]
       moved[k] = (y1 ^ landmarks.outputs[0][at + k])
-        | (y2 ^ landmarks.outputs[1][at + k])
+        | (y2 ^ landmarks.outputs[second][at + k])
         | (states.carries[at + k] ^ landmarks.carries[at + k])
       low[k] = min(y1, y2)
       high[k] = max(y1, y2)
@@ -185,15 +177,15 @@ simd fn watch(
     if order > 2 {
       for k in 0..vector {
         y3 = states.outputs[2][at + k]
-        y4 = states.outputs[3][at + k]
-        moved[k] |= (y3 ^ landmarks.outputs[2][at + k]) | (y4 ^ landmarks.outputs[3][at + k])
+        y4 = states.outputs[fourth][at + k]
+        moved[k] |= (y3 ^ landmarks.outputs[2][at + k]) | (y4 ^ landmarks.outputs[fourth][at + k])
         low[k] = min(low[k], min(y3, y4))
         high[k] = max(high[k], max(y3, y4))
       }
     }
 
     for k in 0..vector {
-      is_calm = (low[k] >= least) & (high[k] <= radius)
+      is_calm = (low[k] >= least) & (high[k] <= most)
       event = if is_calm { calm } else if moved[k] == 0 { repeat } else { no_event }
       events[at + k] = min(events[at + k], event)
     }

@@ -6,6 +6,7 @@ import ./catalog { Catalog }
 import ./cycle { Cycle, is_on_trail, state_after }
 import ./filter { Filter, State, max_order }
 import ./lanes
+import ./level
 import ./pack { Ending, Tail }
 import ./span { Span }
 import ./stepper { Cursor, Stepper }
@@ -22,14 +23,14 @@ pub data Sample {
 }
 
 // Follows starts whose outputs are drawn from `outputs`, and passes `found` each hum once. A run is
-// dropped when it comes within `calm_radius` of zero.
+// dropped when all of its outputs are within `calm`.
 //
 // The starts are followed a wave at a time, in lanes and on all cores. But they're counted one by
 // one, so the result is the same as if each had waited for the last.
 pub fn each_cycle(
   filter: Filter,
   outputs: Span,
-  calm_radius: Int?,
+  calm: Span?,
   effort: Effort,
   found: fn(Cycle),
 ) -> Sample {
@@ -42,13 +43,13 @@ pub fn each_cycle(
   while starts < effort.starts and spent < effort.steps {
     wave = List.filled_by(wave_size(effort, starts, spent), _ => draw(edit rng, filter, outputs))
     packs = parallel.map(wave.chunks(pack_size).list(), part => {
-      pack.follow(stepper, part, calm_radius, pack_steps, catalog)
+      pack.follow(stepper, part, calm, pack_steps, catalog)
     })
 
     for index, start in wave {
       if spent >= effort.steps { break }
-      (ending, steps) = packs[index / pack_size][index % pack_size]
-        else follow(stepper, start, calm_radius, effort.steps)
+      (ending, steps) =
+        packs[index / pack_size][index % pack_size] else follow(stepper, start, calm, effort.steps)
       starts += 1
       spent += steps
       match ending {
@@ -70,15 +71,15 @@ fn wave_size(effort: Effort, starts: Int, spent: Int) -> Int {
   min(min(affordable, max_wave).round_up(lanes.width), effort.starts - starts)
 }
 
-// Overflow often holds the output near one value or flips its sign at each sample, and such a cycle
-// can attract few states. So half of the starts have one of those two shapes.
+// Overflow often holds the output near one value or flips it about the level at each sample, and
+// such a cycle can attract few states. So half of the starts have one of those two shapes.
 fn draw(edit rng: Rng, filter: Filter, outputs: Span) -> State {
   var state = State { outputs: [0; max_order], carry: pick(edit rng, filter.carries()) }
   shape = rng.below(4)
   for k in 0..filter.order {
     state.outputs[k] = match shape {
       0 if k > 0 => state.outputs[k - 1]
-      1 if k > 0 => -1 - state.outputs[k - 1]  // Unlike a negation, this always fits the word.
+      1 if k > 0 => flipped(filter, state.outputs[k - 1])
       else => i32(pick(edit rng, outputs))
     }
   }
@@ -86,17 +87,23 @@ fn draw(edit rng: Rng, filter: Filter, outputs: Span) -> State {
   state
 }
 
+// If its image in the level would be past a rail, this is its image in the middle of the word.
+fn flipped(filter: Filter, output: i32) -> i32 {
+  image = 2 * level.rests(filter).low - 1 - output
+  if filter.outputs().has(image) { i32(image) } else { -1 - output }
+}
+
 fn pick(edit rng: Rng, span: Span) -> Int { span.low + rng.below(span.size()) }
 
 // Returns how a run ends, and its number of steps. This is Brent's method, which compares each
 // state with a landmark that's moved at every power of two.
-fn follow(stepper: Stepper, start: State, calm_radius: Int?, max_steps: Int) -> (Ending, Int) {
+fn follow(stepper: Stepper, start: State, calm: Span?, max_steps: Int) -> (Ending, Int) {
   claim if result.0 is :unsettled(_) and stepper.filter.can_hold(start) {
     not has_repeated(stepper.filter, start, max_steps)
   }
 
   var cursor = Cursor.at(start), landmark = cursor, landmark_at = 0
-  radius = calm_radius else -1
+  span = calm else pack.no_calm
   for done in 0..max_steps {
     invariant if stepper.filter.can_hold(start) {
       cursor.state() == state_after(stepper.filter, start, done)
@@ -104,7 +111,10 @@ fn follow(stepper: Stepper, start: State, calm_radius: Int?, max_steps: Int) -> 
 
     steps = done + 1
     cursor = stepper.next(cursor)
-    if cursor.y1.abs() <= radius and cursor.state().is_within(radius) { return (:settled, steps) }
+    if span.has(cursor.y1) and cursor.state().is_within(span, stepper.filter.order) {
+      return (:settled, steps)
+    }
+
     if cursor == landmark {
       return (:repeats(cursor.state(), steps - landmark_at), steps)
     }
@@ -120,6 +130,7 @@ fn follow(stepper: Stepper, start: State, calm_radius: Int?, max_steps: Int) -> 
 fn retrace(filter: Filter, start: State, last: State, steps: Int) -> Ending {
   claim (result is :repeats(_, _)) == is_on_trail(filter, start, steps, last)
 
+  rests = level.rests(filter)
   var state = start, tail = Tail {}
   var period: Int? = none
   for done in 0..steps {
@@ -130,7 +141,7 @@ fn retrace(filter: Filter, start: State, last: State, steps: Int) -> Ending {
     step = filter.step(state)
     state = step.state
     if done >= steps / 2 {
-      tail.peak = max(tail.peak, Int(state.outputs[0]).abs())
+      tail.peak = max(tail.peak, rests.distance_to(state.outputs[0]))
       tail.overflows = tail.overflows or step.overflowed
     }
   }

@@ -52,7 +52,7 @@ fn peak_cell(finding: Finding) -> Text {
 fn quiet_cell(survey: Survey) -> Text {
   match survey.quiet() {
     :everywhere => "every state"
-    :within(radius) => "{-radius}..{radius}"
+    :within(starts) => range(starts)
     :not_shown => "-"
   }
 }
@@ -153,7 +153,7 @@ fn verdict_lines(survey: Survey, can_search_more: Bool) -> List<Text> {
 
   var lines: List<Text> = match survey.quiet() {
     :everywhere => ["It's quiet from every starting state."]
-    :within(radius) => [heard, "It's quiet from every start with outputs in {-radius}..{radius}."]
+    :within(starts) => [heard, "It's quiet from every start with outputs in {range(starts)}."]
     :not_shown => [heard]
   }
 

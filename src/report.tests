@@ -6,7 +6,7 @@ fn number(word: Str) -> Int { word.to_int() else panic("expected a number") }
 
 // This reads the printed rows as a user would, so it covers the wording as well as the search.
 test "each printed cycle plays back on the model, and returns to its start" (seed: u64) {
-  filter = model.small_filter(seed, 10)
+  filter = model.each_small_filter(seed, 10)
   effort = Effort { starts: 20, steps: 1 << 16 }
   found = Survey.of(filter, Limits { sweep_states: 500, effort, listed_cycles: 1 << 20 })
   rows = of_survey(filter, found, 1 << 20, can_search_more: true)
@@ -27,7 +27,7 @@ test "each printed cycle plays back on the model, and returns to its start" (see
     }
 
     expect state == start and outputs.size == number(words[1])
-    expect outputs.map(output => output.abs()).max() == number(words[0])
+    expect outputs.map(output => model.distance(filter, output)).max() == number(words[0])
   }
 }
 
@@ -37,24 +37,23 @@ fn range_in(line: Str) -> Span? {
   Span { low: number(low), high: number((try high).trim_suffix(",").trim_suffix(".")) }
 }
 
-fn expect_quiet_within(span: Span, fates: model.Fates) {
+fn expect_quiet_within(span: Span, filter: Filter) {
+  fates = model.fates(filter)
   for start, end in fates.ends {
-    if start.outputs.all(output => span.has(output)) { expect fates.loops[end].peak() == 0 }
+    if start.outputs[..filter.order].all(output => span.has(output)) {
+      expect fates.loops[end].peak() == 0
+    }
   }
 }
 
 // A line may call no start quiet beyond what the survey does, and none that hums on the model.
 fn expect_says_quiet(line: Str, everywhere: Str, filter: Filter, found: Survey) {
   expect line.contains(everywhere) == (found.quiet() == :everywhere)
-  within: Span? = if found.quiet() is :within(radius) {
-    Span { low: -radius, high: radius }
-  } else {
-    none
-  }
+  within: Span? = if found.quiet() is :within(starts) { starts } else { none }
 
   expect range_in(line) == within
-  if line.contains(everywhere) { expect_quiet_within(filter.outputs(), model.fates(filter)) }
-  if within is some(span) { expect_quiet_within(span, model.fates(filter)) }
+  if line.contains(everywhere) { expect_quiet_within(filter.outputs(), filter) }
+  if within is some(span) { expect_quiet_within(span, filter) }
 }
 
 const tight = Limits {
@@ -64,7 +63,7 @@ const tight = Limits {
 }
 
 test "the printed region, coverage and verdict are true of the model" (seed: u64) {
-  filter = model.small_filter(seed, 10)
+  filter = model.each_small_filter(seed, 10)
   found = Survey.of(filter, tight)
   lines = of_survey(filter, found, 1, can_search_more: true).lines()
   verdict = lines.first_where(line => line.contains("quiet")) else ""
@@ -82,7 +81,7 @@ test "the printed region, coverage and verdict are true of the model" (seed: u64
 fn number_after(text: Str, phrase: Str) -> Int? { number((try text.cut_text(phrase).1).cut('.').0) }
 
 test "an unsettled run is printed under its kind, and never as the largest cycle" (seed: u64) {
-  filter = model.small_filter(seed, 14)
+  filter = model.each_small_filter(seed, 14)
   for steps in [2, 8, 32] {
     found = Survey.of(filter, Limits { ..tight, effort: Effort { starts: 3, steps } })
     text = of_survey(filter, found, 1, can_search_more: true)

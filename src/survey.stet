@@ -5,6 +5,7 @@
 import ./bounds { holds_rounding_cycles }
 import ./cycle { Cycle, Tally, state_after, steps_add_up }
 import ./filter { Filter, State }
+import ./level
 import ./overflow
 import ./pack { Tail }
 import ./probe { Effort }
@@ -29,13 +30,14 @@ pub data Finding {
 
 pub data Survey {
   region: Region?,  // This holds every cycle with no overflow, if a bound was found.
-  safe_radius: Int?,
+  safe_starts: Span?,
+  rests: Span,  // These are the level, rounded down and up.
   rounding: Finding,
   overflow: Finding,
 }
 
-// The starting states from which the output is certain to reach zero and stay there.
-pub type Quiet = everywhere | within(radius: Int) | not_shown
+// The starting states from which the output is certain to come to rest.
+pub type Quiet = everywhere | within(starts: Span) | not_shown
 
 pub fn Finding.is_complete(self) -> Bool { @coverage is not :sampled(_) }
 
@@ -64,12 +66,12 @@ pub fn Survey.quiet(self) -> Quiet {
   // A sample never makes a filter quiet, and nor does a search that found a hum.
   claim if @rounding.coverage is :sampled(_) or @rounding.cycles.count > 0 { result == :not_shown }
   claim if @overflow.coverage is :sampled(_) or @overflow.cycles.count > 0 { result != :everywhere }
-  claim if result is :within(radius) { @safe_radius == radius }
+  claim if result is :within(starts) { @safe_starts == starts }
   claim if @is_complete() and not @hums() { result == :everywhere }
 
   if not @rounding.is_ruled_out() { return :not_shown }
   if @overflow.is_ruled_out() { return :everywhere }
-  if @safe_radius is some(radius) { :within(radius) } else { :not_shown }
+  if @safe_starts is some(starts) { :within(starts) } else { :not_shown }
 }
 
 pub fn Survey.of(filter: Filter, limits: Limits) -> Survey {
@@ -94,7 +96,7 @@ pub fn Survey.of(filter: Filter, limits: Limits) -> Survey {
 
   response = Response.of(filter)
   region = response.map(gains => bounds.hum_region(filter, gains))
-  safe_radius = if response is some(gains) { overflow.safe_radius(filter, gains) } else { none }
+  safe_starts = if response is some(gains) { overflow.safe_starts(filter, gains) } else { none }
   argument = overflow_argument(filter, response)
 
   // If overflow has to be searched and that's affordable, one sweep finds both kinds of cycle.
@@ -116,12 +118,13 @@ pub fn Survey.of(filter: Filter, limits: Limits) -> Survey {
   if argument is none and not sweeps_whole {
     only_overflow = rounding_coverage == :swept
     overflow_coverage =
-      haul.probe(filter, filter.outputs(), safe_radius, limits.effort, only_overflow)
+      haul.probe(filter, filter.outputs(), safe_starts, limits.effort, only_overflow)
   }
 
   var survey = Survey {
     region,
-    safe_radius,
+    safe_starts,
+    rests: level.rests(filter),
     rounding: Finding { cycles: haul.rounding, coverage: rounding_coverage },
     overflow: Finding { cycles: haul.overflow, coverage: overflow_coverage },
   }
@@ -142,7 +145,7 @@ fn Survey.add_tail(edit self, tail: Tail) {
       and (not tail.overflows or @rounding.unsettled_peak == old @rounding.unsettled_peak)
   }
 
-  edge = if @region is some(region) { region.axes[0].magnitude() } else { tail.peak }
+  edge = if @region is some(region) { region.axes[0].furthest_from(@rests) } else { tail.peak }
   could_be_rounding = not @rounding.is_complete() and not tail.overflows and tail.peak <= edge
   if could_be_rounding or @overflow.is_complete() {
     @rounding.add_unsettled(min(tail.peak, edge))
@@ -156,13 +159,14 @@ spec fn Survey.has_possible_tails(self) -> Bool {
   if @overflow.unsettled_peak is not none and @overflow.is_complete() { return false }
   peak = @rounding.unsettled_peak else return true
   not @rounding.is_complete()
-    and if @region is some(region) { peak <= region.axes[0].magnitude() } else { true }
+    and if @region is some(region) { peak <= region.axes[0].furthest_from(@rests) } else { true }
 }
 
 // Its bounds and arguments hold, and each cycle that it can list is real and of the kind it says.
 pub spec fn Survey.is_true_of(self, filter: Filter) -> Bool {
   (if @region is some(region) { holds_rounding_cycles(filter, region) } else { true })
-    and (if @safe_radius is some(radius) { overflow.is_safe(filter, radius) } else { true })
+    and (if @safe_starts is some(starts) { overflow.is_safe(filter, starts) } else { true })
+    and level.are_rests(filter, @rests)
     and not @rounding.coverage.is_argument()
     and (not @overflow.coverage.is_argument() or overflow.no_cycle_overflows(filter))
     and are_filed_truly(filter, @rounding.cycles, @overflow.cycles)
@@ -202,7 +206,7 @@ pub proof fn quiet_start_never_hums(
 spec fn Survey.calls_quiet(self, filter: Filter, start: State) -> Bool {
   match @quiet() {
     :everywhere => filter.can_hold(start)
-    :within(radius) => overflow.is_start_within(filter, start, radius)
+    :within(starts) => overflow.is_start_within(filter, start, starts)
     :not_shown => false
   }
 }
@@ -258,14 +262,14 @@ fn Haul.probe(
   edit self,
   filter: Filter,
   outputs: Span,
-  calm_radius: Int?,
+  calm: Span?,
   effort: Effort,
   only_overflow: Bool,
 ) -> Coverage {
   proved require @is_true_of(filter)
   claim @is_true_of(filter)
 
-  sample = probe.each_cycle(filter, outputs, calm_radius, effort, cycle => {
+  sample = probe.each_cycle(filter, outputs, calm, effort, cycle => {
     // A sample passes on only cycles that have been replayed.
     invariant @is_true_of(filter)
 

@@ -26,7 +26,7 @@ fn checked_survey(filter: Filter, fates: model.Fates, sweep_states: Int) -> Surv
   for start, end in fates.ends {
     is_called_quiet = match quiet {
       :everywhere => true
-      :within(radius) => start.outputs.all(output => Int(output).abs() <= radius)
+      :within(starts) => start.outputs[..filter.order].all(output => starts.has(output))
       :not_shown => false
     }
 
@@ -37,19 +37,19 @@ fn checked_survey(filter: Filter, fates: model.Fates, sweep_states: Int) -> Surv
 }
 
 test "whatever the limit, no start that's called quiet leads to a hum" (seed: u64) {
-  filter = model.small_filter(seed, 10)
+  filter = model.each_small_filter(seed, 10)
   fates = model.fates(filter)
   for sweep_states in [0, 200] { _ = checked_survey(filter, fates, sweep_states) }
   expect checked_survey(filter, fates, 1 << 20).is_complete()
 }
 
 test "an overflow cycle that a sweep and then a sample both meet is counted once" (seed: u64) {
-  filter = model.small_filter(seed, 8)
+  filter = model.each_small_filter(seed, 8)
   _ = checked_survey(filter, model.fates(filter), Region.whole(filter).count() - 1)
 }
 
 test "so is one that a sweep from edges and then a sample both meet" (seed: u64) {
-  filter = Filter { ..model.small_filter(seed, 8), carries_error: true }
+  filter = Filter { ..model.each_small_filter(seed, 8), carries_error: true }
   var haul = Haul.new(1)
   expect haul.sweep_from_edges(filter, Region.whole(filter), 1 << 40)
   _ = haul.probe(filter, filter.outputs(), none, limits(0).effort, only_overflow: true)
@@ -60,8 +60,14 @@ test "so is one that a sweep from edges and then a sample both meet" (seed: u64)
 
 test "those random filters reach every verdict and every argument" {
   set_time_limit(120s)
+  is_driven = each(false, true)
   surveys = List.filled_by(200, seed => {
-    filter = model.small_filter(u64(seed), 10)
+    filter = if is_driven {
+      model.driven_filter(u64(seed), 10)
+    } else {
+      model.small_filter(u64(seed), 10)
+    }
+
     checked_survey(filter, model.fates(filter), 200)
   })
 
@@ -110,6 +116,13 @@ test "a run that's still dying away outside the region counts as the region's ed
   expect survey.peak() == 45
 }
 
+test "at a steady input, that edge is measured from the level" {
+  filter = model.with_input_taps(carrying(17, 30, [2123879968, -1050138277]), [133]).at(20_000)
+  survey = Survey.of(filter, limits(1 << 20))
+  expect survey.region is some(region) and region.axes[0] == Span { low: 19_955, high: 20_045 }
+  expect survey.peak() == 45
+}
+
 test "a saturating swing that's too long to close isn't put down to rounding" {
   survey = Survey.of(carrying(9, 22, [16184140, -23629180, 15477801, -3838496]), limits(1 << 20))
   expect not survey.hums()
@@ -117,10 +130,14 @@ test "a saturating swing that's too long to close isn't put down to rounding" {
 }
 
 test "however soon its runs are cut short, no peak contradicts what a survey proved" (seed: u64) {
-  filter = model.small_filter(seed, 16)
+  filter = model.each_small_filter(seed, 16)
   for steps in 1..=12 {
     survey = Survey.of(filter, Limits { ..limits(30), effort: Effort { starts: 30, steps } })
-    if survey.region is some(region) { expect survey.rounding.peak() <= region.axes[0].magnitude() }
+    if survey.region is some(region) {
+      ends = [region.axes[0].low, region.axes[0].high]
+      expect ends.any(end => survey.rounding.peak() <= model.distance(filter, end))
+    }
+
     for finding in [survey.rounding, survey.overflow] {
       if finding.is_complete() { expect finding.peak() == finding.cycles.peak }
     }

@@ -50,7 +50,14 @@ proof fn swell_grows(filter: Filter, gains: Response, k: Int, swell: Int, later:
 }
 
 // The numbers that a safe radius comes from.
-spec data Room { gains: Response, reach: Reach, first_carry: Int, swell: Int, radius: Int }
+spec data Room {
+  gains: Response,
+  middle: Reach,
+  reach: Reach,
+  first_carry: Int,
+  swell: Int,
+  radius: Int,
+}
 
 spec fn Room.is_enough(self, filter: Filter) -> Bool {
   @gains.is_of(filter)
@@ -175,12 +182,12 @@ proof fn small_output_fits(filter: Filter, sum: Int) {
   }
 }
 
-proof fn stays_clear(filter: Filter, room: Room, start: State, size: Int) {
-  require room.is_enough(filter), is_start_within(filter, start, room.radius), size >= 0
+proof fn stays_clear(filter: Filter, room: Room, starts: Span, start: State, size: Int) {
+  require room.is_enough(filter), is_start_within(filter, start, starts), size >= 0
   claim is_clear_for(filter, start, size)
 
   if size == 0 { return }
-  stays_clear(filter, room, start, size - 1)
+  stays_clear(filter, room, starts, start, size - 1)
   (gains, history) = (room.gains, run_history(filter, start, size))
   (swell, carry) = (largest_output(start) * room.swell, carried_in(filter, start))
   peak = swell + room.first_carry
@@ -219,18 +226,18 @@ proof fn stays_clear(filter: Filter, room: Room, start: State, size: Int) {
   small_output_fits(filter, exact_sum(filter, last))
 }
 
-proof fn room_makes_safe(filter: Filter, room: Room) {
+proof fn room_makes_safe(filter: Filter, room: Room, starts: Span) {
   require room.is_enough(filter)
-  claim is_safe(filter, room.radius)
+  claim is_safe(filter, starts)
 
   prove every start: State {
     every time: Time {
-      if is_start_within(filter, start, room.radius) {
+      if is_start_within(filter, start, starts) {
         not filter.step(state_after(filter, start, time.samples)).overflowed
       }
     }
   } by {
-    stays_clear(filter, room, start, max(time.samples, 0) + 1)
+    stays_clear(filter, room, starts, start, max(time.samples, 0) + 1)
     prove state_after(filter, start, time.samples)
       == state_after(filter, start, max(time.samples, 0))
   }
