@@ -1,11 +1,12 @@
 // hum [FILE]
 //
-// Reads a fixed-point filter's description, and reports what keeps it moving with no input.
+// Reads a fixed-point filter's description, and reports what keeps it moving at a steady input.
 import cli
 import io
 import system
 import ./description
 import ./filter { Filter }
+import ./inputs
 import ./probe { Effort }
 import ./remedies
 import ./report
@@ -15,6 +16,7 @@ import ./survey { Limits, Survey }
 // Finds the oscillations that rounding or overflow sustains in a fixed-point filter.
 data Options {
   file: cli.FileOrDash?,         // the filter's description, or else standard input
+  input: Text?,                  // hold the input at X for every `x` tap, and not at 0
   cycles: Positive = 5,          // list the N largest cycles of each kind
   samples: Positive = 10,        // list N outputs of each cycle
   search_bits: SearchBits = 26,  // give a complete search the time and memory of 2^N states
@@ -26,7 +28,7 @@ const max_search_bits = 34  // The largest bitmap is 2 GiB.
 type Positive = Int where it >= 1
 type SearchBits = Int where 16 <= it <= max_search_bits
 
-Options is cli.Cli { file as "FILE" }
+Options is cli.Cli { file as "FILE", input as "--input X" }
 
 table Exit  | code: u8 {
   quiet     | 0
@@ -45,7 +47,7 @@ fn Options.limits(self) -> Limits {
   }
 }
 
-fn read_filter(file: cli.FileOrDash?) -> Filter {
+fn read_filter(file: cli.FileOrDash?, input: Text?) -> Filter {
   filter = description.parse(io.reader_or_stdin(file?.path()).read_all().utf8_lossy())
   if not response.is_stable(filter) {
     fail description.Mistake {
@@ -53,7 +55,7 @@ fn read_filter(file: cli.FileOrDash?) -> Filter {
     }
   }
 
-  filter
+  if input is some(text) { filter.at(inputs.parse(text, filter)) } else { filter }
 }
 
 // Returns the filter's own survey, and the report on its remedies.
@@ -77,7 +79,7 @@ fn exit_for(survey: Survey) -> Exit {
 
 fn main() -> u8 {
   options = cli.read<Options>("hum") catch e { return cli.report(e) }
-  filter = read_filter(options.file) catch e {
+  filter = read_filter(options.file, options.input) catch e {
     return match e {
       description.Mistake(mistake) => complain(mistake.message)
       io.Error(error) => complain("{error}")
@@ -86,7 +88,13 @@ fn main() -> u8 {
 
   (survey, advice) = investigate(filter, options)
   can_search_more = options.search_bits < max_search_bits
-  findings = report.of_survey(filter, survey, options.samples, can_search_more)
+  findings = report.of_survey(
+    filter,
+    survey,
+    options.samples,
+    can_search_more,
+    shows_input: options.input is not none,
+  )
   io.write_stdout(findings + advice) catch e { return complain("the report is incomplete: {e}") }
 
   exit_for(survey).code

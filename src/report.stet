@@ -3,21 +3,35 @@ import unicode
 import ./cycle { Cycle, Tally }
 import ./description
 import ./filter { Filter, State }
+import ./level { Level }
 import ./remedies { Remedy }
 import ./span { Span }
 import ./survey { Coverage, Finding, Survey }
 
 // Lists at most `samples` outputs of each cycle.
-pub fn of_survey(filter: Filter, survey: Survey, samples: Int, can_search_more: Bool) -> Text {
-  [
-    section("Filter", description.lines(filter)),
+pub fn of_survey(
+  filter: Filter,
+  survey: Survey,
+  samples: Int,
+  can_search_more: Bool,
+  shows_input: Bool = false,
+) -> Text {
+  var sections: List<Text> = [section("Filter", description.lines(filter))]
+  if shows_input {
+    steady = "The input is {filter.input}, and the level is {Level.of(filter).text()}."
+    sections.push(section("Steady input", [steady]))
+  }
+
+  sections += [
     section(
       "Cycles sustained by rounding",
       [region_line(survey)] + finding_lines(filter, survey.rounding, samples),
     ),
     section("Cycles that overflow", finding_lines(filter, survey.overflow, samples)),
     section("Verdict", verdict_lines(survey, can_search_more)),
-  ].join("\n")
+  ]
+
+  sections.join("\n")
 }
 
 pub fn of_remedies(ranked: [Remedy]) -> Text {
