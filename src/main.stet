@@ -8,10 +8,12 @@ import ./description
 import ./filter { Filter }
 import ./inputs
 import ./probe { Effort }
+import ./readings { Reading, Verdict }
 import ./remedies
 import ./report
 import ./response
-import ./survey { Limits, Survey }
+import ./span { Span }
+import ./survey { Limits }
 
 // Finds the oscillations that rounding or overflow sustains in a fixed-point filter.
 data Options {
@@ -58,23 +60,31 @@ fn read_filter(file: cli.FileOrDash?, input: Text?) -> Filter {
   if input is some(text) { filter.at(inputs.parse(text, filter)) } else { filter }
 }
 
-// Returns the filter's own survey, and the report on its remedies.
-fn investigate(filter: Filter, options: Options) -> (Survey, Text) {
-  if options.no_remedies { return (Survey.of(filter, options.limits()), "") }
-  ranked = remedies.compare(filter, options.limits())
+// Returns the filter's own readings, and the report on its remedies.
+fn investigate(filter: Filter, steady: Span, options: Options) -> (List<Reading>, Text) {
+  if options.no_remedies {
+    return (readings.at_each(filter, steady, options.limits()), "")
+  }
+
+  ranked = remedies.compare(filter, steady, options.limits())
   own = ranked.first_where(remedy => remedy.filter == filter) else panic("it's always compared")
-  (own.survey, "\n" + report.of_remedies(ranked))
+  (own.readings, "\n" + report.of_remedies(ranked))
 }
 
 fn complain(message: Str) -> u8 {
   io.report(Exit.trouble.code, "hum: {system.unquoted_line(message)}")
 }
 
-fn exit_for(survey: Survey) -> Exit {
-  claim (result == :hums) == survey.hums()
-  claim (result == :quiet) == (survey.is_complete() and not survey.hums())
+fn exit_for(found: [Reading]) -> Exit {
+  claim (result == :hums) == any reading in found { reading.survey.hums() }
+  claim (result == :quiet)
+    == every reading in found { reading.survey.is_complete() and not reading.survey.hums() }
 
-  if survey.quiet() == :everywhere { :quiet } else if survey.hums() { :hums } else { :undecided }
+  match Verdict.of(found) {
+    :hums(_) => :hums
+    :undecided(_) => :undecided
+    :quiet => :quiet
+  }
 }
 
 fn main() -> u8 {
@@ -86,16 +96,16 @@ fn main() -> u8 {
     }
   }
 
-  (survey, advice) = investigate(filter, options)
+  (found, advice) = investigate(filter, Span { low: filter.input, high: filter.input }, options)
   can_search_more = options.search_bits < max_search_bits
   findings = report.of_survey(
     filter,
-    survey,
+    found[0].survey,
     options.samples,
     can_search_more,
     shows_input: options.input is not none,
   )
   io.write_stdout(findings + advice) catch e { return complain("the report is incomplete: {e}") }
 
-  exit_for(survey).code
+  exit_for(found).code
 }

@@ -259,6 +259,13 @@ pub fn with_any_input(edit rng: Rng, filter: Filter) -> Filter {
   filter.at(Int(input))
 }
 
+// Returns up to `count` inputs that end at the filter's own, so that all their levels are in the
+// word.
+pub fn inputs_toward_zero(filter: Filter, count: Int) -> Span {
+  other = Int(filter.input).sign() * max(Int(filter.input).abs() - count + 1, 0)
+  Span { low: min(other, filter.input), high: max(other, filter.input) }
+}
+
 fn draw_filter(seed: u64, state_bits: Int, has_input_taps: Bool) -> Filter {
   var rng = random.new(seed)
   order = [1, 2, 2, 2, 3, 4][rng.below(6)]

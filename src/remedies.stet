@@ -2,40 +2,53 @@
 import parallel
 import ./filter { Filter, Tap, max_input_taps }
 import ./overflow
+import ./readings { Reading, Summary }
 import ./rounding { Rounding }
-import ./survey { Limits, Survey }
+import ./span { Span }
+import ./survey { Limits }
 
 // The filter as it was described has no changes.
-pub data Remedy { filter: Filter, changes: List<Text>, survey: Survey }
+pub data Remedy { filter: Filter, changes: List<Text>, readings: List<Reading> }
 
-// Surveys the filter and each alternative to it, and returns them all with the best first.
-pub fn compare(described: Filter, limits: Limits) -> List<Remedy> {
+pub fn Remedy.summary(self) -> Summary { Summary.of(@readings) }
+
+// Surveys the filter and each alternative to it at every input, and returns them all with the best
+// first.
+pub fn compare(described: Filter, inputs: Span, limits: Limits) -> List<Remedy> {
   claim is_ranked(result)
 
-  // Each candidate is ranked once, with the survey of its own filter.
-  claim is_permutation(filters_of(result), candidates(described))
-  claim every remedy in result { identical(remedy.survey, Survey.of(remedy.filter, limits)) }
+  // Each candidate is ranked once, with the surveys of its own filter.
+  claim is_permutation(filters_of(result), candidates(described, inputs))
+  claim every remedy in result {
+    identical(remedy.readings, readings.at_each(remedy.filter, inputs, limits))
+  }
 
-  filters = candidates(described)
-  surveyed = survey_each(described, filters, limits)
+  filters = candidates(described, inputs)
+  surveyed = survey_each(described, filters, inputs, limits)
   prove filters_of(surveyed) == filters
   rank(surveyed)
 }
 
 spec fn is_ranked(remedies: [Remedy]) -> Bool {
   every i in 0..remedies.size {
-    every j in i..remedies.size { remedies[i].survey.peak() <= remedies[j].survey.peak() }
+    every j in i..remedies.size { remedies[i].summary().peak() <= remedies[j].summary().peak() }
   }
 }
 
 spec fn filters_of(remedies: [Remedy]) -> [Filter] { remedies.map(remedy => remedy.filter) }
 
-fn survey_each(described: Filter, filters: [Filter], limits: Limits) -> List<Remedy> {
+fn survey_each(described: Filter, filters: [Filter], inputs: Span, limits: Limits) -> List<Remedy> {
   claim result.size == filters.size and every k, remedy in result { remedy.filter == filters[k] }
-  claim every remedy in result { identical(remedy.survey, Survey.of(remedy.filter, limits)) }
+  claim every remedy in result {
+    identical(remedy.readings, readings.at_each(remedy.filter, inputs, limits))
+  }
 
   parallel.map(filters, filter => {
-    Remedy { filter, changes: changes(described, filter), survey: Survey.of(filter, limits) }
+    Remedy {
+      filter,
+      changes: changes(described, filter),
+      readings: readings.at_each(filter, inputs, limits),
+    }
   })
 }
 
@@ -45,32 +58,47 @@ fn rank(take remedies: List<Remedy>) -> List<Remedy> {
 
   // Sorting is stable, so the first sort settles the second's ties.
   remedies.sort_by(remedy => remedy.tie_breaker())
-  remedies.sort_by(remedy => remedy.survey.peak())
+  remedies.sort_by(remedy => remedy.summary().peak())
   remedies
 }
 
 // Among equal peaks, prefer the one that's better covered, and then the smaller change.
 fn Remedy.tie_breaker(self) -> (Bool, Int, Bool, Int) {
-  rounding = @survey.rounding
-  (not @survey.is_complete(), rounding.peak(), not rounding.is_complete(), @changes.size)
+  summary = @summary()
+  (
+    not summary.is_complete(),
+    summary.rounding.peak,
+    not summary.rounding.is_complete,
+    @changes.size,
+  )
 }
 
-fn candidates(described: Filter) -> List<Filter> {
+fn candidates(described: Filter, inputs: Span) -> List<Filter> {
   claim result.has(described)
 
   var filters: List<Filter> = [described]
   for rounding in [described.rounding, :nearest, :floor, :toward_zero] {
     rerounded = rounding_everywhere(described, rounding)
     filters.push_unique(rerounded)
-    exact = with_exact_products(rerounded)
+    exact = with_exact_products(rerounded, inputs)
     filters.push_unique(Filter { ..exact, carries_error: false })
     if exact.sum_fraction_bits() > 0 {
       filters.push_unique(Filter { ..exact, carries_error: true })
     }
   }
 
-  for filter in filters.filter(overflow.is_possible) { filters.push_unique(saturating(filter)) }
+  overflowing = filters.filter(filter => at_any(filter, inputs, overflow.is_possible))
+  for filter in overflowing { filters.push_unique(saturating(filter, inputs)) }
   filters
+}
+
+// The ends aren't enough, since rounded products can make the input's sum both rise and fall.
+fn at_any(filter: Filter, inputs: Span, is_so: fn(Filter) -> Bool) -> Bool {
+  for input in inputs.low..=inputs.high {
+    if is_so(filter.at(input)) { return true }
+  }
+
+  false
 }
 
 fn rounding_everywhere(take filter: Filter, rounding: Rounding) -> Filter {
@@ -89,7 +117,7 @@ fn rounding_everywhere(take filter: Filter, rounding: Rounding) -> Filter {
 }
 
 // A finer sum leaves the accumulator less headroom, so it's given back as much as it needs of that.
-fn with_exact_products(filter: Filter) -> Filter {
+fn with_exact_products(filter: Filter, inputs: Span) -> Filter {
   if not rounds_products(filter) { return filter }
   var exact = Filter { ..filter, accumulator_bits: none }
   for k, tap in filter.taps[..filter.tap_count] { exact.taps[k] = made_exact(filter, tap) }
@@ -99,7 +127,7 @@ fn with_exact_products(filter: Filter) -> Filter {
 
   if filter.accumulator_bits is some(bits) {
     same_headroom = bits + filter.fraction_bits - filter.sum_fraction_bits()
-    exact.accumulator_bits = max(bits, min(same_headroom, accumulator_needed(exact)))
+    exact.accumulator_bits = max(bits, min(same_headroom, accumulator_needed(exact, inputs)))
   }
 
   exact
@@ -114,16 +142,22 @@ fn made_exact(filter: Filter, tap: Tap) -> Tap {
 }
 
 // Saturating the output is no use if the accumulator has already wrapped.
-fn saturating(filter: Filter) -> Filter {
+fn saturating(filter: Filter, inputs: Span) -> Filter {
   var changed = Filter { ..filter, overflow: :saturate }
-  if overflow.accumulator_can_wrap(filter) { changed.accumulator_bits = accumulator_needed(filter) }
+  if at_any(filter, inputs, overflow.accumulator_can_wrap) {
+    changed.accumulator_bits = accumulator_needed(filter, inputs)
+  }
+
   changed
 }
 
-// Returns the width of the narrowest accumulator that never wraps.
-fn accumulator_needed(filter: Filter) -> Int {
+// Returns the width of the narrowest accumulator that never wraps, at any of the inputs.
+fn accumulator_needed(filter: Filter, inputs: Span) -> Int {
   var bits = filter.sum_fraction_bits() + 2
-  while overflow.can_fill(filter, bits) { bits += 1 }
+  for input in inputs.low..=inputs.high {
+    while overflow.can_fill(filter.at(input), bits) { bits += 1 }
+  }
+
   bits
 }
 

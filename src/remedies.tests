@@ -8,25 +8,31 @@ const limits = Limits {
   listed_cycles: 1,
 }
 
-fn labels(filter: Filter) -> List<Text> {
-  candidates(filter).map(candidate => changes(filter, candidate).join(", "))
+const at_zero = Span { low: 0, high: 0 }
+
+fn labels(filter: Filter, inputs: Span = at_zero) -> List<Text> {
+  candidates(filter, inputs).map(candidate => changes(filter, candidate).join(", "))
 }
 
 test "a filter that hums in both ways needs saturation and other rounding" {
-  ranked = compare(plain_filter(6, 2, [6, -3]), limits)
-  expect ranked.map(remedy => remedy.survey.peak()).is_sorted()
-  expect ranked[..2].all(remedy => remedy.survey.quiet() == :everywhere)
+  ranked = compare(plain_filter(6, 2, [6, -3]), at_zero, limits)
+  expect ranked.map(remedy => remedy.readings[0].survey.peak()).is_sorted()
+  expect ranked[..2].all(remedy => remedy.readings[0].survey.quiet() == :everywhere)
   expect ranked[0].changes == ["carry the error", "saturate"]
   expect ranked[1].changes == ["truncate toward zero", "saturate"]
-  expect ranked.filter(remedy => remedy.changes.size < 2).all(remedy => remedy.survey.hums())
+  expect ranked
+    .filter(remedy => remedy.changes.size < 2)
+    .all(remedy => remedy.readings[0].survey.hums())
 }
 
 test "an overflow cycle that's too long to close still counts against a remedy" {
   var filter = plain_filter(32, 31, [1 << 31, -(1 << 31), 3 << 29, -(1 << 30) - 3])
   filter.taps[2].kept_bits = 0
-  ranked = compare(Filter { ..filter, rounding: :toward_zero, carries_error: true }, limits)
+  ranked =
+    compare(Filter { ..filter, rounding: :toward_zero, carries_error: true }, at_zero, limits)
   place = ranked.find_where(remedy => remedy.changes.is_empty()) else panic("it's compared")
-  expect ranked[place].survey.overflow.cycles.count == 0 and ranked[place].survey.peak() > 1 << 29
+  own = ranked[place].readings[0].survey
+  expect own.overflow.cycles.count == 0 and own.peak() > 1 << 29
   expect ranked[place..].all(remedy => remedy.filter.overflow == :wrap)
 }
 
@@ -47,15 +53,16 @@ test "a remedy keeps a last tap of 0, and makes it exact along with the others" 
   filter = description.parse(
     "word 8\nfraction 4\ny1 add 9 drop 2\ny2 add 0 drop 1\nrounding floor\noverflow wrap"
   )
-  expect candidates(filter).all(candidate => candidate.order == 1 and candidate.tap_count == 2)
-  expect description.lines(with_exact_products(filter)).has("y2 add 0")
+  expect candidates(filter, at_zero)
+    .all(candidate => candidate.order == 1 and candidate.tap_count == 2)
+  expect description.lines(with_exact_products(filter, at_zero)).has("y2 add 0")
 }
 
 test "a remedy rounds an input's product its own way, or makes it exact" {
   filter = description.parse(
     "word 8\nfraction 4\nx1 add 5 drop 2 ceiling\ny1 add 9\nrounding floor\noverflow wrap"
   )
-  input_lines = Map.of(candidates(filter), candidate => {
+  input_lines = Map.of(candidates(filter, at_zero), candidate => {
     (changes(filter, candidate).join(", "), description.lines(candidate)[2])
   })
 
@@ -64,10 +71,32 @@ test "a remedy rounds an input's product its own way, or makes it exact" {
   expect input_lines.get("round only the sum") == "x1 add 5"
 }
 
+test "saturation is tried if any input can overflow, with an accumulator for them all" {
+  plain = model.with_input_taps(plain_filter(8, 4, [-8]), [24])
+  filter = Filter { ..plain, accumulator_bits: 12 }
+  expect not labels(filter, Span { low: -42, high: 41 }).any(label => label.contains("saturate"))
+  inputs = each(Span { low: -44, high: 0 }, Span { low: 0, high: 43 })
+  expect labels(filter, inputs).has("saturate, 13-bit accumulator")
+}
+
+test "an input that overflows needn't be at an end of the range" {
+  // The two products cancel at an even input, and add 1 at an odd one.
+  filter = description.parse(
+    "word 4\nfraction 3\nx0 add 4 drop 3 ceiling\nx1 subtract 4 drop 3 floor\ny1 add 7\n"
+      + "rounding ceiling\noverflow wrap"
+  )
+  expect not labels(filter, Span { low: 2, high: 2 }).has("saturate")
+  expect not labels(filter, at_zero).has("saturate")
+  expect labels(filter, Span { low: 0, high: 2 }).has("saturate")
+}
+
 test "each candidate is the same filter, with its own label and a valid description" (seed: u64) {
-  filter = model.small_filter(seed, 10)
-  expect Set.of(labels(filter)).size == candidates(filter).size
-  for candidate in candidates(filter) {
+  drawn = model.each_small_filter(seed, 10)
+  (filter, inputs) = (drawn.at(0), model.inputs_toward_zero(drawn, 3))
+  expect Set.of(labels(filter, inputs)).size == candidates(filter, inputs).size
+  for candidate in candidates(filter, inputs) {
+    expect model.input_taps(candidate).map(Tap.signed_coefficient)
+      == model.input_taps(filter).map(Tap.signed_coefficient)
     expect description.parse(description.lines(candidate).join("\n")) == candidate
     expect candidate.word_bits == filter.word_bits
     expect candidate.fraction_bits == filter.fraction_bits
@@ -76,15 +105,17 @@ test "each candidate is the same filter, with its own label and a valid descript
 }
 
 test "equal peaks are ranked by coverage, the rounding peak, and then the changes" (seed: u64) {
-  ranked = compare(model.small_filter(seed, 10), Limits { ..limits, sweep_states: 200 })
+  filter = model.each_small_filter(seed, 10)
+  ranked =
+    compare(filter, model.inputs_toward_zero(filter, 3), Limits { ..limits, sweep_states: 200 })
   keys = ranked.map(remedy => {
-    (by_rounding, by_overflow) = (remedy.survey.rounding, remedy.survey.overflow)
-    is_sampled = by_rounding.coverage is :sampled(_)
+    by_rounding = remedy.readings.map(reading => reading.survey.rounding)
+    by_either = by_rounding + remedy.readings.map(reading => reading.survey.overflow)
     [
-      max(by_rounding.peak(), by_overflow.peak()),
-      Int(is_sampled or by_overflow.coverage is :sampled(_)),
-      by_rounding.peak(),
-      Int(is_sampled),
+      by_either.map(finding => finding.peak()).max() else 0,
+      Int(by_either.any(finding => finding.coverage is :sampled(_))),
+      by_rounding.map(finding => finding.peak()).max() else 0,
+      Int(by_rounding.any(finding => finding.coverage is :sampled(_))),
       remedy.changes.size,
     ]
   })

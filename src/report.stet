@@ -4,6 +4,7 @@ import ./cycle { Cycle, Tally }
 import ./description
 import ./filter { Filter, State }
 import ./level { Level }
+import ./readings { Reading, Verdict, Worst }
 import ./remedies { Remedy }
 import ./span { Span }
 import ./survey { Coverage, Finding, Survey }
@@ -37,17 +38,18 @@ pub fn of_survey(
 pub fn of_remedies(ranked: [Remedy]) -> Text {
   var rows: List<List<Text>> = [["rank", "rounding", "overflow", "quiet from", "change"]]
   for index, remedy in ranked {
+    summary = remedy.summary()
     rows.push([
       "{index + 1}",
-      peak_cell(remedy.survey.rounding),
-      peak_cell(remedy.survey.overflow),
-      quiet_cell(remedy.survey),
+      peak_cell(summary.rounding),
+      peak_cell(summary.overflow),
+      quiet_cell(remedy.readings),
       if remedy.changes.is_empty() { "(as described)" } else { remedy.changes.join(", ") },
     ])
   }
 
   var lines = table_lines(rows, [:right, :right, :right, :left, :left])
-  if ranked.any(remedy => not remedy.survey.is_complete()) {
+  if ranked.any(remedy => not remedy.summary().is_complete()) {
     lines.push("+ means that the search was partial, so there may be a larger one.")
   }
 
@@ -59,16 +61,11 @@ pub fn of_remedies(ranked: [Remedy]) -> Text {
   text
 }
 
-fn peak_cell(finding: Finding) -> Text {
-  "{finding.peak()}{if finding.is_complete() { " " } else { "+" }}"
-}
+fn peak_cell(worst: Worst) -> Text { "{worst.peak}{if worst.is_complete { " " } else { "+" }}" }
 
-fn quiet_cell(survey: Survey) -> Text {
-  match survey.quiet() {
-    :everywhere => "every state"
-    :within(starts) => range(starts)
-    :not_shown => "-"
-  }
+fn quiet_cell(readings: [Reading]) -> Text {
+  if Verdict.of(readings) == :quiet { return "every state" }
+  if readings is [only] and only.survey.quiet() is :within(starts) { range(starts) } else { "-" }
 }
 
 fn section(title: Str, lines: [Text]) -> Text {

@@ -98,7 +98,7 @@ test "an unsettled run is printed under its kind, and never as the largest cycle
 
 test "the remedy that's printed in full reads back as the one that was ranked first" (seed: u64) {
   described = model.small_filter(seed, 8)
-  ranked = remedies.compare(described, tight)
+  ranked = remedies.compare(described, Span { low: 0, high: 0 }, tight)
   text = of_remedies(ranked)
   (_, in_full) = text.cut_text("The first remedy in full")
   expect ranked[0].filter
@@ -106,18 +106,19 @@ test "the remedy that's printed in full reads back as the one that was ranked fi
 }
 
 test "each remedy's row has its own peaks, coverage and quiet starts" (seed: u64) {
-  ranked = remedies.compare(model.small_filter(seed, 8), tight)
+  filter = model.each_small_filter(seed, 8)
+  ranked = remedies.compare(filter, model.inputs_toward_zero(filter, 1), tight)
   rows = of_remedies(ranked).lines()
   for index, remedy in ranked {
-    row = rows[2 + index]
+    (row, found) = (rows[2 + index], remedy.readings[0].survey)
     words = row.words().list()
     expect number(words[0]) == index + 1
-    for column, finding in [remedy.survey.rounding, remedy.survey.overflow] {
+    for column, finding in [found.rounding, found.overflow] {
       cell = words[1 + column]
       expect cell.ends_with("+") == (finding.coverage is :sampled(_))
       expect number(cell.trim_suffix("+")) == finding.peak()
     }
 
-    expect_says_quiet(row, "every state", remedy.filter, remedy.survey)
+    expect_says_quiet(row, "every state", remedy.filter, found)
   }
 }

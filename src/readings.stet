@@ -1,0 +1,62 @@
+// One filter's surveys at each of some steady inputs, and the worst that they found.
+import parallel
+import ./filter { Filter }
+import ./span { Span }
+import ./survey { Finding, Limits, Survey }
+
+pub data Reading { input: Int, survey: Survey }
+
+pub fn at_each(filter: Filter, inputs: Span, limits: Limits) -> List<Reading> {
+  require inputs.low <= inputs.high
+
+  // No input is left out, and each is searched as it would be alone.
+  claim result.size == inputs.high - inputs.low + 1
+  claim every k, reading in result {
+    reading.input == inputs.low + k
+      and identical(reading.survey, Survey.of(filter.at(reading.input), limits))
+  }
+
+  parallel.filled_by(inputs.size(), k => {
+    Reading { input: inputs.low + k, survey: Survey.of(filter.at(inputs.low + k), limits) }
+  })
+}
+
+// The largest peak of one kind, and whether every search for that kind was complete.
+pub data Worst { peak: Int = 0, is_complete: Bool = true }
+
+fn Worst.add(edit self, finding: Finding) {
+  @peak = max(@peak, finding.peak())
+  @is_complete = @is_complete and finding.is_complete()
+}
+
+pub data Summary { rounding: Worst = Worst {}, overflow: Worst = Worst {} }
+
+pub fn Summary.of(readings: [Reading]) -> Summary {
+  claim every reading in readings { reading.survey.peak() <= result.peak() }
+  claim readings.is_empty() or any reading in readings { reading.survey.peak() == result.peak() }
+  claim result.is_complete() == every reading in readings { reading.survey.is_complete() }
+
+  var summary = Summary {}
+  for reading in readings {
+    summary.rounding.add(reading.survey.rounding)
+    summary.overflow.add(reading.survey.overflow)
+  }
+
+  summary
+}
+
+pub fn Summary.peak(self) -> Int { max(@rounding.peak, @overflow.peak) }
+
+pub fn Summary.is_complete(self) -> Bool { @rounding.is_complete and @overflow.is_complete }
+
+// A hum at any input decides it, and it takes every input to clear the filter.
+pub type Verdict = hums(count: Int) | undecided(count: Int) | quiet
+
+pub fn Verdict.of(readings: [Reading]) -> Verdict {
+  claim (result is :hums(_)) == any reading in readings { reading.survey.hums() }
+  claim (result == :quiet) == every reading in readings { reading.survey.quiet() == :everywhere }
+
+  humming = readings.count(reading => reading.survey.hums())
+  partial = readings.count(reading => not reading.survey.is_complete())
+  if humming > 0 { :hums(humming) } else if partial > 0 { :undecided(partial) } else { :quiet }
+}

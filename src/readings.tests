@@ -1,0 +1,29 @@
+import ./model
+import ./probe { Effort }
+
+const tight = Limits {
+  sweep_states: 100,
+  effort: Effort { starts: 3, steps: 1 << 10 },
+  listed_cycles: 1,
+}
+
+test "a range's verdict and complete peaks are those of the model at each input" (seed: u64) {
+  filter = model.driven_filter(seed, 8)
+  inputs = model.inputs_toward_zero(filter, 3)
+  readings = at_each(filter, inputs, Limits { ..tight, sweep_states: each(100, 1 << 20) })
+  loops = readings.map(reading => model.fates(filter.at(reading.input)).loops)
+  humming = loops.count(at_one => at_one.any(one => one.peak() > 0))
+  summary = Summary.of(readings)
+  match Verdict.of(readings) {
+    :quiet => expect humming == 0 and summary.is_complete()
+    :hums(count) => expect count == humming or (count < humming and not summary.is_complete())
+    :undecided(_) => expect not summary.is_complete()
+  }
+
+  for (worst, overflows) in [(summary.rounding, false), (summary.overflow, true)] {
+    of_kind = loops.join([]).filter(one => one.overflows == overflows)
+    if worst.is_complete {
+      expect worst.peak == (of_kind.map(one => one.peak()).max() else 0)
+    }
+  }
+}
