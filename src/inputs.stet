@@ -2,21 +2,40 @@
 import ./description { Mistake }
 import ./filter { Filter }
 import ./level { Level }
+import ./span { Span }
 
-// The filter has to be stable.
-pub fn parse(text: Str, filter: Filter) -> Int {
+const max_inputs = 4096
+
+// Reads one input, or a range of them. The filter has to be stable.
+pub fn parse(text: Str, filter: Filter) -> Span {
   if filter.input_taps.all(tap => tap is none) {
     fail Mistake { message: "--input needs an input tap: add a line such as `x0 add 26`" }
   }
 
-  input = text.to_int() else fail Mistake { message: "--input takes a whole number" }
-  word = filter.outputs()
-  outside = "outside the word's {word.low}..{word.high}"
-  if not word.has(input) { fail Mistake { message: "the input {input} is {outside}" } }
-  level = Level.of(filter.at(input))
-  if not level.is_within(word) {
-    fail Mistake { message: "at input {input} the level is {level.text()}, which is {outside}" }
+  inputs = parse_span(text) else fail Mistake {
+    message: "--input takes a whole number, or A..B with 2 to {max_inputs.with_commas()} rising inputs",
   }
 
-  input
+  word = filter.outputs()
+  outside = "outside the word's {word.low}..{word.high}"
+  for input in [inputs.low, inputs.high] {
+    if not word.has(input) { fail Mistake { message: "the input {input} is {outside}" } }
+  }
+
+  for input in inputs.low..=inputs.high {
+    level = Level.of(filter.at(input))
+    if not level.is_within(word) {
+      fail Mistake { message: "at input {input} the level is {level.text()}, which is {outside}" }
+    }
+  }
+
+  inputs
+}
+
+fn parse_span(text: Str) -> Span? {
+  (first, rest) = text.cut_text("..")
+  low = try first.to_int()
+  last = rest else return Span { low, high: low }
+  high = try last.to_int()
+  if 0 < i128(high) - low < max_inputs { Span { low, high } } else { none }
 }

@@ -28,6 +28,23 @@ test "and so does its level" {
     == "at input {input} the level is {2 * input}.00, which is outside the word's -128..127"
 }
 
+test "a range has 2 to 4,096 inputs, with both ends included" {
+  wide = with_input_taps(plain_filter(16, 4, [15]), [1])
+  expect parse("-7", wide) == Span { low: -7, high: -7 }
+  (low, high) = each((-2, -1), (0, 4095), (-2048, 2047))
+  expect parse("{low}..{high}", wide) == Span { low, high }
+  widest = "{Int.min_value()}..{Int.max_value()}"
+  expect mistake_in(each("3..3", "4..3", "0..4096", widest), wide).starts_with("--input takes")
+}
+
+test "all of a range's inputs and levels have to fit the word" {
+  expect mistake_in("-129..0", doubling()).starts_with("the input -129 is outside")
+  expect mistake_in("0..128", doubling()).starts_with("the input 128 is outside")
+  expect mistake_in("60..70", doubling()).starts_with("at input 64 the level is 128.00")
+  expect mistake_in("-66..0", doubling()).starts_with("at input -66 the level is -132.00")
+}
+
 test "anything else is refused" {
-  expect mistake_in(each("", "x", "1.5", " 1"), doubling()).starts_with("--input takes")
+  text = each("", "x", "1.5", " 1", "..", "1..", "..1", "1...3", "1..2..3", "1..=3")
+  expect mistake_in(text, doubling()).starts_with("--input takes")
 }

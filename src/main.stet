@@ -16,10 +16,12 @@ import ./span { Span }
 import ./survey { Limits }
 
 // Finds the oscillations that rounding or overflow sustains in a fixed-point filter.
+// Peaks are measured from the level, where exact arithmetic would settle. --input needs
+// one of the lines `x0` to `x4` in the description, which are written as `y1` to `y4` are.
 data Options {
   file: cli.FileOrDash?,         // the filter's description, or else standard input
-  input: Text?,                  // hold the input at X for every `x` tap, and not at 0
-  cycles: Positive = 5,          // list the N largest cycles of each kind
+  input: Text?,                  // hold the input at X and not 0, or try each of A..B (up to 4,096)
+  cycles: Positive = 5,          // list the N largest cycles of each kind, or N inputs of a range
   samples: Positive = 10,        // list N outputs of each cycle
   search_bits: SearchBits = 26,  // give a complete search the time and memory of 2^N states
   no_remedies: Bool,             // don't try other arithmetic
@@ -40,16 +42,16 @@ table Exit  | code: u8 {
 }
 
 // A partial search soon stops finding larger cycles, so it gets a fraction of a sweep's time.
-fn Options.limits(self) -> Limits {
+fn Options.limits(self, steady: Span) -> Limits {
   states = 1 << @search_bits
   Limits {
     sweep_states: states,
     effort: Effort { starts: states >> 12, steps: states >> 3 },
-    listed_cycles: @cycles,
+    listed_cycles: if steady.size() == 1 { @cycles } else { 1 },  // A range lists no cycles.
   }
 }
 
-fn read_filter(file: cli.FileOrDash?, input: Text?) -> Filter {
+fn read_filter(file: cli.FileOrDash?) -> Filter {
   filter = description.parse(io.reader_or_stdin(file?.path()).read_all().utf8_lossy())
   if not response.is_stable(filter) {
     fail description.Mistake {
@@ -57,18 +59,35 @@ fn read_filter(file: cli.FileOrDash?, input: Text?) -> Filter {
     }
   }
 
-  if input is some(text) { filter.at(inputs.parse(text, filter)) } else { filter }
+  filter
+}
+
+fn read_inputs(input: Text?, filter: Filter) -> Span {
+  if input is some(text) { inputs.parse(text, filter) } else { Span { low: 0, high: 0 } }
 }
 
 // Returns the filter's own readings, and the report on its remedies.
 fn investigate(filter: Filter, steady: Span, options: Options) -> (List<Reading>, Text) {
   if options.no_remedies {
-    return (readings.at_each(filter, steady, options.limits()), "")
+    return (readings.at_each(filter, steady, options.limits(steady)), "")
   }
 
-  ranked = remedies.compare(filter, steady, options.limits())
+  ranked = remedies.compare(filter, steady, options.limits(steady))
   own = ranked.first_where(remedy => remedy.filter == filter) else panic("it's always compared")
   (own.readings, "\n" + report.of_remedies(ranked))
+}
+
+fn findings_text(filter: Filter, found: [Reading], options: Options) -> Text {
+  can_search_more = options.search_bits < max_search_bits
+  [only] = found else return report.of_range(filter, found, options.cycles, can_search_more)
+  shows_input = options.input is not none
+  report.of_survey(
+    filter.at(only.input),
+    only.survey,
+    options.samples,
+    can_search_more,
+    shows_input,
+  )
 }
 
 fn complain(message: Str) -> u8 {
@@ -89,22 +108,16 @@ fn exit_for(found: [Reading]) -> Exit {
 
 fn main() -> u8 {
   options = cli.read<Options>("hum") catch e { return cli.report(e) }
-  filter = read_filter(options.file, options.input) catch e {
+  filter = read_filter(options.file) catch e {
     return match e {
       description.Mistake(mistake) => complain(mistake.message)
       io.Error(error) => complain("{error}")
     }
   }
 
-  (found, advice) = investigate(filter, Span { low: filter.input, high: filter.input }, options)
-  can_search_more = options.search_bits < max_search_bits
-  findings = report.of_survey(
-    filter,
-    found[0].survey,
-    options.samples,
-    can_search_more,
-    shows_input: options.input is not none,
-  )
+  steady = read_inputs(options.input, filter) catch mistake { return complain(mistake.message) }
+  (found, advice) = investigate(filter, steady, options)
+  findings = findings_text(filter, found, options)
   io.write_stdout(findings + advice) catch e { return complain("the report is incomplete: {e}") }
 
   exit_for(found).code

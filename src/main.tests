@@ -503,3 +503,193 @@ test "with no --input, an input tap still sets the sum's fraction bits" with sce
     """
   expect_report("--cycles 3 --no-remedies", input, 1, expected)
 }
+
+test "a range lists its worst inputs, and ranks the remedies over all of them" with scenarios {
+  input = """
+    word 6
+    fraction 3
+    x0 add 1
+    x1 add 1
+    y1 add 11
+    y2 subtract 6
+    rounding toward-zero
+    overflow saturate
+    """
+  expected = """
+    Filter
+      word 6
+      fraction 3
+      x0 add 1
+      x1 add 1
+      y1 add 11
+      y2 subtract 6
+      rounding toward-zero
+      overflow saturate
+
+    Steady inputs
+      input  level  rounding  overflow
+          4   2.67        3         0
+          5   3.33        3         0
+          7   4.67        3         0
+          8   5.33        3         0
+      and 6 more, which --cycles can list
+
+    Verdict
+      It hums at 8 of 10 inputs. The largest cycle found peaks at 3, at input 4.
+
+    Remedies, by the largest peak found
+      rank  rounding  overflow  quiet from  change
+         1        1         0   -           carry the error
+         2        1         0   -           round to nearest, carry the error
+         3        1         0   -           truncate down, carry the error
+         4        2         0   -           round to nearest
+         5        3         0   -           (as described)
+         6        3         0   -           truncate down
+
+    The first remedy in full
+      word 6
+      fraction 3
+      x0 add 1
+      x1 add 1
+      y1 add 11
+      y2 subtract 6
+      rounding toward-zero
+      carry yes
+      overflow saturate
+
+    """
+  expect_report("--input 0..9 --cycles 4", input, 1, expected)
+}
+
+test "a filter can be quiet at every input of a range" with scenarios {
+  input = """
+    word 8
+    fraction 4
+    x0 add 7 drop 2
+    x2 subtract 2
+    y1 add 3
+    rounding nearest
+    overflow saturate
+    """
+  expected = """
+    Filter
+      word 8
+      fraction 4
+      x0 add 7 drop 2 nearest
+      x2 subtract 2
+      y1 add 3
+      rounding nearest
+      overflow saturate
+
+    Steady inputs
+      input  level  rounding  overflow
+         -3  -1.15        0         0
+         -2  -0.77        0         0
+         -1  -0.38        0         0
+          0   0.00        0         0
+          1   0.38        0         0
+          2   0.77        0         0
+
+    Verdict
+      It's quiet from every starting state, at all 6 inputs.
+
+    """
+  expect_report("--input -3..2 --cycles 6 --no-remedies", input, 0, expected)
+}
+
+test "a carried error hums wherever the level isn't whole" with scenarios {
+  input = """
+    word 8
+    fraction 4
+    x0 add 3
+    y1 add 8
+    rounding floor
+    carry yes
+    overflow saturate
+    """
+  expected = """
+    Filter
+      word 8
+      fraction 4
+      x0 add 3
+      y1 add 8
+      rounding floor
+      carry yes
+      overflow saturate
+
+    Steady inputs
+      input  level  rounding  overflow
+         -1  -0.37        1         0
+          1   0.38        1         0
+          2   0.75        1         0
+          3   1.13        1         0
+          0   0.00        0         0
+
+    Verdict
+      It hums at 4 of 5 inputs. The largest cycle found peaks at 1, at input -1.
+
+    """
+  expect_report("--input -1..3 --no-remedies", input, 1, expected)
+}
+
+test "a remedy can make an input's product exact" with scenarios {
+  input = """
+    word 6
+    fraction 4
+    x0 add 5 drop 4 floor
+    y1 add 11
+    rounding nearest
+    overflow wrap
+    """
+  expected = """
+    Filter
+      word 6
+      fraction 4
+      x0 add 5 drop 4 floor
+      y1 add 11
+      rounding nearest
+      overflow wrap
+
+    Steady inputs
+      input  level  rounding  overflow
+         28  28.00        3         0
+         31  31.00        3         0
+         30  30.00        2         0
+         29  29.00        1         0
+
+    Verdict
+      It hums at 4 of 4 inputs. The largest cycle found peaks at 3, at input 28.
+
+    Remedies, by the largest peak found
+      rank  rounding  overflow  quiet from   change
+         1        0         0   every state  round only the sum, carry the error
+         2        0         0   every state  truncate down, round only the sum, carry the error
+         3        0         0   every state  truncate toward zero, round only the sum, carry the error
+         4        1         0   -            round only the sum
+         5        2         0   -            round to nearest
+         6        3         0   -            (as described)
+         7        3         0   -            truncate down, round only the sum
+         8        3         0   -            truncate toward zero, round only the sum
+         9        5         0   -            truncate down
+        10        5         0   -            truncate toward zero
+
+    The first remedy in full
+      word 6
+      fraction 4
+      x0 add 5
+      y1 add 11
+      rounding nearest
+      carry yes
+      overflow wrap
+
+    """
+  expect_report("--input 28..31", input, 1, expected)
+}
+
+test "a range whose last level is outside the word is refused" with scenarios {
+  input = "word 8\nfraction 4\nx0 add 2\ny1 add 15\nrounding nearest\noverflow saturate\n"
+  stderr = "hum: at input 64 the level is 128.00, which is outside the word's -128..127\n"
+  with_tool(() => {
+    expect run_command("--input 60..64", input: input) == CommandResult { exit_code: 2, stderr }
+  })
+}

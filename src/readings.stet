@@ -60,3 +60,10 @@ pub fn Verdict.of(readings: [Reading]) -> Verdict {
   partial = readings.count(reading => not reading.survey.is_complete())
   if humming > 0 { :hums(humming) } else if partial > 0 { :undecided(partial) } else { :quiet }
 }
+
+// The largest peak comes first, then partial searches, and then the lowest input.
+pub fn worst_first(readings: [Reading]) -> List<Reading> {
+  readings.sorted_by(
+    reading => (-reading.survey.peak(), reading.survey.is_complete(), reading.input)
+  )
+}

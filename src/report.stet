@@ -4,10 +4,13 @@ import ./cycle { Cycle, Tally }
 import ./description
 import ./filter { Filter, State }
 import ./level { Level }
-import ./readings { Reading, Verdict, Worst }
+import ./readings { Reading, Summary, Verdict, Worst }
 import ./remedies { Remedy }
 import ./span { Span }
 import ./survey { Coverage, Finding, Survey }
+
+const partial_note = "+ means that the search was partial, so there may be a larger one."
+const search_advice = "A larger --search-bits may find more."
 
 // Lists at most `samples` outputs of each cycle.
 pub fn of_survey(
@@ -35,6 +38,53 @@ pub fn of_survey(
   sections.join("\n")
 }
 
+// Lists at most `max_rows` of the inputs.
+pub fn of_range(filter: Filter, found: [Reading], max_rows: Int, can_search_more: Bool) -> Text {
+  [
+    section("Filter", description.lines(filter)),
+    section("Steady inputs", input_lines(filter, found, max_rows)),
+    section("Verdict", range_verdict_lines(found, can_search_more)),
+  ].join("\n")
+}
+
+fn input_lines(filter: Filter, found: [Reading], max_rows: Int) -> List<Text> {
+  var listed = readings.worst_first(found)
+  listed.truncate(max_rows)
+  var rows: List<List<Text>> = [["input", "level", "rounding", "overflow"]]
+  for reading in listed {
+    summary = Summary.of([reading])
+    rows.push([
+      "{reading.input}",
+      Level.of(filter.at(reading.input)).text(),
+      peak_cell(summary.rounding),
+      peak_cell(summary.overflow),
+    ])
+  }
+
+  var lines = table_lines(rows, [:right, :right, :right, :right])
+  lines += unlisted_lines(found.size - listed.size)
+  if not Summary.of(listed).is_complete() { lines.push(partial_note) }
+  lines
+}
+
+fn range_verdict_lines(found: [Reading], can_search_more: Bool) -> List<Text> {
+  all = counted(found.size, "input")
+  verdict: Text = match Verdict.of(found) {
+    :hums(count) => {
+      loudest = found.min_by(reading => (-reading.survey.cycle_peak(), reading.input))
+        else panic("one of them hums")
+      "It hums at {count.with_commas()} of {all}. "
+        + "The largest cycle found peaks at {loudest.survey.cycle_peak()}, at input {loudest.input}."
+    }
+    :undecided(count) => "Undecided at {count.with_commas()} of {all}."
+    :quiet => "It's quiet from every starting state, at all {all}."
+  }
+
+  var lines: List<Text> = [verdict]
+  if can_search_more and not Summary.of(found).is_complete() { lines.push(search_advice) }
+  lines
+}
+
 pub fn of_remedies(ranked: [Remedy]) -> Text {
   var rows: List<List<Text>> = [["rank", "rounding", "overflow", "quiet from", "change"]]
   for index, remedy in ranked {
@@ -49,9 +99,7 @@ pub fn of_remedies(ranked: [Remedy]) -> Text {
   }
 
   var lines = table_lines(rows, [:right, :right, :right, :left, :left])
-  if ranked.any(remedy => not remedy.summary().is_complete()) {
-    lines.push("+ means that the search was partial, so there may be a larger one.")
-  }
+  if ranked.any(remedy => not remedy.summary().is_complete()) { lines.push(partial_note) }
 
   var text = section("Remedies, by the largest peak found", lines)
   if ranked.first() is some(best) and not best.changes.is_empty() {
@@ -127,12 +175,12 @@ fn cycle_lines(filter: Filter, tally: Tally, samples: Int) -> List<Text> {
   }
 
   var lines = table_lines(rows, [:right, :right, :left, :left])
-  unlisted = tally.count - listed.size
-  if unlisted > 0 {
-    lines.push("and {unlisted.with_commas()} more, which --cycles can list")
-  }
-
+  lines += unlisted_lines(tally.count - listed.size)
   lines.map(line => "  {line}")
+}
+
+fn unlisted_lines(count: Int) -> List<Text> {
+  if count > 0 { ["and {count.with_commas()} more, which --cycles can list"] } else { [] }
 }
 
 fn state_text(filter: Filter, state: State) -> Text {
@@ -153,9 +201,8 @@ fn outputs_text(filter: Filter, cycle: Cycle, samples: Int) -> Text {
 }
 
 fn verdict_lines(survey: Survey, can_search_more: Bool) -> List<Text> {
-  peak = max(survey.rounding.cycles.peak, survey.overflow.cycles.peak)
   heard: Text = if survey.hums() {
-    "It hums. The largest cycle found peaks at {peak}."
+    "It hums. The largest cycle found peaks at {survey.cycle_peak()}."
   } else if survey.peak() > 0 {
     "Undecided. No cycle closed, but one run didn't settle: it hums, or dies away very slowly."
   } else {
@@ -168,9 +215,7 @@ fn verdict_lines(survey: Survey, can_search_more: Bool) -> List<Text> {
     :not_shown => [heard]
   }
 
-  if can_search_more and not survey.is_complete() {
-    lines.push("A larger --search-bits may find more.")
-  }
+  if can_search_more and not survey.is_complete() { lines.push(search_advice) }
 
   lines
 }

@@ -58,6 +58,9 @@ pub fn Survey.peak(self) -> Int {
   max(@rounding.peak(), @overflow.peak())
 }
 
+// This leaves out runs that never settled.
+pub fn Survey.cycle_peak(self) -> Int { max(@rounding.cycles.peak, @overflow.cycles.peak) }
+
 pub fn Survey.hums(self) -> Bool { @rounding.cycles.count > 0 or @overflow.cycles.count > 0 }
 
 pub fn Survey.is_complete(self) -> Bool { @rounding.is_complete() and @overflow.is_complete() }
