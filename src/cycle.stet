@@ -2,8 +2,7 @@
 part proofs/cycle
 
 import ./filter { Filter, State }
-import ./level { are_rests }
-import ./span { Span }
+import ./level { distance }
 import ./stepper { Cursor, Stepper }
 import ./meaning
 
@@ -13,9 +12,9 @@ pub type Cycle {
   pub readonly low: i32,  // These are its least and greatest outputs.
   pub readonly high: i32,
   pub readonly overflows: Bool,
-  rests: Span,  // These are the filter's level, rounded down and up.
+  peak: Int,
 }
-  claim @low <= @high and @rests.low <= @rests.high
+  claim @low <= @high and @peak >= 0
 
 // Returns the cycle that `member` has to be on. It starts at its greatest state, so it's the same
 // for any member.
@@ -69,7 +68,7 @@ pub fn replay(filter: Filter, start: State, period: Int) -> Cycle {
   }
 
   if state != start { panic("a search found a cycle that doesn't close") }
-  Cycle { start, period, low, high, overflows, rests: level.rests(filter) }
+  Cycle { start, period, low, high, overflows, peak: level.peak(filter, low, high) }
 }
 
 pub spec fn state_after(filter: Filter, start: State, samples: Int) -> State {
@@ -95,7 +94,7 @@ pub spec fn Cycle.has(self, filter: Filter, state: State) -> Bool {
 // reaches both ends, and it's put down to overflow just if one of its steps overflows.
 pub spec fn Cycle.is_true_of(self, filter: Filter) -> Bool {
   @period >= 1
-    and are_rests(filter, @rests)
+    and @peak == level.peak_of(filter, @low, @high)
     and state_after(filter, @start, @period) == @start
     and every n in 1..@period { state_after(filter, @start, n) != @start }
     and every n in 0..@period { @low <= output_after(filter, @start, n) <= @high }
@@ -105,12 +104,7 @@ pub spec fn Cycle.is_true_of(self, filter: Filter) -> Bool {
 }
 
 // Returns the furthest that the output gets from the level, rounded up, or 0 if it's at rest.
-pub fn Cycle.peak(self) -> Int {
-  claim result >= 0 and (result == 0) == (@low == @high and @rests.has(@low))
-
-  if @low == @high and @rests.has(@low) { return 0 }
-  Span { low: @low, high: @high }.furthest_from(@rests)
-}
+pub fn Cycle.peak(self) -> Int { @peak }
 
 // A cycle is a hum unless its output stays at one value that's less than 1 from the level.
 pub proof fn only_rest_has_no_peak(filter: Filter, cycle: Cycle) {
@@ -121,17 +115,17 @@ pub proof fn only_rest_has_no_peak(filter: Filter, cycle: Cycle) {
   claim (cycle.peak() == 0) == (is_steady and meaning.is_near_level(filter, first))
 
   prove output_after(filter, cycle.start, 0) == first
-  level.rests_are_near_the_level(filter, cycle.rests, first)
+  level.rests_are_near_the_level(filter, first)
 }
 
 pub proof fn peak_is_reached_and_never_passed(filter: Filter, cycle: Cycle) {
   require cycle.is_true_of(filter), cycle.peak() > 0
   claim any n in 0..cycle.period {
-    cycle.rests.distance_to(output_after(filter, cycle.start, n)) == cycle.peak()
+    distance(filter, output_after(filter, cycle.start, n)) == cycle.peak()
   }
 
   claim every n in 0..cycle.period {
-    cycle.rests.distance_to(output_after(filter, cycle.start, n)) <= cycle.peak()
+    distance(filter, output_after(filter, cycle.start, n)) <= cycle.peak()
   }
 }
 

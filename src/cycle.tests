@@ -16,7 +16,7 @@ test "a cycle is the same from each of its states" {
     low: -3,
     high: 3,
     overflows: false,
-    rests: Span { low: 0, high: 0 },
+    peak: 3,
   }
 }
 

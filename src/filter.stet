@@ -65,8 +65,9 @@ pub inline fn Filter.sum_fraction_bits(self) -> Shift {
     or any tap in @input_taps { kept_bits_of(tap) == result }
 
   [y1, y2, y3, y4] = @taps
-  [x0, x1, x2, x3, x4] = @input_taps
   of_outputs = max(max(y1.kept_bits, y2.kept_bits), max(y3.kept_bits, y4.kept_bits))
+  if of_outputs == @fraction_bits { return of_outputs }  // Every step asks, and none can be finer.
+  [x0, x1, x2, x3, x4] = @input_taps
   of_inputs = max(max(kept_bits_of(x0), kept_bits_of(x1)), max(kept_bits_of(x2), kept_bits_of(x3)))
   max(of_outputs, max(of_inputs, kept_bits_of(x4)))
 }
@@ -145,10 +146,11 @@ pub inline fn Filter.step(self, state: State) -> Step {
 pub inline fn Filter.sum(self, state: State) -> i128 {
   claim result == meaning.exact_sum(self, state)
 
+  shift = @sum_fraction_bits()
   var sum = i128(state.carry)
   if @input != 0 { sum += @input_sum() }
   for k in 0..max_order {
-    if k < @order { sum += @term(k, state.outputs[k]) }
+    if k < @order { sum += @product(@taps[k], state.outputs[k], shift) }
   }
 
   sum
@@ -159,24 +161,17 @@ pub fn Filter.input_sum(self) -> i128 {
   claim result == meaning.input_sum(self)
   claim never panics
 
+  shift = @sum_fraction_bits()
   var sum = i128(0)
   for k in 0..max_input_taps {
-    if @input_taps[k] is some(tap) { sum += @product(tap, @input) }
+    if @input_taps[k] is some(tap) { sum += @product(tap, @input, shift) }
   }
 
   sum
 }
 
-inline fn Filter.term(self, k: Int, output: i32) -> Int {
-  require 0 <= k < @order
-  claim result == meaning.share(self, k, output)
-  claim never panics
-
-  @product(@taps[k], output)
-}
-
-inline fn Filter.product(self, tap: Tap, value: i32) -> Int {
-  proved require tap.kept_bits <= @sum_fraction_bits()
+inline fn Filter.product(self, tap: Tap, value: i32, shift: Shift) -> Int {
+  proved require shift == @sum_fraction_bits(), tap.kept_bits <= shift
   claim result == meaning.product(self, tap, value)
   claim -(1 << 62) <= result <= 1 << 62
   claim never panics
@@ -184,7 +179,7 @@ inline fn Filter.product(self, tap: Tap, value: i32) -> Int {
   var product = tap.coefficient * value
   if tap.kept_bits < @fraction_bits {
     rounded = tap.rounding.apply(product, @fraction_bits - tap.kept_bits)
-    product = Int(rounded) << (@sum_fraction_bits() - tap.kept_bits)
+    product = Int(rounded) << (shift - tap.kept_bits)
   }
 
   if tap.is_subtracted { -product } else { product }

@@ -1,6 +1,6 @@
 // Where exact arithmetic would settle at a filter's steady input. Peaks are measured from there.
 import ./filter { Filter, State, max_input_taps }
-import ./meaning { is_near_level, leak, level_times_leak }
+import ./meaning { is_near_level, leak, level_rounded_down, level_rounded_up, level_times_leak }
 import ./span { Span }
 
 pub type Level { pub readonly numerator: i128, pub readonly denominator: Int where it > 0 }
@@ -43,27 +43,46 @@ pub inline fn rests(filter: Filter) -> Span {
   }
 }
 
+// Returns the peak of a cycle that has these least and greatest outputs, or 0 if it's at rest.
+pub inline fn peak(filter: Filter, low: i32, high: i32) -> Int {
+  require low <= high
+  claim result == peak_of(filter, low, high) and result >= 0
+
+  span = rests(filter)
+  if low == high and span.has(low) { 0 } else { Span { low, high }.furthest_from(span) }
+}
+
+pub spec fn peak_of(filter: Filter, low: Int, high: Int) -> Int {
+  if low == high and is_restful(filter, low) { return 0 }
+  max(distance(filter, low), distance(filter, high))
+}
+
+pub spec fn distance(filter: Filter, output: Int) -> Int {
+  max(output - level_rounded_down(filter), level_rounded_up(filter) - output)
+}
+
+pub spec fn is_restful(filter: Filter, output: Int) -> Bool {
+  level_rounded_down(filter) <= output <= level_rounded_up(filter)
+}
+
 pub spec fn are_rests(filter: Filter, span: Span) -> Bool {
-  span.low == meaning.level_rounded_down(filter) and span.high == meaning.level_rounded_up(filter)
+  span.low == level_rounded_down(filter) and span.high == level_rounded_up(filter)
 }
 
 // The step changes nothing, and its output is less than 1 from the level.
 pub spec fn is_rest(filter: Filter, from: State, to: State) -> Bool {
-  to == from
-    and meaning.level_rounded_down(filter) <= to.outputs[0] <= meaning.level_rounded_up(filter)
+  to == from and is_restful(filter, to.outputs[0])
 }
 
 // These are the two rules as README.md words them, with each side multiplied by the leak.
-pub proof fn rests_are_near_the_level(filter: Filter, span: Span, output: Int) {
-  require are_rests(filter, span), leak(filter) > 0
-  claim (span.low <= output <= span.high) == is_near_level(filter, output)
+pub proof fn rests_are_near_the_level(filter: Filter, output: Int) {
+  require leak(filter) > 0
+  claim is_restful(filter, output) == is_near_level(filter, output)
 }
 
-pub proof fn distance_is_rounded_up(filter: Filter, span: Span, output: Int) {
-  require are_rests(filter, span), leak(filter) > 0
-
-  spec distance = span.distance_to(output)
-  claim (distance - 1) * leak(filter)
+pub proof fn distance_is_rounded_up(filter: Filter, output: Int) {
+  require leak(filter) > 0
+  claim (distance(filter, output) - 1) * leak(filter)
     < (output * leak(filter) - level_times_leak(filter)).abs()
-    <= distance * leak(filter)
+    <= distance(filter, output) * leak(filter)
 }
