@@ -1,4 +1,5 @@
 import random
+import ./filter { Tap }
 import ./model { plain_filter }
 import ./region { Slant }
 import ./rounding { Rounding }
@@ -63,6 +64,19 @@ test "it gives up on too many outputs, on runs that are too long, and on too man
 
   ringing = carrying(:floor, [-(3 << 29)])
   expect stacks(Stepper.new(ringing), near_zero(ringing, 4), 1 << 22) is none
+}
+
+test "a run that's clipped beside the level is at rest, though its carry takes 2^31 steps to repeat" {
+  // Its level is at the rail, and rounding a product outward takes its sum past it.
+  (rail, outward) = each((32767, Rounding.ceiling), (-32768, Rounding.floor))
+  var filter =
+    Filter { ..carrying(each(Rounding.all), [0]), word_bits: 16, overflow: :saturate }.at(rail)
+  filter.taps[0].kept_bits = 0
+  filter.input_taps[0] = Tap { coefficient: (1 << 31) - 3, kept_bits: 0, rounding: outward }
+  filter.input_taps[1] = Tap { coefficient: 3, kept_bits: 31 }
+  var region = Region.whole(filter)
+  region.axes[0] = Span { low: rail, high: rail }
+  expect stacks(Stepper.new(filter), region, 1 << 16) is some([])
 }
 
 // The default limit has room for 500 combinations of outputs at two edges. An output that rests

@@ -1,5 +1,5 @@
 // Where exact arithmetic would settle at a filter's steady input. Peaks are measured from there.
-import ./filter { Filter, State, max_input_taps }
+import ./filter { Filter, State, max_input_taps, max_order }
 import ./meaning { is_near_level, leak, level_rounded_down, level_rounded_up, level_times_leak }
 import ./span { Span }
 
@@ -69,9 +69,41 @@ pub spec fn are_rests(filter: Filter, span: Span) -> Bool {
   span.low == level_rounded_down(filter) and span.high == level_rounded_up(filter)
 }
 
-// The step changes nothing, and its output is less than 1 from the level.
+// Returns true if saturation keeps the outputs at this value once they're all there, whatever the
+// carry does. Beside the level, it takes rounded products to push the sum past a rail like that.
+pub fn is_pinned(filter: Filter, outputs: [i32; max_order]) -> Bool {
+  claim result == pins(filter, outputs)
+
+  unit = 1 << filter.sum_fraction_bits()
+  sum = filter.sum(State { outputs })
+  can_wrap = filter.accumulator_bits is some(bits) and sum.abs() + 2 * unit > i128(1) << (bits - 1)
+  if filter.overflow == :wrap or can_wrap { return false }
+  excess = sum - outputs[0] * unit
+  (outputs[0] == filter.outputs().high and excess > 0)
+    or (outputs[0] == filter.outputs().low and excess < 0)
+}
+
+pub spec fn pins(filter: Filter, outputs: [i32; max_order]) -> Bool {
+  opaque
+
+  unit = 1 << filter.sum_fraction_bits()
+  sum = meaning.exact_sum(filter, State { outputs })
+  excess = sum - outputs[0] * unit
+  filter.overflow == :saturate
+    and (if filter.accumulator_bits is some(bits) {
+      sum.abs() + 2 * unit <= 1 << (bits - 1)
+    } else {
+      true
+    })
+    and ((outputs[0] == filter.outputs().high and excess > 0)
+      or (outputs[0] == filter.outputs().low and excess < 0))
+}
+
+// The step leaves the outputs as they were, beside the level, and no carry will move them later.
 pub spec fn is_rest(filter: Filter, from: State, to: State) -> Bool {
-  to == from and is_restful(filter, to.outputs[0])
+  to.outputs == from.outputs
+    and is_restful(filter, to.outputs[0])
+    and (to.carry == from.carry or pins(filter, to.outputs))
 }
 
 // These are the two rules as README.md words them, with each side multiplied by the leak.

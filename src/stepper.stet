@@ -183,12 +183,17 @@ pub inline fn Stepper.next(self, from: Cursor) -> Cursor {
   }
 }
 
-// Returns true if a step has changed nothing, beside the level. An output that stays put isn't
+// Returns true if a step shows the filter to be at rest for good. An output that stays put isn't
 // enough, since a carried error can still be building up.
 pub inline fn Stepper.is_at_rest(self, from: Cursor, to: Cursor) -> Bool {
   claim result == level.is_rest(@filter, from.state(), to.state())
 
-  to == from and level.rests(@filter).has(to.y1)
+  is_at_rail = to.y1 == @low or to.y1 == @high
+  if to.carry != from.carry and not is_at_rail { return false }
+  outputs = to.state().outputs
+  outputs == from.state().outputs
+    and level.rests(@filter).has(to.y1)
+    and (to.carry == from.carry or level.is_pinned(@filter, outputs))
 }
 
 inline fn Stepper.add_up(self, from: Cursor) -> Int {

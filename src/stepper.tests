@@ -68,3 +68,13 @@ test "an input's products can add up to more than 64 bits" {
   state = State { outputs: [12345, 0, 0, 0] }
   expect Stepper.new(filter).next(Cursor.at(state)).state() == model.step(filter, state).0
 }
+
+test "a step that's said to be at rest leads to no hum on the model" (seed: u64) {
+  filter = model.each_small_filter(seed, 8)
+  (stepper, fates) = (Stepper.new(filter), model.fates(filter))
+  for state, end in fates.ends {
+    if stepper.is_at_rest(Cursor.at(state), stepper.next(Cursor.at(state))) {
+      expect fates.loops[end].peak() == 0
+    }
+  }
+}

@@ -124,10 +124,22 @@ pub proof fn carries_step_together(filter: Filter, from: State, later: State) {
 }
 
 proof fn rest_is_for_good(filter: Filter, state: State, samples: Int) {
-  require filter.step(state).state == state
-  claim state_after(filter, state, samples) == state
+  require filter.can_hold(state), is_rest(filter, state, filter.step(state).state)
 
-  if samples > 0 { rest_is_for_good(filter, state, samples - 1) }
+  spec later = state_after(filter, state, samples)
+  claim later.outputs == state.outputs and is_rest(filter, later, filter.step(later).state)
+
+  if samples <= 0 { return }
+  rest_is_for_good(filter, state, samples - 1)
+  rest_goes_on(filter, state_after(filter, state, samples - 1))
+}
+
+proof fn rest_goes_on(filter: Filter, state: State) {
+  spec next = filter.step(state).state
+
+  require filter.can_hold(state), is_rest(filter, state, next)
+
+  claim is_rest(filter, next, filter.step(next).state)
 }
 
 // A hum's state is no state of rest, and has such a state on each side.
@@ -161,7 +173,9 @@ pub proof fn cycle_goes_on(filter: Filter, region: Region, cycle: Cycle, state: 
   prove cycle.has(filter, before) and filter.step(before).state == state
   prove hums_in(filter, region, before)
   if is_rest(filter, state, filter.step(state).state) {
-    prove every n in 0..cycle.period { state_after(filter, cycle.start, n) == state } by {
+    prove every n in 0..cycle.period {
+      state_after(filter, cycle.start, n).outputs == state.outputs
+    } by {
       rest_is_for_good(
         filter,
         state,
