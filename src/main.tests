@@ -133,6 +133,21 @@ test "an input that can't be searched at exits with 2, and there's no report" wi
   })
 }
 
+test "a range with a partial search is undecided, and a start near its level is quiet"
+    with scenarios {
+  input = "word 16\nfraction 3\nx0 add 5\ny1 add 6\ny3 subtract 3\nrounding nearest\ncarry yes\noverflow saturate"
+  with_tool(() => {
+    range = run_command("--input 1000..1002 --search-bits 16 --no-remedies", input: input)
+    expect range.exit_code == 3 and range.stdout.contains("1000  1000.00        0         0+\n")
+    expect range.stdout.ends_with(
+      "Undecided at 3 of 3 inputs.\n  A larger --search-bits may find more.\n"
+    )
+
+    run = run_command("--input 1000 --search-bits 16 --no-remedies", input: input)
+    expect run.exit_code == 3 and run.stdout.contains("every start with outputs in -20176..22176.")
+  })
+}
+
 // The cases below are tickets', word for word.
 fn expect_report(args: Str, input: Str, exit_code: Int, stdout: Str) {
   with_tool(() => {

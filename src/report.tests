@@ -122,3 +122,95 @@ test "each remedy's row has its own peaks, coverage and quiet starts" (seed: u64
     expect_says_quiet(row, "every state", remedy.filter, found)
   }
 }
+
+// What one input's own survey says, as the words of its row.
+data Alone { input: Int, cells: List<Text>, found: Survey }
+
+fn alone(filter: Filter, input: Int, limits: Limits) -> Alone {
+  found = Survey.of(filter.at(input), Limits { ..limits, listed_cycles: 100 })
+  cells = [found.rounding, found.overflow].map(finding => {
+    "{finding.peak()}{if finding.coverage is :sampled(_) { "+" } else { "" }}"
+  })
+
+  Alone { input, cells, found }
+}
+
+fn Alone.is_partial(self) -> Bool { @cells.any(cell => cell.ends_with("+")) }
+
+fn Alone.goes_before(self, other: Alone) -> Bool {
+  if @found.peak() != other.found.peak() { return @found.peak() > other.found.peak() }
+  if @is_partial() != other.is_partial() { return @is_partial() }
+  @input < other.input
+}
+
+fn verdict_for(all: [Alone]) -> Text {
+  var humming = 0, peak = 0, at = 0
+  for one in all {
+    cycles = one.found.rounding.cycles.largest() + one.found.overflow.cycles.largest()
+    humming += Int(not cycles.is_empty())
+    for cycle in cycles {
+      if cycle.peak() > peak { (peak, at) = (cycle.peak(), one.input) }
+    }
+  }
+
+  partial = all.count(Alone.is_partial)
+  if humming > 0 {
+    "It hums at {humming} of {all.size} inputs. The largest cycle found peaks at {peak}, at input {at}."
+  } else if partial > 0 {
+    "Undecided at {partial} of {all.size} inputs."
+  } else {
+    "It's quiet from every starting state, at all {all.size} inputs."
+  }
+}
+
+test "a range's rows and verdict are what its inputs find alone" (
+  seed: u64,
+  can_search_more: Bool,
+) {
+  filter = model.driven_filter(seed, 12)
+  inputs = model.inputs_toward_zero(filter, 8)
+  if inputs.size() < 2 { return }
+  limits = Limits { ..tight, effort: Effort { starts: 3, steps: each(4, 1 << 10) } }
+  all = List.filled_by(inputs.size(), k => alone(filter, inputs.low + k, limits))
+  var ordered = copy all
+  ordered.sort_with(Alone.goes_before)
+  listed = ordered.first_items(each(2, 8))
+
+  text = of_range(filter, readings.at_each(filter, inputs, limits), listed.size, can_search_more)
+  [_, rows, verdict] = text.split_text("\n\n")
+      .map(part => part.lines().map(line => copy line.trim()))
+    else panic("a range's report has three sections")
+  for index, one in listed {
+    words = rows[2 + index].words().map(word => copy word)
+    expect number(words[0]) == one.input and words[2..] == one.cells
+  }
+
+  var notes = List<Text>(), expected: List<Text> = ["Verdict", verdict_for(all)]
+  if listed.size < all.size {
+    notes.push("and {all.size - listed.size} more, which --cycles can list")
+  }
+
+  if listed.any(Alone.is_partial) { notes.push(partial_note) }
+  if can_search_more and all.any(Alone.is_partial) { expected.push(search_advice) }
+  expect rows[2 + listed.size..] == notes and verdict == expected
+}
+
+test "over a range, a remedy's row has the worst of its inputs" (seed: u64) {
+  filter = model.driven_filter(seed, 8)
+  inputs = model.inputs_toward_zero(filter, 3)
+  if inputs.size() < 2 { return }
+  ranked = remedies.compare(filter, inputs, tight)
+  rows = of_remedies(ranked).lines()
+  for index, remedy in ranked {
+    all = List.filled_by(inputs.size(), k => alone(remedy.filter, inputs.low + k, tight))
+    words = rows[2 + index].words().list()
+    for column in 0..2 {
+      cells = all.map(one => one.cells[column])
+      expect words[1 + column].ends_with("+") == cells.any(cell => cell.ends_with("+"))
+      expect number(words[1 + column].trim_suffix("+"))
+        == cells.map(cell => number(cell.trim_suffix("+"))).max()
+    }
+
+    expect words[3] == if all.all(one => one.found.quiet() == :everywhere) { "every" } else { "-" }
+  }
+}
