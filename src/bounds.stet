@@ -5,7 +5,7 @@ part proofs/bounds
 
 import ./cycle { Cycle, place_on_trail, state_after }
 import ./filter { Filter, State, max_order }
-import ./meaning { exact_sum, rounded_sum, share }
+import ./meaning { exact_sum, leak, rounded_sum, share }
 import ./region { Region, Slant }
 import ./response {
   History, Reach, Response, at, changes_of, no_push_adds_nothing, parts, stays_in_reach,
@@ -79,7 +79,7 @@ fn axis_span(filter: Filter, response: Response, slant: Slant, axis: Int) -> Spa
       }
     }
   } by {
-    cycle_is_in_reach(filter, response, weights, reach, cycle, state)
+    cycle_is_in_reach(filter, response, weights, middle, reach, cycle, state)
     sum_is_possible(filter, weights, possible, state)
   }
 

@@ -10,6 +10,7 @@ pub type Order = Int where 1 <= it <= max_order
 pub type WordBits = Int where 2 <= it <= 32
 pub type AccumulatorBits = Int where 2 <= it <= 96
 pub type Coefficient = Int where -(1 << 31) <= it <= 1 << 31
+pub type InputSum = i128 where -(1 << 65) <= it <= 1 << 65
 
 pub type Overflow = wrap | saturate
 
@@ -157,7 +158,7 @@ pub inline fn Filter.sum(self, state: State) -> i128 {
 }
 
 // Adds up the input's rounded products, which are the same at every sample.
-pub fn Filter.input_sum(self) -> i128 {
+pub fn Filter.input_sum(self) -> InputSum {
   claim result == meaning.input_sum(self)
   claim never panics
 

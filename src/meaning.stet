@@ -27,7 +27,6 @@ pub spec fn input_sum(filter: Filter) -> Int {
   opaque
 
   claim if filter.input == 0 { result == 0 }
-  claim -(5 << 62) <= result <= 5 << 62
 
   input_share(filter, 0)
     + input_share(filter, 1)
@@ -65,6 +64,8 @@ pub spec fn level_times_leak(filter: Filter) -> Int {
 
 // This is positive in a stable filter.
 pub spec fn leak(filter: Filter) -> Int {
+  opaque
+
   (1 << filter.fraction_bits)
     - fed_back(filter, 0)
     - fed_back(filter, 1)

@@ -1,11 +1,14 @@
 // Reasons why overflow can't sustain a cycle, which spare us a search of every state.
 part proofs/overflow, proofs/safe_starts, proofs/saturation
 
-import ./bounds { carried_errors, carried_in, carried_out, lost_at, lost_errors, unbounded_output }
+import ./bounds {
+  carried_errors, carried_in, carried_out, driven, is_middle, lost_at, lost_errors, offset,
+  scaling_keeps_span, unbounded_output,
+}
 import ./cycle { Cycle, state_after, steps_add_up }
 import ./filter { AccumulatorBits, Filter, State, max_order }
 import ./level
-import ./meaning { exact_sum, fits, overflows_at, rounded_sum, share }
+import ./meaning { exact_sum, fits, leak, overflows_at, rounded_sum, share }
 import ./response { History, Reach, Response, at, parts, weigh }
 import ./rounding
 import ./span { Span }
@@ -120,7 +123,8 @@ pub fn saturation_dies_out(filter: Filter, response: Response) -> Bool {
   reach = bounds.rounding_reach(filter, response, [parts, 0, -m])
   middle = response.settled(bounds.drive(filter) * (parts - m))
   if i128(clearance(filter, m)) * parts <= middle.magnitude() + reach.magnitude() { return false }
-  proof damping_stops_cycles(Damping { filter, gains: response, m, reach })
+  proof bounds.leak_is_the_filters(filter, response)
+  proof damping_stops_cycles(Damping { filter, gains: response, m, middle, reach })
   true
 }
 
@@ -167,6 +171,7 @@ pub fn safe_starts(filter: Filter, response: Response) -> Span? {
   }
 
   if starts.low > starts.high { return none }
+  proof bounds.leak_is_the_filters(filter, response)
   proof room_makes_safe(
     filter,
     Room { gains: response, middle, reach, first_carry, swell, radius },

@@ -37,7 +37,13 @@ pub fn Summary.of(readings: [Reading]) -> Summary {
   claim result.is_complete() == every reading in readings { reading.survey.is_complete() }
 
   var summary = Summary {}
-  for reading in readings {
+  for done, reading in readings {
+    invariant if done == 0 {
+      summary.peak() == 0
+    } else {
+      any k in 0..done { readings[k].survey.peak() == summary.peak() }
+    }
+
     summary.rounding.add(reading.survey.rounding)
     summary.overflow.add(reading.survey.overflow)
   }

@@ -17,6 +17,21 @@ spec fn sum_unit(filter: Filter) -> Int { 1 << (filter.fraction_bits - filter.su
 
 pub spec fn driven(filter: Filter) -> Int { meaning.input_sum(filter) * sum_unit(filter) }
 
+// How far an output is from where the input's rounded products would settle, times the leak.
+pub spec fn offset(filter: Filter, output: Int) -> Int {
+  opaque
+
+  leak(filter) * output - driven(filter)
+}
+
+pub spec fn offset_feedback(filter: Filter, state: State, k: Int) -> Int {
+  if 0 <= k < filter.order {
+    filter.taps[k].signed_coefficient() * offset(filter, state.outputs[k])
+  } else {
+    0
+  }
+}
+
 // What rounding added at the last sample and gives back at this one.
 pub spec fn carried_in(filter: Filter, state: State) -> Int { -state.carry * sum_unit(filter) }
 
@@ -110,9 +125,69 @@ pub proof fn steps_without_overflow(filter: Filter, state: State) {
   claim carried_in(filter, next) == carried_out(filter, state)
 }
 
-// The signal has the state's outputs from this age on.
+pub proof fn leak_is_the_filters(filter: Filter, gains: Response) {
+  require gains.is_of(filter)
+  claim gains.leak == leak(filter)
+
+  sum_of_weights(gains.polynomial)
+}
+
+// Offsets follow the filter's equation with no input.
+pub proof fn offsets_obey(filter: Filter, state: State) {
+  claim offset(filter, unbounded_output(filter, state)) * (1 << filter.fraction_bits)
+      - offset_feedback(filter, state, 0)
+      - offset_feedback(filter, state, 1)
+      - offset_feedback(filter, state, 2)
+      - offset_feedback(filter, state, 3)
+    == leak(filter)
+      * (lost_at(filter, state) + carried_out(filter, state) - carried_in(filter, state))
+
+  offsets_cancel_the_input(filter, state, unbounded_output(filter, state))
+}
+
+proof fn offsets_cancel_the_input(filter: Filter, state: State, output: Int) {
+  spec one = 1 << filter.fraction_bits
+  spec exact = driven(filter)
+    + feedback(filter, state, 0)
+    + feedback(filter, state, 1)
+    + feedback(filter, state, 2)
+    + feedback(filter, state, 3)
+  claim offset(filter, output) * one
+        - offset_feedback(filter, state, 0)
+        - offset_feedback(filter, state, 1)
+        - offset_feedback(filter, state, 2)
+        - offset_feedback(filter, state, 3)
+      == leak(filter) * (output * one - exact) by {
+    cases filter.order
+  }
+}
+
+pub proof fn scaling_keeps_span(span: Span, value: Int, unit: Int) {
+  require span.low <= value <= span.high, unit >= 1
+  claim span.low * unit <= unit * value <= span.high * unit
+}
+
+// The middle holds where this much disturbance settles.
+pub spec fn is_middle(filter: Filter, middle: Reach, disturbance: Int) -> Bool {
+  middle.low * leak(filter) <= disturbance * parts <= middle.high * leak(filter)
+}
+
+pub proof fn leak_divides_out(
+  filter: Filter,
+  middle: Reach,
+  disturbance: Int,
+  low: Int,
+  value: Int,
+  high: Int,
+) {
+  require leak(filter) >= 1, is_middle(filter, middle, disturbance)
+  require low * leak(filter) <= (leak(filter) * value - disturbance) * parts <= high * leak(filter)
+  claim middle.low + low <= value * parts <= middle.high + high
+}
+
+// The signal has the offsets of the state's outputs from this age on.
 pub spec fn shows_state(filter: Filter, signal: [Int], age: Int, state: State) -> Bool {
-  every k in 0..filter.order { at(signal, age + k) == state.outputs[k] }
+  every k in 0..filter.order { at(signal, age + k) == offset(filter, state.outputs[k]) }
 }
 
 pub proof fn weighing_a_state(
@@ -125,10 +200,10 @@ pub proof fn weighing_a_state(
   require response.is_of(filter), shows_state(filter, signal, age + 1, state)
   claim weigh(response.polynomial, signal, age)
     == at(signal, age) * (1 << filter.fraction_bits)
-      - feedback(filter, state, 0)
-      - feedback(filter, state, 1)
-      - feedback(filter, state, 2)
-      - feedback(filter, state, 3)
+      - offset_feedback(filter, state, 0)
+      - offset_feedback(filter, state, 1)
+      - offset_feedback(filter, state, 2)
+      - offset_feedback(filter, state, 3)
 }
 
 // Each state in the list steps to the one before it, and none overflows.
@@ -175,13 +250,13 @@ spec fn history_of(filter: Filter, past: [State]) -> History {
   require past.size >= 1
 
   History {
-    outputs: past.map(state => Int(state.outputs[0])),
-    lost: past[1..].map(state => lost_at(filter, state)),
-    carried: past.map(state => carried_in(filter, state)),
+    outputs: past.map(state => offset(filter, state.outputs[0])),
+    lost: past[1..].map(state => leak(filter) * lost_at(filter, state)),
+    carried: past.map(state => leak(filter) * carried_in(filter, state)),
     pushes: [],
     lost_errors: lost_errors(filter),
     carried_errors: carried_errors(filter),
-    unit: 1,
+    unit: leak(filter),
   }
 }
 
@@ -203,6 +278,10 @@ proof fn past_obeys(filter: Filter, response: Response, past: [State], age: Int)
   weighing_a_state(filter, response, history_of(filter, past).outputs, age, past[age + 1])
   steps_without_overflow(filter, past[age + 1])
   errors_are_bounded(filter, past[age + 1])
+  offsets_obey(filter, past[age + 1])
+  leak_is_the_filters(filter, response)
+  scaling_keeps_span(lost_errors(filter), lost_at(filter, past[age + 1]), leak(filter))
+  scaling_keeps_span(carried_errors(filter), carried_in(filter, past[age]), leak(filter))
 }
 
 spec fn weigh_state(weights: [Int], state: State) -> Int {
@@ -210,10 +289,21 @@ spec fn weigh_state(weights: [Int], state: State) -> Int {
   at(weights, 0) * y1 + at(weights, 1) * y2 + at(weights, 2) * y3 + at(weights, 3) * y4
 }
 
+proof fn weighing_offsets(filter: Filter, weights: [Int], signal: [Int], age: Int, state: State) {
+  require 1 <= weights.size <= filter.order, shows_state(filter, signal, age, state)
+  claim weigh(weights, signal, age)
+      == leak(filter) * weigh_state(weights, state) - driven(filter) * weights.sum() by {
+    cases weights.size
+  }
+
+  sum_of_weights(weights)
+}
+
 proof fn cycle_is_in_reach(
   filter: Filter,
   response: Response,
   weights: [Int],
+  middle: Reach,
   reach: Reach,
   cycle: Cycle,
   state: State,
@@ -221,8 +311,12 @@ proof fn cycle_is_in_reach(
   require response.is_of(filter), 1 <= weights.size <= filter.order
   require response.covers_both(reach, lost_errors(filter), carried_errors(filter), weights)
   require is_sustained_by_rounding(filter, cycle, state)
-  claim reach.low <= weigh_state(weights, state) * parts <= reach.high
+  require middle.low * response.leak
+    <= driven(filter) * weights.sum() * parts
+    <= middle.high * response.leak
+  claim middle.low + reach.low <= weigh_state(weights, state) * parts <= middle.high + reach.high
 
+  leak_is_the_filters(filter, response)
   ages = cycle.period + response.memory()
   past = past_of(filter, cycle, state, ages + max_order)
   history = history_of(filter, past)
@@ -231,9 +325,11 @@ proof fn cycle_is_in_reach(
   }
 
   prove every age in 0..ages {
-    weigh(weights, history.outputs, age) == weigh_state(weights, past[age])
+    weigh(weights, history.outputs, age)
+      == leak(filter) * weigh_state(weights, past[age]) - driven(filter) * weights.sum()
   } by {
     past_shows_states(filter, past, age)
+    weighing_offsets(filter, weights, history.outputs, age, past[age])
   }
 
   prove every age in cycle.period..ages {
@@ -250,6 +346,14 @@ proof fn cycle_is_in_reach(
   }
 
   stays_in_reach(response, history, weights, cycle.period, 0, reach, 0)
+  leak_divides_out(
+    filter,
+    middle,
+    driven(filter) * weights.sum(),
+    reach.low,
+    weigh_state(weights, state),
+    reach.high,
+  )
 }
 
 spec fn is_weighted_span(weights: [Int], values: Span, sums: Span) -> Bool {

@@ -174,6 +174,17 @@ spec fn tightest(filter: Filter, start: State, count: Int) -> Int {
   }
 }
 
+proof fn none_is_tighter(filter: Filter, cycle: Cycle, member: State) {
+  require cycle.has(filter, member)
+
+  spec place = tightest(filter, cycle.start, cycle.period)
+  claim room_of(filter, state_after(filter, cycle.start, place).carry)
+    <= room_of(filter, member.carry)
+
+  prove state_after(filter, cycle.start, place_on_trail(filter, cycle.start, cycle.period, member))
+    == member
+}
+
 proof fn hum_is_stacked(filter: Filter, region: Region, cycle: Cycle) {
   spec place = tightest(filter, cycle.start, cycle.period)
   spec state = state_after(filter, cycle.start, place)
@@ -194,6 +205,7 @@ proof fn hum_is_stacked(filter: Filter, region: Region, cycle: Cycle) {
   } by {
     stays_on_cycle(filter, cycle, state, n)
     cycle_goes_on(filter, region, cycle, state_after(filter, state, n))
+    none_is_tighter(filter, cycle, state_after(filter, state, n))
   }
 
   prove repeats_after(filter, region, state, cycle.period)

@@ -1,5 +1,6 @@
 // Until it first overflows, a run is a History from rest, which its start pushes for a few samples.
-// The output that would overflow is in that history too, so it's bounded like the others.
+// The output that would overflow is in that history too, so it's bounded like the others. The
+// history has each output's offset, which is 0 where the input settles.
 part of overflow
 
 spec fn coefficient(filter: Filter, k: Int) -> Int {
@@ -10,7 +11,8 @@ spec fn coefficient(filter: Filter, k: Int) -> Int {
 spec fn push(filter: Filter, start: State, count: Int, sample: Int) -> Int {
   if not 0 < count <= max_order { return 0 }
   k = count - 1
-  push(filter, start, k, sample) + start.outputs[k] * coefficient(filter, k + sample)
+  push(filter, start, k, sample)
+    + offset(filter, start.outputs[k]) * coefficient(filter, k + sample)
 }
 
 spec fn pushes(filter: Filter, start: State, count: Int) -> [Int] {
@@ -20,17 +22,29 @@ spec fn pushes(filter: Filter, start: State, count: Int) -> [Int] {
 // All that a start adds to the first few sums.
 spec fn disturbance(filter: Filter, start: State) -> [Int] {
   all = pushes(filter, start, filter.order)
-  all.with_item_at(0, all[0] - carried_in(filter, start))
+  all.with_item_at(0, all[0] - leak(filter) * carried_in(filter, start))
 }
 
-spec fn largest_output(start: State) -> Int {
-  [y1, y2, y3, y4] = start.outputs
-  max(max(Int(y1).abs(), Int(y2).abs()), max(Int(y3).abs(), Int(y4).abs()))
+spec fn largest_offset(filter: Filter, start: State) -> Int {
+  opaque
+
+  claim result >= 0
+    and every k in 0..filter.order { offset(filter, start.outputs[k]).abs() <= result }
+  claim any k in 0..filter.order { offset(filter, start.outputs[k]).abs() == result }
+
+  last = filter.order - 1
+  max(
+    max(offset(filter, start.outputs[0]).abs(), offset(filter, start.outputs[min(1, last)]).abs()),
+    max(
+      offset(filter, start.outputs[min(2, last)]).abs(),
+      offset(filter, start.outputs[last]).abs(),
+    ),
+  )
 }
 
 spec fn is_swell(filter: Filter, gains: Response, count: Int, swell: Int) -> Bool {
   swell >= 0 and every start: State {
-    gains.is_peak(pushes(filter, start, count), largest_output(start) * swell)
+    gains.is_peak(pushes(filter, start, count), largest_offset(filter, start) * swell)
   }
 }
 
@@ -41,11 +55,20 @@ proof fn swell_grows(filter: Filter, gains: Response, k: Int, swell: Int, later:
   claim is_swell(filter, gains, k + 1, swell + peak)
 
   prove every start: State {
-    gains.is_peak(pushes(filter, start, k + 1), largest_output(start) * (swell + peak))
+    gains.is_peak(pushes(filter, start, k + 1), largest_offset(filter, start) * (swell + peak))
   } by {
-    most = largest_output(start)
+    most = largest_offset(filter, start)
     (before, after) = (pushes(filter, start, k), pushes(filter, start, k + 1))
-    response.peaks_add_up(gains, before, most * swell, later, peak, start.outputs[k], most, after)
+    response.peaks_add_up(
+      gains,
+      before,
+      most * swell,
+      later,
+      peak,
+      offset(filter, start.outputs[k]),
+      most,
+      after,
+    )
   }
 }
 
@@ -59,15 +82,22 @@ spec data Room {
   radius: Int,
 }
 
-spec fn Room.is_enough(self, filter: Filter) -> Bool {
+spec fn Room.is_enough(self, filter: Filter, starts: Span) -> Bool {
   @gains.is_of(filter)
+    and leak(filter) >= 1
+    and is_middle(filter, @middle, driven(filter))
+    and @middle.high <= (starts.low + @radius) * parts
+    and (starts.high - @radius) * parts <= @middle.low
     and @gains.covers_both(@reach, lost_errors(filter), carried_errors(filter), [1])
     and @gains.is_peak(
       [max(-carried_errors(filter).low, carried_errors(filter).high)],
       @first_carry,
     )
     and is_swell(filter, @gains, filter.order, @swell)
-    and max(-@reach.low, @reach.high) + @first_carry + @radius * @swell
+    and max(-@middle.low, @middle.high)
+        + max(-@reach.low, @reach.high)
+        + @first_carry
+        + @radius * @swell
       <= max_safe_output(filter) * parts
 }
 
@@ -75,13 +105,19 @@ spec fn Room.is_enough(self, filter: Filter) -> Bool {
 spec fn run_history(filter: Filter, start: State, size: Int) -> History {
   ages = range_list(0, size)
   History {
-    outputs: ages.map(age => unbounded_output(filter, state_after(filter, start, size - 1 - age))),
-    lost: ages.map(age => lost_at(filter, state_after(filter, start, size - 1 - age))),
-    carried: ages.map(age => carried_out(filter, state_after(filter, start, size - 1 - age))),
+    outputs: ages.map(
+      age => offset(filter, unbounded_output(filter, state_after(filter, start, size - 1 - age)))
+    ),
+    lost: ages.map(
+      age => leak(filter) * lost_at(filter, state_after(filter, start, size - 1 - age))
+    ),
+    carried: ages.map(
+      age => leak(filter) * carried_out(filter, state_after(filter, start, size - 1 - age))
+    ),
     pushes: ages.map(age => at(disturbance(filter, start), size - 1 - age)),
     lost_errors: lost_errors(filter),
     carried_errors: carried_errors(filter),
-    unit: 1,
+    unit: leak(filter),
   }
 }
 
@@ -106,7 +142,7 @@ proof fn origin_of_output(filter: Filter, start: State, sample: Int, k: Int) {
 // What a tap adds to the sum while it still sees one of the starting outputs.
 spec fn left_over(filter: Filter, start: State, sample: Int, k: Int) -> Int {
   if 0 <= sample <= k < filter.order {
-    coefficient(filter, k) * start.outputs[k - sample]
+    coefficient(filter, k) * offset(filter, start.outputs[k - sample])
   } else {
     0
   }
@@ -124,7 +160,7 @@ proof fn feedback_splits(
     is_clear_for(filter, start, sample),
     0 <= sample < size,
     0 <= k < max_order
-  claim bounds.feedback(filter, state_after(filter, start, sample), k)
+  claim bounds.offset_feedback(filter, state_after(filter, start, sample), k)
     == left_over(filter, start, sample, k)
       - at(gains.polynomial, k + 1) * at(
         run_history(filter, start, size).outputs,
@@ -137,7 +173,7 @@ proof fn feedback_splits(
 proof fn disturbance_is_left_over(filter: Filter, start: State, sample: Int) {
   require sample >= 0
   claim at(disturbance(filter, start), sample)
-        + (if sample == 0 { carried_in(filter, start) } else { 0 })
+        + (if sample == 0 { leak(filter) * carried_in(filter, start) } else { 0 })
       == left_over(filter, start, sample, 0)
         + left_over(filter, start, sample, 1)
         + left_over(filter, start, sample, 2)
@@ -154,6 +190,9 @@ proof fn run_obeys(filter: Filter, gains: Response, start: State, size: Int, age
     age >= 0
   claim run_history(filter, start, size).obeys(gains.polynomial, age)
 
+  bounds.leak_is_the_filters(filter, gains)
+  scaling_keeps_span(lost_errors(filter), 0, leak(filter))
+  scaling_keeps_span(carried_errors(filter), 0, leak(filter))
   if age >= size { return }
   sample = size - 1 - age
   feedback_splits(filter, gains, start, size, sample, 0)
@@ -161,7 +200,11 @@ proof fn run_obeys(filter: Filter, gains: Response, start: State, size: Int, age
   feedback_splits(filter, gains, start, size, sample, 2)
   feedback_splits(filter, gains, start, size, sample, 3)
   disturbance_is_left_over(filter, start, sample)
-  bounds.errors_are_bounded(filter, state_after(filter, start, sample))
+  state = state_after(filter, start, sample)
+  bounds.errors_are_bounded(filter, state)
+  bounds.offsets_obey(filter, state)
+  scaling_keeps_span(lost_errors(filter), lost_at(filter, state), leak(filter))
+  scaling_keeps_span(carried_errors(filter), carried_out(filter, state), leak(filter))
   if sample > 0 {
     bounds.steps_without_overflow(filter, state_after(filter, start, sample - 1))
   }
@@ -182,15 +225,24 @@ proof fn small_output_fits(filter: Filter, sum: Int) {
   }
 }
 
+proof fn offset_is_in_radius(filter: Filter, middle: Reach, radius: Int, output: Int) {
+  require leak(filter) >= 1, is_middle(filter, middle, driven(filter))
+  require middle.high <= (output + radius) * parts, (output - radius) * parts <= middle.low
+  claim offset(filter, output).abs() <= leak(filter) * radius
+
+  prove middle.high * leak(filter) <= (output + radius) * parts * leak(filter)
+  prove (output - radius) * parts * leak(filter) <= middle.low * leak(filter)
+}
+
 proof fn stays_clear(filter: Filter, room: Room, starts: Span, start: State, size: Int) {
-  require room.is_enough(filter), is_start_within(filter, start, starts), size >= 0
+  require room.is_enough(filter, starts), is_start_within(filter, start, starts), size >= 0
   claim is_clear_for(filter, start, size)
 
   if size == 0 { return }
   stays_clear(filter, room, starts, start, size - 1)
   (gains, history) = (room.gains, run_history(filter, start, size))
-  (swell, carry) = (largest_output(start) * room.swell, carried_in(filter, start))
-  peak = swell + room.first_carry
+  (swell, carry) = (largest_offset(filter, start) * room.swell, carried_in(filter, start))
+  peak = swell + leak(filter) * room.first_carry
   prove gains.is_peak(disturbance(filter, start), peak) by {
     bounds.errors_are_bounded(filter, start)
     most = max(-carried_errors(filter).low, carried_errors(filter).high)
@@ -201,8 +253,8 @@ proof fn stays_clear(filter: Filter, room: Room, starts: Span, start: State, siz
       swell,
       [carry],
       room.first_carry,
-      -1,
-      1,
+      -leak(filter),
+      leak(filter),
       disturbance(filter, start),
     )
   }
@@ -217,17 +269,36 @@ proof fn stays_clear(filter: Filter, room: Room, starts: Span, start: State, siz
 
   prove weigh([1], history.outputs, size) == 0
   response.stays_in_reach(gains, history, [1], size + 1, 0, room.reach, peak)
-  prove swell <= room.radius * room.swell
+  prove every k in 0..filter.order {
+    offset(filter, start.outputs[k]).abs() <= leak(filter) * room.radius
+  } by {
+    offset_is_in_radius(filter, room.middle, room.radius, start.outputs[k])
+  }
+
+  prove largest_offset(filter, start) <= leak(filter) * room.radius
+  spread = room.radius * room.swell + room.first_carry
+  prove peak <= leak(filter) * spread
   last = state_after(filter, start, size - 1)
+  output = unbounded_output(filter, last)
   prove weigh([1], history.outputs, 0) == at(history.outputs, 0)
-  prove at(history.outputs, 0) == unbounded_output(filter, last)
-  prove history.unit == 1
-  prove room.reach.low - peak <= unbounded_output(filter, last) * parts <= room.reach.high + peak
+  prove at(history.outputs, 0) == offset(filter, output)
+  prove history.unit == leak(filter)
+  prove room.reach.low * leak(filter) - peak
+    <= offset(filter, output) * parts
+    <= room.reach.high * leak(filter) + peak
+  bounds.leak_divides_out(
+    filter,
+    room.middle,
+    driven(filter),
+    room.reach.low - spread,
+    output,
+    room.reach.high + spread,
+  )
   small_output_fits(filter, exact_sum(filter, last))
 }
 
 proof fn room_makes_safe(filter: Filter, room: Room, starts: Span) {
-  require room.is_enough(filter)
+  require room.is_enough(filter, starts)
   claim is_safe(filter, starts)
 
   prove every start: State {

@@ -1,8 +1,9 @@
 // The argument above `saturation_dies_out`. Over a run of n samples, z has n times the filter's
-// fraction bits, so z and u are scaled up by that much to keep them whole.
+// fraction bits, so z and u are scaled up by that much to keep them whole. The input's part of z
+// never changes, so it's taken out of the outputs instead, which scales them by the leak too.
 part of overflow
 
-spec data Damping { filter: Filter, gains: Response, m: Int, reach: Reach }
+spec data Damping { filter: Filter, gains: Response, m: Int, middle: Reach, reach: Reach }
 
 spec fn Damping.one(self) -> Int { 1 << @filter.fraction_bits }
 
@@ -18,7 +19,10 @@ spec fn Damping.holds(self) -> Bool {
     and @gains.is_of(@filter)
     and @form().is_stable()
     and @gains.covers_both(@reach, lost_errors(@filter), carried_errors(@filter), [parts, 0, -@m])
-    and max(-@reach.low, @reach.high) < clearance(@filter, @m) * parts
+    and leak(@filter) >= 1
+    and is_middle(@filter, @middle, driven(@filter) * (parts - @m))
+    and max(-@middle.low, @middle.high) + max(-@reach.low, @reach.high)
+      < clearance(@filter, @m) * parts
 }
 
 // The coefficients are in units of 1 / `one`, and m is in parts.
@@ -142,10 +146,16 @@ spec fn Run.holds(self) -> Bool {
 
 spec fn Run.state(self, sample: Int) -> State { state_after(@damping.filter, @start, sample) }
 
-spec fn Run.unit(self) -> Int {
+spec fn Run.scale(self) -> Int {
   claim result >= 1
 
   @damping.one().power(max(@size, 0))
+}
+
+spec fn Run.unit(self) -> Int {
+  claim if leak(@damping.filter) >= 1 { result >= @scale() }
+
+  @scale() * leak(@damping.filter)
 }
 
 // These two are the errors of the step that led to a state.
@@ -161,7 +171,9 @@ spec fn Run.error(self, sample: Int) -> Int {
   @lost(sample) + @carried(sample) - @carried(sample - 1)
 }
 
-spec fn Run.errors(self) -> [Int] { range_list(0, @size).map(age => @error(@size - 1 - age)) }
+spec fn Run.errors(self) -> [Int] {
+  range_list(0, @size).map(age => leak(@damping.filter) * @error(@size - 1 - age))
+}
 
 spec fn Run.z(self, sample: Int) -> Int {
   opaque
@@ -189,7 +201,7 @@ proof fn z_follows_errors(run: Run, sample: Int) {
     == run.unit() * run.error(sample)
 
   driving_is_exact(form, run.errors(), run.size - 1 - sample)
-  prove at(run.errors(), run.size - 1 - sample) == run.error(sample)
+  prove at(run.errors(), run.size - 1 - sample) == leak(run.damping.filter) * run.error(sample)
 }
 
 proof fn z_obeys(run: Run, age: Int) {
@@ -210,11 +222,6 @@ proof fn z_obeys(run: Run, age: Int) {
 
   scaling_keeps_span(lost_errors(filter), run.lost(sample), run.unit())
   scaling_keeps_span(carried_errors(filter), run.carried(sample), run.unit())
-}
-
-proof fn scaling_keeps_span(span: Span, value: Int, unit: Int) {
-  require span.low <= value <= span.high, unit >= 1
-  claim span.low * unit <= unit * value <= span.high * unit
 }
 
 proof fn z_is_in_reach(run: Run, sample: Int) {
@@ -247,7 +254,7 @@ proof fn z_is_in_reach(run: Run, sample: Int) {
 spec fn Run.u(self, sample: Int, k: Int) -> Int {
   require 0 <= k < max_order
 
-  @unit() * @state(sample).outputs[k] - @z(sample - k)
+  @scale() * offset(@damping.filter, @state(sample).outputs[k]) - @z(sample - k)
 }
 
 spec fn Run.energy(self, sample: Int) -> Int {
@@ -282,10 +289,14 @@ proof fn u_follows_clips(run: Run, sample: Int) {
   (filter, state) = (run.damping.filter, run.state(sample))
   only_the_word_overflows(run.damping, state)
   z_follows_errors(run, sample + 1)
-  prove form.one * run.state(sample + 1).outputs[0]
-      - form.c1 * state.outputs[0]
-      - form.c2 * state.outputs[1]
-    == run.error(sample + 1) - form.one * clipped(filter, state)
+  bounds.offsets_obey(filter, state)
+  next = offset(filter, run.state(sample + 1).outputs[0])
+  prove next
+    == offset(filter, unbounded_output(filter, state)) - leak(filter) * clipped(filter, state)
+  prove form.one * next
+      - form.c1 * offset(filter, state.outputs[0])
+      - form.c2 * offset(filter, state.outputs[1])
+    == leak(filter) * (run.error(sample + 1) - form.one * clipped(filter, state))
 }
 
 // Where the output is clipped, u - m u2 is on that side of zero.
@@ -296,18 +307,38 @@ proof fn rail_is_beyond_reach(run: Run, sample: Int) {
   spec lean = parts * run.u(sample + 1, 0) - run.damping.m * run.u(sample, 1)
   claim (clip <= 0 or lean * parts >= run.unit()) and (clip >= 0 or lean * parts <= -run.unit())
 
-  Damping { filter, m, reach, .. } = run.damping
+  Damping { filter, m, middle, reach, .. } = run.damping
   (y, y2) = (run.state(sample + 1).outputs[0], run.state(sample).outputs[1])
   only_the_word_overflows(run.damping, run.state(sample))
   z_is_in_reach(run, sample + 1)
   response.product_is_bounded(m, y2, m, -filter.outputs().low)
+  (rail, input) = (parts * y - m * y2, driven(filter) * (parts - m))
+  z = parts * run.z(sample + 1) - m * run.z(sample - 1)
+  prove lean == run.scale() * (leak(filter) * rail - input) - z
   if clip > 0 {
-    prove ((parts * y - m * y2) * parts - reach.high - 1) * run.unit() >= 0
+    leans_outward(run.scale(), leak(filter), rail, input, z, middle.high, reach.high)
   }
 
   if clip < 0 {
-    prove (reach.low - 1 - (parts * y - m * y2) * parts) * run.unit() >= 0
+    leans_outward(run.scale(), leak(filter), -rail, -input, -z, -middle.low, -reach.low)
   }
+}
+
+proof fn leans_outward(
+  scale: Int,
+  leaks: Int,
+  rail: Int,
+  input: Int,
+  z: Int,
+  middle: Int,
+  reach: Int,
+) {
+  require scale >= 1, leaks >= 1, middle + reach < rail * parts
+  require input * parts <= middle * leaks, z * parts <= reach * (scale * leaks)
+  claim (scale * (leaks * rail - input) - z) * parts >= scale * leaks
+
+  prove (rail * parts - middle - reach - 1) * (scale * leaks) >= 0
+  prove scale * (middle * leaks - input * parts) >= 0
 }
 
 proof fn cost_of_a_clip(one: Int, unit: Int, clip: Int, lean: Int) {
@@ -356,23 +387,33 @@ proof fn clips_are_paid_for(run: Run, samples: Int) {
 }
 
 // No run starts with u further from zero than this.
-const max_first_u = 1 << 32
+spec fn Damping.max_first_u(self) -> Int { (1 << 32) + driven(@filter).abs() }
 
 proof fn first_u_is_bounded(run: Run) {
   require run.holds()
-  claim max(run.u(0, 0).abs(), run.u(0, 1).abs()) <= max_first_u * run.unit()
+  claim max(run.u(0, 0).abs(), run.u(0, 1).abs()) <= run.damping.max_first_u() * run.unit()
 
   z_follows_errors(run, 0)
   prove run.z(-1) == 0 and run.z(-2) == 0
   bounds.errors_are_bounded(run.damping.filter, run.start)
   response.product_is_bounded(run.unit(), run.error(0), run.unit(), 1 << 31)
   response.product_is_bounded(1, run.z(0), run.damping.one(), run.z(0).abs())
-  response.product_is_bounded(run.unit(), run.start.outputs[0], run.unit(), 1 << 31)
-  response.product_is_bounded(run.unit(), run.start.outputs[1], run.unit(), 1 << 31)
+  offset_is_bounded(run.damping.filter, run.scale(), run.start.outputs[0])
+  offset_is_bounded(run.damping.filter, run.scale(), run.start.outputs[1])
+}
+
+proof fn offset_is_bounded(filter: Filter, scale: Int, output: i32) {
+  require scale >= 1, leak(filter) >= 1
+
+  spec unit = scale * leak(filter)
+  claim (scale * offset(filter, output)).abs() <= ((1 << 31) + driven(filter).abs()) * unit
+
+  response.product_is_bounded(unit, output, unit, 1 << 31)
+  response.product_is_bounded(scale, driven(filter), unit, driven(filter).abs())
 }
 
 spec fn Damping.max_clips(self) -> Int {
-  @form().total_weight() * max_first_u * max_first_u * parts
+  @form().total_weight() * @max_first_u() * @max_first_u() * parts
 }
 
 proof fn clips_run_out(damping: Damping, start: State, samples: Int) {
@@ -385,7 +426,7 @@ proof fn clips_run_out(damping: Damping, start: State, samples: Int) {
   (form, unit) = (damping.form(), run.unit())
   prove run.energy(0) * parts <= damping.max_clips() * unit * unit by {
     first_u_is_bounded(run)
-    energy_is_bounded(form, run.u(0, 0), run.u(0, 1), max_first_u * unit)
+    energy_is_bounded(form, run.u(0, 0), run.u(0, 1), damping.max_first_u() * unit)
   }
 
   energy_is_not_negative(form, run.u(samples, 0), run.u(samples, 1))
