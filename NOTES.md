@@ -1,7 +1,7 @@
 # Notes
 
 ## Open questions
-None.
+- Should a filter that's sure to hum exit with 1, even if no cycle can be closed? One that carries its error, with exact products, can't rest at a level that isn't whole, unless it overflows. With about 30 fraction bits, that flicker can take too long to repeat. Today such a saturating biquad is "Undecided", with a run that's "still reaching 1", since only a closed cycle is called a hum.
 
 ## Rules that must always hold
 1. Every cycle that I'm shown returns exactly to its starting state, at its input.
@@ -30,9 +30,9 @@ None.
 - Remedies keep the coefficients and the word. They try the described rounding, nearest, floor and toward zero: at the described places, on the sum alone, and on the sum with its error carried. Each that can overflow is also tried with saturation. The accumulator is widened where a remedy needs it.
 - Among remedies with equal peaks, complete coverage comes first, then the smaller rounding peak, then a complete rounding search, and then fewer changes.
 - A cycle is printed from its greatest state, and its listed outputs are those that follow that state.
-- The level is inside the word if it's from the least output to the greatest, before any rounding. So 127.25 is outside an 8-bit word. A range is refused if any of its inputs or levels is outside, and the message names an end of the range or the lowest input whose level is.
+- The level is inside the word if it's from the least output to the greatest, before any rounding. So 127.25 is outside an 8-bit word. A range is refused if any of its inputs or levels is outside. The message names an end that's outside, or else the lowest input whose level is.
 - The level goes by the exact `x` products. What rounding takes from them is the same at each sample, so it moves the region without widening it, and can leave the region to one side of the level. A region that it would move out of the word is the nearest rail.
-- A range of quiet starts is centered on the level.
+- A range of quiet starts is centered on the level, and cut off at the ends of the word.
 - An `x` line that wasn't given isn't printed.
 - A range's rows are ordered as remedies are ranked, so an unsettled run's peak counts. Its verdict goes by closed cycles alone. The footnote on `+` ends the table, if a row that's listed has one.
 - A remedy for a range is one arithmetic. Saturation is tried if it can overflow at any of the inputs, and a widened accumulator suits them all.

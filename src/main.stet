@@ -16,11 +16,12 @@ import ./span { Span }
 import ./survey { Limits }
 
 // Finds the oscillations that rounding or overflow sustains in a fixed-point filter.
-// Peaks are measured from the level, where exact arithmetic would settle. --input needs
-// one of the lines `x0` to `x4` in the description, which are written as `y1` to `y4` are.
+// For --input, describe the input's taps by lines `x0` to `x4`, written as `y1` to `y4` are.
+// Peaks are measured from the level, which is where exact arithmetic would settle.
+// An output that stays at one value less than 1 from there is at rest.
 data Options {
   file: cli.FileOrDash?,         // the filter's description, or else standard input
-  input: Text?,                  // hold the input at X and not 0, or try each of A..B (up to 4,096)
+  input: Text?,                  // hold the input at X (or else 0), or at each of A..B (2 to 4,096)
   cycles: Positive = 5,          // list the N largest cycles of each kind, or N inputs of a range
   samples: Positive = 10,        // list N outputs of each cycle
   search_bits: SearchBits = 26,  // give a complete search the time and memory of 2^N states
