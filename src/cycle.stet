@@ -114,7 +114,6 @@ pub proof fn only_rest_has_no_peak(filter: Filter, cycle: Cycle) {
   spec is_steady = every n in 0..cycle.period { output_after(filter, cycle.start, n) == first }
   claim (cycle.peak() == 0) == (is_steady and meaning.is_near_level(filter, first))
 
-  prove output_after(filter, cycle.start, 0) == first
   level.rests_are_near_the_level(filter, first)
 }
 

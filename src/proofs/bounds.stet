@@ -153,13 +153,11 @@ proof fn offsets_cancel_the_input(filter: Filter, state: State, output: Int) {
     + feedback(filter, state, 2)
     + feedback(filter, state, 3)
   claim offset(filter, output) * one
-        - offset_feedback(filter, state, 0)
-        - offset_feedback(filter, state, 1)
-        - offset_feedback(filter, state, 2)
-        - offset_feedback(filter, state, 3)
-      == leak(filter) * (output * one - exact) by {
-    cases filter.order
-  }
+      - offset_feedback(filter, state, 0)
+      - offset_feedback(filter, state, 1)
+      - offset_feedback(filter, state, 2)
+      - offset_feedback(filter, state, 3)
+    == leak(filter) * (output * one - exact)
 }
 
 pub proof fn scaling_keeps_span(span: Span, value: Int, unit: Int) {
@@ -292,9 +290,7 @@ spec fn weigh_state(weights: [Int], state: State) -> Int {
 proof fn weighing_offsets(filter: Filter, weights: [Int], signal: [Int], age: Int, state: State) {
   require 1 <= weights.size <= filter.order, shows_state(filter, signal, age, state)
   claim weigh(weights, signal, age)
-      == leak(filter) * weigh_state(weights, state) - driven(filter) * weights.sum() by {
-    cases weights.size
-  }
+    == leak(filter) * weigh_state(weights, state) - driven(filter) * weights.sum()
 
   sum_of_weights(weights)
 }

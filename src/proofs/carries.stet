@@ -141,25 +141,18 @@ proof fn rest_goes_on(filter: Filter, state: State) {
 
   claim is_rest(filter, next, filter.step(next).state)
 
-  if next.carry == state.carry {
-    prove next == state
-    return
-  }
+  if next.carry == state.carry { return }
 
   (shift, rail) = (filter.sum_fraction_bits(), state.outputs[0])
   sum = exact_sum(filter, State { outputs: state.outputs })
   prove exact_sum(filter, state) == sum + state.carry
-  prove exact_sum(filter, next) == sum + next.carry
   pinned_sum_is_held(filter, state.outputs, state.carry)
   pinned_sum_is_held(filter, state.outputs, next.carry)
-  prove next.carry == leftover_of(filter.rounding, sum + state.carry, shift)
   if rail == filter.outputs().high {
     stays_above(filter.rounding, shift, rail, sum, state.carry)
   } else {
     stays_below(filter.rounding, shift, rail, sum, state.carry)
   }
-
-  prove filter.step(next).state.outputs[0] == rail
 }
 
 proof fn pinned_sum_is_held(filter: Filter, outputs: [i32; 4], carry: Int) {
@@ -171,10 +164,8 @@ proof fn pinned_sum_is_held(filter: Filter, outputs: [i32; 4], carry: Int) {
 
   bits = filter.accumulator_bits else return
   shift = filter.sum_fraction_bits()
-  prove carry.abs() < 1 << shift
   prove sum.abs() + (1 << shift) < 1 << (bits - 1)
   shift_of_sum(bits - shift - 1, shift)
-  prove meaning.rounded_sum(filter, sum).abs() * (1 << shift) < 1 << (bits - 1)
   prove meaning.fits(meaning.rounded_sum(filter, sum), bits - shift)
 }
 
@@ -187,7 +178,7 @@ proof fn stays_above(
   carry: Int,
 ) {
   require 1 <= rail <= rounded(how, sum + carry, shift), sum > rail * (1 << shift)
-  claim rounded(how, sum + leftover_of(how, sum + carry, shift), shift) >= rail by { cases shift }
+  claim rounded(how, sum + leftover_of(how, sum + carry, shift), shift) >= rail
 }
 
 proof fn stays_below(
@@ -198,7 +189,7 @@ proof fn stays_below(
   carry: Int,
 ) {
   require rounded(how, sum + carry, shift) <= rail <= -1, sum < rail * (1 << shift)
-  claim rounded(how, sum + leftover_of(how, sum + carry, shift), shift) <= rail by { cases shift }
+  claim rounded(how, sum + leftover_of(how, sum + carry, shift), shift) <= rail
 }
 
 // A hum's state is no state of rest, and has such a state on each side.

@@ -180,9 +180,6 @@ proof fn none_is_tighter(filter: Filter, cycle: Cycle, member: State) {
   spec place = tightest(filter, cycle.start, cycle.period)
   claim room_of(filter, state_after(filter, cycle.start, place).carry)
     <= room_of(filter, member.carry)
-
-  prove state_after(filter, cycle.start, place_on_trail(filter, cycle.start, cycle.period, member))
-    == member
 }
 
 proof fn hum_is_stacked(filter: Filter, region: Region, cycle: Cycle) {

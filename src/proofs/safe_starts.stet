@@ -229,9 +229,6 @@ proof fn offset_is_in_radius(filter: Filter, middle: Reach, radius: Int, output:
   require leak(filter) >= 1, is_middle(filter, middle, driven(filter))
   require middle.high <= (output + radius) * parts, (output - radius) * parts <= middle.low
   claim offset(filter, output).abs() <= leak(filter) * radius
-
-  prove middle.high * leak(filter) <= (output + radius) * parts * leak(filter)
-  prove (output - radius) * parts * leak(filter) <= middle.low * leak(filter)
 }
 
 proof fn stays_clear(filter: Filter, room: Room, starts: Span, start: State, size: Int) {

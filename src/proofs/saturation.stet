@@ -336,9 +336,6 @@ proof fn leans_outward(
   require scale >= 1, leaks >= 1, middle + reach < rail * parts
   require input * parts <= middle * leaks, z * parts <= reach * (scale * leaks)
   claim (scale * (leaks * rail - input) - z) * parts >= scale * leaks
-
-  prove (rail * parts - middle - reach - 1) * (scale * leaks) >= 0
-  prove scale * (middle * leaks - input * parts) >= 0
 }
 
 proof fn cost_of_a_clip(one: Int, unit: Int, clip: Int, lean: Int) {
@@ -408,6 +405,7 @@ proof fn offset_is_bounded(filter: Filter, scale: Int, output: i32) {
   spec unit = scale * leak(filter)
   claim (scale * offset(filter, output)).abs() <= ((1 << 31) + driven(filter).abs()) * unit
 
+  // The offset has two parts, which are the output's and the input's.
   response.product_is_bounded(unit, output, unit, 1 << 31)
   response.product_is_bounded(scale, driven(filter), unit, driven(filter).abs())
 }
