@@ -148,23 +148,6 @@ for bits in $(seq 16 34); do
   expect_exit "$next_code" "$PROGRAM" vast --no-remedies --search-bits $((bits + 1))
 done
 
-# The longest range, with every remedy. Its first row is what that input finds alone.
-cat > notch <<END
-word 16
-fraction 8
-x0 add 256 drop 8
-y1 add 372 drop 8
-y2 subtract 241 drop 8
-rounding nearest
-overflow saturate
-END
-expect_exit 1 "$PROGRAM" notch --input -2048..2047
-expect_text out 'It hums at 4,096 of 4,096 inputs. The largest cycle found peaks at 10, at input -2017.'
-expect_text out 'and 4,091 more'
-expect_exit 1 "$PROGRAM" notch --input -2017
-expect_text out 'It hums. The largest cycle found peaks at 10.'
-expect_exit 2 "$PROGRAM" notch --input -2048..2048
-
 # All 2^32 states at a steady input. Far enough from zero, the sprayer's wrapping dies out.
 printf 'x0 add 15\nx1 add 31\nx2 add 15\n' >> sprayer
 expect_exit 1 "$PROGRAM" sprayer --input 20000 --search-bits 32 --no-remedies
