@@ -95,12 +95,13 @@ fn complain(message: Str) -> u8 {
   io.report(Exit.trouble.code, "hum: {system.unquoted_line(message)}")
 }
 
-fn exit_for(found: [Reading]) -> Exit {
-  claim (result == :hums) == any reading in found { reading.survey.hums() }
-  claim (result == :quiet)
-    == every reading in found { reading.survey.is_complete() and not reading.survey.hums() }
+fn exit_for(found: [Reading], tolerance: Size) -> Exit {
+  claim (result == :hums) == any reading in found { reading.survey.hums_above(tolerance) }
+  claim (result == :quiet) == every reading in found {
+    reading.survey.is_complete() and not reading.survey.hums_above(tolerance)
+  }
 
-  match Verdict.of(found) {
+  match Verdict.of(found, tolerance) {
     :hums(_) => :hums
     :undecided(_) => :undecided
     :quiet => :quiet
@@ -121,5 +122,5 @@ fn main() -> u8 {
   findings = findings_text(filter, found, options)
   io.write_stdout(findings + advice) catch e { return complain("the report is incomplete: {e}") }
 
-  exit_for(found).code
+  exit_for(found, 0).code
 }

@@ -204,6 +204,20 @@ pub fn Loop.peak(self) -> Int {
   outputs.map(output => distance(@filter, output)).max() else 0
 }
 
+// Returns 0, and the tolerances on each side of the largest peak of each kind.
+pub fn tolerances(loops: [Loop]) -> List<Size> {
+  var found: List<Size> = [0]
+  for overflows in [false, true] {
+    peak = loops.filter(one => one.overflows == overflows).map(Loop.peak).max() else 0
+    if peak > 0 {
+      found.push_unique(peak - 1)
+      found.push_unique(peak)
+    }
+  }
+
+  found
+}
+
 // Every cycle of a filter, and the position in that list of the one that each state ends up in.
 pub data Fates { loops: List<Loop>, ends: Map<State, Int> }
 

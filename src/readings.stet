@@ -55,14 +55,15 @@ pub fn Summary.peak(self) -> Int { max(@rounding.peak, @overflow.peak) }
 
 pub fn Summary.is_complete(self) -> Bool { @rounding.is_complete and @overflow.is_complete }
 
-// A hum at any input decides it, and it takes every input to clear the filter.
+// A hum above the tolerance at any input decides it, and it takes every input to clear the filter.
 pub type Verdict = hums(count: Int) | undecided(count: Int) | quiet
 
-pub fn Verdict.of(readings: [Reading]) -> Verdict {
-  claim (result is :hums(_)) == any reading in readings { reading.survey.hums() }
-  claim (result == :quiet) == every reading in readings { reading.survey.quiet() == :everywhere }
+pub fn Verdict.of(readings: [Reading], tolerance: Size) -> Verdict {
+  claim (result is :hums(_)) == any reading in readings { reading.survey.hums_above(tolerance) }
+  claim (result == :quiet)
+    == every reading in readings { reading.survey.quiet(tolerance) == :everywhere }
 
-  humming = readings.count(reading => reading.survey.hums())
+  humming = readings.count(reading => reading.survey.hums_above(tolerance))
   partial = readings.count(reading => not reading.survey.is_complete())
   if humming > 0 { :hums(humming) } else if partial > 0 { :undecided(partial) } else { :quiet }
 }

@@ -12,12 +12,14 @@ test "a range's verdict and complete peaks are those of the model at each input"
   inputs = model.inputs_toward_zero(filter, 3)
   readings = at_each(filter, inputs, Limits { ..tight, sweep_states: each(100, 1 << 20) })
   loops = readings.map(reading => model.fates(filter.at(reading.input)).loops)
-  humming = loops.count(at_one => at_one.any(one => one.peak() > 0))
   summary = Summary.of(readings)
-  match Verdict.of(readings) {
-    :quiet => expect humming == 0 and summary.is_complete()
-    :hums(count) => expect count == humming or (count < humming and not summary.is_complete())
-    :undecided(_) => expect not summary.is_complete()
+  for tolerance in model.tolerances(loops.join([])) {
+    humming = loops.count(at_one => at_one.any(one => one.peak() > tolerance))
+    match Verdict.of(readings, tolerance) {
+      :quiet => expect humming == 0 and summary.is_complete()
+      :hums(count) => expect count == humming or (count < humming and not summary.is_complete())
+      :undecided(_) => expect not summary.is_complete()
+    }
   }
 
   for (worst, overflows) in [(summary.rounding, false), (summary.overflow, true)] {

@@ -69,7 +69,7 @@ fn input_lines(filter: Filter, found: [Reading], max_rows: Int) -> List<Text> {
 
 fn range_verdict_lines(found: [Reading], can_search_more: Bool) -> List<Text> {
   all = counted(found.size, "input")
-  verdict: Text = match Verdict.of(found) {
+  verdict: Text = match Verdict.of(found, 0) {
     :hums(count) => {
       loudest = found.min_by(reading => (-reading.survey.cycle_peak(), reading.input))
         else panic("one of them hums")
@@ -112,8 +112,8 @@ pub fn of_remedies(ranked: [Remedy]) -> Text {
 fn peak_cell(worst: Worst) -> Text { "{worst.peak}{if worst.is_complete { " " } else { "+" }}" }
 
 fn quiet_cell(readings: [Reading]) -> Text {
-  if Verdict.of(readings) == :quiet { return "every state" }
-  if readings is [only] and only.survey.quiet() is :within(starts) { range(starts) } else { "-" }
+  if Verdict.of(readings, 0) == :quiet { return "every state" }
+  if readings is [only] and only.survey.quiet(0) is :within(starts) { range(starts) } else { "-" }
 }
 
 fn section(title: Str, lines: [Text]) -> Text {
@@ -201,7 +201,7 @@ fn outputs_text(filter: Filter, cycle: Cycle, samples: Int) -> Text {
 }
 
 fn verdict_lines(survey: Survey, can_search_more: Bool) -> List<Text> {
-  heard: Text = if survey.hums() {
+  heard: Text = if survey.hums_above(0) {
     "It hums. The largest cycle found peaks at {survey.cycle_peak()}."
   } else if survey.peak() > 0 {
     "Undecided. No cycle closed, but one run didn't settle: it hums, or dies away very slowly."
@@ -209,7 +209,7 @@ fn verdict_lines(survey: Survey, can_search_more: Bool) -> List<Text> {
     "Undecided. No cycle was found, but some starting states weren't covered."
   }
 
-  var lines: List<Text> = match survey.quiet() {
+  var lines: List<Text> = match survey.quiet(0) {
     :everywhere => ["It's quiet from every starting state."]
     :within(starts) => [heard, "It's quiet from every start with outputs in {range(starts)}."]
     :not_shown => [heard]

@@ -48,8 +48,8 @@ fn expect_quiet_within(span: Span, filter: Filter) {
 
 // A line may call no start quiet beyond what the survey does, and none that hums on the model.
 fn expect_says_quiet(line: Str, everywhere: Str, filter: Filter, found: Survey) {
-  expect line.contains(everywhere) == (found.quiet() == :everywhere)
-  within: Span? = if found.quiet() is :within(starts) { starts } else { none }
+  expect line.contains(everywhere) == (found.quiet(0) == :everywhere)
+  within: Span? = if found.quiet(0) is :within(starts) { starts } else { none }
 
   expect range_in(line) == within
   if line.contains(everywhere) { expect_quiet_within(filter.outputs(), filter) }
@@ -211,6 +211,6 @@ test "over a range, a remedy's row has the worst of its inputs" (seed: u64) {
         == cells.map(cell => number(cell.trim_suffix("+"))).max()
     }
 
-    expect words[3] == if all.all(one => one.found.quiet() == :everywhere) { "every" } else { "-" }
+    expect words[3] == if all.all(one => one.found.quiet(0) == :everywhere) { "every" } else { "-" }
   }
 }

@@ -1,7 +1,8 @@
 // Chooses the searches that one filter needs, and records what they found and what they covered.
 //
 // Every run ends in a cycle, which either overflows at some step or never does. So the two kinds
-// are accounted for separately, and a filter is quiet everywhere only if both are ruled out.
+// are accounted for separately, and a filter is quiet everywhere only if neither can peak above the
+// tolerance. The searches never see that tolerance: it only judges what they found.
 import ./bounds { holds_rounding_cycles }
 import ./cycle { Cycle, Tally, state_after, steps_add_up }
 import ./filter { Filter, State }
@@ -36,12 +37,12 @@ pub data Survey {
   overflow: Finding,
 }
 
-// The starting states from which the output is certain to come to rest.
+// The starting states from which the output is certain to end at rest, or in a tolerated hum.
 pub type Quiet = everywhere | within(starts: Span) | not_shown
 
 pub fn Finding.is_complete(self) -> Bool { @coverage is not :sampled(_) }
 
-fn Finding.is_ruled_out(self) -> Bool { @is_complete() and @cycles.count == 0 }
+fn Finding.is_quiet(self, tolerance: Size) -> Bool { @is_complete() and @cycles.peak <= tolerance }
 
 fn Finding.add_unsettled(edit self, peak: Int) {
   @unsettled_peak = max(@unsettled_peak else peak, peak)
@@ -61,19 +62,33 @@ pub fn Survey.peak(self) -> Int {
 // This leaves out runs that never settled.
 pub fn Survey.cycle_peak(self) -> Int { max(@rounding.cycles.peak, @overflow.cycles.peak) }
 
-pub fn Survey.hums(self) -> Bool { @rounding.cycles.count > 0 or @overflow.cycles.count > 0 }
+pub fn Survey.hums_above(self, tolerance: Size) -> Bool {
+  claim result == (@rounding.cycles.peak > tolerance or @overflow.cycles.peak > tolerance)
+  claim if tolerance == 0 {
+    result == (@rounding.cycles.count > 0 or @overflow.cycles.count > 0)
+  }
+
+  @cycle_peak() > tolerance
+}
 
 pub fn Survey.is_complete(self) -> Bool { @rounding.is_complete() and @overflow.is_complete() }
 
-pub fn Survey.quiet(self) -> Quiet {
-  // A sample never makes a filter quiet, and nor does a search that found a hum.
-  claim if @rounding.coverage is :sampled(_) or @rounding.cycles.count > 0 { result == :not_shown }
-  claim if @overflow.coverage is :sampled(_) or @overflow.cycles.count > 0 { result != :everywhere }
-  claim if result is :within(starts) { @safe_starts == starts }
-  claim if @is_complete() and not @hums() { result == :everywhere }
+pub fn Survey.quiet(self, tolerance: Size) -> Quiet {
+  // A sample never makes a filter quiet, and nor does a search that found a hum above the
+  // tolerance.
+  claim if @rounding.coverage is :sampled(_) or @rounding.cycles.peak > tolerance {
+    result == :not_shown
+  }
 
-  if not @rounding.is_ruled_out() { return :not_shown }
-  if @overflow.is_ruled_out() { return :everywhere }
+  claim if @overflow.coverage is :sampled(_) or @overflow.cycles.peak > tolerance {
+    result != :everywhere
+  }
+
+  claim if result is :within(starts) { @safe_starts == starts }
+  claim if @is_complete() and not @hums_above(tolerance) { result == :everywhere }
+
+  if not @rounding.is_quiet(tolerance) { return :not_shown }
+  if @overflow.is_quiet(tolerance) { return :everywhere }
   if @safe_starts is some(starts) { :within(starts) } else { :not_shown }
 }
 
@@ -184,21 +199,23 @@ spec fn are_filed_truly(filter: Filter, by_rounding: Tally, by_overflow: Tally) 
   }
 }
 
-// A start that's called quiet never leads to a hum, unless a sweep missed every hum of that kind.
+// A start that's called quiet never leads to a hum above the tolerance, unless a sweep missed every
+// such hum of that kind.
 pub proof fn quiet_start_never_hums(
   filter: Filter,
   survey: Survey,
+  tolerance: Size,
   start: State,
   samples: Int,
   hum: Cycle,
 ) {
-  require survey.is_true_of(filter), survey.calls_quiet(filter, start)
+  require survey.is_true_of(filter), survey.calls_quiet(filter, start, tolerance)
   require hum.is_true_of(filter), samples >= 0, hum.start == state_after(filter, start, samples)
 
   spec finding = if hum.overflows { survey.overflow } else { survey.rounding }
-  claim finding.coverage == :swept and finding.cycles.count == 0
+  claim finding.coverage == :swept and finding.cycles.peak <= tolerance
 
-  if survey.quiet() == :everywhere { return }
+  if survey.quiet(tolerance) == :everywhere { return }
   prove every n in 0..hum.period {
     not filter.step(state_after(filter, hum.start, n)).overflowed
   } by {
@@ -206,8 +223,8 @@ pub proof fn quiet_start_never_hums(
   }
 }
 
-spec fn Survey.calls_quiet(self, filter: Filter, start: State) -> Bool {
-  match @quiet() {
+spec fn Survey.calls_quiet(self, filter: Filter, start: State, tolerance: Size) -> Bool {
+  match @quiet(tolerance) {
     :everywhere => filter.can_hold(start)
     :within(starts) => overflow.is_start_within(filter, start, starts)
     :not_shown => false
@@ -286,6 +303,8 @@ fn Haul.probe(
 fn Haul.add(edit self, cycle: Cycle) {
   claim @rounding.count == old @rounding.count + Int(cycle.peak() > 0 and not cycle.overflows)
   claim @overflow.count == old @overflow.count + Int(cycle.peak() > 0 and cycle.overflows)
+  claim cycle.peak() <= if cycle.overflows { @overflow.peak } else { @rounding.peak }
+  claim @rounding.peak >= old @rounding.peak and @overflow.peak >= old @overflow.peak
   claim every filter: Filter {
     if (old self).is_true_of(filter) and cycle.is_true_of(filter) { @is_true_of(filter) }
   }

@@ -22,7 +22,13 @@ fn checked_survey(filter: Filter, fates: model.Fates, sweep_states: Int) -> Surv
   hums = fates.loops.filter(one => one.peak() > 0)
   expect_accounts_for(survey.rounding, hums.filter(hum => not hum.overflows))
   expect_accounts_for(survey.overflow, hums.filter(hum => hum.overflows))
-  quiet = survey.quiet()
+  for tolerance in model.tolerances(hums) { expect_judged_truly(survey, filter, fates, tolerance) }
+  survey
+}
+
+fn expect_judged_truly(survey: Survey, filter: Filter, fates: model.Fates, tolerance: Size) {
+  quiet = survey.quiet(tolerance)
+  is_loud = fates.loops.map(one => one.peak() > tolerance)
   for start, end in fates.ends {
     is_called_quiet = match quiet {
       :everywhere => true
@@ -30,10 +36,13 @@ fn checked_survey(filter: Filter, fates: model.Fates, sweep_states: Int) -> Surv
       :not_shown => false
     }
 
-    if is_called_quiet { expect fates.loops[end].peak() == 0 }
+    if is_called_quiet { expect not is_loud[end] }
   }
 
-  survey
+  if survey.is_complete() {
+    expect survey.hums_above(tolerance) == is_loud.has(true)
+    expect (quiet == :everywhere) == not is_loud.has(true)
+  }
 }
 
 test "whatever the limit, no start that's called quiet leads to a hum" (seed: u64) {
@@ -71,8 +80,10 @@ test "those random filters reach every verdict and every argument" {
     checked_survey(filter, model.fates(filter), 200)
   })
 
-  expect surveys.any(survey => survey.quiet() == :everywhere)
-  expect surveys.any(survey => survey.quiet() is :within(_) and survey.hums())
+  expect surveys.any(survey => survey.quiet(0) == :everywhere)
+  expect surveys.any(survey => survey.quiet(0) is :within(_) and survey.hums_above(0))
+  expect surveys.any(survey => survey.quiet(0) == :not_shown and survey.quiet(1) == :everywhere)
+  expect surveys.any(survey => survey.quiet(0) == :not_shown and survey.quiet(1) is :within(_))
   expect surveys.any(survey => survey.overflow.coverage == :cannot_overflow)
   expect surveys.any(survey => survey.overflow.coverage == :saturation_dies_out)
   expect surveys.any(survey => not survey.rounding.is_complete())
@@ -80,10 +91,10 @@ test "those random filters reach every verdict and every argument" {
 
 test "truncation toward zero quiets a first-order filter from all 2^32 states" {
   filter = Filter { ..plain_filter(32, 8, [250]), rounding: :toward_zero }
-  expect Survey.of(filter, limits(100)).quiet() == :everywhere
+  expect Survey.of(filter, limits(100)).quiet(0) == :everywhere
 
   sampled = Survey.of(filter, limits(10))
-  expect not sampled.hums() and sampled.quiet() == :not_shown
+  expect not sampled.hums_above(0) and sampled.quiet(0) == :not_shown
 }
 
 fn carrying(word_bits: Int, fraction_bits: Int, coefficients: [Int]) -> Filter {
@@ -94,7 +105,7 @@ fn carrying(word_bits: Int, fraction_bits: Int, coefficients: [Int]) -> Filter {
 test "a slow biquad with 475 combinations of outputs is cleared, however it rounds" {
   slow = carrying(32, 30, [2114786773, -1041330610])
   survey = Survey.of(Filter { ..slow, rounding: each(Rounding.all) }, limits(1 << 26))
-  expect survey.quiet() == :everywhere
+  expect survey.quiet(0) == :everywhere
 }
 
 test "a search that's complete below its region's size finds what a sweep does" (seed: u64) {
@@ -125,7 +136,7 @@ test "at a steady input, that edge is measured from the level" {
 
 test "a saturating swing that's too long to close isn't put down to rounding" {
   survey = Survey.of(carrying(9, 22, [16184140, -23629180, 15477801, -3838496]), limits(1 << 20))
-  expect not survey.hums()
+  expect not survey.hums_above(0)
   expect (survey.rounding.peak(), survey.overflow.peak()) == (0, 256)
 }
 
@@ -147,5 +158,5 @@ test "however soon its runs are cut short, no peak contradicts what a survey pro
 test "where both samples leave an unsettled run, each counts for its own kind" {
   filter = Filter { ..carrying(28, 24, [42502, -41747, 42500, 16733948]), overflow: :wrap }
   survey = Survey.of(filter, limits(1 << 20))
-  expect not survey.hums() and 0 < survey.rounding.peak() < survey.overflow.peak()
+  expect not survey.hums_above(0) and 0 < survey.rounding.peak() < survey.overflow.peak()
 }
