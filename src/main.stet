@@ -14,14 +14,17 @@ import ./report
 import ./response
 import ./span { Span }
 import ./survey { Limits }
+import ./tolerance { Tolerance, zero }
 
 // Finds the oscillations that rounding or overflow sustains in a fixed-point filter.
 // For --input, describe the input's taps by lines `x0` to `x4`, written as `y1` to `y4` are.
 // Peaks are measured from the level, which is where exact arithmetic would settle.
 // An output that stays at one value less than 1 from there is at rest.
+// A hum within --tolerance is still counted and listed, but doesn't make the exit code 1.
 data Options {
   file: cli.FileOrDash?,         // the filter's description, or else standard input
   input: Text?,                  // hold the input at X (or else 0), or at each of A..B (2 to 4,096)
+  tolerance: Tolerance = zero,   // count a hum as quiet if its peak is N or less
   cycles: Positive = 5,          // list the N largest cycles of each kind, or N inputs of a range
   samples: Positive = 10,        // list N outputs of each cycle
   search_bits: SearchBits = 26,  // give a complete search the time and memory of 2^N states
@@ -33,7 +36,9 @@ const max_search_bits = 34  // The largest bitmap is 2 GiB.
 type Positive = Int where it >= 1
 type SearchBits = Int where 16 <= it <= max_search_bits
 
-Options is cli.Cli { file as "FILE", input as "--input X" }
+Options is cli.Cli {
+  file as "FILE", input as "--input X", tolerance as "--tolerance N"
+}
 
 table Exit  | code: u8 {
   quiet     | 0
@@ -75,16 +80,18 @@ fn investigate(filter: Filter, steady: Span, options: Options) -> (List<Reading>
 
   ranked = remedies.compare(filter, steady, options.limits(steady))
   own = ranked.first_where(remedy => remedy.filter == filter) else panic("it's always compared")
-  (own.readings, "\n" + report.of_remedies(ranked))
+  (own.readings, "\n" + report.of_remedies(ranked, options.tolerance))
 }
 
 fn findings_text(filter: Filter, found: [Reading], options: Options) -> Text {
   can_search_more = options.search_bits < max_search_bits
-  [only] = found else return report.of_range(filter, found, options.cycles, can_search_more)
+  [only] = found
+    else return report.of_range(filter, found, options.tolerance, options.cycles, can_search_more)
   shows_input = options.input is not none
   report.of_survey(
     filter.at(only.input),
     only.survey,
+    options.tolerance,
     options.samples,
     can_search_more,
     shows_input,
@@ -122,5 +129,5 @@ fn main() -> u8 {
   findings = findings_text(filter, found, options)
   io.write_stdout(findings + advice) catch e { return complain("the report is incomplete: {e}") }
 
-  exit_for(found, 0).code
+  exit_for(found, options.tolerance.max_peak).code
 }

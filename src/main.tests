@@ -708,3 +708,290 @@ test "a range whose last level is outside the word is refused" with scenarios {
     expect run_command("--input 60..64", input: input) == CommandResult { exit_code: 2, stderr }
   })
 }
+
+test "the sprayer's flicker passes at a tolerance of 1" with scenarios {
+  input = """
+    word 16
+    fraction 14
+    accumulator 32
+    x0 add 15
+    x1 add 31
+    x2 add 15
+    y1 add 31313
+    y2 subtract 14991
+    rounding nearest
+    carry yes
+    overflow saturate
+    """
+  expected = """
+    Filter
+      word 16
+      fraction 14
+      accumulator 32
+      x0 add 15
+      x1 add 31
+      x2 add 15
+      y1 add 31313
+      y2 subtract 14991
+      rounding nearest
+      carry yes
+      overflow saturate
+
+    Steady input
+      The input is 1000, and the level is 983.87.
+
+    Cycles sustained by rounding
+      They can only have outputs in 976..991, in a region of 786,432 states.
+      A complete search found 4.
+        peak  period  start                     outputs
+           1    4309  y1=984 y2=984 carry=6811  984 984 984 984 984 984 984 984 984 984 ...
+           1    4309  y1=984 y2=984 carry=6810  984 984 984 984 984 984 984 984 984 984 ...
+        and 2 more, which --cycles can list
+
+    Cycles that overflow
+      There are none, since saturation provably dies out in this filter.
+
+    Verdict
+      It's quiet to within 1 from every starting state.
+
+    """
+  expect_report("--input 1000 --no-remedies --cycles 2 --tolerance 1", input, 0, expected)
+}
+
+test "a hum at the tolerance is quiet in the verdict and the remedies, and keeps its rank"
+    with scenarios {
+  input = """
+    word 8
+    fraction 3
+    y1 add 7
+    rounding nearest
+    overflow saturate
+    """
+  expected = """
+    Filter
+      word 8
+      fraction 3
+      y1 add 7
+      rounding nearest
+      overflow saturate
+
+    Cycles sustained by rounding
+      They can only have outputs in -3..4, in a region of 8 states.
+      A complete search found 7 (7 stuck at one value).
+        peak  period  start  outputs
+           4       1  y1=4   4
+           3       1  y1=3   3
+        and 5 more, which --cycles can list
+
+    Cycles that overflow
+      There are none, since no state overflows.
+
+    Verdict
+      It's quiet to within 4 from every starting state.
+
+    Remedies, by the largest peak found
+      rank  rounding  overflow  quiet from   change
+         1        0         0   every state  carry the error
+         2        0         0   every state  truncate toward zero
+         3        0         0   every state  truncate down, carry the error
+         4        0         0   every state  truncate toward zero, carry the error
+         5        4         0   every state  (as described)
+         6        7         0   -            truncate down
+
+    The first remedy in full
+      word 8
+      fraction 3
+      y1 add 7
+      rounding nearest
+      carry yes
+      overflow saturate
+
+    """
+  expect_report("--cycles 2 --tolerance 4", input, 0, expected)
+}
+
+test "a hum just above the tolerance still fails" with scenarios {
+  input = """
+    word 8
+    fraction 3
+    y1 add 7
+    rounding nearest
+    overflow saturate
+    """
+  expected = """
+    Filter
+      word 8
+      fraction 3
+      y1 add 7
+      rounding nearest
+      overflow saturate
+
+    Cycles sustained by rounding
+      They can only have outputs in -3..4, in a region of 8 states.
+      A complete search found 7 (7 stuck at one value).
+        peak  period  start  outputs
+           4       1  y1=4   4
+           3       1  y1=3   3
+        and 5 more, which --cycles can list
+
+    Cycles that overflow
+      There are none, since no state overflows.
+
+    Verdict
+      It hums. The largest cycle found peaks at 4.
+
+    """
+  expect_report("--cycles 2 --no-remedies --tolerance 3", input, 1, expected)
+}
+
+test "a hum that overflow sustains is tolerated too" with scenarios {
+  input = """
+    word 4
+    fraction 3
+    y1 add 9
+    y2 subtract 6
+    rounding toward-zero
+    overflow wrap
+    """
+  expected = """
+    Filter
+      word 4
+      fraction 3
+      y1 add 9
+      y2 subtract 6
+      rounding toward-zero
+      overflow wrap
+
+    Cycles sustained by rounding
+      They can only have outputs in -5..5, in a region of 99 states.
+      A complete search found none.
+
+    Cycles that overflow
+      A complete search found 2.
+        peak  period  start       outputs
+           7       6  y1=7 y2=-4  -6 4 -7 6 -4 7
+           6       6  y1=6 y2=-5  -6 5 -6 6 -5 6
+
+    Verdict
+      It's quiet to within 7 from every starting state.
+
+    """
+  expect_report("--no-remedies --tolerance 7", input, 0, expected)
+}
+
+test "a filter with no hum is also called quiet to within the tolerance" with scenarios {
+  input = """
+    word 8
+    fraction 3
+    y1 add 7
+    rounding toward-zero
+    overflow saturate
+    """
+  expected = """
+    Filter
+      word 8
+      fraction 3
+      y1 add 7
+      rounding toward-zero
+      overflow saturate
+
+    Cycles sustained by rounding
+      They can only have outputs in -7..7, in a region of 15 states.
+      A complete search found none.
+
+    Cycles that overflow
+      There are none, since no state overflows.
+
+    Verdict
+      It's quiet to within 2 from every starting state.
+
+    """
+  expect_report("--no-remedies --tolerance 2", input, 0, expected)
+}
+
+test "a range counts only the inputs with a hum above the tolerance" with scenarios {
+  input = """
+    word 6
+    fraction 3
+    x0 add 2
+    y1 add 5
+    rounding floor
+    overflow saturate
+    """
+  expected = """
+    Filter
+      word 6
+      fraction 3
+      x0 add 2
+      y1 add 5
+      rounding floor
+      overflow saturate
+
+    Steady inputs
+      input  level  rounding  overflow
+          2   1.33        3         0
+          5   3.33        3         0
+          0   0.00        2         0
+          1   0.67        2         0
+          3   2.00        2         0
+      and 1 more, which --cycles can list
+
+    Verdict
+      It hums at 2 of 6 inputs. The largest cycle found peaks at 3, at input 2.
+
+    """
+  expect_report("--input 0..5 --no-remedies --tolerance 2", input, 1, expected)
+}
+
+test "a range can pass with tolerated hums, and so can its remedies" with scenarios {
+  input = """
+    word 6
+    fraction 3
+    x0 add 2
+    y1 add 5
+    rounding floor
+    carry yes
+    overflow saturate
+    """
+  expected = """
+    Filter
+      word 6
+      fraction 3
+      x0 add 2
+      y1 add 5
+      rounding floor
+      carry yes
+      overflow saturate
+
+    Steady inputs
+      input  level  rounding  overflow
+          1   0.67        1         0
+          2   1.33        1         0
+          4   2.67        1         0
+          5   3.33        1         0
+          0   0.00        0         0
+      and 1 more, which --cycles can list
+
+    Verdict
+      It's quiet to within 1 from every starting state, at all 6 inputs.
+
+    Remedies, by the largest peak found
+      rank  rounding  overflow  quiet from   change
+         1        1         0   every state  (as described)
+         2        1         0   every state  round to nearest
+         3        1         0   every state  truncate toward zero
+         4        2         0   -            round to nearest, drop the carry
+         5        3         0   -            drop the carry
+         6        3         0   -            truncate toward zero, drop the carry
+
+    """
+  expect_report("--input 0..5 --tolerance 1", input, 0, expected)
+}
+
+test "a tolerance that isn't a whole number, 0 or more, is refused" with scenarios {
+  input = smoother.replace("wrap", "saturate")
+  with_tool(() => {
+    run = run_command("--tolerance {each("-1", "1.5", "one", "")}", input: input)
+    expect run.exit_code == 2 and run.stdout == "" and run.stderr.contains("tolerance")
+  })
+}

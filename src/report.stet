@@ -8,6 +8,7 @@ import ./readings { Reading, Summary, Verdict, Worst }
 import ./remedies { Remedy }
 import ./span { Span }
 import ./survey { Coverage, Finding, Survey }
+import ./tolerance { Tolerance }
 
 const partial_note = "+ means that the search was partial, so there may be a larger one."
 const search_advice = "A larger --search-bits may find more."
@@ -16,6 +17,7 @@ const search_advice = "A larger --search-bits may find more."
 pub fn of_survey(
   filter: Filter,
   survey: Survey,
+  tolerance: Tolerance,
   samples: Int,
   can_search_more: Bool,
   shows_input: Bool = false,
@@ -32,18 +34,24 @@ pub fn of_survey(
       [region_line(survey)] + finding_lines(filter, survey.rounding, samples),
     ),
     section("Cycles that overflow", finding_lines(filter, survey.overflow, samples)),
-    section("Verdict", verdict_lines(survey, can_search_more)),
+    section("Verdict", verdict_lines(survey, tolerance, can_search_more)),
   ]
 
   sections.join("\n")
 }
 
 // Lists at most `max_rows` of the inputs.
-pub fn of_range(filter: Filter, found: [Reading], max_rows: Int, can_search_more: Bool) -> Text {
+pub fn of_range(
+  filter: Filter,
+  found: [Reading],
+  tolerance: Tolerance,
+  max_rows: Int,
+  can_search_more: Bool,
+) -> Text {
   [
     section("Filter", description.lines(filter)),
     section("Steady inputs", input_lines(filter, found, max_rows)),
-    section("Verdict", range_verdict_lines(found, can_search_more)),
+    section("Verdict", range_verdict_lines(found, tolerance, can_search_more)),
   ].join("\n")
 }
 
@@ -67,9 +75,13 @@ fn input_lines(filter: Filter, found: [Reading], max_rows: Int) -> List<Text> {
   lines
 }
 
-fn range_verdict_lines(found: [Reading], can_search_more: Bool) -> List<Text> {
+fn range_verdict_lines(
+  found: [Reading],
+  tolerance: Tolerance,
+  can_search_more: Bool,
+) -> List<Text> {
   all = counted(found.size, "input")
-  verdict: Text = match Verdict.of(found, 0) {
+  verdict: Text = match Verdict.of(found, tolerance.max_peak) {
     :hums(count) => {
       loudest = found.min_by(reading => (-reading.survey.cycle_peak(), reading.input))
         else panic("one of them hums")
@@ -77,7 +89,7 @@ fn range_verdict_lines(found: [Reading], can_search_more: Bool) -> List<Text> {
         + "The largest cycle found peaks at {loudest.survey.cycle_peak()}, at input {loudest.input}."
     }
     :undecided(count) => "Undecided at {count.with_commas()} of {all}."
-    :quiet => "It's quiet from every starting state, at all {all}."
+    :quiet => "{quiet_phrase(tolerance)} from every starting state, at all {all}."
   }
 
   var lines: List<Text> = [verdict]
@@ -85,7 +97,7 @@ fn range_verdict_lines(found: [Reading], can_search_more: Bool) -> List<Text> {
   lines
 }
 
-pub fn of_remedies(ranked: [Remedy]) -> Text {
+pub fn of_remedies(ranked: [Remedy], tolerance: Tolerance) -> Text {
   var rows: List<List<Text>> = [["rank", "rounding", "overflow", "quiet from", "change"]]
   for index, remedy in ranked {
     summary = remedy.summary()
@@ -93,7 +105,7 @@ pub fn of_remedies(ranked: [Remedy]) -> Text {
       "{index + 1}",
       peak_cell(summary.rounding),
       peak_cell(summary.overflow),
-      quiet_cell(remedy.readings),
+      quiet_cell(remedy.readings, tolerance.max_peak),
       if remedy.changes.is_empty() { "(as described)" } else { remedy.changes.join(", ") },
     ])
   }
@@ -111,9 +123,13 @@ pub fn of_remedies(ranked: [Remedy]) -> Text {
 
 fn peak_cell(worst: Worst) -> Text { "{worst.peak}{if worst.is_complete { " " } else { "+" }}" }
 
-fn quiet_cell(readings: [Reading]) -> Text {
-  if Verdict.of(readings, 0) == :quiet { return "every state" }
-  if readings is [only] and only.survey.quiet(0) is :within(starts) { range(starts) } else { "-" }
+fn quiet_cell(readings: [Reading], tolerance: Size) -> Text {
+  if Verdict.of(readings, tolerance) == :quiet { return "every state" }
+  if readings is [only] and only.survey.quiet(tolerance) is :within(starts) {
+    range(starts)
+  } else {
+    "-"
+  }
 }
 
 fn section(title: Str, lines: [Text]) -> Text {
@@ -200,18 +216,26 @@ fn outputs_text(filter: Filter, cycle: Cycle, samples: Int) -> Text {
   outputs.join(" ")
 }
 
-fn verdict_lines(survey: Survey, can_search_more: Bool) -> List<Text> {
-  heard: Text = if survey.hums_above(0) {
+fn quiet_phrase(tolerance: Tolerance) -> Text {
+  if tolerance.max_peak == 0 { "It's quiet" } else { "It's quiet to within {tolerance}" }
+}
+
+fn verdict_lines(survey: Survey, tolerance: Tolerance, can_search_more: Bool) -> List<Text> {
+  no_cycle: Text = if survey.cycle_peak() == 0 { "No cycle" } else { "No cycle above {tolerance}" }
+  heard: Text = if survey.hums_above(tolerance.max_peak) {
     "It hums. The largest cycle found peaks at {survey.cycle_peak()}."
-  } else if survey.peak() > 0 {
-    "Undecided. No cycle closed, but one run didn't settle: it hums, or dies away very slowly."
+  } else if survey.unsettled_peak() > 0 {
+    "Undecided. {no_cycle} closed, but one run didn't settle: it hums, or dies away very slowly."
   } else {
-    "Undecided. No cycle was found, but some starting states weren't covered."
+    "Undecided. {no_cycle} was found, but some starting states weren't covered."
   }
 
-  var lines: List<Text> = match survey.quiet(0) {
-    :everywhere => ["It's quiet from every starting state."]
-    :within(starts) => [heard, "It's quiet from every start with outputs in {range(starts)}."]
+  var lines: List<Text> = match survey.quiet(tolerance.max_peak) {
+    :everywhere => ["{quiet_phrase(tolerance)} from every starting state."]
+    :within(starts) => [
+      heard,
+      "{quiet_phrase(tolerance)} from every start with outputs in {range(starts)}.",
+    ]
     :not_shown => [heard]
   }
 

@@ -1,6 +1,7 @@
 import ./model
 import ./probe { Effort }
 import ./survey { Limits }
+import ./tolerance { zero }
 
 fn number(word: Str) -> Int { word.to_int() else panic("expected a number") }
 
@@ -9,7 +10,7 @@ test "each printed cycle plays back on the model, and returns to its start" (see
   filter = model.each_small_filter(seed, 10)
   effort = Effort { starts: 20, steps: 1 << 16 }
   found = Survey.of(filter, Limits { sweep_states: 500, effort, listed_cycles: 1 << 20 })
-  rows = of_survey(filter, found, 1 << 20, can_search_more: true)
+  rows = of_survey(filter, found, zero, 1 << 20, can_search_more: true)
     .lines()
     .filter(line => line.contains("y1="))
   expect rows.size == found.rounding.cycles.count + found.overflow.cycles.count
@@ -65,7 +66,7 @@ const tight = Limits {
 test "the printed region, coverage and verdict are true of the model" (seed: u64) {
   filter = model.each_small_filter(seed, 10)
   found = Survey.of(filter, tight)
-  lines = of_survey(filter, found, 1, can_search_more: true).lines()
+  lines = of_survey(filter, found, zero, 1, can_search_more: true).lines()
   verdict = lines.first_where(line => line.contains("quiet")) else ""
   expect_says_quiet(verdict, "every starting state", filter, found)
   expect lines.count(line => line.contains("A partial search"))
@@ -84,7 +85,7 @@ test "an unsettled run is printed under its kind, and never as the largest cycle
   filter = model.each_small_filter(seed, 14)
   for steps in [2, 8, 32] {
     found = Survey.of(filter, Limits { ..tight, effort: Effort { starts: 3, steps } })
-    text = of_survey(filter, found, 1, can_search_more: true)
+    text = of_survey(filter, found, zero, 1, can_search_more: true)
     [_, by_rounding, by_overflow, verdict] =
       text.split_text("\n\n").map(part => copy part) else panic("a report has four sections")
     expect number_after(by_rounding, "still reaching ") == found.rounding.unsettled_peak
@@ -99,7 +100,7 @@ test "an unsettled run is printed under its kind, and never as the largest cycle
 test "the remedy that's printed in full reads back as the one that was ranked first" (seed: u64) {
   described = model.small_filter(seed, 8)
   ranked = remedies.compare(described, Span { low: 0, high: 0 }, tight)
-  text = of_remedies(ranked)
+  text = of_remedies(ranked, zero)
   (_, in_full) = text.cut_text("The first remedy in full")
   expect ranked[0].filter
     == if in_full is some(lines) { description.parse(lines) } else { described }
@@ -108,7 +109,7 @@ test "the remedy that's printed in full reads back as the one that was ranked fi
 test "each remedy's row has its own peaks, coverage and quiet starts" (seed: u64) {
   filter = model.each_small_filter(seed, 8)
   ranked = remedies.compare(filter, model.inputs_toward_zero(filter, 1), tight)
-  rows = of_remedies(ranked).lines()
+  rows = of_remedies(ranked, zero).lines()
   for index, remedy in ranked {
     (row, found) = (rows[2 + index], remedy.readings[0].survey)
     words = row.words().list()
@@ -176,7 +177,8 @@ test "a range's rows and verdict are what its inputs find alone" (
   ordered.sort_with(Alone.goes_before)
   listed = ordered.first_items(each(2, 8))
 
-  text = of_range(filter, readings.at_each(filter, inputs, limits), listed.size, can_search_more)
+  text =
+    of_range(filter, readings.at_each(filter, inputs, limits), zero, listed.size, can_search_more)
   [_, rows, verdict] = text.split_text("\n\n")
       .map(part => part.lines().map(line => copy line.trim()))
     else panic("a range's report has three sections")
@@ -200,7 +202,7 @@ test "over a range, a remedy's row has the worst of its inputs" (seed: u64) {
   inputs = model.inputs_toward_zero(filter, 3)
   if inputs.size() < 2 { return }
   ranked = remedies.compare(filter, inputs, tight)
-  rows = of_remedies(ranked).lines()
+  rows = of_remedies(ranked, zero).lines()
   for index, remedy in ranked {
     all = List.filled_by(inputs.size(), k => alone(remedy.filter, inputs.low + k, tight))
     words = rows[2 + index].words().list()

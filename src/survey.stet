@@ -62,6 +62,11 @@ pub fn Survey.peak(self) -> Int {
 // This leaves out runs that never settled.
 pub fn Survey.cycle_peak(self) -> Int { max(@rounding.cycles.peak, @overflow.cycles.peak) }
 
+// This leaves out cycles that closed.
+pub fn Survey.unsettled_peak(self) -> Int {
+  max(@rounding.unsettled_peak else 0, @overflow.unsettled_peak else 0)
+}
+
 pub fn Survey.hums_above(self, tolerance: Size) -> Bool {
   claim result == (@rounding.cycles.peak > tolerance or @overflow.cycles.peak > tolerance)
   claim if tolerance == 0 {
