@@ -1,5 +1,6 @@
 // These tests run the real main on a simulated machine.
 import server/scenarios { CommandResult, run_command }
+import ./model
 
 const smoother = "word 8\nfraction 3\ny1 add 7\nrounding nearest\noverflow wrap\n"
 
@@ -145,6 +146,72 @@ test "a range with a partial search is undecided, and a start near its level is 
 
     run = run_command("--input 1000 --search-bits 16 --no-remedies", input: input)
     expect run.exit_code == 3 and run.stdout.contains("every start with outputs in -20176..22176.")
+  })
+}
+
+test "a tolerated hum doesn't clear a partial search" with scenarios {
+  input = "word 16\nfraction 3\nx0 add 4\ny1 add 6\ny3 subtract 3\nrounding nearest\ncarry yes\noverflow saturate"
+  options = "--search-bits 16 --no-remedies --tolerance 2"
+  expected = """
+    Verdict
+      Undecided. No cycle above 2 was found, but some starting states weren't covered.
+      It's quiet to within 2 from every start with outputs in -20507..22108.
+      A larger --search-bits may find more.
+
+    """
+  with_tool(() => {
+    run = run_command("--input 1001 {options}", input: input)
+    expect run.exit_code == 3 and run.stdout.ends_with(expected)
+
+    range = run_command("--input 1000..1002 {options}", input: input)
+    expect range.exit_code == 3 and range.stdout.contains("Undecided at 3 of 3 inputs.")
+  })
+}
+
+test "a flicker that's too long to close is undecided at any tolerance" with scenarios {
+  input = "word 32\nfraction 30\nx0 add 1000003\ny1 add 2052100608\ny2 subtract 982454785\n"
+    + "rounding nearest\ncarry yes\noverflow saturate"
+  with_tool(() => {
+    options = "--input 1000 --search-bits 16 --no-remedies --tolerance {each(0, 1, 1000)}"
+    run = run_command(options, input: input)
+    expect run.exit_code == 3 and run.stdout.contains("was still reaching 1.")
+    expect run.stdout.contains("Undecided. No cycle closed, but one run didn't settle")
+  })
+}
+
+// Returns a report's words, less its verdict and what its remedies are quiet from.
+fn without_judgments(stdout: Str) -> List<Text> {
+  var kept = List<Text>()
+  for part in stdout.split_text("\n\n") {
+    if part.starts_with("Verdict") { continue }
+    is_remedies = part.starts_with("Remedies")
+    for word in part.words() {
+      is_quiet_cell = word is "every" | "state" | "-" or word.contains("..")
+      if not (is_remedies and is_quiet_cell) { kept.push(word) }
+    }
+  }
+
+  kept
+}
+
+test "raising the tolerance changes no cycle, peak or rank, and fails no filter that passed" (
+  seed: u64,
+) with scenarios {
+  filter = model.driven_filter(seed, 8)
+  inputs = model.inputs_toward_zero(filter, each(1, 3))
+  args = "--input {inputs.low}{if inputs.size() > 1 { "..{inputs.high}" } else { "" }}"
+  input = description.lines(filter).join("\n")
+  with_tool(() => {
+    var last = run_command(args, input: input)
+    expect run_command("{args} --tolerance 0", input: input) == last
+    for digits in ["1", "3", "256", "100000000000000000000"] {
+      run = run_command("{args} --tolerance {digits}", input: input)
+      expect without_judgments(run.stdout) == without_judgments(last.stdout)
+      expect run.exit_code == last.exit_code or (last.exit_code, run.exit_code) == (1, 0)
+      last = run
+    }
+
+    expect last.exit_code == if response.is_stable(filter) { 0 } else { 2 }
   })
 }
 

@@ -38,23 +38,26 @@ fn range_in(line: Str) -> Span? {
   Span { low: number(low), high: number((try high).trim_suffix(",").trim_suffix(".")) }
 }
 
-fn expect_quiet_within(span: Span, filter: Filter) {
+fn tolerating(peak: Int) -> Tolerance { Tolerance.read("{peak}") else panic("it's a whole number") }
+
+fn expect_quiet_within(span: Span, filter: Filter, max_peak: Size) {
   fates = model.fates(filter)
   for start, end in fates.ends {
     if start.outputs[..filter.order].all(output => span.has(output)) {
-      expect fates.loops[end].peak() == 0
+      expect fates.loops[end].peak() <= max_peak
     }
   }
 }
 
-// A line may call no start quiet beyond what the survey does, and none that hums on the model.
-fn expect_says_quiet(line: Str, everywhere: Str, filter: Filter, found: Survey) {
-  expect line.contains(everywhere) == (found.quiet(0) == :everywhere)
-  within: Span? = if found.quiet(0) is :within(starts) { starts } else { none }
+// A line may call no start quiet beyond what the survey does, and none that hums above `max_peak`
+// on the model.
+fn expect_says_quiet(line: Str, everywhere: Str, filter: Filter, found: Survey, max_peak: Size) {
+  expect line.contains(everywhere) == (found.quiet(max_peak) == :everywhere)
+  within: Span? = if found.quiet(max_peak) is :within(starts) { starts } else { none }
 
   expect range_in(line) == within
-  if line.contains(everywhere) { expect_quiet_within(filter.outputs(), filter) }
-  if within is some(span) { expect_quiet_within(span, filter) }
+  if line.contains(everywhere) { expect_quiet_within(filter.outputs(), filter, max_peak) }
+  if within is some(span) { expect_quiet_within(span, filter, max_peak) }
 }
 
 const tight = Limits {
@@ -66,9 +69,11 @@ const tight = Limits {
 test "the printed region, coverage and verdict are true of the model" (seed: u64) {
   filter = model.each_small_filter(seed, 10)
   found = Survey.of(filter, tight)
-  lines = of_survey(filter, found, zero, 1, can_search_more: true).lines()
+  max_peak = each(0, 1, found.cycle_peak())
+  lines = of_survey(filter, found, tolerating(max_peak), 1, can_search_more: true).lines()
   verdict = lines.first_where(line => line.contains("quiet")) else ""
-  expect_says_quiet(verdict, "every starting state", filter, found)
+  expect_says_quiet(verdict, "every starting state", filter, found, max_peak)
+  expect verdict.contains("quiet to within {max_peak} from") == (verdict != "" and max_peak > 0)
   expect lines.count(line => line.contains("A partial search"))
     == [found.rounding, found.overflow].count(finding => finding.coverage is :sampled(_))
 
@@ -97,6 +102,22 @@ test "an unsettled run is printed under its kind, and never as the largest cycle
   }
 }
 
+test "an undecided verdict owns up to tolerated cycles, and takes none for an unsettled run" (
+  seed: u64,
+) {
+  filter = model.each_small_filter(seed, 14)
+  for steps in [2, 8, 32, 1 << 10] {
+    found = Survey.of(filter, Limits { ..tight, effort: Effort { starts: 3, steps } })
+    max_peak = found.peak() + 1
+    text = of_survey(filter, found, tolerating(max_peak), 1, can_search_more: true)
+    expect text.contains("Undecided.") == text.contains("A partial search")
+    if found.is_complete() { continue }
+    expect text.contains("No cycle above {max_peak} ") == text.contains("y1=")
+    expect text.contains("didn't settle")
+      == text.lines().any(line => (number_after(line, "still reaching ") else 0) > 0)
+  }
+}
+
 test "the remedy that's printed in full reads back as the one that was ranked first" (seed: u64) {
   described = model.small_filter(seed, 8)
   ranked = remedies.compare(described, Span { low: 0, high: 0 }, tight)
@@ -109,7 +130,8 @@ test "the remedy that's printed in full reads back as the one that was ranked fi
 test "each remedy's row has its own peaks, coverage and quiet starts" (seed: u64) {
   filter = model.each_small_filter(seed, 8)
   ranked = remedies.compare(filter, model.inputs_toward_zero(filter, 1), tight)
-  rows = of_remedies(ranked, zero).lines()
+  max_peak = each(0, 2)
+  rows = of_remedies(ranked, tolerating(max_peak)).lines()
   for index, remedy in ranked {
     (row, found) = (rows[2 + index], remedy.readings[0].survey)
     words = row.words().list()
@@ -120,7 +142,7 @@ test "each remedy's row has its own peaks, coverage and quiet starts" (seed: u64
       expect number(cell.trim_suffix("+")) == finding.peak()
     }
 
-    expect_says_quiet(row, "every state", remedy.filter, found)
+    expect_says_quiet(row, "every state", remedy.filter, found, max_peak)
   }
 }
 
@@ -144,11 +166,11 @@ fn Alone.goes_before(self, other: Alone) -> Bool {
   @input < other.input
 }
 
-fn verdict_for(all: [Alone]) -> Text {
+fn verdict_for(all: [Alone], max_peak: Size) -> Text {
   var humming = 0, peak = 0, at = 0
   for one in all {
     cycles = one.found.rounding.cycles.largest() + one.found.overflow.cycles.largest()
-    humming += Int(not cycles.is_empty())
+    humming += Int(cycles.any(cycle => cycle.peak() > max_peak))
     for cycle in cycles {
       if cycle.peak() > peak { (peak, at) = (cycle.peak(), one.input) }
     }
@@ -159,6 +181,8 @@ fn verdict_for(all: [Alone]) -> Text {
     "It hums at {humming} of {all.size} inputs. The largest cycle found peaks at {peak}, at input {at}."
   } else if partial > 0 {
     "Undecided at {partial} of {all.size} inputs."
+  } else if max_peak > 0 {
+    "It's quiet to within {max_peak} from every starting state, at all {all.size} inputs."
   } else {
     "It's quiet from every starting state, at all {all.size} inputs."
   }
@@ -176,9 +200,15 @@ test "a range's rows and verdict are what its inputs find alone" (
   var ordered = copy all
   ordered.sort_with(Alone.goes_before)
   listed = ordered.first_items(each(2, 8))
+  max_peak = each(0, 2)
 
-  text =
-    of_range(filter, readings.at_each(filter, inputs, limits), zero, listed.size, can_search_more)
+  text = of_range(
+    filter,
+    readings.at_each(filter, inputs, limits),
+    tolerating(max_peak),
+    listed.size,
+    can_search_more,
+  )
   [_, rows, verdict] = text.split_text("\n\n")
       .map(part => part.lines().map(line => copy line.trim()))
     else panic("a range's report has three sections")
@@ -187,7 +217,7 @@ test "a range's rows and verdict are what its inputs find alone" (
     expect number(words[0]) == one.input and words[2..] == one.cells
   }
 
-  var notes = List<Text>(), expected: List<Text> = ["Verdict", verdict_for(all)]
+  var notes = List<Text>(), expected: List<Text> = ["Verdict", verdict_for(all, max_peak)]
   if listed.size < all.size {
     notes.push("and {all.size - listed.size} more, which --cycles can list")
   }
@@ -202,7 +232,8 @@ test "over a range, a remedy's row has the worst of its inputs" (seed: u64) {
   inputs = model.inputs_toward_zero(filter, 3)
   if inputs.size() < 2 { return }
   ranked = remedies.compare(filter, inputs, tight)
-  rows = of_remedies(ranked, zero).lines()
+  max_peak = each(0, 2)
+  rows = of_remedies(ranked, tolerating(max_peak)).lines()
   for index, remedy in ranked {
     all = List.filled_by(inputs.size(), k => alone(remedy.filter, inputs.low + k, tight))
     words = rows[2 + index].words().list()
@@ -213,6 +244,7 @@ test "over a range, a remedy's row has the worst of its inputs" (seed: u64) {
         == cells.map(cell => number(cell.trim_suffix("+"))).max()
     }
 
-    expect words[3] == if all.all(one => one.found.quiet(0) == :everywhere) { "every" } else { "-" }
+    expect words[3]
+      == if all.all(one => one.found.quiet(max_peak) == :everywhere) { "every" } else { "-" }
   }
 }
