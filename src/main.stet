@@ -115,6 +115,11 @@ fn exit_for(found: [Reading], tolerance: Size) -> Exit {
   }
 }
 
+pub proof fn raising_the_tolerance_keeps_a_pass(found: [Reading], lower: Size, higher: Size) {
+  require lower <= higher
+  claim if exit_for(found, lower).code == 0 { exit_for(found, higher).code == 0 }
+}
+
 fn main() -> u8 {
   options = cli.read<Options>("hum") catch e { return cli.report(e) }
   filter = read_filter(options.file) catch e {

@@ -228,6 +228,17 @@ pub proof fn quiet_start_never_hums(
   }
 }
 
+pub proof fn raising_the_tolerance_keeps_a_start_quiet(
+  filter: Filter,
+  survey: Survey,
+  start: State,
+  lower: Size,
+  higher: Size,
+) {
+  require lower <= higher, survey.calls_quiet(filter, start, lower)
+  claim survey.calls_quiet(filter, start, higher)
+}
+
 spec fn Survey.calls_quiet(self, filter: Filter, start: State, tolerance: Size) -> Bool {
   match @quiet(tolerance) {
     :everywhere => filter.can_hold(start)
