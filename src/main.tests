@@ -1062,3 +1062,194 @@ test "a tolerance that isn't a whole number, 0 or more, is refused" with scenari
     expect run.exit_code == 2 and run.stdout == "" and run.stderr.contains("tolerance")
   })
 }
+
+test "a remedy that rounds only the sum has room for real signals" with scenarios {
+  input = """
+    word 12
+    fraction 8
+    accumulator 16
+    x0 add 163 drop 8
+    x1 add 329 drop 8
+    x2 add 163 drop 8
+    y1 subtract 293 drop 8
+    y2 subtract 106 drop 8
+    rounding floor
+    overflow saturate
+    """
+  expected = """
+    Filter
+      word 12
+      fraction 8
+      accumulator 16
+      x0 add 163 drop 8 floor
+      x1 add 329 drop 8 floor
+      x2 add 163 drop 8 floor
+      y1 subtract 293 drop 8 floor
+      y2 subtract 106 drop 8 floor
+      rounding floor
+      overflow saturate
+
+    Cycles sustained by rounding
+      They can only have outputs in -3..4, in a region of 40 states.
+      A complete search found 1.
+        peak  period  start       outputs
+           2       2  y1=2 y2=-1  -1 2
+
+    Cycles that overflow
+      There are none, since saturation provably dies out in this filter.
+
+    Verdict
+      It hums. The largest cycle found peaks at 2.
+
+    Remedies, by the largest peak found
+      rank  rounding  overflow  quiet from   change
+         1        0         0   every state  round only the sum, 23-bit accumulator
+         2        0         0   every state  truncate toward zero, round only the sum, 23-bit accumulator
+         3        1         0   -            round to nearest
+         4        1         0   -            round to nearest, round only the sum, 23-bit accumulator
+         5        1         0   -            truncate toward zero, round only the sum, carry the error, 23-bit accumulator
+         6        2         0   -            (as described)
+         7        2         0   -            truncate toward zero
+         8        3         0   -            round only the sum, carry the error, 23-bit accumulator
+         9        3         0   -            round to nearest, round only the sum, carry the error, 23-bit accumulator
+
+    The first remedy in full
+      word 12
+      fraction 8
+      accumulator 23
+      x0 add 163
+      x1 add 329
+      x2 add 163
+      y1 subtract 293
+      y2 subtract 106
+      rounding floor
+      overflow saturate
+
+    """
+  expect_report("", input, 1, expected)
+}
+
+test "a remedy that saturates has room for inputs that weren't searched" with scenarios {
+  input = """
+    word 5
+    fraction 3
+    accumulator 9
+    x0 add 3
+    x1 add 2
+    y1 add 9
+    y2 subtract 6
+    rounding nearest
+    overflow wrap
+    """
+  expected = """
+    Filter
+      word 5
+      fraction 3
+      accumulator 9
+      x0 add 3
+      x1 add 2
+      y1 add 9
+      y2 subtract 6
+      rounding nearest
+      overflow wrap
+
+    Steady inputs
+      input  level  rounding  overflow
+          0   0.00        1        11
+          1   1.00        1        11
+
+    Verdict
+      It hums at 2 of 2 inputs. The largest cycle found peaks at 11, at input 0.
+
+    Remedies, by the largest peak found
+      rank  rounding  overflow  quiet from  change
+         1        1         0   -           saturate, 10-bit accumulator
+         2        1         0   -           carry the error, saturate, 10-bit accumulator
+         3        1         0   -           truncate down, saturate, 10-bit accumulator
+         4        1         0   -           truncate toward zero, saturate, 10-bit accumulator
+         5        1         0   -           truncate down, carry the error, saturate, 10-bit accumulator
+         6        1         0   -           truncate toward zero, carry the error, saturate, 10-bit accumulator
+         7        1        11   -           (as described)
+         8        1        12   -           carry the error
+         9        1        12   -           truncate down, carry the error
+        10        1        13   -           truncate down
+        11        1        13   -           truncate toward zero
+        12        1        13   -           truncate toward zero, carry the error
+
+    The first remedy in full
+      word 5
+      fraction 3
+      accumulator 10
+      x0 add 3
+      x1 add 2
+      y1 add 9
+      y2 subtract 6
+      rounding nearest
+      overflow saturate
+
+    """
+  expect_report("--input 0..1", input, 1, expected)
+}
+
+test "a remedy has room even where the described accumulator can wrap" with scenarios {
+  input = """
+    word 5
+    fraction 3
+    accumulator 5
+    y1 add 9 drop 3
+    y2 subtract 6 drop 3
+    rounding floor
+    overflow saturate
+    """
+  expected = """
+    Filter
+      word 5
+      fraction 3
+      accumulator 5
+      y1 add 9 drop 3 floor
+      y2 subtract 6 drop 3 floor
+      rounding floor
+      overflow saturate
+
+    Cycles sustained by rounding
+      They can only have outputs in -5..5, in a region of 99 states.
+      A complete search found 2 (2 stuck at one value).
+        peak  period  start      outputs
+           1       1  y1=1 y2=1  1
+        and 1 more, which --cycles can list
+
+    Cycles that overflow
+      A complete search found 1.
+        peak  period  start         outputs
+          11       2  y1=11 y2=-11  -11 11
+
+    Verdict
+      It hums. The largest cycle found peaks at 11.
+
+    Remedies, by the largest peak found
+      rank  rounding  overflow  quiet from   change
+         1        0         0   every state  truncate toward zero, round only the sum, 9-bit accumulator
+         2        0         0   every state  truncate toward zero, round only the sum, carry the error, 9-bit accumulator
+         3        1         0   -            6-bit accumulator
+         4        1         0   -            round only the sum, 9-bit accumulator
+         5        1         0   -            round to nearest, 6-bit accumulator
+         6        1         0   -            truncate toward zero, 6-bit accumulator
+         7        1         0   -            round only the sum, carry the error, 9-bit accumulator
+         8        1         0   -            round to nearest, round only the sum, 9-bit accumulator
+         9        1         0   -            round to nearest, round only the sum, carry the error, 9-bit accumulator
+        10        1        11   -            (as described)
+        11        1        12   -            truncate toward zero
+        12        1        13   -            round to nearest
+
+    The first remedy in full
+      word 5
+      fraction 3
+      accumulator 9
+      y1 add 9
+      y2 subtract 6
+      rounding toward-zero
+      overflow saturate
+
+    """
+  expect_report("--cycles 1", input, 1, expected)
+}
