@@ -41,6 +41,23 @@ pub spec fn input_share(filter: Filter, k: Int) -> Int {
   if filter.input_taps[k] is some(tap) { product(filter, tap, filter.input) } else { 0 }
 }
 
+// In a real signal, each of the input's taps has a sample of its own.
+pub spec fn signal_sum(filter: Filter, samples: [i32; max_input_taps], state: State) -> Int {
+  exact_sum(filter, state)
+    - input_sum(filter)
+    + sample_share(filter, 0, samples[0])
+    + sample_share(filter, 1, samples[1])
+    + sample_share(filter, 2, samples[2])
+    + sample_share(filter, 3, samples[3])
+    + sample_share(filter, 4, samples[4])
+}
+
+pub spec fn sample_share(filter: Filter, k: Int, sample: Int) -> Int {
+  require 0 <= k < max_input_taps
+
+  if filter.input_taps[k] is some(tap) { product(filter, tap, sample) } else { 0 }
+}
+
 // What the feedback's tap `k` adds to the sum.
 pub spec fn share(filter: Filter, k: Int, output: Int) -> Int {
   if not 0 <= k < filter.order { return 0 }

@@ -31,18 +31,20 @@ fn finest_bits(filter: Filter) -> Int {
 
 pub fn input_taps(filter: Filter) -> List<Tap> { filter.input_taps.filter_map(tap => tap) }
 
+fn share(filter: Filter, tap: Tap, value: Int) -> i128 {
+  product = i128(tap.coefficient) * value
+  rounded = divide(product, power_of_two(filter.fraction_bits - tap.kept_bits), tap.rounding)
+  aligned = rounded * power_of_two(finest_bits(filter) - tap.kept_bits)
+  if tap.is_subtracted { -aligned } else { aligned }
+}
+
 // Returns the next state, and whether anything overflowed on the way.
 pub fn step(filter: Filter, state: State) -> (State, Bool) {
   finest = finest_bits(filter)
   var sum = i128(state.carry)
   var terms = input_taps(filter).map(tap => (tap, filter.input))
   for k, tap in filter.taps[..filter.tap_count] { terms.push((tap, state.outputs[k])) }
-  for (tap, value) in terms {
-    product = i128(tap.coefficient) * value
-    rounded = divide(product, power_of_two(filter.fraction_bits - tap.kept_bits), tap.rounding)
-    aligned = rounded * power_of_two(finest - tap.kept_bits)
-    sum = if tap.is_subtracted { sum - aligned } else { sum + aligned }
-  }
+  for (tap, value) in terms { sum += share(filter, tap, value) }
 
   accumulator_bits: Int = filter.accumulator_bits else 96
   held = wrap(sum, accumulator_bits)
@@ -137,7 +139,7 @@ pub fn with_any_arithmetic(edit rng: Rng, take filter: Filter) -> Filter {
 }
 
 // The carries are whatever rounding can leave over.
-pub fn all_states(filter: Filter) -> List<State> {
+fn all_carries(filter: Filter) -> Set<Int> {
   var carries = Set.of([0])
   if filter.carries_error {
     unit = 1 << finest_bits(filter)
@@ -146,7 +148,30 @@ pub fn all_states(filter: Filter) -> List<State> {
     }
   }
 
-  var states = carries.map(carry => State { outputs: [0; 4], carry })
+  carries
+}
+
+fn extremes(values: [i128]) -> List<i128> { [values.min(), values.max()].filter_map(end => end) }
+
+// Returns the narrowest accumulator that holds every sum that any carry, outputs and samples can
+// make, and its rounding too.
+pub fn narrowest_accumulator(filter: Filter) -> Int {
+  rail = 1 << (filter.word_bits - 1)
+  var sums = all_carries(filter).map(carry => i128(carry))
+  for tap in input_taps(filter) + filter.taps[..filter.tap_count] {
+    shares = List.filled_by(2 * rail, offset => share(filter, tap, offset - rail))
+    sums = extremes(sums).flat_map(sum => extremes(shares).map(more => sum + more))
+  }
+
+  unit = power_of_two(finest_bits(filter))
+  held = sums + sums.map(sum => divide(sum, unit, filter.rounding) * unit)
+  var bits = max(finest_bits(filter) + 1, 2)
+  while held.any(sum => wrap(sum, bits) != sum) { bits += 1 }
+  bits
+}
+
+pub fn all_states(filter: Filter) -> List<State> {
+  var states = all_carries(filter).map(carry => State { outputs: [0; 4], carry })
   rail = 1 << (filter.word_bits - 1)
   for k in 0..filter.order {
     states = states.flat_map(state => List.filled_by(2 * rail, offset => {

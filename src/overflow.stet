@@ -6,9 +6,9 @@ import ./bounds {
   scaling_keeps_span, unbounded_output,
 }
 import ./cycle { Cycle, state_after, steps_add_up }
-import ./filter { AccumulatorBits, Filter, State, max_order }
+import ./filter { AccumulatorBits, Filter, State, max_input_taps, max_order }
 import ./level
-import ./meaning { exact_sum, fits, leak, overflows_at, rounded_sum, share }
+import ./meaning { exact_sum, fits, leak, overflows_at, rounded_sum, share, signal_sum }
 import ./response { History, Reach, Response, at, parts, weigh }
 import ./rounding
 import ./span { Span }
@@ -74,6 +74,18 @@ pub spec fn sum_fits(filter: Filter, sum: Int, bits: Int) -> Bool {
   require bits > filter.sum_fraction_bits()
 
   fits(sum, bits) and fits(rounded_sum(filter, sum), bits - filter.sum_fraction_bits())
+}
+
+// Its accumulator holds every sum, before and after it's rounded, on any signal that fits the word.
+pub spec fn never_wraps(filter: Filter) -> Bool {
+  bits = filter.accumulator_bits else return true
+  every samples: [i32; max_input_taps] {
+    every state: State {
+      if filter.can_hold(state) and every sample in samples { fits(sample, filter.word_bits) } {
+        sum_fits(filter, signal_sum(filter, samples, state), bits)
+      }
+    }
+  }
 }
 
 pub fn accumulator_can_wrap(filter: Filter) -> Bool {

@@ -16,6 +16,7 @@ pub fn Remedy.summary(self) -> Summary { Summary.of(@readings) }
 // first.
 pub fn compare(described: Filter, inputs: Span, limits: Limits) -> List<Remedy> {
   claim is_ranked(result)
+  claim every remedy in result { has_sound_accumulator(described, remedy.filter) }
 
   // Each candidate is ranked once, with the surveys of its own filter.
   claim is_permutation(filters_of(result), candidates(described, inputs))
@@ -33,6 +34,16 @@ spec fn is_ranked(remedies: [Remedy]) -> Bool {
   every i in 0..remedies.size {
     every j in i..remedies.size { remedies[i].summary().peak() <= remedies[j].summary().peak() }
   }
+}
+
+// A width that a remedy names never wraps. Nor does one that it keeps, if it saturates in place of
+// wrapping or rounds only the sum.
+spec fn has_sound_accumulator(described: Filter, remedy: Filter) -> Bool {
+  needs_room = remedy.accumulator_bits != described.accumulator_bits
+    or remedy.overflow != described.overflow
+    or (rounds_products(described) and not rounds_products(remedy))
+  (remedy.accumulator_bits is none) == (described.accumulator_bits is none)
+    and (not needs_room or overflow.never_wraps(remedy))
 }
 
 spec fn filters_of(remedies: [Remedy]) -> [Filter] { remedies.map(remedy => remedy.filter) }
@@ -75,6 +86,7 @@ fn Remedy.tie_breaker(self) -> (Bool, Int, Bool, Int) {
 
 fn candidates(described: Filter, inputs: Span) -> List<Filter> {
   claim result.has(described)
+  claim every filter in result { has_sound_accumulator(described, filter) }
 
   var filters: List<Filter> = [described]
   for rounding in [described.rounding, :nearest, :floor, :toward_zero] {

@@ -104,6 +104,38 @@ test "each candidate is the same filter, with its own label and a valid descript
   }
 }
 
+test "a remedy keeps the described width, unless it needs room and that has too little" (
+  seed: u64,
+  spare_bits: u8,
+) {
+  drawn = model.each_small_filter(seed, 8)
+  given = max(drawn.sum_fraction_bits() + 1 + spare_bits % 8, 2)
+  filter = Filter { ..drawn.at(0), accumulator_bits: given }
+  inputs = each(at_zero, model.inputs_toward_zero(drawn, 3))
+  all = candidates(filter, inputs)
+  for candidate in all {
+    names = changes(filter, candidate)
+    enough = max(given, model.narrowest_accumulator(candidate))
+    roomy = Filter { ..candidate, accumulator_bits: enough }
+    if names.has("round only the sum") or names.has("saturate") { expect candidate == roomy }
+    if candidate.accumulator_bits != given {
+      expect candidate == roomy and names.has("{enough}-bit accumulator")
+    }
+
+    // Whatever can overflow is also tried with saturation and room, even if it saturates already.
+    if at_any(candidate, inputs, overflow.is_possible) {
+      expect all.has(Filter { ..roomy, overflow: :saturate })
+    }
+
+    if not names.has("round only the sum") and not names.has("saturate") {
+      expect all.has(Filter { ..candidate, accumulator_bits: given })
+    }
+  }
+
+  expect candidates(Filter { ..filter, accumulator_bits: none }, inputs)
+    .all(candidate => candidate.accumulator_bits is none)
+}
+
 test "equal peaks are ranked by coverage, the rounding peak, and then the changes" (seed: u64) {
   filter = model.each_small_filter(seed, 10)
   ranked =
