@@ -14,6 +14,7 @@
 8. A range finds at each input just what that input finds alone.
 9. The tolerance changes no cycle, peak or rank that I'm shown.
 10. Raising the tolerance never turns a pass into a failure.
+11. An accumulator width that a remedy names never wraps, on any signal that fits the word.
 
 ## Other rules
 - A description is one direct-form section. A cascade has to be checked a section at a time, and a later section's verdict holds only if the ones before it are quiet.
@@ -31,7 +32,7 @@
 - Only the error of rounding the sum is carried. What a product drops, and what overflow takes, are lost.
 - A sampled run that doesn't repeat within its steps isn't reported as a cycle, and doesn't make the exit code 1, even if the filter is sure to hum. Nor is it tolerated, however small it is. Its peak in its second half does count in the ranking, even in a filter that's too slow to bound.
 - That peak is put down to rounding if it could be a rounding cycle that wasn't found, and otherwise to overflow. If overflow is ruled out too, the run is still dying away, and counts as rounding, up to the edge of the region.
-- Remedies keep the coefficients and the word. They try the described rounding, nearest, floor and toward zero: at the described places, on the sum alone, and on the sum with its error carried. Each that can overflow is also tried with saturation. The accumulator is widened where a remedy needs it.
+- Remedies keep the coefficients and the word. They try the described rounding, nearest, floor and toward zero: at the described places, on the sum alone, and on the sum with its error carried. Each that can overflow at a searched input is also tried with saturation, and with an accumulator that can't wrap. If it saturates already, the width may be its only change.
 - Among remedies with equal peaks, complete coverage comes first, then the smaller rounding peak, then a complete rounding search, and then fewer changes.
 - A cycle is printed from its greatest state, and its listed outputs are those that follow that state.
 - The level is inside the word if it's from the least output to the greatest, before any rounding. So 127.25 is outside an 8-bit word. A range is refused if any of its inputs or levels is outside. The message names an end that's outside, or else the lowest input whose level is.
@@ -39,5 +40,5 @@
 - A range of quiet starts is centered on the level, and cut off at the ends of the word.
 - An `x` line that wasn't given isn't printed.
 - A range's rows are ordered as remedies are ranked, so an unsettled run's peak counts. Its verdict goes by closed cycles alone. The footnote on `+` ends the table, if a row that's listed has one.
-- A remedy for a range is one arithmetic. Saturation is tried if it can overflow at any of the inputs, and a widened accumulator suits them all.
+- A remedy for a range is one arithmetic. Saturation is tried if it can overflow at any of the inputs.
 - The same description and options always give the same report.

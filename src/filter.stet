@@ -171,6 +171,14 @@ pub fn Filter.input_sum(self) -> InputSum {
   sum
 }
 
+// Returns what one of the input's taps adds to the sum, if it has this sample.
+pub fn Filter.sample_share(self, k: Int, sample: i32) -> Int {
+  require 0 <= k < max_input_taps
+  claim result == meaning.sample_share(self, k, sample)
+
+  if @input_taps[k] is some(tap) { @product(tap, sample, @sum_fraction_bits()) } else { 0 }
+}
+
 inline fn Filter.product(self, tap: Tap, value: i32, shift: Shift) -> Int {
   proved require shift == @sum_fraction_bits(), tap.kept_bits <= shift
   claim result == meaning.product(self, tap, value)

@@ -1,6 +1,7 @@
 // Reasons why overflow can't sustain a cycle, which spare us a search of every state.
 part proofs/overflow, proofs/safe_starts, proofs/saturation
 
+import arrays
 import ./bounds {
   carried_errors, carried_in, carried_out, driven, is_middle, lost_at, lost_errors, offset,
   scaling_keeps_span, unbounded_output,
@@ -78,14 +79,23 @@ pub spec fn sum_fits(filter: Filter, sum: Int, bits: Int) -> Bool {
 
 // Its accumulator holds every sum, before and after it's rounded, on any signal that fits the word.
 pub spec fn never_wraps(filter: Filter) -> Bool {
-  bits = filter.accumulator_bits else return true
-  every samples: [i32; max_input_taps] {
+  opaque
+
+  if filter.accumulator_bits is some(bits) { holds_signals(filter, bits) } else { true }
+}
+
+spec fn holds_signals(filter: Filter, bits: Int) -> Bool {
+  bits > filter.sum_fraction_bits() and every samples: [i32; max_input_taps] {
     every state: State {
-      if filter.can_hold(state) and every sample in samples { fits(sample, filter.word_bits) } {
+      if can_meet(filter, samples, state) {
         sum_fits(filter, signal_sum(filter, samples, state), bits)
       }
     }
   }
+}
+
+spec fn can_meet(filter: Filter, samples: [i32; max_input_taps], state: State) -> Bool {
+  filter.can_hold(state) and every sample in samples { fits(sample, filter.word_bits) }
 }
 
 pub fn accumulator_can_wrap(filter: Filter) -> Bool {
@@ -97,11 +107,9 @@ pub fn can_fill(filter: Filter, bits: AccumulatorBits) -> Bool {
   require bits > filter.sum_fraction_bits()
   claim result or never_fills(filter, bits)
 
-  half = i128(1) << (bits - 1)
-  shift = filter.sum_fraction_bits()
   [least, most] = corners(filter)
   (low, high) = (filter.sum(least), filter.sum(most))
-  if low < -half or filter.rounding.apply(high, shift) << shift >= half { return true }
+  if not holds_sums(filter, low, high, bits) { return true }
   prove every state: State {
     if filter.can_hold(state) { sum_fits(filter, exact_sum(filter, state), bits) }
   } by {
@@ -109,6 +117,78 @@ pub fn can_fill(filter: Filter, bits: AccumulatorBits) -> Bool {
   }
 
   false
+}
+
+inline fn holds_sums(filter: Filter, low: i128, high: i128, bits: AccumulatorBits) -> Bool {
+  half = i128(1) << (bits - 1)
+  shift = filter.sum_fraction_bits()
+  -half <= low and filter.rounding.apply(high, shift) << shift < half
+}
+
+// Gives a filter the narrowest accumulator that no signal can wrap, from the given width up. With
+// none given, it has none.
+pub fn with_room(filter: Filter, given: AccumulatorBits?) -> Filter {
+  claim never_wraps(result) and (result.accumulator_bits is none) == (given is none)
+
+  at_least = given else return Filter { ..filter, accumulator_bits: none }
+  var roomy = Filter { ..filter, accumulator_bits: max(at_least, filter.sum_fraction_bits() + 1) }
+  while roomy.accumulator_bits is some(bits) and signal_can_fill(roomy, bits) {
+    roomy.accumulator_bits = bits + 1
+  }
+
+  roomy
+}
+
+fn signal_can_fill(filter: Filter, bits: AccumulatorBits) -> Bool {
+  require bits > filter.sum_fraction_bits()
+  claim result or holds_signals(filter, bits)
+
+  (low, high) = signal_sums(filter)
+  if not holds_sums(filter, low, high, bits) { return true }
+  prove every samples: [i32; max_input_taps] {
+    every state: State {
+      if can_meet(filter, samples, state) {
+        sum_fits(filter, signal_sum(filter, samples, state), bits)
+      }
+    }
+  } by {
+    sum_fits_below(filter, signal_sum(filter, samples, state), high, bits)
+  }
+
+  false
+}
+
+// Returns the least and the greatest sum on any signal. Each sample is at a rail for those too.
+fn signal_sums(filter: Filter) -> (i128, i128) {
+  claim every samples: [i32; max_input_taps] {
+    every state: State {
+      if can_meet(filter, samples, state) {
+        result.0 <= signal_sum(filter, samples, state) <= result.1
+      }
+    }
+  }
+
+  [least, most] = corners(filter)
+  [x0, x1, x2, x3, x4] = arrays.map([0, 1, 2, 3, 4], k => sample_shares(filter, k))
+  (
+    filter.sum(least) - filter.input_sum() + x0.low + x1.low + x2.low + x3.low + x4.low,
+    filter.sum(most) - filter.input_sum() + x0.high + x1.high + x2.high + x3.high + x4.high,
+  )
+}
+
+fn sample_shares(filter: Filter, k: Int) -> Span {
+  require 0 <= k < max_input_taps
+  claim every sample: Int {
+    if fits(sample, filter.word_bits) {
+      result.low <= meaning.sample_share(filter, k, sample) <= result.high
+    }
+  } by {
+    sample_share_is_between(filter, k, filter.outputs().low, sample, filter.outputs().high)
+  }
+
+  at_low = filter.sample_share(k, i32(filter.outputs().low))
+  at_high = filter.sample_share(k, i32(filter.outputs().high))
+  Span { low: min(at_low, at_high), high: max(at_low, at_high) }
 }
 
 // Returns true if it can show that no cycle of this filter saturates.

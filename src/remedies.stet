@@ -39,11 +39,16 @@ spec fn is_ranked(remedies: [Remedy]) -> Bool {
 // A width that a remedy names never wraps. Nor does one that it keeps, if it saturates in place of
 // wrapping or rounds only the sum.
 spec fn has_sound_accumulator(described: Filter, remedy: Filter) -> Bool {
-  needs_room = remedy.accumulator_bits != described.accumulator_bits
-    or remedy.overflow != described.overflow
-    or (rounds_products(described) and not rounds_products(remedy))
-  (remedy.accumulator_bits is none) == (described.accumulator_bits is none)
-    and (not needs_room or overflow.never_wraps(remedy))
+  is_made_exact = rounds_products(described) and not rounds_products(remedy)
+  has_room(described, remedy) or (has_same_storage(described, remedy) and not is_made_exact)
+}
+
+spec fn has_room(from: Filter, to: Filter) -> Bool {
+  overflow.never_wraps(to) and (to.accumulator_bits is none) == (from.accumulator_bits is none)
+}
+
+spec fn has_same_storage(from: Filter, to: Filter) -> Bool {
+  to.accumulator_bits == from.accumulator_bits and to.overflow == from.overflow
 }
 
 spec fn filters_of(remedies: [Remedy]) -> [Filter] { remedies.map(remedy => remedy.filter) }
@@ -92,28 +97,31 @@ fn candidates(described: Filter, inputs: Span) -> List<Filter> {
   for rounding in [described.rounding, :nearest, :floor, :toward_zero] {
     rerounded = rounding_everywhere(described, rounding)
     filters.push_unique(rerounded)
-    exact = with_exact_products(rerounded, inputs)
-    filters.push_unique(Filter { ..exact, carries_error: false })
+    exact = with_exact_products(Filter { ..rerounded, carries_error: false })
+    filters.push_unique(exact)
     if exact.sum_fraction_bits() > 0 {
-      filters.push_unique(Filter { ..exact, carries_error: true })
+      filters.push_unique(with_exact_products(Filter { ..rerounded, carries_error: true }))
     }
   }
 
-  overflowing = filters.filter(filter => at_any(filter, inputs, overflow.is_possible))
-  for filter in overflowing { filters.push_unique(saturating(filter, inputs)) }
+  overflowing = filters.filter(filter => overflows_at_any(filter, inputs))
+  for filter in overflowing { filters.push_unique(saturating(filter)) }
   filters
 }
 
 // The ends aren't enough, since rounded products can make the input's sum both rise and fall.
-fn at_any(filter: Filter, inputs: Span, is_so: fn(Filter) -> Bool) -> Bool {
+fn overflows_at_any(filter: Filter, inputs: Span) -> Bool {
   for input in inputs.low..=inputs.high {
-    if is_so(filter.at(input)) { return true }
+    if overflow.is_possible(filter.at(input)) { return true }
   }
 
   false
 }
 
 fn rounding_everywhere(take filter: Filter, rounding: Rounding) -> Filter {
+  claim has_same_storage(old filter, result)
+    and rounds_products(result) == rounds_products(old filter)
+
   filter.rounding = rounding
   for k in 0..filter.order {
     if is_rounded(filter, filter.taps[k]) { filter.taps[k].rounding = rounding }
@@ -128,8 +136,10 @@ fn rounding_everywhere(take filter: Filter, rounding: Rounding) -> Filter {
   filter
 }
 
-// A finer sum leaves the accumulator less headroom, so it's given back as much as it needs of that.
-fn with_exact_products(filter: Filter, inputs: Span) -> Filter {
+// A finer sum leaves the accumulator less headroom, so it may have to be widened.
+fn with_exact_products(filter: Filter) -> Filter {
+  claim if rounds_products(filter) { has_room(filter, result) } else { result == filter }
+
   if not rounds_products(filter) { return filter }
   var exact = Filter { ..filter, accumulator_bits: none }
   for k, tap in filter.taps[..filter.tap_count] { exact.taps[k] = made_exact(filter, tap) }
@@ -137,12 +147,7 @@ fn with_exact_products(filter: Filter, inputs: Span) -> Filter {
     exact.input_taps[k] = given.map(tap => made_exact(filter, tap))
   }
 
-  if filter.accumulator_bits is some(bits) {
-    same_headroom = bits + filter.fraction_bits - filter.sum_fraction_bits()
-    exact.accumulator_bits = max(bits, min(same_headroom, accumulator_needed(exact, inputs)))
-  }
-
-  exact
+  overflow.with_room(exact, filter.accumulator_bits)
 }
 
 fn made_exact(filter: Filter, tap: Tap) -> Tap {
@@ -154,23 +159,10 @@ fn made_exact(filter: Filter, tap: Tap) -> Tap {
 }
 
 // Saturating the output is no use if the accumulator has already wrapped.
-fn saturating(filter: Filter, inputs: Span) -> Filter {
-  var changed = Filter { ..filter, overflow: :saturate }
-  if at_any(filter, inputs, overflow.accumulator_can_wrap) {
-    changed.accumulator_bits = accumulator_needed(filter, inputs)
-  }
+fn saturating(filter: Filter) -> Filter {
+  claim has_room(filter, result)
 
-  changed
-}
-
-// Returns the width of the narrowest accumulator that never wraps, at any of the inputs.
-fn accumulator_needed(filter: Filter, inputs: Span) -> Int {
-  var bits = filter.sum_fraction_bits() + 2
-  for input in inputs.low..=inputs.high {
-    while overflow.can_fill(filter.at(input), bits) { bits += 1 }
-  }
-
-  bits
+  overflow.with_room(Filter { ..filter, overflow: :saturate }, filter.accumulator_bits)
 }
 
 fn is_rounded(filter: Filter, tap: Tap) -> Bool {

@@ -55,7 +55,7 @@ test "a remedy keeps a last tap of 0, and makes it exact along with the others" 
   )
   expect candidates(filter, at_zero)
     .all(candidate => candidate.order == 1 and candidate.tap_count == 2)
-  expect description.lines(with_exact_products(filter, at_zero)).has("y2 add 0")
+  expect description.lines(with_exact_products(filter)).has("y2 add 0")
 }
 
 test "a remedy rounds an input's product its own way, or makes it exact" {
@@ -123,7 +123,7 @@ test "a remedy keeps the described width, unless it needs room and that has too 
     }
 
     // Whatever can overflow is also tried with saturation and room, even if it saturates already.
-    if at_any(candidate, inputs, overflow.is_possible) {
+    if overflows_at_any(candidate, inputs) {
       expect all.has(Filter { ..roomy, overflow: :saturate })
     }
 

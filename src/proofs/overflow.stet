@@ -18,6 +18,20 @@ proof fn share_keeps_order(filter: Filter, k: Int, a: Int, b: Int) {
   )
 }
 
+proof fn sample_share_is_between(filter: Filter, k: Int, low: Int, sample: Int, high: Int) {
+  require 0 <= k < max_input_taps, low <= sample <= high
+
+  spec at_low = meaning.sample_share(filter, k, low)
+  spec at_high = meaning.sample_share(filter, k, high)
+  claim min(at_low, at_high) <= meaning.sample_share(filter, k, sample) <= max(at_low, at_high)
+
+  tap = filter.input_taps[k] else return
+  (less, more) = if tap.coefficient < 0 { (high, low) } else { (low, high) }
+  (how, dropped) = (tap.rounding, filter.fraction_bits - tap.kept_bits)
+  rounding.rounding_keeps_order(how, tap.coefficient * less, tap.coefficient * sample, dropped)
+  rounding.rounding_keeps_order(how, tap.coefficient * sample, tap.coefficient * more, dropped)
+}
+
 proof fn sum_keeps_order(filter: Filter, a: State, b: State) {
   require a.carry <= b.carry
   require every k in 0..filter.order {
