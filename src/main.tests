@@ -1253,3 +1253,77 @@ test "a remedy has room even where the described accumulator can wrap" with scen
     """
   expect_report("--cycles 1", input, 1, expected)
 }
+
+test "a remedy that can't overflow outranks one that may, if their peaks are equal" with scenarios {
+  input = """
+    word 32
+    fraction 30
+    x0 add 2140938
+    x1 add 4281876
+    x2 add 2140938
+    y1 add 1955699830
+    y2 subtract 890521757
+    rounding nearest
+    overflow wrap
+    """
+  expected = """
+    Filter
+      word 32
+      fraction 30
+      x0 add 2140938
+      x1 add 4281876
+      x2 add 2140938
+      y1 add 1955699830
+      y2 subtract 890521757
+      rounding nearest
+      overflow wrap
+
+    Steady input
+      The input is 1254923976, and the level is 1254924122.54.
+
+    Cycles sustained by rounding
+      They can only have outputs in 1254924060..1254924185, in a region of 1,134 states.
+      A complete search found 124 (124 stuck at one value).
+        peak  period  start                        outputs
+          63       1  y1=1254924185 y2=1254924185  1254924185
+          63       1  y1=1254924060 y2=1254924060  1254924060
+        and 122 more, which --cycles can list
+
+    Cycles that overflow
+      A partial search from 16,384 starts found none.
+
+    Verdict
+      It hums. The largest cycle found peaks at 63.
+      A larger --search-bits may find more.
+
+    Remedies, by the largest peak found
+      rank  rounding  overflow  quiet from  change
+         1        1+        0   -           carry the error, saturate
+         2        1+        0   -           truncate down, carry the error, saturate
+         3        1+        0   -           truncate toward zero, carry the error, saturate
+         4        1+        0+  -           carry the error
+         5        1+        0+  -           truncate down, carry the error
+         6        1+        0+  -           truncate toward zero, carry the error
+         7       63         0   -           saturate
+         8       63         0+  -           (as described)
+         9      125         0   -           truncate down, saturate
+        10      125         0   -           truncate toward zero, saturate
+        11      125         0+  -           truncate down
+        12      125         0+  -           truncate toward zero
+      + means that the search was partial, so there may be a larger one.
+
+    The first remedy in full
+      word 32
+      fraction 30
+      x0 add 2140938
+      x1 add 4281876
+      x2 add 2140938
+      y1 add 1955699830
+      y2 subtract 890521757
+      rounding nearest
+      carry yes
+      overflow saturate
+
+    """
+  expect_report("--input 1254923976 --cycles 2", input, 1, expected)
+}
