@@ -32,8 +32,16 @@ pub fn compare(described: Filter, inputs: Span, limits: Limits) -> List<Remedy> 
 
 spec fn is_ranked(remedies: [Remedy]) -> Bool {
   every i in 0..remedies.size {
-    every j in i..remedies.size { remedies[i].summary().peak() <= remedies[j].summary().peak() }
+    every j in i..remedies.size { may_outrank(remedies[i].summary(), remedies[j].summary()) }
   }
+}
+
+// Unless its peak is smaller, a remedy is never above one that's completely covered where it isn't,
+// either in all or in its overflow.
+spec fn may_outrank(above: Summary, below: Summary) -> Bool {
+  if above.peak() != below.peak() { return above.peak() < below.peak() }
+  (above.is_complete() or not below.is_complete())
+    and (above.overflow.is_complete or not below.overflow.is_complete)
 }
 
 // A width that a remedy names never wraps. Nor does one that it keeps, if it saturates in place of

@@ -138,14 +138,15 @@ test "a remedy keeps the described width, unless it needs room and that has too 
 
 test "equal peaks are ranked by coverage, the rounding peak, and then the changes" (seed: u64) {
   filter = model.each_small_filter(seed, 10)
-  ranked =
-    compare(filter, model.inputs_toward_zero(filter, 3), Limits { ..limits, sweep_states: 200 })
+  tight = Limits { ..limits, sweep_states: each(0, 200) }
+  ranked = compare(filter, model.inputs_toward_zero(filter, 3), tight)
   keys = ranked.map(remedy => {
     by_rounding = remedy.readings.map(reading => reading.survey.rounding)
     by_either = by_rounding + remedy.readings.map(reading => reading.survey.overflow)
     [
       by_either.map(finding => finding.peak()).max() else 0,
       Int(by_either.any(finding => finding.coverage is :sampled(_))),
+      Int(remedy.readings.any(reading => reading.survey.overflow.coverage is :sampled(_))),
       by_rounding.map(finding => finding.peak()).max() else 0,
       Int(by_rounding.any(finding => finding.coverage is :sampled(_))),
       remedy.changes.size,
