@@ -87,10 +87,11 @@ fn rank(take remedies: List<Remedy>) -> List<Remedy> {
 }
 
 // Among equal peaks, prefer the one that's better covered, and then the smaller change.
-fn Remedy.tie_breaker(self) -> (Bool, Int, Bool, Int) {
+fn Remedy.tie_breaker(self) -> (Bool, Bool, Int, Bool, Int) {
   summary = @summary()
   (
     not summary.is_complete(),
+    not summary.overflow.is_complete,
     summary.rounding.peak,
     not summary.rounding.is_complete,
     @changes.size,
