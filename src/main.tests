@@ -1327,3 +1327,94 @@ test "a remedy that can't overflow outranks one that may, if their peaks are equ
     """
   expect_report("--input 1254923976 --cycles 2", input, 1, expected)
 }
+
+test "a region that's within the tolerance covers a partial search for rounding" with scenarios {
+  input = """
+    word 24
+    fraction 22
+    x0 add 15018
+    x1 add 30036
+    x2 add 15018
+    y1 add 7842268
+    y2 subtract 3708037
+    rounding nearest
+    carry yes
+    overflow saturate
+    """
+  expected = """
+    Filter
+      word 24
+      fraction 22
+      x0 add 15018
+      x1 add 30036
+      x2 add 15018
+      y1 add 7842268
+      y2 subtract 3708037
+      rounding nearest
+      carry yes
+      overflow saturate
+
+    Steady input
+      The input is 1000, and the level is 999.98.
+
+    Cycles sustained by rounding
+      They can only have outputs in 995..1005, in a region of 138,412,032 states.
+      A partial search from 2 starts found 1.
+        peak   period  start                          outputs
+           1  3784599  y1=1000 y2=1000 carry=1623446  1000 1000 1000 1000 1000 1000 1000 1000 1000 1000 ...
+
+    Cycles that overflow
+      There are none, since saturation provably dies out in this filter.
+
+    Verdict
+      It's quiet to within 6 from every starting state.
+
+    """
+  expect_report("--input 1000 --no-remedies --tolerance 6", input, 0, expected)
+}
+
+test "a region that reaches just past the tolerance doesn't" with scenarios {
+  input = """
+    word 24
+    fraction 22
+    x0 add 15018
+    x1 add 30036
+    x2 add 15018
+    y1 add 7842268
+    y2 subtract 3708037
+    rounding nearest
+    carry yes
+    overflow saturate
+    """
+  expected = """
+    Filter
+      word 24
+      fraction 22
+      x0 add 15018
+      x1 add 30036
+      x2 add 15018
+      y1 add 7842268
+      y2 subtract 3708037
+      rounding nearest
+      carry yes
+      overflow saturate
+
+    Steady input
+      The input is 1000, and the level is 999.98.
+
+    Cycles sustained by rounding
+      They can only have outputs in 995..1005, in a region of 138,412,032 states.
+      A partial search from 2 starts found 1.
+        peak   period  start                          outputs
+           1  3784599  y1=1000 y2=1000 carry=1623446  1000 1000 1000 1000 1000 1000 1000 1000 1000 1000 ...
+
+    Cycles that overflow
+      There are none, since saturation provably dies out in this filter.
+
+    Verdict
+      Undecided. No cycle above 5 was found, but some starting states weren't covered.
+      A larger --search-bits may find more.
+
+    """
+  expect_report("--input 1000 --no-remedies --tolerance 5", input, 3, expected)
+}
