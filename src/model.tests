@@ -207,6 +207,12 @@ pub fn distance(filter: Filter, output: Int) -> Int {
   Int(divide((below * output - above).abs(), below, :ceiling))
 }
 
+// Returns the greatest peak that a cycle could have, if its outputs were all in this span.
+pub fn greatest_peak(filter: Filter, outputs: Span) -> Int {
+  if outputs.low == outputs.high and is_near_level(filter, outputs.low) { return 0 }
+  max(distance(filter, outputs.low), distance(filter, outputs.high))
+}
+
 fn is_near_level(filter: Filter, output: Int) -> Bool {
   (above, below) = level(filter)
   (below * output - above).abs() < below

@@ -83,6 +83,28 @@ test "the printed region, coverage and verdict are true of the model" (seed: u64
   }
 }
 
+test "a verdict counts rounding as covered just if the printed search or region says so" (
+  seed: u64,
+) {
+  filter = model.each_small_filter(seed, 10)
+  effort = Effort { starts: 3, steps: each(2, 1 << 10) }
+  found = Survey.of(filter, Limits { ..tight, sweep_states: 0, effort })
+  bound = model.greatest_peak(filter, (found.region else return).axes[0])
+  max_peak = each(max(bound - 1, 0), bound)
+  text = of_survey(filter, found, tolerating(max_peak), 1, can_search_more: true)
+  [_, by_rounding, by_overflow, verdict] =
+    text.split_text("\n\n").map(part => copy part) else panic("a report has four sections")
+  expect range_in(by_rounding) == found.region?.axes[0]
+  expect by_rounding.contains("A partial search")
+
+  is_covered = max_peak >= bound
+  passes = is_covered and by_overflow.contains("There are none")
+  expect verdict.contains("every starting state") == passes
+  expect verdict.contains(search_advice) == not passes
+  expect range_in(verdict) == if is_covered and not passes { found.safe_starts } else { none }
+  expect_says_quiet(verdict, "every starting state", filter, found, max_peak)
+}
+
 // Reads the number that ends the line with this phrase.
 fn number_after(text: Str, phrase: Str) -> Int? { number((try text.cut_text(phrase).1).cut('.').0) }
 

@@ -78,6 +78,15 @@ pub fn Survey.hums_above(self, tolerance: Size) -> Bool {
 
 pub fn Survey.is_complete(self) -> Bool { @rounding.is_complete() and @overflow.is_complete() }
 
+// No output in the region could give a peak above the tolerance. If it has only one, and that's
+// beside the level, a cycle there is at rest.
+pub spec fn Survey.is_bounded_by(self, tolerance: Size) -> Bool {
+  region = @region else return false
+  Span { low, high } = region.axes[0]
+  (low == high and @rests.low <= low <= @rests.high)
+    or (high - @rests.low <= tolerance and @rests.high - low <= tolerance)
+}
+
 pub fn Survey.quiet(self, tolerance: Size) -> Quiet {
   // A sample never makes a filter quiet, and nor does a search that found a hum above the
   // tolerance.
@@ -91,6 +100,11 @@ pub fn Survey.quiet(self, tolerance: Size) -> Quiet {
 
   claim if result is :within(starts) { @safe_starts == starts }
   claim if @is_complete() and not @hums_above(tolerance) { result == :everywhere }
+
+  // A region that's within the tolerance does as well as a complete search for rounding.
+  claim if @is_bounded_by(tolerance) and not @hums_above(tolerance) and @overflow.is_complete() {
+    result == :everywhere
+  }
 
   if not @rounding.is_quiet(tolerance) { return :not_shown }
   if @overflow.is_quiet(tolerance) { return :everywhere }
