@@ -48,8 +48,13 @@ pub inline fn peak(filter: Filter, low: i32, high: i32) -> Int {
   require low <= high
   claim result == peak_of(filter, low, high) and result >= 0
 
-  span = rests(filter)
-  if low == high and span.has(low) { 0 } else { Span { low, high }.furthest_from(span) }
+  Int(peak_around(rests(filter), Span { low, high }))
+}
+
+// Does the same, given the outputs that are at rest.
+pub inline fn peak_around(restful: Span, outputs: Span) -> i128 {
+  if outputs.low == outputs.high and restful.has(outputs.low) { return 0 }
+  max(i128(outputs.high) - restful.low, i128(restful.high) - outputs.low)
 }
 
 pub spec fn peak_of(filter: Filter, low: Int, high: Int) -> Int {

@@ -105,7 +105,7 @@ fn complain(message: Str) -> u8 {
 fn exit_for(found: [Reading], tolerance: Size) -> Exit {
   claim (result == :hums) == any reading in found { reading.survey.hums_above(tolerance) }
   claim (result == :quiet) == every reading in found {
-    reading.survey.is_complete() and not reading.survey.hums_above(tolerance)
+    reading.survey.covers(tolerance) and not reading.survey.hums_above(tolerance)
   }
 
   match Verdict.of(found, tolerance) {

@@ -168,14 +168,34 @@ test "a tolerated hum doesn't clear a partial search" with scenarios {
   })
 }
 
-test "a flicker that's too long to close is undecided at any tolerance" with scenarios {
+test "a flicker that's too long to close is undecided until the tolerance holds its region"
+    with scenarios {
   input = "word 32\nfraction 30\nx0 add 1000003\ny1 add 2052100608\ny2 subtract 982454785\n"
     + "rounding nearest\ncarry yes\noverflow saturate"
   with_tool(() => {
-    options = "--input 1000 --search-bits 16 --no-remedies --tolerance {each(0, 1, 1000)}"
-    run = run_command(options, input: input)
+    options = "--input 1000 --search-bits 16 --no-remedies --tolerance"
+    run = run_command("{options} {each(0, 1, 7)}", input: input)
     expect run.exit_code == 3 and run.stdout.contains("was still reaching 1.")
     expect run.stdout.contains("Undecided. No cycle closed, but one run didn't settle")
+
+    passed = run_command("{options} {each(8, 1000)}", input: input)
+    expect passed.exit_code == 0 and passed.stdout.ends_with("from every starting state.\n")
+    expect without_judgments(passed.stdout) == without_judgments(run.stdout)
+  })
+}
+
+test "a region covers a range's inputs and its remedies too, and leaves every +" with scenarios {
+  input = "word 32\nfraction 30\nx0 add 1000003\ny1 add 2052100608\ny2 subtract 982454785\n"
+    + "rounding nearest\ncarry yes\noverflow saturate"
+  with_tool(() => {
+    options = "--input 1000..1002 --search-bits 16 --tolerance"
+    run = run_command("{options} 1", input: input)
+    expect run.exit_code == 3 and not run.stdout.contains("every state")
+
+    passed = run_command("{options} 8", input: input)
+    expect passed.exit_code == 0 and not passed.stdout.contains("--search-bits")
+    expect passed.stdout.contains("1+        0   every state  (as described)")
+    expect without_judgments(passed.stdout) == without_judgments(run.stdout)
   })
 }
 

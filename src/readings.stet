@@ -64,8 +64,8 @@ pub fn Verdict.of(readings: [Reading], tolerance: Size) -> Verdict {
     == every reading in readings { reading.survey.quiet(tolerance) == :everywhere }
 
   humming = readings.count(reading => reading.survey.hums_above(tolerance))
-  partial = readings.count(reading => not reading.survey.is_complete())
-  if humming > 0 { :hums(humming) } else if partial > 0 { :undecided(partial) } else { :quiet }
+  doubtful = readings.count(reading => not reading.survey.covers(tolerance))
+  if humming > 0 { :hums(humming) } else if doubtful > 0 { :undecided(doubtful) } else { :quiet }
 }
 
 // The largest peak comes first, then partial searches, and then the lowest input.

@@ -16,7 +16,13 @@ test "a range's verdict and complete peaks are those of the model at each input"
   for tolerance in model.tolerances(loops.join([])) {
     humming = loops.count(at_one => at_one.any(one => one.peak() > tolerance))
     match Verdict.of(readings, tolerance) {
-      :quiet => expect humming == 0 and summary.is_complete()
+      :quiet => {
+        expect humming == 0 and summary.overflow.is_complete
+        for reading in readings.filter(one => not one.survey.rounding.is_complete()) {
+          region = reading.survey.region else panic("only a region can stand in for a search")
+          expect model.greatest_peak(filter.at(reading.input), region.axes[0]) <= tolerance
+        }
+      }
       :hums(count) => expect count == humming or (count < humming and not summary.is_complete())
       :undecided(_) => expect not summary.is_complete()
     }

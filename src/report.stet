@@ -81,7 +81,7 @@ fn range_verdict_lines(
   can_search_more: Bool,
 ) -> List<Text> {
   all = counted(found.size, "input")
-  verdict: Text = match Verdict.of(found, tolerance.max_peak) {
+  heard: Text = match Verdict.of(found, tolerance.max_peak) {
     :hums(count) => {
       loudest = found.min_by(reading => (-reading.survey.cycle_peak(), reading.input))
         else panic("one of them hums")
@@ -89,10 +89,10 @@ fn range_verdict_lines(
         + "The largest cycle found peaks at {loudest.survey.cycle_peak()}, at input {loudest.input}."
     }
     :undecided(count) => "Undecided at {count.with_commas()} of {all}."
-    :quiet => "{quiet_phrase(tolerance)} from every starting state, at all {all}."
+    :quiet => return ["{quiet_phrase(tolerance)} from every starting state, at all {all}."]
   }
 
-  var lines: List<Text> = [verdict]
+  var lines: List<Text> = [heard]
   if can_search_more and not Summary.of(found).is_complete() { lines.push(search_advice) }
   lines
 }
@@ -231,7 +231,7 @@ fn verdict_lines(survey: Survey, tolerance: Tolerance, can_search_more: Bool) ->
   }
 
   var lines: List<Text> = match survey.quiet(tolerance.max_peak) {
-    :everywhere => ["{quiet_phrase(tolerance)} from every starting state."]
+    :everywhere => return ["{quiet_phrase(tolerance)} from every starting state."]
     :within(starts) => [
       heard,
       "{quiet_phrase(tolerance)} from every start with outputs in {range(starts)}.",

@@ -83,9 +83,7 @@ test "the printed region, coverage and verdict are true of the model" (seed: u64
   }
 }
 
-test "a verdict counts rounding as covered just if the printed search or region says so" (
-  seed: u64,
-) {
+test "a sampled region covers rounding just if it's within the tolerance" (seed: u64) {
   filter = model.each_small_filter(seed, 10)
   effort = Effort { starts: 3, steps: each(2, 1 << 10) }
   found = Survey.of(filter, Limits { ..tight, sweep_states: 0, effort })
@@ -124,6 +122,14 @@ test "an unsettled run is printed under its kind, and never as the largest cycle
   }
 }
 
+// A partial search leaves a doubt, unless it's for rounding and the region is within the tolerance.
+fn is_in_doubt(filter: Filter, found: Survey, max_peak: Size) -> Bool {
+  is_bounded =
+    found.region is some(region) and model.greatest_peak(filter, region.axes[0]) <= max_peak
+  found.overflow.coverage is :sampled(_)
+    or (found.rounding.coverage is :sampled(_) and not is_bounded)
+}
+
 test "an undecided verdict owns up to tolerated cycles, and takes none for an unsettled run" (
   seed: u64,
 ) {
@@ -132,8 +138,8 @@ test "an undecided verdict owns up to tolerated cycles, and takes none for an un
     found = Survey.of(filter, Limits { ..tight, effort: Effort { starts: 3, steps } })
     max_peak = found.peak() + 1
     text = of_survey(filter, found, tolerating(max_peak), 1, can_search_more: true)
-    expect text.contains("Undecided.") == text.contains("A partial search")
-    if found.is_complete() { continue }
+    expect text.contains("Undecided.") == is_in_doubt(filter, found, max_peak)
+    if not text.contains("Undecided.") { continue }
     expect text.contains("No cycle above {max_peak} ") == text.contains("y1=")
     expect text.contains("didn't settle")
       == text.lines().any(line => (number_after(line, "still reaching ") else 0) > 0)
@@ -188,7 +194,7 @@ fn Alone.goes_before(self, other: Alone) -> Bool {
   @input < other.input
 }
 
-fn verdict_for(all: [Alone], max_peak: Size) -> Text {
+fn verdict_for(filter: Filter, all: [Alone], max_peak: Size) -> Text {
   var humming = 0, peak = 0, at = 0
   for one in all {
     cycles = one.found.rounding.cycles.largest() + one.found.overflow.cycles.largest()
@@ -198,11 +204,11 @@ fn verdict_for(all: [Alone], max_peak: Size) -> Text {
     }
   }
 
-  partial = all.count(Alone.is_partial)
+  doubtful = all.count(one => is_in_doubt(filter.at(one.input), one.found, max_peak))
   if humming > 0 {
     "It hums at {humming} of {all.size} inputs. The largest cycle found peaks at {peak}, at input {at}."
-  } else if partial > 0 {
-    "Undecided at {partial} of {all.size} inputs."
+  } else if doubtful > 0 {
+    "Undecided at {doubtful} of {all.size} inputs."
   } else if max_peak > 0 {
     "It's quiet to within {max_peak} from every starting state, at all {all.size} inputs."
   } else {
@@ -239,13 +245,14 @@ test "a range's rows and verdict are what its inputs find alone" (
     expect number(words[0]) == one.input and words[2..] == one.cells
   }
 
-  var notes = List<Text>(), expected: List<Text> = ["Verdict", verdict_for(all, max_peak)]
+  var notes = List<Text>(), expected: List<Text> = ["Verdict", verdict_for(filter, all, max_peak)]
   if listed.size < all.size {
     notes.push("and {all.size - listed.size} more, which --cycles can list")
   }
 
   if listed.any(Alone.is_partial) { notes.push(partial_note) }
-  if can_search_more and all.any(Alone.is_partial) { expected.push(search_advice) }
+  passes = expected[1].starts_with("It's quiet")
+  if can_search_more and not passes and all.any(Alone.is_partial) { expected.push(search_advice) }
   expect rows[2 + listed.size..] == notes and verdict == expected
 }
 

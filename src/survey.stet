@@ -42,8 +42,6 @@ pub type Quiet = everywhere | within(starts: Span) | not_shown
 
 pub fn Finding.is_complete(self) -> Bool { @coverage is not :sampled(_) }
 
-fn Finding.is_quiet(self, tolerance: Size) -> Bool { @is_complete() and @cycles.peak <= tolerance }
-
 fn Finding.add_unsettled(edit self, peak: Int) {
   @unsettled_peak = max(@unsettled_peak else peak, peak)
 }
@@ -87,13 +85,29 @@ pub spec fn Survey.is_bounded_by(self, tolerance: Size) -> Bool {
     or (high - @rests.low <= tolerance and @rests.high - low <= tolerance)
 }
 
+fn Survey.covers_rounding(self, tolerance: Size) -> Bool {
+  claim result == (@rounding.is_complete() or @is_bounded_by(tolerance))
+
+  @rounding.is_complete()
+    or (@region is some(region) and level.peak_around(@rests, region.axes[0]) <= tolerance)
+}
+
+// Returns true if no hum above the tolerance can have been missed.
+pub fn Survey.covers(self, tolerance: Size) -> Bool {
+  claim result
+    == (@overflow.is_complete() and (@rounding.is_complete() or @is_bounded_by(tolerance)))
+
+  @covers_rounding(tolerance) and @overflow.is_complete()
+}
+
 pub fn Survey.quiet(self, tolerance: Size) -> Quiet {
   // A sample never makes a filter quiet, and nor does a search that found a hum above the
   // tolerance.
-  claim if @rounding.coverage is :sampled(_) or @rounding.cycles.peak > tolerance {
+  claim if @rounding.coverage is :sampled(_) and not @is_bounded_by(tolerance) {
     result == :not_shown
   }
 
+  claim if @rounding.cycles.peak > tolerance { result == :not_shown }
   claim if @overflow.coverage is :sampled(_) or @overflow.cycles.peak > tolerance {
     result != :everywhere
   }
@@ -106,8 +120,8 @@ pub fn Survey.quiet(self, tolerance: Size) -> Quiet {
     result == :everywhere
   }
 
-  if not @rounding.is_quiet(tolerance) { return :not_shown }
-  if @overflow.is_quiet(tolerance) { return :everywhere }
+  if not @covers_rounding(tolerance) or @rounding.cycles.peak > tolerance { return :not_shown }
+  if @overflow.is_complete() and @overflow.cycles.peak <= tolerance { return :everywhere }
   if @safe_starts is some(starts) { :within(starts) } else { :not_shown }
 }
 
@@ -232,13 +246,30 @@ pub proof fn quiet_start_never_hums(
   require hum.is_true_of(filter), samples >= 0, hum.start == state_after(filter, start, samples)
 
   spec finding = if hum.overflows { survey.overflow } else { survey.rounding }
-  claim finding.coverage == :swept and finding.cycles.peak <= tolerance
+  claim (finding.coverage == :swept and finding.cycles.peak <= tolerance)
+    or (not hum.overflows and survey.is_bounded_by(tolerance) and hum.peak() <= tolerance)
+
+  if not hum.overflows and survey.is_bounded_by(tolerance) {
+    bound_holds_peak(filter, survey, tolerance, hum)
+  }
 
   if survey.quiet(tolerance) == :everywhere { return }
   prove every n in 0..hum.period {
     not filter.step(state_after(filter, hum.start, n)).overflowed
   } by {
     steps_add_up(filter, start, samples, n)
+  }
+}
+
+// This doesn't depend on any search.
+pub proof fn bound_holds_peak(filter: Filter, survey: Survey, tolerance: Size, hum: Cycle) {
+  require survey.is_true_of(filter), survey.is_bounded_by(tolerance)
+  require hum.is_true_of(filter), filter.can_hold(hum.start), not hum.overflows
+  claim hum.peak() <= tolerance
+
+  region = survey.region else return
+  prove every n in 0..hum.period { region.has(state_after(filter, hum.start, n)) } by {
+    prove bounds.is_sustained_by_rounding(filter, hum, state_after(filter, hum.start, n))
   }
 }
 
