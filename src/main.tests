@@ -1438,3 +1438,12 @@ test "a region that reaches just past the tolerance doesn't" with scenarios {
     """
   expect_report("--input 1000 --no-remedies --tolerance 5", input, 3, expected)
 }
+
+test "a level that's just outside the word isn't printed as its end" with scenarios {
+  input = "word 16\nfraction 30\nx0 add 107374183\ny1 add 966367642\nrounding nearest\noverflow saturate\n"
+  stderr = "hum: at input 32767 the level is just above 32767, "
+    + "which is outside the word's -32768..32767\n"
+  with_tool(() => {
+    expect run_command("--input 32767", input: input) == CommandResult { exit_code: 2, stderr }
+  })
+}
