@@ -28,6 +28,24 @@ test "and so does its level" {
     == "at input {input} the level is {2 * input}.00, which is outside the word's -128..127"
 }
 
+test "a level that's refused reads as outside the word, on its own side" (bits: u8, excess: u8) {
+  // At the end of the word, the level is up to 0.256 past it, in steps of 0.001.
+  word = Span.of_word(2 + bits % 12)
+  end = each(word.low, word.high)
+  leak = 1000 * end.abs()
+  slow = plain_filter(2 + bits % 12, 24, [(1 << 24) - leak])
+  thousandths = each(1 + Int(excess), 4, 5, 6)
+  message = mistake_in("{end}", with_input_taps(slow, [leak + thousandths]))
+
+  (level, rest) = (message.cut_text("the level is ").1 else "").cut_text(", ")
+  expect rest == "which is outside the word's {word.low}..{word.high}"
+  if thousandths < 5 or (thousandths == 5 and end < 0) {
+    expect level == "just {if end < 0 { "below" } else { "above" }} {end}"
+  } else {
+    expect level.to_float() is some(value) and value / F64(end) > 1.0
+  }
+}
+
 test "a range has 2 to 4,096 inputs, with both ends included" {
   wide = with_input_taps(plain_filter(16, 4, [15]), [1])
   expect parse("-7", wide) == Span { low: -7, high: -7 }
