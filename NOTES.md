@@ -38,7 +38,7 @@ None.
 - Remedies keep the coefficients and the word. They try the described rounding, nearest, floor and toward zero: at the described places, on the sum alone, and on the sum with its error carried. Each that can overflow at a searched input is also tried with saturation, and with an accumulator that can't wrap. If it saturates already, the width may be its only change.
 - Among remedies with equal peaks, complete coverage comes first, then no `+` on the overflow figure, then the smaller rounding peak, then a complete rounding search, and then fewer changes.
 - A cycle is printed from its greatest state, and its listed outputs are those that follow that state.
-- The level is inside the word if it's from the least output to the greatest, before any rounding. So 127.25 is outside an 8-bit word. A range is refused if any of its inputs or levels is outside. The message names an end that's outside, or else the lowest input whose level is.
+- The level is inside the word if it's from the least output to the greatest, before any rounding. So 127.25 is outside an 8-bit word. A range is refused if any of its inputs or levels is outside. The message names an end that's outside, or else the lowest input whose level is. A level that would be printed as an end of the word is called "just above" or "just below" that end.
 - The level goes by the exact `x` products. What rounding takes from them is the same at each sample, so it moves the region without widening it, and can leave the region to one side of the level. A region that it would move out of the word is the nearest rail.
 - A range of quiet starts is centered on the level, and cut off at the ends of the word.
 - An `x` line that wasn't given isn't printed.

@@ -25,11 +25,20 @@ pub fn parse(text: Str, filter: Filter) -> Span {
   for input in inputs.low..=inputs.high {
     level = Level.of(filter.at(input))
     if not level.is_within(word) {
-      fail Mistake { message: "at input {input} the level is {level.text()}, which is {outside}" }
+      shown = outside_text(level, word)
+      fail Mistake { message: "at input {input} the level is {shown}, which is {outside}" }
     }
   }
 
   inputs
+}
+
+// Rounding to hundredths can take a level that's outside the word back to its end.
+fn outside_text(level: Level, word: Span) -> Text {
+  text = level.text()
+  if text == "{word.high}.00" { return "just above {word.high}" }
+  if text == "{word.low}.00" { return "just below {word.low}" }
+  text
 }
 
 fn parse_span(text: Str) -> Span? {
