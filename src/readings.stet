@@ -1,6 +1,7 @@
 // One filter's surveys at each of some steady inputs, and the worst that they found.
 import parallel
 import ./filter { Filter }
+import ./response { Response }
 import ./span { Span }
 import ./survey { Finding, Limits, Survey }
 
@@ -15,6 +16,9 @@ pub fn at_each(filter: Filter, inputs: Span, limits: Limits) -> List<Reading> {
     reading.input == inputs.low + k
       and identical(reading.survey, Survey.of(filter.at(reading.input), limits))
   }
+
+  // The impulse response can have millions of terms, and it's the same at every input.
+  claim Response.of.calls.size <= 1
 
   parallel.filled_by(inputs.size(), k => {
     Reading { input: inputs.low + k, survey: Survey.of(filter.at(inputs.low + k), limits) }
