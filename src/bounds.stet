@@ -5,6 +5,7 @@ part proofs/bounds
 
 import ./cycle { Cycle, place_on_trail, state_after }
 import ./filter { Filter, State, max_order }
+import ./gains { Gains }
 import ./meaning { exact_sum, leak, rounded_sum, share }
 import ./region { Region, Slant }
 import ./response {
@@ -15,11 +16,11 @@ import ./rounding { leftover_of }
 import ./span { Span }
 
 // Returns a region that holds every cycle in which nothing overflows.
-pub fn hum_region(filter: Filter, response: Response) -> Region {
-  proved require response.is_of(filter)
+pub fn hum_region(filter: Filter, gains: Gains) -> Region {
+  proved require gains.are_of(filter)
   claim holds_rounding_cycles(filter, result)
 
-  boxes = Slant.all.map(slant => box(filter, response, slant))
+  boxes = Slant.all.map(slant => box(filter, gains, slant))
   boxes.min_by(region => region.size() else Int.max_value()) else panic("there are three slants")
 }
 
@@ -43,8 +44,8 @@ pub spec fn is_sustained_by_rounding(filter: Filter, cycle: Cycle, state: State)
     and cycle.has(filter, state)
 }
 
-fn box(filter: Filter, response: Response, slant: Slant) -> Region {
-  proved require response.is_of(filter)
+fn box(filter: Filter, gains: Gains, slant: Slant) -> Region {
+  proved require gains.are_of(filter)
   claim holds_rounding_cycles(filter, result)
 
   var region = Region { ..Region.whole(filter), slant }
@@ -53,21 +54,21 @@ fn box(filter: Filter, response: Response, slant: Slant) -> Region {
     invariant region.order == filter.order and region.slant == slant
     invariant every k in 0..axis { bounds_axis(filter, slant, k, region.axes[k]) }
 
-    region.axes[axis] = axis_span(filter, response, slant, axis)
+    region.axes[axis] = axis_span(filter, gains, slant, axis)
   }
 
   proof bounded_axes_hold_cycles(filter, region)
   region
 }
 
-fn axis_span(filter: Filter, response: Response, slant: Slant, axis: Int) -> Span {
-  proved require response.is_of(filter), 0 <= axis < filter.order
+fn axis_span(filter: Filter, gains: Gains, slant: Slant, axis: Int) -> Span {
+  proved require gains.are_of(filter), 0 <= axis < filter.order
   claim bounds_axis(filter, slant, axis, result)
 
   weights = slant.weights(axis)
-  reach = rounding_reach(filter, response, weights)
+  reach = gains.along(slant, axis)
   possible = weighted(weights, filter.outputs())
-  middle = response.settled(drive(filter) * weights.sum())
+  middle = gains.settled(drive(filter) * weights.sum())
 
   // Rounded input products can put all of the reach past a rail, and a region is never empty.
   low = Int((-(-middle.low - reach.low).floor_div(parts)).clamp(possible.low, possible.high))
@@ -79,7 +80,7 @@ fn axis_span(filter: Filter, response: Response, slant: Slant, axis: Int) -> Spa
       }
     }
   } by {
-    cycle_is_in_reach(filter, response, weights, middle, reach, cycle, state)
+    cycle_is_in_reach(filter, gains.response, weights, middle, reach, cycle, state)
     sum_is_possible(filter, weights, possible, state)
   }
 

@@ -3,7 +3,7 @@ import ./model { plain_filter }
 import ./sweep
 
 fn region_of(filter: Filter) -> Region {
-  hum_region(filter, Response.of(filter) else panic("it's stable"))
+  hum_region(filter, Gains.of(filter) else panic("it's stable"))
 }
 
 test "the region of a first-order filter is its dead band" {
@@ -45,7 +45,7 @@ test "a narrow low-pass or high-pass filter gets a slanted box" {
 test "every cycle that never overflows is inside the box of each slant" (seed: u64) {
   filter = model.each_small_filter(seed, 14)
   if not response.is_stable(filter) { return }
-  gains = Response.of(filter) else panic("it's stable")
+  gains = Gains.of(filter) else panic("it's stable")
   boxes = Slant.all.map(slant => box(filter, gains, slant))
   sweep.each_cycle(filter, Region.whole(filter), cycle => {
     if cycle.overflows { return }

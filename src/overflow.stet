@@ -8,6 +8,7 @@ import ./bounds {
 }
 import ./cycle { Cycle, state_after, steps_add_up }
 import ./filter { AccumulatorBits, Filter, State, max_input_taps, max_order }
+import ./gains { Gains }
 import ./level
 import ./meaning { exact_sum, fits, leak, overflows_at, rounded_sum, share, signal_sum }
 import ./response { History, Reach, Response, at, parts, weigh }
@@ -198,8 +199,8 @@ fn sample_shares(filter: Filter, k: Int) -> Span {
 // then has an energy in u that's never negative, and falls by at least d (u - m u2) at each sample.
 // Wherever d isn't 0, y is at the rail on d's side. If that puts y - m y2 beyond all that z - m z2
 // can reach, every clip costs energy, so a run can only clip so many times.
-pub fn saturation_dies_out(filter: Filter, response: Response) -> Bool {
-  proved require response.is_of(filter)
+pub fn saturation_dies_out(filter: Filter, gains: Gains) -> Bool {
+  proved require gains.are_of(filter)
   claim if result { no_cycle_overflows(filter) }
 
   if filter.order > 2 or filter.overflow != :saturate or accumulator_can_wrap(filter) {
@@ -211,13 +212,18 @@ pub fn saturation_dies_out(filter: Filter, response: Response) -> Bool {
   is_unstable = second < -one or filter.taps[0].coefficient.abs() + second > one
   if is_unstable { return false }
 
-  m = (max(0, -second) * parts).ceil_div(one)
-  reach = bounds.rounding_reach(filter, response, [parts, 0, -m])
-  middle = response.settled(bounds.drive(filter) * (parts - m))
+  (m, reach) = (damping(filter), gains.damped)
+  middle = gains.settled(bounds.drive(filter) * (parts - m))
   if i128(clearance(filter, m)) * parts <= middle.magnitude() + reach.magnitude() { return false }
-  proof bounds.leak_is_the_filters(filter, response)
-  proof damping_stops_cycles(Damping { filter, gains: response, m, middle, reach })
+  proof bounds.leak_is_the_filters(filter, gains.response)
+  proof damping_stops_cycles(Damping { filter, gains: gains.response, m, middle, reach })
   true
+}
+
+// Returns that argument's m, in parts.
+pub fn damping(filter: Filter) -> Int {
+  second = if filter.order == 2 { filter.taps[1].signed_coefficient() } else { 0 }
+  (max(0, -second) * parts).ceil_div(1 << filter.fraction_bits)
 }
 
 // At a rail, y - m y2 is at least this many parts from zero.
@@ -232,23 +238,17 @@ pub spec fn no_cycle_overflows(filter: Filter) -> Bool {
 }
 
 // A run never overflows if all of its starting outputs are in this span, which is around the level.
-pub fn safe_starts(filter: Filter, response: Response) -> Span? {
-  proved require response.is_of(filter)
+pub fn safe_starts(filter: Filter, gains: Gains) -> Span? {
+  proved require gains.are_of(filter)
   claim if result is some(starts) { is_safe(filter, starts) }
 
-  middle = response.settled(bounds.drive(filter))
-  reach = bounds.rounding_reach(filter, response, [1])
-  first_carry = if filter.carries_error {
-    response.peak_after([bounds.sum_errors(filter).magnitude()])
-  } else {
-    0
-  }
-
+  middle = gains.settled(bounds.drive(filter))
+  (reach, first_carry) = (gains.along(:upright, 0), gains.first_carry)
   headroom =
     i128(max_safe_output(filter)) * parts - middle.magnitude() - reach.magnitude() - first_carry
   if headroom < 0 { return none }
 
-  swell = swell_of_starts(filter, response)
+  swell = swell_of_starts(filter, gains)
   rail = filter.outputs().high
   radius = if swell * rail <= headroom { rail } else { Int(headroom / swell) }
 
@@ -263,10 +263,10 @@ pub fn safe_starts(filter: Filter, response: Response) -> Span? {
   }
 
   if starts.low > starts.high { return none }
-  proof bounds.leak_is_the_filters(filter, response)
+  proof bounds.leak_is_the_filters(filter, gains.response)
   proof room_makes_safe(
     filter,
-    Room { gains: response, middle, reach, first_carry, swell, radius },
+    Room { gains: gains.response, middle, reach, first_carry, swell, radius },
     starts,
   )
   starts
@@ -297,18 +297,17 @@ fn max_safe_output(filter: Filter) -> Int {
   (1 << (bits - 1)) - 1
 }
 
-// Bounds the outputs that follow from starting outputs at most 1 from the middle. Each of those
-// disturbs the filter through its own tap, and then through each later one.
-fn swell_of_starts(filter: Filter, response: Response) -> i128 {
-  claim is_swell(filter, response, filter.order, result)
+// Bounds the outputs that follow from starting outputs at most 1 from the middle.
+fn swell_of_starts(filter: Filter, gains: Gains) -> i128 {
+  proved require gains.are_of(filter)
+  claim is_swell(filter, gains.response, filter.order, result)
 
-  coefficients = filter.taps[..filter.order].map(tap => tap.signed_coefficient())
+  spec coefficients = filter.taps[..filter.order].map(tap => tap.signed_coefficient())
   var swell = i128(0)
-  for k in 0..filter.order {
-    invariant is_swell(filter, response, k, swell)
+  for k, peak in gains.swells {
+    invariant is_swell(filter, gains.response, k, swell)
 
-    peak = response.peak_after(coefficients[k..])
-    proof swell_grows(filter, response, k, swell, coefficients[k..], peak)
+    proof swell_grows(filter, gains.response, k, swell, coefficients[k..], peak)
     swell += peak
   }
 

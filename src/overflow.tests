@@ -3,7 +3,7 @@ import ./model { plain_filter }
 import ./region { Region }
 import ./sweep
 
-fn response_of(filter: Filter) -> Response { Response.of(filter) else panic("it's stable") }
+fn gains_of(filter: Filter) -> Gains { Gains.of(filter) else panic("it's stable") }
 
 fn has_overflow_cycle(filter: Filter) -> Bool {
   var is_found = false
@@ -26,7 +26,7 @@ test "the corners show whether any state overflows" (seed: u64) {
 
 test "saturation dies out in a 16-bit low-pass filter, unless its accumulator wraps first" {
   filter = Filter { ..plain_filter(16, 14, [32040, -15672]), overflow: :saturate }
-  gains = response_of(filter)
+  gains = gains_of(filter)
   expect saturation_dies_out(Filter { ..filter, accumulator_bits: 32 }, gains)
   expect not saturation_dies_out(Filter { ..filter, accumulator_bits: 31 }, gains)
   expect not saturation_dies_out(Filter { ..filter, overflow: :wrap }, gains)
@@ -35,8 +35,8 @@ test "saturation dies out in a 16-bit low-pass filter, unless its accumulator wr
 test "it dies out at a steady input too, unless rounding can take the level to a rail" {
   plain = Filter { ..plain_filter(16, 14, [31313, -14991]), overflow: :saturate }
   filter = model.with_input_taps(plain, [15, 31, 16])
-  expect saturation_dies_out(filter.at(each(1000, 32000, -32000)), response_of(filter))
-  expect not saturation_dies_out(filter.at(each(32700, -32700)), response_of(filter))
+  expect saturation_dies_out(filter.at(each(1000, 32000, -32000)), gains_of(filter))
+  expect not saturation_dies_out(filter.at(each(32700, -32700)), gains_of(filter))
 }
 
 // The words are so short that rounding can reach the rails, which is where the argument is tight.
@@ -49,7 +49,7 @@ test "no second-order filter with a saturating cycle is cleared" {
         plain = plain_filter(2 + trial % 3, 4, [first, second])
         filter = Filter { ..model.with_any_arithmetic(edit rng, plain), overflow: :saturate }
         if accumulator_can_wrap(filter) { continue }
-        is_cleared = saturation_dies_out(filter, response_of(filter))
+        is_cleared = saturation_dies_out(filter, gains_of(filter))
         hums = has_overflow_cycle(filter)
         expect not (is_cleared and hums)
         cleared += Int(is_cleared)
@@ -72,7 +72,7 @@ test "nor is one at a steady input" {
         drawn = model.with_any_arithmetic(edit rng, model.with_any_input(edit rng, plain))
         filter = Filter { ..drawn, overflow: :saturate }
         if accumulator_can_wrap(filter) { continue }
-        is_cleared = saturation_dies_out(filter, response_of(filter))
+        is_cleared = saturation_dies_out(filter, gains_of(filter))
         hums = has_overflow_cycle(filter)
         expect not (is_cleared and hums)
         cleared += Int(is_cleared)
@@ -86,7 +86,7 @@ test "nor is one at a steady input" {
 
 test "nor is one of any order or arithmetic" (seed: u64) {
   filter = Filter { ..model.each_small_filter(seed, 12), overflow: :saturate }
-  if response.is_stable(filter) and saturation_dies_out(filter, response_of(filter)) {
+  if response.is_stable(filter) and saturation_dies_out(filter, gains_of(filter)) {
     expect not has_overflow_cycle(filter)
   }
 }
@@ -94,7 +94,7 @@ test "nor is one of any order or arithmetic" (seed: u64) {
 test "no run from the safe starts overflows" (seed: u64) {
   filter = model.each_small_filter(seed, 14)
   if not response.is_stable(filter) { return }
-  starts = safe_starts(filter, response_of(filter)) else return
+  starts = safe_starts(filter, gains_of(filter)) else return
   var seen = Set<State>()
   Region.whole(filter).each_state((_, start) => {
     if not start.outputs[..filter.order].all(output => starts.has(output)) { return }
@@ -110,7 +110,7 @@ test "no run from the safe starts overflows" (seed: u64) {
 test "the safe starts of a low-pass filter end within a tenth of where overflow begins" {
   middle = each(0, 20_000)
   filter = model.with_input_taps(plain_filter(16, 14, [31130, -14900]), [154]).at(middle)
-  starts = safe_starts(filter, response_of(filter)) else panic("there's room")
+  starts = safe_starts(filter, gains_of(filter)) else panic("there's room")
   radius = starts.high - middle
   expect starts.low == middle - radius
   beyond = radius + radius / 10

@@ -110,14 +110,6 @@ pub fn Response.sustained(self, weights: [Int], errors: Span) -> Reach {
   Reach { low: offset.floor_div(@leak) - spread, high: spread - (-offset).floor_div(@leak) }
 }
 
-// Returns where a disturbance that never changes settles.
-pub fn Response.settled(self, disturbance: i128) -> Reach {
-  claim result.low * @leak <= disturbance * parts <= result.high * @leak
-
-  scaled = disturbance * parts
-  Reach { low: scaled.floor_div(@leak), high: -(-scaled).floor_div(@leak) }
-}
-
 // Bounds the magnitude of every output after a disturbance that lasts a few samples.
 pub fn Response.peak_after(self, disturbance: [Int]) -> i128 {
   require 1 <= disturbance.size <= max_weights

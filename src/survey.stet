@@ -6,12 +6,12 @@
 import ./bounds { holds_rounding_cycles }
 import ./cycle { Cycle, Tally, state_after, steps_add_up }
 import ./filter { Filter, State }
+import ./gains { Gains, input_changes_no_gain }
 import ./level
 import ./overflow
 import ./pack { Tail }
 import ./probe { Effort }
 import ./region { Region }
-import ./response { Response }
 import ./span { Span }
 import ./sweep
 
@@ -125,7 +125,21 @@ pub fn Survey.quiet(self, tolerance: Size) -> Quiet {
   if @safe_starts is some(starts) { :within(starts) } else { :not_shown }
 }
 
+// Surveys a filter at its own input, by itself.
 pub fn Survey.of(filter: Filter, limits: Limits) -> Survey {
+  claim result.is_true_of(filter)
+
+  gains = Gains.of(filter.at(0))
+  prove if gains is some(known) { known.are_of(filter) } by {
+    if gains is some(known) { input_changes_no_gain(known, filter.at(0), filter) }
+  }
+
+  Survey.given(filter, gains, limits)
+}
+
+// Does the same with gains that several inputs can share.
+pub fn Survey.given(filter: Filter, gains: Gains?, limits: Limits) -> Survey {
+  proved require if gains is some(known) { known.are_of(filter) }
   claim result.is_true_of(filter)
   claim result.has_possible_tails()
 
@@ -145,10 +159,9 @@ pub fn Survey.of(filter: Filter, limits: Limits) -> Survey {
     }
   }
 
-  response = Response.of(filter)
-  region = response.map(gains => bounds.hum_region(filter, gains))
-  safe_starts = if response is some(gains) { overflow.safe_starts(filter, gains) } else { none }
-  argument = overflow_argument(filter, response)
+  region = gains.map(known => bounds.hum_region(filter, known))
+  safe_starts = if gains is some(known) { overflow.safe_starts(filter, known) } else { none }
+  argument = overflow_argument(filter, gains)
 
   // If overflow has to be searched and that's affordable, one sweep finds both kinds of cycle.
   whole = Region.whole(filter)
@@ -292,12 +305,12 @@ spec fn Survey.calls_quiet(self, filter: Filter, start: State, tolerance: Size) 
   }
 }
 
-fn overflow_argument(filter: Filter, response: Response?) -> Coverage? {
-  proved require if response is some(gains) { gains.is_of(filter) }
+fn overflow_argument(filter: Filter, gains: Gains?) -> Coverage? {
+  proved require if gains is some(known) { known.are_of(filter) }
   claim if result is some(reason) { reason.is_argument() and overflow.no_cycle_overflows(filter) }
 
   if not overflow.is_possible(filter) { return :cannot_overflow }
-  if overflow.saturation_dies_out(filter, try response) { :saturation_dies_out } else { none }
+  if overflow.saturation_dies_out(filter, try gains) { :saturation_dies_out } else { none }
 }
 
 fn Limits.can_sweep(self, region: Region) -> Bool {
