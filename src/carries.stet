@@ -3,6 +3,10 @@
 // States that differ only a little in their carry round to the same output, and keep the same
 // difference. So a run of carries steps to two or three runs. A cycle steps onto itself, so each
 // state of a cycle in the region is still there, however often the region is stepped.
+//
+// In a slow filter, the outputs can stay put for millions of samples while the carry *drifts* one
+// way. Stepping would wear such a run away a state at a time. But a cycle has to come back, so it
+// has no state behind every place where a step can enter the drift, and those all go at once.
 part proofs/carries
 
 import ./cycle { Cycle, place_on_trail, state_after, stays_on_cycle }
@@ -21,8 +25,14 @@ const run_cost = 16
 // This many take about a megabyte as boxes.
 const few_runs = 1 << 13
 
+// Trimming only pays if a drift would take more steps than this to wear its run away.
+const slow_drift = 64
+
 // Neighboring cells of the region, which all have the same outputs.
 data Run { first: Int, size: Int }
+
+// What some cells step to. If they keep their outputs, their drift is what their carries gain.
+data Image { run: Run, drift: Int }
 
 // Returns true if the runs are long, and wouldn't take much more memory than a full bitmap.
 pub fn can_narrow(region: Region) -> Bool {
@@ -73,25 +83,105 @@ pub spec fn hums_in(filter: Filter, region: Region, state: State) -> Bool {
   }
 }
 
-// Returns what the runs step to, apart from states that are outside the region or were at rest.
+// Returns what the runs step to, apart from states that are outside the region, were at rest, or
+// can only drift away.
 fn stepped(stepper: Stepper, region: Region, runs: [Run]) -> List<Run> {
   spec filter = stepper.filter
   proved require region.is_for(filter), filter.carries_error
   proved require are_in_rows(runs, region.carries.size()), hold_hums(filter, region, runs)
   claim are_in_rows(result, region.carries.size()) and hold_hums(filter, region, result)
 
-  var images = List<Run>()
+  var images = List<Image>()
   for run in runs { add_image(stepper, region, run, edit images) }
 
   proof images_hold_hums(filter, region, runs, images)
-  images
+  if images.any(image => 0 < image.drift.abs() < image.run.size / slow_drift) {
+    images = trimmed(proof_only(stepper.filter), region, images, direction: 1)
+    images = trimmed(proof_only(stepper.filter), region, images, direction: -1)
+  }
+
+  kept = images.map(image => image.run)
+  proof runs_of_images_hold_hums(filter, region, images, kept)
+  kept
 }
 
-inline fn add_image(stepper: Stepper, region: Region, run: Run, edit images: List<Run>) {
+type Direction = Int where it == 1 or it == -1
+
+// Cuts back each image that drifts in this direction, to where the others first enter its row.
+fn trimmed(
+  filter: ProofOnly<Filter>,
+  region: Region,
+  images: [Image],
+  direction: Direction,
+) -> List<Image> {
+  proved require region.is_for(filter), are_images_in_rows(images, region.carries.size())
+  proved require hold_arrivals(filter, region, images)
+  claim are_images_in_rows(result, region.carries.size()) and hold_arrivals(filter, region, result)
+
+  row_size = region.carries.size()
+  entries = entries_of(images, direction, row_size)
+  var kept = List<Image>()
+  for done, image in images {
+    invariant are_images_in_rows(kept, row_size)
+    invariant every k in 0..done { images[k].is_kept_in(kept, entries, direction, row_size) }
+
+    if image.from_entry(entries, direction, row_size) is some(rest) { kept.push(rest) }
+  }
+
+  proof trimming_keeps_arrivals(filter, region, images, direction, entries, kept)
+  kept
+}
+
+// Returns the first place in each row that's reached by an image that doesn't drift that way. A
+// place is a cell times the direction.
+fn entries_of(images: [Image], direction: Direction, row_size: Int) -> Map<Int, Int> {
+  proved require row_size >= 1
+  claim every image in images { image.is_entered(result, direction, row_size) }
+
+  var entries = Map<Int, Int>()
+  for done, image in images {
+    invariant every k in 0..done { images[k].is_entered(entries, direction, row_size) }
+
+    if image.drifts(direction) { continue }
+    place = image.run.cells().times(direction).low
+    edit entry = entries.get_or_insert(image.run.first / row_size, place)
+    entry = min(entry, place)
+  }
+
+  entries
+}
+
+inline fn Image.drifts(self, direction: Direction) -> Bool { @drift.sign() == direction }
+
+// Returns what's left of it once it's cut back.
+inline fn Image.from_entry(
+  self,
+  entries: Map<Int, Int>,
+  direction: Direction,
+  row_size: Int,
+) -> Image? {
+  proved require @run.is_in_row(row_size)
+  claim if result is some(rest) { rest.run.is_in_row(row_size) and rest.drift == @drift }
+  claim every cell in @run.first..@run.first + @run.size {
+    if @needs(cell, entries, direction, row_size) { result is some(rest) and rest.run.has(cell) }
+  }
+
+  if not @drifts(direction) { return self }
+  entry = try entries.get(@run.first / row_size)
+  cells = @run.cells().keeping(-direction, -entry)
+  if cells.size() <= 0 { return none }
+  proof run_has_one_row(@run, cells.low, row_size)
+  Image { run: Run { first: cells.low, size: cells.size() }, drift: @drift }
+}
+
+inline fn Run.cells(self) -> Span { Span { low: @first, high: @first + @size - 1 } }
+
+inline fn add_image(stepper: Stepper, region: Region, run: Run, edit images: List<Image>) {
   spec filter = stepper.filter
   proved require region.is_for(filter), filter.carries_error
-  proved require run.is_in_row(region.carries.size()), are_in_rows(images, region.carries.size())
-  claim are_in_rows(images, region.carries.size()) and (old images).is_prefix_of(images)
+  proved require run.is_in_row(region.carries.size()),
+    are_images_in_rows(images, region.carries.size())
+  claim are_images_in_rows(images, region.carries.size()) and (old images).is_prefix_of(images)
   claim hold_image(filter, region, run.first, run.size, images)
 
   proof members_follow_the_first(region, run)
@@ -109,7 +199,9 @@ inline fn add_image(stepper: Stepper, region: Region, run: Run, edit images: Lis
     spec earlier = images
     if not is_at_rest and region.index_of(next.state()) is some(first) {
       proof cell_is_in_row(region, next.state())
-      images.push(Run { first, size })
+      is_steady = next.state().outputs == start.outputs
+      drift = if is_steady { next.carry - cursor.carry } else { 0 }
+      images.push(Image { run: Run { first, size }, drift })
     }
 
     spec piece = Piece { from: cursor.state(), to: next.state(), size }

@@ -24,11 +24,35 @@ spec fn hold_hums(filter: Filter, region: Region, runs: [Run]) -> Bool {
   }
 }
 
+spec fn are_images_in_rows(images: [Image], row_size: Int) -> Bool {
+  every image in images { image.run.is_in_row(row_size) }
+}
+
+spec fn drift_of(filter: Filter, state: State) -> Int {
+  next = filter.step(state).state
+  if next.outputs == state.outputs { next.carry - state.carry } else { 0 }
+}
+
+spec fn hold_cell(images: [Image], cell: Int, drift: Int) -> Bool {
+  any image in images { image.run.has(cell) and image.drift == drift }
+}
+
+// An image has the state's next one, and says how that step drifts.
+spec fn hold_step(filter: Filter, region: Region, images: [Image], state: State) -> Bool {
+  hold_cell(images, region.cell(filter.step(state).state), drift_of(filter, state))
+}
+
+spec fn hold_arrivals(filter: Filter, region: Region, images: [Image]) -> Bool {
+  every state: State {
+    if hums_in(filter, region, state) { hold_step(filter, region, images, state) }
+  }
+}
+
 // The images hold the next state of each hum that's in these cells.
-spec fn hold_image(filter: Filter, region: Region, first: Int, size: Int, images: [Run]) -> Bool {
+spec fn hold_image(filter: Filter, region: Region, first: Int, size: Int, images: [Image]) -> Bool {
   every state: State {
     if hums_in(filter, region, state) and first <= region.cell(state) < first + size {
-      hold(region, images, filter.step(state).state)
+      hold_step(filter, region, images, state)
     }
   }
 }
@@ -235,16 +259,177 @@ pub proof fn cycle_goes_on(filter: Filter, region: Region, cycle: Cycle, state: 
   }
 }
 
-proof fn images_hold_hums(filter: Filter, region: Region, runs: [Run], images: [Run]) {
+proof fn hum_steps_to_hum(filter: Filter, region: Region, state: State) {
+  require hums_in(filter, region, state)
+  claim hums_in(filter, region, filter.step(state).state)
+
+  prove every cycle: Cycle {
+    if lies_in(filter, region, cycle) and cycle.peak() > 0 and cycle.has(filter, state) {
+      cycle.has(filter, filter.step(state).state)
+    }
+  } by {
+    stays_on_cycle(filter, cycle, state, 1)
+  }
+}
+
+proof fn images_hold_hums(filter: Filter, region: Region, runs: [Run], images: [Image]) {
   require hold_hums(filter, region, runs)
   require every run in runs { hold_image(filter, region, run.first, run.size, images) }
-  claim hold_hums(filter, region, images)
+  claim hold_arrivals(filter, region, images)
+}
+
+proof fn runs_of_images_hold_hums(filter: Filter, region: Region, images: [Image], runs: [Run]) {
+  require hold_arrivals(filter, region, images)
+  require runs.size == images.size, every k, image in images { runs[k] == image.run }
+  claim hold_hums(filter, region, runs)
 
   prove every state: State {
-    if hums_in(filter, region, state) { hold(region, images, state) }
+    if hums_in(filter, region, state) { hold(region, runs, state) }
   } by {
     hum_goes_on(filter, region, state)
   }
+}
+
+// The row has an entry at this place or before it.
+spec fn enters_by(entries: Map<Int, Int>, row: Int, place: Int) -> Bool {
+  Int.min_value() <= row <= Int.max_value() and entries.get(row) is some(entry) and entry <= place
+}
+
+spec fn Image.is_entered(
+  self,
+  entries: Map<Int, Int>,
+  direction: Direction,
+  row_size: Int,
+) -> Bool {
+  require row_size >= 1
+
+  first_place = if direction == 1 { @run.first } else { -(@run.first + @run.size - 1) }
+  @drifts(direction) or enters_by(entries, @run.first / row_size, first_place)
+}
+
+// Go back along a hum for as long as it drifted. It can't have done so for ever.
+proof fn hum_was_entered(
+  filter: Filter,
+  region: Region,
+  images: [Image],
+  direction: Direction,
+  entries: Map<Int, Int>,
+  state: State,
+) {
+  spec row_size = region.carries.high - region.carries.low + 1
+
+  require hums_in(filter, region, state), hold_arrivals(filter, region, images)
+  require row_size >= 1, are_images_in_rows(images, row_size)
+  require every image in images { image.is_entered(entries, direction, row_size) }
+
+  claim enters_by(entries, region.row(state), direction * region.cell(state))
+
+  decreases if direction == 1 {
+    state.carry - region.carries.low
+  } else {
+    region.carries.high - state.carry
+  }
+
+  hum_goes_on(filter, region, state)
+  cell_is_in_row(region, state)
+  prove every before: State {
+    if hums_in(filter, region, before) and filter.step(before).state == state {
+      enters_by(entries, region.row(state), direction * region.cell(state))
+    }
+  } by {
+    if before.outputs == state.outputs and direction * (state.carry - before.carry) > 0 {
+      hum_was_entered(filter, region, images, direction, entries, before)
+      outputs_decide_the_row(region, before, state)
+      cell_is_in_row(region, before)
+    } else {
+      prove hold_step(filter, region, images, before)
+      prove every image in images {
+        if image.run.has(region.cell(state)) and image.drift == drift_of(filter, before) {
+          enters_by(entries, region.row(state), direction * region.cell(state))
+        }
+      } by {
+        prove not image.drifts(direction)
+        run_has_one_row(image.run, region.cell(state), row_size)
+      }
+    }
+  }
+}
+
+proof fn run_has_one_row(run: Run, cell: Int, row_size: Int) {
+  require run.is_in_row(row_size), run.has(cell)
+  claim cell / row_size == run.first / row_size
+}
+
+// The image has this cell, and can't be cut back past it.
+spec fn Image.needs(
+  self,
+  cell: Int,
+  entries: Map<Int, Int>,
+  direction: Direction,
+  row_size: Int,
+) -> Bool {
+  row_size >= 1 and @run.has(cell) and enters_by(entries, @run.first / row_size, direction * cell)
+}
+
+spec fn Image.is_kept_in(
+  self,
+  kept: [Image],
+  entries: Map<Int, Int>,
+  direction: Direction,
+  row_size: Int,
+) -> Bool {
+  every cell in @run.first..@run.first + @run.size {
+    if @needs(cell, entries, direction, row_size) { hold_cell(kept, cell, @drift) }
+  }
+}
+
+proof fn trimming_keeps_arrivals(
+  filter: Filter,
+  region: Region,
+  images: [Image],
+  direction: Direction,
+  entries: Map<Int, Int>,
+  kept: [Image],
+) {
+  spec row_size = region.carries.high - region.carries.low + 1
+
+  require hold_arrivals(filter, region, images), row_size >= 1, are_images_in_rows(images, row_size)
+  require every image in images { image.is_entered(entries, direction, row_size) }
+  require every image in images { image.is_kept_in(kept, entries, direction, row_size) }
+
+  claim hold_arrivals(filter, region, kept)
+
+  prove every state: State {
+    if hums_in(filter, region, state) { hold_step(filter, region, kept, state) }
+  } by {
+    next = filter.step(state).state
+    hum_steps_to_hum(filter, region, state)
+    hum_was_entered(filter, region, images, direction, entries, next)
+    cell_is_in_row(region, next)
+    (cell, drift) = (region.cell(next), drift_of(filter, state))
+    prove every image in images {
+      if image.run.has(cell) and image.drift == drift { hold_cell(kept, cell, drift) }
+    } by {
+      cell_is_kept(image, direction, entries, kept, row_size, cell)
+    }
+  }
+}
+
+proof fn cell_is_kept(
+  image: Image,
+  direction: Direction,
+  entries: Map<Int, Int>,
+  kept: [Image],
+  row_size: Int,
+  cell: Int,
+) {
+  require image.run.is_in_row(row_size), image.run.has(cell)
+  require image.is_kept_in(kept, entries, direction, row_size)
+  require enters_by(entries, cell / row_size, direction * cell)
+  claim hold_cell(kept, cell, image.drift)
+
+  run_has_one_row(image.run, cell, row_size)
+  prove image.needs(cell, entries, direction, row_size)
 }
 
 // Part of a run that rounds alike. Its first state steps from `from` to `to`.
@@ -256,8 +441,8 @@ proof fn piece_is_held(
   run: Run,
   done: Int,
   piece: Piece,
-  earlier: [Run],
-  images: [Run],
+  earlier: [Image],
+  images: [Image],
 ) {
   spec filter = stepper.filter
   spec is_at_rest = is_rest(filter, piece.from, piece.to)
@@ -277,7 +462,14 @@ proof fn piece_is_held(
   require earlier.is_prefix_of(images), hold_image(filter, region, run.first, done, earlier)
   require if region.has(piece.to) and not is_at_rest {
     any image in images {
-      image.first == region.cell(piece.to) and image.size == piece.size
+      image.run.first == region.cell(piece.to)
+        and image.run.size == piece.size
+        and image.drift
+          == if piece.to.outputs == piece.from.outputs {
+            piece.to.carry - piece.from.carry
+          } else {
+            0
+          }
     }
   }
 
@@ -286,7 +478,7 @@ proof fn piece_is_held(
   prove every state: State {
     if hums_in(filter, region, state)
         and run.first + done <= region.cell(state) < run.first + done + piece.size {
-      hold(region, images, filter.step(state).state)
+      hold_step(filter, region, images, state)
     }
   } by {
     prove region.uses(state)
