@@ -120,14 +120,7 @@ fn trimmed(
 
   row_size = region.carries.size()
   entries = entries_of(images, direction, row_size)
-  var kept = List<Image>()
-  for done, image in images {
-    invariant are_images_in_rows(kept, row_size)
-    invariant every k in 0..done { images[k].is_kept_in(kept, entries, direction, row_size) }
-
-    if image.from_entry(entries, direction, row_size) is some(rest) { kept.push(rest) }
-  }
-
+  kept = images.filter_map(image => image.from_entry(entries, direction, row_size))
   proof trimming_keeps_arrivals(filter, region, images, direction, entries, kept)
   kept
 }
@@ -139,9 +132,7 @@ fn entries_of(images: [Image], direction: Direction, row_size: Int) -> Map<Int, 
   claim every image in images { image.is_entered(result, direction, row_size) }
 
   var entries = Map<Int, Int>()
-  for done, image in images {
-    invariant every k in 0..done { images[k].is_entered(entries, direction, row_size) }
-
+  for image in images {
     if image.drifts(direction) { continue }
     place = image.run.cells().times(direction).low
     edit entry = entries.get_or_insert(image.run.first / row_size, place)
@@ -170,7 +161,6 @@ inline fn Image.from_entry(
   entry = try entries.get(@run.first / row_size)
   cells = @run.cells().keeping(-direction, -entry)
   if cells.size() <= 0 { return none }
-  proof run_has_one_row(@run, cells.low, row_size)
   Image { run: Run { first: cells.low, size: cells.size() }, drift: @drift }
 }
 

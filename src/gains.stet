@@ -72,6 +72,4 @@ pub spec fn Gains.are_of(self, filter: Filter) -> Bool {
 pub proof fn input_changes_no_gain(gains: Gains, filter: Filter, driven: Filter) {
   require gains.are_of(filter), driven == Filter { ..filter, input: driven.input }
   claim gains.are_of(driven)
-
-  bounds.input_changes_no_error(filter, driven)
 }

@@ -26,7 +26,6 @@ pub fn compare(described: Filter, inputs: Span, limits: Limits) -> List<Remedy> 
 
   filters = candidates(described, inputs)
   surveyed = survey_each(described, filters, inputs, limits)
-  prove filters_of(surveyed) == filters
   rank(surveyed)
 }
 

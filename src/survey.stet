@@ -6,7 +6,7 @@
 import ./bounds { holds_rounding_cycles }
 import ./cycle { Cycle, Tally, state_after, steps_add_up }
 import ./filter { Filter, State }
-import ./gains { Gains, input_changes_no_gain }
+import ./gains { Gains }
 import ./level
 import ./overflow
 import ./pack { Tail }
@@ -129,12 +129,7 @@ pub fn Survey.quiet(self, tolerance: Size) -> Quiet {
 pub fn Survey.of(filter: Filter, limits: Limits) -> Survey {
   claim result.is_true_of(filter)
 
-  gains = Gains.of(filter.at(0))
-  prove if gains is some(known) { known.are_of(filter) } by {
-    if gains is some(known) { input_changes_no_gain(known, filter.at(0), filter) }
-  }
-
-  Survey.given(filter, gains, limits)
+  Survey.given(filter, Gains.of(filter.at(0)), limits)
 }
 
 // Does the same with gains that several inputs can share.
@@ -281,9 +276,7 @@ pub proof fn bound_holds_peak(filter: Filter, survey: Survey, tolerance: Size, h
   claim hum.peak() <= tolerance
 
   region = survey.region else return
-  prove every n in 0..hum.period { region.has(state_after(filter, hum.start, n)) } by {
-    prove bounds.is_sustained_by_rounding(filter, hum, state_after(filter, hum.start, n))
-  }
+  prove every n in 0..hum.period { region.has(state_after(filter, hum.start, n)) }
 }
 
 pub proof fn raising_the_tolerance_keeps_a_start_quiet(

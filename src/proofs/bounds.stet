@@ -68,12 +68,6 @@ pub spec fn carried_errors(filter: Filter) -> Span {
   if filter.carries_error { sum_errors(filter) } else { Span { low: 0, high: 0 } }
 }
 
-pub proof fn input_changes_no_error(filter: Filter, driven: Filter) {
-  require driven == Filter { ..filter, input: driven.input }
-  claim lost_errors(driven) == lost_errors(filter)
-  claim carried_errors(driven) == carried_errors(filter)
-}
-
 proof fn product_error_is_bounded(filter: Filter, state: State, k: Int) {
   require 0 <= k < max_order
 

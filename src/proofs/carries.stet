@@ -339,16 +339,12 @@ proof fn hum_was_entered(
   } by {
     if before.outputs == state.outputs and direction * (state.carry - before.carry) > 0 {
       hum_was_entered(filter, region, images, direction, entries, before)
-      outputs_decide_the_row(region, before, state)
-      cell_is_in_row(region, before)
     } else {
-      prove hold_step(filter, region, images, before)
       prove every image in images {
         if image.run.has(region.cell(state)) and image.drift == drift_of(filter, before) {
           enters_by(entries, region.row(state), direction * region.cell(state))
         }
       } by {
-        prove not image.drifts(direction)
         run_has_one_row(image.run, region.cell(state), row_size)
       }
     }
@@ -427,9 +423,6 @@ proof fn cell_is_kept(
   require image.is_kept_in(kept, entries, direction, row_size)
   require enters_by(entries, cell / row_size, direction * cell)
   claim hold_cell(kept, cell, image.drift)
-
-  run_has_one_row(image.run, cell, row_size)
-  prove image.needs(cell, entries, direction, row_size)
 }
 
 // Part of a run that rounds alike. Its first state steps from `from` to `to`.
