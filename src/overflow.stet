@@ -1,7 +1,6 @@
 // Reasons why overflow can't sustain a cycle, which spare us a search of every state.
 part proofs/overflow, proofs/safe_starts, proofs/saturation
 
-import arrays
 import ./bounds {
   carried_errors, carried_in, carried_out, driven, is_middle, lost_at, lost_errors, offset,
   scaling_keeps_span, unbounded_output,
@@ -170,7 +169,8 @@ fn signal_sums(filter: Filter) -> (i128, i128) {
   }
 
   [least, most] = corners(filter)
-  [x0, x1, x2, x3, x4] = arrays.map([0, 1, 2, 3, 4], k => sample_shares(filter, k))
+  (x0, x1, x2) = (sample_shares(filter, 0), sample_shares(filter, 1), sample_shares(filter, 2))
+  (x3, x4) = (sample_shares(filter, 3), sample_shares(filter, 4))
   (
     filter.sum(least) - filter.input_sum() + x0.low + x1.low + x2.low + x3.low + x4.low,
     filter.sum(most) - filter.input_sum() + x0.high + x1.high + x2.high + x3.high + x4.high,
