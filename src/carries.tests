@@ -1,7 +1,5 @@
 import random
-import ./bounds
 import ./filter { Filter }
-import ./gains { Gains }
 import ./model { plain_filter }
 import ./region { Slant }
 import ./rounding { Rounding }
@@ -56,10 +54,11 @@ test "a slow filter's drifts are cut away, however many carries they cross" (
   input: i8,
   step: u8,
 ) {
-  (fraction_bits, leak) = (each(12, 18, 21), 1 + Int(step % 7))
+  (fraction_bits, leak) = (each(12, 18, 21, 31), 1 + Int(step % 7))
   plain = model.with_input_taps(plain_filter(12, fraction_bits, [(1 << fraction_bits) - leak]), [1])
   filter = Filter { ..plain.at(input), rounding, carries_error: true }
-  region = bounds.hum_region(filter, Gains.of(filter) else panic("it's stable"))
+  var region = Region.whole(filter)
+  region.axes[0] = Span { low: Int(input) / leak - 4, high: Int(input) / leak + 4 }
 
   // A flicker's carries stay within a step or two of where the sum rounds the other way.
   expect narrow(Stepper.new(filter), region).sum(Region.count) <= 64
