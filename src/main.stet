@@ -12,8 +12,8 @@ import ./readings { Reading, Verdict }
 import ./remedies
 import ./report
 import ./response
+import ./search { Limits }
 import ./span { Span }
-import ./survey { Limits }
 import ./tolerance { Tolerance, zero }
 
 // Finds the oscillations that rounding or overflow sustains in a fixed-point filter.

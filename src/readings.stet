@@ -3,8 +3,9 @@ import parallel
 import ./filter { Filter }
 import ./gains { Gains, input_changes_no_gain }
 import ./response { Response }
+import ./search { Limits }
 import ./span { Span }
-import ./survey { Finding, Limits, Survey }
+import ./survey { Finding, Survey }
 
 pub data Reading { input: Int, survey: Survey }
 
@@ -15,7 +16,7 @@ pub fn at_each(filter: Filter, inputs: Span, limits: Limits) -> List<Reading> {
   claim result.size == inputs.high - inputs.low + 1
   claim every k, reading in result {
     reading.input == inputs.low + k
-      and identical(reading.survey, Survey.of(filter.at(reading.input), limits))
+      and identical(reading.survey, search.alone(filter.at(reading.input), limits))
   }
 
   // The impulse response can have millions of terms, and it's the same at every input.
@@ -28,7 +29,7 @@ pub fn at_each(filter: Filter, inputs: Span, limits: Limits) -> List<Reading> {
       if gains is some(known) { input_changes_no_gain(known, filter.at(0), driven) }
     }
 
-    Reading { input: inputs.low + k, survey: Survey.given(driven, gains, limits) }
+    Reading { input: inputs.low + k, survey: search.run(driven, gains, limits) }
   })
 }
 

@@ -4,8 +4,8 @@ import ./filter { Filter, Tap, max_input_taps }
 import ./overflow
 import ./readings { Reading, Summary }
 import ./rounding { Rounding }
+import ./search { Limits }
 import ./span { Span }
-import ./survey { Limits }
 
 // The filter as it was described has no changes.
 pub data Remedy { filter: Filter, changes: List<Text>, readings: List<Reading> }

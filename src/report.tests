@@ -1,6 +1,6 @@
 import ./model
 import ./probe { Effort }
-import ./survey { Limits }
+import ./search { Limits }
 import ./tolerance { zero }
 
 fn number(word: Str) -> Int { word.to_int() else panic("expected a number") }
@@ -9,7 +9,7 @@ fn number(word: Str) -> Int { word.to_int() else panic("expected a number") }
 test "each printed cycle plays back on the model, and returns to its start" (seed: u64) {
   filter = model.each_small_filter(seed, 10)
   effort = Effort { starts: 20, steps: 1 << 16 }
-  found = Survey.of(filter, Limits { sweep_states: 500, effort, listed_cycles: 1 << 20 })
+  found = search.alone(filter, Limits { sweep_states: 500, effort, listed_cycles: 1 << 20 })
   rows = of_survey(filter, found, zero, 1 << 20, can_search_more: true)
     .lines()
     .filter(line => line.contains("y1="))
@@ -68,7 +68,7 @@ const tight = Limits {
 
 test "the printed region, coverage and verdict are true of the model" (seed: u64) {
   filter = model.each_small_filter(seed, 10)
-  found = Survey.of(filter, tight)
+  found = search.alone(filter, tight)
   max_peak = each(0, 1, found.cycle_peak())
   lines = of_survey(filter, found, tolerating(max_peak), 1, can_search_more: true).lines()
   verdict = lines.first_where(line => line.contains("quiet")) else ""
@@ -86,7 +86,7 @@ test "the printed region, coverage and verdict are true of the model" (seed: u64
 test "a sampled region covers rounding just if it's within the tolerance" (seed: u64) {
   filter = model.each_small_filter(seed, 10)
   effort = Effort { starts: 3, steps: each(2, 1 << 10) }
-  found = Survey.of(filter, Limits { ..tight, sweep_states: 0, effort })
+  found = search.alone(filter, Limits { ..tight, sweep_states: 0, effort })
   bound = model.greatest_peak(filter, (found.region else return).axes[0])
   max_peak = each(max(bound - 1, 0), bound)
   text = of_survey(filter, found, tolerating(max_peak), 1, can_search_more: true)
@@ -109,7 +109,7 @@ fn number_after(text: Str, phrase: Str) -> Int? { number((try text.cut_text(phra
 test "an unsettled run is printed under its kind, and never as the largest cycle" (seed: u64) {
   filter = model.each_small_filter(seed, 14)
   for steps in [2, 8, 32] {
-    found = Survey.of(filter, Limits { ..tight, effort: Effort { starts: 3, steps } })
+    found = search.alone(filter, Limits { ..tight, effort: Effort { starts: 3, steps } })
     text = of_survey(filter, found, zero, 1, can_search_more: true)
     [_, by_rounding, by_overflow, verdict] =
       text.split_text("\n\n").map(part => copy part) else panic("a report has four sections")
@@ -135,7 +135,7 @@ test "an undecided verdict owns up to tolerated cycles, and takes none for an un
 ) {
   filter = model.each_small_filter(seed, 14)
   for steps in [2, 8, 32, 1 << 10] {
-    found = Survey.of(filter, Limits { ..tight, effort: Effort { starts: 3, steps } })
+    found = search.alone(filter, Limits { ..tight, effort: Effort { starts: 3, steps } })
     max_peak = found.peak() + 1
     text = of_survey(filter, found, tolerating(max_peak), 1, can_search_more: true)
     expect text.contains("Undecided.") == is_in_doubt(filter, found, max_peak)
@@ -178,7 +178,7 @@ test "each remedy's row has its own peaks, coverage and quiet starts" (seed: u64
 data Alone { input: Int, cells: List<Text>, found: Survey }
 
 fn alone(filter: Filter, input: Int, limits: Limits) -> Alone {
-  found = Survey.of(filter.at(input), Limits { ..limits, listed_cycles: 100 })
+  found = search.alone(filter.at(input), Limits { ..limits, listed_cycles: 100 })
   cells = [found.rounding, found.overflow].map(finding => {
     "{finding.peak()}{if finding.coverage is :sampled(_) { "+" } else { "" }}"
   })

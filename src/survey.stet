@@ -1,21 +1,16 @@
-// Chooses the searches that one filter needs, and records what they found and what they covered.
+// What the searches found in one filter, and what they covered.
 //
 // Every run ends in a cycle, which either overflows at some step or never does. So the two kinds
 // are accounted for separately, and a filter is quiet everywhere only if neither can peak above the
-// tolerance. The searches never see that tolerance: it only judges what they found.
+// tolerance.
 import ./bounds { holds_rounding_cycles }
 import ./cycle { Cycle, Tally, state_after, steps_add_up }
 import ./filter { Filter, State }
-import ./gains { Gains }
 import ./level
 import ./overflow
 import ./pack { Tail }
-import ./probe { Effort }
 import ./region { Region }
 import ./span { Span }
-import ./sweep
-
-pub data Limits { sweep_states: Int, effort: Effort, listed_cycles: Int }
 
 pub type Coverage =
   | swept                // Every state where such a cycle could be was searched.
@@ -125,76 +120,9 @@ pub fn Survey.quiet(self, tolerance: Size) -> Quiet {
   if @safe_starts is some(starts) { :within(starts) } else { :not_shown }
 }
 
-// Surveys a filter at its own input, by itself.
-pub fn Survey.of(filter: Filter, limits: Limits) -> Survey {
-  claim result.is_true_of(filter)
-
-  Survey.given(filter, Gains.of(filter.at(0)), limits)
-}
-
-// Does the same with gains that several inputs can share.
-pub fn Survey.given(filter: Filter, gains: Gains?, limits: Limits) -> Survey {
-  proved require if gains is some(known) { known.are_of(filter) }
-  claim result.is_true_of(filter)
-  claim result.has_possible_tails()
-
-  // A search is only called complete after a sweep of all the states where its cycles could be.
-  claim if result.rounding.coverage == :swept {
-    any sweep.each_cycle(swept, states, _) returned _ {
-      swept == filter and holds_rounding_cycles(filter, states)
-    }
-      or any sweep.each_cycle_from_edges(swept, states, _, _) returned true {
-        swept == filter and holds_rounding_cycles(filter, states)
-      }
-  }
-
-  claim if result.overflow.coverage == :swept {
-    any sweep.each_cycle(swept, states, _) returned _ {
-      swept == filter and states == Region.whole(filter)
-    }
-  }
-
-  region = gains.map(known => bounds.hum_region(filter, known))
-  safe_starts = if gains is some(known) { overflow.safe_starts(filter, known) } else { none }
-  argument = overflow_argument(filter, gains)
-
-  // If overflow has to be searched and that's affordable, one sweep finds both kinds of cycle.
-  whole = Region.whole(filter)
-  sweeps_whole = argument is none and limits.can_sweep(whole)
-  searched = if sweeps_whole { whole } else { region else whole }
-
-  var haul = Haul.new(limits.listed_cycles)
-  rounding_coverage: Coverage = if limits.can_sweep(searched) {
-    haul.sweep(filter, searched, is_last: sweeps_whole)
-    :swept
-  } else if haul.sweep_from_edges(filter, searched, limits.sweep_states) {
-    :swept
-  } else {
-    haul.probe(filter, searched.axes[0], none, limits.effort, only_overflow: false)
-  }
-
-  var overflow_coverage = argument else :swept
-  if argument is none and not sweeps_whole {
-    only_overflow = rounding_coverage == :swept
-    overflow_coverage =
-      haul.probe(filter, filter.outputs(), safe_starts, limits.effort, only_overflow)
-  }
-
-  var survey = Survey {
-    region,
-    safe_starts,
-    rests: level.rests(filter),
-    rounding: Finding { cycles: haul.rounding, coverage: rounding_coverage },
-    overflow: Finding { cycles: haul.overflow, coverage: overflow_coverage },
-  }
-
-  for tail in haul.tails { survey.add_tail(tail) }
-  survey
-}
-
 // Either sample can leave a run of either kind, so it goes with the kind of hum that it could be.
 // One that can be neither is still dying away, and counts as the most that it could end up at.
-fn Survey.add_tail(edit self, tail: Tail) {
+pub fn Survey.add_tail(edit self, tail: Tail) {
   proved require not @is_complete(), @has_possible_tails()
   claim @has_possible_tails()
 
@@ -214,7 +142,7 @@ fn Survey.add_tail(edit self, tail: Tail) {
 }
 
 // No unsettled run is taken for a hum that a complete search, an argument or the region rules out.
-spec fn Survey.has_possible_tails(self) -> Bool {
+pub spec fn Survey.has_possible_tails(self) -> Bool {
   if @overflow.unsettled_peak is not none and @overflow.is_complete() { return false }
   peak = @rounding.unsettled_peak else return true
   not @rounding.is_complete()
@@ -231,9 +159,9 @@ pub spec fn Survey.is_true_of(self, filter: Filter) -> Bool {
     and are_filed_truly(filter, @rounding.cycles, @overflow.cycles)
 }
 
-spec fn Coverage.is_argument(self) -> Bool { self is :cannot_overflow | :saturation_dies_out }
+pub spec fn Coverage.is_argument(self) -> Bool { self is :cannot_overflow | :saturation_dies_out }
 
-spec fn are_filed_truly(filter: Filter, by_rounding: Tally, by_overflow: Tally) -> Bool {
+pub spec fn are_filed_truly(filter: Filter, by_rounding: Tally, by_overflow: Tally) -> Bool {
   every cycle: Cycle {
     (not by_rounding.keeps(cycle) or (cycle.is_true_of(filter) and not cycle.overflows))
       and (not by_overflow.keeps(cycle) or (cycle.is_true_of(filter) and cycle.overflows))
@@ -296,89 +224,4 @@ spec fn Survey.calls_quiet(self, filter: Filter, start: State, tolerance: Size) 
     :within(starts) => overflow.is_start_within(filter, start, starts)
     :not_shown => false
   }
-}
-
-fn overflow_argument(filter: Filter, gains: Gains?) -> Coverage? {
-  proved require if gains is some(known) { known.are_of(filter) }
-  claim if result is some(reason) { reason.is_argument() and overflow.no_cycle_overflows(filter) }
-
-  if not overflow.is_possible(filter) { return :cannot_overflow }
-  if overflow.saturation_dies_out(filter, try gains) { :saturation_dies_out } else { none }
-}
-
-fn Limits.can_sweep(self, region: Region) -> Bool {
-  region.size() is some(size) and size <= @sweep_states
-}
-
-// The cycles found so far, by kind, and the runs that never reached one.
-type Haul { rounding: Tally, overflow: Tally, known: Set<State> = Set(), tails: List<Tail> = [] }
-
-fn Haul.new(room: Int) -> Haul {
-  Haul { rounding: Tally.new(room), overflow: Tally.new(room) }
-}
-
-spec fn Haul.is_true_of(self, filter: Filter) -> Bool {
-  are_filed_truly(filter, @rounding, @overflow)
-}
-
-fn Haul.sweep(edit self, filter: Filter, region: Region, is_last: Bool) {
-  proved require @is_true_of(filter)
-  claim @is_true_of(filter)
-
-  sweep.each_cycle(filter, region, cycle => {
-    invariant @is_true_of(filter)
-
-    // A probe may follow, and meet an overflow cycle again.
-    if cycle.overflows and not is_last { @add_once(cycle) } else { @add(cycle) }
-  })
-}
-
-// Returns false if it's too much work, and then adds nothing.
-fn Haul.sweep_from_edges(edit self, filter: Filter, region: Region, max_states: Int) -> Bool {
-  proved require @is_true_of(filter)
-  claim @is_true_of(filter)
-
-  sweep.each_cycle_from_edges(filter, region, max_states, cycle => {
-    invariant @is_true_of(filter)
-
-    if cycle.overflows { @add_once(cycle) } else { @add(cycle) }
-  })
-}
-
-fn Haul.probe(
-  edit self,
-  filter: Filter,
-  outputs: Span,
-  calm: Span?,
-  effort: Effort,
-  only_overflow: Bool,
-) -> Coverage {
-  proved require @is_true_of(filter)
-  claim @is_true_of(filter)
-
-  sample = probe.each_cycle(filter, outputs, calm, effort, cycle => {
-    // A sample passes on only cycles that have been replayed.
-    invariant @is_true_of(filter)
-
-    if cycle.overflows or not only_overflow { @add_once(cycle) }
-  })
-
-  if sample.tail is some(tail) { @tails.push(tail) }
-  :sampled(sample.starts)
-}
-
-fn Haul.add(edit self, cycle: Cycle) {
-  claim @rounding.count == old @rounding.count + Int(cycle.peak() > 0 and not cycle.overflows)
-  claim @overflow.count == old @overflow.count + Int(cycle.peak() > 0 and cycle.overflows)
-  claim cycle.peak() <= if cycle.overflows { @overflow.peak } else { @rounding.peak }
-  claim @rounding.peak >= old @rounding.peak and @overflow.peak >= old @overflow.peak
-  claim every filter: Filter {
-    if (old self).is_true_of(filter) and cycle.is_true_of(filter) { @is_true_of(filter) }
-  }
-
-  if cycle.overflows { @overflow.add(cycle) } else { @rounding.add(cycle) }
-}
-
-fn Haul.add_once(edit self, cycle: Cycle) {
-  if @known.add(cycle.start) { @add(cycle) }
 }

@@ -18,7 +18,7 @@ fn expect_accounts_for(finding: Finding, hums: [Loop]) {
 
 // Checks a survey against the fate of every state, and returns it.
 fn checked_survey(filter: Filter, fates: model.Fates, sweep_states: Int) -> Survey {
-  survey = Survey.of(filter, limits(sweep_states))
+  survey = alone(filter, limits(sweep_states))
   hums = fates.loops.filter(one => one.peak() > 0)
   expect_accounts_for(survey.rounding, hums.filter(hum => not hum.overflows))
   expect_accounts_for(survey.overflow, hums.filter(hum => hum.overflows))
@@ -91,9 +91,9 @@ test "those random filters reach every verdict and every argument" {
 
 test "truncation toward zero quiets a first-order filter from all 2^32 states" {
   filter = Filter { ..plain_filter(32, 8, [250]), rounding: :toward_zero }
-  expect Survey.of(filter, limits(100)).quiet(0) == :everywhere
+  expect alone(filter, limits(100)).quiet(0) == :everywhere
 
-  sampled = Survey.of(filter, limits(10))
+  sampled = alone(filter, limits(10))
   expect not sampled.hums_above(0) and sampled.quiet(0) == :not_shown
 }
 
@@ -104,7 +104,7 @@ fn carrying(word_bits: Int, fraction_bits: Int, coefficients: [Int]) -> Filter {
 
 test "a slow biquad with 475 combinations of outputs is cleared, however it rounds" {
   slow = carrying(32, 30, [2114786773, -1041330610])
-  survey = Survey.of(Filter { ..slow, rounding: each(Rounding.all) }, limits(1 << 26))
+  survey = alone(Filter { ..slow, rounding: each(Rounding.all) }, limits(1 << 26))
   expect survey.quiet(0) == :everywhere
 }
 
@@ -112,16 +112,16 @@ test "a search that's complete below its region's size finds what a sweep does" 
   var rng = random.new(seed)
   coefficients = [rng.below(1 << 11) - (1 << 10), -rng.below(1 << 9)]
   filter = Filter { ..carrying(16, 10, coefficients), rounding: Rounding.all[rng.below(6)] }
-  swept = Survey.of(filter, limits(1 << 26))
+  swept = alone(filter, limits(1 << 26))
   states = (swept.region else return).count()
-  survey = Survey.of(filter, limits(states - 1))
+  survey = alone(filter, limits(states - 1))
   if survey.rounding.is_complete() {
     expect survey.rounding.cycles.largest() == swept.rounding.cycles.largest()
   }
 }
 
 test "a run that's still dying away outside the region counts as the region's edge" {
-  survey = Survey.of(carrying(17, 30, [2123879968, -1050138277]), limits(1 << 20))
+  survey = alone(carrying(17, 30, [2123879968, -1050138277]), limits(1 << 20))
   expect survey.overflow.coverage == :saturation_dies_out
   expect survey.region is some(region) and region.axes[0] == Span { low: -45, high: 45 }
   expect survey.peak() == 45
@@ -129,13 +129,13 @@ test "a run that's still dying away outside the region counts as the region's ed
 
 test "at a steady input, that edge is measured from the level" {
   filter = model.with_input_taps(carrying(17, 30, [2123879968, -1050138277]), [133]).at(20_000)
-  survey = Survey.of(filter, limits(1 << 20))
+  survey = alone(filter, limits(1 << 20))
   expect survey.region is some(region) and region.axes[0] == Span { low: 19_955, high: 20_045 }
   expect survey.peak() == 45
 }
 
 test "a saturating swing that's too long to close isn't put down to rounding" {
-  survey = Survey.of(carrying(9, 22, [16184140, -23629180, 15477801, -3838496]), limits(1 << 20))
+  survey = alone(carrying(9, 22, [16184140, -23629180, 15477801, -3838496]), limits(1 << 20))
   expect not survey.hums_above(0)
   expect (survey.rounding.peak(), survey.overflow.peak()) == (0, 256)
 }
@@ -143,7 +143,7 @@ test "a saturating swing that's too long to close isn't put down to rounding" {
 test "however soon its runs are cut short, no peak contradicts what a survey proved" (seed: u64) {
   filter = model.each_small_filter(seed, 16)
   for steps in 1..=12 {
-    survey = Survey.of(filter, Limits { ..limits(30), effort: Effort { starts: 30, steps } })
+    survey = alone(filter, Limits { ..limits(30), effort: Effort { starts: 30, steps } })
     if survey.region is some(region) {
       ends = [region.axes[0].low, region.axes[0].high]
       expect ends.any(end => survey.rounding.peak() <= model.distance(filter, end))
@@ -157,6 +157,6 @@ test "however soon its runs are cut short, no peak contradicts what a survey pro
 
 test "where both samples leave an unsettled run, each counts for its own kind" {
   filter = Filter { ..carrying(28, 24, [42502, -41747, 42500, 16733948]), overflow: :wrap }
-  survey = Survey.of(filter, limits(1 << 20))
+  survey = alone(filter, limits(1 << 20))
   expect not survey.hums_above(0) and 0 < survey.rounding.peak() < survey.overflow.peak()
 }
