@@ -1,4 +1,8 @@
 // Chooses the searches that one filter needs, and runs them. They never see the tolerance.
+//
+// If no argument rules out overflow, and the limit allows, one sweep of all states finds both kinds
+// of cycle. Otherwise rounding's cycles are searched for in their region. Then, if overflow is
+// still in doubt, a sample of all states looks for the cycles that it sustains.
 import ./bounds { holds_rounding_cycles }
 import ./cycle { Cycle, Tally }
 import ./filter { Filter, State }
@@ -48,26 +52,16 @@ pub fn run(filter: Filter, gains: Gains?, limits: Limits) -> Survey {
   safe_starts = if gains is some(known) { overflow.safe_starts(filter, known) } else { none }
   argument = overflow_argument(filter, gains)
 
-  // If overflow has to be searched and that's affordable, one sweep finds both kinds of cycle.
-  whole = Region.whole(filter)
-  sweeps_whole = argument is none and limits.can_sweep(whole)
-  searched = if sweeps_whole { whole } else { region else whole }
-
   var haul = Haul.new(limits.listed_cycles)
-  rounding_coverage: Coverage = if limits.can_sweep(searched) {
-    haul.sweep(filter, searched, is_last: sweeps_whole)
-    :swept
-  } else if haul.sweep_from_edges(filter, searched, limits.sweep_states) {
-    :swept
+  var rounding_coverage = Coverage.swept, overflow_coverage = argument else :swept
+  whole = Region.whole(filter)
+  if argument is none and limits.can_sweep(whole) {
+    haul.sweep_all_states(filter)
   } else {
-    haul.probe(filter, searched.axes[0], none, limits.effort, only_overflow: false)
-  }
-
-  var overflow_coverage = argument else :swept
-  if argument is none and not sweeps_whole {
-    only_overflow = rounding_coverage == :swept
-    overflow_coverage =
-      haul.probe(filter, filter.outputs(), safe_starts, limits.effort, only_overflow)
+    rounding_coverage = haul.search_region(filter, region else whole, limits)
+    if argument is none {
+      overflow_coverage = haul.sample(filter, filter.outputs(), safe_starts, limits.effort)
+    }
   }
 
   var survey = Survey {
@@ -95,7 +89,17 @@ fn Limits.can_sweep(self, region: Region) -> Bool {
 }
 
 // The cycles found so far, by kind, and the runs that never reached one.
-type Haul { rounding: Tally, overflow: Tally, known: Set<State> = Set(), tails: List<Tail> = [] }
+//
+// No search meets a cycle twice, but a sample can meet one that the search of the region found. To
+// count it once, that search remembers its cycles. The exception is a sweep's cycles of rounding,
+// since there can be millions. But a sweep finds them all, so a sample can ignore that kind.
+type Haul {
+  rounding: Tally,
+  overflow: Tally,
+  known: Set<State> = Set(),  // These are the starts of the cycles that are remembered.
+  has_swept_region: Bool = false,
+  tails: List<Tail> = [],
+}
 
 fn Haul.new(room: Int) -> Haul {
   Haul { rounding: Tally.new(room), overflow: Tally.new(room) }
@@ -105,16 +109,44 @@ spec fn Haul.is_true_of(self, filter: Filter) -> Bool {
   are_filed_truly(filter, @rounding, @overflow)
 }
 
-fn Haul.sweep(edit self, filter: Filter, region: Region, is_last: Bool) {
+// No other search runs with this one, so it needn't remember any cycle.
+fn Haul.sweep_all_states(edit self, filter: Filter) {
+  proved require @is_true_of(filter)
+  claim @is_true_of(filter)
+
+  sweep.each_cycle(filter, Region.whole(filter), cycle => {
+    invariant @is_true_of(filter)
+
+    @add(cycle)
+  })
+}
+
+// Runs the first search that the limit allows: a sweep, a sweep from edges, or else a sample.
+fn Haul.search_region(edit self, filter: Filter, region: Region, limits: Limits) -> Coverage {
+  proved require @is_true_of(filter)
+  claim @is_true_of(filter)
+
+  if limits.can_sweep(region) {
+    @sweep_region(filter, region)
+    :swept
+  } else if @sweep_from_edges(filter, region, limits.sweep_states) {
+    :swept
+  } else {
+    @sample(filter, region.axes[0], none, limits.effort)
+  }
+}
+
+fn Haul.sweep_region(edit self, filter: Filter, region: Region) {
   proved require @is_true_of(filter)
   claim @is_true_of(filter)
 
   sweep.each_cycle(filter, region, cycle => {
     invariant @is_true_of(filter)
 
-    // A probe may follow, and meet an overflow cycle again.
-    if cycle.overflows and not is_last { @add_once(cycle) } else { @add(cycle) }
+    @add_from_region(cycle)
   })
+
+  @has_swept_region = true
 }
 
 // Returns false if it's too much work, and then adds nothing.
@@ -122,21 +154,17 @@ fn Haul.sweep_from_edges(edit self, filter: Filter, region: Region, max_states: 
   proved require @is_true_of(filter)
   claim @is_true_of(filter)
 
-  sweep.each_cycle_from_edges(filter, region, max_states, cycle => {
+  is_done = sweep.each_cycle_from_edges(filter, region, max_states, cycle => {
     invariant @is_true_of(filter)
 
-    if cycle.overflows { @add_once(cycle) } else { @add(cycle) }
+    @add_from_region(cycle)
   })
+
+  @has_swept_region = is_done
+  is_done
 }
 
-fn Haul.probe(
-  edit self,
-  filter: Filter,
-  outputs: Span,
-  calm: Span?,
-  effort: Effort,
-  only_overflow: Bool,
-) -> Coverage {
+fn Haul.sample(edit self, filter: Filter, outputs: Span, calm: Span?, effort: Effort) -> Coverage {
   proved require @is_true_of(filter)
   claim @is_true_of(filter)
 
@@ -144,11 +172,19 @@ fn Haul.probe(
     // A sample passes on only cycles that have been replayed.
     invariant @is_true_of(filter)
 
-    if cycle.overflows or not only_overflow { @add_once(cycle) }
+    @add_from_sample(cycle)
   })
 
   if sample.tail is some(tail) { @tails.push(tail) }
   :sampled(sample.starts)
+}
+
+fn Haul.add_from_region(edit self, cycle: Cycle) {
+  if cycle.overflows { @add_once(cycle) } else { @add(cycle) }
+}
+
+fn Haul.add_from_sample(edit self, cycle: Cycle) {
+  if cycle.overflows or not @has_swept_region { @add_once(cycle) }
 }
 
 fn Haul.add(edit self, cycle: Cycle) {

@@ -61,7 +61,7 @@ test "so is one that a sweep from edges and then a sample both meet" (seed: u64)
   filter = Filter { ..model.each_small_filter(seed, 8), carries_error: true }
   var haul = Haul.new(1)
   expect haul.sweep_from_edges(filter, Region.whole(filter), 1 << 40)
-  _ = haul.probe(filter, filter.outputs(), none, limits(0).effort, only_overflow: true)
+  _ = haul.sample(filter, filter.outputs(), none, limits(0).effort)
   hums = model.fates(filter).loops.filter(one => one.peak() > 0)
   expect haul.overflow.count == hums.count(hum => hum.overflows)
   expect haul.rounding.count == hums.count(hum => not hum.overflows)
