@@ -8,13 +8,14 @@ import ./description
 import ./filter { Filter }
 import ./inputs
 import ./probe { Effort }
-import ./readings { Reading, Verdict }
+import ./readings { Reading }
 import ./remedies
 import ./report
 import ./response
 import ./search { Limits }
 import ./span { Span }
 import ./tolerance { Tolerance, zero }
+import ./verdict { Verdict, covers, hums_above }
 
 // Finds the oscillations that rounding or overflow sustains in a fixed-point filter.
 // For --input, describe the input's taps by lines `x0` to `x4`, written as `y1` to `y4` are.
@@ -103,9 +104,9 @@ fn complain(message: Str) -> u8 {
 }
 
 fn exit_for(found: [Reading], tolerance: Size) -> Exit {
-  claim (result == :hums) == any reading in found { reading.survey.hums_above(tolerance) }
+  claim (result == :hums) == any reading in found { hums_above(reading.survey, tolerance) }
   claim (result == :quiet) == every reading in found {
-    reading.survey.covers(tolerance) and not reading.survey.hums_above(tolerance)
+    covers(reading.survey, tolerance) and not hums_above(reading.survey, tolerance)
   }
 
   match Verdict.of(found, tolerance) {

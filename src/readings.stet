@@ -67,19 +67,6 @@ pub fn Summary.peak(self) -> Int { max(@rounding.peak, @overflow.peak) }
 
 pub fn Summary.is_complete(self) -> Bool { @rounding.is_complete and @overflow.is_complete }
 
-// A hum above the tolerance at any input decides it, and it takes every input to clear the filter.
-pub type Verdict = hums(count: Int) | undecided(count: Int) | quiet
-
-pub fn Verdict.of(readings: [Reading], tolerance: Size) -> Verdict {
-  claim (result is :hums(_)) == any reading in readings { reading.survey.hums_above(tolerance) }
-  claim (result == :quiet)
-    == every reading in readings { reading.survey.quiet(tolerance) == :everywhere }
-
-  humming = readings.count(reading => reading.survey.hums_above(tolerance))
-  doubtful = readings.count(reading => not reading.survey.covers(tolerance))
-  if humming > 0 { :hums(humming) } else if doubtful > 0 { :undecided(doubtful) } else { :quiet }
-}
-
 // The largest peak comes first, then partial searches, and then the lowest input.
 pub fn worst_first(readings: [Reading]) -> List<Reading> {
   readings.sorted_by(

@@ -1,5 +1,6 @@
 import ./model
 import ./probe { Effort }
+import ./verdict { Verdict }
 
 const tight = Limits {
   sweep_states: 100,

@@ -1,6 +1,7 @@
 import ./description
 import ./model { plain_filter }
 import ./probe { Effort }
+import ./verdict { Quiet, hums_above }
 
 const limits = Limits {
   sweep_states: 1 << 14,
@@ -17,12 +18,12 @@ fn labels(filter: Filter, inputs: Span = at_zero) -> List<Text> {
 test "a filter that hums in both ways needs saturation and other rounding" {
   ranked = compare(plain_filter(6, 2, [6, -3]), at_zero, limits)
   expect ranked.map(remedy => remedy.readings[0].survey.peak()).is_sorted()
-  expect ranked[..2].all(remedy => remedy.readings[0].survey.quiet(0) == :everywhere)
+  expect ranked[..2].all(remedy => Quiet.of(remedy.readings[0].survey, 0) == :everywhere)
   expect ranked[0].changes == ["carry the error", "saturate"]
   expect ranked[1].changes == ["truncate toward zero", "saturate"]
   expect ranked
     .filter(remedy => remedy.changes.size < 2)
-    .all(remedy => remedy.readings[0].survey.hums_above(0))
+    .all(remedy => hums_above(remedy.readings[0].survey, 0))
 }
 
 test "an overflow cycle that's too long to close still counts against a remedy" {

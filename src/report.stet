@@ -4,11 +4,12 @@ import ./cycle { Cycle, Tally }
 import ./description
 import ./filter { Filter, State }
 import ./level { Level }
-import ./readings { Reading, Summary, Verdict, Worst }
+import ./readings { Reading, Summary, Worst }
 import ./remedies { Remedy }
 import ./span { Span }
 import ./survey { Coverage, Finding, Survey }
 import ./tolerance { Tolerance }
+import ./verdict { Quiet, Verdict, hums_above }
 
 const partial_note = "+ means that the search was partial, so there may be a larger one."
 const search_advice = "A larger --search-bits may find more."
@@ -125,7 +126,7 @@ fn peak_cell(worst: Worst) -> Text { "{worst.peak}{if worst.is_complete { " " } 
 
 fn quiet_cell(readings: [Reading], tolerance: Size) -> Text {
   if Verdict.of(readings, tolerance) == :quiet { return "every state" }
-  if readings is [only] and only.survey.quiet(tolerance) is :within(starts) {
+  if readings is [only] and Quiet.of(only.survey, tolerance) is :within(starts) {
     range(starts)
   } else {
     "-"
@@ -222,7 +223,7 @@ fn quiet_phrase(tolerance: Tolerance) -> Text {
 
 fn verdict_lines(survey: Survey, tolerance: Tolerance, can_search_more: Bool) -> List<Text> {
   no_cycle: Text = if survey.cycle_peak() == 0 { "No cycle" } else { "No cycle above {tolerance}" }
-  heard: Text = if survey.hums_above(tolerance.max_peak) {
+  heard: Text = if hums_above(survey, tolerance.max_peak) {
     "It hums. The largest cycle found peaks at {survey.cycle_peak()}."
   } else if survey.unsettled_peak() > 0 {
     "Undecided. {no_cycle} closed, but one run didn't settle: it hums, or dies away very slowly."
@@ -230,7 +231,7 @@ fn verdict_lines(survey: Survey, tolerance: Tolerance, can_search_more: Bool) ->
     "Undecided. {no_cycle} was found, but some starting states weren't covered."
   }
 
-  var lines: List<Text> = match survey.quiet(tolerance.max_peak) {
+  var lines: List<Text> = match Quiet.of(survey, tolerance.max_peak) {
     :everywhere => return ["{quiet_phrase(tolerance)} from every starting state."]
     :within(starts) => [
       heard,

@@ -52,8 +52,8 @@ fn expect_quiet_within(span: Span, filter: Filter, max_peak: Size) {
 // A line may call no start quiet beyond what the survey does, and none that hums above `max_peak`
 // on the model.
 fn expect_says_quiet(line: Str, everywhere: Str, filter: Filter, found: Survey, max_peak: Size) {
-  expect line.contains(everywhere) == (found.quiet(max_peak) == :everywhere)
-  within: Span? = if found.quiet(max_peak) is :within(starts) { starts } else { none }
+  expect line.contains(everywhere) == (Quiet.of(found, max_peak) == :everywhere)
+  within: Span? = if Quiet.of(found, max_peak) is :within(starts) { starts } else { none }
 
   expect range_in(line) == within
   if line.contains(everywhere) { expect_quiet_within(filter.outputs(), filter, max_peak) }
@@ -274,6 +274,6 @@ test "over a range, a remedy's row has the worst of its inputs" (seed: u64) {
     }
 
     expect words[3]
-      == if all.all(one => one.found.quiet(max_peak) == :everywhere) { "every" } else { "-" }
+      == if all.all(one => Quiet.of(one.found, max_peak) == :everywhere) { "every" } else { "-" }
   }
 }

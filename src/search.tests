@@ -1,6 +1,7 @@
 import random
 import ./model { Loop, plain_filter }
 import ./rounding { Rounding }
+import ./verdict { Quiet, hums_above }
 
 fn limits(sweep_states: Int) -> Limits {
   Limits { sweep_states, effort: Effort { starts: 30, steps: 1 << 16 }, listed_cycles: 1 << 20 }
@@ -27,7 +28,7 @@ fn checked_survey(filter: Filter, fates: model.Fates, sweep_states: Int) -> Surv
 }
 
 fn expect_judged_truly(survey: Survey, filter: Filter, fates: model.Fates, tolerance: Size) {
-  quiet = survey.quiet(tolerance)
+  quiet = Quiet.of(survey, tolerance)
   is_loud = fates.loops.map(one => one.peak() > tolerance)
   for start, end in fates.ends {
     is_called_quiet = match quiet {
@@ -40,7 +41,7 @@ fn expect_judged_truly(survey: Survey, filter: Filter, fates: model.Fates, toler
   }
 
   if survey.is_complete() {
-    expect survey.hums_above(tolerance) == is_loud.has(true)
+    expect hums_above(survey, tolerance) == is_loud.has(true)
     expect (quiet == :everywhere) == not is_loud.has(true)
   }
 }
@@ -80,10 +81,14 @@ test "those random filters reach every verdict and every argument" {
     checked_survey(filter, model.fates(filter), 200)
   })
 
-  expect surveys.any(survey => survey.quiet(0) == :everywhere)
-  expect surveys.any(survey => survey.quiet(0) is :within(_) and survey.hums_above(0))
-  expect surveys.any(survey => survey.quiet(0) == :not_shown and survey.quiet(1) == :everywhere)
-  expect surveys.any(survey => survey.quiet(0) == :not_shown and survey.quiet(1) is :within(_))
+  expect surveys.any(survey => Quiet.of(survey, 0) == :everywhere)
+  expect surveys.any(survey => Quiet.of(survey, 0) is :within(_) and hums_above(survey, 0))
+  expect surveys.any(
+    survey => Quiet.of(survey, 0) == :not_shown and Quiet.of(survey, 1) == :everywhere
+  )
+  expect surveys.any(
+    survey => Quiet.of(survey, 0) == :not_shown and Quiet.of(survey, 1) is :within(_)
+  )
   expect surveys.any(survey => survey.overflow.coverage == :cannot_overflow)
   expect surveys.any(survey => survey.overflow.coverage == :saturation_dies_out)
   expect surveys.any(survey => not survey.rounding.is_complete())
@@ -91,10 +96,10 @@ test "those random filters reach every verdict and every argument" {
 
 test "truncation toward zero quiets a first-order filter from all 2^32 states" {
   filter = Filter { ..plain_filter(32, 8, [250]), rounding: :toward_zero }
-  expect alone(filter, limits(100)).quiet(0) == :everywhere
+  expect Quiet.of(alone(filter, limits(100)), 0) == :everywhere
 
   sampled = alone(filter, limits(10))
-  expect not sampled.hums_above(0) and sampled.quiet(0) == :not_shown
+  expect not hums_above(sampled, 0) and Quiet.of(sampled, 0) == :not_shown
 }
 
 fn carrying(word_bits: Int, fraction_bits: Int, coefficients: [Int]) -> Filter {
@@ -105,7 +110,7 @@ fn carrying(word_bits: Int, fraction_bits: Int, coefficients: [Int]) -> Filter {
 test "a slow biquad with 475 combinations of outputs is cleared, however it rounds" {
   slow = carrying(32, 30, [2114786773, -1041330610])
   survey = alone(Filter { ..slow, rounding: each(Rounding.all) }, limits(1 << 26))
-  expect survey.quiet(0) == :everywhere
+  expect Quiet.of(survey, 0) == :everywhere
 }
 
 test "a search that's complete below its region's size finds what a sweep does" (seed: u64) {
@@ -136,7 +141,7 @@ test "at a steady input, that edge is measured from the level" {
 
 test "a saturating swing that's too long to close isn't put down to rounding" {
   survey = alone(carrying(9, 22, [16184140, -23629180, 15477801, -3838496]), limits(1 << 20))
-  expect not survey.hums_above(0)
+  expect not hums_above(survey, 0)
   expect (survey.rounding.peak(), survey.overflow.peak()) == (0, 256)
 }
 
@@ -158,5 +163,5 @@ test "however soon its runs are cut short, no peak contradicts what a survey pro
 test "where both samples leave an unsettled run, each counts for its own kind" {
   filter = Filter { ..carrying(28, 24, [42502, -41747, 42500, 16733948]), overflow: :wrap }
   survey = alone(filter, limits(1 << 20))
-  expect not survey.hums_above(0) and 0 < survey.rounding.peak() < survey.overflow.peak()
+  expect not hums_above(survey, 0) and 0 < survey.rounding.peak() < survey.overflow.peak()
 }
