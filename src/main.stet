@@ -9,7 +9,7 @@ import ./filter { Filter }
 import ./inputs
 import ./probe { Effort }
 import ./readings { Reading }
-import ./remedies
+import ./remedies { Remedy }
 import ./report
 import ./response
 import ./search { Limits }
@@ -58,6 +58,16 @@ fn Options.limits(self, steady: Span) -> Limits {
   }
 }
 
+fn Options.report_settings(self) -> report.Settings {
+  report.Settings {
+    tolerance: @tolerance,
+    samples: @samples,
+    max_rows: @cycles,
+    shows_input: @input is not none,
+    can_search_more: @search_bits < max_search_bits,
+  }
+}
+
 fn read_filter(file: cli.FileOrDash?) -> Filter {
   filter = description.parse(io.reader_or_stdin(file?.path()).read_all().utf8_lossy())
   if not response.is_stable(filter) {
@@ -73,30 +83,13 @@ fn read_inputs(input: Text?, filter: Filter) -> Span {
   if input is some(text) { inputs.parse(text, filter) } else { Span { low: 0, high: 0 } }
 }
 
-// Returns the filter's own readings, and the report on its remedies.
-fn investigate(filter: Filter, steady: Span, options: Options) -> (List<Reading>, Text) {
-  if options.no_remedies {
-    return (readings.at_each(filter, steady, options.limits(steady)), "")
-  }
-
-  ranked = remedies.compare(filter, steady, options.limits(steady))
+// Returns the filter's own readings, and any remedies with the best first.
+fn investigate(filter: Filter, steady: Span, options: Options) -> (List<Reading>, List<Remedy>) {
+  limits = options.limits(steady)
+  if options.no_remedies { return (readings.at_each(filter, steady, limits), []) }
+  ranked = remedies.compare(filter, steady, limits)
   own = ranked.first_where(remedy => remedy.filter == filter) else panic("it's always compared")
-  (own.readings, "\n" + report.of_remedies(ranked, options.tolerance))
-}
-
-fn findings_text(filter: Filter, found: [Reading], options: Options) -> Text {
-  can_search_more = options.search_bits < max_search_bits
-  [only] = found
-    else return report.of_range(filter, found, options.tolerance, options.cycles, can_search_more)
-  shows_input = options.input is not none
-  report.of_survey(
-    filter.at(only.input),
-    only.survey,
-    options.tolerance,
-    options.samples,
-    can_search_more,
-    shows_input,
-  )
+  (own.readings, ranked)
 }
 
 fn complain(message: Str) -> u8 {
@@ -131,9 +124,9 @@ fn main() -> u8 {
   }
 
   steady = read_inputs(options.input, filter) catch mistake { return complain(mistake.message) }
-  (found, advice) = investigate(filter, steady, options)
-  findings = findings_text(filter, found, options)
-  io.write_stdout(findings + advice) catch e { return complain("the report is incomplete: {e}") }
+  (found, ranked) = investigate(filter, steady, options)
+  text = report.of_findings(filter, found, ranked, options.report_settings())
+  io.write_stdout(text) catch e { return complain("the report is incomplete: {e}") }
 
   exit_for(found, options.tolerance.max_peak).code
 }

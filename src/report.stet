@@ -9,51 +9,45 @@ import ./remedies { Remedy }
 import ./span { Span }
 import ./survey { Coverage, Finding, Survey }
 import ./tolerance { Tolerance }
-import ./verdict { Quiet, Verdict, hums_above }
+import ./verdict { Quiet, Verdict }
 
 const partial_note = "+ means that the search was partial, so there may be a larger one."
 const search_advice = "A larger --search-bits may find more."
 
-// Lists at most `samples` outputs of each cycle.
-pub fn of_survey(
-  filter: Filter,
-  survey: Survey,
+pub data Settings {
   tolerance: Tolerance,
-  samples: Int,
-  can_search_more: Bool,
-  shows_input: Bool = false,
-) -> Text {
+  samples: Int,           // It lists at most this many outputs of each cycle.
+  max_rows: Int,          // It lists at most this many inputs of a range.
+  shows_input: Bool,      // A single input gets a section only if the user gave it.
+  can_search_more: Bool,  // A larger --search-bits would be accepted.
+}
+
+// Words the whole report, on one input or a range. `ranked` is empty if no remedies were tried.
+pub fn of_findings(filter: Filter, found: [Reading], ranked: [Remedy], settings: Settings) -> Text {
   var sections: List<Text> = [section("Filter", description.lines(filter))]
-  if shows_input {
+  if found is [only] {
+    sections += survey_sections(filter.at(only.input), only.survey, settings)
+  } else {
+    sections.push(section("Steady inputs", input_lines(filter, found, settings.max_rows)))
+  }
+
+  sections.push(section("Verdict", verdict_lines(found, settings)))
+  if not ranked.is_empty() { sections.push(of_remedies(ranked, settings.tolerance)) }
+  sections.join("\n")
+}
+
+fn survey_sections(filter: Filter, survey: Survey, settings: Settings) -> List<Text> {
+  var sections = List<Text>()
+  if settings.shows_input {
     steady = "The input is {filter.input}, and the level is {Level.of(filter).text()}."
     sections.push(section("Steady input", [steady]))
   }
 
-  sections += [
-    section(
-      "Cycles sustained by rounding",
-      [region_line(survey)] + finding_lines(filter, survey.rounding, samples),
-    ),
-    section("Cycles that overflow", finding_lines(filter, survey.overflow, samples)),
-    section("Verdict", verdict_lines(survey, tolerance, can_search_more)),
-  ]
-
-  sections.join("\n")
-}
-
-// Lists at most `max_rows` of the inputs.
-pub fn of_range(
-  filter: Filter,
-  found: [Reading],
-  tolerance: Tolerance,
-  max_rows: Int,
-  can_search_more: Bool,
-) -> Text {
-  [
-    section("Filter", description.lines(filter)),
-    section("Steady inputs", input_lines(filter, found, max_rows)),
-    section("Verdict", range_verdict_lines(found, tolerance, can_search_more)),
-  ].join("\n")
+  by_rounding = [region_line(survey)] + finding_lines(filter, survey.rounding, settings.samples)
+  sections.push(section("Cycles sustained by rounding", by_rounding))
+  by_overflow = finding_lines(filter, survey.overflow, settings.samples)
+  sections.push(section("Cycles that overflow", by_overflow))
+  sections
 }
 
 fn input_lines(filter: Filter, found: [Reading], max_rows: Int) -> List<Text> {
@@ -76,29 +70,7 @@ fn input_lines(filter: Filter, found: [Reading], max_rows: Int) -> List<Text> {
   lines
 }
 
-fn range_verdict_lines(
-  found: [Reading],
-  tolerance: Tolerance,
-  can_search_more: Bool,
-) -> List<Text> {
-  all = counted(found.size, "input")
-  heard: Text = match Verdict.of(found, tolerance.max_peak) {
-    :hums(count) => {
-      loudest = found.min_by(reading => (-reading.survey.cycle_peak(), reading.input))
-        else panic("one of them hums")
-      "It hums at {count.with_commas()} of {all}. "
-        + "The largest cycle found peaks at {loudest.survey.cycle_peak()}, at input {loudest.input}."
-    }
-    :undecided(count) => "Undecided at {count.with_commas()} of {all}."
-    :quiet => return ["{quiet_phrase(tolerance)} from every starting state, at all {all}."]
-  }
-
-  var lines: List<Text> = [heard]
-  if can_search_more and not Summary.of(found).is_complete() { lines.push(search_advice) }
-  lines
-}
-
-pub fn of_remedies(ranked: [Remedy], tolerance: Tolerance) -> Text {
+fn of_remedies(ranked: [Remedy], tolerance: Tolerance) -> Text {
   var rows: List<List<Text>> = [["rank", "rounding", "overflow", "quiet from", "change"]]
   for index, remedy in ranked {
     summary = remedy.summary()
@@ -124,12 +96,17 @@ pub fn of_remedies(ranked: [Remedy], tolerance: Tolerance) -> Text {
 
 fn peak_cell(worst: Worst) -> Text { "{worst.peak}{if worst.is_complete { " " } else { "+" }}" }
 
-fn quiet_cell(readings: [Reading], tolerance: Size) -> Text {
-  if Verdict.of(readings, tolerance) == :quiet { return "every state" }
-  if readings is [only] and Quiet.of(only.survey, tolerance) is :within(starts) {
-    range(starts)
+fn quiet_cell(found: [Reading], tolerance: Size) -> Text {
+  if Verdict.of(found, tolerance) == :quiet { return "every state" }
+  if quiet_starts(found, tolerance) is some(starts) { range(starts) } else { "-" }
+}
+
+// A range has none to print, since they lie around each input's own level.
+fn quiet_starts(found: [Reading], tolerance: Size) -> Span? {
+  if found is [only] and Quiet.of(only.survey, tolerance) is :within(starts) {
+    starts
   } else {
-    "-"
+    none
   }
 }
 
@@ -217,30 +194,50 @@ fn outputs_text(filter: Filter, cycle: Cycle, samples: Int) -> Text {
   outputs.join(" ")
 }
 
+fn verdict_lines(found: [Reading], settings: Settings) -> List<Text> {
+  tolerance = settings.tolerance
+  var lines: List<Text> = match Verdict.of(found, tolerance.max_peak) {
+    :quiet => return [quiet_line(found, tolerance)]
+    :hums(count) => [hum_line(found, count)]
+    :undecided(count) => [undecided_line(found, count, tolerance)]
+  }
+
+  if quiet_starts(found, tolerance.max_peak) is some(starts) {
+    lines.push("{quiet_phrase(tolerance)} from every start with outputs in {range(starts)}.")
+  }
+
+  if settings.can_search_more and not Summary.of(found).is_complete() { lines.push(search_advice) }
+  lines
+}
+
 fn quiet_phrase(tolerance: Tolerance) -> Text {
   if tolerance.max_peak == 0 { "It's quiet" } else { "It's quiet to within {tolerance}" }
 }
 
-fn verdict_lines(survey: Survey, tolerance: Tolerance, can_search_more: Bool) -> List<Text> {
+fn quiet_line(found: [Reading], tolerance: Tolerance) -> Text {
+  quiet = "{quiet_phrase(tolerance)} from every starting state"
+  if found.size == 1 { "{quiet}." } else { "{quiet}, at all {counted(found.size, "input")}." }
+}
+
+fn hum_line(found: [Reading], count: Int) -> Text {
+  loudest = found.min_by(reading => (-reading.survey.cycle_peak(), reading.input))
+    else panic("one of them hums")
+  largest = "The largest cycle found peaks at {loudest.survey.cycle_peak()}"
+  if found.size == 1 { return "It hums. {largest}." }
+  "It hums at {share_of_inputs(count, found)}. {largest}, at input {loudest.input}."
+}
+
+fn undecided_line(found: [Reading], count: Int, tolerance: Tolerance) -> Text {
+  [only] = found else return "Undecided at {share_of_inputs(count, found)}."
+  survey = only.survey
   no_cycle: Text = if survey.cycle_peak() == 0 { "No cycle" } else { "No cycle above {tolerance}" }
-  heard: Text = if hums_above(survey, tolerance.max_peak) {
-    "It hums. The largest cycle found peaks at {survey.cycle_peak()}."
-  } else if survey.unsettled_peak() > 0 {
+  if survey.unsettled_peak() > 0 {
     "Undecided. {no_cycle} closed, but one run didn't settle: it hums, or dies away very slowly."
   } else {
     "Undecided. {no_cycle} was found, but some starting states weren't covered."
   }
+}
 
-  var lines: List<Text> = match Quiet.of(survey, tolerance.max_peak) {
-    :everywhere => return ["{quiet_phrase(tolerance)} from every starting state."]
-    :within(starts) => [
-      heard,
-      "{quiet_phrase(tolerance)} from every start with outputs in {range(starts)}.",
-    ]
-    :not_shown => [heard]
-  }
-
-  if can_search_more and not survey.is_complete() { lines.push(search_advice) }
-
-  lines
+fn share_of_inputs(count: Int, found: [Reading]) -> Text {
+  "{count.with_commas()} of {counted(found.size, "input")}"
 }

@@ -3,6 +3,16 @@ import ./probe { Effort }
 import ./search { Limits }
 import ./tolerance { zero }
 
+fn settings_for(tolerance: Tolerance) -> Settings {
+  Settings { tolerance, samples: 1, max_rows: 1, shows_input: false, can_search_more: true }
+}
+
+// Words the report on one input, with no remedies.
+fn of_survey(filter: Filter, survey: Survey, tolerance: Tolerance, samples: Int = 1) -> Text {
+  reading = Reading { input: filter.input, survey }
+  of_findings(filter, [reading], [], Settings { ..settings_for(tolerance), samples })
+}
+
 fn number(word: Str) -> Int { word.to_int() else panic("expected a number") }
 
 // This reads the printed rows as a user would, so it covers the wording as well as the search.
@@ -10,9 +20,8 @@ test "each printed cycle plays back on the model, and returns to its start" (see
   filter = model.each_small_filter(seed, 10)
   effort = Effort { starts: 20, steps: 1 << 16 }
   found = search.alone(filter, Limits { sweep_states: 500, effort, listed_cycles: 1 << 20 })
-  rows = of_survey(filter, found, zero, 1 << 20, can_search_more: true)
-    .lines()
-    .filter(line => line.contains("y1="))
+  rows =
+    of_survey(filter, found, zero, samples: 1 << 20).lines().filter(line => line.contains("y1="))
   expect rows.size == found.rounding.cycles.count + found.overflow.cycles.count
   for row in rows {
     words = row.words().list()
@@ -70,7 +79,7 @@ test "the printed region, coverage and verdict are true of the model" (seed: u64
   filter = model.each_small_filter(seed, 10)
   found = search.alone(filter, tight)
   max_peak = each(0, 1, found.cycle_peak())
-  lines = of_survey(filter, found, tolerating(max_peak), 1, can_search_more: true).lines()
+  lines = of_survey(filter, found, tolerating(max_peak)).lines()
   verdict = lines.first_where(line => line.contains("quiet")) else ""
   expect_says_quiet(verdict, "every starting state", filter, found, max_peak)
   expect verdict.contains("quiet to within {max_peak} from") == (verdict != "" and max_peak > 0)
@@ -89,7 +98,7 @@ test "a sampled region covers rounding just if it's within the tolerance" (seed:
   found = search.alone(filter, Limits { ..tight, sweep_states: 0, effort })
   bound = model.greatest_peak(filter, (found.region else return).axes[0])
   max_peak = each(max(bound - 1, 0), bound)
-  text = of_survey(filter, found, tolerating(max_peak), 1, can_search_more: true)
+  text = of_survey(filter, found, tolerating(max_peak))
   [_, by_rounding, by_overflow, verdict] =
     text.split_text("\n\n").map(part => copy part) else panic("a report has four sections")
   expect range_in(by_rounding) == found.region?.axes[0]
@@ -110,7 +119,7 @@ test "an unsettled run is printed under its kind, and never as the largest cycle
   filter = model.each_small_filter(seed, 14)
   for steps in [2, 8, 32] {
     found = search.alone(filter, Limits { ..tight, effort: Effort { starts: 3, steps } })
-    text = of_survey(filter, found, zero, 1, can_search_more: true)
+    text = of_survey(filter, found, zero)
     [_, by_rounding, by_overflow, verdict] =
       text.split_text("\n\n").map(part => copy part) else panic("a report has four sections")
     expect number_after(by_rounding, "still reaching ") == found.rounding.unsettled_peak
@@ -137,7 +146,7 @@ test "an undecided verdict owns up to tolerated cycles, and takes none for an un
   for steps in [2, 8, 32, 1 << 10] {
     found = search.alone(filter, Limits { ..tight, effort: Effort { starts: 3, steps } })
     max_peak = found.peak() + 1
-    text = of_survey(filter, found, tolerating(max_peak), 1, can_search_more: true)
+    text = of_survey(filter, found, tolerating(max_peak))
     expect text.contains("Undecided.") == is_in_doubt(filter, found, max_peak)
     if not text.contains("Undecided.") { continue }
     expect text.contains("No cycle above {max_peak} ") == text.contains("y1=")
@@ -230,13 +239,13 @@ test "a range's rows and verdict are what its inputs find alone" (
   listed = ordered.first_items(each(2, 8))
   max_peak = each(0, 2)
 
-  text = of_range(
-    filter,
-    readings.at_each(filter, inputs, limits),
-    tolerating(max_peak),
-    listed.size,
+  settings = Settings {
+    ..settings_for(tolerating(max_peak)),
+    max_rows: listed.size,
     can_search_more,
-  )
+  }
+
+  text = of_findings(filter, readings.at_each(filter, inputs, limits), [], settings)
   [_, rows, verdict] = text.split_text("\n\n")
       .map(part => part.lines().map(line => copy line.trim()))
     else panic("a range's report has three sections")
