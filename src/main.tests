@@ -235,15 +235,18 @@ test "raising the tolerance changes no cycle, peak or rank, and fails no filter 
   })
 }
 
-// The cases below are tickets', word for word.
-fn expect_report(args: Str, input: Str, exit_code: Int, stdout: Str) {
+// Expects a whole report, which is the filter and then `findings`. The filter has to be printed
+// just as it was described, unless `printed` is given.
+fn expect_report(args: Str, filter: Str, exit_code: Int, findings: Str, printed: Str? = none) {
+  filter_lines = (printed else filter).lines().map(line => "  {line}\n")
+  stdout = "Filter\n{filter_lines.join("")}\n{findings}"
   with_tool(() => {
-    expect run_command(args, input: input) == CommandResult { exit_code, stdout }
+    expect run_command(args, input: filter) == CommandResult { exit_code, stdout }
   })
 }
 
 test "a polygon that ties with some of its parts loses no overflow cycle" with scenarios {
-  input = """
+  filter = """
     word 8
     fraction 7
     y1 add 138
@@ -252,14 +255,6 @@ test "a polygon that ties with some of its parts loses no overflow cycle" with s
     overflow wrap
     """
   expected = """
-    Filter
-      word 8
-      fraction 7
-      y1 add 138
-      y2 subtract 118
-      rounding nearest
-      overflow wrap
-
     Cycles sustained by rounding
       They can only have outputs in -9..9, in a region of 361 states.
       A complete search found 7.
@@ -277,11 +272,11 @@ test "a polygon that ties with some of its parts loses no overflow cycle" with s
       It hums. The largest cycle found peaks at 128.
 
     """
-  expect_report("--no-remedies --cycles 1", input, 1, expected)
+  expect_report("--no-remedies --cycles 1", filter, 1, expected)
 }
 
 test "a last tap of 0 doesn't leave a quiet biquad undecided" with scenarios {
-  input = """
+  filter = """
     word 16
     fraction 14
     y1 add 13751
@@ -291,15 +286,6 @@ test "a last tap of 0 doesn't leave a quiet biquad undecided" with scenarios {
     overflow saturate
     """
   expected = """
-    Filter
-      word 16
-      fraction 14
-      y1 add 13751
-      y2 subtract 12094
-      y3 add 0
-      rounding toward-zero
-      overflow saturate
-
     Cycles sustained by rounding
       They can only have outputs in -5..5, in a region of 121 states.
       A complete search found none.
@@ -311,11 +297,11 @@ test "a last tap of 0 doesn't leave a quiet biquad undecided" with scenarios {
       It's quiet from every starting state.
 
     """
-  expect_report("--no-remedies", input, 0, expected)
+  expect_report("--no-remedies", filter, 0, expected)
 }
 
 test "a last tap of 0 is in no start, and still sets the sum's fraction bits" with scenarios {
-  input = """
+  filter = """
     word 8
     fraction 4
     accumulator 7
@@ -325,15 +311,6 @@ test "a last tap of 0 is in no start, and still sets the sum's fraction bits" wi
     overflow saturate
     """
   expected = """
-    Filter
-      word 8
-      fraction 4
-      accumulator 7
-      y1 subtract 15 drop 4 nearest
-      y2 add 0
-      rounding nearest
-      overflow saturate
-
     Cycles sustained by rounding
       They can only have outputs in -15..15, in a region of 31 states.
       A complete search found 3.
@@ -351,11 +328,11 @@ test "a last tap of 0 is in no start, and still sets the sum's fraction bits" wi
       It hums. The largest cycle found peaks at 4.
 
     """
-  expect_report("--no-remedies", input, 1, expected)
+  expect_report("--no-remedies", filter, 1, expected)
 }
 
 test "the usual 32-bit biquad is quiet if it carries its error" with scenarios {
-  input = """
+  filter = """
     word 32
     fraction 30
     y1 add 2052100608
@@ -365,15 +342,6 @@ test "the usual 32-bit biquad is quiet if it carries its error" with scenarios {
     overflow saturate
     """
   expected = """
-    Filter
-      word 32
-      fraction 30
-      y1 add 2052100608
-      y2 subtract 982454784
-      rounding nearest
-      carry yes
-      overflow saturate
-
     Cycles sustained by rounding
       They can only have outputs in -7..7, in a region of 48,318,382,080 states.
       A complete search found none.
@@ -385,11 +353,11 @@ test "the usual 32-bit biquad is quiet if it carries its error" with scenarios {
       It's quiet from every starting state.
 
     """
-  expect_report("--no-remedies", input, 0, expected)
+  expect_report("--no-remedies", filter, 0, expected)
 }
 
 test "and where it doesn't, the remedies that do are cleared" with scenarios {
-  input = """
+  filter = """
     word 32
     fraction 30
     y1 add 2052100608
@@ -398,14 +366,6 @@ test "and where it doesn't, the remedies that do are cleared" with scenarios {
     overflow saturate
     """
   expected = """
-    Filter
-      word 32
-      fraction 30
-      y1 add 2052100608
-      y2 subtract 982454784
-      rounding nearest
-      overflow saturate
-
     Cycles sustained by rounding
       They can only have outputs in -143..143, in a region of 4,305 states.
       A complete search found 262 (262 stuck at one value).
@@ -438,11 +398,11 @@ test "and where it doesn't, the remedies that do are cleared" with scenarios {
       overflow saturate
 
     """
-  expect_report("--cycles 1", input, 1, expected)
+  expect_report("--cycles 1", filter, 1, expected)
 }
 
 test "a filter that carries 31 fraction bits is cleared" with scenarios {
-  input = """
+  filter = """
     word 32
     fraction 31
     y1 add 2126008812
@@ -451,14 +411,6 @@ test "a filter that carries 31 fraction bits is cleared" with scenarios {
     overflow saturate
     """
   expected = """
-    Filter
-      word 32
-      fraction 31
-      y1 add 2126008812
-      rounding floor
-      carry yes
-      overflow saturate
-
     Cycles sustained by rounding
       They can only have outputs in -1..1, in a region of 6,442,450,944 states.
       A complete search found none.
@@ -470,11 +422,11 @@ test "a filter that carries 31 fraction bits is cleared" with scenarios {
       It's quiet from every starting state.
 
     """
-  expect_report("--no-remedies", input, 0, expected)
+  expect_report("--no-remedies", filter, 0, expected)
 }
 
 test "at a steady input, the sprayer sticks on each side of its level" with scenarios {
-  input = """
+  filter = """
     word 16
     fraction 14
     accumulator 32
@@ -487,18 +439,6 @@ test "at a steady input, the sprayer sticks on each side of its level" with scen
     overflow saturate
     """
   expected = """
-    Filter
-      word 16
-      fraction 14
-      accumulator 32
-      x0 add 15
-      x1 add 31
-      x2 add 16
-      y1 add 31313
-      y2 subtract 14991
-      rounding nearest
-      overflow saturate
-
     Steady input
       The input is 1000, and the level is 1000.00.
 
@@ -518,11 +458,11 @@ test "at a steady input, the sprayer sticks on each side of its level" with scen
       It hums. The largest cycle found peaks at 132.
 
     """
-  expect_report("--input 1000 --cycles 3 --no-remedies", input, 1, expected)
+  expect_report("--input 1000 --cycles 3 --no-remedies", filter, 1, expected)
 }
 
 test "overflow's peaks are measured from the level too" with scenarios {
-  input = """
+  filter = """
     word 6
     fraction 3
     y1 add 11
@@ -532,17 +472,17 @@ test "overflow's peaks are measured from the level too" with scenarios {
     rounding nearest
     overflow wrap
     """
+  printed = """
+    word 6
+    fraction 3
+    x0 add 1
+    x1 add 1
+    y1 add 11
+    y2 subtract 6
+    rounding nearest
+    overflow wrap
+    """
   expected = """
-    Filter
-      word 6
-      fraction 3
-      x0 add 1
-      x1 add 1
-      y1 add 11
-      y2 subtract 6
-      rounding nearest
-      overflow wrap
-
     Steady input
       The input is -15, and the level is -10.00.
 
@@ -564,11 +504,11 @@ test "overflow's peaks are measured from the level too" with scenarios {
       It hums. The largest cycle found peaks at 22.
 
     """
-  expect_report("--input -15 --cycles 3 --no-remedies", input, 1, expected)
+  expect_report("--input -15 --cycles 3 --no-remedies", filter, 1, expected, printed)
 }
 
 test "with no --input, an input tap still sets the sum's fraction bits" with scenarios {
-  input = """
+  filter = """
     word 8
     fraction 4
     accumulator 7
@@ -577,16 +517,8 @@ test "with no --input, an input tap still sets the sum's fraction bits" with sce
     rounding nearest
     overflow wrap
     """
+  printed = filter.replace("drop 4", "drop 4 nearest")
   expected = """
-    Filter
-      word 8
-      fraction 4
-      accumulator 7
-      x0 add 1
-      y1 add 15 drop 4 nearest
-      rounding nearest
-      overflow wrap
-
     Cycles sustained by rounding
       They can only have outputs in -14..16, in a region of 31 states.
       A complete search found 7 (7 stuck at one value).
@@ -603,11 +535,11 @@ test "with no --input, an input tap still sets the sum's fraction bits" with sce
       It hums. The largest cycle found peaks at 4.
 
     """
-  expect_report("--cycles 3 --no-remedies", input, 1, expected)
+  expect_report("--cycles 3 --no-remedies", filter, 1, expected, printed)
 }
 
 test "a range lists its worst inputs, and ranks the remedies over all of them" with scenarios {
-  input = """
+  filter = """
     word 6
     fraction 3
     x0 add 1
@@ -618,16 +550,6 @@ test "a range lists its worst inputs, and ranks the remedies over all of them" w
     overflow saturate
     """
   expected = """
-    Filter
-      word 6
-      fraction 3
-      x0 add 1
-      x1 add 1
-      y1 add 11
-      y2 subtract 6
-      rounding toward-zero
-      overflow saturate
-
     Steady inputs
       input  level  rounding  overflow
           4   2.67        3         0
@@ -660,11 +582,11 @@ test "a range lists its worst inputs, and ranks the remedies over all of them" w
       overflow saturate
 
     """
-  expect_report("--input 0..9 --cycles 4", input, 1, expected)
+  expect_report("--input 0..9 --cycles 4", filter, 1, expected)
 }
 
 test "a filter can be quiet at every input of a range" with scenarios {
-  input = """
+  filter = """
     word 8
     fraction 4
     x0 add 7 drop 2
@@ -673,16 +595,8 @@ test "a filter can be quiet at every input of a range" with scenarios {
     rounding nearest
     overflow saturate
     """
+  printed = filter.replace("drop 2", "drop 2 nearest")
   expected = """
-    Filter
-      word 8
-      fraction 4
-      x0 add 7 drop 2 nearest
-      x2 subtract 2
-      y1 add 3
-      rounding nearest
-      overflow saturate
-
     Steady inputs
       input  level  rounding  overflow
          -3  -1.15        0         0
@@ -696,11 +610,11 @@ test "a filter can be quiet at every input of a range" with scenarios {
       It's quiet from every starting state, at all 6 inputs.
 
     """
-  expect_report("--input -3..2 --cycles 6 --no-remedies", input, 0, expected)
+  expect_report("--input -3..2 --cycles 6 --no-remedies", filter, 0, expected, printed)
 }
 
 test "a carried error hums wherever the level isn't whole" with scenarios {
-  input = """
+  filter = """
     word 8
     fraction 4
     x0 add 3
@@ -710,15 +624,6 @@ test "a carried error hums wherever the level isn't whole" with scenarios {
     overflow saturate
     """
   expected = """
-    Filter
-      word 8
-      fraction 4
-      x0 add 3
-      y1 add 8
-      rounding floor
-      carry yes
-      overflow saturate
-
     Steady inputs
       input  level  rounding  overflow
          -1  -0.37        1         0
@@ -731,11 +636,11 @@ test "a carried error hums wherever the level isn't whole" with scenarios {
       It hums at 4 of 5 inputs. The largest cycle found peaks at 1, at input -1.
 
     """
-  expect_report("--input -1..3 --no-remedies", input, 1, expected)
+  expect_report("--input -1..3 --no-remedies", filter, 1, expected)
 }
 
 test "a remedy can make an input's product exact" with scenarios {
-  input = """
+  filter = """
     word 6
     fraction 4
     x0 add 5 drop 4 floor
@@ -744,14 +649,6 @@ test "a remedy can make an input's product exact" with scenarios {
     overflow wrap
     """
   expected = """
-    Filter
-      word 6
-      fraction 4
-      x0 add 5 drop 4 floor
-      y1 add 11
-      rounding nearest
-      overflow wrap
-
     Steady inputs
       input  level  rounding  overflow
          28  28.00        3         0
@@ -785,7 +682,7 @@ test "a remedy can make an input's product exact" with scenarios {
       overflow wrap
 
     """
-  expect_report("--input 28..31", input, 1, expected)
+  expect_report("--input 28..31", filter, 1, expected)
 }
 
 test "a range whose last level is outside the word is refused" with scenarios {
@@ -797,7 +694,7 @@ test "a range whose last level is outside the word is refused" with scenarios {
 }
 
 test "the sprayer's flicker passes at a tolerance of 1" with scenarios {
-  input = """
+  filter = """
     word 16
     fraction 14
     accumulator 32
@@ -811,19 +708,6 @@ test "the sprayer's flicker passes at a tolerance of 1" with scenarios {
     overflow saturate
     """
   expected = """
-    Filter
-      word 16
-      fraction 14
-      accumulator 32
-      x0 add 15
-      x1 add 31
-      x2 add 15
-      y1 add 31313
-      y2 subtract 14991
-      rounding nearest
-      carry yes
-      overflow saturate
-
     Steady input
       The input is 1000, and the level is 983.87.
 
@@ -842,12 +726,12 @@ test "the sprayer's flicker passes at a tolerance of 1" with scenarios {
       It's quiet to within 1 from every starting state.
 
     """
-  expect_report("--input 1000 --no-remedies --cycles 2 --tolerance 1", input, 0, expected)
+  expect_report("--input 1000 --no-remedies --cycles 2 --tolerance 1", filter, 0, expected)
 }
 
 test "a hum at the tolerance is quiet in the verdict and the remedies, and keeps its rank"
     with scenarios {
-  input = """
+  filter = """
     word 8
     fraction 3
     y1 add 7
@@ -855,13 +739,6 @@ test "a hum at the tolerance is quiet in the verdict and the remedies, and keeps
     overflow saturate
     """
   expected = """
-    Filter
-      word 8
-      fraction 3
-      y1 add 7
-      rounding nearest
-      overflow saturate
-
     Cycles sustained by rounding
       They can only have outputs in -3..4, in a region of 8 states.
       A complete search found 7 (7 stuck at one value).
@@ -894,11 +771,11 @@ test "a hum at the tolerance is quiet in the verdict and the remedies, and keeps
       overflow saturate
 
     """
-  expect_report("--cycles 2 --tolerance 4", input, 0, expected)
+  expect_report("--cycles 2 --tolerance 4", filter, 0, expected)
 }
 
 test "a hum just above the tolerance still fails" with scenarios {
-  input = """
+  filter = """
     word 8
     fraction 3
     y1 add 7
@@ -906,13 +783,6 @@ test "a hum just above the tolerance still fails" with scenarios {
     overflow saturate
     """
   expected = """
-    Filter
-      word 8
-      fraction 3
-      y1 add 7
-      rounding nearest
-      overflow saturate
-
     Cycles sustained by rounding
       They can only have outputs in -3..4, in a region of 8 states.
       A complete search found 7 (7 stuck at one value).
@@ -928,11 +798,11 @@ test "a hum just above the tolerance still fails" with scenarios {
       It hums. The largest cycle found peaks at 4.
 
     """
-  expect_report("--cycles 2 --no-remedies --tolerance 3", input, 1, expected)
+  expect_report("--cycles 2 --no-remedies --tolerance 3", filter, 1, expected)
 }
 
 test "a hum that overflow sustains is tolerated too" with scenarios {
-  input = """
+  filter = """
     word 4
     fraction 3
     y1 add 9
@@ -941,14 +811,6 @@ test "a hum that overflow sustains is tolerated too" with scenarios {
     overflow wrap
     """
   expected = """
-    Filter
-      word 4
-      fraction 3
-      y1 add 9
-      y2 subtract 6
-      rounding toward-zero
-      overflow wrap
-
     Cycles sustained by rounding
       They can only have outputs in -5..5, in a region of 99 states.
       A complete search found none.
@@ -963,11 +825,11 @@ test "a hum that overflow sustains is tolerated too" with scenarios {
       It's quiet to within 7 from every starting state.
 
     """
-  expect_report("--no-remedies --tolerance 7", input, 0, expected)
+  expect_report("--no-remedies --tolerance 7", filter, 0, expected)
 }
 
 test "a filter with no hum is also called quiet to within the tolerance" with scenarios {
-  input = """
+  filter = """
     word 8
     fraction 3
     y1 add 7
@@ -975,13 +837,6 @@ test "a filter with no hum is also called quiet to within the tolerance" with sc
     overflow saturate
     """
   expected = """
-    Filter
-      word 8
-      fraction 3
-      y1 add 7
-      rounding toward-zero
-      overflow saturate
-
     Cycles sustained by rounding
       They can only have outputs in -7..7, in a region of 15 states.
       A complete search found none.
@@ -993,11 +848,11 @@ test "a filter with no hum is also called quiet to within the tolerance" with sc
       It's quiet to within 2 from every starting state.
 
     """
-  expect_report("--no-remedies --tolerance 2", input, 0, expected)
+  expect_report("--no-remedies --tolerance 2", filter, 0, expected)
 }
 
 test "a range counts only the inputs with a hum above the tolerance" with scenarios {
-  input = """
+  filter = """
     word 6
     fraction 3
     x0 add 2
@@ -1006,14 +861,6 @@ test "a range counts only the inputs with a hum above the tolerance" with scenar
     overflow saturate
     """
   expected = """
-    Filter
-      word 6
-      fraction 3
-      x0 add 2
-      y1 add 5
-      rounding floor
-      overflow saturate
-
     Steady inputs
       input  level  rounding  overflow
           2   1.33        3         0
@@ -1027,11 +874,11 @@ test "a range counts only the inputs with a hum above the tolerance" with scenar
       It hums at 2 of 6 inputs. The largest cycle found peaks at 3, at input 2.
 
     """
-  expect_report("--input 0..5 --no-remedies --tolerance 2", input, 1, expected)
+  expect_report("--input 0..5 --no-remedies --tolerance 2", filter, 1, expected)
 }
 
 test "a range can pass with tolerated hums, and so can its remedies" with scenarios {
-  input = """
+  filter = """
     word 6
     fraction 3
     x0 add 2
@@ -1041,15 +888,6 @@ test "a range can pass with tolerated hums, and so can its remedies" with scenar
     overflow saturate
     """
   expected = """
-    Filter
-      word 6
-      fraction 3
-      x0 add 2
-      y1 add 5
-      rounding floor
-      carry yes
-      overflow saturate
-
     Steady inputs
       input  level  rounding  overflow
           1   0.67        1         0
@@ -1072,7 +910,7 @@ test "a range can pass with tolerated hums, and so can its remedies" with scenar
          6        3         0   -            truncate toward zero, drop the carry
 
     """
-  expect_report("--input 0..5 --tolerance 1", input, 0, expected)
+  expect_report("--input 0..5 --tolerance 1", filter, 0, expected)
 }
 
 test "a tolerance that isn't a whole number, 0 or more, is refused" with scenarios {
@@ -1084,7 +922,7 @@ test "a tolerance that isn't a whole number, 0 or more, is refused" with scenari
 }
 
 test "a remedy that rounds only the sum has room for real signals" with scenarios {
-  input = """
+  filter = """
     word 12
     fraction 8
     accumulator 16
@@ -1096,19 +934,8 @@ test "a remedy that rounds only the sum has room for real signals" with scenario
     rounding floor
     overflow saturate
     """
+  printed = filter.replace("drop 8", "drop 8 floor")
   expected = """
-    Filter
-      word 12
-      fraction 8
-      accumulator 16
-      x0 add 163 drop 8 floor
-      x1 add 329 drop 8 floor
-      x2 add 163 drop 8 floor
-      y1 subtract 293 drop 8 floor
-      y2 subtract 106 drop 8 floor
-      rounding floor
-      overflow saturate
-
     Cycles sustained by rounding
       They can only have outputs in -3..4, in a region of 40 states.
       A complete search found 1.
@@ -1146,11 +973,11 @@ test "a remedy that rounds only the sum has room for real signals" with scenario
       overflow saturate
 
     """
-  expect_report("", input, 1, expected)
+  expect_report("", filter, 1, expected, printed)
 }
 
 test "a remedy that saturates has room for inputs that weren't searched" with scenarios {
-  input = """
+  filter = """
     word 5
     fraction 3
     accumulator 9
@@ -1162,17 +989,6 @@ test "a remedy that saturates has room for inputs that weren't searched" with sc
     overflow wrap
     """
   expected = """
-    Filter
-      word 5
-      fraction 3
-      accumulator 9
-      x0 add 3
-      x1 add 2
-      y1 add 9
-      y2 subtract 6
-      rounding nearest
-      overflow wrap
-
     Steady inputs
       input  level  rounding  overflow
           0   0.00        1        11
@@ -1208,11 +1024,11 @@ test "a remedy that saturates has room for inputs that weren't searched" with sc
       overflow saturate
 
     """
-  expect_report("--input 0..1", input, 1, expected)
+  expect_report("--input 0..1", filter, 1, expected)
 }
 
 test "a remedy has room even where the described accumulator can wrap" with scenarios {
-  input = """
+  filter = """
     word 5
     fraction 3
     accumulator 5
@@ -1221,16 +1037,8 @@ test "a remedy has room even where the described accumulator can wrap" with scen
     rounding floor
     overflow saturate
     """
+  printed = filter.replace("drop 3", "drop 3 floor")
   expected = """
-    Filter
-      word 5
-      fraction 3
-      accumulator 5
-      y1 add 9 drop 3 floor
-      y2 subtract 6 drop 3 floor
-      rounding floor
-      overflow saturate
-
     Cycles sustained by rounding
       They can only have outputs in -5..5, in a region of 99 states.
       A complete search found 2 (2 stuck at one value).
@@ -1271,11 +1079,11 @@ test "a remedy has room even where the described accumulator can wrap" with scen
       overflow saturate
 
     """
-  expect_report("--cycles 1", input, 1, expected)
+  expect_report("--cycles 1", filter, 1, expected, printed)
 }
 
 test "a remedy that can't overflow outranks one that may, if their peaks are equal" with scenarios {
-  input = """
+  filter = """
     word 32
     fraction 30
     x0 add 2140938
@@ -1287,17 +1095,6 @@ test "a remedy that can't overflow outranks one that may, if their peaks are equ
     overflow wrap
     """
   expected = """
-    Filter
-      word 32
-      fraction 30
-      x0 add 2140938
-      x1 add 4281876
-      x2 add 2140938
-      y1 add 1955699830
-      y2 subtract 890521757
-      rounding nearest
-      overflow wrap
-
     Steady input
       The input is 1254923976, and the level is 1254924122.54.
 
@@ -1345,11 +1142,11 @@ test "a remedy that can't overflow outranks one that may, if their peaks are equ
       overflow saturate
 
     """
-  expect_report("--input 1254923976 --cycles 2", input, 1, expected)
+  expect_report("--input 1254923976 --cycles 2", filter, 1, expected)
 }
 
 test "a region that's within the tolerance covers a partial search for rounding" with scenarios {
-  input = """
+  filter = """
     word 24
     fraction 22
     x0 add 15018
@@ -1362,18 +1159,6 @@ test "a region that's within the tolerance covers a partial search for rounding"
     overflow saturate
     """
   expected = """
-    Filter
-      word 24
-      fraction 22
-      x0 add 15018
-      x1 add 30036
-      x2 add 15018
-      y1 add 7842268
-      y2 subtract 3708037
-      rounding nearest
-      carry yes
-      overflow saturate
-
     Steady input
       The input is 1000, and the level is 999.98.
 
@@ -1390,11 +1175,11 @@ test "a region that's within the tolerance covers a partial search for rounding"
       It's quiet to within 6 from every starting state.
 
     """
-  expect_report("--input 1000 --no-remedies --tolerance 6", input, 0, expected)
+  expect_report("--input 1000 --no-remedies --tolerance 6", filter, 0, expected)
 }
 
 test "a region that reaches just past the tolerance doesn't" with scenarios {
-  input = """
+  filter = """
     word 24
     fraction 22
     x0 add 15018
@@ -1407,18 +1192,6 @@ test "a region that reaches just past the tolerance doesn't" with scenarios {
     overflow saturate
     """
   expected = """
-    Filter
-      word 24
-      fraction 22
-      x0 add 15018
-      x1 add 30036
-      x2 add 15018
-      y1 add 7842268
-      y2 subtract 3708037
-      rounding nearest
-      carry yes
-      overflow saturate
-
     Steady input
       The input is 1000, and the level is 999.98.
 
@@ -1436,7 +1209,7 @@ test "a region that reaches just past the tolerance doesn't" with scenarios {
       A larger --search-bits may find more.
 
     """
-  expect_report("--input 1000 --no-remedies --tolerance 5", input, 3, expected)
+  expect_report("--input 1000 --no-remedies --tolerance 5", filter, 3, expected)
 }
 
 test "a level that's just outside the word isn't printed as its end" with scenarios {
