@@ -1,92 +1,25 @@
-// These tests run the real main on a simulated machine.
+// Runs the real main on a simulated machine, for the tests in src/command/. That folder has a file
+// for each subject, and the filters here are those that several of them use.
 import server/scenarios { CommandResult, run_command }
 import ./model
 
-const smoother = "word 8\nfraction 3\ny1 add 7\nrounding nearest\noverflow wrap\n"
+pub const smoother = "word 8\nfraction 3\ny1 add 7\nrounding nearest\noverflow wrap\n"
 
-fn with_tool(scene: fn()) {
+pub fn with_tool(scene: fn()) {
   scenarios.run(main, autostart: false, files: [("smoother", smoother)], scene)
 }
 
-test "a filter that sticks gets its cycles listed, and exits with 1" with scenarios {
-  expected = """
-    Filter
-      word 8
-      fraction 3
-      y1 add 7
-      rounding nearest
-      overflow wrap
-
-    Cycles sustained by rounding
-      They can only have outputs in -3..4, in a region of 8 states.
-      A complete search found 7 (7 stuck at one value).
-        peak  period  start  outputs
-           4       1  y1=4   4
-           3       1  y1=3   3
-        and 5 more, which --cycles can list
-
-    Cycles that overflow
-      There are none, since no state overflows.
-
-    Verdict
-      It hums. The largest cycle found peaks at 4.
-
-    """
+// Expects a whole report, which is the filter and then `findings`. The filter has to be printed
+// just as it was described, unless `printed` is given.
+pub fn expect_report(args: Str, filter: Str, exit_code: Int, findings: Str, printed: Str? = none) {
+  filter_lines = (printed else filter).lines().map(line => "  {line}\n")
+  stdout = "Filter\n{filter_lines.join("")}\n{findings}"
   with_tool(() => {
-    expect run_command("smoother --cycles 2 --no-remedies")
-      == CommandResult { exit_code: 1, stdout: expected }
+    expect run_command(args, input: filter) == CommandResult { exit_code, stdout }
   })
 }
 
-test "a quiet filter exits with 0" with scenarios {
-  with_tool(() => {
-    run = run_command(each("", "-"), input: smoother.replace("nearest", "toward-zero"))
-    expect run.exit_code == 0 and run.stdout.contains("It's quiet from every starting state.")
-  })
-}
-
-test "a filter whose overflow was only sampled is quiet only near zero" with scenarios {
-  input = "word 16\nfraction 3\ny1 add 6\ny3 subtract 3\nrounding toward-zero\noverflow saturate"
-  with_tool(() => {
-    run = run_command("--search-bits 16", input: input)
-    expect run.exit_code == 3 and run.stdout.contains("Undecided.")
-    expect run.stdout.contains("It's quiet from every start with outputs in -")
-    expect not run.stdout.contains("every starting state")
-  })
-}
-
-test "a filter whose region was only sampled isn't called quiet at all" with scenarios {
-  input = "word 32\nfraction 30\ny1 add 1073676289\nrounding floor\ncarry yes\noverflow saturate"
-  with_tool(() => {
-    run = run_command("--search-bits 16", input: input)
-    expect run.exit_code == 3 and not run.stdout.contains("It's quiet")
-
-    // One that dies away sooner has as many states, and is within that limit.
-    sooner = input.replace("1073676289", "536870913")
-    expect run_command("--search-bits 16", input: sooner).exit_code == 0
-  })
-}
-
-test "a filter that hums for one carry in 2^31 isn't called quiet" with scenarios {
-  input = "word 32\nfraction 31\ny1 add 0\nrounding nearest-away\ncarry yes\noverflow saturate"
-  with_tool(() => {
-    run = run_command("--no-remedies", input: input)
-    expect run.exit_code == 1 and run.stdout.contains("A complete search found 1.")
-    expect run.stdout.contains("y1=1 carry=-1073741824  -1 1")
-  })
-}
-
-test "a bad description, an unstable filter and a missing file exit with 2" with scenarios {
-  with_tool(() => {
-    expect run_command("", input: smoother.replace("word 8", "word 64"))
-      == CommandResult { exit_code: 2, stderr: "hum: line 1: expected 2 to 32 bits\n" }
-    unstable = run_command("", input: smoother.replace("add 7", "add 8"))
-    expect unstable.exit_code == 2 and unstable.stderr.contains("wouldn't settle")
-    expect run_command("x")
-      == CommandResult { exit_code: 2, stderr: "hum: \"x\": no such file or folder\n" }
-    expect run_command("smoother --search-bits 35").exit_code == 2
-  })
-}
+pub fn with_carry(filter: Str) -> Text { filter.replace("overflow", "carry yes\noverflow") }
 
 test "remedies are ranked, and the exit code is still the described filter's" with scenarios {
   expected = """
@@ -123,14 +56,6 @@ test "advice for an input of 0 can be wrong at another" with scenarios {
     run = run_command("--input 1000 --no-remedies", input: input)
     expect run.exit_code == 1 and run.stdout.contains("The input is 1000, and the level is 983.87.")
     expect run.stdout.contains("264       1  y1=720 y2=720  720")
-  })
-}
-
-test "an input that can't be searched at exits with 2, and there's no report" with scenarios {
-  with_tool(() => {
-    (args, taps) = each(("0", ""), ("128", "x0 add 0"), ("64", "x0 add 2"), ("one", "x0 add 1"))
-    run = run_command("--input {args}", input: smoother + taps)
-    expect run.exit_code == 2 and run.stdout == "" and run.stderr.starts_with("hum: ")
   })
 }
 
@@ -233,196 +158,6 @@ test "raising the tolerance changes no cycle, peak or rank, and fails no filter 
 
     expect last.exit_code == if response.is_stable(filter) { 0 } else { 2 }
   })
-}
-
-// Expects a whole report, which is the filter and then `findings`. The filter has to be printed
-// just as it was described, unless `printed` is given.
-fn expect_report(args: Str, filter: Str, exit_code: Int, findings: Str, printed: Str? = none) {
-  filter_lines = (printed else filter).lines().map(line => "  {line}\n")
-  stdout = "Filter\n{filter_lines.join("")}\n{findings}"
-  with_tool(() => {
-    expect run_command(args, input: filter) == CommandResult { exit_code, stdout }
-  })
-}
-
-test "a polygon that ties with some of its parts loses no overflow cycle" with scenarios {
-  filter = """
-    word 8
-    fraction 7
-    y1 add 138
-    y2 subtract 118
-    rounding nearest
-    overflow wrap
-    """
-  expected = """
-    Cycles sustained by rounding
-      They can only have outputs in -9..9, in a region of 361 states.
-      A complete search found 7.
-        peak  period  start      outputs
-           4       6  y1=4 y2=2  2 -2 -4 -2 2 4
-        and 6 more, which --cycles can list
-
-    Cycles that overflow
-      A complete search found 16.
-        peak  period  start        outputs
-         128       6  y1=124 y2=6  -128 4 122 -128 6 124
-        and 15 more, which --cycles can list
-
-    Verdict
-      It hums. The largest cycle found peaks at 128.
-
-    """
-  expect_report("--no-remedies --cycles 1", filter, 1, expected)
-}
-
-test "a last tap of 0 doesn't leave a quiet biquad undecided" with scenarios {
-  filter = """
-    word 16
-    fraction 14
-    y1 add 13751
-    y2 subtract 12094
-    y3 add 0
-    rounding toward-zero
-    overflow saturate
-    """
-  expected = """
-    Cycles sustained by rounding
-      They can only have outputs in -5..5, in a region of 121 states.
-      A complete search found none.
-
-    Cycles that overflow
-      There are none, since saturation provably dies out in this filter.
-
-    Verdict
-      It's quiet from every starting state.
-
-    """
-  expect_report("--no-remedies", filter, 0, expected)
-}
-
-test "a last tap of 0 is in no start, and still sets the sum's fraction bits" with scenarios {
-  filter = """
-    word 8
-    fraction 4
-    accumulator 7
-    y1 subtract 15 drop 4 nearest
-    y2 add 0
-    rounding nearest
-    overflow saturate
-    """
-  expected = """
-    Cycles sustained by rounding
-      They can only have outputs in -15..15, in a region of 31 states.
-      A complete search found 3.
-        peak  period  start  outputs
-           3       2  y1=3   -3 3
-           2       2  y1=2   -2 2
-           1       2  y1=1   -1 1
-
-    Cycles that overflow
-      A complete search found 1 (1 stuck at one value).
-        peak  period  start  outputs
-           4       1  y1=-4  -4
-
-    Verdict
-      It hums. The largest cycle found peaks at 4.
-
-    """
-  expect_report("--no-remedies", filter, 1, expected)
-}
-
-test "the usual 32-bit biquad is quiet if it carries its error" with scenarios {
-  filter = """
-    word 32
-    fraction 30
-    y1 add 2052100608
-    y2 subtract 982454784
-    rounding nearest
-    carry yes
-    overflow saturate
-    """
-  expected = """
-    Cycles sustained by rounding
-      They can only have outputs in -7..7, in a region of 48,318,382,080 states.
-      A complete search found none.
-
-    Cycles that overflow
-      There are none, since saturation provably dies out in this filter.
-
-    Verdict
-      It's quiet from every starting state.
-
-    """
-  expect_report("--no-remedies", filter, 0, expected)
-}
-
-test "and where it doesn't, the remedies that do are cleared" with scenarios {
-  filter = """
-    word 32
-    fraction 30
-    y1 add 2052100608
-    y2 subtract 982454784
-    rounding nearest
-    overflow saturate
-    """
-  expected = """
-    Cycles sustained by rounding
-      They can only have outputs in -143..143, in a region of 4,305 states.
-      A complete search found 262 (262 stuck at one value).
-        peak  period  start          outputs
-         131       1  y1=131 y2=131  131
-        and 261 more, which --cycles can list
-
-    Cycles that overflow
-      There are none, since saturation provably dies out in this filter.
-
-    Verdict
-      It hums. The largest cycle found peaks at 131.
-
-    Remedies, by the largest peak found
-      rank  rounding  overflow  quiet from   change
-         1        0         0   every state  carry the error
-         2        0         0   every state  truncate toward zero
-         3        0         0   every state  truncate down, carry the error
-         4        0         0   every state  truncate toward zero, carry the error
-         5      131         0   -            (as described)
-         6      262         0   -            truncate down
-
-    The first remedy in full
-      word 32
-      fraction 30
-      y1 add 2052100608
-      y2 subtract 982454784
-      rounding nearest
-      carry yes
-      overflow saturate
-
-    """
-  expect_report("--cycles 1", filter, 1, expected)
-}
-
-test "a filter that carries 31 fraction bits is cleared" with scenarios {
-  filter = """
-    word 32
-    fraction 31
-    y1 add 2126008812
-    rounding floor
-    carry yes
-    overflow saturate
-    """
-  expected = """
-    Cycles sustained by rounding
-      They can only have outputs in -1..1, in a region of 6,442,450,944 states.
-      A complete search found none.
-
-    Cycles that overflow
-      There are none, since no state overflows.
-
-    Verdict
-      It's quiet from every starting state.
-
-    """
-  expect_report("--no-remedies", filter, 0, expected)
 }
 
 test "at a steady input, the sprayer sticks on each side of its level" with scenarios {
@@ -685,14 +420,6 @@ test "a remedy can make an input's product exact" with scenarios {
   expect_report("--input 28..31", filter, 1, expected)
 }
 
-test "a range whose last level is outside the word is refused" with scenarios {
-  input = "word 8\nfraction 4\nx0 add 2\ny1 add 15\nrounding nearest\noverflow saturate\n"
-  stderr = "hum: at input 64 the level is 128.00, which is outside the word's -128..127\n"
-  with_tool(() => {
-    expect run_command("--input 60..64", input: input) == CommandResult { exit_code: 2, stderr }
-  })
-}
-
 test "the sprayer's flicker passes at a tolerance of 1" with scenarios {
   filter = """
     word 16
@@ -911,14 +638,6 @@ test "a range can pass with tolerated hums, and so can its remedies" with scenar
 
     """
   expect_report("--input 0..5 --tolerance 1", filter, 0, expected)
-}
-
-test "a tolerance that isn't a whole number, 0 or more, is refused" with scenarios {
-  input = smoother.replace("wrap", "saturate")
-  with_tool(() => {
-    run = run_command("--tolerance {each("-1", "1.5", "one", "")}", input: input)
-    expect run.exit_code == 2 and run.stdout == "" and run.stderr.contains("tolerance")
-  })
 }
 
 test "a remedy that rounds only the sum has room for real signals" with scenarios {
@@ -1210,13 +929,4 @@ test "a region that reaches just past the tolerance doesn't" with scenarios {
 
     """
   expect_report("--input 1000 --no-remedies --tolerance 5", filter, 3, expected)
-}
-
-test "a level that's just outside the word isn't printed as its end" with scenarios {
-  input = "word 16\nfraction 30\nx0 add 107374183\ny1 add 966367642\nrounding nearest\noverflow saturate\n"
-  stderr = "hum: at input 32767 the level is just above 32767, "
-    + "which is outside the word's -32768..32767\n"
-  with_tool(() => {
-    expect run_command("--input 32767", input: input) == CommandResult { exit_code: 2, stderr }
-  })
 }
