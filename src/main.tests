@@ -5,6 +5,31 @@ import ./model
 
 pub const smoother = "word 8\nfraction 3\ny1 add 7\nrounding nearest\noverflow wrap\n"
 
+pub const sprayer = """
+  word 16
+  fraction 14
+  accumulator 32
+  x0 add 15
+  x1 add 31
+  x2 add 15
+  y1 add 31313
+  y2 subtract 14991
+  rounding nearest
+  overflow saturate
+  """
+
+// No argument rules out its overflow, and it has too many states to search them all.
+pub const third_order = """
+  word 16
+  fraction 3
+  x0 add 5
+  y1 add 6
+  y3 subtract 3
+  rounding nearest
+  carry yes
+  overflow saturate
+  """
+
 pub fn with_tool(scene: fn()) {
   scenarios.run(main, autostart: false, files: [("smoother", smoother)], scene)
 }
@@ -20,59 +45,6 @@ pub fn expect_report(args: Str, filter: Str, exit_code: Int, findings: Str, prin
 }
 
 pub fn with_carry(filter: Str) -> Text { filter.replace("overflow", "carry yes\noverflow") }
-
-test "remedies are ranked, and the exit code is still the described filter's" with scenarios {
-  expected = """
-    Remedies, by the largest peak found
-      rank  rounding  overflow  quiet from   change
-         1        0         0   every state  carry the error
-         2        0         0   every state  truncate toward zero
-         3        0         0   every state  truncate down, carry the error
-         4        0         0   every state  truncate toward zero, carry the error
-         5        4         0   -            (as described)
-         6        7         0   -            truncate down
-
-    The first remedy in full
-      word 8
-      fraction 3
-      y1 add 7
-      rounding nearest
-      carry yes
-      overflow wrap
-
-    """
-  with_tool(() => {
-    run = run_command("smoother")
-    expect run.exit_code == 1
-    expect run.stdout == run_command("smoother --no-remedies").stdout + "\n" + expected
-  })
-}
-
-test "advice for an input of 0 can be wrong at another" with scenarios {
-  input = "word 16\nfraction 14\nx0 add 15\nx1 add 31\nx2 add 15\ny1 add 31313\ny2 subtract 14991\n"
-    + "rounding toward-zero\noverflow saturate"
-  with_tool(() => {
-    expect run_command("--no-remedies", input: input).exit_code == 0
-    run = run_command("--input 1000 --no-remedies", input: input)
-    expect run.exit_code == 1 and run.stdout.contains("The input is 1000, and the level is 983.87.")
-    expect run.stdout.contains("264       1  y1=720 y2=720  720")
-  })
-}
-
-test "a range with a partial search is undecided, and a start near its level is quiet"
-    with scenarios {
-  input = "word 16\nfraction 3\nx0 add 5\ny1 add 6\ny3 subtract 3\nrounding nearest\ncarry yes\noverflow saturate"
-  with_tool(() => {
-    range = run_command("--input 1000..1002 --search-bits 16 --no-remedies", input: input)
-    expect range.exit_code == 3 and range.stdout.contains("1000  1000.00        0         0+\n")
-    expect range.stdout.ends_with(
-      "Undecided at 3 of 3 inputs.\n  A larger --search-bits may find more.\n"
-    )
-
-    run = run_command("--input 1000 --search-bits 16 --no-remedies", input: input)
-    expect run.exit_code == 3 and run.stdout.contains("every start with outputs in -20176..22176.")
-  })
-}
 
 test "a tolerated hum doesn't clear a partial search" with scenarios {
   input = "word 16\nfraction 3\nx0 add 4\ny1 add 6\ny3 subtract 3\nrounding nearest\ncarry yes\noverflow saturate"
@@ -158,266 +130,6 @@ test "raising the tolerance changes no cycle, peak or rank, and fails no filter 
 
     expect last.exit_code == if response.is_stable(filter) { 0 } else { 2 }
   })
-}
-
-test "at a steady input, the sprayer sticks on each side of its level" with scenarios {
-  filter = """
-    word 16
-    fraction 14
-    accumulator 32
-    x0 add 15
-    x1 add 31
-    x2 add 16
-    y1 add 31313
-    y2 subtract 14991
-    rounding nearest
-    overflow saturate
-    """
-  expected = """
-    Steady input
-      The input is 1000, and the level is 1000.00.
-
-    Cycles sustained by rounding
-      They can only have outputs in 856..1144, in a region of 4,335 states.
-      A complete search found 264 (264 stuck at one value).
-        peak  period  start            outputs
-         132       1  y1=1132 y2=1132  1132
-         132       1  y1=868 y2=868    868
-         131       1  y1=1131 y2=1131  1131
-        and 261 more, which --cycles can list
-
-    Cycles that overflow
-      There are none, since saturation provably dies out in this filter.
-
-    Verdict
-      It hums. The largest cycle found peaks at 132.
-
-    """
-  expect_report("--input 1000 --cycles 3 --no-remedies", filter, 1, expected)
-}
-
-test "overflow's peaks are measured from the level too" with scenarios {
-  filter = """
-    word 6
-    fraction 3
-    y1 add 11
-    y2 subtract 6
-    x1 add 1
-    x0 add 1
-    rounding nearest
-    overflow wrap
-    """
-  printed = """
-    word 6
-    fraction 3
-    x0 add 1
-    x1 add 1
-    y1 add 11
-    y2 subtract 6
-    rounding nearest
-    overflow wrap
-    """
-  expected = """
-    Steady input
-      The input is -15, and the level is -10.00.
-
-    Cycles sustained by rounding
-      They can only have outputs in -13..-7, in a region of 35 states.
-      A complete search found 2 (2 stuck at one value).
-        peak  period  start          outputs
-           1       1  y1=-9 y2=-9    -9
-           1       1  y1=-11 y2=-11  -11
-
-    Cycles that overflow
-      A complete search found 3.
-        peak  period  start         outputs
-          22       8  y1=12 y2=-30  -29 11 -31 9 -32 10 -30 12
-          21       2  y1=11 y2=-30  -30 11
-          21       2  y1=10 y2=-31  -31 10
-
-    Verdict
-      It hums. The largest cycle found peaks at 22.
-
-    """
-  expect_report("--input -15 --cycles 3 --no-remedies", filter, 1, expected, printed)
-}
-
-test "with no --input, an input tap still sets the sum's fraction bits" with scenarios {
-  filter = """
-    word 8
-    fraction 4
-    accumulator 7
-    x0 add 1
-    y1 add 15 drop 4
-    rounding nearest
-    overflow wrap
-    """
-  printed = filter.replace("drop 4", "drop 4 nearest")
-  expected = """
-    Cycles sustained by rounding
-      They can only have outputs in -14..16, in a region of 31 states.
-      A complete search found 7 (7 stuck at one value).
-        peak  period  start  outputs
-           4       1  y1=-4  -4
-           3       1  y1=3   3
-           3       1  y1=-3  -3
-        and 4 more, which --cycles can list
-
-    Cycles that overflow
-      A complete search found none.
-
-    Verdict
-      It hums. The largest cycle found peaks at 4.
-
-    """
-  expect_report("--cycles 3 --no-remedies", filter, 1, expected, printed)
-}
-
-test "a range lists its worst inputs, and ranks the remedies over all of them" with scenarios {
-  filter = """
-    word 6
-    fraction 3
-    x0 add 1
-    x1 add 1
-    y1 add 11
-    y2 subtract 6
-    rounding toward-zero
-    overflow saturate
-    """
-  expected = """
-    Steady inputs
-      input  level  rounding  overflow
-          4   2.67        3         0
-          5   3.33        3         0
-          7   4.67        3         0
-          8   5.33        3         0
-      and 6 more, which --cycles can list
-
-    Verdict
-      It hums at 8 of 10 inputs. The largest cycle found peaks at 3, at input 4.
-
-    Remedies, by the largest peak found
-      rank  rounding  overflow  quiet from  change
-         1        1         0   -           carry the error
-         2        1         0   -           round to nearest, carry the error
-         3        1         0   -           truncate down, carry the error
-         4        2         0   -           round to nearest
-         5        3         0   -           (as described)
-         6        3         0   -           truncate down
-
-    The first remedy in full
-      word 6
-      fraction 3
-      x0 add 1
-      x1 add 1
-      y1 add 11
-      y2 subtract 6
-      rounding toward-zero
-      carry yes
-      overflow saturate
-
-    """
-  expect_report("--input 0..9 --cycles 4", filter, 1, expected)
-}
-
-test "a filter can be quiet at every input of a range" with scenarios {
-  filter = """
-    word 8
-    fraction 4
-    x0 add 7 drop 2
-    x2 subtract 2
-    y1 add 3
-    rounding nearest
-    overflow saturate
-    """
-  printed = filter.replace("drop 2", "drop 2 nearest")
-  expected = """
-    Steady inputs
-      input  level  rounding  overflow
-         -3  -1.15        0         0
-         -2  -0.77        0         0
-         -1  -0.38        0         0
-          0   0.00        0         0
-          1   0.38        0         0
-          2   0.77        0         0
-
-    Verdict
-      It's quiet from every starting state, at all 6 inputs.
-
-    """
-  expect_report("--input -3..2 --cycles 6 --no-remedies", filter, 0, expected, printed)
-}
-
-test "a carried error hums wherever the level isn't whole" with scenarios {
-  filter = """
-    word 8
-    fraction 4
-    x0 add 3
-    y1 add 8
-    rounding floor
-    carry yes
-    overflow saturate
-    """
-  expected = """
-    Steady inputs
-      input  level  rounding  overflow
-         -1  -0.37        1         0
-          1   0.38        1         0
-          2   0.75        1         0
-          3   1.13        1         0
-          0   0.00        0         0
-
-    Verdict
-      It hums at 4 of 5 inputs. The largest cycle found peaks at 1, at input -1.
-
-    """
-  expect_report("--input -1..3 --no-remedies", filter, 1, expected)
-}
-
-test "a remedy can make an input's product exact" with scenarios {
-  filter = """
-    word 6
-    fraction 4
-    x0 add 5 drop 4 floor
-    y1 add 11
-    rounding nearest
-    overflow wrap
-    """
-  expected = """
-    Steady inputs
-      input  level  rounding  overflow
-         28  28.00        3         0
-         31  31.00        3         0
-         30  30.00        2         0
-         29  29.00        1         0
-
-    Verdict
-      It hums at 4 of 4 inputs. The largest cycle found peaks at 3, at input 28.
-
-    Remedies, by the largest peak found
-      rank  rounding  overflow  quiet from   change
-         1        0         0   every state  round only the sum, carry the error
-         2        0         0   every state  truncate down, round only the sum, carry the error
-         3        0         0   every state  truncate toward zero, round only the sum, carry the error
-         4        1         0   -            round only the sum
-         5        2         0   -            round to nearest
-         6        3         0   -            (as described)
-         7        3         0   -            truncate down, round only the sum
-         8        3         0   -            truncate toward zero, round only the sum
-         9        5         0   -            truncate down
-        10        5         0   -            truncate toward zero
-
-    The first remedy in full
-      word 6
-      fraction 4
-      x0 add 5
-      y1 add 11
-      rounding nearest
-      carry yes
-      overflow wrap
-
-    """
-  expect_report("--input 28..31", filter, 1, expected)
 }
 
 test "the sprayer's flicker passes at a tolerance of 1" with scenarios {
@@ -638,230 +350,6 @@ test "a range can pass with tolerated hums, and so can its remedies" with scenar
 
     """
   expect_report("--input 0..5 --tolerance 1", filter, 0, expected)
-}
-
-test "a remedy that rounds only the sum has room for real signals" with scenarios {
-  filter = """
-    word 12
-    fraction 8
-    accumulator 16
-    x0 add 163 drop 8
-    x1 add 329 drop 8
-    x2 add 163 drop 8
-    y1 subtract 293 drop 8
-    y2 subtract 106 drop 8
-    rounding floor
-    overflow saturate
-    """
-  printed = filter.replace("drop 8", "drop 8 floor")
-  expected = """
-    Cycles sustained by rounding
-      They can only have outputs in -3..4, in a region of 40 states.
-      A complete search found 1.
-        peak  period  start       outputs
-           2       2  y1=2 y2=-1  -1 2
-
-    Cycles that overflow
-      There are none, since saturation provably dies out in this filter.
-
-    Verdict
-      It hums. The largest cycle found peaks at 2.
-
-    Remedies, by the largest peak found
-      rank  rounding  overflow  quiet from   change
-         1        0         0   every state  round only the sum, 23-bit accumulator
-         2        0         0   every state  truncate toward zero, round only the sum, 23-bit accumulator
-         3        1         0   -            round to nearest
-         4        1         0   -            round to nearest, round only the sum, 23-bit accumulator
-         5        1         0   -            truncate toward zero, round only the sum, carry the error, 23-bit accumulator
-         6        2         0   -            (as described)
-         7        2         0   -            truncate toward zero
-         8        3         0   -            round only the sum, carry the error, 23-bit accumulator
-         9        3         0   -            round to nearest, round only the sum, carry the error, 23-bit accumulator
-
-    The first remedy in full
-      word 12
-      fraction 8
-      accumulator 23
-      x0 add 163
-      x1 add 329
-      x2 add 163
-      y1 subtract 293
-      y2 subtract 106
-      rounding floor
-      overflow saturate
-
-    """
-  expect_report("", filter, 1, expected, printed)
-}
-
-test "a remedy that saturates has room for inputs that weren't searched" with scenarios {
-  filter = """
-    word 5
-    fraction 3
-    accumulator 9
-    x0 add 3
-    x1 add 2
-    y1 add 9
-    y2 subtract 6
-    rounding nearest
-    overflow wrap
-    """
-  expected = """
-    Steady inputs
-      input  level  rounding  overflow
-          0   0.00        1        11
-          1   1.00        1        11
-
-    Verdict
-      It hums at 2 of 2 inputs. The largest cycle found peaks at 11, at input 0.
-
-    Remedies, by the largest peak found
-      rank  rounding  overflow  quiet from  change
-         1        1         0   -           saturate, 10-bit accumulator
-         2        1         0   -           carry the error, saturate, 10-bit accumulator
-         3        1         0   -           truncate down, saturate, 10-bit accumulator
-         4        1         0   -           truncate toward zero, saturate, 10-bit accumulator
-         5        1         0   -           truncate down, carry the error, saturate, 10-bit accumulator
-         6        1         0   -           truncate toward zero, carry the error, saturate, 10-bit accumulator
-         7        1        11   -           (as described)
-         8        1        12   -           carry the error
-         9        1        12   -           truncate down, carry the error
-        10        1        13   -           truncate down
-        11        1        13   -           truncate toward zero
-        12        1        13   -           truncate toward zero, carry the error
-
-    The first remedy in full
-      word 5
-      fraction 3
-      accumulator 10
-      x0 add 3
-      x1 add 2
-      y1 add 9
-      y2 subtract 6
-      rounding nearest
-      overflow saturate
-
-    """
-  expect_report("--input 0..1", filter, 1, expected)
-}
-
-test "a remedy has room even where the described accumulator can wrap" with scenarios {
-  filter = """
-    word 5
-    fraction 3
-    accumulator 5
-    y1 add 9 drop 3
-    y2 subtract 6 drop 3
-    rounding floor
-    overflow saturate
-    """
-  printed = filter.replace("drop 3", "drop 3 floor")
-  expected = """
-    Cycles sustained by rounding
-      They can only have outputs in -5..5, in a region of 99 states.
-      A complete search found 2 (2 stuck at one value).
-        peak  period  start      outputs
-           1       1  y1=1 y2=1  1
-        and 1 more, which --cycles can list
-
-    Cycles that overflow
-      A complete search found 1.
-        peak  period  start         outputs
-          11       2  y1=11 y2=-11  -11 11
-
-    Verdict
-      It hums. The largest cycle found peaks at 11.
-
-    Remedies, by the largest peak found
-      rank  rounding  overflow  quiet from   change
-         1        0         0   every state  truncate toward zero, round only the sum, 9-bit accumulator
-         2        0         0   every state  truncate toward zero, round only the sum, carry the error, 9-bit accumulator
-         3        1         0   -            6-bit accumulator
-         4        1         0   -            round only the sum, 9-bit accumulator
-         5        1         0   -            round to nearest, 6-bit accumulator
-         6        1         0   -            truncate toward zero, 6-bit accumulator
-         7        1         0   -            round only the sum, carry the error, 9-bit accumulator
-         8        1         0   -            round to nearest, round only the sum, 9-bit accumulator
-         9        1         0   -            round to nearest, round only the sum, carry the error, 9-bit accumulator
-        10        1        11   -            (as described)
-        11        1        12   -            truncate toward zero
-        12        1        13   -            round to nearest
-
-    The first remedy in full
-      word 5
-      fraction 3
-      accumulator 9
-      y1 add 9
-      y2 subtract 6
-      rounding toward-zero
-      overflow saturate
-
-    """
-  expect_report("--cycles 1", filter, 1, expected, printed)
-}
-
-test "a remedy that can't overflow outranks one that may, if their peaks are equal" with scenarios {
-  filter = """
-    word 32
-    fraction 30
-    x0 add 2140938
-    x1 add 4281876
-    x2 add 2140938
-    y1 add 1955699830
-    y2 subtract 890521757
-    rounding nearest
-    overflow wrap
-    """
-  expected = """
-    Steady input
-      The input is 1254923976, and the level is 1254924122.54.
-
-    Cycles sustained by rounding
-      They can only have outputs in 1254924060..1254924185, in a region of 1,134 states.
-      A complete search found 124 (124 stuck at one value).
-        peak  period  start                        outputs
-          63       1  y1=1254924185 y2=1254924185  1254924185
-          63       1  y1=1254924060 y2=1254924060  1254924060
-        and 122 more, which --cycles can list
-
-    Cycles that overflow
-      A partial search from 16,384 starts found none.
-
-    Verdict
-      It hums. The largest cycle found peaks at 63.
-      A larger --search-bits may find more.
-
-    Remedies, by the largest peak found
-      rank  rounding  overflow  quiet from  change
-         1        1+        0   -           carry the error, saturate
-         2        1+        0   -           truncate down, carry the error, saturate
-         3        1+        0   -           truncate toward zero, carry the error, saturate
-         4        1+        0+  -           carry the error
-         5        1+        0+  -           truncate down, carry the error
-         6        1+        0+  -           truncate toward zero, carry the error
-         7       63         0   -           saturate
-         8       63         0+  -           (as described)
-         9      125         0   -           truncate down, saturate
-        10      125         0   -           truncate toward zero, saturate
-        11      125         0+  -           truncate down
-        12      125         0+  -           truncate toward zero
-      + means that the search was partial, so there may be a larger one.
-
-    The first remedy in full
-      word 32
-      fraction 30
-      x0 add 2140938
-      x1 add 4281876
-      x2 add 2140938
-      y1 add 1955699830
-      y2 subtract 890521757
-      rounding nearest
-      carry yes
-      overflow saturate
-
-    """
-  expect_report("--input 1254923976 --cycles 2", filter, 1, expected)
 }
 
 test "a region that's within the tolerance covers a partial search for rounding" with scenarios {
