@@ -32,12 +32,29 @@ test "a filter whose region was only sampled isn't called quiet at all" with sce
 }
 
 test "a filter that hums for one carry in 2^31 isn't called quiet" with scenarios {
-  input = "word 32\nfraction 31\ny1 add 0\nrounding nearest-away\ncarry yes\noverflow saturate"
-  with_tool(() => {
-    run = run_command("--no-remedies", input: input)
-    expect run.exit_code == 1 and run.stdout.contains("A complete search found 1.")
-    expect run.stdout.contains("y1=1 carry=-1073741824  -1 1")
-  })
+  filter = """
+    word 32
+    fraction 31
+    y1 add 0
+    rounding nearest-away
+    carry yes
+    overflow saturate
+    """
+  expected = """
+    Cycles sustained by rounding
+      They can only have outputs in -1..1, in a region of 6,442,450,947 states.
+      A complete search found 1.
+        peak  period  start                   outputs
+           1       2  y1=1 carry=-1073741824  -1 1
+
+    Cycles that overflow
+      There are none, since no state overflows.
+
+    Verdict
+      It hums. The largest cycle found peaks at 1.
+
+    """
+  expect_report("--no-remedies", filter, 1, expected)
 }
 
 const usual_biquad = """

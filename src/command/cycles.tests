@@ -1,5 +1,5 @@
 // The cycles that a report lists, and the regions that hold them.
-import server/scenarios { CommandResult, run_command }
+import server/scenarios { CommandResult, run_command, write_file }
 import ../main { expect_report, with_tool }
 
 test "a filter that sticks gets its cycles listed, and exits with 1" with scenarios {
@@ -116,4 +116,76 @@ test "a last tap of 0 is in no start, and still sets the sum's fraction bits" wi
 
     """
   expect_report("--no-remedies", filter, 1, expected)
+}
+
+test "a file's filter is printed in order, with no comments and a 0 for a missing tap"
+    with scenarios {
+  pump = """
+    # A fourth-order section, with no y3.
+    overflow saturate
+    rounding nearest-even  # for the sum
+
+    y4 subtract 3
+    y2 subtract 2 drop 2 ceiling
+    y1 add 6
+    fraction 3
+    word 4
+
+    """
+  expected = """
+    Filter
+      word 4
+      fraction 3
+      y1 add 6
+      y2 subtract 2 drop 2 ceiling
+      y3 add 0 drop 3 floor
+      y4 subtract 3
+      rounding nearest-even
+      overflow saturate
+
+    Cycles sustained by rounding
+      They can only have outputs in -6..5, in a region of 8,316 states.
+      A complete search found 1.
+        peak  period  start                 outputs
+           2       9  y1=2 y2=1 y3=0 y4=-1  1 0 -1 ...
+
+    Cycles that overflow
+      A complete search found none.
+
+    Verdict
+      It hums. The largest cycle found peaks at 2.
+
+    """
+  with_tool(() => {
+    write_file("pump.txt", pump)
+    expect run_command("pump.txt --cycles 2 --samples 3 --no-remedies")
+      == CommandResult { exit_code: 1, stdout: expected }
+  })
+}
+
+test "a filter that's too slow to bound has all of its states searched" with scenarios {
+  filter = """
+    word 4
+    fraction 24
+    y1 add 16777215
+    rounding nearest
+    overflow saturate
+    """
+  expected = """
+    Cycles sustained by rounding
+      The filter dies away too slowly to bound, so they could be anywhere.
+      A complete search found 15 (15 stuck at one value).
+        peak  period  start  outputs
+           8       1  y1=-8  -8
+           7       1  y1=7   7
+        and 13 more, which --cycles can list
+
+    Cycles that overflow
+      There are none, since no state overflows.
+
+    Verdict
+      It hums. The largest cycle found peaks at 8.
+
+    """
+  expect_report("--cycles 2 --no-remedies", filter, 1, expected)
 }

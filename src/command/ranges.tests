@@ -116,3 +116,27 @@ test "a range with a partial search is undecided, and a start near its level is 
     expect run.exit_code == 3 and run.stdout.contains("every start with outputs in -20176..22176.")
   })
 }
+
+test "a range's footnote on + comes after its count of unlisted inputs" with scenarios {
+  printed = third_order.replace("y3", "y2 add 0 drop 3 floor\ny3")
+  expected = """
+    Steady inputs
+      input    level  rounding  overflow
+       1000  1000.00        0         0+
+       1001  1001.00        0         0+
+      and 1 more, which --cycles can list
+      + means that the search was partial, so there may be a larger one.
+
+    Verdict
+      Undecided at 3 of 3 inputs.
+      A larger --search-bits may find more.
+
+    """
+  expect_report(
+    "--input 1000..1002 --search-bits 16 --no-remedies --cycles 2",
+    third_order,
+    3,
+    expected,
+    printed,
+  )
+}

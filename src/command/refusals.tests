@@ -32,10 +32,11 @@ test "a range whose last level is outside the word is refused" with scenarios {
 
 test "a level that's just outside the word isn't printed as its end" with scenarios {
   input = "word 16\nfraction 30\nx0 add 107374183\ny1 add 966367642\nrounding nearest\noverflow saturate\n"
-  stderr = "hum: at input 32767 the level is just above 32767, "
+  (end, side) = each((32767, "above"), (-32768, "below"))
+  stderr = "hum: at input {end} the level is just {side} {end}, "
     + "which is outside the word's -32768..32767\n"
   with_tool(() => {
-    expect run_command("--input 32767", input: input) == CommandResult { exit_code: 2, stderr }
+    expect run_command("--input {end}", input: input) == CommandResult { exit_code: 2, stderr }
   })
 }
 
@@ -44,5 +45,13 @@ test "a tolerance that isn't a whole number, 0 or more, is refused" with scenari
   with_tool(() => {
     run = run_command("--tolerance {each("-1", "1.5", "one", "")}", input: input)
     expect run.exit_code == 2 and run.stdout == "" and run.stderr.contains("tolerance")
+  })
+}
+
+test "a filter whose poles are on the unit circle is refused" with scenarios {
+  input = "word 8\nfraction 3\ny1 add 12\ny2 subtract 8\nrounding nearest\noverflow saturate\n"
+  stderr = "hum: even exact arithmetic wouldn't settle this filter: check its signs and fraction\n"
+  with_tool(() => {
+    expect run_command("", input: input) == CommandResult { exit_code: 2, stderr }
   })
 }

@@ -298,3 +298,55 @@ test "a remedy has room even where the described accumulator can wrap" with scen
     """
   expect_report("--cycles 1", filter, 1, expected, printed)
 }
+
+test "a filter that hums only by overflow needs only to saturate, and is quiet near zero"
+    with scenarios {
+  filter = """
+    word 6
+    fraction 2
+    y1 add 6
+    y2 subtract 3
+    rounding toward-zero
+    overflow wrap
+    """
+  expected = """
+    Cycles sustained by rounding
+      They can only have outputs in -7..7, in a region of 105 states.
+      A complete search found none.
+
+    Cycles that overflow
+      A complete search found 4.
+        peak  period  start         outputs
+          30      12  y1=30 y2=-24  -1 -24 29 -3 -26 28 -3 -25 29 -2 ...
+        and 3 more, which --cycles can list
+
+    Verdict
+      It hums. The largest cycle found peaks at 30.
+      It's quiet from every start with outputs in -8..8.
+
+    Remedies, by the largest peak found
+      rank  rounding  overflow  quiet from   change
+         1        0         0   every state  saturate
+         2        0         0   every state  carry the error, saturate
+         3        0         0   every state  round to nearest, carry the error, saturate
+         4        0         0   every state  truncate down, carry the error, saturate
+         5        2         0   -            round to nearest, saturate
+         6        3         0   -            truncate down, saturate
+         7        0        29   -9..9        carry the error
+         8        0        29   -10..10      round to nearest, carry the error
+         9        0        29   -10..10      truncate down, carry the error
+        10        0        30   -8..8        (as described)
+        11        2        31   -            round to nearest
+        12        3        32   -            truncate down
+
+    The first remedy in full
+      word 6
+      fraction 2
+      y1 add 6
+      y2 subtract 3
+      rounding toward-zero
+      overflow saturate
+
+    """
+  expect_report("--cycles 1", filter, 1, expected)
+}

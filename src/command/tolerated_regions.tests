@@ -117,3 +117,28 @@ test "a region covers a range's inputs and its remedies too, and leaves every +"
     expect without_judgments(passed.stdout) == without_judgments(run.stdout)
   })
 }
+
+test "a run that didn't repeat is still reported when its region passes" with scenarios {
+  expected = """
+    Steady input
+      The input is 1000, and the level is 244.14.
+
+    Cycles sustained by rounding
+      They can only have outputs in 237..252, in a region of 51,539,607,552 states.
+      A partial search from 1 start found none.
+      One run didn't repeat in the time allowed, and was still reaching 1.
+
+    Cycles that overflow
+      There are none, since saturation provably dies out in this filter.
+
+    Verdict
+      It's quiet to within 8 from every starting state.
+
+    """
+  expect_report(
+    "--input 1000 --search-bits 16 --no-remedies --tolerance 8",
+    endless_flicker,
+    0,
+    expected,
+  )
+}
