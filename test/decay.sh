@@ -35,7 +35,6 @@ expect_similar() {
   fi
 }
 
-# This report is the ticket's.
 expect_similar no 1 --input -512..511 --no-remedies --cycles 2
 diff - out <<END
 Filter

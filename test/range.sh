@@ -1,6 +1,7 @@
 #!/bin/sh
 # Runs the longest range through the built program, $PROGRAM, with every remedy.
 set -eu
+. "$(dirname "$0")/helpers.sh"
 
 cat > notch <<END
 word 16
@@ -12,16 +13,11 @@ rounding nearest
 overflow saturate
 END
 
-# Runs the program at these inputs, and checks its exit code and a line of what it prints.
-expect_run() {
-  code=0
-  "$PROGRAM" notch --input "$1" > out 2>&1 || code=$?
-  if [ "$code" != "$2" ] || ! grep -qF -- "$3" out; then
-    echo "--input $1: expected exit code $2 and '$3', but got $code: $(cat out)"
-    exit 1
-  fi
-}
+expect_exit 1 "$PROGRAM" notch --input -2048..2047
+expect_text out 'at 4,096 of 4,096 inputs. The largest cycle found peaks at 10, at input -2017.'
 
-expect_run -2048..2047 1 'at 4,096 of 4,096 inputs. The largest cycle found peaks at 10, at input -2017.'
-expect_run -2017 1 'It hums. The largest cycle found peaks at 10.'
-expect_run -2048..2048 2 '2 to 4,096 rising inputs'
+expect_exit 1 "$PROGRAM" notch --input -2017
+expect_text out 'It hums. The largest cycle found peaks at 10.'
+
+expect_exit 2 "$PROGRAM" notch --input -2048..2048
+expect_text err '2 to 4,096 rising inputs'

@@ -1,6 +1,7 @@
 #!/bin/sh
 # Runs the sprayer's whole range through the built program, $PROGRAM, as its firmware's build does.
 set -eu
+. "$(dirname "$0")/helpers.sh"
 
 cat > sprayer <<END
 word 16
@@ -16,10 +17,5 @@ carry yes
 overflow saturate
 END
 
-code=0
-"$PROGRAM" sprayer --input 0..4095 --tolerance 1 --no-remedies > out 2>&1 || code=$?
-verdict="It's quiet to within 1 from every starting state, at all 4,096 inputs."
-if [ "$code" != 0 ] || ! grep -qF "$verdict" out; then
-  echo "expected exit code 0 and '$verdict', but got $code: $(cat out)"
-  exit 1
-fi
+expect_exit 0 "$PROGRAM" sprayer --input 0..4095 --tolerance 1 --no-remedies
+expect_text out "It's quiet to within 1 from every starting state, at all 4,096 inputs."
