@@ -21,7 +21,8 @@ test "the corners show whether any state overflows" (seed: u64) {
 
   // With a word that's wide enough, only the accumulator is left to overflow.
   roomy = Filter { ..filter, word_bits: 32 }
-  expect accumulator_can_wrap(filter) == states.any(state => model.step(roomy, state).1)
+  expect accumulator.can_wrap_at_steady_input(filter)
+    == states.any(state => model.step(roomy, state).1)
 }
 
 test "saturation dies out in a 16-bit low-pass filter, unless its accumulator wraps first" {
@@ -48,7 +49,7 @@ test "no second-order filter with a saturating cycle is cleared" {
       for trial in 0..24 {
         plain = plain_filter(2 + trial % 3, 4, [first, second])
         filter = Filter { ..model.with_any_arithmetic(edit rng, plain), overflow: :saturate }
-        if accumulator_can_wrap(filter) { continue }
+        if accumulator.can_wrap_at_steady_input(filter) { continue }
         is_cleared = saturation_dies_out(filter, gains_of(filter))
         hums = has_overflow_cycle(filter)
         expect not (is_cleared and hums)
@@ -71,7 +72,7 @@ test "nor is one at a steady input" {
           model.with_any_input_taps(edit rng, plain_filter(3 + trial % 3, 4, [first, second]), 32)
         drawn = model.with_any_arithmetic(edit rng, model.with_any_input(edit rng, plain))
         filter = Filter { ..drawn, overflow: :saturate }
-        if accumulator_can_wrap(filter) { continue }
+        if accumulator.can_wrap_at_steady_input(filter) { continue }
         is_cleared = saturation_dies_out(filter, gains_of(filter))
         hums = has_overflow_cycle(filter)
         expect not (is_cleared and hums)

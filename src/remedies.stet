@@ -1,5 +1,6 @@
 // Other arithmetic for the same coefficients and word, surveyed and ranked.
 import parallel
+import ./accumulator
 import ./filter { Filter, Tap, max_input_taps }
 import ./overflow
 import ./readings { Reading, Summary }
@@ -51,7 +52,8 @@ spec fn has_sound_accumulator(described: Filter, remedy: Filter) -> Bool {
 }
 
 spec fn has_room(from: Filter, to: Filter) -> Bool {
-  overflow.never_wraps(to) and (to.accumulator_bits is none) == (from.accumulator_bits is none)
+  accumulator.never_wraps_on_any_signal(to)
+    and (to.accumulator_bits is none) == (from.accumulator_bits is none)
 }
 
 spec fn has_same_storage(from: Filter, to: Filter) -> Bool {
@@ -155,7 +157,7 @@ fn with_exact_products(filter: Filter) -> Filter {
     exact.input_taps[k] = given.map(tap => made_exact(filter, tap))
   }
 
-  overflow.with_room(exact, filter.accumulator_bits)
+  accumulator.with_room_for_any_signal(exact, filter.accumulator_bits)
 }
 
 fn made_exact(filter: Filter, tap: Tap) -> Tap {
@@ -170,7 +172,10 @@ fn made_exact(filter: Filter, tap: Tap) -> Tap {
 fn saturating(filter: Filter) -> Filter {
   claim has_room(filter, result)
 
-  overflow.with_room(Filter { ..filter, overflow: :saturate }, filter.accumulator_bits)
+  accumulator.with_room_for_any_signal(
+    Filter { ..filter, overflow: :saturate },
+    filter.accumulator_bits,
+  )
 }
 
 fn is_rounded(filter: Filter, tap: Tap) -> Bool {

@@ -6,11 +6,11 @@
 part proofs/stepper
 
 import cpu/simd512
+import ./accumulator { can_wrap_at_steady_input, holds_steady_sums, is_enough_at_steady_input }
 import ./filter { Coefficient, Filter, State, Tap, max_order }
 import ./lanes { Block, Lane, LaneCount, Row, vector, width }
 import ./level
 import ./meaning { exact_sum, share, shift_of_wrapped, wrap_twice, wrapped }
-import ./overflow
 import ./rounding { Rounding, Shift, leftover_of, rounded }
 
 const wide_vector = vector / 2
@@ -136,13 +136,13 @@ fn acts_as(filter: Filter, bits: Int) -> Bool {
   claim if result { wraps_at(filter, bits) }
 
   filter.accumulator_bits == bits
-    or not (overflow.accumulator_can_wrap(filter) or overflow.can_fill(filter, bits))
+    or (not can_wrap_at_steady_input(filter) and is_enough_at_steady_input(filter, bits))
 }
 
 spec fn wraps_at(filter: Filter, bits: Int) -> Bool {
   filter.accumulator_bits == bits
-    or (overflow.never_fills(filter, bits)
-      and overflow.never_fills(filter, filter.accumulator_bits else bits))
+    or (holds_steady_sums(filter, bits)
+      and holds_steady_sums(filter, filter.accumulator_bits else bits))
 }
 
 pub fn Stepper.is_vectorized(self) -> Bool { @accumulator != :wider }

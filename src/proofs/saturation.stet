@@ -15,7 +15,11 @@ spec fn Damping.form(self) -> Form {
 spec fn Damping.holds(self) -> Bool {
   @filter.order <= 2
     and @filter.overflow == :saturate
-    and (if @filter.accumulator_bits is some(bits) { never_fills(@filter, bits) } else { true })
+    and (if @filter.accumulator_bits is some(bits) {
+      holds_steady_sums(@filter, bits)
+    } else {
+      true
+    })
     and @gains.is_of(@filter)
     and @form().is_stable()
     and @gains.covers_both(@reach, lost_errors(@filter), carried_errors(@filter), [parts, 0, -@m])
