@@ -1,10 +1,9 @@
 import ./filter { Tap }
+import ./gains { gains_of }
 import ./model { plain_filter }
 import ./sweep
 
-fn region_of(filter: Filter) -> Region {
-  hum_region(filter, Gains.of(filter) else panic("it's stable"))
-}
+fn region_of(filter: Filter) -> Region { hum_region(filter, gains_of(filter)) }
 
 test "the region of a first-order filter is its dead band" {
   filter = plain_filter(8, 3, [7])
@@ -45,7 +44,7 @@ test "a narrow low-pass or high-pass filter gets a slanted box" {
 test "every cycle that never overflows is inside the box of each slant" (seed: u64) {
   filter = model.each_small_filter(seed, 14)
   if not response.is_stable(filter) { return }
-  gains = Gains.of(filter) else panic("it's stable")
+  gains = gains_of(filter)
   boxes = Slant.all.map(slant => box(filter, gains, slant))
   sweep.each_cycle(filter, Region.whole(filter), cycle => {
     if cycle.overflows { return }

@@ -1,8 +1,8 @@
-// All that a survey needs to know of a filter's impulse response. That can have millions of terms,
-// but no input changes it. So it's reduced to these few bounds once, and only proofs see it after.
+// What the regions and the safe starts need to know of a filter's impulse response. That can have
+// millions of terms, but no input changes it. So it's reduced to these few bounds once, and only
+// proofs see it after.
 import ./bounds { carried_errors, lost_errors }
 import ./filter { Filter }
-import ./overflow
 import ./region { Slant }
 import ./response { Reach, Response, parts }
 
@@ -10,17 +10,15 @@ pub type Gains {
   pub readonly response: ProofOnly<Response>,
   pub readonly leak: Int where it > 0,  // A constant disturbance e settles at e / leak.
   axes: List<List<Reach>>,              // Rounding's reach along each axis of each slant.
-  pub readonly damped: Reach,           // Its reach in the argument about saturation.
   pub readonly first_carry: i128,       // The most that a start's carry adds to any output.
   pub readonly swells: List<i128>,      // The same for each step of each of its outputs.
 }
   claim @leak == @response.leak
 
-// Returns none if the filter is unstable, or dies away too slowly to be bounded.
-pub fn Gains.of(filter: Filter) -> Gains? {
-  claim if result is some(gains) { gains.are_of(filter) }
+pub fn Gains.of(filter: Filter, response: Response) -> Gains {
+  proved require response.is_of(filter)
+  claim result.are_of(filter) and identical(result.response, response)
 
-  response = try Response.of(filter)
   axes = Slant.all.map(slant => List.filled_by(filter.order, axis => {
     bounds.rounding_reach(filter, response, slant.weights(axis))
   }))
@@ -31,7 +29,6 @@ pub fn Gains.of(filter: Filter) -> Gains? {
     response: proof_only(response),
     leak: response.leak,
     axes,
-    damped: bounds.rounding_reach(filter, response, [parts, 0, -overflow.damping(filter)]),
     first_carry: if filter.carries_error {
       response.peak_after([bounds.sum_errors(filter).magnitude()])
     } else {
@@ -63,13 +60,7 @@ pub spec fn Gains.are_of(self, filter: Filter) -> Bool {
         @response.covers_both(@axes[Int(slant)][axis], lost, carried, slant.weights(axis))
       }
     }
-    and @response.covers_both(@damped, lost, carried, [parts, 0, -overflow.damping(filter)])
     and @response.is_peak([max(-carried.low, carried.high)], @first_carry)
     and @swells.size == filter.order
     and every k, swell in @swells { @response.is_peak(coefficients[k..], swell) }
-}
-
-pub proof fn input_changes_no_gain(gains: Gains, filter: Filter, driven: Filter) {
-  require gains.are_of(filter), driven == Filter { ..filter, input: driven.input }
-  claim gains.are_of(driven)
 }

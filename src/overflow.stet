@@ -1,7 +1,8 @@
-// Reasons why overflow can't sustain a cycle, which spare us a search of every state.
-part proofs/overflow, proofs/safe_starts, proofs/saturation
+// Says whether a filter can overflow at its steady input, and from which starts it never does.
+// Either can spare us a search of every state, as can the argument in src/saturation.stet.
+part proofs/overflow, proofs/safe_starts
 
-import ./accumulator { holds_steady_sums, sum_fits }
+import ./accumulator { sum_fits }
 import ./bounds {
   carried_errors, carried_in, carried_out, driven, is_middle, lost_at, lost_errors, offset,
   scaling_keeps_span, unbounded_output,
@@ -34,47 +35,6 @@ pub fn is_possible(filter: Filter) -> Bool {
   }
 
   filter.step(least).overflowed or filter.step(most).overflowed
-}
-
-// Returns true if it can show that no cycle of this filter saturates.
-//
-// Let d be what's clipped off each output y, and z the part of y that the input and rounding cause,
-// so that u = y - z obeys u - c1 u1 - c2 u2 = -d. Take m from max(0, -c2) to 1. A stable filter
-// then has an energy in u that's never negative, and falls by at least d (u - m u2) at each sample.
-// Wherever d isn't 0, y is at the rail on d's side. If that puts y - m y2 beyond all that z - m z2
-// can reach, every clip costs energy, so a run can only clip so many times.
-pub fn saturation_dies_out(filter: Filter, gains: Gains) -> Bool {
-  proved require gains.are_of(filter)
-  claim if result { no_cycle_overflows(filter) }
-
-  if filter.order > 2
-      or filter.overflow != :saturate
-      or accumulator.can_wrap_at_steady_input(filter) {
-    return false
-  }
-
-  second = if filter.order == 2 { filter.taps[1].signed_coefficient() } else { 0 }
-  one = 1 << filter.fraction_bits
-  is_unstable = second < -one or filter.taps[0].coefficient.abs() + second > one
-  if is_unstable { return false }
-
-  (m, reach) = (damping(filter), gains.damped)
-  middle = gains.settled(bounds.drive(filter) * (parts - m))
-  if i128(clearance(filter, m)) * parts <= middle.magnitude() + reach.magnitude() { return false }
-  proof bounds.leak_is_the_filters(filter, gains.response)
-  proof damping_stops_cycles(Damping { filter, gains: gains.response, m, middle, reach })
-  true
-}
-
-// Returns that argument's m, in parts.
-pub fn damping(filter: Filter) -> Int {
-  second = if filter.order == 2 { filter.taps[1].signed_coefficient() } else { 0 }
-  (max(0, -second) * parts).ceil_div(1 << filter.fraction_bits)
-}
-
-// At a rail, y - m y2 is at least this many parts from zero.
-fn clearance(filter: Filter, m: Int) -> Int {
-  filter.outputs().high * parts + filter.outputs().low * m
 }
 
 pub spec fn no_cycle_overflows(filter: Filter) -> Bool {

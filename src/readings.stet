@@ -1,7 +1,7 @@
 // One filter's surveys at each of some steady inputs, and the worst that they found.
 import parallel
 import ./filter { Filter }
-import ./gains { Gains, input_changes_no_gain }
+import ./groundwork { Groundwork, input_changes_no_groundwork }
 import ./response { Response }
 import ./search { Limits }
 import ./span { Span }
@@ -22,14 +22,14 @@ pub fn at_each(filter: Filter, inputs: Span, limits: Limits) -> List<Reading> {
   // The impulse response can have millions of terms, and it's the same at every input.
   claim Response.of.calls.size <= 1
 
-  gains = Gains.of(filter.at(0))
+  groundwork = Groundwork.of(filter.at(0))
   parallel.filled_by(inputs.size(), k => {
     driven = filter.at(inputs.low + k)
-    prove if gains is some(known) { known.are_of(driven) } by {
-      if gains is some(known) { input_changes_no_gain(known, filter.at(0), driven) }
+    prove if groundwork is some(known) { known.is_of(driven) } by {
+      if groundwork is some(known) { input_changes_no_groundwork(known, filter.at(0), driven) }
     }
 
-    Reading { input: inputs.low + k, survey: search.run(driven, gains, limits) }
+    Reading { input: inputs.low + k, survey: search.run(driven, groundwork, limits) }
   })
 }
 

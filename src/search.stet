@@ -6,12 +6,13 @@
 import ./bounds { holds_rounding_cycles }
 import ./cycle { Cycle, Tally }
 import ./filter { Filter, State }
-import ./gains { Gains }
+import ./groundwork { Groundwork }
 import ./level
 import ./overflow
 import ./pack { Tail }
 import ./probe { Effort }
 import ./region { Region }
+import ./saturation
 import ./span { Span }
 import ./survey { Coverage, Finding, Survey, are_filed_truly }
 import ./sweep
@@ -23,12 +24,12 @@ pub data Limits { sweep_states: Int, effort: Effort, listed_cycles: Int }
 pub fn alone(filter: Filter, limits: Limits) -> Survey {
   claim result.is_true_of(filter)
 
-  run(filter, Gains.of(filter.at(0)), limits)
+  run(filter, Groundwork.of(filter.at(0)), limits)
 }
 
-// Surveys a filter at its own input, with gains that several inputs can share.
-pub fn run(filter: Filter, gains: Gains?, limits: Limits) -> Survey {
-  proved require if gains is some(known) { known.are_of(filter) }
+// Surveys a filter at its own input, with groundwork that several inputs can share.
+pub fn run(filter: Filter, groundwork: Groundwork?, limits: Limits) -> Survey {
+  proved require if groundwork is some(known) { known.is_of(filter) }
   claim result.is_true_of(filter)
   claim result.has_possible_tails()
 
@@ -48,9 +49,14 @@ pub fn run(filter: Filter, gains: Gains?, limits: Limits) -> Survey {
     }
   }
 
-  region = gains.map(known => bounds.hum_region(filter, known))
-  safe_starts = if gains is some(known) { overflow.safe_starts(filter, known) } else { none }
-  argument = overflow_argument(filter, gains)
+  region = groundwork.map(known => bounds.hum_region(filter, known.gains))
+  safe_starts = if groundwork is some(known) {
+    overflow.safe_starts(filter, known.gains)
+  } else {
+    none
+  }
+
+  argument = overflow_argument(filter, groundwork)
 
   var haul = Haul.new(limits.listed_cycles)
   var rounding_coverage = Coverage.swept, overflow_coverage = argument else :swept
@@ -76,12 +82,17 @@ pub fn run(filter: Filter, gains: Gains?, limits: Limits) -> Survey {
   survey
 }
 
-fn overflow_argument(filter: Filter, gains: Gains?) -> Coverage? {
-  proved require if gains is some(known) { known.are_of(filter) }
+fn overflow_argument(filter: Filter, groundwork: Groundwork?) -> Coverage? {
+  proved require if groundwork is some(known) { known.is_of(filter) }
   claim if result is some(reason) { reason.is_argument() and overflow.no_cycle_overflows(filter) }
 
   if not overflow.is_possible(filter) { return :cannot_overflow }
-  if overflow.saturation_dies_out(filter, try gains) { :saturation_dies_out } else { none }
+  known = try groundwork
+  if saturation.dies_out(filter, known.gains, known.damped_reach) {
+    :saturation_dies_out
+  } else {
+    none
+  }
 }
 
 fn Limits.can_sweep(self, region: Region) -> Bool {

@@ -3,7 +3,7 @@
 // history has each output's offset, which is 0 where the input settles.
 part of overflow
 
-spec fn coefficient(filter: Filter, k: Int) -> Int {
+pub spec fn coefficient(filter: Filter, k: Int) -> Int {
   if 0 <= k < filter.order { filter.taps[k].signed_coefficient() } else { 0 }
 }
 
@@ -121,7 +121,7 @@ spec fn run_history(filter: Filter, start: State, size: Int) -> History {
   }
 }
 
-spec fn is_clear_for(filter: Filter, start: State, samples: Int) -> Bool {
+pub spec fn is_clear_for(filter: Filter, start: State, samples: Int) -> Bool {
   every n in 0..samples { not filter.step(state_after(filter, start, n)).overflowed }
 }
 

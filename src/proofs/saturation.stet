@@ -1,7 +1,7 @@
-// The argument above `saturation_dies_out`. Over a run of n samples, z has n times the filter's
+// The argument in src/saturation.stet. Over a run of n samples, z has n times the filter's
 // fraction bits, so z and u are scaled up by that much to keep them whole. The input's part of z
 // never changes, so it's taken out of the outputs instead, which scales them by the leak too.
-part of overflow
+part of saturation
 
 spec data Damping { filter: Filter, gains: Response, m: Int, middle: Reach, reach: Reach }
 
@@ -11,7 +11,7 @@ spec fn Damping.form(self) -> Form {
   Form { one: @one(), c1: coefficient(@filter, 0), c2: coefficient(@filter, 1), m: @m }
 }
 
-// This is what `saturation_dies_out` has checked.
+// This is what `dies_out` has checked.
 spec fn Damping.holds(self) -> Bool {
   @filter.order <= 2
     and @filter.overflow == :saturate
