@@ -92,6 +92,13 @@ pub fn Filter.at(self, input: Int) -> Filter { Filter { ..self, input: i32(input
 
 pub fn Filter.outputs(self) -> Span { Span.of_word(@word_bits) }
 
+// Returns the outputs that overflow nothing. An accumulator with fewer whole bits than the word
+// overflows first.
+pub fn Filter.safe_outputs(self) -> Span {
+  bits = @accumulator_bits else return @outputs()
+  Span.of_word(min(@word_bits, bits - @sum_fraction_bits()))
+}
+
 pub fn Filter.carries(self) -> Span {
   if @carries_error { @rounding.leftovers(@sum_fraction_bits()) } else { Span { low: 0, high: 0 } }
 }

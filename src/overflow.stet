@@ -51,7 +51,7 @@ pub fn safe_starts(filter: Filter, gains: Gains) -> Span? {
   middle = gains.settled(bounds.drive(filter))
   (reach, first_carry) = (gains.along(:upright, 0), gains.first_carry)
   headroom =
-    i128(max_safe_output(filter)) * parts - middle.magnitude() - reach.magnitude() - first_carry
+    i128(filter.safe_outputs().high) * parts - middle.magnitude() - reach.magnitude() - first_carry
   if headroom < 0 { return none }
 
   swell = swell_of_starts(filter, gains)
@@ -94,13 +94,6 @@ pub spec fn is_safe(filter: Filter, starts: Span) -> Bool {
 pub spec fn is_start_within(filter: Filter, start: State, starts: Span) -> Bool {
   filter.can_hold(start)
     and every k in 0..filter.order { starts.low <= start.outputs[k] <= starts.high }
-}
-
-// An accumulator with fewer whole bits than the word overflows first.
-fn max_safe_output(filter: Filter) -> Int {
-  var bits: Int = filter.word_bits
-  if filter.accumulator_bits is some(held) { bits = min(bits, held - filter.sum_fraction_bits()) }
-  (1 << (bits - 1)) - 1
 }
 
 // Bounds the outputs that follow from starting outputs at most 1 from the middle.

@@ -85,10 +85,7 @@ pub fn cover(filter: Filter, max_steps: Int) -> List<Region> {
 fn Search.new(filter: Filter, max_steps: Int) -> Search {
   one = F64(1 << filter.fraction_bits)
   errors = bounds.sample_errors(filter)
-
-  // An accumulator with fewer whole bits than the word wraps first, and holds every cycle.
-  whole_bits = (filter.accumulator_bits else 96) - filter.sum_fraction_bits()
-  word = Span.of_word(min(filter.word_bits, whole_bits))
+  word = filter.safe_outputs()  // Whatever overflows first wraps each output into these.
   unit = 1 << filter.sum_fraction_bits()
   modulus = word.size() * unit
   input_sum = Int((filter.input_sum() + modulus / 2).floor_mod(modulus)) - modulus / 2

@@ -98,7 +98,7 @@ spec fn Room.is_enough(self, filter: Filter, starts: Span) -> Bool {
         + max(-@reach.low, @reach.high)
         + @first_carry
         + @radius * @swell
-      <= max_safe_output(filter) * parts
+      <= filter.safe_outputs().high * parts
 }
 
 // The first `size` samples of a run.
@@ -211,7 +211,7 @@ proof fn run_obeys(filter: Filter, gains: Response, start: State, size: Int, age
 }
 
 proof fn small_output_fits(filter: Filter, sum: Int) {
-  require rounded_sum(filter, sum).abs() <= max_safe_output(filter)
+  require rounded_sum(filter, sum).abs() <= filter.safe_outputs().high
   claim not overflows_at(filter, sum)
 
   if filter.accumulator_bits is some(bits) {
