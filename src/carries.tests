@@ -1,4 +1,5 @@
 import random
+import ./draws { box_near_level, hums_inside }
 import ./filter { Filter }
 import ./model { plain_filter }
 import ./region { Slant }
@@ -8,16 +9,9 @@ test "every state of each hum in a box is kept" (seed: u64, slant: Slant) {
   var rng = random.stream(seed, 1), filter = model.each_small_filter(seed, 8)
   if filter.sum_fraction_bits() == 0 { return }
   filter.carries_error = true
-  var region = Region { ..Region.whole(filter), slant }
-  for k in 0..filter.order {
-    if rng.chance(0.5) {
-      region.axes[k] = model.span_near_level(edit rng, filter, slant.weights(k))
-    }
-  }
-
+  region = box_near_level(edit rng, filter, slant, chance: 0.5)
   boxes = narrow(Stepper.new(filter), region)
-  for one in model.fates(filter).loops {
-    if one.peak() == 0 or one.states.any(state => region.index_of(state) is none) { continue }
+  for one in hums_inside(filter, region) {
     expect one.states.all(state => boxes.count(box => box.index_of(state) is not none) == 1)
   }
 }

@@ -1,4 +1,5 @@
 import random
+import ./draws { box_near_level, hums_inside }
 import ./filter { Tap }
 import ./model { plain_filter }
 import ./region { Slant }
@@ -26,22 +27,13 @@ test "a rounding has one edge or two" {
 test "the stacks hold a state of each hum in a box, and nothing else" (seed: u64, slant: Slant) {
   var rng = random.stream(seed, 1), filter = model.each_small_filter(seed, 8)
   filter.carries_error = true
-  var region = Region { ..Region.whole(filter), slant }
-  for k in 0..filter.order {
-    if rng.chance(0.5) {
-      region.axes[k] = model.span_near_level(edit rng, filter, slant.weights(k))
-    }
-  }
-
+  region = box_near_level(edit rng, filter, slant, chance: 0.5)
   found = stacks(Stepper.new(filter), region, 1 << 40) else panic("that's plenty")
   held = Set.of(found.flat_map(stack => {
     List.filled_by(stack.size, k => State { ..stack.top, carry: stack.top.carry - k })
   }))
 
-  inside = model.fates(filter).loops
-    .filter(one => { one.states.all(state => region.index_of(state) is not none) })
-
-  hums = inside.filter(one => one.peak() > 0)
+  hums = hums_inside(filter, region)
   for hum in hums { expect hum.states.any(state => held.has(state)) }
   expect Set.of(hums.flat_map(hum => hum.states)).has_all(held)
 }

@@ -1,4 +1,5 @@
-import random { Rng }
+import random
+import ./draws { any_state, wide_filter }
 import ./model { plain_filter }
 
 fn outputs_after(filter: Filter, outputs: [i32; 4], count: Int) -> List<Int> {
@@ -43,30 +44,11 @@ test "each input tap adds its own rounded product at every sample" {
   expect filter.input_sum() == 15 - 16
 }
 
-// Half of the draws are at an end of the span.
-fn draw(edit rng: Rng, span: Span) -> Int {
-  match rng.below(4) {
-    0 => span.low
-    1 => span.high
-    else => span.low + rng.below(span.size())
-  }
-}
-
 test "a step agrees with the model at every width" (seed: u64) {
   var rng = random.new(seed)
   for _ in 0..50 {
-    order = 1 + rng.below(4)
-    limit = 1 << draw(edit rng, Span { low: 0, high: 31 })
-    coefficients = List.filled_by(order, _ => draw(edit rng, Span { low: -limit, high: limit }))
-    word_bits = draw(edit rng, Span { low: 2, high: 32 })
-    var plain = plain_filter(word_bits, draw(edit rng, Span { low: 0, high: 31 }), coefficients)
-    if rng.chance(0.5) {
-      plain = model.with_any_input_taps(edit rng, plain, limit).at(draw(edit rng, plain.outputs()))
-    }
-
-    filter = model.with_any_arithmetic(edit rng, plain)
-    var state = State { outputs: [0; 4], carry: draw(edit rng, filter.carries()) }
-    for k in 0..order { state.outputs[k] = i32(draw(edit rng, filter.outputs())) }
+    filter = wide_filter(edit rng)
+    state = any_state(edit rng, filter, filter.tap_count)
     next = filter.step(state)
     expect (next.state, next.overflowed) == model.step(filter, state)
     expect filter.carries().has(next.state.carry)
@@ -76,8 +58,7 @@ test "a step agrees with the model at every width" (seed: u64) {
 test "a carry can grow by its room, and only the next carry grows with it" (seed: u64) {
   var rng = random.stream(seed, 1)
   var filter = Filter { ..model.small_filter(seed, 12), carries_error: true }
-  var state = State { outputs: [0; 4], carry: draw(edit rng, filter.carries()) }
-  for k in 0..filter.order { state.outputs[k] = i32(draw(edit rng, filter.outputs())) }
+  state = any_state(edit rng, filter, filter.order)
   next = model.step(filter, state).0
   room = filter.rounding.room(next.carry, filter.sum_fraction_bits())
   expect room >= 0

@@ -1,30 +1,11 @@
 import random { Rng }
+import ./draws { any_state, wide_filter }
 import ./lanes { width }
 import ./model { plain_filter }
-import ./span { Span }
-
-// Half of the draws are at an end of the span.
-fn draw(edit rng: Rng, span: Span) -> Int {
-  match rng.below(4) {
-    0 => span.low
-    1 => span.high
-    else => span.low + rng.below(span.size())
-  }
-}
 
 // The accumulator is often as wide as a lane, or one bit from that.
 fn any_filter(edit rng: Rng) -> Filter {
-  limit = 1 << draw(edit rng, Span { low: 0, high: 31 })
-  coefficients =
-    List.filled_by(1 + rng.below(4), _ => { draw(edit rng, Span { low: -limit, high: limit }) })
-
-  word_bits = draw(edit rng, Span { low: 2, high: 32 })
-  var plain = plain_filter(word_bits, draw(edit rng, Span { low: 0, high: 31 }), coefficients)
-  if rng.chance(0.5) {
-    plain = model.with_any_input_taps(edit rng, plain, limit).at(draw(edit rng, plain.outputs()))
-  }
-
-  var filter = model.with_any_arithmetic(edit rng, plain)
+  var filter = wide_filter(edit rng)
   if rng.chance(0.4) {
     filter.accumulator_bits = [32, 32, 33, 63, 64, 65][rng.below(6)]
   }
@@ -36,12 +17,7 @@ test "each lane steps as the model does, in every accumulator" (seed: u64) {
   var rng = random.new(seed), seen = Set<Accumulator>()
   while seen.size < 3 {
     filter = any_filter(edit rng)
-    states = List.filled_by(1 + rng.below(width), _ => {
-      var state = State { outputs: [0; 4], carry: draw(edit rng, filter.carries()) }
-      for k in 0..filter.order { state.outputs[k] = i32(draw(edit rng, filter.outputs())) }
-      state
-    })
-
+    states = List.filled_by(1 + rng.below(width), _ => any_state(edit rng, filter, filter.order))
     stepper = Stepper.new(filter)
     var block = Block {}
     for lane, state in states { block.put(lane, state) }

@@ -1,4 +1,5 @@
 import random
+import ./draws { box_near_level, hums_inside }
 import ./filter { Tap }
 import ./model { Loop }
 import ./region { Slant }
@@ -30,14 +31,9 @@ test "a sweep of all states finds each of the model's cycles once" (seed: u64) {
 
 test "a sweep of a box finds just the cycles that stay in it" (seed: u64, slant: Slant) {
   filter = model.each_small_filter(seed, 10)
-  var rng = random.stream(seed, 1), region = Region { ..Region.whole(filter), slant }
-  for k in 0..filter.order {
-    region.axes[k] = model.span_near_level(edit rng, filter, slant.weights(k))
-  }
-
-  inside = model.fates(filter).loops
-    .filter(one => { one.states.all(state => region.index_of(state) is not none) })
-  expect_finds(filter, region, inside)
+  var rng = random.stream(seed, 1)
+  region = box_near_level(edit rng, filter, slant, chance: 1.0)
+  expect_finds(filter, region, hums_inside(filter, region))
 }
 
 // The plain sweep, which walks from every state in turn.
