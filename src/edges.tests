@@ -1,14 +1,10 @@
 import random
 import ./draws { box_near_level, hums_inside }
 import ./filter { Tap }
-import ./model { plain_filter }
+import ./model { carrying }
 import ./region { Slant }
 import ./rounding { Rounding }
 import ./span { Span }
-
-fn carrying(rounding: Rounding, coefficients: [Int]) -> Filter {
-  Filter { ..plain_filter(32, 31, coefficients), rounding, carries_error: true }
-}
 
 fn near_zero(filter: Filter, radius: Int) -> Region {
   var region = Region.whole(filter)
@@ -16,12 +12,14 @@ fn near_zero(filter: Filter, radius: Int) -> Region {
   region
 }
 
+fn edges_for(rounding: Rounding) -> List<Int> { edges_of(carrying(32, 31, [1], rounding)) }
+
 test "a rounding has one edge or two" {
   (half, most) = (1 << 30, (1 << 31) - 1)
-  expect edges_of(carrying(:floor, [1])) == [most] and edges_of(carrying(:ceiling, [1])) == [0]
-  expect edges_of(carrying(:nearest, [1])) == [half - 1]
-  expect edges_of(carrying(:toward_zero, [1])) == [0, most]
-  expect edges_of(carrying(each(Rounding.nearest_away, :nearest_even), [1])) == [half - 1, half]
+  expect edges_for(:floor) == [most] and edges_for(:ceiling) == [0]
+  expect edges_for(:nearest) == [half - 1]
+  expect edges_for(:toward_zero) == [0, most]
+  expect edges_for(each(Rounding.nearest_away, :nearest_even)) == [half - 1, half]
 }
 
 test "the stacks hold a state of each hum in a box, and nothing else" (seed: u64, slant: Slant) {
@@ -39,30 +37,29 @@ test "the stacks hold a state of each hum in a box, and nothing else" (seed: u64
 }
 
 test "a hum that needs one carry in 2^31 is found" {
-  filter = carrying(:nearest_away, [0])
+  filter = carrying(32, 31, [0], :nearest_away)
   top = State { outputs: [-1, 0, 0, 0], carry: 1 << 30 }
   found = stacks(Stepper.new(filter), near_zero(filter, 1), 1 << 16) else panic("it's small")
   expect found == [Stack { top, size: 1 }]
 }
 
 test "it gives up on too many outputs, on runs that are too long, and on too many hums" {
-  quick = carrying(:floor, [1 << 30])
+  quick = carrying(32, 31, [1 << 30], :floor)
   expect stacks(Stepper.new(quick), near_zero(quick, 100), 1 << 16) is some([])
   expect stacks(Stepper.new(quick), near_zero(quick, 10_000), 1 << 16) is none
 
-  slow = carrying(:floor, [(1 << 31) - (1 << 16)])
+  slow = carrying(32, 31, [(1 << 31) - (1 << 16)], :floor)
   expect stacks(Stepper.new(slow), near_zero(slow, 1), 1 << 22) is some([])
   expect stacks(Stepper.new(slow), near_zero(slow, 1), 1 << 16) is none
 
-  ringing = carrying(:floor, [-(3 << 29)])
+  ringing = carrying(32, 31, [-(3 << 29)], :floor)
   expect stacks(Stepper.new(ringing), near_zero(ringing, 4), 1 << 22) is none
 }
 
 test "a run that's clipped beside the level is at rest, though its carry takes 2^31 steps to repeat" {
   // Its level is at the rail, and rounding a product outward takes its sum past it.
   (rail, outward) = each((32767, Rounding.ceiling), (-32768, Rounding.floor))
-  var filter =
-    Filter { ..carrying(each(Rounding.all), [0]), word_bits: 16, overflow: :saturate }.at(rail)
+  var filter = carrying(16, 31, [0], each(Rounding.all), :saturate).at(rail)
   filter.taps[0].kept_bits = 0
   filter.input_taps[0] = Tap { coefficient: (1 << 31) - 3, kept_bits: 0, rounding: outward }
   filter.input_taps[1] = Tap { coefficient: 3, kept_bits: 31 }

@@ -1,7 +1,7 @@
 // A slow and obvious filter for tests to compare with, and random filters to try it on. It takes
 // only types from the program, and none of its arithmetic.
 import random { Rng }
-import ./filter { Filter, State, Tap }
+import ./filter { Filter, Overflow, State, Tap }
 import ./rounding { Rounding }
 import ./span { Span }
 
@@ -77,6 +77,18 @@ pub fn plain_filter(word_bits: Int, fraction_bits: Int, coefficients: [Int]) -> 
     carries_error: false,
     overflow: :wrap,
   }
+}
+
+// Returns one like it that carries its error.
+pub fn carrying(
+  word_bits: Int,
+  fraction_bits: Int,
+  coefficients: [Int],
+  rounding: Rounding = :nearest,
+  overflow: Overflow = :wrap,
+) -> Filter {
+  plain = plain_filter(word_bits, fraction_bits, coefficients)
+  Filter { ..plain, rounding, carries_error: true, overflow }
 }
 
 fn any_rounding(edit rng: Rng) -> Rounding { Rounding.all[rng.below(Rounding.all.size)] }

@@ -1,12 +1,6 @@
 import ./model
-import ./probe { Effort }
+import ./search { tight }
 import ./verdict { Verdict }
-
-const tight = Limits {
-  sweep_states: 100,
-  effort: Effort { starts: 3, steps: 1 << 10 },
-  listed_cycles: 1,
-}
 
 test "a range's verdict and complete peaks are those of the model at each input" (seed: u64) {
   filter = model.driven_filter(seed, 8)

@@ -1,6 +1,6 @@
 import ./model
 import ./probe { Effort }
-import ./search { Limits }
+import ./search { Limits, tight }
 import ./tolerance { zero }
 
 fn settings_for(tolerance: Tolerance) -> Settings {
@@ -67,12 +67,6 @@ fn expect_says_quiet(line: Str, everywhere: Str, filter: Filter, found: Survey, 
   expect range_in(line) == within
   if line.contains(everywhere) { expect_quiet_within(filter.outputs(), filter, max_peak) }
   if within is some(span) { expect_quiet_within(span, filter, max_peak) }
-}
-
-const tight = Limits {
-  sweep_states: 100,
-  effort: Effort { starts: 3, steps: 1 << 10 },
-  listed_cycles: 1,
 }
 
 test "the printed region, coverage and verdict are true of the model" (seed: u64) {

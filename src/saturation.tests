@@ -1,4 +1,4 @@
-import random
+import random { Rng }
 import ./groundwork { Groundwork }
 import ./model { plain_filter }
 import ./region { Region }
@@ -33,18 +33,16 @@ test "it dies out at a steady input too, unless rounding can take the level to a
   expect not is_cleared(filter.at(each(32700, -32700)))
 }
 
-// The words are so short that rounding can reach the rails, which is where the argument is tight.
-test "no second-order filter with a saturating cycle is cleared" {
-  set_time_limit(120s)
+// Tries every stable pair of coefficients with 4 fraction bits, `trials` times each. `draw` makes a
+// filter from the pair and the trial's number.
+fn expect_no_hum_cleared(trials: Int, draw: fn(edit Rng, [Int], Int) -> Filter) {
   var rng = random.new(1), cleared = 0, humming = 0
   for second in -15..16 {
     for first in second - 15..16 - second {
-      for trial in 0..24 {
-        plain = plain_filter(2 + trial % 3, 4, [first, second])
-        filter = Filter { ..model.with_any_arithmetic(edit rng, plain), overflow: :saturate }
+      for trial in 0..trials {
+        filter = Filter { ..draw(edit rng, [first, second], trial), overflow: :saturate }
         if accumulator.can_wrap_at_steady_input(filter) { continue }
-        clears = is_cleared(filter)
-        hums = has_overflow_cycle(filter)
+        (clears, hums) = (is_cleared(filter), has_overflow_cycle(filter))
         expect not (clears and hums)
         cleared += Int(clears)
         humming += Int(hums)
@@ -55,27 +53,20 @@ test "no second-order filter with a saturating cycle is cleared" {
   expect cleared > 1000 and humming > 100
 }
 
+// The words are so short that rounding can reach the rails, which is where the argument is tight.
+test "no second-order filter with a saturating cycle is cleared" {
+  set_time_limit(120s)
+  expect_no_hum_cleared(24, (edit rng, coefficients, trial) => {
+    model.with_any_arithmetic(edit rng, plain_filter(2 + trial % 3, 4, coefficients))
+  })
+}
+
 test "nor is one at a steady input" {
   set_time_limit(120s)
-  var rng = random.new(1), cleared = 0, humming = 0
-  for second in -15..16 {
-    for first in second - 15..16 - second {
-      for trial in 0..12 {
-        plain =
-          model.with_any_input_taps(edit rng, plain_filter(3 + trial % 3, 4, [first, second]), 32)
-        drawn = model.with_any_arithmetic(edit rng, model.with_any_input(edit rng, plain))
-        filter = Filter { ..drawn, overflow: :saturate }
-        if accumulator.can_wrap_at_steady_input(filter) { continue }
-        clears = is_cleared(filter)
-        hums = has_overflow_cycle(filter)
-        expect not (clears and hums)
-        cleared += Int(clears)
-        humming += Int(hums)
-      }
-    }
-  }
-
-  expect cleared > 1000 and humming > 100
+  expect_no_hum_cleared(12, (edit rng, coefficients, trial) => {
+    plain = model.with_any_input_taps(edit rng, plain_filter(3 + trial % 3, 4, coefficients), 32)
+    model.with_any_arithmetic(edit rng, model.with_any_input(edit rng, plain))
+  })
 }
 
 test "nor is one of any order or arithmetic" (seed: u64) {

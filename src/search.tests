@@ -1,7 +1,14 @@
 import random
-import ./model { Loop, plain_filter }
+import ./model { Loop, carrying, plain_filter }
 import ./rounding { Rounding }
 import ./verdict { Quiet, hums_above }
+
+// Most small filters are only partly searched within these.
+pub const tight = Limits {
+  sweep_states: 100,
+  effort: Effort { starts: 3, steps: 1 << 10 },
+  listed_cycles: 1,
+}
 
 fn limits(sweep_states: Int) -> Limits {
   Limits { sweep_states, effort: Effort { starts: 30, steps: 1 << 16 }, listed_cycles: 1 << 20 }
@@ -102,21 +109,16 @@ test "truncation toward zero quiets a first-order filter from all 2^32 states" {
   expect not hums_above(sampled, 0) and Quiet.of(sampled, 0) == :not_shown
 }
 
-fn carrying(word_bits: Int, fraction_bits: Int, coefficients: [Int]) -> Filter {
-  plain = plain_filter(word_bits, fraction_bits, coefficients)
-  Filter { ..plain, carries_error: true, overflow: :saturate }
-}
-
 test "a slow biquad with 475 combinations of outputs is cleared, however it rounds" {
-  slow = carrying(32, 30, [2114786773, -1041330610])
-  survey = alone(Filter { ..slow, rounding: each(Rounding.all) }, limits(1 << 26))
+  slow = carrying(32, 30, [2114786773, -1041330610], each(Rounding.all), :saturate)
+  survey = alone(slow, limits(1 << 26))
   expect Quiet.of(survey, 0) == :everywhere
 }
 
 test "a search that's complete below its region's size finds what a sweep does" (seed: u64) {
   var rng = random.new(seed)
   coefficients = [rng.below(1 << 11) - (1 << 10), -rng.below(1 << 9)]
-  filter = Filter { ..carrying(16, 10, coefficients), rounding: Rounding.all[rng.below(6)] }
+  filter = carrying(16, 10, coefficients, Rounding.all[rng.below(6)], :saturate)
   swept = alone(filter, limits(1 << 26))
   states = (swept.region else return).count()
   survey = alone(filter, limits(states - 1))
@@ -125,22 +127,27 @@ test "a search that's complete below its region's size finds what a sweep does" 
   }
 }
 
+fn lingering() -> Filter {
+  carrying(17, 30, [2123879968, -1050138277], overflow: :saturate)
+}
+
 test "a run that's still dying away outside the region counts as the region's edge" {
-  survey = alone(carrying(17, 30, [2123879968, -1050138277]), limits(1 << 20))
+  survey = alone(lingering(), limits(1 << 20))
   expect survey.overflow.coverage == :saturation_dies_out
   expect survey.region is some(region) and region.axes[0] == Span { low: -45, high: 45 }
   expect survey.peak() == 45
 }
 
 test "at a steady input, that edge is measured from the level" {
-  filter = model.with_input_taps(carrying(17, 30, [2123879968, -1050138277]), [133]).at(20_000)
+  filter = model.with_input_taps(lingering(), [133]).at(20_000)
   survey = alone(filter, limits(1 << 20))
   expect survey.region is some(region) and region.axes[0] == Span { low: 19_955, high: 20_045 }
   expect survey.peak() == 45
 }
 
 test "a saturating swing that's too long to close isn't put down to rounding" {
-  survey = alone(carrying(9, 22, [16184140, -23629180, 15477801, -3838496]), limits(1 << 20))
+  filter = carrying(9, 22, [16184140, -23629180, 15477801, -3838496], overflow: :saturate)
+  survey = alone(filter, limits(1 << 20))
   expect not hums_above(survey, 0)
   expect (survey.rounding.peak(), survey.overflow.peak()) == (0, 256)
 }
@@ -161,7 +168,7 @@ test "however soon its runs are cut short, no peak contradicts what a survey pro
 }
 
 test "where both samples leave an unsettled run, each counts for its own kind" {
-  filter = Filter { ..carrying(28, 24, [42502, -41747, 42500, 16733948]), overflow: :wrap }
+  filter = carrying(28, 24, [42502, -41747, 42500, 16733948])
   survey = alone(filter, limits(1 << 20))
   expect not hums_above(survey, 0) and 0 < survey.rounding.peak() < survey.overflow.peak()
 }
