@@ -28,16 +28,17 @@ const few_runs = 1 << 13
 // Trimming only pays if a drift would take more steps than this to wear its run away.
 const slow_drift = 64
 
-// Neighboring cells of the region, which all have the same outputs.
+// A *row* is the cells of the region that have the same outputs, with one for each carry. A run is
+// some neighboring cells of one row.
 data Run { first: Int, size: Int }
 
 // What some cells step to. If they keep their outputs, their drift is what their carries gain.
 data Image { run: Run, drift: Int }
 
-// Returns true if the runs are long, and wouldn't take much more memory than a full bitmap.
+// Returns true if the rows are long, and wouldn't take much more memory than a full bitmap.
 pub fn can_narrow(region: Region) -> Bool {
-  run_size = region.carries.size()
-  run_size >= 2 * run_cost and (run_size >= 4096 or region.count() / run_size <= few_runs)
+  row_size = region.carries.size()
+  row_size >= 2 * run_cost and (row_size >= 4096 or region.count() / row_size <= few_runs)
 }
 
 // Returns boxes that hold every state of each cycle in the region, unless it's the filter at rest.
@@ -50,16 +51,16 @@ pub fn narrow(stepper: Stepper, region: Region) -> List<Region> {
     }
   }
 
-  run_size = region.carries.size()
+  row_size = region.carries.size()
   var states = region.count(), work = 0
-  var runs = List.filled_by(states / run_size, k => Run { first: k * run_size, size: run_size })
+  var runs = List.filled_by(states / row_size, k => Run { first: k * row_size, size: row_size })
   max_runs = max(runs.size, few_runs)
   proof rows_hold_hums(filter, region, states, runs)
   loop {
-    invariant are_in_rows(runs, run_size) and hold_hums(filter, region, runs)
+    invariant are_in_rows(runs, row_size) and hold_hums(filter, region, runs)
 
     cost = runs.size * run_cost
-    runs = merged(stepped(stepper, region, runs), run_size)
+    runs = merged(stepped(stepper, region, runs), row_size)
     left = runs.sum(run => run.size)
     dropped = replace(edit states, left) - left
     work += cost
@@ -201,9 +202,9 @@ inline fn add_image(stepper: Stepper, region: Region, run: Run, edit images: Lis
   }
 }
 
-fn merged(take runs: List<Run>, run_size: Int) -> List<Run> {
-  proved require run_size >= 1, are_in_rows(runs, run_size)
-  claim are_in_rows(result, run_size)
+fn merged(take runs: List<Run>, row_size: Int) -> List<Run> {
+  proved require row_size >= 1, are_in_rows(runs, row_size)
+  claim are_in_rows(result, row_size)
   claim every run in old runs {
     any longer in result { longer.spans(run) }
   }
@@ -220,7 +221,7 @@ fn merged(take runs: List<Run>, run_size: Int) -> List<Run> {
     }
 
     run = runs[k]
-    if count > 0 and runs[count - 1].joins(run, run_size) {
+    if count > 0 and runs[count - 1].joins(run, row_size) {
       edit last = runs[count - 1]
       last.size = max(last.size, run.first + run.size - last.first)
     } else {
@@ -233,13 +234,13 @@ fn merged(take runs: List<Run>, run_size: Int) -> List<Run> {
   runs
 }
 
-inline fn Run.joins(self, later: Run, run_size: Int) -> Bool {
-  claim if result and run_size >= 1 and @is_in_row(run_size) and later.first >= @first {
-    later.first / run_size == @first / run_size
+inline fn Run.joins(self, later: Run, row_size: Int) -> Bool {
+  claim if result and row_size >= 1 and @is_in_row(row_size) and later.first >= @first {
+    later.first / row_size == @first / row_size
   }
 
   end = @first + @size
-  later.first < end or (later.first == end and end % run_size != 0)
+  later.first < end or (later.first == end and end % row_size != 0)
 }
 
 fn box_of(region: Region, run: Run) -> Region {

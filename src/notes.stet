@@ -9,19 +9,19 @@ import ./lanes { Block, LaneSet, Row, width }
 pub const no_ceiling = i32.max_value()
 
 const slot_bits = 11
-const level_bits = 5
+const stage_bits = 5
 
 // Stages are numbered from 0, and an empty note has the number below that.
-pub type Level = Int where 0 <= it < (1 << level_bits) - 1
+pub type StageNumber = Int where 0 <= it < (1 << stage_bits) - 1
 
-// The key is a state and a level, with two numbers to a word.
+// The key is a state and a stage, with two numbers to a word.
 data Note { key: (u64, u64, u64) = (0, 0, 0), ceiling: i32 = 0 }
 
 // A note is brief if it has no ceiling and fits in one word, and then it's several times quicker.
 pub type Notes = brief(List<u64>) | full(List<Note>)
 
 pub fn Notes.new(filter: Filter, has_ceilings: Bool) -> Notes {
-  is_short = filter.order <= 2 and filter.word_bits + level_bits <= 32
+  is_short = filter.order <= 2 and filter.word_bits + stage_bits <= 32
   if is_short and not filter.carries_error and not has_ceilings {
     :brief(List.filled(1 << slot_bits, u64(0)))
   } else {
@@ -34,10 +34,10 @@ pub fn Notes.drop_repeats(
   edit self,
   states: Block,
   edit ceilings: Row,
-  level: Level,
+  stage: StageNumber,
   edit kept: LaneSet,
 ) {
-  tag = i32(level + 1)
+  tag = i32(stage + 1)
   match edit self {
     :brief(keys) => drop_brief(edit keys, states, tag, edit kept)
     :full(notes) => drop_full(edit notes, states, edit ceilings, tag, edit kept)
@@ -50,7 +50,7 @@ simd fn drop_brief(edit notes: [u64], states: Block, tag: i32, edit kept: LaneSe
   simd512.enable()
   var keys = [u64(0); width], hashes = [u32(0); width]
   for lane in 0..width {
-    (low, high) = ((states.outputs[0][lane] <<% level_bits) | tag, states.outputs[1][lane])
+    (low, high) = ((states.outputs[0][lane] <<% stage_bits) | tag, states.outputs[1][lane])
     keys[lane] = pair(low, high)
     hashes[lane] = u32.wrap(low) *% 0x9e3779b1 +% u32.wrap(high) *% 0x85ebca77
   }

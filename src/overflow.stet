@@ -12,7 +12,10 @@ import ./filter { Filter, State, max_order }
 import ./gains { Gains }
 import ./level
 import ./meaning { exact_sum, fits, leak, overflows_at, rounded_sum }
-import ./response { History, Reach, Response, at, parts, weigh }
+import ./response {
+  History, Reach, Response, at, parts, peak_holds_for_less, peak_is_absorbed, peaks_add_up,
+  product_is_bounded, stays_in_reach, weigh,
+}
 import ./rounding
 import ./span { Span }
 import ./sums
@@ -72,7 +75,7 @@ pub fn safe_starts(filter: Filter, gains: Gains) -> Span? {
   proof bounds.leak_is_the_filters(filter, gains.response)
   proof room_makes_safe(
     filter,
-    Room { gains: gains.response, middle, reach, first_carry, swell, radius },
+    Room { response: gains.response, middle, reach, first_carry, swell, radius },
     starts,
   )
   starts

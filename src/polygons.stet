@@ -35,7 +35,7 @@ data Interval { low: F64 = 0.0, high: F64 = 0.0 }
   where -max_magnitude < low and high < max_magnitude
 
 // How far z can have moved the latest output, and the second axis of each slant.
-data Drift { latest: Interval = Interval {}, axes: [Interval; 3] = [Interval {}; 3] }
+data Noise { latest: Interval = Interval {}, axes: [Interval; 3] = [Interval {}; 3] }
 
 type Search {
   whole: Region,
@@ -43,7 +43,7 @@ type Search {
   input: F64,  // This is what the input adds at each sample, less any whole wraps.
   errors: Interval,  // This is what rounding can add at one sample, in output steps.
   response: (F64, F64) = (1.0, 0.0),  // The next term of the impulse response, and the one before.
-  drifts: List<Drift> = [Drift {}],  // There's one for each number of samples since the crest.
+  noise_after: List<Noise> = [Noise {}],  // There's one for each number of samples since the crest.
   steps_left: Int,
   boxes: List<Region> = [],
   unboxed: ProofOnly<Count> = proof_only(Count { polygons: 1 }),  // No box stands for these yet.
@@ -118,7 +118,7 @@ fn Search.cover(edit self, take polygon: List<Corner>, first_sample: Int, splits
   loop {
     invariant parts.is_empty() and @unboxed.polygons == others + 1
 
-    (box, count, is_final) = @box_around(polygon, @drifts[sample])
+    (box, count, is_final) = @box_around(polygon, @noise_after[sample])
     if count < best_count { (best, best_count) = (box, count) }
     if is_final or @steps_left <= 0 or sample == max_samples or splits == max_splits { break }
     sample += 1
@@ -152,14 +152,14 @@ fn Search.step(edit self, take polygon: List<Corner>, sample: Int, edit parts: L
 
   spec others = @unboxed.polygons - 1 - parts.size
   @steps_left -= 1
-  if sample == @drifts.size { @add_drift() }
+  if sample == @noise_after.size { @extend_noise() }
   for edit corner in polygon {
     (corner.latest, corner.before) = (@next(corner.latest, corner.before) + @input, corner.latest)
   }
 
-  drift = @drifts[sample].latest
-  floor = F64(@whole.word.low) - drift.high - margin
-  rise = margin - drift.low  // This is how far u can be above its crest.
+  noise = @noise_after[sample].latest
+  floor = F64(@whole.word.low) - noise.high - margin
+  rise = margin - noise.low  // This is how far u can be above its crest.
   modulus = F64(@whole.word.size())
   reached = extent(polygon, corner => corner.latest)
   wraps = whole_numbers(
@@ -178,15 +178,15 @@ fn Search.step(edit self, take polygon: List<Corner>, sample: Int, edit parts: L
   @unboxed = proof_only(Count { polygons: others + parts.size })
 }
 
-fn Search.add_drift(edit self) {
+fn Search.extend_noise(edit self) {
   (term, before) = @response
-  var drift = @drifts[@drifts.size - 1]
-  drift.latest = drift.latest.plus(@errors.times(term))
+  var noise = @noise_after[@noise_after.size - 1]
+  noise.latest = noise.latest.plus(@errors.times(term))
   for k, slant in Slant.all {
-    drift.axes[k] = drift.axes[k].plus(@errors.times(before + F64(slant.factor) * term))
+    noise.axes[k] = noise.axes[k].plus(@errors.times(before + F64(slant.factor) * term))
   }
 
-  @drifts.push(drift)
+  @noise_after.push(noise)
   @response = (@next(term, before), term)
 }
 
@@ -195,21 +195,21 @@ inline fn Search.next(self, latest: F64, before: F64) -> F64 {
 }
 
 // Returns the smallest box, its number of states, and whether more steps would gain too little.
-fn Search.box_around(self, polygon: [Corner], drift: Drift) -> (Region, Int, Bool) {
-  latest = extent(polygon, corner => corner.latest).plus(drift.latest).padded()
+fn Search.box_around(self, polygon: [Corner], noise: Noise) -> (Region, Int, Bool) {
+  latest = extent(polygon, corner => corner.latest).plus(noise.latest).padded()
   first = Span { low: max(latest.low, @whole.word.low), high: min(latest.high, @whole.word.high) }
   var seconds = [first; 3]
   for k, slant in Slant.all {
     sheared = extent(polygon, corner => corner.before + F64(slant.factor) * corner.latest)
-    seconds[k] = sheared.plus(drift.axes[k]).padded()
+    seconds[k] = sheared.plus(noise.axes[k]).padded()
   }
 
   k = seconds.find_min_by(span => span.size()) else panic("there are three slants")
   var box = Region { ..@whole, slant: Slant.all[k] }
   (box.axes[0], box.axes[1]) = (first, seconds[k])
   count = max(first.size(), 0) * seconds[k].size()
-  blur = drift.latest.padded().size() * drift.axes[k].padded().size()
-  is_lost = drift.latest.padded().size() > @whole.word.size()
+  blur = noise.latest.padded().size() * noise.axes[k].padded().size()
+  is_lost = noise.latest.padded().size() > @whole.word.size()
   (box, count, is_lost or count <= 2 * blur + 8 * polygon_cost)
 }
 

@@ -86,14 +86,14 @@ test "at each sample, a run from a crest is in a box around one of that crest's 
       state = model.step(filter, state).0
       if state.outputs[0] > crest { break }
       for part in replace(edit parts, []) { search.step(part, sample, edit parts) }
-      expect holds(parts.map(part => search.box_around(part, search.drifts[sample]).0), state)
+      expect holds(parts.map(part => search.box_around(part, search.noise_after[sample]).0), state)
     }
   }
 }
 
 // Returns true if the polygon has a box at this sample, or else each of its parts has a later one.
 fn is_boxed(edit search: Search, boxes: [Region], polygon: List<Corner>, sample: Int) -> Bool {
-  (box, count, is_final) = search.box_around(polygon, search.drifts[sample])
+  (box, count, is_final) = search.box_around(polygon, search.noise_after[sample])
   if count == 0 or boxes.has(box) { return true }
   if is_final or sample == max_samples { return false }
   var parts = List<List<Corner>>()
@@ -154,7 +154,7 @@ test "a polygon that's past the floats' limit stops the search" {
   sim.allow_panics(1)
   search = Search.new(plain_filter(16, 14, [31313, -14991]), 0)
   far = Corner { latest: 0.0, before: each(-1.0, 1.0) * F64(1 << 22), crest: 0.0 }
-  expect tasks.isolated(() => search.box_around([far], Drift {})) fails _
+  expect tasks.isolated(() => search.box_around([far], Noise {})) fails _
 }
 
 test "a step in floats is within 2^-28 of the exact one, for numbers up to the limit" (seed: u64) {
@@ -179,7 +179,7 @@ test "a corner that floats have moved by a tenth of a step is still in its box" 
   (crest, before) = each((5, -5), (-128, -128))
   corner = Corner { latest: F64(crest), before: F64(before) + each(-0.1, 0.1), crest: F64(crest) }
   search.step([corner], 1, edit parts)
-  boxes = parts.map(part => search.box_around(part, search.drifts[1]).0)
+  boxes = parts.map(part => search.box_around(part, search.noise_after[1]).0)
   expect holds(boxes, State { outputs: [i32(crest), i32(crest), 0, 0] })
 }
 

@@ -17,7 +17,10 @@ import ./filter { Filter, State, max_order }
 import ./gains { Gains }
 import ./meaning { leak }
 import ./overflow { coefficient, is_clear_for, no_cycle_overflows }
-import ./response { History, Reach, Response, at, parts, weigh }
+import ./response {
+  History, Reach, Response, at, no_push_adds_nothing, parts, product_is_bounded, stays_in_reach,
+  weigh,
+}
 
 // Bounds rounding's part of z - m z2. No input changes that, so a range works it out only once.
 pub fn damped_reach(filter: Filter, response: Response) -> Reach {
@@ -48,7 +51,7 @@ pub fn dies_out(filter: Filter, gains: Gains, reach: Reach) -> Bool {
   middle = gains.settled(bounds.drive(filter) * (parts - m))
   if i128(clearance(filter, m)) * parts <= middle.magnitude() + reach.magnitude() { return false }
   proof bounds.leak_is_the_filters(filter, gains.response)
-  proof damping_stops_cycles(Damping { filter, gains: gains.response, m, middle, reach })
+  proof damping_stops_cycles(Damping { filter, response: gains.response, m, middle, reach })
   true
 }
 

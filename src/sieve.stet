@@ -82,7 +82,7 @@ fn sift(
     }
   }
 
-  for level in 0..sieve.stages.size { sieve.drain(stepper, level) }
+  for number in 0..sieve.stages.size { sieve.drain(stepper, number) }
   (take sieve.seeds, boxes)
 }
 
@@ -123,27 +123,28 @@ fn Sieve.pour(edit self, stepper: Stepper, line: Line) {
 }
 
 // Takes a stage's runs through its leg, and passes on those that are still needed.
-fn Sieve.drain(edit self, stepper: Stepper, level: Int) {
-  edit stage = @stages[level]
+fn Sieve.drain(edit self, stepper: Stepper, number: Int) {
+  edit stage = @stages[number]
   if stage.size == 0 { return }
   var kept = LaneSet.first(stage.size)
   if @holding == :crests {
-    if level == 0 { stage.ceilings = stage.states.outputs[0] }
+    if number == 0 { stage.ceilings = stage.states.outputs[0] }
     keep_under_ceilings(stepper, edit stage, edit kept)
   } else {
     for _ in 0..stage.leg { stepper.step(edit stage.states, stage.size) }
   }
 
-  @notes.drop_repeats(stage.states, edit stage.ceilings, level, edit kept)
+  @notes.drop_repeats(stage.states, edit stage.ceilings, number, edit kept)
   stage.entered += replace(edit stage.size, 0)
   stage.passed += kept.size()
-  is_last = not stage.is_paying() or level + 1 == @stages.size
+  is_last = not stage.is_paying() or number + 1 == @stages.size
   kept.each(lane => {
     if is_last {
-      @seeds.push(@stages[level].states.get(lane))
+      @seeds.push(@stages[number].states.get(lane))
     } else {
-      is_full = @stages.edit_two(level, level + 1, (edit from, edit to) => to.take_run(from, lane))
-      if is_full { @drain(stepper, level + 1) }
+      is_full =
+        @stages.edit_two(number, number + 1, (edit from, edit to) => to.take_run(from, lane))
+      if is_full { @drain(stepper, number + 1) }
     }
   })
 }

@@ -60,7 +60,7 @@ test "a crest isn't dropped for meeting a run that has a lower ceiling" {
           box_of_one(filter, start).each_line(line => sieve.pour(stepper, line))
         }
 
-        for level in 0..sieve.stages.size { sieve.drain(stepper, level) }
+        for number in 0..sieve.stages.size { sieve.drain(stepper, number) }
         expect sieve.seeds.any(state => one.states.has(state))
         meetings += 1
       }

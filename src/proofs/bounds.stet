@@ -125,11 +125,11 @@ pub proof fn steps_without_overflow(filter: Filter, state: State) {
   claim carried_in(filter, next) == carried_out(filter, state)
 }
 
-pub proof fn leak_is_the_filters(filter: Filter, gains: Response) {
-  require gains.is_of(filter)
-  claim gains.leak == leak(filter)
+pub proof fn leak_is_the_filters(filter: Filter, response: Response) {
+  require response.is_of(filter)
+  claim response.leak == leak(filter)
 
-  sum_of_weights(gains.polynomial)
+  sum_of_weights(response.polynomial)
 }
 
 // Offsets follow the filter's equation with no input.

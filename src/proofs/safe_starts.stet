@@ -42,25 +42,32 @@ spec fn largest_offset(filter: Filter, start: State) -> Int {
   )
 }
 
-spec fn is_swell(filter: Filter, gains: Response, count: Int, swell: Int) -> Bool {
+spec fn is_swell(filter: Filter, response: Response, count: Int, swell: Int) -> Bool {
   swell >= 0 and every start: State {
-    gains.is_peak(pushes(filter, start, count), largest_offset(filter, start) * swell)
+    response.is_peak(pushes(filter, start, count), largest_offset(filter, start) * swell)
   }
 }
 
-proof fn swell_grows(filter: Filter, gains: Response, k: Int, swell: Int, later: [Int], peak: Int) {
-  require 0 <= k < filter.order, is_swell(filter, gains, k, swell), gains.is_peak(later, peak)
+proof fn swell_grows(
+  filter: Filter,
+  response: Response,
+  k: Int,
+  swell: Int,
+  later: [Int],
+  peak: Int,
+) {
+  require 0 <= k < filter.order, is_swell(filter, response, k, swell), response.is_peak(later, peak)
   require later.size == filter.order - k,
     every n in 0..later.size { later[n] == coefficient(filter, k + n) }
-  claim is_swell(filter, gains, k + 1, swell + peak)
+  claim is_swell(filter, response, k + 1, swell + peak)
 
   prove every start: State {
-    gains.is_peak(pushes(filter, start, k + 1), largest_offset(filter, start) * (swell + peak))
+    response.is_peak(pushes(filter, start, k + 1), largest_offset(filter, start) * (swell + peak))
   } by {
     most = largest_offset(filter, start)
     (before, after) = (pushes(filter, start, k), pushes(filter, start, k + 1))
-    response.peaks_add_up(
-      gains,
+    peaks_add_up(
+      response,
       before,
       most * swell,
       later,
@@ -74,7 +81,7 @@ proof fn swell_grows(filter: Filter, gains: Response, k: Int, swell: Int, later:
 
 // The numbers that a safe radius comes from.
 spec data Room {
-  gains: Response,
+  response: Response,
   middle: Reach,
   reach: Reach,
   first_carry: Int,
@@ -83,17 +90,17 @@ spec data Room {
 }
 
 spec fn Room.is_enough(self, filter: Filter, starts: Span) -> Bool {
-  @gains.is_of(filter)
+  @response.is_of(filter)
     and leak(filter) >= 1
     and is_middle(filter, @middle, driven(filter))
     and @middle.high <= (starts.low + @radius) * parts
     and (starts.high - @radius) * parts <= @middle.low
-    and @gains.covers_both(@reach, lost_errors(filter), carried_errors(filter), [1])
-    and @gains.is_peak(
+    and @response.covers_both(@reach, lost_errors(filter), carried_errors(filter), [1])
+    and @response.is_peak(
       [max(-carried_errors(filter).low, carried_errors(filter).high)],
       @first_carry,
     )
-    and is_swell(filter, @gains, filter.order, @swell)
+    and is_swell(filter, @response, filter.order, @swell)
     and max(-@middle.low, @middle.high)
         + max(-@reach.low, @reach.high)
         + @first_carry
@@ -150,19 +157,19 @@ spec fn left_over(filter: Filter, start: State, sample: Int, k: Int) -> Int {
 
 proof fn feedback_splits(
   filter: Filter,
-  gains: Response,
+  response: Response,
   start: State,
   size: Int,
   sample: Int,
   k: Int,
 ) {
-  require gains.is_of(filter),
+  require response.is_of(filter),
     is_clear_for(filter, start, sample),
     0 <= sample < size,
     0 <= k < max_order
   claim bounds.offset_feedback(filter, state_after(filter, start, sample), k)
     == left_over(filter, start, sample, k)
-      - at(gains.polynomial, k + 1) * at(
+      - at(response.polynomial, k + 1) * at(
         run_history(filter, start, size).outputs,
         size - sample + k,
       )
@@ -182,23 +189,23 @@ proof fn disturbance_is_left_over(filter: Filter, start: State, sample: Int) {
   }
 }
 
-proof fn run_obeys(filter: Filter, gains: Response, start: State, size: Int, age: Int) {
-  require gains.is_of(filter),
+proof fn run_obeys(filter: Filter, response: Response, start: State, size: Int, age: Int) {
+  require response.is_of(filter),
     filter.can_hold(start),
     is_clear_for(filter, start, size - 1),
     size >= 0,
     age >= 0
-  claim run_history(filter, start, size).obeys(gains.polynomial, age)
+  claim run_history(filter, start, size).obeys(response.polynomial, age)
 
-  bounds.leak_is_the_filters(filter, gains)
+  bounds.leak_is_the_filters(filter, response)
   scaling_keeps_span(lost_errors(filter), 0, leak(filter))
   scaling_keeps_span(carried_errors(filter), 0, leak(filter))
   if age >= size { return }
   sample = size - 1 - age
-  feedback_splits(filter, gains, start, size, sample, 0)
-  feedback_splits(filter, gains, start, size, sample, 1)
-  feedback_splits(filter, gains, start, size, sample, 2)
-  feedback_splits(filter, gains, start, size, sample, 3)
+  feedback_splits(filter, response, start, size, sample, 0)
+  feedback_splits(filter, response, start, size, sample, 1)
+  feedback_splits(filter, response, start, size, sample, 2)
+  feedback_splits(filter, response, start, size, sample, 3)
   disturbance_is_left_over(filter, start, sample)
   state = state_after(filter, start, sample)
   bounds.errors_are_bounded(filter, state)
@@ -216,7 +223,7 @@ proof fn small_output_fits(filter: Filter, sum: Int) {
 
   if filter.accumulator_bits is some(bits) {
     shift = filter.sum_fraction_bits()
-    response.product_is_bounded(
+    product_is_bounded(
       rounded_sum(filter, sum),
       1 << shift,
       (1 << (bits - shift - 1)) - 1,
@@ -237,15 +244,15 @@ proof fn stays_clear(filter: Filter, room: Room, starts: Span, start: State, siz
 
   if size == 0 { return }
   stays_clear(filter, room, starts, start, size - 1)
-  (gains, history) = (room.gains, run_history(filter, start, size))
+  (response, history) = (room.response, run_history(filter, start, size))
   (swell, carry) = (largest_offset(filter, start) * room.swell, carried_in(filter, start))
   peak = swell + leak(filter) * room.first_carry
-  prove gains.is_peak(disturbance(filter, start), peak) by {
+  prove response.is_peak(disturbance(filter, start), peak) by {
     bounds.errors_are_bounded(filter, start)
     most = max(-carried_errors(filter).low, carried_errors(filter).high)
-    response.peak_holds_for_less(gains, most, room.first_carry, carry)
-    response.peaks_add_up(
-      gains,
+    peak_holds_for_less(response, most, room.first_carry, carry)
+    peaks_add_up(
+      response,
       pushes(filter, start, filter.order),
       swell,
       [carry],
@@ -256,16 +263,18 @@ proof fn stays_clear(filter: Filter, room: Room, starts: Span, start: State, siz
     )
   }
 
-  prove every age in 0..size + 1 + gains.memory() { history.obeys(gains.polynomial, age) } by {
-    run_obeys(filter, gains, start, size, age)
+  prove every age in 0..size + 1 + response.memory() {
+    history.obeys(response.polynomial, age)
+  } by {
+    run_obeys(filter, response, start, size, age)
   }
 
-  prove every age in 0..size + 1 { gains.absorbs([1], history.pushes, age, peak) } by {
-    response.peak_is_absorbed(gains, disturbance(filter, start), peak, history.pushes, age)
+  prove every age in 0..size + 1 { response.absorbs([1], history.pushes, age, peak) } by {
+    peak_is_absorbed(response, disturbance(filter, start), peak, history.pushes, age)
   }
 
   prove weigh([1], history.outputs, size) == 0
-  response.stays_in_reach(gains, history, [1], size + 1, 0, room.reach, peak)
+  stays_in_reach(response, history, [1], size + 1, 0, room.reach, peak)
   prove every k in 0..filter.order {
     offset(filter, start.outputs[k]).abs() <= leak(filter) * room.radius
   } by {

@@ -3,7 +3,7 @@
 // never changes, so it's taken out of the outputs instead, which scales them by the leak too.
 part of saturation
 
-spec data Damping { filter: Filter, gains: Response, m: Int, middle: Reach, reach: Reach }
+spec data Damping { filter: Filter, response: Response, m: Int, middle: Reach, reach: Reach }
 
 spec fn Damping.one(self) -> Int { 1 << @filter.fraction_bits }
 
@@ -20,9 +20,13 @@ spec fn Damping.holds(self) -> Bool {
     } else {
       true
     })
-    and @gains.is_of(@filter)
+    and @response.is_of(@filter)
     and @form().is_stable()
-    and @gains.covers_both(@reach, lost_errors(@filter), carried_errors(@filter), [parts, 0, -@m])
+    and @response.covers_both(@reach, lost_errors(@filter), carried_errors(@filter), [
+      parts,
+      0,
+      -@m,
+    ])
     and leak(@filter) >= 1
     and is_middle(@filter, @middle, driven(@filter) * (parts - @m))
     and max(-@middle.low, @middle.high) + max(-@reach.low, @reach.high)
@@ -98,7 +102,7 @@ proof fn term_is_bounded(weight: Int, a: Int, b: Int, most: Int) {
   require a.abs() <= most, b.abs() <= most
   claim (weight * a * b).abs() <= weight.abs() * most * most
 
-  response.product_is_bounded(a, b, most, most)
+  product_is_bounded(a, b, most, most)
 }
 
 // The two sides differ by three squares.
@@ -210,7 +214,7 @@ proof fn z_follows_errors(run: Run, sample: Int) {
 
 proof fn z_obeys(run: Run, age: Int) {
   require run.holds(), age >= 0
-  claim run.history_of_z().obeys(run.damping.gains.polynomial, age)
+  claim run.history_of_z().obeys(run.damping.response.polynomial, age)
 
   (filter, history, sample) = (run.damping.filter, run.history_of_z(), run.size - 1 - age)
   z_follows_errors(run, sample)
@@ -219,7 +223,7 @@ proof fn z_obeys(run: Run, age: Int) {
   prove at(history.lost, age) == run.unit() * run.lost(sample)
   prove at(history.carried, age) == run.unit() * run.carried(sample)
   prove at(history.carried, age + 1) == run.unit() * run.carried(sample - 1)
-  prove weigh(run.damping.gains.polynomial, history.outputs, age)
+  prove weigh(run.damping.response.polynomial, history.outputs, age)
       == run.unit() * run.error(sample) by {
     cases filter.order
   }
@@ -236,22 +240,24 @@ proof fn z_is_in_reach(run: Run, sample: Int) {
     <= (parts * run.z(sample) - damping.m * run.z(sample - 2)) * parts
     <= damping.reach.high * run.unit()
 
-  (gains, history, weights) = (damping.gains, run.history_of_z(), [parts, 0, -damping.m])
-  prove every age in 0..run.size + 1 + gains.memory() { history.obeys(gains.polynomial, age) } by {
+  (response, history, weights) = (damping.response, run.history_of_z(), [parts, 0, -damping.m])
+  prove every age in 0..run.size + 1 + response.memory() {
+    history.obeys(response.polynomial, age)
+  } by {
     z_obeys(run, age)
   }
 
-  prove every age in 0..run.size + 1 { gains.absorbs(weights, [], age, 0) } by {
-    response.no_push_adds_nothing(gains, weights, age)
+  prove every age in 0..run.size + 1 { response.absorbs(weights, [], age, 0) } by {
+    no_push_adds_nothing(response, weights, age)
   }
 
-  prove every age in run.size..run.size + 1 + gains.memory() {
+  prove every age in run.size..run.size + 1 + response.memory() {
     weigh(weights, history.outputs, age) == 0
   }
 
   prove weigh(weights, history.outputs, run.size) == 0
   now = run.size - 1 - sample
-  response.stays_in_reach(gains, history, weights, run.size + 1, now, damping.reach, 0)
+  stays_in_reach(response, history, weights, run.size + 1, now, damping.reach, 0)
 }
 
 // This is u, for the output that's `k` samples old.
@@ -315,7 +321,7 @@ proof fn rail_is_beyond_reach(run: Run, sample: Int) {
   (y, y2) = (run.state(sample + 1).outputs[0], run.state(sample).outputs[1])
   only_the_word_overflows(run.damping, run.state(sample))
   z_is_in_reach(run, sample + 1)
-  response.product_is_bounded(m, y2, m, -filter.outputs().low)
+  product_is_bounded(m, y2, m, -filter.outputs().low)
   (rail, input) = (parts * y - m * y2, driven(filter) * (parts - m))
   z = parts * run.z(sample + 1) - m * run.z(sample - 1)
   prove lean == run.scale() * (leak(filter) * rail - input) - z
@@ -397,8 +403,8 @@ proof fn first_u_is_bounded(run: Run) {
   z_follows_errors(run, 0)
   prove run.z(-1) == 0 and run.z(-2) == 0
   bounds.errors_are_bounded(run.damping.filter, run.start)
-  response.product_is_bounded(run.unit(), run.error(0), run.unit(), 1 << 31)
-  response.product_is_bounded(1, run.z(0), run.damping.one(), run.z(0).abs())
+  product_is_bounded(run.unit(), run.error(0), run.unit(), 1 << 31)
+  product_is_bounded(1, run.z(0), run.damping.one(), run.z(0).abs())
   offset_is_bounded(run.damping.filter, run.scale(), run.start.outputs[0])
   offset_is_bounded(run.damping.filter, run.scale(), run.start.outputs[1])
 }
@@ -410,8 +416,8 @@ proof fn offset_is_bounded(filter: Filter, scale: Int, output: i32) {
   claim (scale * offset(filter, output)).abs() <= ((1 << 31) + driven(filter).abs()) * unit
 
   // The offset has two parts, which are the output's and the input's.
-  response.product_is_bounded(unit, output, unit, 1 << 31)
-  response.product_is_bounded(scale, driven(filter), unit, driven(filter).abs())
+  product_is_bounded(unit, output, unit, 1 << 31)
+  product_is_bounded(scale, driven(filter), unit, driven(filter).abs())
 }
 
 spec fn Damping.max_clips(self) -> Int {
