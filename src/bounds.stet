@@ -12,7 +12,7 @@ import ./response {
   History, Reach, Response, at, changes_of, no_push_adds_nothing, parts, stays_in_reach,
   sum_of_weights, weigh,
 }
-import ./rounding { leftover_of }
+import ./rounding { ceil_div, leftover_of }
 import ./span { Span }
 
 // Returns a region that holds every cycle in which nothing overflows.
@@ -71,7 +71,7 @@ fn axis_span(filter: Filter, gains: Gains, slant: Slant, axis: Int) -> Span {
   middle = gains.settled(drive(filter) * weights.sum())
 
   // Rounded input products can put all of the reach past a rail, and a region is never empty.
-  low = Int((-(-middle.low - reach.low).floor_div(parts)).clamp(possible.low, possible.high))
+  low = Int(ceil_div(middle.low + reach.low, parts).clamp(possible.low, possible.high))
   high = Int((middle.high + reach.high).floor_div(parts).clamp(possible.low, possible.high))
   prove every cycle: Cycle {
     every state: State {

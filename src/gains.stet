@@ -5,6 +5,7 @@ import ./bounds { carried_errors, lost_errors }
 import ./filter { Filter }
 import ./region { Slant }
 import ./response { Reach, Response, parts }
+import ./rounding { ceil_div }
 
 pub type Gains {
   pub readonly response: ProofOnly<Response>,
@@ -46,7 +47,7 @@ pub fn Gains.settled(self, disturbance: i128) -> Reach {
   claim result.low * @leak <= disturbance * parts <= result.high * @leak
 
   scaled = disturbance * parts
-  Reach { low: scaled.floor_div(@leak), high: -(-scaled).floor_div(@leak) }
+  Reach { low: scaled.floor_div(@leak), high: ceil_div(scaled, @leak) }
 }
 
 pub spec fn Gains.are_of(self, filter: Filter) -> Bool {

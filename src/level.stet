@@ -1,6 +1,7 @@
 // Where exact arithmetic would settle at a filter's steady input. Peaks are measured from there.
 import ./filter { Filter, State, max_input_taps, max_order }
 import ./meaning { is_near_level, leak, level_rounded_down, level_rounded_up, level_times_leak }
+import ./rounding { ceil_div }
 import ./span { Span }
 
 pub type Level { pub readonly numerator: i128, pub readonly denominator: Int where it > 0 }
@@ -39,7 +40,7 @@ pub inline fn rests(filter: Filter) -> Span {
   level = Level.of(filter)
   Span {
     low: Int(level.numerator.floor_div(level.denominator)),
-    high: Int(-(-level.numerator).floor_div(level.denominator)),
+    high: Int(ceil_div(level.numerator, level.denominator)),
   }
 }
 

@@ -116,7 +116,7 @@ pub spec fn level_rounded_up(filter: Filter) -> Int {
 
   claim 0 <= result - level_rounded_down(filter) <= 1
 
-  if leak(filter) > 0 { -(-level_times_leak(filter)).floor_div(leak(filter)) } else { 0 }
+  if leak(filter) > 0 { level_times_leak(filter).ceil_div(leak(filter)) } else { 0 }
 }
 
 pub spec fn held_sum(filter: Filter, sum: Int) -> Int {

@@ -16,7 +16,7 @@ import ./response {
   History, Reach, Response, at, parts, peak_holds_for_less, peak_is_absorbed, peaks_add_up,
   product_is_bounded, stays_in_reach, weigh,
 }
-import ./rounding
+import ./rounding { ceil_div }
 import ./span { Span }
 import ./sums
 
@@ -63,7 +63,7 @@ pub fn safe_starts(filter: Filter, gains: Gains) -> Span? {
 
   // The radius is from the middle, which rounded input products can put to one side of the level.
   below = Int(middle.low.floor_div(parts))
-  above = Int(-(-middle.high).floor_div(parts))
+  above = Int(ceil_div(middle.high, parts))
   rests = level.rests(filter)
   left = radius - max(rests.low - below, above - rests.high)
   starts = Span {

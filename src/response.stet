@@ -13,6 +13,7 @@ part proofs/convolution, proofs/response
 
 import big { Integer }
 import ./filter { Filter }
+import ./rounding { ceil_div }
 import ./span { Span }
 
 const max_weights = 5  // A filter of the fourth order has this many in A.
@@ -107,7 +108,7 @@ pub fn Response.sustained(self, weights: [Int], errors: Span) -> Reach {
   spread = @amplified(total_magnitude(weights, @terms), (errors.high - errors.low) * (parts / 2))
   proof rounds_outward(@leak, @margin, offset, @spread(weights, errors), spread)
   proof rounds_outward(@leak, @margin, -offset, @spread(weights, errors), spread)
-  Reach { low: offset.floor_div(@leak) - spread, high: spread - (-offset).floor_div(@leak) }
+  Reach { low: offset.floor_div(@leak) - spread, high: ceil_div(offset, @leak) + spread }
 }
 
 // Bounds the magnitude of every output after a disturbance that lasts a few samples.

@@ -109,3 +109,10 @@ pub spec fn rounds_to(rounding: Rounding, value: Int, unit: Int, whole: Int) -> 
     :nearest_even => is_nearest or (-unit <= 2 * leftover <= unit and whole % 2 == 0)
   }
 }
+
+// Divides and rounds up. An Int has this as a method, but an i128 can only round down.
+pub inline fn ceil_div(value: i128, divisor: i128) -> i128 {
+  require divisor > 0
+
+  -(-value).floor_div(divisor)
+}

@@ -44,6 +44,6 @@ pub inline fn Span.keeping(self, factor: Int, limit: Int) -> Span {
     1 => Span { low: @low, high: min(@high, limit) }
     -1 => Span { low: max(@low, -limit), high: @high }
     _ if factor > 0 => Span { low: @low, high: min(@high, limit.floor_div(factor)) }
-    else => Span { low: max(@low, -(limit.floor_div(-factor))), high: @high }
+    else => Span { low: max(@low, (-limit).ceil_div(-factor)), high: @high }
   }
 }
