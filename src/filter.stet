@@ -6,9 +6,12 @@ import ./span { Span }
 pub const max_order = 4
 pub const max_input_taps = 5
 
+// No sum comes near to filling this, so it also stands in where no accumulator is described.
+pub const max_accumulator_bits = 96
+
 pub type Order = Int where 1 <= it <= max_order
 pub type WordBits = Int where 2 <= it <= 32
-pub type AccumulatorBits = Int where 2 <= it <= 96
+pub type AccumulatorBits = Int where 2 <= it <= max_accumulator_bits
 pub type Coefficient = Int where -(1 << 31) <= it <= 1 << 31
 pub type InputSum = i128 where -(1 << 65) <= it <= 1 << 65
 
@@ -37,9 +40,9 @@ pub data Filter {
   overflow: Overflow,
 }
   where taps.all(tap => tap.kept_bits <= fraction_bits)
-    and taps.all(tap => tap.kept_bits < (accumulator_bits else 96))
+    and taps.all(tap => tap.kept_bits < (accumulator_bits else max_accumulator_bits))
     and input_taps.all(tap => kept_bits_of(tap) <= fraction_bits)
-    and input_taps.all(tap => kept_bits_of(tap) < (accumulator_bits else 96))
+    and input_taps.all(tap => kept_bits_of(tap) < (accumulator_bits else max_accumulator_bits))
 
 inline fn kept_bits_of(tap: Tap?) -> Shift { tap?.kept_bits else 0 }
 
@@ -212,7 +215,7 @@ inline fn Filter.shift_in(self, latest: i32, outputs: [i32; max_order]) -> [i32;
 
 // Makes a value fit in a two's complement word.
 inline fn fit(value: Wide, bits: Int, overflow: Overflow) -> i128 {
-  require 1 <= bits <= 96
+  require 1 <= bits <= max_accumulator_bits
   claim fits_as(overflow, value, 1 << (bits - 1), result) by { cases bits }
   claim result == meaning.stored(overflow, value, bits)
 

@@ -5,6 +5,8 @@ import ./filter { Filter, Overflow, State, Tap }
 import ./rounding { Rounding }
 import ./span { Span }
 
+const ample_bits = 96  // No sum can wrap at this width, so it stands in for no accumulator.
+
 fn power_of_two(exponent: Int) -> i128 { i128(1) << exponent }
 
 fn divide(value: i128, unit: i128, rounding: Rounding) -> i128 {
@@ -46,7 +48,7 @@ pub fn step(filter: Filter, state: State) -> (State, Bool) {
   for k, tap in filter.taps[..filter.tap_count] { terms.push((tap, state.outputs[k])) }
   for (tap, value) in terms { sum += share(filter, tap, value) }
 
-  accumulator_bits: Int = filter.accumulator_bits else 96
+  accumulator_bits: Int = filter.accumulator_bits else ample_bits
   held = wrap(sum, accumulator_bits)
   rounded = divide(held, power_of_two(finest), filter.rounding)
   whole = wrap(rounded, accumulator_bits - finest)

@@ -1,7 +1,7 @@
 import random { Rng }
 import sim
 import tasks
-import ./filter { State, Tap }
+import ./filter { State, Tap, max_accumulator_bits }
 import ./model { plain_filter }
 import ./rounding { Rounding }
 
@@ -54,7 +54,7 @@ test "a run that stays under its first output passes through a box" (seed: u64) 
   if not suit(filter) { return }
   max_steps = 1 + rng.below(500)
   boxes = cover(filter, max_steps)
-  whole_bits = (filter.accumulator_bits else 96) - filter.sum_fraction_bits()
+  whole_bits = (filter.accumulator_bits else max_accumulator_bits) - filter.sum_fraction_bits()
   word = Span.of_word(min(filter.word_bits, whole_bits))  // No cycle has an output beyond this.
   for _ in 0..40 {
     crest = word.high - rng.below(1 + rng.below(word.size()))

@@ -128,7 +128,8 @@ fn plain_factor(filter: Filter, tap: Tap) -> i32? {
 
 fn accumulator_for(filter: Filter, has_plain_products: Bool) -> Accumulator {
   if has_plain_products and acts_as(filter, 32) { return :bits32 }
-  if (filter.accumulator_bits else 96) < 64 or acts_as(filter, 64) { :bits64 } else { :wider }
+  is_narrow = filter.accumulator_bits is some(bits) and bits < 64
+  if is_narrow or acts_as(filter, 64) { :bits64 } else { :wider }
 }
 
 // Returns true if an accumulator of this width would change nothing.
